@@ -1,0 +1,150 @@
+// The handwritten lines of the plan, and how one save's changes are applied to the latest ones.
+//
+// Each line has an id for as long as it's in the plan, and its words never change. So a save can
+// only remove the very lines that its copy had, and not later ones that happen to read the same.
+import diff
+import ./entry { Entry }
+
+pub data Line {
+  id: Size,
+  entry: Entry,
+  flips: Size = 0,  // how many times it has been checked or unchecked
+  typed_on: u32?,   // the number of the revision that its author had open, if that's known
+}
+
+// A line of a save, with the id that it had in the save's own copy. It has none if it's new.
+pub data SavedLine { entry: Entry, id: Size? }
+
+// One person's save. `seen` has the lines that their copy started with, in order and by id.
+pub data Edit { revision: u32?, seen: Map<Size, Line>, saved: List<SavedLine> }
+
+// Orders the merged lines. It's the position of one of the latest lines, and then 0 for that line
+// itself, or more for those that the save puts after it.
+type Place = (Int, Int)
+
+// What a save says about the latest lines, by id, and the lines that it adds.
+data Findings {
+  entries: Map<Size, Entry> = Map(),
+  moves: Map<Size, Place> = Map(),
+  additions: List<(Place, Entry)> = [],
+}
+
+pub fn merge(latest: [Line], change: Edit, edit next_id: Size) -> List<Line> {
+  findings = examine(latest, change)
+  var placed = List<(Place, Line)>()
+  for at, line in latest {
+    if line.after(change, findings.entries.get(line.id)) is some(kept) {
+      placed.push((findings.moves.get(line.id) else (at, 0), kept))
+    }
+  }
+
+  for (place, entry) in findings.additions {
+    placed.push((place, Line { id: next_id, entry, typed_on: change.revision }))
+    next_id += 1
+  }
+
+  placed.sort_by(((place, _)) => place)
+  placed.map(((_, line)) => line)
+}
+
+// Returns what becomes of one of the latest lines, given how the save has it, if at all.
+fn Line.after(self, change: Edit, saved: Entry?) -> Line? {
+  seen = change.seen.get(@id) else {
+    // An editor that hasn't reloaded may check off a line that it added in an earlier save.
+    may_be_theirs = @typed_on is not none and @typed_on == change.revision and @flips == 0
+    return if may_be_theirs and saved is some(entry) { @styled_as(entry) } else { self }
+  }
+
+  was_flipped_since = @flips != seen.flips
+  entry = saved else {
+    is_wanted_again = was_flipped_since and not @entry.is_checked()
+    return if is_wanted_again { self } else { none }
+  }
+
+  if entry.style == seen.entry.style or was_flipped_since { self } else { @styled_as(entry) }
+}
+
+fn Line.styled_as(self, saved: Entry) -> Line {
+  flips = if saved.is_checked() == @entry.is_checked() { @flips } else { @flips + 1 }
+  Line { ..self, entry: Entry { words: @entry.words, style: saved.style }, flips }
+}
+
+// Follows a save down the latest lines, to find where each of its own belongs.
+type Cursor {
+  latest: [Line],
+  change: read Edit,
+  positions: Map<Size, Size>,     // by id
+  sections: List<Size>,           // for each line, how many headings down to it the save had seen
+  unseen: Map<Text, List<Size>>,  // the positions that no line has matched yet, last first
+  at: Int = -1,
+}
+
+fn Cursor.new(latest: [Line], change: Edit) -> Cursor {
+  var cursor = Cursor { latest, change, positions: Map(), sections: [], unseen: Map() }
+  var headings = 0
+  for at, line in latest {
+    if change.seen.has(line.id) and line.entry.is_heading() { headings += 1 }
+    cursor.sections.push(headings)
+    cursor.positions[line.id] = at
+  }
+
+  for at, line in reverse latest {
+    if not change.seen.has(line.id) { cursor.unseen.get_or_insert(line.entry.words, []).push(at) }
+  }
+
+  cursor
+}
+
+// Moves to a line that the save had seen. If that's gone, it passes what took its place.
+fn Cursor.pass(edit self, id: Size) {
+  if @positions.get(id) is some(at) {
+    @at = at
+  } else if @latest.get(@at + 1) is some(next) {
+    if not @change.seen.has(next.id) and not next.entry.is_heading() { @at += 1 }
+  }
+}
+
+// Returns the id of a line with the same words that was added since the save's copy was made. That
+// happens when two people think of the same thing, and whenever one editor saves twice.
+fn Cursor.pass_twin(edit self, entry: Entry) -> Size? {
+  edit positions = @unseen.get(entry.words) else return none
+  twin = try positions.pop()
+  section = if @at < 0 { 0 } else { @sections[@at] }
+  is_nearby = if entry.is_blank() { twin == @at + 1 } else { @sections[twin] == section }
+  if is_nearby { @at = twin }
+  @latest[twin].id
+}
+
+fn examine(latest: [Line], change: Edit) -> Findings {
+  var cursor = Cursor(latest, change), findings = Findings {}
+  seen_ids: List<Size?> = change.seen.map((id, _) => some(id))
+  for step in diff.items(seen_ids, change.saved.map(line => line.id)) {
+    if step is :same(was, _) | :removed(was) and seen_ids[was] is some(id) { cursor.pass(id) }
+    at = match step {
+      :same(_, now) | :added(now) => now
+      :removed(_) => continue
+    }
+
+    SavedLine { entry, id } = change.saved[at]
+    place = (cursor.at, at + 1)
+    if id is some(kept) and cursor.positions.has(kept) {
+      findings.entries[kept] = entry
+      if step is :added(_) { findings.moves[kept] = place }
+    } else if change.asks_for(change.saved[at]) {
+      if cursor.pass_twin(entry) is some(twin) {
+        findings.entries[twin] = entry
+      } else {
+        findings.additions.push((place, entry))
+      }
+    }
+  }
+
+  findings
+}
+
+// Whether the person typed this line, or unchecked it. Either puts it on the list, even if someone
+// else has cleared it away.
+fn Edit.asks_for(self, line: SavedLine) -> Bool {
+  id = line.id else return true
+  @seen.get(id)?.entry.is_checked() == true and not line.entry.is_checked()
+}
