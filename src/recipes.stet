@@ -1,0 +1,129 @@
+// What a recipe's file says to buy.
+import unicode
+import ./amounts { Amount }
+import ./entry { Entry }
+
+// `unmeasured` is for "salt", or "2-3 carrots". Its amount counts batches of the recipe.
+pub table Unit | singular: Str | plural: Str | spellings: Str {
+  unmeasured   | ""            | ""          | ""
+  count        | ""            | ""          | ""
+  gram         | "g"           | "g"         | "g gram grams"
+  milliliter   | "ml"          | "ml"        | "ml"
+  teaspoon     | "tsp"         | "tsp"       | "tsp teaspoon teaspoons"
+  tablespoon   | "tbsp"        | "tbsp"      | "tbsp tablespoon tablespoons"
+  ounce        | "oz"          | "oz"        | "oz ounce ounces"
+  pound        | "lb"          | "lb"        | "lb lbs pound pounds"
+  cup          | "cup"         | "cups"      | "cup cups"
+  can          | "can"         | "cans"      | "can cans"
+  tin          | "tin"         | "tins"      | "tin tins"
+  jar          | "jar"         | "jars"      | "jar jars"
+  clove        | "clove"       | "cloves"    | "clove cloves"
+  bunch        | "bunch"       | "bunches"   | "bunch bunches"
+}
+
+pub data Ingredient { name: Text, unit: Unit, amount: Amount }
+
+// Ingredients with the same key are the same thing to buy.
+pub data Product { name: Text, unit: Unit }
+
+// Returns the unit that a word names, and how many of that unit it stands for.
+fn unit_named(word: Str) -> (Unit, Int)? {
+  spelling = word.trim_suffix(".").lower_ascii()
+  match spelling {
+    "kg" | "kilo" | "kilos" | "kilogram" | "kilograms" => (:gram, 1000)
+    "l" | "liter" | "liters" | "litre" | "litres" => (:milliliter, 1000)
+    else => (try Unit.all.first_where(unit => unit.spellings.words().has(spelling)), 1)
+  }
+}
+
+// Reads "500 g beef" or "500g beef", where the amount is the first `end` bytes.
+fn measured(text: Str, end: Size) -> Ingredient? {
+  amount = try amounts.parse(text[..end])
+  rest = text[end..].trim_start()
+  if rest.cut(' ') is (word, some(name)) and unit_named(word) is some((unit, factor)) {
+    return Ingredient {
+      name: name.trim_prefix("of "),
+      unit,
+      amount: try Amount.of(try amount.checked_mul(factor)),
+    }
+  }
+
+  if text.get(end) != ' ' or continues_amount(rest) { return none }
+  Ingredient { name: rest, unit: :count, amount }
+}
+
+// Whether what follows a number is more of the amount, as in "2 to 3 carrots" or "1 1/7 cups".
+fn continues_amount(rest: Str) -> Bool {
+  match rest.words().list() {
+    ["-" | "–" | "to" | "or", ..] => true
+    [first, ..] => first.has('/') and first[0].is_digit()
+    [] => false
+  }
+}
+
+// A line with no amount that can be added up is listed in its own words.
+pub fn Ingredient.new(line: Str) -> Ingredient {
+  words = line.words().list()
+  text = words.join(" ")
+
+  // The amount may end at a unit that's joined to it, or be two words, as in "1 1/2", or one.
+  first_letter = text.bytes.find_where(byte => byte.is_letter()) else text.size
+  ends = [first_letter, words.first_items(2).join(" ").size, text.find_or_end(' ')]
+  for end in ends {
+    if measured(text, end) is some(ingredient) { return ingredient }
+  }
+
+  Ingredient { name: text, unit: :unmeasured, amount: amounts.one }
+}
+
+pub fn Ingredient.product(self) -> Product {
+  Product { name: without_plural(unicode.name_key(@name)), unit: @unit }
+}
+
+// Gives the singular and the plural of most English nouns one spelling, which is never shown.
+fn without_plural(name: Str) -> Text {
+  for (ending, stem) in [("ies", "y"), ("ie", "y"), ("oes", "o"), ("ches", "ch"), ("shes", "sh")] {
+    if name.strip_suffix(ending) is some(start) { return "{start}{stem}" }
+  }
+
+  name.trim_suffix("s")
+}
+
+// Writes a total of something, such as "1.5 kg beef".
+pub fn describe(name: Str, unit: Unit, total: i128) -> Text {
+  require total > 0
+
+  match unit {
+    :unmeasured => name
+    :count => "{amounts.as_fraction(total)} {name}"
+    :gram | :milliliter => if total >= 1000 * amounts.one and total % amounts.one == 0 {
+      "{amounts.as_decimal(total / 1000)} {if unit is :gram { "kg" } else { "l" }} {name}"
+    } else {
+      "{amounts.as_decimal(total)} {unit.singular} {name}"
+    }
+    else => {
+      word = if total > amounts.one { unit.plural } else { unit.singular }
+      "{amounts.as_fraction(total)} {word} {name}"
+    }
+  }
+}
+
+// Every line with a bullet is an ingredient, down to the heading of the method.
+pub fn parse(text: Str) -> List<Ingredient> {
+  var ingredients = List<Ingredient>()
+  for line in text.trim_prefix("\u{feff}").lines() {
+    parts = Entry(line)
+    if entry.after_bullet(line) is not none {
+      if not parts.words.is_blank() { ingredients.push(Ingredient(parts.words)) }
+    } else if parts.title() is "method" | "steps" | "directions" | "instructions" {
+      break
+    }
+  }
+
+  ingredients
+}
+
+// Matches a dish to its file, so that "Mac and Cheese" finds mac-and-cheese.
+pub fn key(title: Str) -> Text {
+  unicode.name_key(title.replace("-", " ").replace("_", " ").words().list().join(" "))
+}

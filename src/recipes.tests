@@ -1,0 +1,44 @@
+// Reads an ingredient, and writes what two batches need.
+fn doubled(line: Str) -> Text {
+  Ingredient { name, unit, amount } = Ingredient(line)
+  describe(name, unit, 2 * i128(amount))
+}
+
+test doubled {
+  "250 g beef"            => "500 g beef"
+  "750g  beef"            => "1.5 kg beef"
+  "0.25 L of stock"       => "500 ml stock"
+  "1 1/2 cups flour"      => "3 cups flour"
+  "½ cup milk"            => "1 cup milk"
+  "1⅓ Tbsp. oil"          => "2 2/3 tbsp oil"
+  "2 large onions"        => "4 large onions"
+  "2 éclairs"             => "4 éclairs"
+  "2 14 oz cans tomatoes" => "4 14 oz cans tomatoes"
+  "4 cloves"              => "8 cloves"
+  "salt"                  => "salt"
+  "2-3 carrots"           => "2-3 carrots"
+  "7up"                   => "7up"
+  "12"                    => "12"
+  "1 1/7 cups rice"       => "1 1/7 cups rice"
+  "2 - 3 carrots"         => "2 - 3 carrots"
+  "2 to 3 carrots"        => "2 to 3 carrots"
+  "9999999999999 kg rice" => "9999999999999 kg rice"
+}
+
+fn is_same_product(a: Str, b: Str) -> Bool { Ingredient(a).product() == Ingredient(b).product() }
+
+test is_same_product {
+  "1 onion", "2 Onions"        => true
+  "1 tomato", "2 tomatoes"     => true
+  "1 cookie", "2 cookies"      => true
+  "1 kg flour", "200 g flour"  => true
+  "1 cup flour", "200 g flour" => false
+  "1 red onion", "1 onion"     => false
+}
+
+test "the ingredients are the bullets above the method" {
+  text = "# Soup\r\nServes 4\r\n- 2 leeks\r\n* [ ] salt\r\n- \r\n\r\n## Method\r\n- Chop.\r\n"
+  expect parse(text).map(ingredient => ingredient.name) == ["leeks", "salt"]
+}
+
+expect key("Mac and  Cheese") == key("mac-and_cheese")
