@@ -1,0 +1,81 @@
+// Finds the dinners among the plan's lines. A meal reads "Tue: Chili x2 + Rice (Sam cooks)".
+import ./amounts { Amount }
+import ./entry { Entry }
+import ./recipes
+
+pub data Dish { title: Text, batches: Amount }
+
+pub data Meal { day: Text, dishes: List<Dish> }
+
+const weekdays: List<Text> = [
+  "monday", "tuesday", "wednesday", "thursday", "friday", "saturday", "sunday",
+]
+
+// A day begins with a weekday, or at least its first three letters, or with a date like 2027-01-08.
+fn is_day(label: Str) -> Bool {
+  first = label.words().first() else return false
+  word = first.trim_chars(ascii_set(".,")).lower_ascii()
+  if word.size >= 3 and weekdays.any(day => day.starts_with(word)) { return true }
+
+  parts = word.split('-').list()
+  parts.map(part => part.size) == [4, 2, 2] and parts.all(part => part.to_u64() is not none)
+}
+
+fn without_remarks(text: Str) -> Text {
+  var kept = "", depth = 0
+  for char in text.chars {
+    match char {
+      '(' => depth += 1
+      ')' if depth > 0 => depth -= 1
+      else => if depth == 0 { kept.push_char(char) }
+    }
+  }
+
+  kept
+}
+
+fn Dish.new(text: Str) -> Dish {
+  whole = text.words().list().join(" ")
+  for sign in [" x", " X", " ×"] {
+    (title, count) = whole.cut_last_text(sign)
+    if count is some(number) and amounts.parse(number.trim()) is some(batches) {
+      return Dish { title, batches }
+    }
+  }
+
+  Dish { title: whole, batches: amounts.one }
+}
+
+// Splits a line at its first colon, apart from that of a time, as in "Sat 18:30: Pizza".
+fn cut_label(text: Str) -> (Str, Str)? {
+  for at, byte in text.bytes {
+    is_in_time = at > 0 and text[at - 1].is_digit() and text.get(at + 1)?.is_digit() == true
+    if byte == ':' and not is_in_time { return (text[..at].trim(), text[at + 1..]) }
+  }
+
+  none
+}
+
+// Returns none for a line that isn't a meal. One with a checkbox is an item, whatever it says.
+pub fn meal_in(line: Entry) -> Meal? {
+  if line.style.checkbox is not :absent { return none }
+  text = without_remarks(line.words)
+  (day, dishes) = try cut_label(text)
+  if not is_day(day) { return none }
+  Meal {
+    day,
+    dishes: dishes.split('+').filter(dish => not dish.is_blank()).map(dish => Dish(dish)),
+  }
+}
+
+// Groups the dishes of all the meals by their recipe's key, in the order that they first appear.
+pub fn menu(lines: [Entry]) -> Map<Text, List<Dish>> {
+  var by_recipe = Map<Text, List<Dish>>()
+  for meal in lines.filter_map(line => meal_in(line)) {
+    for dish in meal.dishes {
+      by_recipe.get_or_insert(recipes.key(dish.title), []).push(dish)
+    }
+  }
+
+  by_recipe
+}
