@@ -1,0 +1,53 @@
+// How much of one recipe's ingredient is still to buy, and how much is checked off.
+//
+// What's needed is kept as portions, and a portion never grows: when a meal needs more, that's a
+// new portion with a new id. So checking off a line covers only the amount that the person saw.
+import ./amounts { Amount }
+
+// `left_off` is for an amount whose line someone deleted. When less is needed, the cases are kept
+// in this order, so that nobody is sent to buy what they already have.
+pub type Status = checked | left_off | open
+
+pub data Portion {
+  id: Size,
+  amount: Amount,
+  status: Status = :open,
+  flips: Size = 0,  // how many times its status has changed
+}
+
+// What a save did to a portion, and how the save's copy had it.
+pub data Mark { status: Status, seen_flips: Size }
+
+// Whether a mark still counts when someone else has changed the status since.
+table overrides(mark: Status, current: Status) -> Bool {
+  :left_off | :checked  => true
+  :open     | :left_off => true
+  _         | _         => false
+}
+
+pub fn Portion.marked(self, mark: Mark?) -> Portion {
+  Mark { status, seen_flips } = mark else return self
+  applies = if seen_flips == @flips { status != @status } else { overrides(status, @status) }
+  if applies { Portion { ..self, status, flips: @flips + 1 } } else { self }
+}
+
+// Returns portions that add up to `wanted`.
+pub fn resized(portions: [Portion], wanted: Amount, edit next_id: Size) -> List<Portion> {
+  if portions.sum(portion => portion.amount) == wanted { return copy portions }
+
+  var kept = List<Portion>(), left: Int = wanted
+  for portion in portions.sorted_by(portion => Int(portion.status)) {
+    if left > 0 {
+      amount = min(portion.amount, left)
+      kept.push(Portion { ..portion, amount })
+      left -= amount
+    }
+  }
+
+  if left > 0 {
+    kept.push(Portion { id: next_id, amount: left })
+    next_id += 1
+  }
+
+  kept
+}

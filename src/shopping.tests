@@ -1,0 +1,42 @@
+import ./entry { Entry }
+
+fn cookbook() -> Cookbook {
+  Map.of_pairs([
+    ("chili", :ingredients(recipes.parse("- 500 g beef\n- 1 onion\n- salt\n- salt"))),
+    ("pie", :ingredients(recipes.parse("- 2 onions\n- 0.5 kg beef\n- 100 g beef"))),
+    ("stew", :unreadable("permission denied")),
+  ])
+}
+
+fn restocked(needs: [Need], meal_lines: Str, book: Cookbook = cookbook()) -> Restocked {
+  var next_id: Size = 0
+  restock(needs, meals.menu(meal_lines.split('|').map(line => Entry(line))), book, edit next_id)
+}
+
+fn Restocked.listed(self) -> Text { (rows(@needs).map(row => row.words) + @problems).join("|") }
+
+fn listed(meal_lines: Str) -> Text { restocked([], meal_lines).listed() }
+
+test listed {
+  "Mon: Pie"                  => "600 g beef (for Pie)|2 onions (for Pie)"
+  "Mon: Chili|Tue: Pie"       => "1.1 kg beef (for Chili, Pie)|3 onions (for Chili, Pie)|salt (for Chili)"
+  "Mon: Chili x1/2"           => "250 g beef (for Chili)|1/2 onion (for Chili)|salt (for Chili x1/2)"
+  "Mon: Pie|Tue: pie x2"      => "1.8 kg beef (for Pie)|6 onions (for Pie)"
+  "Mon: Toast"                => "there's no recipe for Toast, so nothing is listed for it."
+  "Mon: Pie x999999999999999" => "Pie needs too much to add up, so nothing is listed for it."
+}
+
+expect listed("Mon: Stew").starts_with("can't use the recipe for Stew (permission denied)")
+
+test "a recipe whose file has gone is remembered while it's on the menu" {
+  needs = restocked([], "Mon: Pie").needs
+  expect restocked(needs, "Mon: Pie", Map()).needs == needs
+  expect restocked(needs, "Mon: Pie x2", Map()).listed()
+    == "1.2 kg beef (for Pie)|4 onions (for Pie)|there's no recipe for Pie, so its earlier one is used."
+}
+
+test "changing one meal leaves the other meals' needs as they were" {
+  needs = restocked([], "Mon: Chili|Tue: Pie").needs
+  after = restocked(needs, each("Tue: Pie", "Mon: Chili x3|Tue: Pie", "Sat: Pie|Sun: Toast")).needs
+  expect after.filter(need => need.recipe == "pie") == needs.filter(need => need.recipe == "pie")
+}
