@@ -1,0 +1,52 @@
+// A plan and its history in memory, for tests of what saves do to it.
+import ./plan { Plan }
+import ./recipes
+import ./repair
+import ./revision { Revision }
+import ./save
+import ./entry { Entry }
+import ./lines { Line }
+import ./shopping { Cookbook }
+
+pub fn cookbook() -> Cookbook {
+  Map.of_pairs([
+    ("chili", :ingredients(recipes.parse("- 500 g beef\n- 2 onions"))),
+    ("pie", :ingredients(recipes.parse("- 300 g beef"))),
+    ("soup", :ingredients(recipes.parse("- 3 leeks\n- 4 onions"))),
+  ])
+}
+
+pub type Kitchen { pub revisions: List<Revision> }
+
+pub fn Kitchen.new(text: Str) -> Kitchen {
+  var plan = Plan {}
+  for id, line in text.lines() {
+    plan.lines.push(Line { id, entry: Entry(line), typed_on: none })
+  }
+
+  plan.next_id = plan.lines.size
+  plan.restock(_ => cookbook())
+  Kitchen { revisions: [Revision(none, plan)] }
+}
+
+pub fn Kitchen.latest(self) -> Revision { @revisions[@revisions.size - 1] }
+
+// What an editor would load now.
+pub fn Kitchen.open(self) -> Text { @latest().text() }
+
+// The file without its revision line, and with "|" for a line break.
+pub fn Kitchen.shown(self) -> Text { @latest().page.map(line => line.entry.text()).join("|") }
+
+pub fn Kitchen.save(edit self, text: Str) {
+  saved = save.parse(text) else panic("it's text")
+  latest = @latest()
+  base = @revisions.first_where(revision => revision.stamp == saved.stamp) else panic("it's known")
+  plan = repair.apply(latest.plan, base, saved, _ => cookbook())
+  if plan != latest.plan { @revisions.push(Revision(latest.stamp, plan)) }
+}
+
+// Opens the latest revision, replaces some of its text and saves it.
+pub fn Kitchen.change(edit self, before: Str, after: Str) {
+  expect @open().contains(before)
+  @save(@open().replace(before, after))
+}

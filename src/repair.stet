@@ -1,0 +1,97 @@
+// Works out what one save changed, and applies that to the latest plan.
+import unicode
+import ./compare
+import ./entry { Entry }
+import ./lines { Edit, Line, SavedLine }
+import ./meals
+import ./plan { Plan }
+import ./portions { Mark, Status }
+import ./revision { Revision }
+import ./save { Save }
+import ./shopping { Cookbook }
+
+// Applies a save that started from `base`.
+pub fn apply(
+  latest: Plan,
+  base: Revision,
+  saved: Save,
+  read_recipes: fn([Text]) -> Cookbook,
+) -> Plan {
+  changes = changes_in(saved, base)
+  var plan = copy latest
+  plan.lines = lines.merge(latest.lines, changes.lines, edit plan.next_id)
+  for edit need in plan.needs {
+    for edit portion in need.portions { portion = portion.marked(changes.marks.get(portion.id)) }
+  }
+
+  if saved.uses_crlf != base.plan.uses_crlf { plan.uses_crlf = saved.uses_crlf }
+
+  plan.notices.retain(notice => not base.plan.notices.has(notice))
+  for day in contested_days(plan.lines, changes.lines, latest.next_id) {
+    plan.notices.push_unique("{day} was planned twice from different copies, so both are kept.")
+  }
+
+  plan.ensure_shopping_heading()
+  plan.restock(read_recipes)
+  plan
+}
+
+// `marks` is by portion.
+data Changes { lines: Edit, marks: Map<Size, Mark> }
+
+fn changes_in(saved: Save, base: Revision) -> Changes {
+  var kept = List.filled<Entry?>(base.page.size, none), saved_lines = List<SavedLine>()
+  for at, origin in compare.origins(base.page.map(line => line.entry), saved.entries) {
+    entry = saved.entries[at]
+    was = origin else {
+      saved_lines.push(SavedLine { entry, id: none })
+      continue
+    }
+
+    kept[was] = entry
+    if base.page[was].source is :handwritten(id) { saved_lines.push(SavedLine { entry, id }) }
+  }
+
+  // Deleting the whole section, heading and all, starts the list afresh.
+  starts_afresh = not saved.entries.any(entry => entry.is_shopping_heading())
+  var seen = Map.of(base.plan.lines, line => (line.id, line))
+  if starts_afresh { spare_heading(edit seen, base.plan.lines) }
+
+  var marks = Map<Size, Mark>()
+  for at, line in base.page {
+    (portions, status) = match line.source {
+      :row(portions) => (portions, row_status(kept[at], starts_afresh))
+      :left_off(portions) if kept[at] is none => (portions, Status.open)
+      else => continue
+    }
+
+    for portion in portions.filter(portion => portion.status != status) {
+      marks[portion.id] = Mark { status, seen_flips: portion.flips }
+    }
+  }
+
+  Changes { lines: Edit { revision: base.stamp.number, seen, saved: saved_lines }, marks }
+}
+
+fn row_status(kept: Entry?, starts_afresh: Bool) -> Status {
+  entry = kept else return if starts_afresh { :open } else { :left_off }
+  if entry.is_checked() { :checked } else { :open }
+}
+
+// Keeps the shopping heading where it is, above any items that the save hadn't seen, and the blank
+// line before it too.
+fn spare_heading(edit seen: Map<Size, Line>, lines: [Line]) {
+  at = lines.find_where(line => line.entry.is_shopping_heading()) else return
+  start = if lines.get(at - 1)?.entry.is_blank() == true { at - 1 } else { at }
+  seen.retain((id, _) => not lines[start..=at].any(line => line.id == id))
+}
+
+// Returns the days for which this save added a meal, and so did another that it hadn't seen.
+fn contested_days(merged: [Line], change: Edit, first_new_id: Size) -> List<Text> {
+  unseen = merged.filter(line => not change.seen.has(line.id))
+  theirs = Set.of(days_in(unseen.filter(line => line.id < first_new_id)).map(unicode.name_key))
+  days_in(unseen.filter(line => line.id >= first_new_id))
+    .filter(day => theirs.has(unicode.name_key(day)))
+}
+
+fn days_in(lines: [Line]) -> List<Text> { lines.filter_map(line => meals.meal_in(line.entry)?.day) }

@@ -1,0 +1,91 @@
+import ./kitchen { Kitchen }
+
+fn monday() -> Kitchen { Kitchen("Mon: Pie\n\n## Shopping\n- [ ] soap") }
+
+const top = "||## Shopping"
+
+test "the morning's copy keeps what was added, checked and planned since" {
+  var kitchen = monday()
+  morning = kitchen.open()
+  kitchen.change("- [ ] soap", "- [x] soap\n- [ ] milk")
+  kitchen.change("Pie\n", "Pie\nTue: Soup\n")
+  kitchen.save(morning.replace("[ ] 300", "[x] 300").replace("soap", "soap\nbatteries"))
+  expect kitchen.shown()
+    == "Mon: Pie|Tue: Soup{top}|- [x] 300 g beef (for Pie)"
+      + "|- [ ] 3 leeks (for Soup)|- [ ] 4 onions (for Soup)|- [x] soap|batteries|- [ ] milk"
+}
+
+test "a check covers only the amount that the person saw, whichever save comes first" {
+  var kitchen = monday()
+  saves = [
+    kitchen.open().replace("[ ] 300", "[x] 300"),
+    kitchen.open().replace("Pie\n", "Pie x3\n"),
+  ]
+  first = each(0, 1)
+  kitchen.save(saves[first])
+  kitchen.save(saves[1 - first])
+  expect kitchen.shown()
+    == "Mon: Pie x3{top}|- [x] 300 g beef (for Pie)|- [ ] 600 g beef (for Pie)|- [ ] soap"
+}
+
+test "last week's copy doesn't check off this week's pie" {
+  var kitchen = monday()
+  last_week = kitchen.open()
+  kitchen.change("Mon: Pie", "Mon:")
+  kitchen.change("Mon:", "Mon: Pie")
+  kitchen.save(last_week.replace("[ ] 300", "[x] 300"))
+  expect kitchen.shown() == monday().shown()
+}
+
+test "changing a meal leaves the other meals' amounts and a handwritten amount alone" {
+  var kitchen = Kitchen("Mon: Pie\nTue: Chili\n\n## Shopping\n- [ ] 500 g beef")
+  kitchen.change("[ ] 800", "[x] 800")
+  kitchen.change("Tue: Chili", "Tue: Soup")
+  kitchen.change("Mon: Pie", "Sat: Pie")
+  expect kitchen.shown()
+    == "Sat: Pie|Tue: Soup{top}|- [x] 300 g beef (for Pie)"
+      + "|- [ ] 3 leeks (for Soup)|- [ ] 4 onions (for Soup)|- [ ] 500 g beef"
+}
+
+test "a deleted row stays off the list until its message is deleted" {
+  var kitchen = monday()
+  message = "> Watcher: left off the list: beef. Delete this line to undo that."
+  kitchen.change("- [ ] 300 g beef (for Pie)\n", "")
+  expect kitchen.shown() == "Mon: Pie{top}|{message}|- [ ] soap"
+  kitchen.change("{message}\n", "")
+  expect kitchen.shown() == monday().shown()
+}
+
+test "a reworded row becomes a handwritten item" {
+  var kitchen = monday()
+  kitchen.change("300 g beef", "400 g lean beef")
+  kitchen.change("Mon: Pie", "Mon:")
+  expect kitchen.shown() == "Mon:{top}|- [ ] 400 g lean beef (for Pie)|- [ ] soap"
+}
+
+test "deleting the whole section starts afresh, apart from what the copy hadn't seen" {
+  var kitchen = monday()
+  kitchen.change("[ ] 300", "[x] 300")
+  copy_text = kitchen.open()
+  kitchen.change("soap", "soap\nmilk")
+  kitchen.save(copy_text.replace("## Shopping\n- [x] 300 g beef (for Pie)\n- [ ] soap\n\n", ""))
+  expect kitchen.shown() == "Mon: Pie{top}|- [ ] 300 g beef (for Pie)|milk"
+}
+
+test "two plans for one day are both kept, with a notice until someone has seen it" {
+  var kitchen = monday()
+  morning = kitchen.open()
+  kitchen.change("Mon: Pie", "Mon: Soup")
+  for _ in 0..2 { kitchen.save(morning.replace("Mon: Pie", "Mon: Chili")) }
+  expect kitchen.shown().starts_with("Mon: Soup|Mon: Chili{top}|> Watcher: Mon was planned twice")
+  kitchen.change("Mon: Soup", "Tue: Soup")
+  expect not kitchen.shown().contains("Watcher")
+}
+
+test "the line endings follow whoever changed them last" {
+  var kitchen = monday()
+  morning = kitchen.open()
+  kitchen.change("\n", "\r\n")
+  kitchen.save(morning.replace("[ ] soap", "[x] soap"))
+  expect kitchen.open().contains("(for Pie)\r\n- [x] soap\r\n")
+}
