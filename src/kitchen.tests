@@ -1,11 +1,8 @@
 // A plan and its history in memory, for tests of what saves do to it.
-import ./plan { Plan }
 import ./recipes
 import ./repair
 import ./revision { Revision }
 import ./save
-import ./entry { Entry }
-import ./lines { Line }
 import ./shopping { Cookbook }
 
 pub fn cookbook() -> Cookbook {
@@ -19,13 +16,7 @@ pub fn cookbook() -> Cookbook {
 pub type Kitchen { pub revisions: List<Revision> }
 
 pub fn Kitchen.new(text: Str) -> Kitchen {
-  var plan = Plan {}
-  for id, line in text.lines() {
-    plan.lines.push(Line { id, entry: Entry(line), typed_on: none })
-  }
-
-  plan.next_id = plan.lines.size
-  plan.restock(_ => cookbook())
+  plan = repair.adopt(none, save.parse(text) else panic("it's text"), _ => cookbook())
   Kitchen { revisions: [Revision(none, plan)] }
 }
 
@@ -40,8 +31,11 @@ pub fn Kitchen.shown(self) -> Text { @latest().page.map(line => line.entry.text(
 pub fn Kitchen.save(edit self, text: Str) {
   saved = save.parse(text) else panic("it's text")
   latest = @latest()
-  base = @revisions.first_where(revision => revision.stamp == saved.stamp) else panic("it's known")
-  plan = repair.apply(latest.plan, base, saved, _ => cookbook())
+  plan = match @revisions.first_where(revision => revision.stamp == saved.stamp) {
+    some(base) => repair.apply(latest.plan, base, saved, _ => cookbook())
+    none => repair.adopt(latest.plan, saved, _ => cookbook())
+  }
+
   if plan != latest.plan { @revisions.push(Revision(latest.stamp, plan)) }
 }
 

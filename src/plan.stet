@@ -2,7 +2,7 @@
 import ./entry { Entry }
 import ./lines { Line }
 import ./meals
-import ./portions { Portion }
+import ./portions { Mark, Portion }
 import ./shopping { Cookbook, Need }
 
 pub data Plan {
@@ -19,7 +19,16 @@ pub data PageLine { entry: Entry, source: Source }
 
 pub type Source = handwritten(Size) | row(List<Portion>) | left_off(List<Portion>) | message
 
-pub const message_start = "> Watcher: "
+const message_start = "> Watcher: "
+
+pub fn is_message(entry: Entry) -> Bool { entry.words.starts_with(message_start) }
+
+// `marks` is by portion.
+pub fn Plan.mark(edit self, marks: Map<Size, Mark>) {
+  for edit need in @needs {
+    for edit portion in need.portions { portion = portion.marked(marks.get(portion.id)) }
+  }
+}
 
 // Brings the computed items up to date. `read_recipes` is given the keys of those on the menu.
 pub fn Plan.restock(edit self, read_recipes: fn([Text]) -> Cookbook) {

@@ -4,7 +4,7 @@ import ./compare
 import ./entry { Entry }
 import ./lines { Edit, Line, SavedLine }
 import ./meals
-import ./plan { Plan }
+import ./plan { Plan, is_message }
 import ./portions { Mark, Status }
 import ./revision { Revision }
 import ./save { Save }
@@ -20,10 +20,7 @@ pub fn apply(
   changes = changes_in(saved, base)
   var plan = copy latest
   plan.lines = lines.merge(latest.lines, changes.lines, edit plan.next_id)
-  for edit need in plan.needs {
-    for edit portion in need.portions { portion = portion.marked(changes.marks.get(portion.id)) }
-  }
-
+  plan.mark(changes.marks)
   if saved.uses_crlf != base.plan.uses_crlf { plan.uses_crlf = saved.uses_crlf }
 
   plan.notices.retain(notice => not base.plan.notices.has(notice))
@@ -34,6 +31,45 @@ pub fn apply(
   plan.ensure_shopping_heading()
   plan.restock(read_recipes)
   plan
+}
+
+const unknown_origin = "a save had no revision line that I know, so only its new lines were taken."
+
+// Takes in a save that doesn't say where it started, such as the very first, or one that was cut
+// short. What it lacks may be what it never saw, so it can only add.
+pub fn adopt(latest: Plan?, saved: Save, read_recipes: fn([Text]) -> Cookbook) -> Plan {
+  var plan = latest else Plan { uses_crlf: saved.uses_crlf }
+  first_new_id = plan.next_id
+  row_words = Set.of(shopping.rows(plan.needs).map(row => row.words))
+  typed = saved.entries.filter(entry => not is_message(entry) and not row_words.has(entry.words))
+  change = Edit {
+    revision: none,
+    seen: Map(),
+    saved: typed.map(entry => SavedLine { entry, id: none }),
+  }
+
+  plan.lines = lines.merge(plan.lines, change, edit plan.next_id)
+  if latest is not none { plan.notices.push_unique(unknown_origin) }
+
+  plan.ensure_shopping_heading()
+  plan.restock(read_recipes)
+  reclaim_rows(edit plan, first_new_id)
+  plan
+}
+
+// The meals that were just added may have come with their rows, as when the history has been lost.
+// Those lines aren't handwritten, and their checks still count.
+fn reclaim_rows(edit plan: Plan, first_new_id: Size) {
+  rows = Map.of(shopping.rows(plan.needs), row => (row.words, row.portions))
+  var marks = Map<Size, Mark>()
+  for line in plan.lines.filter(line => line.id >= first_new_id and line.entry.is_checked()) {
+    for portion in rows.get(line.entry.words) else [] {
+      marks[portion.id] = Mark { status: :checked, seen_flips: 0 }
+    }
+  }
+
+  plan.lines.retain(line => line.id < first_new_id or not rows.has(line.entry.words))
+  plan.mark(marks)
 }
 
 // `marks` is by portion.

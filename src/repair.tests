@@ -89,3 +89,27 @@ test "the line endings follow whoever changed them last" {
   kitchen.save(morning.replace("[ ] soap", "[x] soap"))
   expect kitchen.open().contains("(for Pie)\r\n- [x] soap\r\n")
 }
+
+test "a save with no revision line adds, and neither removes nor checks" {
+  var kitchen = monday()
+  kitchen.save("## Shopping\n- [x] 300 g beef (for Pie)\n- [x] soap\n- [ ] milk\n")
+  expect kitchen.shown()
+    == "Mon: Pie{top}|> Watcher: {unknown_origin}"
+      + "|- [ ] 300 g beef (for Pie)|- [ ] soap|- [ ] milk"
+}
+
+test "a save that's cut short at any line erases nothing" {
+  var kitchen = monday()
+  before = kitchen.latest().plan
+  kitchen.save(kitchen.open().lines()[..each(0..=6)].join("\n"))
+  expect Plan { ..kitchen.latest().plan, notices: [] } == before
+}
+
+test "a plan whose history was lost keeps its checks, and its rows are still computed" {
+  var kitchen = Kitchen("Mon: Chili\nTue: Toast\n\n## Shopping\n- [x] soap")
+  kitchen.change("[ ] 500", "[x] 500")
+  var restarted = Kitchen(kitchen.open())
+  expect restarted.shown() == kitchen.shown()
+  restarted.change("Mon: Chili\nTue: Toast", "Mon:")
+  expect restarted.shown() == "Mon:{top}|- [x] soap"
+}
