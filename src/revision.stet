@@ -1,18 +1,26 @@
 // A version of the plan as it was published, which a save may have started from.
+import bytes { Bytes }
 import sha256
 import ./plan { PageLine, Plan }
 import ./save { Stamp }
 
 // The page is kept, and not worked out again, so that a copy is always compared with what it really
 // showed, even after the program has changed.
-pub data Revision { stamp: Stamp, plan: Plan, page: List<PageLine> }
+pub data Revision {
+  stamp: Stamp,
+  plan: Plan,
+  page: List<PageLine>,
+  last_save: Text,  // the digest of the last save that changed anything
+}
 
-pub fn Revision.new(previous: Stamp?, take plan: Plan) -> Revision {
+pub Revision is Bytes { is_saved = true }
+
+pub fn Revision.new(previous: Stamp?, take plan: Plan, last_save: Str = "") -> Revision {
   page = plan.page()
   shown = page.map(line => line.entry.text()).join("\n")
   hash = sha256.sha256("{previous?.name() else ""}\n{shown}")
   tag = hash.be32(0) else panic("a hash has 32 bytes")
-  Revision { stamp: Stamp { number: (previous?.number else 0) + 1, tag }, plan, page }
+  Revision { stamp: Stamp { number: (previous?.number else 0) + 1, tag }, plan, page, last_save }
 }
 
 pub fn Revision.text(self) -> Text {

@@ -1,0 +1,58 @@
+// Every revision that has been published, each in a file of its own. There's no telling how long an
+// editor will stay open, so none is ever removed.
+import bytes
+import io
+import ./revision { Revision }
+import ./save { Stamp }
+
+// `path` is that of the history's folder, below `top`.
+pub type History { top: read io.Folder, pub readonly path: Text, pub readonly latest: Revision? }
+
+pub data Damaged { path: Text }
+
+pub Damaged is Shown {
+  fn text(self) -> LogLine { "{@path} is damaged. Remove it to carry on." }
+}
+
+pub fn History.open(top: io.Folder, plan_name: Str) -> History {
+  var history = History { top, path: ".{plan_name}.history", latest: none }
+  history.make_folder()
+  stamps = top.list_names(history.path).filter_map(name => Stamp.from_name(name))
+  if stamps.max_by(stamp => stamp.number) is some(stamp) { history.latest = history.load(stamp) }
+  history
+}
+
+// It's private, since it holds all that the plan ever said.
+pub fn History.make_folder(self) { @top.make_folders(@path, mode: 0o700) }
+
+fn History.file_of(self, stamp: Stamp) -> Text { "{@path}/{stamp.name()}" }
+
+fn History.load(self, stamp: Stamp) -> Revision? {
+  path = @file_of(stamp)
+  saved = @top.read(path) catch io.Error { reason: :missing, .. } { return none }
+  bytes.try_decode<Revision>(saved) else fail Damaged { path: @top.name_of(path) }
+}
+
+// Returns none if that revision isn't known, or can no longer be read.
+pub fn History.find(self, stamp: Stamp) -> Revision? {
+  if @latest?.stamp == stamp { return @latest }
+  @load(stamp) catch Damaged(damaged) {
+    Log.line("{damaged.path} is damaged, so a save from that revision can only add lines")
+    none
+  }
+}
+
+// The revision is durable when this returns, so nobody is ever shown one that could be forgotten.
+pub fn History.add(edit self, take revision: Revision) {
+  @make_folder()
+  @top.save(@file_of(revision.stamp), bytes.encode(revision))
+  @latest = revision
+}
+
+// Keeps a save that can't be merged, and returns where.
+pub fn History.set_aside(self, contents: [u8], digest: Str) -> Text {
+  path = "{@path}/unreadable-{digest}"
+  @make_folder()
+  @top.save(path, contents)
+  path
+}
