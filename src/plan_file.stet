@@ -12,7 +12,7 @@ import tasks
 import ./save
 
 // `work` is the path of a private folder below `top`.
-pub type PlanFile { top: read io.Folder, pub readonly name: Text, work: Text }
+pub type PlanFile { top: read io.Folder, name: Text, work: Text }
 
 pub fn PlanFile.new(top: io.Folder, name: Str, work: Str) -> PlanFile {
   PlanFile { top, name, work }

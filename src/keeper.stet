@@ -1,0 +1,91 @@
+// Brings the plan's file and its history into agreement.
+import io
+import ./cookbook
+import ./history { History }
+import ./plan { Plan }
+import ./plan_file { PlanFile }
+import ./repair
+import ./revision { Revision }
+import ./save
+
+pub type Keeper { top: read io.Folder, plan_name: Text, history: History }
+
+pub data NotText { path: Text }
+
+pub NotText is Shown {
+  fn text(self) -> LogLine { "{@path} isn't UTF-8 text" }
+}
+
+pub fn Keeper.new(top: io.Folder, plan_name: Str) -> Keeper {
+  Keeper { top, plan_name, history: History.open(top, plan_name) }
+}
+
+// Merges every save that's waiting, and writes the result back, until the file shows the latest
+// revision. It goes by contents alone, so it can be called at any time, and again after a failure.
+// Fails with :busy if somebody is still saving.
+pub fn Keeper.settle(edit self) {
+  file = PlanFile(@top, @plan_name, @history.path)
+  loop {
+    has_all = file.collect_displaced(contents => @take_in(contents))
+    found = file.read()
+    @take_in(found)
+    text = @refresh()
+    if found == text.bytes {
+      if has_all { return }
+      fail @top.error(@plan_name, :busy)
+    }
+
+    file.publish(text, found)
+  }
+}
+
+// When this returns, whatever the contents changed is in a durable revision.
+fn Keeper.take_in(edit self, contents: [u8]) {
+  digest = plan_file.digest(contents)
+  if @history.latest is some(latest) {
+    if latest.last_save == digest or latest.text().bytes == contents { return }
+  }
+
+  (plan, reason) = @merged(contents, digest)
+  @commit(plan, digest, reason)
+}
+
+// Returns the plan with a save applied, and what to say of that in the log.
+fn Keeper.merged(self, contents: [u8], digest: Str) -> (Plan, LogLine) {
+  latest = @history.latest?.plan
+  saved = save.parse(contents) else {
+    var plan = latest else fail NotText { path: @top.name_of(@plan_name) }
+    path = @history.set_aside(contents, digest)
+    plan.notices.push_unique("a save wasn't UTF-8 text, so it was set aside as {path}")
+    return (plan, "set aside a save that wasn't UTF-8 text")
+  }
+
+  if latest is some(plan) and saved.stamp is some(stamp) and @history.find(stamp) is some(base) {
+    // Nobody has touched the watcher's own write, however old it is.
+    if base.text().bytes == contents { return (plan, "nothing changed") }
+    merged = repair.apply(plan, base, saved, keys => cookbook.load(@top, keys))
+    return (merged, "merged a save from revision {stamp.number}")
+  }
+
+  (
+    repair.adopt(latest, saved, keys => cookbook.load(@top, keys)),
+    "took in a file with no known revision",
+  )
+}
+
+// Follows any change to the recipes, and returns the text of the latest revision.
+fn Keeper.refresh(edit self) -> Text {
+  var plan = copy @latest().plan
+  plan.restock(keys => cookbook.load(@top, keys))
+  @commit(plan, @latest().last_save, "followed a change to the recipes")
+  @latest().text()
+}
+
+fn Keeper.latest(self) -> read Revision { @history.latest else panic("the file has been taken in") }
+
+// Makes a revision, unless the plan is as it was.
+fn Keeper.commit(edit self, take plan: Plan, last_save: Str, reason: LogLine) {
+  if @history.latest?.plan == plan { return }
+  @history.add(Revision(@history.latest?.stamp, plan, last_save))
+  Log.line("revision {@latest().stamp.number}: {reason}")
+}
