@@ -1,11 +1,13 @@
 // These tests run the real main on a simulated machine.
 import sim
+import tasks
 import server/scenarios {
-  CommandResult, main_host, read_file, read_file_bytes, run_command, write_file,
+  CommandResult, HostProcess, main_host, read_file, read_file_bytes, run_command, set_disk_fault,
+  start_command, wait, write_file,
 }
 
 const plan = "home/plan.txt"
-const command = "home"
+const command = "home --once"
 
 fn at_home(scene: fn()) {
   files: [(Str, [u8])] = [
@@ -117,5 +119,89 @@ test "a save at any moment of a run is never written over" with scenarios {
     _ = settle()
     jam = if saved is none { "" } else { "- [ ] jam|" }
     expect list() == "- [ ] 300 g beef (for Pie)|- [ ] soap|- [ ] eggs|{jam}- [ ] milk"
+  })
+}
+
+fn start_watching() -> HostProcess {
+  watcher = start_command("home")
+  wait(1s)
+  watcher
+}
+
+fn save(text: Str) {
+  write_file(plan, text)
+  wait(100ms)
+}
+
+test "the watcher makes one revision for each save, and none for its own writes" with scenarios {
+  at_home(() => {
+    watcher = start_watching()
+    morning = opened()
+    save(morning + "- [ ] milk\n")
+    save(morning.replace("Mon: Pie", "Mon: Pie x2"))
+    expect list() == "- [ ] 600 g beef (for Pie)|- [ ] soap|- [ ] milk"
+
+    wait(5s)  // The displaced files are cleared away at the next look.
+    wait(1m)
+    (text, changes) = (opened(), disk_changes())
+    wait(5m)
+    expect opened() == text and disk_changes() == changes
+    expect watcher.stderr().lines().size == 3 and text.contains("Revision 3-")
+  })
+}
+
+fn disk_changes() -> Int { main_host().edit_disk(disk => disk.changes_tried) }
+
+test "the watcher follows a recipe that's added or changed" with scenarios {
+  at_home(() => {
+    _ = start_watching()
+    save(opened().replace("Pie\n", "Toast\n"))
+    expect list().starts_with("> Watcher: there's no recipe for Toast")
+    for slices in [4, 6] {
+      write_file("home/recipes/toast.md", "- {slices} slices of bread")
+      wait(1s)
+      expect list() == "- [ ] {slices} slices of bread (for Toast)|- [ ] soap"
+    }
+  })
+}
+
+test "the watcher waits out a full disk, and says so once" with scenarios {
+  at_home(() => {
+    watcher = start_watching()
+    write_file(plan, opened() + "- [ ] milk\n")
+    set_disk_fault(:full)
+    wait(1m)
+    expect watcher.stderr().count("waiting to try again") == 1
+    set_disk_fault(:ok)
+    wait(10s)
+    expect list() == "- [ ] 300 g beef (for Pie)|- [ ] soap|- [ ] milk"
+  })
+}
+
+test "a second watcher refuses to start" with scenarios {
+  at_home(() => {
+    _ = start_watching()
+    expect run_command(each("home", command))
+      == CommandResult { exit_code: 1, stderr: "mealwatch: another mealwatch is using home\n" }
+  })
+}
+
+test "three people who save from one copy, in any order, all get their items in" with scenarios {
+  at_home(() => {
+    _ = start_watching()
+    morning = opened()
+    items = ["milk", "eggs", "jam"]
+    simulate(only: [], () => {
+      _ = tasks.map_index(3, person => {
+        // A save that's erased before any program could read it is beyond repair, so each person
+        // saves as soon as the file is the watcher's, which may be in the middle of its work.
+        while opened().lines().last()?.starts_with("Revision") == false { wait(1ms) }
+        write_file(plan, "{morning}{items[person]}\n")
+      })
+    })
+
+    wait(1m)
+    expect list().split('|').list().sorted()
+      == ["- [ ] 300 g beef (for Pie)", "- [ ] soap", "eggs", "jam", "milk"]
   })
 }
