@@ -1,0 +1,148 @@
+// Three people edit the plan from copies of any age. After each save, the rules are checked on the
+// file's text alone, with none of the program's own parsing.
+import ./kitchen { Kitchen }
+
+type Person = ann | bo | cy
+
+table Dinner | dish: Str  | beef: Int | onions: Int {
+  pie        | "Pie"      | 300       | 0
+  chili      | "Chili"    | 500       | 2
+  two_chilis | "Chili x2" | 1000      | 4
+  soup       | "Soup"     | 0         | 4
+}
+
+// A number picks one of the lines that the action suits.
+type Action = add_item | toggle(u8) | delete(u8) | plan_meal(Dinner) | change_meal(u8, Dinner)
+
+data Turn { person: Person, actions: List<Action>, reloads: Bool }
+
+// `added` and `flipped` have the words of the lines that came into the plan, and of those that were
+// checked or unchecked, since the editor loaded its copy.
+data Editor {
+  loaded: List<Text>,
+  lines: List<Text>,
+  added: Set<Text> = Set(),
+  flipped: Set<Text> = Set(),
+}
+
+fn lines_of(text: Str) -> List<Text> { text.lines().map(line => copy line) }
+fn Editor.new(text: Str) -> Editor { Editor { loaded: lines_of(text), lines: lines_of(text) } }
+
+fn is_meal(line: Str) -> Bool { line.starts_with("Mon ") }
+fn is_item(line: Str) -> Bool { line.contains("] item ") }
+fn is_row(line: Str) -> Bool { line.contains("(for ") }
+fn words(line: Str) -> Str { line.trim_prefix("- [ ] ").trim_prefix("- [x] ") }
+
+// The handwritten lines by their words, which `serial` makes unique.
+fn handwritten(lines: [Text]) -> Map<Text, Text> {
+  Map.of(lines.filter(line => is_meal(line) or is_item(line)), line => (copy words(line), line))
+}
+
+fn Editor.pick(self, number: u8, suits: fn(Str) -> Bool) -> Int? {
+  positions = List.filled_by(@lines.size, at => at).filter(at => suits(@lines[at]))
+  if positions.is_empty() { none } else { positions[Int(number) % positions.size] }
+}
+
+fn Editor.act(edit self, action: Action, serial: Int) {
+  match action {
+    :add_item => @lines.insert(@lines.size - 2, "- [ ] item {serial}")
+    :plan_meal(dinner) => @lines.insert(0, "Mon {serial}: {dinner.dish}")
+    :change_meal(number, dinner) => if @pick(number, is_meal) is some(at) {
+      @lines[at] = "Mon {serial}: {dinner.dish}"
+    }
+    :toggle(number) => if @pick(number, line => is_item(line) or is_row(line)) is some(at) {
+      @lines[at] = "- [{if @lines[at].contains("[x]") { " " } else { "x" }}] {words(@lines[at])}"
+    }
+    :delete(number) => if @pick(number, line => is_item(line) or is_meal(line)) is some(at) {
+      @lines.remove(at)
+    }
+  }
+}
+
+// Adds up the rows of one ingredient that start with `box`, in grams or by count.
+fn listed(lines: [Text], box: Str, ingredient: Str) -> Int {
+  rows = lines.filter(line => is_row(line) and line.starts_with(box) and line.contains(ingredient))
+  rows.sum(row => {
+    number = words(row).cut(' ').0.to_float() else panic("a row starts with a number")
+    (if row.contains(" kg ") { number * 1000.0 } else { number }).round().to_int_clamped(0, 1 << 40)
+  })
+}
+
+fn Editor.note_changes(edit self, before: [Text], after: [Text]) {
+  was = handwritten(before)
+  for key, line in handwritten(after) {
+    if not was.has(key) { @added.add(key) } else if was[key] != line { @flipped.add(key) }
+  }
+}
+
+fn check_handwritten(editor: Editor, before: [Text], after: [Text]) {
+  (loaded, saved) = (handwritten(editor.loaded), handwritten(editor.lines))
+  (was, now) = (handwritten(before), handwritten(after))
+  expect now.size == after.count(line => is_meal(line) or is_item(line))  // Nothing is doubled.
+
+  for key in loaded.keys() + saved.keys() + was.keys() + now.keys() {
+    if loaded.get(key) == saved.get(key) {
+      expect now.get(key) == was.get(key)  // They hadn't seen it, or didn't touch it.
+    } else if not loaded.has(key) {
+      expect now.has(key)  // They typed it.
+    } else if editor.added.has(key) and was.has(key) {
+      expect now.has(key)  // It has gone and come back, so this isn't the line that they saw.
+    } else if not saved.has(key) {
+      is_wanted_again = editor.flipped.has(key) and was.get(key)?.contains("[ ]") == true
+      expect now.has(key) == is_wanted_again  // They deleted it.
+    } else if not was.has(key) {
+      expect now.has(key) == saved[key].contains("[ ]")  // Unchecking brings it back.
+    } else {
+      expect now[key] == if editor.flipped.has(key) { was[key] } else { saved[key] }
+    }
+  }
+
+  heading = after.find("## Shopping") else panic("there's a shopping section")
+  expect not after[..heading].any(line => is_item(line))
+    and not after[heading..].any(line => is_meal(line))
+}
+
+fn check_amounts(editor: Editor, before: [Text], after: [Text]) {
+  dinners =
+    after.filter_map(line => Dinner.all.first_where(dinner => line.ends_with(": {dinner.dish}")))
+  expect listed(after, "- [", "beef") == dinners.sum(dinner => dinner.beef)
+  expect listed(after, "- [", "onions") == dinners.sum(dinner => dinner.onions)
+
+  for ingredient in ["beef", "onions"] {
+    expect listed(after, "- [x]", ingredient)
+      <= listed(before, "- [x]", ingredient) + listed(editor.lines, "- [x]", ingredient)
+  }
+}
+
+test "the rules hold whoever saves, from however old a copy" (turns: List<Turn>) {
+  var kitchen = Kitchen("Mon 1: Chili\nMon 2: Pie\n\n## Shopping\n- [ ] item 3\n- [x] item 4")
+  var editors = List.filled(3, Editor(kitchen.open())), serial = 4
+  for turn in turns {
+    edit editor = editors[Int(turn.person)]
+    for action in turn.actions {
+      serial += 1
+      editor.act(action, serial)
+    }
+
+    before = lines_of(kitchen.open())
+    text = editor.lines.join("\n")
+    kitchen.save(text)
+    merged = kitchen.open()
+    check_handwritten(editor, before, lines_of(merged))
+    check_amounts(editor, before, lines_of(merged))
+
+    // Whoever has the latest revision gets just what they saved.
+    if editor.loaded == before {
+      expect handwritten(lines_of(merged)).values() == handwritten(editor.lines).values()
+    }
+
+    // Neither the same save again nor the watcher's own write changes anything.
+    for again in [text, merged] {
+      kitchen.save(again)
+      expect kitchen.open() == merged
+    }
+
+    for edit other in editors { other.note_changes(before, lines_of(merged)) }
+    if turn.reloads { editors[Int(turn.person)] = Editor(merged) }
+  }
+}
