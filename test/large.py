@@ -1,0 +1,40 @@
+#!/usr/bin/env python3
+# Runs the built program, $PROGRAM, on far more than a family would have: 1,000 recipes, ten years
+# of dinners and 20,000 handwritten items.
+import os
+import random
+import subprocess
+import time
+from pathlib import Path
+
+plan = Path("home/plan.txt")
+
+
+def save(what, lines):
+    plan.write_text("\n".join(lines) + "\n")
+    started = time.monotonic()
+    subprocess.run([os.environ["PROGRAM"], "home", "--once"], check=True, timeout=60)
+    print(f"{what}: {time.monotonic() - started:.2f} s")
+    return plan.read_text().splitlines()
+
+
+Path("home/recipes").mkdir(parents=True)
+for recipe in range(1000):
+    spices = "".join(f"- 1 tsp spice {(recipe * 7 + n) % 3000}\n" for n in range(15))
+    Path(f"home/recipes/dish-{recipe}.txt").write_text("- 100 g rice\n" + spices)
+
+meals = [f"Mon {day}: Dish {day % 1000}" for day in range(3650)]
+items = [f"- [ ] item {number}" for number in range(20000)]
+morning = save("the first run", meals + ["## Shopping"] + items)
+assert any(line.startswith("- [ ] 365 kg rice (for ") for line in morning)
+
+save("one more item", morning + ["- [ ] milk"])
+latest = save("everything checked", [line.replace("[ ]", "[x]") for line in morning])
+assert [line for line in latest if "[ ]" in line] == ["- [ ] milk"]
+
+random.seed(1)
+shuffled = save("everything shuffled", random.sample(morning, len(morning)))
+assert sum("item" in line for line in shuffled) == 20000 and "- [ ] milk" in shuffled
+
+latest = save("everything deleted", morning[-1:])
+assert [line for line in latest[:-1] if line] in (["## Shopping", "- [ ] milk"], ["- [ ] milk", "## Shopping"])
