@@ -24,6 +24,12 @@ pub fn Keeper.new(top: io.Folder, plan_name: Str) -> Keeper {
 // revision. It goes by contents alone, so it can be called at any time, and again after a failure.
 // Fails with :busy if somebody is still saving.
 pub fn Keeper.settle(edit self) {
+  // The file is only rewritten if it differs from what would be written, and once it's taken in.
+  claim before PlanFile.publish(_, text, replaced) { text.bytes != replaced }
+  claim before PlanFile.publish(_, _, replaced) {
+    last Keeper.take_in(contents: replaced) returned _
+  }
+
   file = PlanFile(@top, @plan_name, @history.path)
   loop {
     has_all = file.collect_displaced(contents => @take_in(contents))

@@ -29,16 +29,41 @@ data Findings {
   additions: List<(Place, Entry)> = [],
 }
 
+pub spec fn holds(lines: [Line], line: Line) -> Bool {
+  any other in lines {
+    other.id == line.id and other.entry.words == line.entry.words
+  }
+}
+
+spec fn is_placed(placed: [(Place, Line)], line: Line) -> Bool {
+  any other in placed {
+    other.1.id == line.id and other.1.entry.words == line.entry.words
+  }
+}
+
 pub fn merge(latest: [Line], change: Edit, edit next_id: Size) -> List<Line> {
+  // A line that the save's copy didn't have is still there, in the same words.
+  claim every line in latest {
+    if not change.seen.has(line.id) { holds(result, line) }
+  }
+
   findings = examine(latest, change)
   var placed = List<(Place, Line)>()
   for at, line in latest {
+    invariant every done in latest[..at] {
+      if not change.seen.has(done.id) { is_placed(placed, done) }
+    }
+
     if line.after(change, findings.entries.get(line.id)) is some(kept) {
       placed.push((findings.moves.get(line.id) else (at, 0), kept))
     }
   }
 
   for (place, entry) in findings.additions {
+    invariant every line in latest {
+      if not change.seen.has(line.id) { is_placed(placed, line) }
+    }
+
     placed.push((place, Line { id: next_id, entry, typed_on: change.revision }))
     next_id += 1
   }

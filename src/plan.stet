@@ -25,6 +25,8 @@ pub fn is_message(entry: Entry) -> Bool { entry.words.starts_with(message_start)
 
 // `marks` is by portion.
 pub fn Plan.mark(edit self, marks: Map<Size, Mark>) {
+  claim @lines == old @lines
+
   for edit need in @needs {
     for edit portion in need.portions { portion = portion.marked(marks.get(portion.id)) }
   }
@@ -32,12 +34,17 @@ pub fn Plan.mark(edit self, marks: Map<Size, Mark>) {
 
 // Brings the computed items up to date. `read_recipes` is given the keys of those on the menu.
 pub fn Plan.restock(edit self, read_recipes: fn([Text]) -> Cookbook) {
+  // Whatever the meals and the recipes say, the handwritten lines are left alone.
+  claim @lines == old @lines
+
   menu = meals.menu(@lines.map(line => line.entry))
   restocked = shopping.restock(@needs, menu, read_recipes(menu.keys()), edit @next_id)
   (@needs, @problems) = (restocked.needs, restocked.problems)
 }
 
 pub fn Plan.ensure_shopping_heading(edit self) {
+  claim every line in old @lines { @lines.has(line) }
+
   if @lines.any(line => line.entry.is_shopping_heading()) { return }
   if @lines.last()?.entry.is_blank() == false { @append("") }
   @append("## Shopping")

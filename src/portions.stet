@@ -26,17 +26,36 @@ table overrides(mark: Status, current: Status) -> Bool {
 }
 
 pub fn Portion.marked(self, mark: Mark?) -> Portion {
+  claim result.id == @id and result.amount == @amount
+  claim if mark is none { result == self }
+
   Mark { status, seen_flips } = mark else return self
   applies = if seen_flips == @flips { status != @status } else { overrides(status, @status) }
   if applies { Portion { ..self, status, flips: @flips + 1 } } else { self }
 }
 
-// Returns portions that add up to `wanted`.
+spec fn total(portions: [Portion]) -> Int { portions.sum(portion => portion.amount) }
+
+// How much the list doesn't ask anyone to buy.
+spec fn settled(portions: [Portion]) -> Int {
+  portions.sum(portion => if portion.status is :open { 0 } else { portion.amount })
+}
+
 pub fn resized(portions: [Portion], wanted: Amount, edit next_id: Size) -> List<Portion> {
+  claim total(result) == wanted
+  claim if total(portions) == wanted { result == portions }
+
+  // Changing a meal never makes anything count as bought.
+  claim settled(result) <= settled(portions)
+
   if portions.sum(portion => portion.amount) == wanted { return copy portions }
 
   var kept = List<Portion>(), left: Int = wanted
-  for portion in portions.sorted_by(portion => Int(portion.status)) {
+  ordered = portions.sorted_by(portion => Int(portion.status))
+  for at, portion in ordered {
+    invariant settled(kept) <= settled(ordered[..at])
+    invariant left >= 0 and total(kept) + left == wanted
+
     if left > 0 {
       amount = min(portion.amount, left)
       kept.push(Portion { ..portion, amount })

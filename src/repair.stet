@@ -17,6 +17,11 @@ pub fn apply(
   saved: Save,
   read_recipes: fn([Text]) -> Cookbook,
 ) -> Plan {
+  // A save never erases or rewords a handwritten line that wasn't in the revision it started from.
+  claim every line in latest.lines {
+    if base.plan.lines.all(seen => seen.id != line.id) { lines.holds(result.lines, line) }
+  }
+
   changes = changes_in(saved, base)
   var plan = copy latest
   plan.lines = lines.merge(latest.lines, changes.lines, edit plan.next_id)
@@ -38,8 +43,12 @@ const unknown_origin = "a save had no revision line that I know, so only its new
 // Takes in a save that doesn't say where it started, such as the very first, or one that was cut
 // short. What it lacks may be what it never saw, so it can only add.
 pub fn adopt(latest: Plan?, saved: Save, read_recipes: fn([Text]) -> Cookbook) -> Plan {
+  claim if latest is some(before) {
+    every line in before.lines { lines.holds(result.lines, line) }
+  }
+
   var plan = latest else Plan { uses_crlf: saved.uses_crlf }
-  first_new_id = plan.next_id
+  earlier_ids = Set.of(plan.lines.map(line => line.id))
   row_words = Set.of(shopping.rows(plan.needs).map(row => row.words))
   typed = saved.entries.filter(entry => not is_message(entry) and not row_words.has(entry.words))
   change = Edit {
@@ -53,22 +62,26 @@ pub fn adopt(latest: Plan?, saved: Save, read_recipes: fn([Text]) -> Cookbook) -
 
   plan.ensure_shopping_heading()
   plan.restock(read_recipes)
-  reclaim_rows(edit plan, first_new_id)
+  reclaim_rows(edit plan, earlier_ids)
   plan
 }
 
 // The meals that were just added may have come with their rows, as when the history has been lost.
 // Those lines aren't handwritten, and their checks still count.
-fn reclaim_rows(edit plan: Plan, first_new_id: Size) {
+fn reclaim_rows(edit plan: Plan, earlier_ids: Set<Size>) {
+  claim every line in old plan.lines {
+    if earlier_ids.has(line.id) { plan.lines.has(line) }
+  }
+
   rows = Map.of(shopping.rows(plan.needs), row => (row.words, row.portions))
   var marks = Map<Size, Mark>()
-  for line in plan.lines.filter(line => line.id >= first_new_id and line.entry.is_checked()) {
+  for line in plan.lines.filter(line => not earlier_ids.has(line.id) and line.entry.is_checked()) {
     for portion in rows.get(line.entry.words) else [] {
       marks[portion.id] = Mark { status: :checked, seen_flips: 0 }
     }
   }
 
-  plan.lines.retain(line => line.id < first_new_id or not rows.has(line.entry.words))
+  plan.lines.retain(line => earlier_ids.has(line.id) or not rows.has(line.entry.words))
   plan.mark(marks)
 }
 
@@ -76,6 +89,8 @@ fn reclaim_rows(edit plan: Plan, first_new_id: Size) {
 data Changes { lines: Edit, marks: Map<Size, Mark> }
 
 fn changes_in(saved: Save, base: Revision) -> Changes {
+  claim every id, _ in result.lines.seen { base.plan.lines.any(line => line.id == id) }
+
   var kept = List.filled<Entry?>(base.page.size, none), saved_lines = List<SavedLine>()
   for at, origin in compare.origins(base.page.map(line => line.entry), saved.entries) {
     entry = saved.entries[at]
