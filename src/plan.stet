@@ -26,9 +26,13 @@ pub fn is_message(entry: Entry) -> Bool { entry.words.starts_with(message_start)
 // `marks` is by portion.
 pub fn Plan.mark(edit self, marks: Map<Size, Mark>) {
   claim @lines == old @lines
+  claim @needs.size == old @needs.size
+  claim every at, need in old @needs {
+    @needs[at].portions == need.portions.map(portion => portion.marked(marks.get(portion.id)))
+  }
 
   for edit need in @needs {
-    for edit portion in need.portions { portion = portion.marked(marks.get(portion.id)) }
+    need.portions = need.portions.map(portion => portion.marked(marks.get(portion.id)))
   }
 }
 

@@ -4,7 +4,7 @@ import ./compare
 import ./entry { Entry }
 import ./lines { Edit, Line, SavedLine }
 import ./meals
-import ./plan { Plan, is_message }
+import ./plan { Plan, Source, is_message }
 import ./portions { Mark, Status }
 import ./revision { Revision }
 import ./save { Save }
@@ -38,7 +38,7 @@ pub fn apply(
   plan
 }
 
-const unknown_origin = "a save had no revision line that I know, so only its new lines were taken."
+const unknown_origin = "a save had no known revision line, so only its new lines were taken."
 
 // Takes in a save that doesn't say where it started, such as the very first, or one that was cut
 // short. What it lacks may be what it never saw, so it can only add.
@@ -88,8 +88,15 @@ fn reclaim_rows(edit plan: Plan, earlier_ids: Set<Size>) {
 // `marks` is by portion.
 data Changes { lines: Edit, marks: Map<Size, Mark> }
 
+spec fn shows(source: Source, id: Size) -> Bool {
+  source is :row(portions) | :left_off(portions) and portions.any(portion => portion.id == id)
+}
+
 fn changes_in(saved: Save, base: Revision) -> Changes {
   claim every id, _ in result.lines.seen { base.plan.lines.any(line => line.id == id) }
+
+  // A save can only check, uncheck or leave off the portions that its own copy showed.
+  claim every id, _ in result.marks { base.page.any(line => shows(line.source, id)) }
 
   var kept = List.filled<Entry?>(base.page.size, none), saved_lines = List<SavedLine>()
   for at, origin in compare.origins(base.page.map(line => line.entry), saved.entries) {
