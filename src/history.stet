@@ -17,18 +17,20 @@ pub Damaged is Shown {
 pub fn History.open(top: io.Folder, plan_name: Str) -> History {
   var history = History { top, path: ".{plan_name}.history", latest: none }
   history.make_folder()
-  stamps = top.list_names(history.path).filter_map(name => Stamp.from_name(name))
-  if stamps.max_by(stamp => stamp.number) is some(stamp) { history.latest = history.load(stamp) }
+  top.sync(history.path)  // A run that was killed may have left its last revision unsynced.
+  numbers = top.list_names(history.path).filter_map(name => u32.of(try name.to_u64()))
+  if numbers.max() is some(number) { history.latest = history.load(number) }
   history
 }
 
 // It's private, since it holds all that the plan ever said.
 pub fn History.make_folder(self) { @top.make_folders(@path, mode: 0o700) }
 
-fn History.file_of(self, stamp: Stamp) -> Text { "{@path}/{stamp.name()}" }
+// The name has no tag, so a revision whose save failed is replaced by the next with its number.
+fn History.file_of(self, number: u32) -> Text { "{@path}/{number}" }
 
-fn History.load(self, stamp: Stamp) -> Revision? {
-  path = @file_of(stamp)
+fn History.load(self, number: u32) -> Revision? {
+  path = @file_of(number)
   saved = @top.read(path) catch io.Error { reason: :missing, .. } { return none }
   bytes.try_decode<Revision>(saved) else fail Damaged { path: @top.name_of(path) }
 }
@@ -36,16 +38,18 @@ fn History.load(self, stamp: Stamp) -> Revision? {
 // Returns none if that revision isn't known, or can no longer be read.
 pub fn History.find(self, stamp: Stamp) -> Revision? {
   if @latest?.stamp == stamp { return @latest }
-  @load(stamp) catch Damaged(damaged) {
+  found = @load(stamp.number) catch Damaged(damaged) {
     Log.line("{damaged.path} is damaged, so a save from that revision can only add lines")
-    none
+    return none
   }
+
+  if found?.stamp == stamp { found } else { none }
 }
 
 // The revision is durable when this returns, so nobody is ever shown one that could be forgotten.
 pub fn History.add(edit self, take revision: Revision) {
   @make_folder()
-  @top.save(@file_of(revision.stamp), bytes.encode(revision))
+  @top.save(@file_of(revision.stamp.number), bytes.encode(revision))
   @latest = revision
 }
 

@@ -28,8 +28,23 @@ test "every revision outlasts a power failure, and is found only by its own tag"
 test "a damaged old revision is unknown, and a damaged latest one is refused" {
   top = io.Folder.open_or_create("home")
   stamps = filled(top)
-  top.save(".plan.history/{stamps[2].name()}", "junk")
+  top.save(".plan.history/{stamps[2].number}", "junk")
   expect History.open(top, "plan").find(stamps[2]) is none
-  top.save(".plan.history/{stamps[11].name()}", "junk")
+  top.save(".plan.history/{stamps[11].number}", "junk")
   expect History.open(top, "plan") fails Damaged { .. }
+}
+
+// A save can fail after its file has appeared, and the next revision then has the same number.
+test "a revision that was never published gives way to the one that took its number" {
+  top = io.Folder.open_or_create("home")
+  stamps = filled(top)
+  var failed = History.open(top, "plan"), retried = History.open(top, "plan")
+  rivals = [false, true].map(has_notice => Revision(stamps[11], Plan {
+    notices: if has_notice { ["a"] } else { [] },
+  }))
+
+  first = each(0, 1)
+  failed.add(rivals[first])
+  retried.add(rivals[1 - first])
+  expect History.open(top, "plan").latest == rivals[1 - first]
 }

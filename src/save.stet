@@ -12,7 +12,7 @@ const stamp_end = " (please leave this line as it is)"
 
 pub fn Stamp.name(self) -> Text { "{@number}-{@tag.hex(8)}" }
 
-pub fn Stamp.from_name(name: Str) -> Stamp? {
+fn Stamp.from_name(name: Str) -> Stamp? {
   (number, some(tag)) = name.cut('-') else return none
   stamp = Stamp {
     number: try u32.of(try number.parse_digits(10)),
