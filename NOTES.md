@@ -15,3 +15,40 @@
    contributed, and leaves handwritten items alone.
 4. The watcher's own write never sets off another rewrite.
 5. The watcher never writes over a save that it hasn't read, even if it's killed or the power fails.
+
+## Other rules
+Handwritten lines:
+- Rewording a line is deleting it and adding another. If two people reword it, both versions stay.
+- If two copies add the same words, the line appears once, and stays checked if it was.
+- A check or an uncheck is ignored if someone else has checked or unchecked that line since.
+- Unchecking an item wins over someone else's deleting it, whichever is saved first.
+- A line with a checkbox is never a meal. Any other line that starts with a day is one, wherever it
+  is, and remarks in parentheses are ignored.
+
+Computed items:
+- They go just under the first `Shopping` or `Shopping list` heading, in alphabetical order.
+- A check belongs to a recipe's amount. It stays if the meal moves to another day, and goes when the
+  recipe leaves the plan. It doesn't pass to another recipe that needs the same thing.
+- When less is needed, the open amount shrinks before the checked one.
+- Rewording a computed item leaves it off the list, and makes the new words a handwritten item.
+- Amounts add up if the name and the unit match, whatever the case or the English plural. Only g and
+  kg, and ml and l, are converted. A line like "salt" or "2-3 carrots" is listed in its own words.
+- A recipe that's missing or unusable gets a message in the plan, and its earlier ingredients are
+  used while it stays on the menu. An empty recipe means that there's nothing to buy.
+
+Odd saves:
+- A save with no known revision line, such as one that was cut short, only adds lines, and gets a
+  message. Old meals and rows in it come back as handwritten lines.
+- A message about a save stays until someone who has seen it saves a change.
+- A save that isn't UTF-8 is set aside in the history's folder, and the plan is put back. On the
+  first run, such a file is refused and left alone.
+- Line endings follow whoever changed them last. A byte-order mark and blank last lines are dropped.
+
+The system:
+- A plan that's open for writing, or missing, is waited for and never recreated. With `--once` that's
+  an error, and so is a plan that's missing at the start.
+- The plan keeps its permissions. Links to it or to recipes aren't followed.
+- A disk that can't swap two files, such as NFS, is refused. So is a second watcher in one folder.
+- The history is private to the watcher's user, and is never pruned. Its older files can be deleted,
+  after which a save from one of those revisions can only add.
+- The exit code is 1 for a failure, and 2 for a wrong command line.
