@@ -16,6 +16,15 @@ pub fn origins(before: [Entry], after: [Entry]) -> List<Size?> {
   found
 }
 
+// Returns, for each line of `typed`, the position of a line of `others` that has the same words,
+// wherever that is. A line is paired with one that's checked as it is, if there is one.
+pub fn twins(others: [Entry], typed: [Entry]) -> List<Size?> {
+  var found = List.filled<Size?>(typed.size, none)
+  pair_leftovers(others, typed, edit found, entry => "{entry.is_checked()} {entry.words}")
+  pair_leftovers(others, typed, edit found, entry => entry.words)
+  found
+}
+
 fn pair_leftovers(before: [Entry], after: [Entry], edit found: [Size?], key: fn(Entry) -> Text) {
   paired = Set.of(found.filter_map(origin => origin))
   var unpaired = Map<Text, List<Size>>()

@@ -11,18 +11,34 @@ table Dinner | dish: Str  | beef: Int | onions: Int {
   soup       | "Soup"     | 0         | 4
 }
 
+// Things that several people may think of.
+table Staple   | line: Str {
+  milk         | "- [ ] item milk"
+  checked_milk | "- [x] item milk"
+  eggs         | "- [ ] item eggs"
+  checked_eggs | "- [x] item eggs"
+}
+
 // A number picks one of the lines that the action suits.
-type Action = add_item | toggle(u8) | delete(u8) | plan_meal(Dinner) | change_meal(u8, Dinner)
+type Action =
+  | add_item
+  | add_staple(Staple)
+  | toggle(u8)
+  | delete(u8)
+  | plan_meal(Dinner)
+  | change_meal(u8, Dinner)
 
 data Turn { person: Person, actions: List<Action>, reloads: Bool }
 
 // `added` and `flipped` have the words of the lines that came into the plan, and of those that were
-// checked or unchecked, since the editor loaded its copy.
+// checked or unchecked, since the editor loaded its copy. `may_be_mine` has those that were added
+// from a copy of the same revision, and not flipped since.
 data Editor {
   loaded: List<Text>,
   lines: List<Text>,
   added: Set<Text> = Set(),
   flipped: Set<Text> = Set(),
+  may_be_mine: Set<Text> = Set(),
 }
 
 fn lines_of(text: Str) -> List<Text> { text.lines().map(line => copy line) }
@@ -33,7 +49,7 @@ fn is_item(line: Str) -> Bool { line.contains("] item ") }
 fn is_row(line: Str) -> Bool { line.contains("(for ") }
 fn words(line: Str) -> Str { line.trim_prefix("- [ ] ").trim_prefix("- [x] ") }
 
-// The handwritten lines by their words, which `serial` makes unique.
+// The handwritten lines by their words, which no copy has twice.
 fn handwritten(lines: [Text]) -> Map<Text, Text> {
   Map.of(lines.filter(line => is_meal(line) or is_item(line)), line => (copy words(line), line))
 }
@@ -46,6 +62,9 @@ fn Editor.pick(self, number: u8, suits: fn(Str) -> Bool) -> Int? {
 fn Editor.act(edit self, action: Action, serial: Int) {
   match action {
     :add_item => @lines.insert(@lines.size - 2, "- [ ] item {serial}")
+    :add_staple(staple) => if not handwritten(@lines).has(words(staple.line)) {
+      @lines.insert(@lines.size - 2, staple.line)
+    }
     :plan_meal(dinner) => @lines.insert(0, "Mon {serial}: {dinner.dish}")
     :change_meal(number, dinner) => if @pick(number, is_meal) is some(at) {
       @lines[at] = "Mon {serial}: {dinner.dish}"
@@ -68,10 +87,17 @@ fn listed(lines: [Text], box: Str, ingredient: Str) -> Int {
   })
 }
 
-fn Editor.note_changes(edit self, before: [Text], after: [Text]) {
+fn Editor.note_changes(edit self, started_from: [Text], before: [Text], after: [Text]) {
   was = handwritten(before)
   for key, line in handwritten(after) {
-    if not was.has(key) { @added.add(key) } else if was[key] != line { @flipped.add(key) }
+    if not was.has(key) {
+      @added.add(key)
+      _ = @may_be_mine.swap_remove(key)
+      if started_from == @loaded { @may_be_mine.add(key) }
+    } else if was[key] != line {
+      @flipped.add(key)
+      _ = @may_be_mine.swap_remove(key)
+    }
   }
 }
 
@@ -83,10 +109,14 @@ fn check_handwritten(editor: Editor, before: [Text], after: [Text]) {
   for key in loaded.keys() + saved.keys() + was.keys() + now.keys() {
     if loaded.get(key) == saved.get(key) {
       expect now.get(key) == was.get(key)  // They hadn't seen it, or didn't touch it.
+    } else if not loaded.has(key) and not was.has(key) {
+      expect now.get(key) == saved[key]  // They typed it.
     } else if not loaded.has(key) {
-      expect now.has(key)  // They typed it.
+      // It has been typed twice, which may add a check, and never takes one away.
+      checks_it = editor.may_be_mine.has(key) and saved[key].contains("[x]")
+      expect now.get(key) == if checks_it { saved[key] } else { was[key] }
     } else if editor.added.has(key) and was.has(key) {
-      expect now.has(key)  // It has gone and come back, so this isn't the line that they saw.
+      expect now.get(key) == was[key]  // It has gone and come back, so it isn't the line they saw.
     } else if not saved.has(key) {
       is_wanted_again = editor.flipped.has(key) and was.get(key)?.contains("[ ]") == true
       expect now.has(key) == is_wanted_again  // They deleted it.
@@ -142,7 +172,8 @@ test "the rules hold whoever saves, from however old a copy" (turns: List<Turn>)
       expect kitchen.open() == merged
     }
 
-    for edit other in editors { other.note_changes(before, lines_of(merged)) }
+    started_from = copy editor.loaded
+    for edit other in editors { other.note_changes(started_from, before, lines_of(merged)) }
     if turn.reloads { editors[Int(turn.person)] = Editor(merged) }
   }
 }

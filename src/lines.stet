@@ -3,6 +3,7 @@
 // Each line has an id for as long as it's in the plan, and its words never change. So a save can
 // only remove the very lines that its copy had, and not later ones that happen to read the same.
 import diff
+import ./compare
 import ./entry { Entry }
 
 pub data Line {
@@ -35,10 +36,18 @@ pub spec fn holds(lines: [Line], line: Line) -> Bool {
   }
 }
 
-spec fn is_placed(placed: [(Place, Line)], line: Line) -> Bool {
-  any other in placed {
-    other.1.id == line.id and other.1.entry.words == line.entry.words
+// Whether `now` is what a save from `revision` may leave of a line that it hadn't seen. That's the
+// very same line, checkbox and all, unless it's an unchecked one that this editor may have typed.
+pub spec fn is_spared(line: Line, now: Line, revision: u32?) -> Bool {
+  if line.entry.is_checked() or line.flips > 0 or revision is none or line.typed_on != revision {
+    now == line
+  } else {
+    now.id == line.id and now.entry.words == line.entry.words
   }
+}
+
+spec fn is_placed(placed: [(Place, Line)], line: Line, revision: u32?) -> Bool {
+  any other in placed { is_spared(line, other.1, revision) }
 }
 
 pub fn merge(latest: [Line], change: Edit, edit next_id: Size) -> List<Line> {
@@ -47,11 +56,18 @@ pub fn merge(latest: [Line], change: Edit, edit next_id: Size) -> List<Line> {
     if not change.seen.has(line.id) { holds(result, line) }
   }
 
+  // It keeps its check too.
+  claim every line in latest {
+    if not change.seen.has(line.id) {
+      any now in result { is_spared(line, now, change.revision) }
+    }
+  }
+
   findings = examine(latest, change)
   var placed = List<(Place, Line)>()
   for at, line in latest {
     invariant every done in latest[..at] {
-      if not change.seen.has(done.id) { is_placed(placed, done) }
+      if not change.seen.has(done.id) { is_placed(placed, done, change.revision) }
     }
 
     if line.after(change, findings.entries.get(line.id)) is some(kept) {
@@ -61,7 +77,7 @@ pub fn merge(latest: [Line], change: Edit, edit next_id: Size) -> List<Line> {
 
   for (place, entry) in findings.additions {
     invariant every line in latest {
-      if not change.seen.has(line.id) { is_placed(placed, line) }
+      if not change.seen.has(line.id) { is_placed(placed, line, change.revision) }
     }
 
     placed.push((place, Line { id: next_id, entry, typed_on: change.revision }))
@@ -75,9 +91,11 @@ pub fn merge(latest: [Line], change: Edit, edit next_id: Size) -> List<Line> {
 // Returns what becomes of one of the latest lines, given how the save has it, if at all.
 fn Line.after(self, change: Edit, saved: Entry?) -> Line? {
   seen = change.seen.get(@id) else {
-    // An editor that hasn't reloaded may check off a line that it added in an earlier save.
+    // An editor that hasn't reloaded may check off a line that it added in an earlier save. It
+    // can't uncheck one, since that may be somebody else's, who has bought it.
     may_be_theirs = @typed_on is not none and @typed_on == change.revision and @flips == 0
-    return if may_be_theirs and saved is some(entry) { @styled_as(entry) } else { self }
+    may_restyle = may_be_theirs and not @entry.is_checked()
+    return if may_restyle and saved is some(entry) { @styled_as(entry) } else { self }
   }
 
   was_flipped_since = @flips != seen.flips
@@ -98,14 +116,14 @@ fn Line.styled_as(self, saved: Entry) -> Line {
 type Cursor {
   latest: [Line],
   change: read Edit,
-  positions: Map<Size, Size>,     // by id
-  sections: List<Size>,           // for each line, how many headings down to it the save had seen
-  unseen: Map<Text, List<Size>>,  // the positions that no line has matched yet, last first
+  positions: Map<Size, Size>,  // by id
+  sections: List<Size>,        // for each line, how many headings down to it the save had seen
+  twins: Map<Size, Size>,      // positions in `latest`, by position in the save
   at: Int = -1,
 }
 
 fn Cursor.new(latest: [Line], change: Edit) -> Cursor {
-  var cursor = Cursor { latest, change, positions: Map(), sections: [], unseen: Map() }
+  var cursor = Cursor { latest, change, positions: Map(), sections: [], twins: Map() }
   var headings = 0
   for at, line in latest {
     if change.seen.has(line.id) and line.entry.is_heading() { headings += 1 }
@@ -113,11 +131,27 @@ fn Cursor.new(latest: [Line], change: Edit) -> Cursor {
     cursor.positions[line.id] = at
   }
 
-  for at, line in reverse latest {
-    if not change.seen.has(line.id) { cursor.unseen.get_or_insert(line.entry.words, []).push(at) }
+  cursor.find_twins()
+  cursor
+}
+
+// Pairs the lines that the save would add with those that were added since its copy was made.
+fn Cursor.find_twins(edit self) {
+  var unseen = List<Size>(), wanted = List<Size>()
+  for at, line in @latest {
+    if not @change.seen.has(line.id) { unseen.push(at) }
   }
 
-  cursor
+  for at, line in @change.saved {
+    is_present = line.id is some(id) and @positions.has(id)
+    if not is_present and @change.asks_for(line) { wanted.push(at) }
+  }
+
+  found =
+    compare.twins(unseen.map(at => @latest[at].entry), wanted.map(at => @change.saved[at].entry))
+  for index, twin in found {
+    if twin is some(other) { @twins[wanted[index]] = unseen[other] }
+  }
 }
 
 // Moves to a line that the save had seen. If that's gone, it passes what took its place.
@@ -131,9 +165,9 @@ fn Cursor.pass(edit self, id: Size) {
 
 // Returns the id of a line with the same words that was added since the save's copy was made. That
 // happens when two people think of the same thing, and whenever one editor saves twice.
-fn Cursor.pass_twin(edit self, entry: Entry) -> Size? {
-  edit positions = @unseen.get(entry.words) else return none
-  twin = try positions.pop()
+fn Cursor.pass_twin(edit self, saved_at: Size) -> Size? {
+  twin = try @twins.get(saved_at)
+  entry = @change.saved[saved_at].entry
   section = if @at < 0 { 0 } else { @sections[@at] }
   is_nearby = if entry.is_blank() { twin == @at + 1 } else { @sections[twin] == section }
   if is_nearby { @at = twin }
@@ -156,7 +190,7 @@ fn examine(latest: [Line], change: Edit) -> Findings {
       findings.entries[kept] = entry
       if step is :added(_) { findings.moves[kept] = place }
     } else if change.asks_for(change.saved[at]) {
-      if cursor.pass_twin(entry) is some(twin) {
+      if cursor.pass_twin(at) is some(twin) {
         findings.entries[twin] = entry
       } else {
         findings.additions.push((place, entry))

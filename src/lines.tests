@@ -39,6 +39,11 @@ test both {
   "[ ] a ", "[ ] a", "[x] a "                 => "[x] a "
   "a|b|c", "a|b|c|d", "c|a|b"                 => "c|a|b|d"
   "a|b", "a|[ ] c|b", "a|b|- [ ] c"           => "a|- [ ] c|b"
+  "a", "a|[x] milk", "a|[ ] milk"             => "a|[x] milk"
+  "a", "a|[x] milk", "a|milk"                 => "a|[x] milk"
+  "a", "a|[ ] milk", "a|[x] milk"             => "a|[x] milk"
+  "a", "a|[x] b", "a|[ ] b|[x] b"             => "a|[ ] b|[x] b"
+  "a", "a|[ ] b", "a|[x] b|[ ] b"             => "a|[x] b|[ ] b"
   "a|b|c", "a|b1|c", "a|b2|c"                 => "a|b1|b2|c"
   "a|b|c", "a1|b1|c", "a|b2|c"                => "a1|b1|b2|c"
   "a|b", "a1|b", "b"                          => "a1|b"

@@ -22,6 +22,13 @@ pub fn apply(
     if base.plan.lines.all(seen => seen.id != line.id) { lines.holds(result.lines, line) }
   }
 
+  // Nor does it uncheck one, or touch one that was typed on another revision.
+  claim every line in latest.lines {
+    if base.plan.lines.all(seen => seen.id != line.id) {
+      any now in result.lines { lines.is_spared(line, now, base.stamp.number) }
+    }
+  }
+
   changes = changes_in(saved, base)
   var plan = copy latest
   plan.lines = lines.merge(latest.lines, changes.lines, edit plan.next_id)
@@ -44,7 +51,7 @@ const unknown_origin = "a save had no known revision line, so only its new lines
 // short. What it lacks may be what it never saw, so it can only add.
 pub fn adopt(latest: Plan?, saved: Save, read_recipes: fn([Text]) -> Cookbook) -> Plan {
   claim if latest is some(before) {
-    every line in before.lines { lines.holds(result.lines, line) }
+    every line in before.lines { result.lines.has(line) }
   }
 
   var plan = latest else Plan { uses_crlf: saved.uses_crlf }
