@@ -20,6 +20,8 @@
 Handwritten lines:
 - Rewording a line is deleting it and adding another. If two people reword it, both versions stay.
 - If two copies add the same words, the line appears once, and stays checked if it was.
+- If an editor moves a line and saves twice without reloading, the second save moves it again, which
+  may take it past lines that the editor hasn't seen.
 - A check or an uncheck is ignored if someone else has checked or unchecked that line since.
 - Unchecking an item wins over someone else's deleting it, whichever is saved first.
 - A line with a checkbox is never a meal. Any other line that starts with a day is one, wherever it

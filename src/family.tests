@@ -1,14 +1,21 @@
 // Three people edit the plan from copies of any age. After each save, the rules are checked on the
 // file's text alone, with none of the program's own parsing.
 import ./kitchen { Kitchen }
+import ./ledger { Dinner, Ledger, dinners_in }
 
 type Person = ann | bo | cy
 
-table Dinner | dish: Str  | beef: Int | onions: Int {
-  pie        | "Pie"      | 300       | 0
-  chili      | "Chili"    | 500       | 2
-  two_chilis | "Chili x2" | 1000      | 4
-  soup       | "Soup"     | 0         | 4
+table beef_in(dinner: Dinner) -> Int {
+  :pie        => 300
+  :chili      => 500
+  :two_chilis => 1000
+  :soup       => 0
+}
+
+table onions_in(dinner: Dinner) -> Int {
+  :pie                 => 0
+  :chili               => 2
+  :two_chilis or :soup => 4
 }
 
 // Things that several people may think of.
@@ -36,13 +43,17 @@ data Turn { person: Person, actions: List<Action>, reloads: Bool }
 data Editor {
   loaded: List<Text>,
   lines: List<Text>,
+  ledger: Ledger,  // as it was loaded
   added: Set<Text> = Set(),
   flipped: Set<Text> = Set(),
   may_be_mine: Set<Text> = Set(),
 }
 
 fn lines_of(text: Str) -> List<Text> { text.lines().map(line => copy line) }
-fn Editor.new(text: Str) -> Editor { Editor { loaded: lines_of(text), lines: lines_of(text) } }
+
+fn Editor.new(text: Str, ledger: Ledger) -> Editor {
+  Editor { loaded: lines_of(text), lines: lines_of(text), ledger }
+}
 
 fn is_meal(line: Str) -> Bool { line.starts_with("Mon ") }
 fn is_item(line: Str) -> Bool { line.contains("] item ") }
@@ -133,10 +144,9 @@ fn check_handwritten(editor: Editor, before: [Text], after: [Text]) {
 }
 
 fn check_amounts(editor: Editor, before: [Text], after: [Text]) {
-  dinners =
-    after.filter_map(line => Dinner.all.first_where(dinner => line.ends_with(": {dinner.dish}")))
-  expect listed(after, "- [", "beef") == dinners.sum(dinner => dinner.beef)
-  expect listed(after, "- [", "onions") == dinners.sum(dinner => dinner.onions)
+  dinners = dinners_in(after)
+  expect listed(after, "- [", "beef") == dinners.sum(beef_in)
+  expect listed(after, "- [", "onions") == dinners.sum(onions_in)
 
   for ingredient in ["beef", "onions"] {
     expect listed(after, "- [x]", ingredient)
@@ -144,9 +154,31 @@ fn check_amounts(editor: Editor, before: [Text], after: [Text]) {
   }
 }
 
+fn Editor.has_moved_a_line(self) -> Bool {
+  (loaded, saved) = (@loaded.map(line => copy words(line)), @lines.map(line => copy words(line)))
+  loaded.filter(line => line != "" and saved.has(line))
+    != saved.filter(line => line != "" and loaded.has(line))
+}
+
+// Neither the same save again nor the watcher's own write changes anything, even if it's merged in
+// full. But a line that the save moved is moved again, perhaps past one that it hadn't seen.
+fn check_repeats(kitchen: Kitchen, editor: Editor) {
+  var again = copy kitchen
+  again.save(kitchen.open())
+  expect again.open() == kitchen.open()
+
+  again.save(editor.lines.join("\n"))
+  if editor.has_moved_a_line() {
+    expect again.shown().split('|').list().sorted() == kitchen.shown().split('|').list().sorted()
+  } else {
+    expect again.open() == kitchen.open()
+  }
+}
+
 test "the rules hold whoever saves, from however old a copy" (turns: List<Turn>) {
   var kitchen = Kitchen("Mon 1: Chili\nMon 2: Pie\n\n## Shopping\n- [ ] item 3\n- [x] item 4")
-  var editors = List.filled(3, Editor(kitchen.open())), serial = 4
+  var ledger = Ledger(lines_of(kitchen.open()))
+  var editors = List.filled(3, Editor(kitchen.open(), ledger)), serial = 4
   for turn in turns {
     edit editor = editors[Int(turn.person)]
     for action in turn.actions {
@@ -155,25 +187,24 @@ test "the rules hold whoever saves, from however old a copy" (turns: List<Turn>)
     }
 
     before = lines_of(kitchen.open())
-    text = editor.lines.join("\n")
-    kitchen.save(text)
+    kitchen.save(editor.lines.join("\n"))
     merged = kitchen.open()
     check_handwritten(editor, before, lines_of(merged))
     check_amounts(editor, before, lines_of(merged))
+
+    // Every check is there, on the very amounts that it was made on, whatever meals have changed.
+    ledger.follow_save(editor.ledger, editor.lines)
+    ledger.follow_meals(lines_of(merged))
+    expect lines_of(merged).filter(line => is_row(line)) == ledger.lines()
 
     // Whoever has the latest revision gets just what they saved.
     if editor.loaded == before {
       expect handwritten(lines_of(merged)).values() == handwritten(editor.lines).values()
     }
 
-    // Neither the same save again nor the watcher's own write changes anything.
-    for again in [text, merged] {
-      kitchen.save(again)
-      expect kitchen.open() == merged
-    }
-
+    check_repeats(kitchen, editor)
     started_from = copy editor.loaded
     for edit other in editors { other.note_changes(started_from, before, lines_of(merged)) }
-    if turn.reloads { editors[Int(turn.person)] = Editor(merged) }
+    if turn.reloads { editors[Int(turn.person)] = Editor(merged, ledger) }
   }
 }

@@ -74,6 +74,13 @@ test "saving again doesn't repeat a check that someone has undone" {
   expect pad.save(1, "[x] a|[x] b") == "[ ] a|[ ] b"
 }
 
+test "saving again repeats a move, and keeps the saver's own lines in their order" {
+  var pad = Pad("a|b|c|d|e")
+  _ = pad.save(1, "a|b|c|d|x|y|e")
+  expect pad.save(1, "b|c|d|a") == "b|c|d|x|y|a"
+  expect pad.save(1, "b|c|d|a") == "b|c|d|x|a|y"
+}
+
 table Sample | text: Str {
   blank      | ""
   heading    | "# A"

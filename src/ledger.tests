@@ -1,0 +1,110 @@
+// A slow, plain model of the computed items. It follows every onion and every 100 g of beef on its
+// own, from the file's text alone, and uses none of the program's code.
+
+pub table Dinner | dish: Str  | recipe: Str | batches: Int {
+  pie            | "Pie"      | "Pie"       | 1
+  chili          | "Chili"    | "Chili"     | 1
+  two_chilis     | "Chili x2" | "Chili"     | 2
+  soup           | "Soup"     | "Soup"      | 1
+}
+
+pub fn dinners_in(lines: [Text]) -> List<Dinner> {
+  lines.filter_map(line => Dinner.all.first_where(dinner => line.ends_with(": {dinner.dish}")))
+}
+
+pub type Food = beef | leeks | onions
+
+fn Food.words(self, count: Int) -> Text {
+  if self is not :beef { return "{count} {@name}" }
+  if count < 10 { "{count * 100} g beef" } else { "{F64(count) / 10.0} kg beef" }
+}
+
+// The pieces in one batch of each of the kitchen's recipes.
+table batch_of(recipe: Str, food: Food) -> Int {
+  "Pie"   | :beef   => 3
+  "Chili" | :beef   => 5
+  "Chili" | :onions => 2
+  "Soup"  | :leeks  => 3
+  "Soup"  | :onions => 4
+  _       | _       => 0
+}
+
+// When less is needed, the pieces are kept in this order.
+table State | box: Str {
+  bought    | "- [x] "
+  to_buy    | "- [ ] "
+}
+
+data Piece { serial: Int, recipe: Text, food: Food, state: State = :to_buy, changes: Int = 0 }
+
+data Row { words: Text, state: State, pieces: List<Piece> }
+
+fn Row.line(self) -> Text { "{@state.box}{@words}" }
+
+pub type Ledger { pieces: List<Piece> = [], serial: Int = 0 }
+
+pub fn Ledger.new(lines: [Text]) -> Ledger {
+  var ledger = Ledger {}
+  ledger.follow_meals(lines)
+  ledger
+}
+
+// Each recipe keeps the pieces that it still needs, whatever happens to the others.
+pub fn Ledger.follow_meals(edit self, lines: [Text]) {
+  had = replace(edit @pieces, [])
+  for recipe, dinners in dinners_in(lines).group_by(dinner => copy dinner.recipe) {
+    for food in Food.all {
+      wanted = dinners.sum(dinner => dinner.batches) * batch_of(recipe, food)
+      var pieces = had.filter(piece => piece.recipe == recipe and piece.food == food)
+      if pieces.size != wanted { pieces.sort_by(piece => Int(piece.state)) }
+      pieces.truncate(wanted)
+      while pieces.size < wanted {
+        @serial += 1
+        pieces.push(Piece { serial: @serial, recipe, food })
+      }
+
+      @pieces.append(pieces)
+    }
+  }
+}
+
+fn Ledger.rows(self) -> List<Row> {
+  var rows = List<Row>()
+  for food in Food.all {
+    for state in State.all {
+      pieces = @pieces.filter(piece => piece.food == food and piece.state == state)
+      titles = Set.of(pieces.map(piece => piece.recipe)).keys().join(", ")
+      if not pieces.is_empty() {
+        rows.push(Row { words: "{food.words(pieces.size)} (for {titles})", state, pieces })
+      }
+    }
+  }
+
+  rows
+}
+
+// The lines that the file has to show.
+pub fn Ledger.lines(self) -> List<Text> { @rows().map(row => row.line()) }
+
+// Takes in a save of these lines, from a copy that showed `loaded`.
+pub fn Ledger.follow_save(edit self, loaded: Ledger, lines: [Text]) {
+  shown = loaded.lines()
+  for row in loaded.rows().filter(row => not lines.has(row.line())) {
+    for state in State.all {
+      line = "{state.box}{row.words}"
+      if lines.count(other => other == line) > shown.count(other => other == line) {
+        @set_state(row.pieces, state)
+      }
+    }
+  }
+}
+
+fn Ledger.set_state(edit self, seen: [Piece], state: State) {
+  seen_changes = Map.of(seen, piece => (piece.serial, piece.changes))
+  for edit piece in @pieces {
+    if seen_changes.get(piece.serial) == piece.changes {
+      piece.state = state
+      piece.changes += 1
+    }
+  }
+}
