@@ -32,6 +32,9 @@ Computed items:
 - A check belongs to a recipe's amount. It stays if the meal moves to another day, and goes when the
   recipe leaves the plan. It doesn't pass to another recipe that needs the same thing.
 - When less is needed, the open amount shrinks before the checked one.
+- A change to a computed item is ignored if someone else has changed that amount since, except that
+  deleting it wins over a check, and putting it back on the list wins over a deletion.
+- A heading that's deleted is put back where it was, below any meals that were just typed there.
 - Rewording a computed item leaves it off the list, and makes the new words a handwritten item.
 - Amounts add up if the name and the unit match, whatever the case or the English plural. Only g and
   kg, and ml and l, are converted. A line like "salt" or "2-3 carrots" is listed in its own words.

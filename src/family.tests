@@ -1,7 +1,9 @@
 // Three people edit the plan from copies of any age. After each save, the rules are checked on the
 // file's text alone, with none of the program's own parsing.
 import ./kitchen { Kitchen }
-import ./ledger { Dinner, Ledger, dinners_in }
+import ./ledger { Dinner, Ledger, dinners_in, is_left_off_message }
+
+const heading = "## Shopping"
 
 type Person = ann | bo | cy
 
@@ -34,6 +36,11 @@ type Action =
   | delete(u8)
   | plan_meal(Dinner)
   | change_meal(u8, Dinner)
+  | toggle_row(u8)
+  | delete_row(u8)
+  | reword_row(u8)
+  | undo_left_off
+  | delete_section
 
 data Turn { person: Person, actions: List<Action>, reloads: Bool }
 
@@ -57,7 +64,7 @@ fn Editor.new(text: Str, ledger: Ledger) -> Editor {
 
 fn is_meal(line: Str) -> Bool { line.starts_with("Mon ") }
 fn is_item(line: Str) -> Bool { line.contains("] item ") }
-fn is_row(line: Str) -> Bool { line.contains("(for ") }
+fn is_row(line: Str) -> Bool { line.contains("(for ") and not is_item(line) }
 fn words(line: Str) -> Str { line.trim_prefix("- [ ] ").trim_prefix("- [x] ") }
 
 // The handwritten lines by their words, which no copy has twice.
@@ -68,6 +75,10 @@ fn handwritten(lines: [Text]) -> Map<Text, Text> {
 fn Editor.pick(self, number: u8, suits: fn(Str) -> Bool) -> Int? {
   positions = List.filled_by(@lines.size, at => at).filter(at => suits(@lines[at]))
   if positions.is_empty() { none } else { positions[Int(number) % positions.size] }
+}
+
+fn Editor.toggle(edit self, at: Int) {
+  @lines[at] = "- [{if @lines[at].contains("[x]") { " " } else { "x" }}] {words(@lines[at])}"
 }
 
 fn Editor.act(edit self, action: Action, serial: Int) {
@@ -81,10 +92,19 @@ fn Editor.act(edit self, action: Action, serial: Int) {
       @lines[at] = "Mon {serial}: {dinner.dish}"
     }
     :toggle(number) => if @pick(number, line => is_item(line) or is_row(line)) is some(at) {
-      @lines[at] = "- [{if @lines[at].contains("[x]") { " " } else { "x" }}] {words(@lines[at])}"
+      @toggle(at)
     }
     :delete(number) => if @pick(number, line => is_item(line) or is_meal(line)) is some(at) {
       @lines.remove(at)
+    }
+    :toggle_row(number) => if @pick(number, is_row) is some(at) { @toggle(at) }
+    :delete_row(number) => if @pick(number, is_row) is some(at) { @lines.remove(at) }
+    :reword_row(number) => if @pick(number, is_row) is some(at) {
+      @lines[at] = @lines[at].replace("] ", "] item {serial} of ")
+    }
+    :undo_left_off => @lines.retain(line => not is_left_off_message(line))
+    :delete_section => if @lines.find(heading) is some(at) {
+      @lines.remove_range(at, @lines.size - 2)
     }
   }
 }
@@ -137,16 +157,20 @@ fn check_handwritten(editor: Editor, before: [Text], after: [Text]) {
       expect now[key] == if editor.flipped.has(key) { was[key] } else { saved[key] }
     }
   }
-
-  heading = after.find("## Shopping") else panic("there's a shopping section")
-  expect not after[..heading].any(line => is_item(line))
-    and not after[heading..].any(line => is_meal(line))
 }
 
-fn check_amounts(editor: Editor, before: [Text], after: [Text]) {
+// Meals stay above the heading, and items below it.
+fn check_sections(after: [Text]) {
+  expect after.count(line => line == heading) == 1
+  at = after.find(heading) else panic("there's a shopping section")
+  expect not after[..at].any(line => is_item(line))
+  expect not after[at..].any(line => is_meal(line))
+}
+
+fn check_amounts(editor: Editor, before: [Text], after: [Text], ledger: Ledger) {
   dinners = dinners_in(after)
-  expect listed(after, "- [", "beef") == dinners.sum(beef_in)
-  expect listed(after, "- [", "onions") == dinners.sum(onions_in)
+  expect listed(after, "- [", "beef") + 100 * ledger.count_left_off(:beef) == dinners.sum(beef_in)
+  expect listed(after, "- [", "onions") + ledger.count_left_off(:onions) == dinners.sum(onions_in)
 
   for ingredient in ["beef", "onions"] {
     expect listed(after, "- [x]", ingredient)
@@ -175,36 +199,49 @@ fn check_repeats(kitchen: Kitchen, editor: Editor) {
   }
 }
 
-test "the rules hold whoever saves, from however old a copy" (turns: List<Turn>) {
-  var kitchen = Kitchen("Mon 1: Chili\nMon 2: Pie\n\n## Shopping\n- [ ] item 3\n- [x] item 4")
-  var ledger = Ledger(lines_of(kitchen.open()))
-  var editors = List.filled(3, Editor(kitchen.open(), ledger)), serial = 4
-  for turn in turns {
-    edit editor = editors[Int(turn.person)]
-    for action in turn.actions {
-      serial += 1
-      editor.act(action, serial)
-    }
+const first_plan = "Mon 1: Chili\nMon 2: Pie\n\n## Shopping\n- [ ] item 3\n- [x] item 4"
 
-    before = lines_of(kitchen.open())
-    kitchen.save(editor.lines.join("\n"))
-    merged = kitchen.open()
-    check_handwritten(editor, before, lines_of(merged))
-    check_amounts(editor, before, lines_of(merged))
+type Family { kitchen: Kitchen, ledger: Ledger, editors: List<Editor>, serial: Int = 4 }
 
-    // Every check is there, on the very amounts that it was made on, whatever meals have changed.
-    ledger.follow_save(editor.ledger, editor.lines)
-    ledger.follow_meals(lines_of(merged))
-    expect lines_of(merged).filter(line => is_row(line)) == ledger.lines()
+fn Family.new() -> Family {
+  kitchen = Kitchen(first_plan)
+  ledger = Ledger(lines_of(first_plan))
+  Family { kitchen, ledger, editors: List.filled(3, Editor(kitchen.open(), ledger)) }
+}
 
-    // Whoever has the latest revision gets just what they saved.
-    if editor.loaded == before {
-      expect handwritten(lines_of(merged)).values() == handwritten(editor.lines).values()
-    }
-
-    check_repeats(kitchen, editor)
-    started_from = copy editor.loaded
-    for edit other in editors { other.note_changes(started_from, before, lines_of(merged)) }
-    if turn.reloads { editors[Int(turn.person)] = Editor(merged, ledger) }
+fn Family.take_turn(edit self, turn: Turn) {
+  for action in turn.actions {
+    @serial += 1
+    @editors[Int(turn.person)].act(action, @serial)
   }
+
+  editor = copy @editors[Int(turn.person)]
+  before = lines_of(@kitchen.open())
+  @kitchen.save(editor.lines.join("\n"))
+  after = lines_of(@kitchen.open())
+
+  check_handwritten(editor, before, after)
+  check_sections(after)
+  check_repeats(@kitchen, editor)
+
+  // Every check is there, on the very amounts that it was made on, whatever meals have changed.
+  @ledger.follow_save(editor.ledger, editor.lines)
+  @ledger.follow_meals(after)
+  expect after.filter(line => is_row(line) or is_left_off_message(line)) == @ledger.lines()
+  check_amounts(editor, before, after, @ledger)
+
+  // Whoever has the latest revision gets just what they saved.
+  if editor.loaded == before {
+    expect handwritten(after).values() == handwritten(editor.lines).values()
+  }
+
+  for edit other in @editors { other.note_changes(editor.loaded, before, after) }
+  if turn.reloads {
+    @editors[Int(turn.person)] = Editor(@kitchen.open(), @ledger)
+  }
+}
+
+test "the rules hold whoever saves, from however old a copy" (turns: List<Turn>) {
+  var family = Family()
+  for turn in turns { family.take_turn(turn) }
 }

@@ -32,6 +32,7 @@ table batch_of(recipe: Str, food: Food) -> Int {
 // When less is needed, the pieces are kept in this order.
 table State | box: Str {
   bought    | "- [x] "
+  left_off  | ""
   to_buy    | "- [ ] "
 }
 
@@ -83,26 +84,53 @@ fn Ledger.rows(self) -> List<Row> {
   rows
 }
 
+pub fn Ledger.count_left_off(self, food: Food) -> Int {
+  @pieces.count(piece => piece.food == food and piece.state is :left_off)
+}
+
+fn Ledger.rows_left_off(self) -> List<Row> { @rows().filter(row => row.state is :left_off) }
+
+fn Ledger.rows_listed(self) -> List<Row> { @rows().filter(row => row.state is not :left_off) }
+
+const left_off_start = "> Watcher: left off the list: "
+
+pub fn is_left_off_message(line: Str) -> Bool { line.starts_with(left_off_start) }
+
 // The lines that the file has to show.
-pub fn Ledger.lines(self) -> List<Text> { @rows().map(row => row.line()) }
+pub fn Ledger.lines(self) -> List<Text> {
+  var lines = @rows_listed().map(row => row.line())
+  names = @rows_left_off().map(row => row.pieces[0].food.name).join(", ")
+  if names != "" {
+    lines.insert(0, "{left_off_start}{names}. Delete this line to undo that.")
+  }
+
+  lines
+}
 
 // Takes in a save of these lines, from a copy that showed `loaded`.
 pub fn Ledger.follow_save(edit self, loaded: Ledger, lines: [Text]) {
   shown = loaded.lines()
-  for row in loaded.rows().filter(row => not lines.has(row.line())) {
-    for state in State.all {
-      line = "{state.box}{row.words}"
-      if lines.count(other => other == line) > shown.count(other => other == line) {
-        @set_state(row.pieces, state)
-      }
-    }
+  if_deleted: State = if lines.has("## Shopping") { :left_off } else { :to_buy }
+  for row in loaded.rows_listed().filter(row => not lines.has(row.line())) {
+    toggled = Row { ..row, state: if row.state is :bought { :to_buy } else { :bought } }
+    text = toggled.line()
+    was_toggled = lines.count(line => line == text) > shown.count(line => line == text)
+    @set_state(row, if was_toggled { toggled.state } else { if_deleted })
+  }
+
+  if not lines.any(line => is_left_off_message(line)) {
+    for row in loaded.rows_left_off() { @set_state(row, :to_buy) }
   }
 }
 
-fn Ledger.set_state(edit self, seen: [Piece], state: State) {
-  seen_changes = Map.of(seen, piece => (piece.serial, piece.changes))
+fn Ledger.set_state(edit self, seen: Row, state: State) {
+  if state == seen.state { return }
+
+  changes_seen = Map.of(seen.pieces, piece => (piece.serial, piece.changes))
   for edit piece in @pieces {
-    if seen_changes.get(piece.serial) == piece.changes {
+    changes = changes_seen.get(piece.serial) else continue
+    wins_anyway = (piece.state, state) is (:bought, :left_off) | (:left_off, :to_buy)
+    if changes == piece.changes or wins_anyway {
       piece.state = state
       piece.changes += 1
     }

@@ -119,8 +119,7 @@ fn changes_in(saved: Save, base: Revision) -> Changes {
 
   // Deleting the whole section, heading and all, starts the list afresh.
   starts_afresh = not saved.entries.any(entry => entry.is_shopping_heading())
-  var seen = Map.of(base.plan.lines, line => (line.id, line))
-  if starts_afresh { spare_heading(edit seen, base.plan.lines) }
+  if starts_afresh { restore_heading(edit saved_lines, base.plan.lines) }
 
   var marks = Map<Size, Mark>()
   for at, line in base.page {
@@ -135,6 +134,7 @@ fn changes_in(saved: Save, base: Revision) -> Changes {
     }
   }
 
+  seen = Map.of(base.plan.lines, line => (line.id, line))
   Changes { lines: Edit { revision: base.stamp.number, seen, saved: saved_lines }, marks }
 }
 
@@ -143,12 +143,38 @@ fn row_status(kept: Entry?, starts_afresh: Bool) -> Status {
   if entry.is_checked() { :checked } else { :open }
 }
 
-// Keeps the shopping heading where it is, above any items that the save hadn't seen, and the blank
-// line before it too.
-fn spare_heading(edit seen: Map<Size, Line>, lines: [Line]) {
+// Puts the shopping heading back into a save that deleted it, with the blank line before it. So it
+// stays where it is, above any items that the save hadn't seen.
+fn restore_heading(edit saved: List<SavedLine>, lines: [Line]) {
   at = lines.find_where(line => line.entry.is_shopping_heading()) else return
   start = if lines.get(at - 1)?.entry.is_blank() == true { at - 1 } else { at }
-  seen.retain((id, _) => not lines[start..=at].any(line => line.id == id))
+  place = heading_place(saved, lines[..start], lines[at + 1..])
+  if start < at and saved.get(place)?.entry.is_blank() == true { saved.remove(place) }
+
+  // A blank line that was typed elsewhere may have been taken for that one.
+  for edit line in saved {
+    if line.id == lines[start].id { line.id = none }
+  }
+
+  for line in reverse lines[start..=at] {
+    saved.insert(place, SavedLine { entry: line.entry, id: line.id })
+  }
+}
+
+// The heading goes after what's left of the lines that were above it, and after the meals that were
+// typed there, unless this family keeps its meals below the list.
+fn heading_place(saved: [SavedLine], above: [Line], below: [Line]) -> Size {
+  ids = Set.of(above.filter(line => not line.entry.is_blank()).map(line => line.id))
+  start = (saved.find_last_where(line => line.id is some(id) and ids.has(id)) else -1) + 1
+  if days_in(above).is_empty() and not days_in(below).is_empty() { return start }
+
+  var place = start
+  for at in start..saved.size {
+    if saved[at].id is not none and not saved[at].entry.is_blank() { break }
+    if meals.meal_in(saved[at].entry) is not none { place = at + 1 }
+  }
+
+  place
 }
 
 // Returns the days for which this save added a meal, and so did another that it hadn't seen.

@@ -72,6 +72,21 @@ test "deleting the whole section starts afresh, apart from what the copy hadn't 
   expect kitchen.shown() == "Mon: Pie{top}|- [ ] 300 g beef (for Pie)|milk"
 }
 
+// Replaces all of a plan but its revision line, and returns the handwritten lines.
+fn rewritten(first: Str, typed: Str) -> Text {
+  var kitchen = Kitchen(first.replace("|", "\n"))
+  kitchen.change(kitchen.shown().replace("|", "\n"), typed.replace("|", "\n"))
+  kitchen.latest().plan.lines.map(line => line.entry.text()).join("|")
+}
+
+test rewritten {
+  "Mon: Pie{top}|soap", "Mon: Soup"                            => "Mon: Soup{top}"
+  "Mon: Pie{top}|soap", "Mon: Pie||milk"                       => "Mon: Pie{top}|milk"
+  "Mon: Pie{top}|soap", "Mon: Soup||Tue: Pie|milk"             => "Mon: Soup||Tue: Pie{top}|milk"
+  "Mon: Pie{top}|soap||Notes", "Mon: Soup|||Notes|Sun: Pie"    => "Mon: Soup{top}||Notes|Sun: Pie"
+  "## Shopping|soap||Mon: Pie|Tue: Pie", "|Mon: Soup|Tue: Pie" => "## Shopping||Mon: Soup|Tue: Pie"
+}
+
 test "two plans for one day are both kept, with a notice until someone has seen it" {
   var kitchen = monday()
   morning = kitchen.open()
