@@ -1,7 +1,9 @@
 // Three people edit the plan from copies of any age. After each save, the rules are checked on the
 // file's text alone, with none of the program's own parsing.
 import ./kitchen { Kitchen }
-import ./ledger { Dinner, Ledger, dinners_in, is_left_off_message }
+import ./ledger { Dinner, Ledger, Rewrite, dinners_in, is_left_off_message }
+import ./plan { Plan }
+import ./recipes
 
 const heading = "## Shopping"
 
@@ -44,6 +46,8 @@ type Action =
 
 data Turn { person: Person, actions: List<Action>, reloads: Bool }
 
+type Event = save(Turn) | save_without_revision_line(Turn) | change_recipe(Dinner, Rewrite)
+
 // `added` and `flipped` have the words of the lines that came into the plan, and of those that were
 // checked or unchecked, since the editor loaded its copy. `may_be_mine` has those that were added
 // from a copy of the same revision, and not flipped since.
@@ -72,8 +76,41 @@ fn handwritten(lines: [Text]) -> Map<Text, Text> {
   Map.of(lines.filter(line => is_meal(line) or is_item(line)), line => (copy words(line), line))
 }
 
+fn is_computed(line: Str) -> Bool { is_row(line) or is_left_off_message(line) }
+
+// Splits off the old rows that came back as handwritten lines. The computed ones are the first
+// below the heading.
+fn split_strays(lines: [Text], ledger: Ledger) -> (List<Text>, List<Text>) {
+  var others = List<Text>(), strays = List<Text>(), computed_left = 0
+  for line in lines {
+    if line == heading { computed_left = ledger.lines().size }
+    if is_computed(line) { computed_left -= 1 }
+    if is_computed(line) and computed_left < 0 { strays.push(line) } else { others.push(line) }
+  }
+
+  (others, strays)
+}
+
+// Takes out one line for each stray, which is the very same line if there is one.
+fn without_strays(lines: [Text], strays: [Text]) -> List<Text> {
+  var rest = copy lines, toggled = List<Text>()
+  for stray in strays {
+    if rest.find(stray) is some(at) { rest.remove(at) } else { toggled.push(stray) }
+  }
+
+  for stray in toggled {
+    if rest.find_where(line => words(line) == words(stray)) is some(at) { rest.remove(at) }
+  }
+
+  rest
+}
+
+// If a row and a stray read the same, the file can't show which was changed, so neither is picked.
 fn Editor.pick(self, number: u8, suits: fn(Str) -> Bool) -> Int? {
-  positions = List.filled_by(@lines.size, at => at).filter(at => suits(@lines[at]))
+  strays = Set.of(split_strays(@loaded, @ledger).1.map(line => copy words(line)))
+  positions = List
+    .filled_by(@lines.size, at => at)
+    .filter(at => suits(@lines[at]) and not strays.has(words(@lines[at])))
   if positions.is_empty() { none } else { positions[Int(number) % positions.size] }
 }
 
@@ -159,19 +196,30 @@ fn check_handwritten(editor: Editor, before: [Text], after: [Text]) {
   }
 }
 
+fn check_only_added(editor: Editor, before: [Text], after: [Text]) {
+  expect handwritten(after) == handwritten(editor.lines + before)
+  expect handwritten(after).size == after.count(line => is_meal(line) or is_item(line))
+}
+
 // Meals stay above the heading, and items below it.
 fn check_sections(after: [Text]) {
-  expect after.count(line => line == heading) == 1
   at = after.find(heading) else panic("there's a shopping section")
   expect not after[..at].any(line => is_item(line))
   expect not after[at..].any(line => is_meal(line))
 }
 
-fn check_amounts(editor: Editor, before: [Text], after: [Text], ledger: Ledger) {
+fn check_amounts(after: [Text], ledger: Ledger) {
+  // Every check is there, on the very amounts that it was made on, whatever meals have changed.
+  expect after.filter(line => is_computed(line)) == ledger.lines()
+
+  // The totals of the first recipes are known without the model.
   dinners = dinners_in(after)
+  if dinners.any(dinner => ledger.rewrites.has(dinner.recipe)) { return }
   expect listed(after, "- [", "beef") + 100 * ledger.count_left_off(:beef) == dinners.sum(beef_in)
   expect listed(after, "- [", "onions") + ledger.count_left_off(:onions) == dinners.sum(onions_in)
+}
 
+fn check_nothing_else_is_bought(editor: Editor, before: [Text], after: [Text]) {
   for ingredient in ["beef", "onions"] {
     expect listed(after, "- [x]", ingredient)
       <= listed(before, "- [x]", ingredient) + listed(editor.lines, "- [x]", ingredient)
@@ -184,13 +232,20 @@ fn Editor.has_moved_a_line(self) -> Bool {
     != saved.filter(line => line != "" and loaded.has(line))
 }
 
-// Neither the same save again nor the watcher's own write changes anything, even if it's merged in
-// full. But a line that the save moved is moved again, perhaps past one that it hadn't seen.
-fn check_repeats(kitchen: Kitchen, editor: Editor) {
+// A second look at the recipes changes nothing. Nor would merging the watcher's own write, were it
+// taken for a save, apart from clearing the messages that the saver has seen.
+fn check_at_rest(kitchen: Kitchen) {
   var again = copy kitchen
-  again.save(kitchen.open())
+  again.refresh()
   expect again.open() == kitchen.open()
+  again.save(kitchen.open())
+  expect again.latest().plan == Plan { ..kitchen.latest().plan, notices: [] }
+}
 
+// The same save again changes nothing, even if it's merged in full. But a line that it moved is
+// moved again, perhaps past one that it hadn't seen.
+fn check_repeat(kitchen: Kitchen, editor: Editor) {
+  var again = copy kitchen
   again.save(editor.lines.join("\n"))
   if editor.has_moved_a_line() {
     expect again.shown().split('|').list().sorted() == kitchen.shown().split('|').list().sorted()
@@ -201,7 +256,15 @@ fn check_repeats(kitchen: Kitchen, editor: Editor) {
 
 const first_plan = "Mon 1: Chili\nMon 2: Pie\n\n## Shopping\n- [ ] item 3\n- [x] item 4"
 
-type Family { kitchen: Kitchen, ledger: Ledger, editors: List<Editor>, serial: Int = 4 }
+type Family {
+  kitchen: Kitchen,
+  ledger: Ledger,
+  editors: List<Editor>,
+  serial: Int = 4,
+
+  // False once a save has had neither a heading nor a revision line, to say where its items go.
+  has_sections: Bool = true,
+}
 
 fn Family.new() -> Family {
   kitchen = Kitchen(first_plan)
@@ -209,39 +272,93 @@ fn Family.new() -> Family {
   Family { kitchen, ledger, editors: List.filled(3, Editor(kitchen.open(), ledger)) }
 }
 
-fn Family.take_turn(edit self, turn: Turn) {
+fn Family.follow(edit self, event: Event) {
+  match event {
+    :save(turn) => @take_turn(turn, has_revision_line: true)
+    :save_without_revision_line(turn) => @take_turn(turn, has_revision_line: false)
+    :change_recipe(dinner, rewrite) => @change_recipe(dinner.recipe, rewrite)
+  }
+
+  expect @lines().count(line => line == heading) == 1
+  if @has_sections { check_sections(@lines()) }
+  check_amounts(split_strays(@lines(), @ledger).0, @ledger)
+  check_at_rest(@kitchen)
+}
+
+fn Family.lines(self) -> List<Text> { lines_of(@kitchen.open()) }
+
+fn Family.take_turn(edit self, turn: Turn, has_revision_line: Bool) {
   for action in turn.actions {
     @serial += 1
     @editors[Int(turn.person)].act(action, @serial)
   }
 
   editor = copy @editors[Int(turn.person)]
-  before = lines_of(@kitchen.open())
-  @kitchen.save(editor.lines.join("\n"))
-  after = lines_of(@kitchen.open())
+  before = @lines()
+  if has_revision_line { @save(editor) } else { @save_without_revision_line(editor) }
 
-  check_handwritten(editor, before, after)
-  check_sections(after)
-  check_repeats(@kitchen, editor)
-
-  // Every check is there, on the very amounts that it was made on, whatever meals have changed.
-  @ledger.follow_save(editor.ledger, editor.lines)
-  @ledger.follow_meals(after)
-  expect after.filter(line => is_row(line) or is_left_off_message(line)) == @ledger.lines()
-  check_amounts(editor, before, after, @ledger)
-
-  // Whoever has the latest revision gets just what they saved.
-  if editor.loaded == before {
-    expect handwritten(after).values() == handwritten(editor.lines).values()
-  }
-
-  for edit other in @editors { other.note_changes(editor.loaded, before, after) }
+  after = @lines()
+  started_from: [Text] = if has_revision_line { editor.loaded } else { [] }
+  for edit other in @editors { other.note_changes(started_from, before, after) }
   if turn.reloads {
     @editors[Int(turn.person)] = Editor(@kitchen.open(), @ledger)
   }
 }
 
+fn Family.save(edit self, editor: Editor) {
+  has_latest = editor.loaded == @lines()
+  (before, strays_before) = split_strays(@lines(), @ledger)
+  @kitchen.save(editor.lines.join("\n"))
+  @ledger.follow_save(editor.ledger, editor.lines)
+  @ledger.follow_meals(@lines())
+
+  (after, strays) = split_strays(@lines(), @ledger)
+  check_handwritten(editor, before, after)
+  check_nothing_else_is_bought(editor, before, after)
+  check_repeat(@kitchen, editor)
+  expect strays.all(line => strays_before.has(line))
+  if editor.lines.has(heading) { expect strays.sorted() == strays_before.sorted() }
+
+  // Whoever has the latest revision gets just what they saved.
+  if has_latest {
+    expect handwritten(after).values() == handwritten(editor.lines).values()
+  }
+}
+
+fn Family.save_without_revision_line(edit self, editor: Editor) {
+  (before, strays_before) = split_strays(@lines(), @ledger)
+  lines = editor.lines[..editor.lines.size - 1]
+  if not lines.has(heading) { @has_sections = false }
+  @kitchen.save(lines.join("\n"))
+  @ledger.follow_unknown_save(without_strays(lines, strays_before), @lines())
+
+  (after, strays) = split_strays(@lines(), @ledger)
+  check_only_added(editor, before, after)
+  expect strays_before.all(line => strays.has(line))
+  expect strays.all(line => strays_before.has(line) or lines.has(line))
+}
+
+fn Family.change_recipe(edit self, recipe: Str, rewrite: Rewrite) {
+  before = @lines()
+  key = recipe.lower_ascii()
+  match rewrite.text {
+    none => _ = @kitchen.book.swap_remove(key)
+    some(_) if rewrite is :prose => @kitchen.book[key] = :unreadable(`no line starts with "- "`)
+    some(text) => @kitchen.book[key] = :ingredients(recipes.parse(text))
+  }
+
+  @kitchen.refresh()
+  @ledger.rewrite(recipe, rewrite)
+  @ledger.follow_meals(before)
+  expect handwritten(@lines()).values() == handwritten(before).values()
+}
+
 test "the rules hold whoever saves, from however old a copy" (turns: List<Turn>) {
   var family = Family()
-  for turn in turns { family.take_turn(turn) }
+  for turn in turns { family.follow(:save(turn)) }
+}
+
+test "they hold when revision lines are lost, and recipes change" (events: List<Event>) {
+  var family = Family()
+  for event in events { family.follow(event) }
 }

@@ -4,6 +4,7 @@ import ./repair
 import ./revision { Revision }
 import ./save
 import ./shopping { Cookbook }
+import ./plan { Plan }
 
 pub fn cookbook() -> Cookbook {
   Map.of_pairs([
@@ -13,11 +14,11 @@ pub fn cookbook() -> Cookbook {
   ])
 }
 
-pub type Kitchen { pub revisions: List<Revision> }
+pub type Kitchen { pub revisions: List<Revision>, pub book: Cookbook }
 
 pub fn Kitchen.new(text: Str) -> Kitchen {
   plan = repair.adopt(none, save.parse(text) else panic("it's text"), _ => cookbook())
-  Kitchen { revisions: [Revision(none, plan)] }
+  Kitchen { revisions: [Revision(none, plan)], book: cookbook() }
 }
 
 pub fn Kitchen.latest(self) -> Revision { @revisions[@revisions.size - 1] }
@@ -32,11 +33,22 @@ pub fn Kitchen.save(edit self, text: Str) {
   saved = save.parse(text) else panic("it's text")
   latest = @latest()
   plan = match @revisions.first_where(revision => revision.stamp == saved.stamp) {
-    some(base) => repair.apply(latest.plan, base, saved, _ => cookbook())
-    none => repair.adopt(latest.plan, saved, _ => cookbook())
+    some(base) => repair.apply(latest.plan, base, saved, _ => @book)
+    none => repair.adopt(latest.plan, saved, _ => @book)
   }
 
-  if plan != latest.plan { @revisions.push(Revision(latest.stamp, plan)) }
+  @commit(plan)
+}
+
+// Follows any change to the book.
+pub fn Kitchen.refresh(edit self) {
+  var plan = @latest().plan
+  plan.restock(_ => @book)
+  @commit(plan)
+}
+
+fn Kitchen.commit(edit self, plan: Plan) {
+  if plan != @latest().plan { @revisions.push(Revision(@latest().stamp, plan)) }
 }
 
 // Opens the latest revision, replaces some of its text and saves it.

@@ -29,6 +29,16 @@ table batch_of(recipe: Str, food: Food) -> Int {
   _       | _       => 0
 }
 
+// What a recipe's file may be changed to, and the pieces in a batch, if it can be used.
+pub table Rewrite | text: Str?                  | beef: Int? | onions: Int {
+  less            | "- 100 g beef"              | 1          | 0
+  more            | "- 6 onions\n- 0.7 kg beef" | 7          | 6
+  no_beef         | "- 2 onions"                | 0          | 2
+  empty           | ""                          | 0          | 0
+  prose           | "ask Ann"                   | none       | 0
+  removed         | none                        | none       | 0
+}
+
 // When less is needed, the pieces are kept in this order.
 table State | box: Str {
   bought    | "- [x] "
@@ -42,7 +52,24 @@ data Row { words: Text, state: State, pieces: List<Piece> }
 
 fn Row.line(self) -> Text { "{@state.box}{@words}" }
 
-pub type Ledger { pieces: List<Piece> = [], serial: Int = 0 }
+pub type Ledger {
+  pieces: List<Piece> = [],
+  serial: Int = 0,
+  pub readonly rewrites: Map<Text, Rewrite> = Map(),
+  batches: Map<(Text, Food), Int> = Map(),  // those of the recipes on the menu
+}
+
+pub fn Ledger.rewrite(edit self, recipe: Str, rewrite: Rewrite) { @rewrites[recipe] = rewrite }
+
+fn Ledger.batch(self, recipe: Str, food: Food) -> Int {
+  rewrite = @rewrites.get(recipe) else return batch_of(recipe, food)
+  beef = rewrite.beef else return @batches.get((recipe, food)) else 0
+  match food {
+    :beef => beef
+    :leeks => 0
+    :onions => rewrite.onions
+  }
+}
 
 pub fn Ledger.new(lines: [Text]) -> Ledger {
   var ledger = Ledger {}
@@ -53,9 +80,11 @@ pub fn Ledger.new(lines: [Text]) -> Ledger {
 // Each recipe keeps the pieces that it still needs, whatever happens to the others.
 pub fn Ledger.follow_meals(edit self, lines: [Text]) {
   had = replace(edit @pieces, [])
+  var batches = Map<(Text, Food), Int>()
   for recipe, dinners in dinners_in(lines).group_by(dinner => copy dinner.recipe) {
     for food in Food.all {
-      wanted = dinners.sum(dinner => dinner.batches) * batch_of(recipe, food)
+      batches[(recipe, food)] = @batch(recipe, food)
+      wanted = dinners.sum(dinner => dinner.batches) * @batch(recipe, food)
       var pieces = had.filter(piece => piece.recipe == recipe and piece.food == food)
       if pieces.size != wanted { pieces.sort_by(piece => Int(piece.state)) }
       pieces.truncate(wanted)
@@ -67,6 +96,8 @@ pub fn Ledger.follow_meals(edit self, lines: [Text]) {
       @pieces.append(pieces)
     }
   }
+
+  @batches = batches
 }
 
 fn Ledger.rows(self) -> List<Row> {
@@ -120,6 +151,21 @@ pub fn Ledger.follow_save(edit self, loaded: Ledger, lines: [Text]) {
 
   if not lines.any(line => is_left_off_message(line)) {
     for row in loaded.rows_left_off() { @set_state(row, :to_buy) }
+  }
+}
+
+// Takes in a save with no revision line, after which the file had the lines `after`. A meal that it
+// brings back may come with its checked row, which counts for no piece that was already there.
+pub fn Ledger.follow_unknown_save(edit self, lines: [Text], after: [Text]) {
+  earlier = copy self
+  @follow_meals(after)
+  for row in @rows().filter(row => lines.has("{State.bought.box}{row.words}")) {
+    if row.state is :to_buy and earlier.rows().all(other => other.words != row.words) {
+      @set_state(
+        Row { ..row, pieces: row.pieces.filter(piece => piece.serial > earlier.serial) },
+        :bought,
+      )
+    }
   }
 }
 

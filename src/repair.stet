@@ -56,6 +56,7 @@ pub fn adopt(latest: Plan?, saved: Save, read_recipes: fn([Text]) -> Cookbook) -
 
   var plan = latest else Plan { uses_crlf: saved.uses_crlf }
   earlier_ids = Set.of(plan.lines.map(line => line.id))
+  first_new_id = plan.next_id
   row_words = Set.of(shopping.rows(plan.needs).map(row => row.words))
   typed = saved.entries.filter(entry => not is_message(entry) and not row_words.has(entry.words))
   change = Edit {
@@ -69,13 +70,14 @@ pub fn adopt(latest: Plan?, saved: Save, read_recipes: fn([Text]) -> Cookbook) -
 
   plan.ensure_shopping_heading()
   plan.restock(read_recipes)
-  reclaim_rows(edit plan, earlier_ids)
+  reclaim_rows(edit plan, earlier_ids, first_new_id)
   plan
 }
 
 // The meals that were just added may have come with their rows, as when the history has been lost.
-// Those lines aren't handwritten, and their checks still count.
-fn reclaim_rows(edit plan: Plan, earlier_ids: Set<Size>) {
+// Those lines aren't handwritten, and their checks still count. But not for a portion that was
+// already in the plan, since there's no telling whether the save had seen it.
+fn reclaim_rows(edit plan: Plan, earlier_ids: Set<Size>, first_new_id: Size) {
   claim every line in old plan.lines {
     if earlier_ids.has(line.id) { plan.lines.has(line) }
   }
@@ -84,7 +86,7 @@ fn reclaim_rows(edit plan: Plan, earlier_ids: Set<Size>) {
   var marks = Map<Size, Mark>()
   for line in plan.lines.filter(line => not earlier_ids.has(line.id) and line.entry.is_checked()) {
     for portion in rows.get(line.entry.words) else [] {
-      marks[portion.id] = Mark { status: :checked, seen_flips: 0 }
+      if portion.id >= first_new_id { marks[portion.id] = Mark { status: :checked, seen_flips: 0 } }
     }
   }
 
@@ -164,14 +166,17 @@ fn restore_heading(edit saved: List<SavedLine>, lines: [Line]) {
 // The heading goes after what's left of the lines that were above it, and after the meals that were
 // typed there, unless this family keeps its meals below the list.
 fn heading_place(saved: [SavedLine], above: [Line], below: [Line]) -> Size {
-  ids = Set.of(above.filter(line => not line.entry.is_blank()).map(line => line.id))
-  start = (saved.find_last_where(line => line.id is some(id) and ids.has(id)) else -1) + 1
-  if days_in(above).is_empty() and not days_in(below).is_empty() { return start }
+  ids = Set.of(above.map(line => some(line.id)))
+  has_meals_above = not days_in(above).is_empty() or days_in(below).is_empty()
 
+  // Blank lines all look alike, so they can't show where the lines from above end.
+  start =
+    (saved.find_last_where(line => ids.has(line.id) and not line.entry.is_blank()) else -1) + 1
   var place = start
   for at in start..saved.size {
-    if saved[at].id is not none and not saved[at].entry.is_blank() { break }
-    if meals.meal_in(saved[at].entry) is not none { place = at + 1 }
+    SavedLine { entry, id } = saved[at]
+    if id is not none and not entry.is_blank() { break }
+    if ids.has(id) or (has_meals_above and meals.meal_in(entry) is not none) { place = at + 1 }
   }
 
   place

@@ -80,6 +80,7 @@ fn rewritten(first: Str, typed: Str) -> Text {
 }
 
 test rewritten {
+  "Mon: Pie||Notes|## Shopping|soap", "Mon: Pie||milk"         => "Mon: Pie{top}|milk"
   "Mon: Pie{top}|soap", "Mon: Soup"                            => "Mon: Soup{top}"
   "Mon: Pie{top}|soap", "Mon: Pie||milk"                       => "Mon: Pie{top}|milk"
   "Mon: Pie{top}|soap", "Mon: Soup||Tue: Pie|milk"             => "Mon: Soup||Tue: Pie{top}|milk"
@@ -111,6 +112,16 @@ test "a save with no revision line adds, and neither removes nor checks" {
   expect kitchen.shown()
     == "Mon: Pie{top}|> Watcher: {unknown_origin}"
       + "|- [ ] 300 g beef (for Pie)|- [ ] soap|- [ ] milk"
+}
+
+test "last week's copy doesn't check off this week's pie by losing its revision line" {
+  var kitchen = Kitchen("Mon: Pie\nTue: Pie")
+  kitchen.change("[ ] 600", "[x] 600")
+  last_week = kitchen.shown().replace("|", "\n")
+  kitchen.change("Mon: Pie\nTue: Pie", "Mon:")
+  kitchen.change("Mon:", "Mon: Pie")
+  kitchen.save(last_week)
+  expect kitchen.shown().ends_with("|- [x] 300 g beef (for Pie)|- [ ] 300 g beef (for Pie)")
 }
 
 test "a save that's cut short at any line erases nothing" {
