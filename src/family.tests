@@ -7,7 +7,7 @@ import ./recipes
 
 const heading = "## Shopping"
 
-type Person = ann | bo | cy
+pub type Person = ann | bo | cy
 
 table beef_in(dinner: Dinner) -> Int {
   :pie        => 300
@@ -23,15 +23,15 @@ table onions_in(dinner: Dinner) -> Int {
 }
 
 // Things that several people may think of.
-table Staple   | line: Str {
-  milk         | "- [ ] item milk"
-  checked_milk | "- [x] item milk"
-  eggs         | "- [ ] item eggs"
-  checked_eggs | "- [x] item eggs"
+pub table Staple | line: Str {
+  milk           | "- [ ] item milk"
+  checked_milk   | "- [x] item milk"
+  eggs           | "- [ ] item eggs"
+  checked_eggs   | "- [x] item eggs"
 }
 
 // A number picks one of the lines that the action suits.
-type Action =
+pub type Action =
   | add_item
   | add_staple(Staple)
   | toggle(u8)
@@ -44,9 +44,9 @@ type Action =
   | undo_left_off
   | delete_section
 
-data Turn { person: Person, actions: List<Action>, reloads: Bool }
+pub data Turn { person: Person, actions: List<Action>, reloads: Bool }
 
-type Event = save(Turn) | save_without_revision_line(Turn) | change_recipe(Dinner, Rewrite)
+pub type Event = save(Turn) | save_without_revision_line(Turn) | change_recipe(Dinner, Rewrite)
 
 // `added` and `flipped` have the words of the lines that came into the plan, and of those that were
 // checked or unchecked, since the editor loaded its copy. `may_be_mine` has those that were added
@@ -238,7 +238,7 @@ fn check_at_rest(kitchen: Kitchen) {
   var again = copy kitchen
   again.refresh()
   expect again.open() == kitchen.open()
-  again.save(kitchen.open())
+  again.merge(kitchen.open())
   expect again.latest().plan == Plan { ..kitchen.latest().plan, notices: [] }
 }
 
@@ -246,7 +246,7 @@ fn check_at_rest(kitchen: Kitchen) {
 // moved again, perhaps past one that it hadn't seen.
 fn check_repeat(kitchen: Kitchen, editor: Editor) {
   var again = copy kitchen
-  again.save(editor.lines.join("\n"))
+  again.merge(editor.lines.join("\n"))
   if editor.has_moved_a_line() {
     expect again.shown().split('|').list().sorted() == kitchen.shown().split('|').list().sorted()
   } else {
@@ -254,10 +254,14 @@ fn check_repeat(kitchen: Kitchen, editor: Editor) {
   }
 }
 
-const first_plan = "Mon 1: Chili\nMon 2: Pie\n\n## Shopping\n- [ ] item 3\n- [x] item 4"
+pub const first_plan = "Mon 1: Chili\nMon 2: Pie\n\n## Shopping\n- [ ] item 3\n- [x] item 4"
 
-type Family {
-  kitchen: Kitchen,
+// A file in the plan's folder, which is removed if it has no text.
+pub data Write { path: Text, text: Text? }
+
+pub type Family {
+  pub readonly kitchen: Kitchen,
+  pub readonly last_write: Write = Write { path: "plan.txt", text: first_plan },
   ledger: Ledger,
   editors: List<Editor>,
   serial: Int = 4,
@@ -266,13 +270,13 @@ type Family {
   has_sections: Bool = true,
 }
 
-fn Family.new() -> Family {
+pub fn Family.new() -> Family {
   kitchen = Kitchen(first_plan)
   ledger = Ledger(lines_of(first_plan))
   Family { kitchen, ledger, editors: List.filled(3, Editor(kitchen.open(), ledger)) }
 }
 
-fn Family.follow(edit self, event: Event) {
+pub fn Family.follow(edit self, event: Event) {
   match event {
     :save(turn) => @take_turn(turn, has_revision_line: true)
     :save_without_revision_line(turn) => @take_turn(turn, has_revision_line: false)
@@ -286,6 +290,12 @@ fn Family.follow(edit self, event: Event) {
 }
 
 fn Family.lines(self) -> List<Text> { lines_of(@kitchen.open()) }
+
+fn Family.write_plan(edit self, lines: [Text]) {
+  text = lines.join("\n")
+  @kitchen.save(text)
+  @last_write = Write { path: "plan.txt", text }
+}
 
 fn Family.take_turn(edit self, turn: Turn, has_revision_line: Bool) {
   for action in turn.actions {
@@ -308,7 +318,7 @@ fn Family.take_turn(edit self, turn: Turn, has_revision_line: Bool) {
 fn Family.save(edit self, editor: Editor) {
   has_latest = editor.loaded == @lines()
   (before, strays_before) = split_strays(@lines(), @ledger)
-  @kitchen.save(editor.lines.join("\n"))
+  @write_plan(editor.lines)
   @ledger.follow_save(editor.ledger, editor.lines)
   @ledger.follow_meals(@lines())
 
@@ -329,7 +339,7 @@ fn Family.save_without_revision_line(edit self, editor: Editor) {
   (before, strays_before) = split_strays(@lines(), @ledger)
   lines = editor.lines[..editor.lines.size - 1]
   if not lines.has(heading) { @has_sections = false }
-  @kitchen.save(lines.join("\n"))
+  @write_plan(lines)
   @ledger.follow_unknown_save(without_strays(lines, strays_before), @lines())
 
   (after, strays) = split_strays(@lines(), @ledger)
@@ -348,6 +358,7 @@ fn Family.change_recipe(edit self, recipe: Str, rewrite: Rewrite) {
   }
 
   @kitchen.refresh()
+  @last_write = Write { path: "recipes/{key}.txt", text: rewrite.text }
   @ledger.rewrite(recipe, rewrite)
   @ledger.follow_meals(before)
   expect handwritten(@lines()).values() == handwritten(before).values()

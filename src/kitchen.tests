@@ -29,26 +29,36 @@ pub fn Kitchen.open(self) -> Text { @latest().text() }
 // The file without its revision line, and with "|" for a line break.
 pub fn Kitchen.shown(self) -> Text { @latest().page.map(line => line.entry.text()).join("|") }
 
+// As the watcher does, this ignores an untouched copy, and a repeat of the last save.
 pub fn Kitchen.save(edit self, text: Str) {
+  is_untouched = @base_of(text)?.text() == text
+  if not is_untouched and text != @latest().last_save { @merge(text) }
+}
+
+fn Kitchen.base_of(self, text: Str) -> Revision? {
+  stamp = save.parse(text)?.stamp
+  @revisions.first_where(revision => revision.stamp == stamp)
+}
+
+pub fn Kitchen.merge(edit self, text: Str) {
   saved = save.parse(text) else panic("it's text")
-  latest = @latest()
-  plan = match @revisions.first_where(revision => revision.stamp == saved.stamp) {
-    some(base) => repair.apply(latest.plan, base, saved, _ => @book)
-    none => repair.adopt(latest.plan, saved, _ => @book)
+  plan = match @base_of(text) {
+    some(base) => repair.apply(@latest().plan, base, saved, _ => @book)
+    none => repair.adopt(@latest().plan, saved, _ => @book)
   }
 
-  @commit(plan)
+  @commit(plan, text)
 }
 
 // Follows any change to the book.
 pub fn Kitchen.refresh(edit self) {
   var plan = @latest().plan
   plan.restock(_ => @book)
-  @commit(plan)
+  @commit(plan, @latest().last_save)
 }
 
-fn Kitchen.commit(edit self, plan: Plan) {
-  if plan != @latest().plan { @revisions.push(Revision(@latest().stamp, plan)) }
+fn Kitchen.commit(edit self, plan: Plan, last_save: Str) {
+  if plan != @latest().plan { @revisions.push(Revision(@latest().stamp, plan, last_save)) }
 }
 
 // Opens the latest revision, replaces some of its text and saves it.

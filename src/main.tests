@@ -2,9 +2,10 @@
 import sim
 import tasks
 import server/scenarios {
-  CommandResult, HostProcess, main_host, read_file, read_file_bytes, run_command, set_disk_fault,
-  start_command, wait, write_file,
+  CommandResult, HostProcess, main_host, read_file, read_file_bytes, remove_file, run_command,
+  set_disk_fault, start_command, wait, write_file,
 }
+import ./family { Event, Family }
 
 const plan = "home/plan.txt"
 const command = "home --once"
@@ -204,4 +205,54 @@ test "three people who save from one copy, in any order, all get their items in"
     expect list().split('|').list().sorted()
       == ["- [ ] 300 g beef (for Pie)", "- [ ] soap", "eggs", "jam", "milk"]
   })
+}
+
+// Each rewrite of the plan leaves one of these, for at least a second.
+fn displaced_files() -> Set<Text> {
+  main_host()
+    .edit_disk(disk => Set.of(disk.files.keys().filter(path => path.contains("/displaced/"))))
+}
+
+fn rewrites_within(time: Duration, change: fn()) -> Int {
+  earlier = displaced_files()
+  change()
+  wait(time)
+  displaced_files().difference(earlier).size
+}
+
+fn check_watcher_follows(events: [Event]) {
+  files: [(Str, [u8])] = [
+    (plan, family.first_plan),
+    ("home/recipes/chili.txt", "- 500 g beef\n- 2 onions"),
+    ("home/recipes/pie.txt", "- 300 g beef"),
+    ("home/recipes/soup.txt", "- 3 leeks\n- 4 onions"),
+  ]
+  scenarios.run(main, autostart: false, files: files, () => {
+    var household = Family()
+    watcher = start_watching()
+    for event in events {
+      household.follow(event)
+      (write, expected) = (household.last_write, household.kitchen.open())
+      path = "home/{write.path}"
+      is_up_to_date = if path == plan { write.text == expected } else { opened() == expected }
+      rewrites = rewrites_within(900ms, () => {
+        if write.text is some(text) { write_file(path, text) } else { remove_file(path) }
+      })
+
+      // The texts have their revisions' numbers, so there was no extra revision either.
+      expect opened() == expected
+      expect rewrites == if is_up_to_date { 0 } else { 1 }
+    }
+
+    // Neither the watcher's next look nor a new run finds anything to do.
+    expect rewrites_within(1m, () => {}) == 0
+    watcher.signal(:kill)
+    expect rewrites_within(1s, () => { expect run_command(command) == CommandResult {} }) == 0
+    expect opened() == household.kitchen.open()
+  })
+}
+
+test "whatever the family does, the watcher writes once and comes to rest" (events: List<Event>)
+    with scenarios {
+  check_watcher_follows(events)
 }

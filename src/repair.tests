@@ -92,7 +92,7 @@ test "two plans for one day are both kept, with a notice until someone has seen 
   var kitchen = monday()
   morning = kitchen.open()
   kitchen.change("Mon: Pie", "Mon: Soup")
-  for _ in 0..2 { kitchen.save(morning.replace("Mon: Pie", "Mon: Chili")) }
+  for _ in 0..2 { kitchen.merge(morning.replace("Mon: Pie", "Mon: Chili")) }
   expect kitchen.shown().starts_with("Mon: Soup|Mon: Chili{top}|> Watcher: Mon was planned twice")
   kitchen.change("Mon: Soup", "Tue: Soup")
   expect not kitchen.shown().contains("Watcher")
