@@ -36,6 +36,10 @@ pub spec fn holds(lines: [Line], line: Line) -> Bool {
   }
 }
 
+pub spec fn have_own_ids(lines: [Line], next_id: Int) -> Bool {
+  lines.all_distinct(line => line.id) and every line in lines { line.id < next_id }
+}
+
 // Whether `now` is what a save from `revision` may leave of a line that it hadn't seen. That's the
 // very same line, checkbox and all, unless it's an unchecked one that this editor may have typed.
 pub spec fn is_spared(line: Line, now: Line, revision: u32?) -> Bool {
@@ -63,12 +67,21 @@ pub fn merge(latest: [Line], change: Edit, edit next_id: Size) -> List<Line> {
     }
   }
 
+  // A line is one of the latest, or has an id that has never been used.
+  claim next_id >= old next_id
+  claim every line in result { holds(latest, line) or line.id >= old next_id }
+  claim if have_own_ids(latest, old next_id) { have_own_ids(result, next_id) }
+
+  spec had_own_ids = have_own_ids(latest, next_id)
   findings = examine(latest, change)
   var placed = List<(Place, Line)>()
   for at, line in latest {
     invariant every done in latest[..at] {
       if not change.seen.has(done.id) { is_placed(placed, done, change.revision) }
     }
+
+    invariant every other in placed { holds(latest[..at], other.1) }
+    invariant if had_own_ids { placed.all_distinct(other => other.1.id) }
 
     if line.after(change, findings.entries.get(line.id)) is some(kept) {
       placed.push((findings.moves.get(line.id) else (at, 0), kept))
@@ -79,6 +92,13 @@ pub fn merge(latest: [Line], change: Edit, edit next_id: Size) -> List<Line> {
     invariant every line in latest {
       if not change.seen.has(line.id) { is_placed(placed, line, change.revision) }
     }
+
+    invariant next_id >= old next_id
+    invariant every other in placed {
+      holds(latest, other.1) or old next_id <= other.1.id < next_id
+    }
+
+    invariant if had_own_ids { placed.all_distinct(other => other.1.id) }
 
     placed.push((place, Line { id: next_id, entry, typed_on: change.revision }))
     next_id += 1

@@ -29,6 +29,9 @@ pub fn Portion.marked(self, mark: Mark?) -> Portion {
   claim result.id == @id and result.amount == @amount
   claim if mark is none { result == self }
 
+  // A check is never dropped, unless someone else has changed this portion since.
+  claim if mark is some(made) and made.seen_flips == @flips { result.status == made.status }
+
   Mark { status, seen_flips } = mark else return self
   applies = if seen_flips == @flips { status != @status } else { overrides(status, @status) }
   if applies { Portion { ..self, status, flips: @flips + 1 } } else { self }
@@ -41,12 +44,36 @@ spec fn settled(portions: [Portion]) -> Int {
   portions.sum(portion => if portion.status is :open { 0 } else { portion.amount })
 }
 
+pub spec fn have_own_ids(portions: [Portion], next_id: Int) -> Bool {
+  portions.all_distinct(portion => portion.id)
+    and every portion in portions { portion.id < next_id }
+}
+
+// Whether a portion is all or part of an earlier one, and is checked as that was.
+pub spec fn is_left_of(portion: Portion, earlier: [Portion]) -> Bool {
+  any was in earlier {
+    portion.id == was.id and portion.amount <= was.amount and portion.status == was.status
+  }
+}
+
+pub spec fn is_new(portion: Portion, first_new_id: Int) -> Bool {
+  portion.id >= first_new_id and portion.status is :open
+}
+
 pub fn resized(portions: [Portion], wanted: Amount, edit next_id: Size) -> List<Portion> {
   claim total(result) == wanted
   claim if total(portions) == wanted { result == portions }
 
   // Changing a meal never makes anything count as bought.
   claim settled(result) <= settled(portions)
+
+  // A portion never grows. More is a new one, with an id that has never been used.
+  claim next_id >= old next_id
+  claim every portion in result {
+    is_left_of(portion, portions) or is_new(portion, old next_id)
+  }
+
+  claim if have_own_ids(portions, old next_id) { have_own_ids(result, next_id) }
 
   if portions.sum(portion => portion.amount) == wanted { return copy portions }
 
@@ -55,6 +82,8 @@ pub fn resized(portions: [Portion], wanted: Amount, edit next_id: Size) -> List<
   for at, portion in ordered {
     invariant settled(kept) <= settled(ordered[..at])
     invariant left >= 0 and total(kept) + left == wanted
+    invariant every other in kept { is_left_of(other, ordered[..at]) }
+    invariant if ordered.all_distinct(other => other.id) { kept.all_distinct(other => other.id) }
 
     if left > 0 {
       amount = min(portion.amount, left)
