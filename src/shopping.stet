@@ -18,8 +18,6 @@ pub type Reading = ingredients(List<Ingredient>) | unreadable(Text)
 
 pub data Restocked { needs: List<Need> = [], problems: List<Text> = [] }
 
-data TooMuch {}
-
 // Works out what the menu needs. An ingredient that was already needed keeps its portions.
 pub fn restock(
   needs: [Need],
@@ -30,65 +28,85 @@ pub fn restock(
   earlier = needs.group_by(need => need.recipe)
   var restocked = Restocked {}
   for recipe, dishes in menu {
-    title = dishes[0].title
     had: [Need] = earlier.get(recipe) else []
-    (ingredients, problem) = consult(cookbook.get(recipe), title, had)
-    if problem is some(text) { restocked.problems.push(text) }
-
-    totals = add_up(ingredients, dishes) catch TooMuch {} {
-      restocked.problems.push("{title} needs too much to add up, so nothing is listed for it.")
-      continue
-    }
-
-    had_portions = Map.of(had, need => (need.ingredient.product(), need.portions))
-    for product, (ingredient, wanted) in totals {
-      portions = portions.resized(had_portions.get(product) else [], wanted, edit next_id)
-      restocked.needs.push(Need { recipe, title, ingredient, portions })
-    }
+    reading = cookbook.get(recipe)
+    stocked = restock_recipe(had, recipe, dishes, reading, edit next_id)
+    restocked.problems.append(problems_with(stocked, dishes, reading))
+    restocked.needs.append(stocked)
   }
 
   restocked
 }
 
-// Returns a recipe's ingredients, and anything that's wrong with it. If its file is gone or broken,
-// they stay as they were, so that what has been checked off isn't forgotten.
-fn consult(reading: Reading?, title: Str, had: [Need]) -> (List<Ingredient>, Text?) {
+// Returns nothing if an amount is too large to add up.
+fn restock_recipe(
+  had: [Need],
+  recipe: Str,
+  dishes: [Dish],
+  reading: Reading?,
+  edit next_id: Size,
+) -> List<Need> {
+  had_portions = Map.of(had, need => (need.ingredient.product(), need.portions))
+  var needs = List<Need>()
+  for ingredient in batch(reading, had) {
+    wanted = amount_for(ingredient.amount, dishes) else return []
+    portions =
+      portions.resized(had_portions.get(ingredient.product()) else [], wanted, edit next_id)
+    needs.push(Need { recipe, title: dishes[0].title, ingredient, portions })
+  }
+
+  needs
+}
+
+// Returns the ingredients of one batch. If the recipe's file is gone or broken, they stay as they
+// were, so that what has been checked off isn't forgotten.
+fn batch(reading: Reading?, had: [Need]) -> List<Ingredient> {
+  some(:ingredients(mentions)) = reading else return had.map(need => need.ingredient)
+  add_up(mentions)
+}
+
+// Returns one ingredient for each product, or nothing if an amount is too large to add up.
+fn add_up(mentions: [Ingredient]) -> List<Ingredient> {
+  var totals = Map<Product, Ingredient>()
+  for mention in mentions {
+    product = mention.product()
+    edit total = totals.get(product) else {
+      totals[product] = mention
+      continue
+    }
+
+    if mention.unit is not :unmeasured {
+      total.amount = total.amount.checked_add(mention.amount) else return []
+    }
+  }
+
+  totals.values()
+}
+
+// Returns none if the amount that all the dishes need is too large to hold.
+fn amount_for(per_batch: Amount, dishes: [Dish]) -> Amount? {
+  var sum = 0
+  for dish in dishes {
+    sum = try sum.checked_add(try amounts.times(per_batch, dish.batches))
+  }
+
+  Amount.of(sum)
+}
+
+// This goes by what's listed now, and not by what was, so that a second look says the same.
+fn problems_with(stocked: [Need], dishes: [Dish], reading: Reading?) -> List<Text> {
+  title = dishes[0].title
   problem = match reading {
-    some(:ingredients(ingredients)) => return (ingredients, none)
+    some(:ingredients(mentions)) => {
+      if mentions.is_empty() or not stocked.is_empty() { return [] }
+      "{title} needs too much to add up"
+    }
     some(:unreadable(reason)) => "can't use the recipe for {title} ({reason})"
     none => "there's no recipe for {title}"
   }
 
-  outcome = if had.is_empty() { "nothing is listed for it" } else { "its earlier one is used" }
-  (had.map(need => need.ingredient), "{problem}, so {outcome}.")
-}
-
-// Returns each product's ingredient for one batch, and the amount that all the dishes need.
-fn add_up(ingredients: [Ingredient], dishes: [Dish]) -> Map<Product, (Ingredient, Amount)> {
-  var totals = Map<Product, (Ingredient, Amount)>()
-  for product, mentions in ingredients.group_by(ingredient => ingredient.product()) {
-    per_batch = if product.unit is :unmeasured {
-      amounts.one
-    } else {
-      total(mentions.map(mention => some(mention.amount)))
-    }
-
-    wanted = total(dishes.map(dish => amounts.times(per_batch, dish.batches)))
-    totals[product] = (Ingredient { ..mentions[0], amount: per_batch }, wanted)
-  }
-
-  totals
-}
-
-fn total(parts: [Amount?]) -> Amount {
-  require not parts.is_empty()
-
-  var sum = 0
-  for part in parts {
-    sum = sum.checked_add(part else fail TooMuch {}) else fail TooMuch {}
-  }
-
-  sum
+  outcome = if stocked.is_empty() { "nothing is listed for it" } else { "its earlier one is used" }
+  ["{problem}, so {outcome}."]
 }
 
 // All the portions of one product that have one status.

@@ -40,3 +40,17 @@ test "changing one meal leaves the other meals' needs as they were" {
   after = restocked(needs, each("Tue: Pie", "Mon: Chili x3|Tue: Pie", "Sat: Pie|Sun: Toast")).needs
   expect after.filter(need => need.recipe == "pie") == needs.filter(need => need.recipe == "pie")
 }
+
+test "a second look says the same of a missing recipe that needs too much" {
+  too_much = "Mon: Pie x999999999999999"
+  first = restocked(restocked([], "Mon: Pie").needs, too_much, Map())
+  expect first.listed() == "there's no recipe for Pie, so nothing is listed for it."
+  expect restocked(first.needs, too_much, Map()) == first
+}
+
+test "a recipe whose own amounts are too large to add up lists nothing" {
+  text = "- 1 onion\n" + "- 999999999999999 g beef\n".repeat(2)
+  expect restocked([], "Mon: Pie", Map.of_pairs([("pie", :ingredients(recipes.parse(text)))]))
+      .listed()
+    == "Pie needs too much to add up, so nothing is listed for it."
+}
