@@ -18,6 +18,40 @@ pub type Reading = ingredients(List<Ingredient>) | unreadable(Text)
 
 pub data Restocked { needs: List<Need> = [], problems: List<Text> = [] }
 
+// Whether two needs are for the same ingredient of the same recipe.
+pub spec fn is_same(need: Need, other: Need) -> Bool {
+  need.recipe == other.recipe and need.ingredient.product() == other.ingredient.product()
+}
+
+spec fn are_apart(need: Need, other: Need) -> Bool {
+  not is_same(need, other) and every portion in need.portions {
+    every another in other.portions { portion.id != another.id }
+  }
+}
+
+// No need is listed twice, and no two portions share an id.
+pub spec fn have_own_ids(needs: [Need], next_id: Int) -> Bool {
+  every at, need in needs {
+    portions.have_own_ids(need.portions, next_id)
+      and every other in 0..at { are_apart(need, needs[other]) }
+  }
+}
+
+// Whether one of a need's portions was there before, for the same need, and is checked as it was.
+pub spec fn is_carried_over(portion: Portion, need: Need, earlier: [Need]) -> Bool {
+  any was in earlier {
+    is_same(need, was) and portions.is_left_of(portion, was.portions)
+  }
+}
+
+pub spec fn are_carried_over_or_new(needs: [Need], earlier: [Need], first_new_id: Int) -> Bool {
+  every need in needs {
+    every portion in need.portions {
+      is_carried_over(portion, need, earlier) or portions.is_new(portion, first_new_id)
+    }
+  }
+}
+
 // Works out what the menu needs. An ingredient that was already needed keeps its portions.
 pub fn restock(
   needs: [Need],
@@ -25,10 +59,22 @@ pub fn restock(
   cookbook: Cookbook,
   edit next_id: Size,
 ) -> Restocked {
+  // A check never passes to another recipe or ingredient, and an id is never used again.
+  claim next_id >= old next_id
+  claim are_carried_over_or_new(result.needs, needs, old next_id)
+  claim if have_own_ids(needs, old next_id) { have_own_ids(result.needs, next_id) }
+
   earlier = needs.group_by(need => need.recipe)
   var restocked = Restocked {}
   for recipe, dishes in menu {
+    invariant next_id >= old next_id
+    invariant every need in restocked.needs { not _rest.has(need.recipe) }
+    invariant are_carried_over_or_new(restocked.needs, needs, old next_id)
+    invariant if have_own_ids(needs, old next_id) { have_own_ids(restocked.needs, next_id) }
+
     had: [Need] = earlier.get(recipe) else []
+    prove had == needs.filter(need => need.recipe == recipe)
+    prove if have_own_ids(needs, old next_id) { have_own_ids(had, next_id) }
     reading = cookbook.get(recipe)
     stocked = restock_recipe(had, recipe, dishes, reading, edit next_id)
     restocked.problems.append(problems_with(stocked, dishes, reading))
@@ -46,9 +92,24 @@ fn restock_recipe(
   reading: Reading?,
   edit next_id: Size,
 ) -> List<Need> {
+  proved require every need in had { need.recipe == recipe }
+  claim every need in result { need.recipe == recipe }
+  claim next_id >= old next_id
+  claim are_carried_over_or_new(result, had, old next_id)
+  claim if have_own_ids(had, old next_id) { have_own_ids(result, next_id) }
+
   had_portions = Map.of(had, need => (need.ingredient.product(), need.portions))
   var needs = List<Need>()
-  for ingredient in batch(reading, had) {
+  ingredients = batch(reading, had)
+  for at, ingredient in ingredients {
+    invariant next_id >= old next_id and needs.size == at
+    invariant every done, need in needs {
+      need.recipe == recipe and need.ingredient == ingredients[done]
+    }
+
+    invariant are_carried_over_or_new(needs, had, old next_id)
+    invariant if have_own_ids(had, old next_id) { have_own_ids(needs, next_id) }
+
     wanted = amount_for(ingredient.amount, dishes) else return []
     portions =
       portions.resized(had_portions.get(ingredient.product()) else [], wanted, edit next_id)
@@ -61,14 +122,22 @@ fn restock_recipe(
 // Returns the ingredients of one batch. If the recipe's file is gone or broken, they stay as they
 // were, so that what has been checked off isn't forgotten.
 fn batch(reading: Reading?, had: [Need]) -> List<Ingredient> {
+  claim if had.all_distinct(need => need.ingredient.product()) {
+    result.all_distinct(each => each.product())
+  }
+
   some(:ingredients(mentions)) = reading else return had.map(need => need.ingredient)
   add_up(mentions)
 }
 
 // Returns one ingredient for each product, or nothing if an amount is too large to add up.
 fn add_up(mentions: [Ingredient]) -> List<Ingredient> {
+  claim result.all_distinct(each => each.product())
+
   var totals = Map<Product, Ingredient>()
   for mention in mentions {
+    invariant every key, total in totals { total.product() == key }
+
     product = mention.product()
     edit total = totals.get(product) else {
       totals[product] = mention
