@@ -2,6 +2,7 @@
 // editor will stay open, so none is ever removed.
 import bytes
 import io
+import ./plan { Plan }
 import ./revision { Revision }
 import ./save { Stamp }
 
@@ -46,8 +47,15 @@ pub fn History.find(self, stamp: Stamp) -> Revision? {
   if found?.stamp == stamp { found } else { none }
 }
 
+// Merging goes by ids, so no revision may have one twice, or use an old one again.
+pub spec fn History.may_continue_with(self, plan: Plan) -> Bool {
+  if @latest is some(last) { plan.follows(last.plan) } else { plan.has_own_ids() }
+}
+
 // The revision is durable when this returns, so nobody is ever shown one that could be forgotten.
 pub fn History.add(edit self, take revision: Revision) {
+  proved require @may_continue_with(revision.plan)
+
   @make_folder()
   @top.save(@file_of(revision.stamp.number), bytes.encode(revision))
   @latest = revision

@@ -91,6 +91,8 @@ fn Keeper.latest(self) -> read Revision { @history.latest else panic("the file h
 
 // Makes a revision, unless the plan is as it was.
 fn Keeper.commit(edit self, take plan: Plan, last_save: Str, reason: LogLine) {
+  proved require @history.may_continue_with(plan)
+
   if @history.latest?.plan == plan { return }
   @history.add(Revision(@history.latest?.stamp, plan, last_save))
   Log.line("revision {@latest().stamp.number}: {reason}")

@@ -14,6 +14,66 @@ pub data Plan {
   next_id: Size = 0,  // for lines and portions
 }
 
+// This isn't a claim on the type, which would compare every pair of lines whenever one is read.
+pub spec fn Plan.has_own_ids(self) -> Bool {
+  lines.have_own_ids(@lines, @next_id) and shopping.have_own_ids(@needs, @next_id)
+}
+
+// Whether the portion's id stood for at least as much of the same need.
+pub spec fn had_portion(needs: [Need], need: Need, portion: Portion) -> Bool {
+  any was in needs {
+    shopping.is_same(need, was)
+      and any other in was.portions { other.id == portion.id and other.amount >= portion.amount }
+  }
+}
+
+// Whether each id that an earlier plan had given out still stands for the same thing, or for
+// nothing.
+pub spec fn Plan.follows(self, earlier: Plan) -> Bool {
+  keeps_lines = every line in @lines {
+    line.id >= earlier.next_id or lines.holds(earlier.lines, line)
+  }
+
+  keeps_portions = every need in @needs {
+    every portion in need.portions {
+      portion.id >= earlier.next_id or had_portion(earlier.needs, need, portion)
+    }
+  }
+
+  @next_id >= earlier.next_id
+    and keeps_lines
+    and keeps_portions
+    and (@has_own_ids() or not earlier.has_own_ids())
+}
+
+// So the latest plan follows that of any old copy, however many came between.
+pub proof fn follows_across_revisions(first: Plan, second: Plan, third: Plan) {
+  require second.follows(first), third.follows(second)
+  claim third.follows(first)
+}
+
+// An id in an old copy never stands for other words, or for more than the copy showed.
+pub proof fn ids_keep_their_meaning(base: Plan, latest: Plan) {
+  require base.has_own_ids(), latest.follows(base)
+  claim every seen in base.lines {
+    every line in latest.lines {
+      if line.id == seen.id { line.entry.words == seen.entry.words }
+    }
+  }
+
+  claim every was in base.needs {
+    every need in latest.needs {
+      every seen in was.portions {
+        every portion in need.portions {
+          if portion.id == seen.id {
+            shopping.is_same(need, was) and portion.amount <= seen.amount
+          }
+        }
+      }
+    }
+  }
+}
+
 // A line of the file, and what it stands for.
 pub data PageLine { entry: Entry, source: Source }
 
@@ -31,6 +91,8 @@ pub fn Plan.mark(edit self, marks: Map<Size, Mark>) {
     @needs[at].portions == need.portions.map(portion => portion.marked(marks.get(portion.id)))
   }
 
+  claim @follows(old self)
+
   for edit need in @needs {
     need.portions = need.portions.map(portion => portion.marked(marks.get(portion.id)))
   }
@@ -40,6 +102,8 @@ pub fn Plan.mark(edit self, marks: Map<Size, Mark>) {
 pub fn Plan.restock(edit self, read_recipes: fn([Text]) -> Cookbook) {
   // Whatever the meals and the recipes say, the handwritten lines are left alone.
   claim @lines == old @lines
+  claim shopping.are_carried_over_or_new(@needs, old @needs, old @next_id)
+  claim @follows(old self)
 
   menu = meals.menu(@lines.map(line => line.entry))
   restocked = shopping.restock(@needs, menu, read_recipes(menu.keys()), edit @next_id)
@@ -48,6 +112,7 @@ pub fn Plan.restock(edit self, read_recipes: fn([Text]) -> Cookbook) {
 
 pub fn Plan.ensure_shopping_heading(edit self) {
   claim every line in old @lines { @lines.has(line) }
+  claim @follows(old self)
 
   if @lines.any(line => line.entry.is_shopping_heading()) { return }
   if @lines.last()?.entry.is_blank() == false { @append("") }

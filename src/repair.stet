@@ -4,7 +4,7 @@ import ./compare
 import ./entry { Entry }
 import ./lines { Edit, Line, SavedLine }
 import ./meals
-import ./plan { Plan, Source, is_message }
+import ./plan { Plan, Source, follows_across_revisions, is_message }
 import ./portions { Mark, Status }
 import ./revision { Revision }
 import ./save { Save }
@@ -29,10 +29,27 @@ pub fn apply(
     }
   }
 
+  // An amount that its copy didn't show is checked just as it was, or is new and open.
+  claim every need in result.needs {
+    every portion in need.portions {
+      base.page.any(line => shows(line.source, portion.id))
+        or shopping.is_carried_over(portion, need, latest.needs)
+        or portions.is_new(portion, latest.next_id)
+    }
+  }
+
+  claim result.follows(latest)
+
   changes = changes_in(saved, base)
   var plan = copy latest
   plan.lines = lines.merge(latest.lines, changes.lines, edit plan.next_id)
   plan.mark(changes.marks)
+  prove every need in plan.needs {
+    every portion in need.portions {
+      changes.marks.has(portion.id) or shopping.is_carried_over(portion, need, latest.needs)
+    }
+  }
+
   if saved.uses_crlf != base.plan.uses_crlf { plan.uses_crlf = saved.uses_crlf }
 
   plan.notices.retain(notice => not base.plan.notices.has(notice))
@@ -53,6 +70,17 @@ pub fn adopt(latest: Plan?, saved: Save, read_recipes: fn([Text]) -> Cookbook) -
   claim if latest is some(before) {
     every line in before.lines { result.lines.has(line) }
   }
+
+  // It neither checks nor unchecks an amount that was already there.
+  claim if latest is some(before) {
+    every need in result.needs {
+      every portion in need.portions {
+        portion.id >= before.next_id or shopping.is_carried_over(portion, need, before.needs)
+      }
+    }
+  }
+
+  claim if latest is some(before) { result.follows(before) } else { result.has_own_ids() }
 
   var plan = latest else Plan { uses_crlf: saved.uses_crlf }
   earlier_ids = Set.of(plan.lines.map(line => line.id))
@@ -82,16 +110,31 @@ fn reclaim_rows(edit plan: Plan, earlier_ids: Set<Size>, first_new_id: Size) {
     if earlier_ids.has(line.id) { plan.lines.has(line) }
   }
 
+  claim every need in plan.needs {
+    every portion in need.portions {
+      portion.id >= first_new_id or shopping.is_carried_over(portion, need, old plan.needs)
+    }
+  }
+
+  claim plan.follows(old plan)
+
   rows = Map.of(shopping.rows(plan.needs), row => (row.words, row.portions))
   var marks = Map<Size, Mark>()
   for line in plan.lines.filter(line => not earlier_ids.has(line.id) and line.entry.is_checked()) {
+    invariant every id, _ in marks { id >= first_new_id }
+
     for portion in rows.get(line.entry.words) else [] {
+      invariant every id, _ in marks { id >= first_new_id }
+
       if portion.id >= first_new_id { marks[portion.id] = Mark { status: :checked, seen_flips: 0 } }
     }
   }
 
   plan.lines.retain(line => earlier_ids.has(line.id) or not rows.has(line.entry.words))
+  spec reclaimed = plan
+  prove reclaimed.follows(old plan)
   plan.mark(marks)
+  proof follows_across_revisions(old plan, reclaimed, plan)
 }
 
 // `marks` is by portion.
