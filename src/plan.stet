@@ -1,9 +1,9 @@
 // One version of the plan, and the page that shows it.
 import ./entry { Entry }
 import ./lines { Line }
-import ./meals
+import ./meals { Dish }
 import ./portions { Mark, Portion }
-import ./shopping { Cookbook, Need }
+import ./shopping { Cookbook, Need, is_stocked, needs_of }
 
 pub data Plan {
   lines: List<Line> = [],
@@ -105,9 +105,43 @@ pub fn Plan.restock(edit self, read_recipes: fn([Text]) -> Cookbook) {
   claim shopping.are_carried_over_or_new(@needs, old @needs, old @next_id)
   claim @follows(old self)
 
-  menu = meals.menu(@lines.map(line => line.entry))
+  menu = @menu()
   restocked = shopping.restock(@needs, menu, read_recipes(menu.keys()), edit @next_id)
   (@needs, @problems) = (restocked.needs, restocked.problems)
+}
+
+fn Plan.menu(self) -> Map<Text, List<Dish>> { meals.menu(@lines.map(line => line.entry)) }
+
+// However the lines change, a recipe whose own dishes are the same keeps its amounts and its
+// checks. This is only here to be proved.
+pub fn other_meals_are_left_alone(
+  take plan: Plan,
+  changed: List<Line>,
+  cookbook: Cookbook,
+  recipe: Text,
+) -> ProofOnly<Bool> {
+  proved require plan.has_own_ids()
+  claim result
+
+  menu = plan.menu()
+  plan.restock(_ => cookbook)
+  spec before = needs_of(plan.needs, recipe)
+  prove if menu.has(recipe) {
+    is_stocked(before, menu[recipe], cookbook.get(recipe))
+  } else {
+    before.size == 0
+  }
+
+  plan.lines = changed
+  new_menu = plan.menu()
+  plan.restock(_ => cookbook)
+  spec after = needs_of(plan.needs, recipe)
+  prove if not new_menu.has(recipe) { after.size == 0 }
+  prove if new_menu.has(recipe) and is_stocked(before, new_menu[recipe], cookbook.get(recipe)) {
+    after == before
+  }
+
+  proof_only(new_menu.get(recipe) != menu.get(recipe) or after == before)
 }
 
 pub fn Plan.ensure_shopping_heading(edit self) {

@@ -37,7 +37,7 @@ pub fn Portion.marked(self, mark: Mark?) -> Portion {
   if applies { Portion { ..self, status, flips: @flips + 1 } } else { self }
 }
 
-spec fn total(portions: [Portion]) -> Int { portions.sum(portion => portion.amount) }
+pub spec fn total(portions: [Portion]) -> Int { portions.sum(portion => portion.amount) }
 
 // How much the list doesn't ask anyone to buy.
 spec fn settled(portions: [Portion]) -> Int {

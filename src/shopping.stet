@@ -52,6 +52,30 @@ pub spec fn are_carried_over_or_new(needs: [Need], earlier: [Need], first_new_id
   }
 }
 
+pub spec fn needs_of(needs: [Need], recipe: Str) -> [Need] {
+  needs.filter(need => need.recipe == recipe)
+}
+
+spec fn is_enough(need: Need, dishes: [Dish]) -> Bool {
+  dishes.size > 0
+    and need.title == dishes[0].title
+    and amount_for(need.ingredient.amount, dishes) is some(wanted)
+    and portions.total(need.portions) == wanted
+}
+
+// Whether one recipe's needs are just what its dishes call for.
+pub spec fn is_stocked(needs: [Need], dishes: [Dish], reading: Reading?) -> Bool {
+  opaque
+  if reading is some(:ingredients(mentions)) {
+    ingredients = add_up(mentions)
+    if ingredients.any(each => amount_for(each.amount, dishes) is none) { return needs.size == 0 }
+    if needs.map(need => need.ingredient) != ingredients { return false }
+  }
+
+  needs.all_distinct(need => need.ingredient.product())
+    and every need in needs { is_enough(need, dishes) }
+}
+
 // Works out what the menu needs. An ingredient that was already needed keeps its portions.
 pub fn restock(
   needs: [Need],
@@ -64,24 +88,58 @@ pub fn restock(
   claim are_carried_over_or_new(result.needs, needs, old next_id)
   claim if have_own_ids(needs, old next_id) { have_own_ids(result.needs, next_id) }
 
-  earlier = needs.group_by(need => need.recipe)
-  var restocked = Restocked {}
-  for recipe, dishes in menu {
-    invariant next_id >= old next_id
-    invariant every need in restocked.needs { not _rest.has(need.recipe) }
-    invariant are_carried_over_or_new(restocked.needs, needs, old next_id)
-    invariant if have_own_ids(needs, old next_id) { have_own_ids(restocked.needs, next_id) }
-
-    had: [Need] = earlier.get(recipe) else []
-    prove had == needs.filter(need => need.recipe == recipe)
-    prove if have_own_ids(needs, old next_id) { have_own_ids(had, next_id) }
-    reading = cookbook.get(recipe)
-    stocked = restock_recipe(had, recipe, dishes, reading, edit next_id)
-    restocked.problems.append(problems_with(stocked, dishes, reading))
-    restocked.needs.append(stocked)
+  // The list asks for just what the menu needs.
+  claim every need in result.needs { menu.has(need.recipe) }
+  claim every recipe, dishes in menu {
+    if have_own_ids(needs, old next_id) {
+      is_stocked(needs_of(result.needs, recipe), dishes, cookbook.get(recipe))
+    }
   }
 
-  restocked
+  // A recipe that has what it needs is left alone, whatever happens to the others.
+  claim every recipe, dishes in menu {
+    if is_stocked(needs_of(needs, recipe), dishes, cookbook.get(recipe)) {
+      needs_of(result.needs, recipe) == needs_of(needs, recipe)
+    }
+  }
+
+  earlier = needs.group_by(need => need.recipe)
+  keys = menu.keys()
+  var listed = List<Need>(), problems = List<Text>()
+  for at, recipe in keys {
+    invariant next_id >= old next_id
+    invariant every need in listed { keys[..at].has(need.recipe) }
+    invariant are_carried_over_or_new(listed, needs, old next_id)
+    invariant if have_own_ids(needs, old next_id) { have_own_ids(listed, next_id) }
+    invariant every key in keys[..at] {
+      if have_own_ids(needs, old next_id) {
+        is_stocked(needs_of(listed, key), menu[key], cookbook.get(key))
+      }
+    }
+
+    invariant every key in keys[..at] {
+      if is_stocked(needs_of(needs, key), menu[key], cookbook.get(key)) {
+        needs_of(listed, key) == needs_of(needs, key)
+      }
+    }
+
+    had: [Need] = earlier.get(recipe) else []
+    prove had == needs_of(needs, recipe)
+    prove if have_own_ids(needs, old next_id) { have_own_ids(had, next_id) }
+    stocked = restock_recipe(had, recipe, menu[recipe], cookbook.get(recipe), edit next_id)
+    problems.append(problems_with(stocked, menu[recipe], cookbook.get(recipe)))
+    proof one_more_recipe(listed, keys[..at], stocked, recipe)
+    listed.append(stocked)
+  }
+
+  Restocked { needs: listed, problems }
+}
+
+proof fn one_more_recipe(listed: [Need], keys: [Text], stocked: [Need], recipe: Text) {
+  require not keys.has(recipe), every need in listed { keys.has(need.recipe) }
+  require every need in stocked { need.recipe == recipe }
+  claim needs_of(listed + stocked, recipe) == stocked
+  claim every key in keys { needs_of(listed + stocked, key) == needs_of(listed, key) }
 }
 
 // Returns nothing if an amount is too large to add up.
@@ -98,6 +156,9 @@ fn restock_recipe(
   claim are_carried_over_or_new(result, had, old next_id)
   claim if have_own_ids(had, old next_id) { have_own_ids(result, next_id) }
 
+  claim if have_own_ids(had, old next_id) { is_stocked(result, dishes, reading) }
+  claim if is_stocked(had, dishes, reading) { result == had }
+
   had_portions = Map.of(had, need => (need.ingredient.product(), need.portions))
   var needs = List<Need>()
   ingredients = batch(reading, had)
@@ -109,6 +170,9 @@ fn restock_recipe(
 
     invariant are_carried_over_or_new(needs, had, old next_id)
     invariant if have_own_ids(had, old next_id) { have_own_ids(needs, next_id) }
+
+    invariant every need in needs { is_enough(need, dishes) }
+    invariant if is_stocked(had, dishes, reading) and had.size > 0 { needs == had[..at] }
 
     wanted = amount_for(ingredient.amount, dishes) else return []
     portions =
@@ -152,10 +216,20 @@ fn add_up(mentions: [Ingredient]) -> List<Ingredient> {
   totals.values()
 }
 
+// Each dish adds its own share, rounded up.
+spec fn shares(per_batch: Amount, dishes: [Dish]) -> Int {
+  dishes.sum(dish => (per_batch * dish.batches).ceil_div(amounts.one))
+}
+
 // Returns none if the amount that all the dishes need is too large to hold.
 fn amount_for(per_batch: Amount, dishes: [Dish]) -> Amount? {
+  claim if result is some(amount) { amount == shares(per_batch, dishes) }
+  claim (result is none) == (dishes.is_empty() or shares(per_batch, dishes) > Int.max_value())
+
   var sum = 0
-  for dish in dishes {
+  for at, dish in dishes {
+    invariant sum == shares(per_batch, dishes[..at]) and sum >= at
+
     sum = try sum.checked_add(try amounts.times(per_batch, dish.batches))
   }
 
