@@ -144,6 +144,18 @@ pub fn other_meals_are_left_alone(
   proof_only(new_menu.get(recipe) != menu.get(recipe) or after == before)
 }
 
+// While the recipes read the same, a second look finds nothing to change, and so nothing to write.
+// This is only here to be proved.
+pub fn comes_to_rest(take plan: Plan, cookbook: Cookbook) -> Bool {
+  proved require plan.has_own_ids()
+  claim result
+
+  plan.restock(_ => cookbook)
+  first = copy plan
+  plan.restock(_ => cookbook)
+  plan == first
+}
+
 pub fn Plan.ensure_shopping_heading(edit self) {
   claim every line in old @lines { @lines.has(line) }
   claim @follows(old self)

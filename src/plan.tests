@@ -1,10 +1,14 @@
 import ./recipes
 
+fn soup() -> Cookbook {
+  Map.of_pairs([("soup", :ingredients(recipes.parse("- 2 leeks\n- 1 l stock")))])
+}
+
 fn planned(text: Str) -> Plan {
   var plan = Plan {}
   for line in text.lines() { plan.append(line) }
   plan.ensure_shopping_heading()
-  plan.restock(_ => Map.of_pairs([("soup", :ingredients(recipes.parse("- 2 leeks\n- 1 l stock")))]))
+  plan.restock(_ => soup())
   plan
 }
 
@@ -34,4 +38,11 @@ test "the rows go under the family's own heading, and show what's checked or lef
 
     Mon: Soup
     """
+}
+
+test "a recipe that needs too much of its last ingredient uses up no ids" {
+  var plan = planned("Mon: Soup x99999999999999")
+  before = copy plan
+  plan.restock(_ => soup())
+  expect plan == before and plan.shown().contains("needs too much")
 }

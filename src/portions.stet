@@ -62,7 +62,7 @@ pub spec fn is_new(portion: Portion, first_new_id: Int) -> Bool {
 
 pub fn resized(portions: [Portion], wanted: Amount, edit next_id: Size) -> List<Portion> {
   claim total(result) == wanted
-  claim if total(portions) == wanted { result == portions }
+  claim if total(portions) == wanted { result == portions and next_id == old next_id }
 
   // Changing a meal never makes anything count as bought.
   claim settled(result) <= settled(portions)

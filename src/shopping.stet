@@ -56,11 +56,23 @@ pub spec fn needs_of(needs: [Need], recipe: Str) -> [Need] {
   needs.filter(need => need.recipe == recipe)
 }
 
+// Each dish adds its own share, rounded up.
+spec fn shares(per_batch: Amount, dishes: [Dish]) -> Int {
+  opaque
+  dishes.sum(dish => (per_batch * dish.batches).ceil_div(amounts.one))
+}
+
+spec fn all_fit(ingredients: [Ingredient], dishes: [Dish]) -> Bool {
+  every each in ingredients {
+    dishes.size > 0 and shares(each.amount, dishes) <= Int.max_value()
+  }
+}
+
 spec fn is_enough(need: Need, dishes: [Dish]) -> Bool {
   dishes.size > 0
     and need.title == dishes[0].title
-    and amount_for(need.ingredient.amount, dishes) is some(wanted)
-    and portions.total(need.portions) == wanted
+    and portions.total(need.portions) == shares(need.ingredient.amount, dishes)
+    and portions.total(need.portions) <= Int.max_value()
 }
 
 // Whether one recipe's needs are just what its dishes call for.
@@ -68,12 +80,25 @@ pub spec fn is_stocked(needs: [Need], dishes: [Dish], reading: Reading?) -> Bool
   opaque
   if reading is some(:ingredients(mentions)) {
     ingredients = add_up(mentions)
-    if ingredients.any(each => amount_for(each.amount, dishes) is none) { return needs.size == 0 }
+    if not all_fit(ingredients, dishes) { return needs.size == 0 }
     if needs.map(need => need.ingredient) != ingredients { return false }
   }
 
   needs.all_distinct(need => need.ingredient.product())
     and every need in needs { is_enough(need, dishes) }
+}
+
+// Whether the needs are just those of the menu's recipes, in its order.
+pub spec fn is_menu_stocked(
+  needs: [Need],
+  menu: Map<Text, List<Dish>>,
+  cookbook: Cookbook,
+) -> Bool {
+  opaque
+  is_in_order = needs == menu.keys().flat_map(recipe => needs_of(needs, recipe))
+  is_in_order and every recipe, dishes in menu {
+    is_stocked(needs_of(needs, recipe), dishes, cookbook.get(recipe))
+  }
 }
 
 // Works out what the menu needs. An ingredient that was already needed keeps its portions.
@@ -103,9 +128,17 @@ pub fn restock(
     }
   }
 
+  // Doing it again changes nothing.
+  claim if have_own_ids(needs, old next_id) { is_menu_stocked(result.needs, menu, cookbook) }
+  claim if is_menu_stocked(needs, menu, cookbook) {
+    result.needs == needs and next_id == old next_id
+  }
+
+  claim result.problems == problems_with(result.needs, menu, cookbook)
+
   earlier = needs.group_by(need => need.recipe)
   keys = menu.keys()
-  var listed = List<Need>(), problems = List<Text>()
+  var listed = List<Need>()
   for at, recipe in keys {
     invariant next_id >= old next_id
     invariant every need in listed { keys[..at].has(need.recipe) }
@@ -123,23 +156,37 @@ pub fn restock(
       }
     }
 
+    invariant listed == keys[..at].flat_map(key => needs_of(listed, key))
+    invariant if is_menu_stocked(needs, menu, cookbook) { next_id == old next_id }
+
     had: [Need] = earlier.get(recipe) else []
     prove had == needs_of(needs, recipe)
     prove if have_own_ids(needs, old next_id) { have_own_ids(had, next_id) }
     stocked = restock_recipe(had, recipe, menu[recipe], cookbook.get(recipe), edit next_id)
-    problems.append(problems_with(stocked, menu[recipe], cookbook.get(recipe)))
     proof one_more_recipe(listed, keys[..at], stocked, recipe)
     listed.append(stocked)
   }
 
-  Restocked { needs: listed, problems }
+  prove if is_menu_stocked(needs, menu, cookbook) { listed == needs } by {
+    flat_map_same(keys, key => needs_of(listed, key), keys, key => needs_of(needs, key))
+  }
+
+  Restocked { problems: problems_with(listed, menu, cookbook), needs: listed }
 }
 
 proof fn one_more_recipe(listed: [Need], keys: [Text], stocked: [Need], recipe: Text) {
   require not keys.has(recipe), every need in listed { keys.has(need.recipe) }
   require every need in stocked { need.recipe == recipe }
+  require listed == keys.flat_map(key => needs_of(listed, key))
   claim needs_of(listed + stocked, recipe) == stocked
   claim every key in keys { needs_of(listed + stocked, key) == needs_of(listed, key) }
+  claim listed + stocked == (keys + [recipe]).flat_map(key => needs_of(listed + stocked, key))
+
+  prove needs_of(listed + stocked, recipe) == stocked
+  prove every key in keys { needs_of(listed + stocked, key) == needs_of(listed, key) }
+
+  flat_map_same(keys, key => needs_of(listed, key), keys, key => needs_of(listed + stocked, key))
+  flat_map_join(keys, [recipe], key => needs_of(listed + stocked, key))
 }
 
 // Returns nothing if an amount is too large to add up.
@@ -157,11 +204,22 @@ fn restock_recipe(
   claim if have_own_ids(had, old next_id) { have_own_ids(result, next_id) }
 
   claim if have_own_ids(had, old next_id) { is_stocked(result, dishes, reading) }
-  claim if is_stocked(had, dishes, reading) { result == had }
+  claim if is_stocked(had, dishes, reading) { result == had and next_id == old next_id }
+
+  // This comes first, since using up an id would change the plan at every look.
+  ingredients = batch(reading, had)
+  if not can_add_up(ingredients, dishes) { return [] }
+
+  spec was_stocked = is_stocked(had, dishes, reading)
+  prove all_fit(ingredients, dishes)
+  prove if was_stocked { had.map(need => need.ingredient) == ingredients }
+  prove if was_stocked { had.all_distinct(need => need.ingredient.product()) }
+  prove if was_stocked {
+    every need in had { is_enough(need, dishes) }
+  }
 
   had_portions = Map.of(had, need => (need.ingredient.product(), need.portions))
   var needs = List<Need>()
-  ingredients = batch(reading, had)
   for at, ingredient in ingredients {
     invariant next_id >= old next_id and needs.size == at
     invariant every done, need in needs {
@@ -172,14 +230,16 @@ fn restock_recipe(
     invariant if have_own_ids(had, old next_id) { have_own_ids(needs, next_id) }
 
     invariant every need in needs { is_enough(need, dishes) }
-    invariant if is_stocked(had, dishes, reading) and had.size > 0 { needs == had[..at] }
+    invariant if was_stocked { needs == had[..at] and next_id == old next_id }
 
-    wanted = amount_for(ingredient.amount, dishes) else return []
+    wanted = amount_for(ingredient.amount, dishes) else panic("every amount fits")
     portions =
       portions.resized(had_portions.get(ingredient.product()) else [], wanted, edit next_id)
     needs.push(Need { recipe, title: dishes[0].title, ingredient, portions })
   }
 
+  prove needs.map(need => need.ingredient) == ingredients
+  prove if have_own_ids(had, old next_id) { needs.all_distinct(need => need.ingredient.product()) }
   needs
 }
 
@@ -216,9 +276,10 @@ fn add_up(mentions: [Ingredient]) -> List<Ingredient> {
   totals.values()
 }
 
-// Each dish adds its own share, rounded up.
-spec fn shares(per_batch: Amount, dishes: [Dish]) -> Int {
-  dishes.sum(dish => (per_batch * dish.batches).ceil_div(amounts.one))
+fn can_add_up(ingredients: [Ingredient], dishes: [Dish]) -> Bool {
+  claim result == all_fit(ingredients, dishes)
+
+  ingredients.all(each => amount_for(each.amount, dishes) is not none)
 }
 
 // Returns none if the amount that all the dishes need is too large to hold.
@@ -237,19 +298,23 @@ fn amount_for(per_batch: Amount, dishes: [Dish]) -> Amount? {
 }
 
 // This goes by what's listed now, and not by what was, so that a second look says the same.
-fn problems_with(stocked: [Need], dishes: [Dish], reading: Reading?) -> List<Text> {
-  title = dishes[0].title
+fn problems_with(needs: [Need], menu: Map<Text, List<Dish>>, cookbook: Cookbook) -> List<Text> {
+  listed = Set.of(needs.map(need => need.recipe))
+  menu.filter_map(
+    (recipe, dishes) => problem_with(dishes[0].title, cookbook.get(recipe), listed.has(recipe))
+  )
+}
+
+fn problem_with(title: Str, reading: Reading?, is_listed: Bool) -> Text? {
   problem = match reading {
-    some(:ingredients(mentions)) => {
-      if mentions.is_empty() or not stocked.is_empty() { return [] }
-      "{title} needs too much to add up"
-    }
+    some(:ingredients(mentions)) if is_listed or mentions.is_empty() => return none
+    some(:ingredients(_)) => "{title} needs too much to add up"
     some(:unreadable(reason)) => "can't use the recipe for {title} ({reason})"
     none => "there's no recipe for {title}"
   }
 
-  outcome = if stocked.is_empty() { "nothing is listed for it" } else { "its earlier one is used" }
-  ["{problem}, so {outcome}."]
+  outcome = if is_listed { "its earlier one is used" } else { "nothing is listed for it" }
+  "{problem}, so {outcome}."
 }
 
 // All the portions of one product that have one status.
