@@ -48,3 +48,14 @@ test "a revision that was never published gives way to the one that took its num
   retried.add(rivals[1 - first])
   expect History.open(top, "plan").latest == rivals[1 - first]
 }
+
+test "a revision that a killed run left unsynced is durable once the history is opened" {
+  top = io.Folder.open_or_create("home")
+  revision = Revision(filled(top)[11], Plan {})
+  top.save(".plan.history/draft", bytes.encode(revision))
+  top.rename(".plan.history/draft", ".plan.history/13", durable: false)
+  expect History.open(top, "plan").latest == revision
+  Disk.restart(each(0..5))
+  reopened = io.Folder.open_to_edit("home")
+  expect History.open(reopened, "plan").latest == revision
+}

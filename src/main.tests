@@ -8,6 +8,7 @@ import server/scenarios {
 import ./family { Event, Family }
 
 const plan = "home/plan.txt"
+const history = "home/.plan.txt.history"
 const command = "home --once"
 
 fn at_home(scene: fn()) {
@@ -84,6 +85,28 @@ test "what can't be done is refused, and the file is left alone" with scenarios 
     expect run_command(command)
       == CommandResult { exit_code: 1, stderr: "mealwatch: \"home/plan.txt\" isn't UTF-8 text\n" }
     expect read_file_bytes(plan) == [0xe8]
+  })
+}
+
+test "a message stays when an untouched copy that shows it is saved" with scenarios {
+  at_home(() => {
+    morning = settle()
+    write_file(plan, "milk\n")
+    with_message = settle()
+    write_file(plan, morning + "eggs\n")
+    latest = settle()
+    write_file(plan, with_message)
+    expect settle() == latest and latest.contains("> Watcher: ")
+  })
+}
+
+test "a save from a revision whose file was deleted can only add" with scenarios {
+  at_home(() => {
+    morning = save_over_milk()
+    remove_file("{history}/1")
+    write_file(plan, morning.replace("soap", "eggs"))
+    _ = settle()
+    expect list().ends_with("taken.|- [ ] 300 g beef (for Pie)|- [ ] eggs|- [ ] soap|- [ ] milk")
   })
 }
 

@@ -84,3 +84,14 @@ test "a disk that can't swap is refused, and the file is left alone" {
   expect PlanFile(top, "plan", "work").publish("merged", "first") fails CannotSwap {}
   expect top.read("plan") == "first"
 }
+
+test "a displaced file that may be open is kept for an hour" {
+  top = home()
+  file = PlanFile(top, "plan", "work")
+  file.publish("merged", file.read())
+  for files_left in [1, 0] {
+    _ = tasks.sleep(59m)
+    FileInfo.has_writer_in.answer_next(:unknown)
+    expect file.collected() == "" and top.list_names("work/displaced").size == files_left
+  }
+}

@@ -31,3 +31,8 @@ test "only UTF-8 text is read" {
   expect parse([0x63, 0xe8]) is none
   expect parse([0x63, 0x00]) is none
 }
+
+test "a revision line that has been retyped is an ordinary line" {
+  saved = parsed(footer.replace("7-0000", each("7-", "07-0000", "70000")))
+  expect saved.stamp is none and saved.lines().size == 2
+}
