@@ -47,6 +47,11 @@ pub fn Keeper.settle(edit self) {
 
 // When this returns, whatever the contents changed is in a durable revision.
 fn Keeper.take_in(edit self, contents: [u8]) {
+  // The watcher's own write is never taken for a save.
+  claim if old @history.latest is some(own) and own.text().bytes == contents {
+    History.add never called
+  }
+
   digest = plan_file.digest(contents)
   if @history.latest is some(latest) {
     if latest.last_save == digest or latest.text().bytes == contents { return }
