@@ -93,7 +93,6 @@ pub fn merge(latest: [Line], change: Edit, edit next_id: Size) -> List<Line> {
       if not change.seen.has(line.id) { is_placed(placed, line, change.revision) }
     }
 
-    invariant next_id >= old next_id
     invariant every other in placed {
       holds(latest, other.1) or old next_id <= other.1.id < next_id
     }

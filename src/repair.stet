@@ -124,8 +124,6 @@ fn reclaim_rows(edit plan: Plan, earlier_ids: Set<Size>, first_new_id: Size) {
     invariant every id, _ in marks { id >= first_new_id }
 
     for portion in rows.get(line.entry.words) else [] {
-      invariant every id, _ in marks { id >= first_new_id }
-
       if portion.id >= first_new_id { marks[portion.id] = Mark { status: :checked, seen_flips: 0 } }
     }
   }

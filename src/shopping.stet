@@ -140,8 +140,9 @@ pub fn restock(
   keys = menu.keys()
   var listed = List<Need>()
   for at, recipe in keys {
-    invariant next_id >= old next_id
+    // This is why a recipe's needs can't clash with those listed so far.
     invariant every need in listed { keys[..at].has(need.recipe) }
+    invariant next_id >= old next_id
     invariant are_carried_over_or_new(listed, needs, old next_id)
     invariant if have_own_ids(needs, old next_id) { have_own_ids(listed, next_id) }
     invariant every key in keys[..at] {
@@ -182,11 +183,9 @@ proof fn one_more_recipe(listed: [Need], keys: [Text], stocked: [Need], recipe: 
   claim every key in keys { needs_of(listed + stocked, key) == needs_of(listed, key) }
   claim listed + stocked == (keys + [recipe]).flat_map(key => needs_of(listed + stocked, key))
 
-  prove needs_of(listed + stocked, recipe) == stocked
   prove every key in keys { needs_of(listed + stocked, key) == needs_of(listed, key) }
 
   flat_map_same(keys, key => needs_of(listed, key), keys, key => needs_of(listed + stocked, key))
-  flat_map_join(keys, [recipe], key => needs_of(listed + stocked, key))
 }
 
 // Returns nothing if an amount is too large to add up.
