@@ -15,11 +15,13 @@
    contributed, and leaves handwritten items alone.
 4. The watcher's own write never sets off another rewrite.
 5. The watcher never writes over a save that it hasn't read, even if it's killed or the power fails.
+6. Each line and each amount has an id of its own, which is never used again.
 
 ## Other rules
 Handwritten lines:
 - Rewording a line is deleting it and adding another. If two people reword it, both versions stay.
-- If two copies add the same words, the line appears once, and stays checked if it was.
+- If two copies add the same words, the line appears once, and stays checked if it was. The second
+  checks it only if both are copies of one revision, and nobody has checked or unchecked it since.
 - If an editor moves a line and saves twice without reloading, the second save moves it again, which
   may take it past lines that the editor hasn't seen.
 - A check or an uncheck is ignored if someone else has checked or unchecked that line since.
