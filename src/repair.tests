@@ -47,6 +47,23 @@ test "changing a meal leaves the other meals' amounts and a handwritten amount a
       + "|- [ ] 3 leeks (for Soup)|- [ ] 4 onions (for Soup)|- [ ] 500 g beef"
 }
 
+test "an old copy that deletes a meal and its row leaves a later meal's amount on the list" {
+  var kitchen = monday()
+  morning = kitchen.open()
+  kitchen.change("Pie\n", "Pie\nThu: Pie\n")
+  kitchen.save(morning.replace("Mon: Pie\n", "").replace("- [ ] 300 g beef (for Pie)\n", ""))
+  expect kitchen.shown() == "Thu: Pie{top}|- [ ] 300 g beef (for Pie)|- [ ] soap"
+}
+
+test "deleting a meal that has been eaten doesn't check off the next one like it" {
+  var kitchen = monday()
+  kitchen.change("[ ] 300", "[x] 300")
+  kitchen.change("Pie\n", "Pie\nThu: Pie\n")
+  thursday = each("Thu: Pie", "Thu: Pie (Sam cooks)")
+  kitchen.change("Mon: Pie\nThu: Pie", thursday)
+  expect kitchen.shown() == "{thursday}{top}|- [ ] 300 g beef (for Pie)|- [ ] soap"
+}
+
 test "a deleted row stays off the list until its message is deleted" {
   var kitchen = monday()
   message = "> Watcher: left off the list: beef. Delete this line to undo that."
