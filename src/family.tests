@@ -373,3 +373,53 @@ test "they hold when revision lines are lost, and recipes change" (events: List<
   var family = Family()
   for event in events { family.follow(event) }
 }
+
+// What's done with all the beef that's still to buy.
+type Errand = wait | buy | leave_off
+
+// A meal's line, and what became of the beef that it added.
+data Planned { line: Text, dinner: Dinner, errand: Errand = :wait }
+
+fn Kitchen.run_errand(edit self, errand: Errand) {
+  row = lines_of(@open()).first_where(line => listed([line], "- [ ]", "beef") > 0) else return
+  match errand {
+    :wait => {}
+    :buy => @change(row, row.replace("[ ]", "[x]"))
+    :leave_off => @change("{row}\n", "")
+  }
+}
+
+test "changing a meal, from any copy, adjusts only the beef that it added" (
+  steps: List<(Dinner, Errand)>,
+  picks: (u8, u8),
+  replacement: Dinner?,
+) {
+  if steps.is_empty() { return }
+
+  // The meals are all on Mondays, so that only their lines tell them apart.
+  var kitchen = Kitchen(heading), planned = List<Planned>(), copies = List<Text>()
+  for week, (dinner, errand) in steps {
+    planned.push(Planned { line: "Mon (week {week}): {dinner.dish}\n", dinner })
+    kitchen.change(heading, "{planned[week].line}{heading}")
+    kitchen.run_errand(errand)
+    copies.push(kitchen.open())
+    for edit meal in planned {
+      if meal.errand is :wait { meal.errand = errand }
+    }
+  }
+
+  opened = Int(picks.0) % steps.size
+  changed = planned.remove(Int(picks.1) % (opened + 1))
+  new_line = if replacement is some(dinner) { "Tue: {dinner.dish}\n" } else { "" }
+  kitchen.save(copies[opened].replace(changed.line, new_line))
+
+  wanted = replacement.map(beef_in) else 0
+  is_same_recipe = replacement?.recipe == changed.dinner.recipe
+  kept = if is_same_recipe { min(wanted, beef_in(changed.dinner)) } else { 0 }
+  var beef = Map.of(Errand.all, errand => (errand, 0))
+  for meal in planned { beef[meal.errand] += beef_in(meal.dinner) }
+  beef[changed.errand] += kept
+  beef[:wait] += wanted - kept
+  expect listed(lines_of(kitchen.open()), "- [ ]", "beef") == beef[:wait]
+  expect listed(lines_of(kitchen.open()), "- [x]", "beef") == beef[:buy]
+}
