@@ -31,9 +31,10 @@ Handwritten lines:
 
 Computed items:
 - They go just under the first `Shopping` or `Shopping list` heading, in alphabetical order.
-- A check belongs to a recipe's amount. It stays if the meal moves to another day, and goes when the
-  recipe leaves the plan. It doesn't pass to another recipe that needs the same thing.
-- When less is needed, the open amount shrinks before the checked one.
+- A check belongs to one meal's amount, and goes when the meal is deleted. If the same save adds a meal
+  of that recipe, as moving or rewording does, the check passes to that, and first to one of the same
+  day. It doesn't pass to a meal that was already there, or to another recipe.
+- When a meal needs less, its open amount shrinks before its checked one.
 - A change to a computed item is ignored if someone else has changed that amount since, except that
   deleting it wins over a check, and putting it back on the list wins over a deletion.
 - A heading that's deleted is put back where it was, below any meals that were just typed there.

@@ -1,4 +1,6 @@
 // A plan and its history in memory, for tests of what saves do to it.
+import ./entry { Entry }
+import ./lines { Line }
 import ./recipes
 import ./repair
 import ./revision { Revision }
@@ -12,6 +14,12 @@ pub fn cookbook() -> Cookbook {
     ("pie", :ingredients(recipes.parse("- 300 g beef"))),
     ("soup", :ingredients(recipes.parse("- 3 leeks\n- 4 onions"))),
   ])
+}
+
+// Splits a text at each "|", and gives the lines their positions as ids.
+pub fn numbered(text: Str) -> List<Line> {
+  parts = text.split('|').list()
+  List.filled_by(parts.size, id => Line { id, entry: Entry(parts[id]), typed_on: none })
 }
 
 pub type Kitchen { pub revisions: List<Revision>, pub book: Cookbook }

@@ -46,7 +46,15 @@ table State | box: Str {
   to_buy    | "- [ ] "
 }
 
-data Piece { serial: Int, recipe: Text, food: Food, state: State = :to_buy, changes: Int = 0 }
+// `meal` is the text of the line that it's for.
+data Piece {
+  serial: Int,
+  meal: Text,
+  recipe: Text,
+  food: Food,
+  state: State = :to_buy,
+  changes: Int = 0,
+}
 
 data Row { words: Text, state: State, pieces: List<Piece> }
 
@@ -77,26 +85,33 @@ pub fn Ledger.new(lines: [Text]) -> Ledger {
   ledger
 }
 
-// Each recipe keeps the pieces that it still needs, whatever happens to the others.
+// Each meal keeps the pieces that it still needs, whatever happens to the others. One that needs
+// more takes what the others let go, before any new ones.
 pub fn Ledger.follow_meals(edit self, lines: [Text]) {
-  had = replace(edit @pieces, [])
-  var batches = Map<(Text, Food), Int>()
-  for recipe, dinners in dinners_in(lines).group_by(dinner => copy dinner.recipe) {
+  var spare = replace(edit @pieces, []).sorted_by(piece => (Int(piece.state), piece.serial))
+  var batches = Map<(Text, Food), Int>(), lacking = List<Piece>()
+  for meal in lines {
+    dinner = dinners_in([meal]).first() else continue
     for food in Food.all {
-      batches[(recipe, food)] = @batch(recipe, food)
-      wanted = dinners.sum(dinner => dinner.batches) * @batch(recipe, food)
-      var pieces = had.filter(piece => piece.recipe == recipe and piece.food == food)
-      if pieces.size != wanted { pieces.sort_by(piece => Int(piece.state)) }
-      pieces.truncate(wanted)
-      while pieces.size < wanted {
-        @serial += 1
-        pieces.push(Piece { serial: @serial, recipe, food })
+      batches[(dinner.recipe, food)] = @batch(dinner.recipe, food)
+      for _ in 0..dinner.batches * @batch(dinner.recipe, food) {
+        if spare.find_where(piece => piece.meal == meal and piece.food == food) is some(at) {
+          @pieces.push(spare.remove(at))
+        } else {
+          @serial += 1
+          lacking.push(Piece { serial: @serial, meal, recipe: dinner.recipe, food })
+        }
       }
-
-      @pieces.append(pieces)
     }
   }
 
+  for new in lacking {
+    found = spare.find_where(piece => piece.recipe == new.recipe and piece.food == new.food)
+    @pieces.push(if found is some(at) { Piece { ..spare.remove(at), meal: new.meal } } else { new })
+  }
+
+  recipes = dinners_in(lines).map(dinner => copy dinner.recipe)
+  @pieces.sort_by(piece => recipes.find(piece.recipe) else panic("it's on the menu"))
   @batches = batches
 }
 

@@ -1,11 +1,16 @@
 // Finds the dinners among the plan's lines. A meal reads "Tue: Chili x2 + Rice (Sam cooks)".
+import unicode
 import ./amounts { Amount }
 import ./entry { Entry }
+import ./lines { Line }
 import ./recipes
 
-pub data Dish { title: Text, batches: Amount }
+pub data Meal { day: Text, dishes: List<Text> }
 
-pub data Meal { day: Text, dishes: List<Dish> }
+// A meal is known by its line's id. Rewording makes a new line, and then its day's key is the clue.
+pub data MealId { line: Size, day: Text }
+
+pub data Dish { meal: MealId, title: Text, batches: Amount }
 
 const weekdays: List<Text> = [
   "monday", "tuesday", "wednesday", "thursday", "friday", "saturday", "sunday",
@@ -34,16 +39,16 @@ fn without_remarks(text: Str) -> Text {
   kept
 }
 
-fn Dish.new(text: Str) -> Dish {
+fn Dish.new(text: Str, meal: MealId) -> Dish {
   whole = text.words().list().join(" ")
   for sign in [" x", " X", " ×"] {
     (title, count) = whole.cut_last_text(sign)
     if count is some(number) and amounts.parse(number.trim()) is some(batches) {
-      return Dish { title, batches }
+      return Dish { meal, title, batches }
     }
   }
 
-  Dish { title: whole, batches: amounts.one }
+  Dish { meal, title: whole, batches: amounts.one }
 }
 
 // Splits a line at its first colon, apart from that of a time, as in "Sat 18:30: Pizza".
@@ -62,17 +67,16 @@ pub fn meal_in(line: Entry) -> Meal? {
   text = without_remarks(line.words)
   (day, dishes) = try cut_label(text)
   if not is_day(day) { return none }
-  Meal {
-    day,
-    dishes: dishes.split('+').filter(dish => not dish.is_blank()).map(dish => Dish(dish)),
-  }
+  Meal { day, dishes: dishes.split('+').filter(dish => not dish.is_blank()).map(dish => copy dish) }
 }
 
 // Groups the dishes of all the meals by their recipe's key, in the order that they first appear.
-pub fn menu(lines: [Entry]) -> Map<Text, List<Dish>> {
+pub fn menu(lines: [Line]) -> Map<Text, List<Dish>> {
   var by_recipe = Map<Text, List<Dish>>()
-  for meal in lines.filter_map(line => meal_in(line)) {
-    for dish in meal.dishes {
+  for line in lines {
+    meal = meal_in(line.entry) else continue
+    for text in meal.dishes {
+      dish = Dish(text, MealId { line: line.id, day: unicode.name_key(meal.day) })
       by_recipe.get_or_insert(recipes.key(dish.title), []).push(dish)
     }
   }

@@ -1,6 +1,11 @@
+import ./kitchen { numbered }
+
 fn dishes(line: Str) -> Text {
   meal = meal_in(Entry(line)) else return "not a meal"
-  meal.dishes.map(dish => "{amounts.as_fraction(dish.batches)} {dish.title}").join(", ")
+  meal.dishes
+    .map(text => Dish(text, MealId { line: 0, day: meal.day }))
+    .map(dish => "{amounts.as_fraction(dish.batches)} {dish.title}")
+    .join(", ")
 }
 
 test dishes {
@@ -19,6 +24,6 @@ test dishes {
 }
 
 test "meals that share a recipe are grouped under it" {
-  found = menu([Entry("Mon: Chili + Rice"), Entry("milk"), Entry("Tue: CHILI x2")])
+  found = menu(numbered("Mon: Chili + Rice|milk|Tue: CHILI x2"))
   expect found.map((key, dishes) => "{key} {dishes.size}") == ["chili 2", "rice 1"]
 }

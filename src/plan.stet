@@ -103,6 +103,7 @@ pub fn Plan.restock(edit self, read_recipes: fn([Text]) -> Cookbook) {
   // Whatever the meals and the recipes say, the handwritten lines are left alone.
   claim @lines == old @lines
   claim shopping.are_carried_over_or_new(@needs, old @needs, old @next_id)
+  claim if (old self).has_own_ids() { shopping.spare_each_meal(@needs, old @needs) }
   claim @follows(old self)
 
   menu = @menu()
@@ -110,7 +111,7 @@ pub fn Plan.restock(edit self, read_recipes: fn([Text]) -> Cookbook) {
   (@needs, @problems) = (restocked.needs, restocked.problems)
 }
 
-fn Plan.menu(self) -> Map<Text, List<Dish>> { meals.menu(@lines.map(line => line.entry)) }
+fn Plan.menu(self) -> Map<Text, List<Dish>> { meals.menu(@lines) }
 
 // However the lines change, a recipe whose own dishes are the same keeps its amounts and its
 // checks. This is only here to be proved.

@@ -2,17 +2,24 @@
 //
 // What's needed is kept as portions, and a portion never grows: when a meal needs more, that's a
 // new portion with a new id. So checking off a line covers only the amount that the person saw.
-import ./amounts { Amount }
+// Each portion says which meals it's for, so that changing one meal leaves the others' alone.
+part allotting
 
-// `left_off` is for an amount whose line someone deleted. When less is needed, the cases are kept
-// in this order, so that nobody is sent to buy what they already have.
+import ./amounts { Amount }
+import ./meals { MealId }
+
+// `left_off` is for an amount whose line someone deleted. When a meal needs less, it keeps the
+// cases in this order, so that nobody is sent to buy what they already have.
 pub type Status = checked | left_off | open
+
+pub data Allotment { meal: MealId, amount: Amount }
 
 pub data Portion {
   id: Size,
   amount: Amount,
   status: Status = :open,
-  flips: Size = 0,  // how many times its status has changed
+  flips: Size = 0,                   // how many times its status has changed
+  allotments: List<Allotment> = [],  // An earlier release stored none.
 }
 
 // What a save did to a portion, and how the save's copy had it.
@@ -60,9 +67,61 @@ pub spec fn is_new(portion: Portion, first_new_id: Int) -> Bool {
   portion.id >= first_new_id and portion.status is :open
 }
 
-pub fn resized(portions: [Portion], wanted: Amount, edit next_id: Size) -> List<Portion> {
-  claim total(result) == wanted
-  claim if total(portions) == wanted { result == portions and next_id == old next_id }
+pub spec fn sum_of(allotments: [Allotment]) -> Int { allotments.sum(each => each.amount) }
+
+pub spec fn sum_for(allotments: [Allotment], meal: MealId) -> Int {
+  allotments.sum(each => if each.meal == meal { each.amount } else { 0 })
+}
+
+pub spec fn held_for(portions: [Portion], meal: MealId) -> Int {
+  portions.sum(portion => sum_for(portion.allotments, meal))
+}
+
+// Whether all of each portion is for some meal.
+pub spec fn are_whole(portions: [Portion]) -> Bool {
+  every portion in portions { sum_of(portion.allotments) == portion.amount }
+}
+
+// Whether each meal has just what it wants, with nothing left over.
+spec fn are_allotted(portions: [Portion], wanted: [Allotment]) -> Bool {
+  total(portions) == sum_of(wanted)
+    and are_whole(portions)
+    and every meal: MealId { held_for(portions, meal) == sum_for(wanted, meal) }
+}
+
+// Whether a meal still has all that it had of each earlier portion, checked as it was.
+spec fn keeps_its_own(meal: MealId, portions: [Portion], earlier: [Portion]) -> Bool {
+  every was in earlier {
+    sum_for(was.allotments, meal) == 0 or any now in portions {
+      now.id == was.id
+        and now.status == was.status
+        and sum_for(now.allotments, meal) >= sum_for(was.allotments, meal)
+    }
+  }
+}
+
+spec fn are_all_kept(portions: [Portion], earlier: [Portion]) -> Bool {
+  every was in earlier { is_left_of(was, portions) }
+}
+
+pub spec fn spare_each_meal(portions: [Portion], earlier: [Portion]) -> Bool {
+  opaque
+  every meal: MealId {
+    if are_whole(earlier) and held_for(earlier, meal) <= held_for(portions, meal) {
+      keeps_its_own(meal, portions, earlier)
+    }
+  }
+}
+
+pub fn resized(portions: [Portion], wanted: [Allotment], edit next_id: Size) -> List<Portion> {
+  claim are_allotted(result, wanted)
+  claim if are_allotted(portions, wanted) { result == portions and next_id == old next_id }
+
+  // A meal that wants as much as before keeps its own, whatever happens to the others.
+  claim spare_each_meal(result, portions)
+
+  // While as much is wanted, no check is lost, even if the meals move.
+  claim if total(portions) <= sum_of(wanted) { are_all_kept(result, portions) }
 
   // Changing a meal never makes anything count as bought.
   claim settled(result) <= settled(portions)
@@ -75,25 +134,17 @@ pub fn resized(portions: [Portion], wanted: Amount, edit next_id: Size) -> List<
 
   claim if have_own_ids(portions, old next_id) { have_own_ids(result, next_id) }
 
-  if portions.sum(portion => portion.amount) == wanted { return copy portions }
-
-  var kept = List<Portion>(), left: Int = wanted
-  ordered = portions.sorted_by(portion => Int(portion.status))
-  for at, portion in ordered {
-    invariant settled(kept) <= settled(ordered[..at])
-    invariant left >= 0 and total(kept) + left == wanted
-    invariant every other in kept { is_left_of(other, ordered[..at]) }
-    invariant if ordered.all_distinct(other => other.id) { kept.all_distinct(other => other.id) }
-
-    if left > 0 {
-      amount = min(portion.amount, left)
-      kept.push(Portion { ..portion, amount })
-      left -= amount
-    }
+  var short = tally(wanted)
+  is_all_allotted = portions.all(portion => portion.allotted() == portion.amount)
+  has_total = portions.sum(portion => portion.amount) == wanted.sum(each => each.amount)
+  if has_total and is_all_allotted and tally(allotments_in(portions)) == short {
+    return copy portions
   }
 
-  if left > 0 {
-    kept.push(Portion { id: next_id, amount: left })
+  var kept = reused(portions, wanted, edit short)
+  allotments = still_wanted(short)
+  if Amount.of(allotments.sum(each => each.amount)) is some(amount) {
+    kept.push(Portion { id: next_id, amount, allotments })
     next_id += 1
   }
 

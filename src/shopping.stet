@@ -1,7 +1,7 @@
 // The computed part of the shopping list: what the meals need, and the rows that show it.
 import ./amounts { Amount }
-import ./meals { Dish }
-import ./portions { Portion, Status }
+import ./meals { Dish, MealId }
+import ./portions { Allotment, Portion, Status }
 import ./recipes { Ingredient, Product }
 
 // One ingredient of one recipe, for all the meals that use the recipe.
@@ -52,6 +52,15 @@ pub spec fn are_carried_over_or_new(needs: [Need], earlier: [Need], first_new_id
   }
 }
 
+// Whether each meal that needs no less of an ingredient has kept its amounts and their checks.
+pub spec fn spare_each_meal(needs: [Need], earlier: [Need]) -> Bool {
+  every need in needs {
+    every was in earlier {
+      if is_same(need, was) { portions.spare_each_meal(need.portions, was.portions) }
+    }
+  }
+}
+
 pub spec fn needs_of(needs: [Need], recipe: Str) -> [Need] {
   needs.filter(need => need.recipe == recipe)
 }
@@ -60,6 +69,15 @@ pub spec fn needs_of(needs: [Need], recipe: Str) -> [Need] {
 spec fn shares(per_batch: Amount, dishes: [Dish]) -> Int {
   opaque
   dishes.sum(dish => (per_batch * dish.batches).ceil_div(amounts.one))
+}
+
+spec fn share_of(meal: MealId, per_batch: Amount, dishes: [Dish]) -> Int {
+  opaque
+  dishes.sum(dish => if dish.meal == meal {
+    (per_batch * dish.batches).ceil_div(amounts.one)
+  } else {
+    0
+  })
 }
 
 spec fn all_fit(ingredients: [Ingredient], dishes: [Dish]) -> Bool {
@@ -73,6 +91,10 @@ spec fn is_enough(need: Need, dishes: [Dish]) -> Bool {
     and need.title == dishes[0].title
     and portions.total(need.portions) == shares(need.ingredient.amount, dishes)
     and portions.total(need.portions) <= Int.max_value()
+    and portions.are_whole(need.portions)
+    and every meal: MealId {
+      portions.held_for(need.portions, meal) == share_of(meal, need.ingredient.amount, dishes)
+    }
 }
 
 // Whether one recipe's needs are just what its dishes call for.
@@ -128,6 +150,9 @@ pub fn restock(
     }
   }
 
+  // So is a meal, even if the one that changes has the same recipe.
+  claim if have_own_ids(needs, old next_id) { spare_each_meal(result.needs, needs) }
+
   // Doing it again changes nothing.
   claim if have_own_ids(needs, old next_id) { is_menu_stocked(result.needs, menu, cookbook) }
   claim if is_menu_stocked(needs, menu, cookbook) {
@@ -145,6 +170,7 @@ pub fn restock(
     invariant next_id >= old next_id
     invariant are_carried_over_or_new(listed, needs, old next_id)
     invariant if have_own_ids(needs, old next_id) { have_own_ids(listed, next_id) }
+    invariant if have_own_ids(needs, old next_id) { spare_each_meal(listed, needs) }
     invariant every key in keys[..at] {
       if have_own_ids(needs, old next_id) {
         is_stocked(needs_of(listed, key), menu[key], cookbook.get(key))
@@ -201,6 +227,7 @@ fn restock_recipe(
   claim next_id >= old next_id
   claim are_carried_over_or_new(result, had, old next_id)
   claim if have_own_ids(had, old next_id) { have_own_ids(result, next_id) }
+  claim if have_own_ids(had, old next_id) { spare_each_meal(result, had) }
 
   claim if have_own_ids(had, old next_id) { is_stocked(result, dishes, reading) }
   claim if is_stocked(had, dishes, reading) { result == had and next_id == old next_id }
@@ -227,11 +254,12 @@ fn restock_recipe(
 
     invariant are_carried_over_or_new(needs, had, old next_id)
     invariant if have_own_ids(had, old next_id) { have_own_ids(needs, next_id) }
+    invariant if have_own_ids(had, old next_id) { spare_each_meal(needs, had) }
 
     invariant every need in needs { is_enough(need, dishes) }
     invariant if was_stocked { needs == had[..at] and next_id == old next_id }
 
-    wanted = amount_for(ingredient.amount, dishes) else panic("every amount fits")
+    wanted = allotments_for(ingredient.amount, dishes)
     portions =
       portions.resized(had_portions.get(ingredient.product()) else [], wanted, edit next_id)
     needs.push(Need { recipe, title: dishes[0].title, ingredient, portions })
@@ -294,6 +322,18 @@ fn amount_for(per_batch: Amount, dishes: [Dish]) -> Amount? {
   }
 
   Amount.of(sum)
+}
+
+fn allotments_for(per_batch: Amount, dishes: [Dish]) -> List<Allotment> {
+  claim portions.sum_of(result) == shares(per_batch, dishes)
+  claim every meal: MealId {
+    portions.sum_for(result, meal) == share_of(meal, per_batch, dishes)
+  }
+
+  dishes.map(dish => Allotment {
+    meal: dish.meal,
+    amount: amounts.times(per_batch, dish.batches) else panic("every amount fits"),
+  })
 }
 
 // This goes by what's listed now, and not by what was, so that a second look says the same.

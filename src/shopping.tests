@@ -1,4 +1,4 @@
-import ./entry { Entry }
+import ./kitchen { numbered }
 
 fn cookbook() -> Cookbook {
   Map.of_pairs([
@@ -10,7 +10,7 @@ fn cookbook() -> Cookbook {
 
 fn restocked(needs: [Need], meal_lines: Str, book: Cookbook = cookbook()) -> Restocked {
   var next_id: Size = 0
-  restock(needs, meals.menu(meal_lines.split('|').map(line => Entry(line))), book, edit next_id)
+  restock(needs, meals.menu(numbered(meal_lines)), book, edit next_id)
 }
 
 fn Restocked.listed(self) -> Text { (rows(@needs).map(row => row.words) + @problems).join("|") }
@@ -37,8 +37,18 @@ test "a recipe whose file has gone is remembered while it's on the menu" {
 
 test "changing one meal leaves the other meals' needs as they were" {
   needs = restocked([], "Mon: Chili|Tue: Pie").needs
-  after = restocked(needs, each("Tue: Pie", "Mon: Chili x3|Tue: Pie", "Sat: Pie|Sun: Toast")).needs
+  after = restocked(needs, each("|Tue: Pie", "Mon: Chili x3|Tue: Pie")).needs
   expect after.filter(need => need.recipe == "pie") == needs.filter(need => need.recipe == "pie")
+}
+
+test "a meal that moves to another day takes its portions along" {
+  needs = restocked([], "Mon: Chili|Tue: Pie").needs
+  var moved = needs.filter(need => need.recipe == "pie")
+  for edit need in moved {
+    need.portions[0].allotments[0].meal = MealId { line: 0, day: "sat" }
+  }
+
+  expect restocked(needs, "Sat: Pie|Sun: Toast").needs == moved
 }
 
 test "a second look says the same of a missing recipe that needs too much" {
