@@ -115,6 +115,25 @@ test "two plans for one day are both kept, with a notice until someone has seen 
   expect not kitchen.shown().contains("Watcher")
 }
 
+const two_weeks = "This week\nMon: Soup\n\nNext week\nTue: Soup\n\n## Shopping\n- [ ] soap"
+
+test "two people who plan the same dinner for different weeks both get it" {
+  var kitchen = Kitchen(two_weeks)
+  morning = kitchen.open()
+  for meal in ["Mon: Soup", "Tue: Soup"] { kitchen.save(morning.replace(meal, "{meal}\nFri: Pie")) }
+  expect kitchen.shown()
+    .starts_with("This week|Mon: Soup|Fri: Pie||Next week|Tue: Soup|Fri: Pie{top}|- [ ] 600 g beef")
+}
+
+test "an old copy's item doesn't take the place of a meal that reads the same" {
+  var kitchen = monday()
+  morning = kitchen.open()
+  kitchen.change("Pie\n", "Pie\nSat: Pie\n")
+  kitchen.save(morning + "- [ ] Sat: Pie")
+  expect kitchen.shown()
+    == "Mon: Pie|Sat: Pie{top}|- [ ] 600 g beef (for Pie)|- [ ] soap|- [ ] Sat: Pie"
+}
+
 test "the line endings follow whoever changed them last" {
   var kitchen = monday()
   morning = kitchen.open()
