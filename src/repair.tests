@@ -134,6 +134,56 @@ test "an old copy's item doesn't take the place of a meal that reads the same" {
     == "Mon: Pie|Sat: Pie{top}|- [ ] 600 g beef (for Pie)|- [ ] soap|- [ ] Sat: Pie"
 }
 
+table Spot  | after: Str     | end: Str {
+  this_week | "Mon: Soup\n"  | "Next week"
+  next_week | "Tue: Soup\n"  | "## Shopping"
+  list      | "- [ ] soap\n" | "Revision"
+}
+
+table Dress | start: Str | is_meal: Bool {
+  bare      | ""         | true
+  bullet    | "- "       | true
+  open      | "- [ ] "   | false
+  checked   | "- [x] "   | false
+}
+
+data Friday { spot: Spot, dress: Dress }
+
+fn with_fridays(take text: Text, fridays: [Friday]) -> Text {
+  for Friday { spot, dress } in fridays {
+    text = text.replace(spot.after, "{spot.after}{dress.start}Fri: Pie\n")
+  }
+
+  text
+}
+
+test "each week has the dinners that either person typed there, whatever else reads the same" (
+  ann: List<Friday>,
+  bo: List<Friday>,
+) {
+  var kitchen = Kitchen(two_weeks)
+  saves = [ann, bo].map(fridays => with_fridays(kitchen.open(), fridays))
+  for text in saves { kitchen.save(text) }
+
+  // Saving again adds nothing, even once the week has another name.
+  kitchen.change("This week", "Week 1")
+  for text in saves { kitchen.save(text) }
+
+  for spot in Spot.all {
+    week = kitchen.open()
+      .split_text(spot.after)[1]
+      .split_text(spot.end)[0]
+      .lines()
+      .map(line => copy line)
+    typed =
+      [ann, bo].map(fridays => fridays.count(each => each.spot == spot and each.dress.is_meal))
+    expect week.count(line => line.trim_prefix("- ") == "Fri: Pie") == typed.max()
+  }
+
+  items = [ann, bo].map(fridays => fridays.count(each => not each.dress.is_meal))
+  expect kitchen.open().count("] Fri: Pie") == items.max()
+}
+
 test "the line endings follow whoever changed them last" {
   var kitchen = monday()
   morning = kitchen.open()
