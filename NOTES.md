@@ -22,6 +22,8 @@ Handwritten lines:
 - Rewording a line is deleting it and adding another. If two people reword it, both versions stay.
 - If two copies add the same words, the line appears once, and stays checked if it was. The second
   checks it only if both are copies of one revision, and nobody has checked or unchecked it since.
+- But two meals are one only if they have the same caption, which is the nearest heading or line of
+  plain words above them, such as "Next week". An item is never taken for a meal.
 - If an editor moves a line and saves twice without reloading, the second save moves it again, which
   may take it past lines that the editor hasn't seen.
 - A check or an uncheck is ignored if someone else has checked or unchecked that line since.

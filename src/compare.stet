@@ -6,34 +6,48 @@ import ./entry { Entry }
 // moved or checked off is still the same line. One that was reworded is a new one.
 pub fn origins(before: [Entry], after: [Entry]) -> List<Size?> {
   var found = List.filled<Size?>(after.size, none)
-  for change in diff.items(before.map(entry => entry.text()), after.map(entry => entry.text())) {
+  (old_texts, new_texts) = (before.map(entry => entry.text()), after.map(entry => entry.text()))
+  for change in diff.items(old_texts, new_texts) {
     if change is :same(was, now) { found[now] = was }
   }
 
   // Exact matches go first, so that a checked "milk" isn't taken for an open one beside it.
-  pair_leftovers(before, after, edit found, entry => entry.text())
-  pair_leftovers(before, after, edit found, entry => entry.words)
+  pair_leftovers(old_texts, new_texts, edit found)
+  pair_leftovers(before.map(entry => entry.words), after.map(entry => entry.words), edit found)
   found
 }
 
-// Returns, for each line of `typed`, the position of a line of `others` that has the same words,
-// wherever that is. A line is paired with one that's checked as it is, if there is one.
-pub fn twins(others: [Entry], typed: [Entry]) -> List<Size?> {
+// A line that one of two copies added. Only a meal has captions: the one that it's under, and the
+// one that it was typed under.
+pub data Added { entry: Entry, under: Text?, typed_under: Text? }
+
+// Returns, for each line of `typed`, the position of a line of `others` that means the same. That's
+// one with the same words, wherever it is, except that a meal has to be a meal of the same week.
+pub fn twins(others: [Added], typed: [Added]) -> List<Size?> {
   var found = List.filled<Size?>(typed.size, none)
-  pair_leftovers(others, typed, edit found, entry => "{entry.is_checked()} {entry.words}")
-  pair_leftovers(others, typed, edit found, entry => entry.words)
+
+  // A line is paired with one that's checked as it is, if there is one.
+  pair_leftovers(
+    others.map(line => (line.entry.words, line.under, line.entry.is_checked())),
+    typed.map(line => (line.entry.words, line.under, line.entry.is_checked())),
+    edit found,
+  )
+
+  keys = typed.map(line => (line.entry.words, line.under))
+  pair_leftovers(others.map(line => (line.entry.words, line.under)), keys, edit found)
+  pair_leftovers(others.map(line => (line.entry.words, line.typed_under)), keys, edit found)
   found
 }
 
-fn pair_leftovers(before: [Entry], after: [Entry], edit found: [Size?], key: fn(Entry) -> Text) {
+fn pair_leftovers<T: Key + Copy>(before: [T], after: [T], edit found: [Size?]) {
   paired = Set.of(found.filter_map(origin => origin))
-  var unpaired = Map<Text, List<Size>>()
-  for at, entry in reverse before {
-    if not paired.has(at) { unpaired.get_or_insert(key(entry), []).push(at) }
+  var unpaired = Map<T, List<Size>>()
+  for at, key in reverse before {
+    if not paired.has(at) { unpaired.get_or_insert(key, []).push(at) }
   }
 
-  for at, entry in after {
-    if found[at] is none and edit unpaired.get(key(entry)) is some(positions) {
+  for at, key in after {
+    if found[at] is none and edit unpaired.get(key) is some(positions) {
       found[at] = positions.pop()
     }
   }

@@ -3,14 +3,16 @@
 // Each line has an id for as long as it's in the plan, and its words never change. So a save can
 // only remove the very lines that its copy had, and not later ones that happen to read the same.
 import diff
-import ./compare
+import ./compare { Added }
 import ./entry { Entry }
+import ./outline
 
 pub data Line {
   id: Size,
   entry: Entry,
   flips: Size = 0,  // how many times it has been checked or unchecked
-  typed_on: u32?,   // the number of the revision that its author had open, if that's known
+  typed_on: u32?,  // the number of the revision that its author had open, if that's known
+  typed_under: Text? = none,  // for a meal, the caption that its author had above it
 }
 
 // A line of a save, with the id that it had in the save's own copy. It has none if it's new.
@@ -27,7 +29,7 @@ type Place = (Int, Int)
 data Findings {
   entries: Map<Size, Entry> = Map(),
   moves: Map<Size, Place> = Map(),
-  additions: List<(Place, Entry)> = [],
+  additions: List<(Place, Added)> = [],
 }
 
 pub spec fn holds(lines: [Line], line: Line) -> Bool {
@@ -88,7 +90,7 @@ pub fn merge(latest: [Line], change: Edit, edit next_id: Size) -> List<Line> {
     }
   }
 
-  for (place, entry) in findings.additions {
+  for (place, added) in findings.additions {
     invariant every line in latest {
       if not change.seen.has(line.id) { is_placed(placed, line, change.revision) }
     }
@@ -99,7 +101,8 @@ pub fn merge(latest: [Line], change: Edit, edit next_id: Size) -> List<Line> {
 
     invariant if had_own_ids { placed.all_distinct(other => other.1.id) }
 
-    placed.push((place, Line { id: next_id, entry, typed_on: change.revision }))
+    Added { entry, typed_under, .. } = added
+    placed.push((place, Line { id: next_id, entry, typed_on: change.revision, typed_under }))
     next_id += 1
   }
 
@@ -135,23 +138,38 @@ fn Line.styled_as(self, saved: Entry) -> Line {
 type Cursor {
   latest: [Line],
   change: read Edit,
-  positions: Map<Size, Size>,  // by id
-  sections: List<Size>,        // for each line, how many headings down to it the save had seen
-  twins: Map<Size, Size>,      // positions in `latest`, by position in the save
+  positions: Map<Size, Size>,   // by id
+  sections: List<Size>,         // for each line, how many captions down to it the save had seen
+  twins: Map<Size, Size>,       // positions in `latest`, by position in the save
+  saved_captions: List<Text?>,  // by position in the save
   at: Int = -1,
 }
 
 fn Cursor.new(latest: [Line], change: Edit) -> Cursor {
-  var cursor = Cursor { latest, change, positions: Map(), sections: [], twins: Map() }
-  var headings = 0
+  saved_captions = outline.meal_captions(change.saved.map(line => line.entry))
+  var cursor = Cursor {
+    latest,
+    change,
+    positions: Map(),
+    sections: [],
+    twins: Map(),
+    saved_captions,
+  }
+
+  var captions = 0
   for at, line in latest {
-    if change.seen.has(line.id) and line.entry.is_heading() { headings += 1 }
-    cursor.sections.push(headings)
+    if change.seen.has(line.id) and outline.is_caption(line.entry) { captions += 1 }
+    cursor.sections.push(captions)
     cursor.positions[line.id] = at
   }
 
   cursor.find_twins()
   cursor
+}
+
+fn Cursor.added(self, saved_at: Size) -> Added {
+  under = @saved_captions[saved_at]
+  Added { entry: @change.saved[saved_at].entry, under, typed_under: under }
 }
 
 // Pairs the lines that the save would add with those that were added since its copy was made.
@@ -166,8 +184,14 @@ fn Cursor.find_twins(edit self) {
     if not is_present and @change.asks_for(line) { wanted.push(at) }
   }
 
-  found =
-    compare.twins(unseen.map(at => @latest[at].entry), wanted.map(at => @change.saved[at].entry))
+  captions = outline.meal_captions(@latest.map(line => line.entry))
+  others = unseen.map(at => Added {
+    entry: @latest[at].entry,
+    under: captions[at],
+    typed_under: @latest[at].typed_under else captions[at],  // An earlier release stored none.
+  })
+
+  found = compare.twins(others, wanted.map(at => @added(at)))
   for index, twin in found {
     if twin is some(other) { @twins[wanted[index]] = unseen[other] }
   }
@@ -212,7 +236,7 @@ fn examine(latest: [Line], change: Edit) -> Findings {
       if cursor.pass_twin(at) is some(twin) {
         findings.entries[twin] = entry
       } else {
-        findings.additions.push((place, entry))
+        findings.additions.push((place, cursor.added(at)))
       }
     }
   }

@@ -121,8 +121,10 @@ test "two people who plan the same dinner for different weeks both get it" {
   var kitchen = Kitchen(two_weeks)
   morning = kitchen.open()
   for meal in ["Mon: Soup", "Tue: Soup"] { kitchen.save(morning.replace(meal, "{meal}\nFri: Pie")) }
-  expect kitchen.shown()
-    .starts_with("This week|Mon: Soup|Fri: Pie||Next week|Tue: Soup|Fri: Pie{top}|- [ ] 600 g beef")
+  expect kitchen.shown().starts_with(
+    "This week|Mon: Soup|Fri: Pie||Next week|Tue: Soup|Fri: Pie{top}"
+      + "|> Watcher: Fri was planned twice from different copies, so both are kept.|- [ ] 600 g beef"
+  )
 }
 
 test "an old copy's item doesn't take the place of a meal that reads the same" {

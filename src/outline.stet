@@ -1,0 +1,20 @@
+// How a family divides its plan, as into this week and the next.
+import ./entry { Entry }
+import ./meals
+
+// A caption is a heading, or plain words that may be serving as one, such as "Next week".
+pub fn is_caption(entry: Entry) -> Bool {
+  has_words = not entry.words.trim_chars(ascii_set("-=_*")).is_blank()  // It's no underline.
+  has_words and entry.style.before.is_blank() and meals.meal_in(entry) is none
+}
+
+// Returns, for each meal, the title of the nearest caption above it, and none for other lines.
+pub fn meal_captions(entries: [Entry]) -> List<Text?> {
+  var caption = "", captions = List<Text?>()
+  for entry in entries {
+    if is_caption(entry) { caption = entry.title() }
+    captions.push(if meals.meal_in(entry) is none { none } else { caption })
+  }
+
+  captions
+}
