@@ -186,6 +186,14 @@ test "each week has the dinners that either person typed there, whatever else re
   expect kitchen.open().count("] Fri: Pie") == items.max()
 }
 
+test "a meal that's typed under a heading stays there, though someone has reworded the heading" {
+  var kitchen = Kitchen("# This week\nMon: Soup\n# Next week\nTue: Soup")
+  morning = kitchen.open()
+  kitchen.change("# Next week", "# Half term")
+  kitchen.save(morning.replace("Tue: Soup", "Mon: Pie\nTue: Soup"))
+  expect kitchen.shown().starts_with("# This week|Mon: Soup|# Half term|Mon: Pie|Tue: Soup{top}")
+}
+
 test "the line endings follow whoever changed them last" {
   var kitchen = monday()
   morning = kitchen.open()
