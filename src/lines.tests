@@ -100,3 +100,34 @@ test "a save of the latest revision is taken just as it is" (base: [Sample], sav
 test "an untouched old copy changes nothing" (base: [Sample], other: [Sample]) {
   expect both(joined(base), joined(other), joined(base)) == joined(other)
 }
+
+type Kind = heading | caption | meal | item
+data Reworded { kind: Kind, is_reworded: Bool, has_item_added: Bool }
+
+fn Kind.line(self, words: Str) -> Text {
+  match self {
+    :heading => "# {words}"
+    :caption => "Week {words}"
+    :meal => "Mon: {words}"
+    :item => "- [ ] #{words}"
+  }
+}
+
+test "a new line stays in its section, whatever has been reworded or added since" (
+  lines: [Reworded],
+  pick: u8,
+) {
+  var base: List<Text> = ["- top"], first: List<Text> = ["- top"]
+  for at, line in lines {
+    base.push(line.kind.line("{at}"))
+    first.push(line.kind.line(if line.is_reworded { "{at} again" } else { "{at}" }))
+    if line.has_item_added { first.push("- after {at}") }
+  }
+
+  place = Int(pick) % base.size
+  var second = copy base
+  second.insert(place + 1, "- new")
+  above = both(base.join("|"), first.join("|"), second.join("|")).cut_text("- new").0
+  expect above.count("|# ") + above.count("|Week ")
+    == lines[..place].count(line => line.kind is :heading | :caption)
+}
