@@ -201,8 +201,15 @@ fn Cursor.find_twins(edit self) {
 fn Cursor.pass(edit self, id: Size) {
   if @positions.get(id) is some(at) {
     @at = at
-  } else if @latest.get(@at + 1) is some(next) {
-    if not @change.seen.has(next.id) and not next.entry.is_heading() { @at += 1 }
+    return
+  }
+
+  rank = outline.rank(@change.seen[id].entry)
+  for next in @latest[@at + 1..] {
+    next_rank = outline.rank(next.entry)
+    if @change.seen.has(next.id) or next_rank > rank { return }
+    @at += 1
+    if next_rank == rank { return }
   }
 }
 

@@ -8,6 +8,11 @@ pub fn is_caption(entry: Entry) -> Bool {
   has_words and entry.style.before.is_blank() and meals.meal_in(entry) is none
 }
 
+// How much of the plan a line stands over. A line that's reworded usually keeps its rank.
+pub fn rank(entry: Entry) -> Int {
+  if not is_caption(entry) { 0 } else if entry.is_heading() { 2 } else { 1 }
+}
+
 // Returns, for each meal, the title of the nearest caption above it, and none for other lines.
 pub fn meal_captions(entries: [Entry]) -> List<Text?> {
   var caption = "", captions = List<Text?>()
