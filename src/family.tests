@@ -377,6 +377,8 @@ test "they hold when revision lines are lost, and recipes change" (events: List<
 // What's done with all the beef that's still to buy.
 type Errand = wait | buy | leave_off
 
+type Weeks = List<(Dinner, Errand)> where 1 <= it.size <= 10
+
 // A meal's line, and what became of the beef that it added.
 data Planned { line: Text, dinner: Dinner, errand: Errand = :wait }
 
@@ -390,12 +392,10 @@ fn Kitchen.run_errand(edit self, errand: Errand) {
 }
 
 test "changing a meal, from any copy, adjusts only the beef that it added" (
-  steps: List<(Dinner, Errand)>,
+  steps: Weeks,
   picks: (u8, u8),
   replacement: Dinner?,
 ) {
-  if steps.is_empty() { return }
-
   // The meals are all on Mondays, so that only their lines tell them apart.
   var kitchen = Kitchen(heading), planned = List<Planned>(), copies = List<Text>()
   for week, (dinner, errand) in steps {
