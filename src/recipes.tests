@@ -5,24 +5,33 @@ fn doubled(line: Str) -> Text {
 }
 
 test doubled {
-  "250 g beef"            => "500 g beef"
-  "750g  beef"            => "1.5 kg beef"
-  "0.25 L of stock"       => "500 ml stock"
-  "1 1/2 cups flour"      => "3 cups flour"
-  "½ cup milk"            => "1 cup milk"
-  "1⅓ Tbsp. oil"          => "2 2/3 tbsp oil"
-  "2 large onions"        => "4 large onions"
-  "2 éclairs"             => "4 éclairs"
-  "2 14 oz cans tomatoes" => "4 14 oz cans tomatoes"
-  "4 cloves"              => "8 cloves"
-  "salt"                  => "salt"
-  "2-3 carrots"           => "2-3 carrots"
-  "7up"                   => "7up"
-  "12"                    => "12"
-  "1 1/7 cups rice"       => "1 1/7 cups rice"
-  "2 - 3 carrots"         => "2 - 3 carrots"
-  "2 to 3 carrots"        => "2 to 3 carrots"
-  "9999999999999 kg rice" => "9999999999999 kg rice"
+  "250 g beef"             => "500 g beef"
+  "750g  beef"             => "1.5 kg beef"
+  "0.25 L of stock"        => "500 ml stock"
+  "1 1/2 cups flour"       => "3 cups flour"
+  "½ cup milk"             => "1 cup milk"
+  "1⅓ Tbsp. oil"           => "2 2/3 tbsp oil"
+  "2 large onions"         => "4 large onions"
+  "2 éclairs"              => "4 éclairs"
+  "2 14 oz cans tomatoes"  => "4 14 oz cans tomatoes"
+  "4 cloves"               => "8 cloves"
+  "salt"                   => "salt"
+  "2-3 carrots"            => "2-3 carrots"
+  "7up"                    => "7up"
+  "12"                     => "12"
+  "1 1/7 cups rice"        => "1 1/7 cups rice"
+  "2 - 3 carrots"          => "2 - 3 carrots"
+  "2 to 3 carrots"         => "2 to 3 carrots"
+  "1 lb 4 oz beef"         => "1 lb 4 oz beef"
+  "1 and 1/2 cups oats"    => "1 and 1/2 cups oats"
+  "1 cup (240 ml) milk"    => "1 cup (240 ml) milk"
+  "2 ⅜ cups sugar"         => "2 ⅜ cups sugar"
+  "1 can (400 g) tomatoes" => "2 cans (400 g) tomatoes"
+  "2 x 400g tins beans"    => "4 x 400g tins beans"
+  "200 g 70% chocolate"    => "400 g 70% chocolate"
+  "1 lb 80/20 beef"        => "2 lb 80/20 beef"
+  "1 tsp salt and pepper"  => "2 tsp salt and pepper"
+  "9999999999999 kg rice"  => "9999999999999 kg rice"
 }
 
 fn is_same_product(a: Str, b: Str) -> Bool { Ingredient(a).product() == Ingredient(b).product() }
