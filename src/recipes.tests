@@ -34,6 +34,37 @@ test doubled {
   "9999999999999 kg rice"  => "9999999999999 kg rice"
 }
 
+// A total could only multiply the first of the two.
+test "a line whose amount has two parts keeps its own words" {
+  first = each("1", "1 1/2", "1 large", "1 lb", "200g", "2 cans")
+  joint = each(
+    " and ",
+    " & ",
+    " plus ",
+    " + ",
+    " or ",
+    " OR ",
+    " to ",
+    " - ",
+    " -",
+    " — ",
+    " / ",
+    ", plus ",
+  )
+  line = "{first}{joint}{each("2", "1/2 cup", "½", "4oz")} beans"
+  expect doubled(line) == line
+}
+
+test "so does one that's measured twice" {
+  line = "{each("1 lb", "200g", "1 1/2 cups")} {each("4 oz beans", "4oz beans", "(2 sticks) butter", "milk (about 0.4 l)")}"
+  expect doubled(line) == line
+}
+
+test "so does one with a fraction that can't be read" {
+  line = "1 {each("⅜", "1\u{2044}2", "1/7", "½-2")} cups rice"
+  expect doubled(line) == line
+}
+
 fn is_same_product(a: Str, b: Str) -> Bool { Ingredient(a).product() == Ingredient(b).product() }
 
 test is_same_product {
