@@ -64,3 +64,16 @@ test "a recipe whose own amounts are too large to add up lists nothing" {
       .listed()
     == "Pie needs too much to add up, so nothing is listed for it."
 }
+
+fn with_recipes(meal_lines: Str, soup: Str, stew: Str) -> Text {
+  book: Cookbook = Map.of_pairs([
+    ("soup", :ingredients(recipes.parse(soup))),
+    ("stew", :ingredients(recipes.parse(stew))),
+  ])
+  restocked([], meal_lines, book).listed()
+}
+
+test with_recipes {
+  "Mon: Soup + Stew", "- 2-3 leeks", "- 2-3 leeks" => "2 x 2-3 leeks (for Soup, Stew)"
+  "Mon: Soup", "- 2-3 leeks\n- 2-3 leeks", ""      => "2 x 2-3 leeks (for Soup)"
+}
