@@ -77,3 +77,12 @@ test with_recipes {
   "Mon: Soup + Stew", "- 2-3 leeks", "- 2-3 leeks" => "2 x 2-3 leeks (for Soup, Stew)"
   "Mon: Soup", "- 2-3 leeks\n- 2-3 leeks", ""      => "2 x 2-3 leeks (for Soup)"
 }
+
+test "an amount that can't be added up says how many times it's needed" {
+  words = each("2-3 leeks", "juice of 1 lemon", "1 lb 4 oz beef", "⅜ cup oil")
+  (in_soup, in_stew, soups) = (each(1..=2), each(0..=2), each(1..=2))
+  line = "- {words}\n"
+  row = with_recipes("Mon: Soup x{soups}|Tue: Stew", line.repeat(in_soup), line.repeat(in_stew))
+  times = soups * in_soup + in_stew
+  expect row.cut_text(" (for ").0 == if times == 1 { words } else { "{times} x {words}" }
+}
