@@ -3,7 +3,7 @@ import unicode
 import ./amounts { Amount }
 import ./entry { Entry }
 
-// `unmeasured` is for "salt", or "2-3 carrots". Its amount counts batches of the recipe.
+// `unmeasured` is for "salt", or "2-3 carrots". Its amount is how many times that's needed.
 pub table Unit | singular: Str | plural: Str | spellings: Str {
   unmeasured   | ""            | ""          | ""
   count        | ""            | ""          | ""
@@ -109,6 +109,11 @@ pub fn Ingredient.new(line: Str) -> Ingredient {
   }
 
   Ingredient { name: text, unit: :unmeasured, amount: amounts.one }
+}
+
+// Whether it says nothing of how much, as "salt" doesn't.
+pub fn Ingredient.has_no_number(self) -> Bool {
+  @unit is :unmeasured and not unicode.words(@name).any(word => starts_with_number(word))
 }
 
 pub fn Ingredient.product(self) -> Product {

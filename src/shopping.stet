@@ -295,7 +295,7 @@ fn add_up(mentions: [Ingredient]) -> List<Ingredient> {
       continue
     }
 
-    if mention.unit is not :unmeasured {
+    if not mention.has_no_number() {
       total.amount = total.amount.checked_add(mention.amount) else return []
     }
   }
@@ -385,9 +385,10 @@ fn row(shares: [Share], unit: recipes.Unit, status: Status) -> Row {
   names = shares.map(share => share.need.ingredient.name).sorted_by(name => name.size)
   name = if amount > amounts.one { names[names.size - 1] } else { names[0] }
 
+  has_no_number = shares[0].need.ingredient.has_no_number()
   titles = shares.map(share => {
     batches = amount_of(share.portions)
-    shows_batches = unit is :unmeasured and batches != amounts.one
+    shows_batches = has_no_number and batches != amounts.one
     if shows_batches {
       "{share.need.title} x{amounts.as_fraction(batches)}"
     } else {
@@ -395,6 +396,9 @@ fn row(shares: [Share], unit: recipes.Unit, status: Status) -> Row {
     }
   })
 
-  words = "{recipes.describe(name, unit, amount)} (for {titles.join(", ")})"
+  // A row reads as a total, so a number that can't be multiplied says how often it's needed.
+  is_repeated = unit is :unmeasured and not has_no_number and amount != amounts.one
+  times = if is_repeated { "{amounts.as_fraction(amount)} x " } else { "" }
+  words = "{times}{recipes.describe(name, unit, amount)} (for {titles.join(", ")})"
   Row { name, words, status, portions }
 }
