@@ -81,4 +81,8 @@ test "the ingredients are the bullets above the method" {
   expect parse(text).map(ingredient => ingredient.name) == ["leeks", "salt"]
 }
 
+test "a pasted ingredient counts, though it has another bullet" {
+  expect parse("- 2 leeks\n• 1 onion").map(ingredient => ingredient.name) == ["leeks", "onion"]
+}
+
 expect key("Mac and  Cheese") == key("mac-and_cheese")
