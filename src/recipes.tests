@@ -85,4 +85,14 @@ test "a pasted ingredient counts, though it has another bullet" {
   expect parse("- 2 leeks\n• 1 onion").map(ingredient => ingredient.name) == ["leeks", "onion"]
 }
 
+test "every common bullet makes an ingredient, however it's spaced" {
+  bullet = "{each("", "  ", "\t")}{each("-", "*", "+", "•", "–")}{each(" ", "\t", "\u{a0}", "")}"
+  words = each("2 leeks", "salt")
+  expect parse("{bullet}{words}") == [Ingredient(words)]
+}
+
+test "a rule or a remark in Markdown doesn't" {
+  expect parse(each("---", "***", "- - -", "**Sauce**", "*Serves 4*", "*Tip:* stir")).is_empty()
+}
+
 expect key("Mac and  Cheese") == key("mac-and_cheese")
