@@ -44,6 +44,7 @@ Computed items:
 - Amounts add up if the name and the unit match, whatever the case or the English plural. Only g and
   kg, and ml and l, are converted. A line like "salt", "2-3 carrots" or "1 lb 4 oz beef" is listed in its
   own words, with how many times it's needed.
+- A recipe's bullets may be -, *, +, • or –, with or without a space.
 - A recipe that's missing or unusable gets a message in the plan, and its earlier ingredients are
   used while it stays on the menu. An empty recipe means that there's nothing to buy.
 

@@ -19,7 +19,7 @@ table checkbox_holding(inside: Str) -> Checkbox {
 }
 
 // Returns what follows a list's bullet, or none if the text has no bullet.
-pub fn after_bullet(text: Str) -> Str? {
+fn after_bullet(text: Str) -> Str? {
   start = text.trim_start_chars(spaces)
   start.strip_prefix("- ") else start.strip_prefix("* ")
 }

@@ -148,14 +148,25 @@ pub fn describe(name: Str, unit: Unit, total: i128) -> Text {
   }
 }
 
+// Recipes are pasted from anywhere, so they have more kinds of bullet than the plan does.
+fn after_bullet(line: Str) -> Str? {
+  for bullet in ["-", "*", "+", "•", "–"] {
+    rest = unicode.trim(line).strip_prefix(bullet) else continue
+    is_emphasis = bullet == "*" and rest.has('*') and rest == unicode.trim(rest)
+    if not is_emphasis and not rest.starts_with(bullet) { return unicode.trim(rest) }
+  }
+
+  none
+}
+
 // Every line with a bullet is an ingredient, down to the heading of the method.
 pub fn parse(text: Str) -> List<Ingredient> {
   var ingredients = List<Ingredient>()
   for line in text.trim_prefix("\u{feff}").lines() {
-    parts = Entry(line)
-    if entry.after_bullet(line) is not none {
-      if not parts.words.is_blank() { ingredients.push(Ingredient(parts.words)) }
-    } else if parts.title() is "method" | "steps" | "directions" | "instructions" {
+    if after_bullet(line) is some(rest) {
+      words = Entry(rest).words
+      if not words.trim_chars(ascii_set("-* ")).is_blank() { ingredients.push(Ingredient(words)) }
+    } else if Entry(line).title() is "method" | "steps" | "directions" | "instructions" {
       break
     }
   }
