@@ -235,3 +235,10 @@ test "a plan whose history was lost keeps its checks, and its rows are still com
   restarted.change("Mon: Chili\nTue: Toast", "Mon:")
   expect restarted.shown() == "Mon:{top}|- [x] soap"
 }
+
+test "a plan whose history was lost says so, since its rows may now be doubled" {
+  var kitchen = monday()
+  kitchen.change("[ ] 300", "[x] 300")
+  kitchen.change("Pie\n", "Pie x3\n")
+  expect Kitchen(kitchen.open()).shown().contains("|> Watcher: this plan's history is gone")
+}
