@@ -374,6 +374,13 @@ test "they hold when revision lines are lost, and recipes change" (events: List<
   for event in events { family.follow(event) }
 }
 
+test "losing the history leaves a plan as it was, or says that it's gone" (turns: List<Turn>) {
+  var family = Family()
+  for turn in turns { family.follow(:save(turn)) }
+  restarted = Kitchen(family.kitchen.open()).shown()
+  expect restarted == family.kitchen.shown() or restarted.contains("history is gone")
+}
+
 // What's done with all the beef that's still to buy.
 type Errand = wait | buy | leave_off
 
