@@ -52,6 +52,7 @@ Odd saves:
 - A save with no known revision line, such as one that was cut short, only adds lines, and gets a
   message. Old meals and rows in it come back as handwritten lines. A checked row counts only if it
   matches the new total, and only for the amounts that this save's meals added.
+- If the whole history is gone, the list is worked out again, with a message if it comes out different.
 - A message about a save stays until someone who has seen it saves a change.
 - A save that isn't UTF-8 is set aside in the history's folder, and the plan is put back. On the
   first run, such a file is refused and left alone.

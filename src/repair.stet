@@ -64,6 +64,9 @@ pub fn apply(
 
 const unknown_origin = "a save had no known revision line, so only its new lines were taken."
 
+const lost_history =
+  "this plan's history is gone, so look for items that are doubled or have come back."
+
 // Takes in a save that doesn't say where it started, such as the very first, or one that was cut
 // short. What it lacks may be what it never saw, so it can only add.
 pub fn adopt(latest: Plan?, saved: Save, read_recipes: fn([Text]) -> Cookbook) -> Plan {
@@ -99,6 +102,11 @@ pub fn adopt(latest: Plan?, saved: Save, read_recipes: fn([Text]) -> Cookbook) -
   plan.ensure_shopping_heading()
   plan.restock(read_recipes)
   reclaim_rows(edit plan, earlier_ids, first_new_id)
+  had_history = latest is none and saved.stamp is not none
+  if had_history and plan.page().map(line => line.entry) != saved.entries {
+    plan.notices.push(lost_history)
+  }
+
   plan
 }
 
