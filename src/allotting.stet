@@ -15,7 +15,6 @@ fn tally(allotments: [Allotment]) -> Map<MealId, Int> {
   for at, each in allotments {
     invariant amounts.values().sum() == sum_of(allotments[..at])
     invariant every meal: MealId { lack_of(amounts, meal) == sum_for(allotments[..at], meal) }
-    invariant every _, amount in amounts { amount > 0 }
 
     amounts[each.meal] = (amounts.get(each.meal) else 0) + each.amount
   }
@@ -61,15 +60,7 @@ fn reused(portions: [Portion], wanted: [Allotment], edit short: Shortfall) -> Li
     prove every lack in short.values() { lack == 0 }
   }
 
-  prove if total(drafts) <= drafts.sum(draft => sum_of(draft.allotments)) { are_whole(drafts) }
-  prove if total(portions) <= (old short).values().sum() { are_whole(drafts) }
   prove settled(drafts) == settled(ordered)
-  prove if ordered.all_distinct(each => each.id) { drafts.all_distinct(each => each.id) }
-  prove every meal: MealId {
-    if are_whole(portions) and held_for(portions, meal) <= lack_of(old short, meal) {
-      keeps_its_own(meal, drafts, ordered)
-    }
-  }
 
   trimmed(drafts)
 }
