@@ -38,3 +38,9 @@ assert sum("item" in line for line in shuffled) == 20000 and "- [ ] milk" in shu
 
 latest = save("everything deleted", morning[-1:])
 assert [line for line in latest[:-1] if line] in (["## Shopping", "- [ ] milk"], ["- [ ] milk", "## Shopping"])
+
+# One recipe every day, whose checks all have to pass to reworded meals.
+daily = save("one dish every day", [f"Mon (day {day}): Dish 0" for day in range(3650)] + latest)
+daily = save("its rows checked", [line.replace("[ ]", "[x]") for line in daily])
+daily = save("every meal reworded", [line.replace("(day", "(night") for line in daily])
+assert "- [x] 365 kg rice (for Dish 0)" in daily
