@@ -6,6 +6,18 @@
   be two people, since the other guess erases items. So until an editor reloads, it can't undo its
   own earlier save, and a line that it added comes back if it saves again after someone deleted it.
 - **What if two people change the same meal?** Neither has seen the other's, so both are kept.
+- **Is it a move if one save replaces last week's pie with next week's?** It's taken for one, so the
+  beef stays checked unless the section is deleted too. The alternative reopens the items of every
+  meal that changes its day. Likewise, if one of two identical meals is deleted, only the lines around
+  them show which.
+- **Should a save with no revision line be set aside?** Its new lines are taken, so a save that's cut
+  off in "Mon: Pie x2" adds a meal "Mon: Pie", and old meals and rows come back. There's a message.
+  Setting it aside would keep the list right, but leave out what that person typed.
+- **Should more lines count as meals?** A weekday may be cut to three letters or more. "Weds: Pie",
+  "## Mon: Pie", "Mon/Tue: Pie" and "Mon - Pie" aren't meals, and get no message. Taking more would
+  also take more notes for meals.
+- **What if a recipe has two files,** such as pie.md and pie.txt? The first by name is used, with no
+  message. The alternative is to call the recipe unusable until one is removed.
 
 ## Rules that must always hold
 1. My save from an old copy never erases a line that I hadn't seen, and never checks off an amount
@@ -53,7 +65,8 @@ Odd saves:
   message. Old meals and rows in it come back as handwritten lines. A checked row counts only if it
   matches the new total, and only for the amounts that this save's meals added.
 - If the whole history is gone, the list is worked out again, with a message if it comes out different.
-- A message about a save stays until someone who has seen it saves a change.
+- A message about a save stays until someone who has seen it, or an earlier one in the same words,
+  saves a change.
 - A save that isn't UTF-8 is set aside in the history's folder, and the plan is put back. On the
   first run, such a file is refused and left alone.
 - Line endings follow whoever changed them last. A byte-order mark and blank last lines are dropped.
@@ -61,7 +74,8 @@ Odd saves:
 The system:
 - A plan that's open for writing, or missing, is waited for and never recreated. With `--once` that's
   an error, and so is a plan that's missing at the start.
-- The plan keeps its permissions. Links to it or to recipes aren't followed.
+- The plan keeps its permissions and its group. It comes to belong to the watcher's user, unless that's
+  root. Links to it or to recipes aren't followed.
 - A disk that can't swap two files, such as NFS, is refused. So is a second watcher in one folder.
 - The history is private to the watcher's user, and is never pruned. Its older files can be deleted,
   after which a save from one of those revisions can only add.
