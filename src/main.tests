@@ -279,3 +279,77 @@ test "whatever the family does, the watcher writes once and comes to rest" (even
     with scenarios {
   check_watcher_follows(events)
 }
+
+// Runs a scene once this plan has had its first list.
+fn with_plan(text: Str, scene: fn()) {
+  files: [(Str, [u8])] = [
+    (plan, text),
+    ("home/recipes/pie.txt", "- 500 g beef\n- 2 onions\n"),
+    ("home/recipes/leek-soup.txt", "- 3 leeks\n"),
+  ]
+  scenarios.run(main, autostart: false, files: files, () => {
+    _ = settle()
+    scene()
+  })
+}
+
+// Writes a file, and settles the plan. A second run has to find nothing to do.
+fn put(path: Str, text: Str) {
+  write_file(path, text)
+  _ = settle()
+  expect rewrites_within(1ms, () => { expect run_command(command) == CommandResult {} }) == 0
+}
+
+// Reloads the plan, replaces some of its text and saves it.
+fn retype(before: Str, after: Str) {
+  expect opened().contains(before)
+  put(plan, opened().replace(before, after))
+}
+
+const open_pie = "- [ ] 500 g beef (for Pie)|- [ ] 2 onions (for Pie)"
+const checked_pie = "- [x] 500 g beef (for Pie)|- [x] 2 onions (for Pie)"
+
+fn moved_to(day: Str) -> Text {
+  "> Watcher: Pie moved to {day}, so its items stay checked. Uncheck them if it's a new meal."
+}
+
+test "next week's dinner isn't bought or left off with this week's" with scenarios {
+  (first, second) = each(("2027-01-04", "2027-01-11"), ("Mon 2026-12-28", "Mon 2027-01-04"))
+  with_plan("{first}: Pie", () => {
+    retype("[ ] 500 g beef (for Pie)\n- [ ] 2 onions (for Pie)", "[x] 500 g beef (for Pie)")
+    retype(first, second)
+    expect list() == open_pie
+  })
+}
+
+test "a dinner that moves six days stays checked, and says so until the next save" with scenarios {
+  with_plan("2027-01-04: Pie", () => {
+    retype("[ ]", "[x]")
+    retype("2027-01-04", "2027-01-10")
+    expect list() == "{moved_to("2027-01-10")}|{checked_pie}"
+    put(plan, opened() + "- [ ] milk\n")
+    expect list() == "{checked_pie}|- [ ] milk"
+  })
+}
+
+test "only a check that passes to another day gets a message" with scenarios {
+  is_checked = each(true, false)
+  with_plan("Mon: Pie", () => {
+    if is_checked { retype("[ ] 500", "[x] 500") }
+    rows = list()
+    retype("Mon: Pie", "Mon: Pie (with peas)")
+    expect list() == rows
+    retype("Mon", "Thu")
+    expect list() == if is_checked { "{moved_to("Thu")}|{rows}" } else { rows }
+  })
+}
+
+test "rolling two weeks on by one leaves the new week's dinner to buy" with scenarios {
+  with_plan("2027-01-04: Pie\n2027-01-11: Pie", () => {
+    retype("[ ]", "[x]")
+    retype("2027-01-04: Pie\n2027-01-11: Pie", "2027-01-11: Pie\n2027-01-18: Pie")
+    expect list()
+      == "- [x] 500 g beef (for Pie)|- [ ] 500 g beef (for Pie)"
+        + "|- [x] 2 onions (for Pie)|- [ ] 2 onions (for Pie)"
+  })
+}
