@@ -118,15 +118,17 @@ fn Editor.toggle(edit self, at: Int) {
   @lines[at] = "- [{if @lines[at].contains("[x]") { " " } else { "x" }}] {words(@lines[at])}"
 }
 
-fn Editor.act(edit self, action: Action, serial: Int) {
+fn Editor.act(edit self, action: Action, serial: Int, has_dates: Bool) {
+  date = if serial % 3 == 0 { "2027-01-04" } else { "2027-01-11" }
+  day = if has_dates { "Mon {serial}, {date}" } else { "Mon {serial}" }
   match action {
     :add_item => @lines.insert(@lines.size - 2, "- [ ] item {serial}")
     :add_staple(staple) => if not handwritten(@lines).has(words(staple.line)) {
       @lines.insert(@lines.size - 2, staple.line)
     }
-    :plan_meal(dinner) => @lines.insert(0, "Mon {serial}: {dinner.dish}")
+    :plan_meal(dinner) => @lines.insert(0, "{day}: {dinner.dish}")
     :change_meal(number, dinner) => if @pick(number, is_meal) is some(at) {
-      @lines[at] = "Mon {serial}: {dinner.dish}"
+      @lines[at] = "{day}: {dinner.dish}"
     }
     :toggle(number) => if @pick(number, line => is_item(line) or is_row(line)) is some(at) {
       @toggle(at)
@@ -261,19 +263,28 @@ pub data Write { path: Text, text: Text? }
 
 pub type Family {
   pub readonly kitchen: Kitchen,
-  pub readonly last_write: Write = Write { path: "plan.txt", text: first_plan },
+  pub readonly last_write: Write,
   ledger: Ledger,
   editors: List<Editor>,
   serial: Int = 4,
+  has_dates: Bool,
 
   // False once a save has had neither a heading nor a revision line, to say where its items go.
   has_sections: Bool = true,
 }
 
-pub fn Family.new() -> Family {
-  kitchen = Kitchen(first_plan)
-  ledger = Ledger(lines_of(first_plan))
-  Family { kitchen, ledger, editors: List.filled(3, Editor(kitchen.open(), ledger)) }
+pub fn Family.new(has_dates: Bool = false) -> Family {
+  text = first_plan.replace(":", if has_dates { ", 2027-01-04:" } else { ":" })
+  kitchen = Kitchen(text)
+  ledger = Ledger(lines_of(text))
+  last_write = Write { path: "plan.txt", text }
+  Family {
+    kitchen,
+    last_write,
+    ledger,
+    has_dates,
+    editors: List.filled(3, Editor(kitchen.open(), ledger)),
+  }
 }
 
 pub fn Family.follow(edit self, event: Event) {
@@ -300,7 +311,7 @@ fn Family.write_plan(edit self, lines: [Text]) {
 fn Family.take_turn(edit self, turn: Turn, has_revision_line: Bool) {
   for action in turn.actions {
     @serial += 1
-    @editors[Int(turn.person)].act(action, @serial)
+    @editors[Int(turn.person)].act(action, @serial, @has_dates)
   }
 
   editor = copy @editors[Int(turn.person)]
@@ -371,6 +382,11 @@ test "the rules hold whoever saves, from however old a copy" (turns: List<Turn>)
 
 test "they hold when revision lines are lost, and recipes change" (events: List<Event>) {
   var family = Family()
+  for event in events { family.follow(event) }
+}
+
+test "they hold when the meals have dates a week apart" (events: List<Event>) {
+  var family = Family(has_dates: true)
   for event in events { family.follow(event) }
 }
 

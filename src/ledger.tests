@@ -12,6 +12,9 @@ pub fn dinners_in(lines: [Text]) -> List<Dinner> {
   lines.filter_map(line => Dinner.all.first_where(dinner => line.ends_with(": {dinner.dish}")))
 }
 
+// Either no meal has a date, or each has a Monday's, after a comma.
+fn week_of(meal: Str) -> Str? { meal.cut(':').0.cut(',').1 }
+
 pub type Food = beef | leeks | onions
 
 fn Food.words(self, count: Int) -> Text {
@@ -86,7 +89,7 @@ pub fn Ledger.new(lines: [Text]) -> Ledger {
 }
 
 // Each meal keeps the pieces that it still needs, whatever happens to the others. One that needs
-// more takes what the others let go, before any new ones.
+// more takes what the others of its week let go, before any new ones.
 pub fn Ledger.follow_meals(edit self, lines: [Text]) {
   var spare = replace(edit @pieces, []).sorted_by(piece => (Int(piece.state), piece.serial))
   var batches = Map<(Text, Food), Int>(), lacking = List<Piece>()
@@ -106,7 +109,7 @@ pub fn Ledger.follow_meals(edit self, lines: [Text]) {
   }
 
   for new in lacking {
-    found = spare.find_where(piece => piece.recipe == new.recipe and piece.food == new.food)
+    found = spare.find_where(piece => (piece.recipe, piece.food, week_of(piece.meal)) == (new.recipe, new.food, week_of(new.meal)))
     @pieces.push(if found is some(at) { Piece { ..spare.remove(at), meal: new.meal } } else { new })
   }
 

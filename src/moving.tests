@@ -1,0 +1,159 @@
+// What becomes of checks when meals change their days. The answers are worked out from the days
+// alone, with none of the program's code.
+import ./kitchen { Kitchen }
+
+// Days from 2026-12-24, so that they run over the end of a year. A meal with no date has none.
+type Day = Int where 0 <= it <= 16
+
+fn label(day: Day?) -> Text {
+  count = day else return "Mon"
+  if count < 8 { "2026-12-{24 + count}" } else { "Mon 2027-01-0{count - 7}" }
+}
+
+fn are_near(one: Day?, other: Day?) -> Bool {
+  (some(first), some(second)) = (one, other) else return true
+  (first - second).abs() <= 6
+}
+
+// Tries every way to pair the meals that have gone with new ones.
+fn most_moves(gone: [Day?], new: [Day?]) -> Int {
+  if gone.is_empty() { return 0 }
+  var most = most_moves(gone[1..], new)
+  for at, day in new {
+    if are_near(gone[0], day) {
+      most = max(most, 1 + most_moves(gone[1..], new[..at] + new[at + 1..]))
+    }
+  }
+
+  most
+}
+
+fn row(box: Str, pies: Int) -> Text {
+  amount = if pies < 4 { "{pies * 300} g" } else { "{F64(pies * 3) / 10.0} kg" }
+  "- [{box}] {amount} beef (for Pie)\n"
+}
+
+fn Kitchen.pies(self, box: Str) -> Int {
+  for pies in 1..=8 {
+    if @open().contains(row(box, pies)) { return pies }
+  }
+
+  0
+}
+
+type Errand = buy | leave_off | wait
+
+fn after_errand(text: Str, errand: Errand) -> Text {
+  match errand {
+    :buy => text.replace(row(" ", 1), row("x", 1))
+    :leave_off => text.replace(row(" ", 1), "")
+    :wait => text
+  }
+}
+
+data Planned { day: Day?, errand: Errand, stays: Bool }
+
+type Earlier = List<Planned> where it.size <= 4
+type Days = List<Day?> where it.size <= 4
+
+fn check_replacing(planned: [Planned], new: [Day?]) {
+  var kitchen = Kitchen("## Shopping"), deleted = List<Text>()
+  for at, meal in planned.sorted_by(meal => meal.errand is :wait) {
+    line = "{label(meal.day)}: Pie (old {at})\n"
+    kitchen.change("##", "{line}##")
+    kitchen.save(after_errand(kitchen.open(), meal.errand))
+    if not meal.stays { deleted.push(line) }
+  }
+
+  var text = kitchen.open()
+  for line in deleted { text = text.replace(line, "") }
+
+  // The new days are written differently, since a meal of the same day would be served first.
+  kitchen.save(new.map(day => "{label(day)} at six: Pie\n").join("") + text)
+
+  kept = [[Errand.buy, Errand.buy], [:leave_off, :leave_off], [:buy, :leave_off]].map(errands => {
+    meals = planned.filter(meal => errands.has(meal.errand))
+    gone = meals.filter(meal => not meal.stays).map(meal => meal.day)
+    meals.size - gone.size + most_moves(gone, new)
+  })
+
+  settled = planned.count(meal => meal.stays) + new.size - kitchen.pies(" ")
+  expect kitchen.pies("x") <= kept[0] and settled - kitchen.pies("x") <= kept[1]
+  expect settled == kept[2]
+}
+
+test "as much stays checked or left off as the dates allow, and no more" (
+  planned: Earlier,
+  new: Days,
+) {
+  check_replacing(planned, new)
+}
+
+test "two dinners that move together lose nothing, in whatever order they were typed" {
+  (first, second) = each((4, 11), (11, 4))
+  shift = each(-4, 1, 4)
+  planned = [(first, Errand.buy), (second, each(Errand.buy, Errand.leave_off))].map(
+    ((day, errand)) => Planned { day, errand, stays: false }
+  )
+  check_replacing(planned, [second + shift, first + shift])
+}
+
+test "a reworded meal gets its own day's amount, and so no message" {
+  var kitchen = Kitchen("Tue: Pie")
+  kitchen.change("[ ]", "[x]")
+  kitchen.change("Tue", "Mon: Pie\nTue")
+  kitchen.change("Mon: Pie\nTue: Pie", "Mon (2027-01-04): Pie\nTUE (2027-01-05): Pie")
+  expect kitchen.messages_of_moves().is_empty()
+  kitchen.change("Mon (2027-01-04): Pie\n", "")
+  check_outcome(kitchen, :buy, none)
+  kitchen.change("2027-01-05", "2027-01-12")
+  check_outcome(kitchen, :wait, none)
+}
+
+fn Kitchen.messages_of_moves(self) -> List<Text> {
+  @open().lines().filter(line => line.contains(" moved to ")).map(line => copy line.cut(',').0)
+}
+
+test "a check follows a meal only to a near day, and says so, even from an old copy" (
+  first: Day?,
+  later: Days,
+  errand: Errand,
+  is_late: Bool,
+) {
+  check_following(first, later, errand, is_late)
+}
+
+test "an old copy's check doesn't reach a meal that has crept a week away" {
+  check_following(0, [each<Day?>(6, none), each(6, 7, 12)], each(Errand.all), is_late: true)
+}
+
+fn check_following(first: Day?, later: [Day?], errand: Errand, is_late: Bool) {
+  var kitchen = Kitchen("{label(first)}: Pie"), last = first, is_followed = true
+  shopped = after_errand(kitchen.open(), errand)
+  if not is_late { kitchen.save(shopped) }
+  for day in later {
+    if day == last { continue }
+    kitchen.change("{label(last)}: Pie", "{label(day)}: Pie")
+    is_followed = is_followed and are_near(last, day)
+    last = day
+    check_outcome(kitchen, if is_followed and not is_late { errand } else { :wait }, label(day))
+  }
+
+  if is_late {
+    kitchen.save(shopped)
+    outcome = if is_followed and are_near(first, last) { errand } else { :wait }
+    check_outcome(kitchen, outcome, if last == first { none } else { label(last) })
+  }
+}
+
+fn check_outcome(kitchen: Kitchen, outcome: Errand, new_day: Text?) {
+  expect (kitchen.pies("x") == 1) == (outcome is :buy)
+  expect (kitchen.pies(" ") == 1) == (outcome is :wait)
+  expected = if outcome is :buy and new_day is some(day) {
+    "> Watcher: Pie moved to {day}"
+  } else {
+    ""
+  }
+
+  expect kitchen.messages_of_moves().join("|") == expected
+}
