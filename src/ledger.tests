@@ -109,7 +109,10 @@ pub fn Ledger.follow_meals(edit self, lines: [Text]) {
   }
 
   for new in lacking {
-    found = spare.find_where(piece => (piece.recipe, piece.food, week_of(piece.meal)) == (new.recipe, new.food, week_of(new.meal)))
+    found = spare.find_where(
+      piece => (piece.recipe, piece.food, week_of(piece.meal))
+        == (new.recipe, new.food, week_of(new.meal))
+    )
     @pieces.push(if found is some(at) { Piece { ..spare.remove(at), meal: new.meal } } else { new })
   }
 

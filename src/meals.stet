@@ -1,4 +1,5 @@
 // Finds the dinners among the plan's lines. A meal reads "Tue: Chili x2 + Rice (Sam cooks)".
+import time { Date, DayNumber }
 import unicode
 import ./amounts { Amount }
 import ./entry { Entry }
@@ -8,7 +9,12 @@ import ./recipes
 pub data Meal { day: Text, dishes: List<Text> }
 
 // A meal is known by its line's id. Rewording makes a new line, and then its day's key is the clue.
-pub data MealId { line: Size, day: Text }
+pub data MealId { line: Size, day: Text, date: DayNumber? = none }
+
+// Such meals are never taken for one that has moved.
+pub fn are_a_week_apart(one: DayNumber?, other: DayNumber?) -> Bool {
+  one is some(first) and other is some(second) and (first - second).abs() >= 7
+}
 
 pub data Dish { meal: MealId, title: Text, batches: Amount }
 
@@ -21,9 +27,36 @@ fn is_day(label: Str) -> Bool {
   first = label.words().first() else return false
   word = first.trim_chars(ascii_set(".,")).lower_ascii()
   if word.size >= 3 and weekdays.any(day => day.starts_with(word)) { return true }
+  date_at(word, 0) == word
+}
 
-  parts = word.split('-').list()
-  parts.map(part => part.size) == [4, 2, 2] and parts.all(part => part.to_u64() is not none)
+// Returns what's written like a date at this offset, even if the calendar has no such day.
+fn date_at(text: Str, at: Size) -> Str? {
+  if text.get(at - 1)?.is_digit() == true or text.get(at + 10)?.is_digit() == true { return none }
+  date = try text.slice(at, at + 10)
+  for place, byte in date.bytes {
+    fits = if place is 4 | 7 { byte == '-' } else { byte.is_digit() }
+    if not fits { return none }
+  }
+
+  date
+}
+
+// Returns the first real date before a meal's colon, even one in a remark.
+pub fn date_of(meal: Entry) -> DayNumber? {
+  var depth = 0
+  for at, byte in meal.words.bytes {
+    match byte {
+      '(' => depth += 1
+      ')' if depth > 0 => depth -= 1
+      ':' if depth == 0 and not is_in_time(meal.words, at) => break
+      else => if date_at(meal.words, at) is some(text) and Date.parse(text) is some(date) {
+        return date.day_number()
+      }
+    }
+  }
+
+  none
 }
 
 fn without_remarks(text: Str) -> Text {
@@ -51,11 +84,14 @@ fn Dish.new(text: Str, meal: MealId) -> Dish {
   Dish { meal, title: whole, batches: amounts.one }
 }
 
+fn is_in_time(text: Str, at: Size) -> Bool {
+  text.get(at - 1)?.is_digit() == true and text.get(at + 1)?.is_digit() == true
+}
+
 // Splits a line at its first colon, apart from that of a time, as in "Sat 18:30: Pizza".
 fn cut_label(text: Str) -> (Str, Str)? {
   for at, byte in text.bytes {
-    is_in_time = at > 0 and text[at - 1].is_digit() and text.get(at + 1)?.is_digit() == true
-    if byte == ':' and not is_in_time { return (text[..at].trim(), text[at + 1..]) }
+    if byte == ':' and not is_in_time(text, at) { return (text[..at].trim(), text[at + 1..]) }
   }
 
   none
@@ -75,8 +111,9 @@ pub fn menu(lines: [Line]) -> Map<Text, List<Dish>> {
   var by_recipe = Map<Text, List<Dish>>()
   for line in lines {
     meal = meal_in(line.entry) else continue
+    id = MealId { line: line.id, day: unicode.name_key(meal.day), date: date_of(line.entry) }
     for text in meal.dishes {
-      dish = Dish(text, MealId { line: line.id, day: unicode.name_key(meal.day) })
+      dish = Dish(text, id)
       by_recipe.get_or_insert(recipes.key(dish.title), []).push(dish)
     }
   }

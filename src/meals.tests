@@ -23,6 +23,20 @@ test dishes {
   "Monday"                               => "not a meal"
 }
 
+fn dated(line: Str) -> Text {
+  number = date_of(Entry(line)) else return "no date"
+  "{Date.from_day_number(number)}"
+}
+
+test dated {
+  "- 2027-01-11: Pie"                           => "2027-01-11"
+  "Mon 18:30,2027-01-11: Pie"                   => "2027-01-11"
+  "Mon (José: 2027-01-11): Pie"                 => "2027-01-11"
+  "2027-02-29 or 2028-02-29 or 2028-03-01: Pie" => "2028-02-29"
+  "Mon 12027-01-11 2027-01-110: Pie"            => "no date"
+  "Mon: Pie (2027-01-11)"                       => "no date"
+}
+
 test "meals that share a recipe are grouped under it" {
   found = menu(numbered("Mon: Chili + Rice|milk|Tue: CHILI x2"))
   expect found.map((key, dishes) => "{key} {dishes.size}") == ["chili 2", "rice 1"]

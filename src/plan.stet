@@ -1,4 +1,5 @@
 // One version of the plan, and the page that shows it.
+import bytes { Bytes }
 import ./entry { Entry }
 import ./lines { Line }
 import ./meals { Dish }
@@ -13,6 +14,42 @@ pub data Plan {
   uses_crlf: Bool = false,
   next_id: Size = 0,  // for lines and portions
 }
+
+pub Plan is Bytes {
+  version = 2
+
+  fn upgrade(take old: PlanV1) -> Plan {
+    dates = Map.of(old.lines, line => (line.id, meals.date_of(line.entry)))
+    for edit need in old.needs {
+      for edit portion in need.portions {
+        for edit each in portion.allotments {
+          if dates.get(each.meal.line) is some(date) { each.meal.date = date }
+        }
+      }
+    }
+
+    Plan {
+      lines: old.lines,
+      needs: old.needs,
+      problems: old.problems,
+      notices: old.notices,
+      uses_crlf: old.uses_crlf,
+      next_id: old.next_id,
+    }
+  }
+}
+
+// A plan as it was stored before meals had dates.
+data PlanV1 {
+  lines: List<Line> = [],
+  needs: List<Need> = [],
+  problems: List<Text> = [],
+  notices: List<Text> = [],
+  uses_crlf: Bool = false,
+  next_id: Size = 0,
+}
+
+pub PlanV1 is Bytes
 
 // This isn't a claim on the type, which would compare every pair of lines whenever one is read.
 pub spec fn Plan.has_own_ids(self) -> Bool {
@@ -104,6 +141,7 @@ pub fn Plan.restock(edit self, read_recipes: fn([Text]) -> Cookbook) {
   claim @lines == old @lines
   claim shopping.are_carried_over_or_new(@needs, old @needs, old @next_id)
   claim if (old self).has_own_ids() { shopping.spare_each_meal(@needs, old @needs) }
+  claim if (old self).has_own_ids() { shopping.stay_within_a_week(@needs, old @needs) }
   claim @follows(old self)
 
   menu = @menu()

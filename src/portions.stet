@@ -5,8 +5,9 @@
 // Each portion says which meals it's for, so that changing one meal leaves the others' alone.
 part allotting
 
+import time { DayNumber }
 import ./amounts { Amount }
-import ./meals { MealId }
+import ./meals { MealId, are_a_week_apart }
 
 // `left_off` is for an amount whose line someone deleted. When a meal needs less, it keeps the
 // cases in this order, so that nobody is sent to buy what they already have.
@@ -113,6 +114,35 @@ pub spec fn spare_each_meal(portions: [Portion], earlier: [Portion]) -> Bool {
   }
 }
 
+spec fn are_far_apart(one: MealId, other: MealId) -> Bool {
+  one.date is some(first) and other.date is some(second) and not (first - 7 < second < first + 7)
+}
+
+// Whether each meal that has gained part of a portion is less than a week from a meal that had part
+// of it, and now has less in all.
+pub spec fn stay_within_a_week(portions: [Portion], earlier: [Portion]) -> Bool {
+  opaque
+  not are_whole(earlier) or every now in portions {
+    every was in earlier {
+      every meal: MealId {
+        if now.id == was.id and sum_for(now.allotments, meal) > sum_for(was.allotments, meal) {
+          any giver: MealId {
+            sum_for(was.allotments, giver) > 0
+              and held_for(portions, giver) < held_for(earlier, giver)
+              and not are_far_apart(giver, meal)
+          }
+        }
+      }
+    }
+  }
+}
+
+spec fn is_barred(meal: MealId, earlier: [Portion], wanted: [Allotment]) -> Bool {
+  any giver: MealId {
+    sum_for(wanted, giver) < held_for(earlier, giver) and are_far_apart(giver, meal)
+  }
+}
+
 pub fn resized(portions: [Portion], wanted: [Allotment], edit next_id: Size) -> List<Portion> {
   claim are_allotted(result, wanted)
   claim if are_allotted(portions, wanted) { result == portions and next_id == old next_id }
@@ -120,8 +150,16 @@ pub fn resized(portions: [Portion], wanted: [Allotment], edit next_id: Size) -> 
   // A meal that wants as much as before keeps its own, whatever happens to the others.
   claim spare_each_meal(result, portions)
 
-  // While as much is wanted, no check is lost, even if the meals move.
-  claim if total(portions) <= sum_of(wanted) { are_all_kept(result, portions) }
+  // While as much is wanted, no check is lost, unless a meal moves by a week or more.
+  claim if total(portions) <= sum_of(wanted) {
+    are_all_kept(result, portions) or any now in result {
+      is_new(now, old next_id)
+        and every each in now.allotments { is_barred(each.meal, portions, wanted) }
+    }
+  }
+
+  // Nothing passes between meals whose dates are seven or more days apart.
+  claim if have_own_ids(portions, old next_id) { stay_within_a_week(result, portions) }
 
   // Changing a meal never makes anything count as bought.
   claim settled(result) <= settled(portions)

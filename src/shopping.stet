@@ -61,6 +61,15 @@ pub spec fn spare_each_meal(needs: [Need], earlier: [Need]) -> Bool {
   }
 }
 
+// Whether no amount has passed between meals whose dates are seven or more days apart.
+pub spec fn stay_within_a_week(needs: [Need], earlier: [Need]) -> Bool {
+  every need in needs {
+    every was in earlier {
+      if is_same(need, was) { portions.stay_within_a_week(need.portions, was.portions) }
+    }
+  }
+}
+
 pub spec fn needs_of(needs: [Need], recipe: Str) -> [Need] {
   needs.filter(need => need.recipe == recipe)
 }
@@ -153,6 +162,9 @@ pub fn restock(
   // So is a meal, even if the one that changes has the same recipe.
   claim if have_own_ids(needs, old next_id) { spare_each_meal(result.needs, needs) }
 
+  // Next week's meal never gets this week's checks.
+  claim if have_own_ids(needs, old next_id) { stay_within_a_week(result.needs, needs) }
+
   // Doing it again changes nothing.
   claim if have_own_ids(needs, old next_id) { is_menu_stocked(result.needs, menu, cookbook) }
   claim if is_menu_stocked(needs, menu, cookbook) {
@@ -171,6 +183,7 @@ pub fn restock(
     invariant are_carried_over_or_new(listed, needs, old next_id)
     invariant if have_own_ids(needs, old next_id) { have_own_ids(listed, next_id) }
     invariant if have_own_ids(needs, old next_id) { spare_each_meal(listed, needs) }
+    invariant if have_own_ids(needs, old next_id) { stay_within_a_week(listed, needs) }
     invariant every key in keys[..at] {
       if have_own_ids(needs, old next_id) {
         is_stocked(needs_of(listed, key), menu[key], cookbook.get(key))
@@ -228,6 +241,7 @@ fn restock_recipe(
   claim are_carried_over_or_new(result, had, old next_id)
   claim if have_own_ids(had, old next_id) { have_own_ids(result, next_id) }
   claim if have_own_ids(had, old next_id) { spare_each_meal(result, had) }
+  claim if have_own_ids(had, old next_id) { stay_within_a_week(result, had) }
 
   claim if have_own_ids(had, old next_id) { is_stocked(result, dishes, reading) }
   claim if is_stocked(had, dishes, reading) { result == had and next_id == old next_id }
@@ -255,6 +269,7 @@ fn restock_recipe(
     invariant are_carried_over_or_new(needs, had, old next_id)
     invariant if have_own_ids(had, old next_id) { have_own_ids(needs, next_id) }
     invariant if have_own_ids(had, old next_id) { spare_each_meal(needs, had) }
+    invariant if have_own_ids(had, old next_id) { stay_within_a_week(needs, had) }
 
     invariant every need in needs { is_enough(need, dishes) }
     invariant if was_stocked { needs == had[..at] and next_id == old next_id }
