@@ -110,6 +110,14 @@ test "a reworded meal gets its own day's amount, and so no message" {
   check_outcome(kitchen, :wait, none)
 }
 
+test "a save with no revision line says so too, if a recipe has just made room for its meal" {
+  var kitchen = Kitchen("Mon: Chili")
+  kitchen.change("[ ]", "[x]")
+  kitchen.book["chili"] = kitchen.book["pie"]
+  kitchen.save("Thu: Chili")
+  expect kitchen.messages_of_moves() == ["> Watcher: Chili moved to Thu"]
+}
+
 fn Kitchen.messages_of_moves(self) -> List<Text> {
   @open().lines().filter(line => line.contains(" moved to ")).map(line => copy line.cut(',').0)
 }

@@ -135,6 +135,58 @@ pub fn Plan.mark(edit self, marks: Map<Size, Mark>) {
   }
 }
 
+// Applies the marks that were made on a copy of `base`.
+pub fn Plan.mark_from(edit self, base: Plan, marks: Map<Size, Mark>) {
+  claim @lines == old @lines
+  claim @needs.size == old @needs.size
+  claim every at, was in old @needs {
+    @needs[at] == Need { ..was, portions: @needs[at].portions }
+      and every portion in @needs[at].portions {
+        marks.has(portion.id) or portions.is_left_of(portion, was.portions)
+      }
+  }
+
+  claim @follows(old self)
+
+  @drop_out_of_reach(base, marks)
+  spec reached = self
+  @mark(marks)
+  proof follows_across_revisions(old self, reached, self)
+}
+
+// By several moves, a meal may now be a week from where an old copy has it. If that copy's marks
+// would check its amount or leave it off, this drops the amount, for `restock` to list as a new
+// one.
+fn Plan.drop_out_of_reach(edit self, base: Plan, marks: Map<Size, Mark>) {
+  claim @lines == old @lines and @next_id == old @next_id
+  claim @needs.size == old @needs.size
+  claim every at, was in old @needs {
+    @needs[at] == Need { ..was, portions: @needs[at].portions }
+      and portions.are_parts_of(@needs[at].portions, was.portions)
+  }
+
+  claim @follows(old self)
+
+  seen = Map.of(base.portions(), portion => (portion.id, portion))
+  for at, edit need in @needs {
+    invariant every done in 0..at {
+      shopping.is_same(@needs[done], (old @needs)[done])
+        and portions.are_parts_of(@needs[done].portions, (old @needs)[done].portions)
+    }
+
+    need.portions = portions.within_reach(need.portions, marks, seen)
+  }
+}
+
+fn Plan.portions(self) -> List<Portion> { @needs.flat_map(need => need.portions) }
+
+// Adds messages about the save that's being taken in.
+pub fn Plan.notify(edit self, texts: [Text]) {
+  claim identical(self, Plan { ..old self, notices: @notices })
+
+  for text in texts { @notices.push_unique(text) }
+}
+
 // Brings the computed items up to date. `read_recipes` is given the keys of those on the menu.
 pub fn Plan.restock(edit self, read_recipes: fn([Text]) -> Cookbook) {
   // Whatever the meals and the recipes say, the handwritten lines are left alone.

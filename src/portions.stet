@@ -45,6 +45,52 @@ pub fn Portion.marked(self, mark: Mark?) -> Portion {
   if applies { Portion { ..self, status, flips: @flips + 1 } } else { self }
 }
 
+// Returns as much of a portion as could have passed straight from the meals that `seen` was for.
+fn Portion.within_reach_of(self, seen: Portion) -> Portion? {
+  claim if result is some(part) {
+    part.id == @id and part.status == @status and part.amount <= @amount
+  }
+
+  if @allotments == seen.allotments or @allotted() != @amount { return self }
+  var short = tally(@allotments)
+  as_seen = Portion { ..self, amount: seen.amount, allotments: seen.allotments }
+  kept = reused([as_seen], @allotments, edit short)
+  prove short.values().sum() >= 0 by {
+    prove every meal, lack in short { lack == lack_of(short, meal) }
+    prove every lack in short.values() { lack >= 0 }
+  }
+
+  kept.first()
+}
+
+// Cuts down in that way each portion that the marks would check or leave off. Both maps are by id.
+pub fn within_reach(
+  portions: [Portion],
+  marks: Map<Size, Mark>,
+  seen: Map<Size, Portion>,
+) -> List<Portion> {
+  claim are_parts_of(result, portions)
+
+  var kept = List<Portion>()
+  for at, portion in portions {
+    invariant are_parts_of(kept, portions[..at])
+
+    status = portion.marked(marks.get(portion.id)).status
+    if status != portion.status and status is not :open and seen.get(portion.id) is some(was) {
+      if portion.within_reach_of(was) is some(part) { kept.push(part) }
+    } else {
+      kept.push(portion)
+    }
+  }
+
+  kept
+}
+
+pub spec fn are_parts_of(parts: [Portion], earlier: [Portion]) -> Bool {
+  (parts.all_distinct(each => each.id) or not earlier.all_distinct(each => each.id))
+    and every part in parts { is_left_of(part, earlier) }
+}
+
 pub spec fn total(portions: [Portion]) -> Int { portions.sum(portion => portion.amount) }
 
 // How much the list doesn't ask anyone to buy.

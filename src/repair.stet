@@ -4,6 +4,7 @@ import ./compare
 import ./entry { Entry }
 import ./lines { Edit, Line, SavedLine }
 import ./meals
+import ./moving
 import ./plan { Plan, Source, follows_across_revisions, is_message }
 import ./portions { Mark, Status }
 import ./revision { Revision }
@@ -43,7 +44,7 @@ pub fn apply(
   changes = changes_in(saved, base)
   var plan = copy latest
   plan.lines = lines.merge(latest.lines, changes.lines, edit plan.next_id)
-  plan.mark(changes.marks)
+  plan.mark_from(base.plan, changes.marks)
   prove every need in plan.needs {
     every portion in need.portions {
       changes.marks.has(portion.id) or shopping.is_carried_over(portion, need, latest.needs)
@@ -58,7 +59,11 @@ pub fn apply(
   }
 
   plan.ensure_shopping_heading()
+  prove plan.follows(latest)
+  spec marked = plan
   plan.restock(read_recipes)
+  proof follows_across_revisions(latest, marked, plan)
+  plan.notify(moving.notices(plan, latest, base.plan))
   plan
 }
 
@@ -101,6 +106,7 @@ pub fn adopt(latest: Plan?, saved: Save, read_recipes: fn([Text]) -> Cookbook) -
 
   plan.ensure_shopping_heading()
   plan.restock(read_recipes)
+  if latest is some(before) { plan.notify(moving.notices(plan, before, before)) }
   reclaim_rows(edit plan, earlier_ids, first_new_id)
   had_history = latest is none and saved.stamp is not none
   if had_history and plan.page().map(line => line.entry) != saved.entries {

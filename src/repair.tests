@@ -43,7 +43,8 @@ test "changing a meal leaves the other meals' amounts and a handwritten amount a
   kitchen.change("Tue: Chili", "Tue: Soup")
   kitchen.change("Mon: Pie", "Sat: Pie")
   expect kitchen.shown()
-    == "Sat: Pie|Tue: Soup{top}|- [x] 300 g beef (for Pie)"
+    == "Sat: Pie|Tue: Soup{top}|> Watcher: Pie moved to Sat, so its items stay checked."
+      + " Uncheck them if it's a new meal.|- [x] 300 g beef (for Pie)"
       + "|- [ ] 3 leeks (for Soup)|- [ ] 4 onions (for Soup)|- [ ] 500 g beef"
 }
 
