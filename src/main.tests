@@ -353,3 +353,21 @@ test "rolling two weeks on by one leaves the new week's dinner to buy" with scen
         + "|- [x] 2 onions (for Pie)|- [ ] 2 onions (for Pie)"
   })
 }
+
+fn not_a_meal(line: Str) -> Text {
+  "> Watcher: \"{line}\" isn't read as a meal. Write a meal like \"Mon: Chili\".|"
+}
+
+test "a line that names a day and a recipe is a meal, or has a message until it is" with scenarios {
+  misses: List<Text> = ["Mon - Pie", "**Tue:** Leek soup", "## Thu: Pie", "Fri/Sat: Pie"]
+  others = "Monday is bin day\nSunday piece of cake\n- [ ] Sat buy a pie dish"
+  text = "Weds: Pie\n{misses.join("\n")}\n{others}\n"
+  with_plan(text, () => {
+    expect list() == misses.map(line => not_a_meal(line)).join("") + open_pie
+    expect opened().starts_with(text)
+    retype("\nMon - Pie", "\nMon: Pie")
+    expect list()
+      == misses[1..].map(line => not_a_meal(line)).join("")
+        + "- [ ] 1 kg beef (for Pie)|- [ ] 4 onions (for Pie)"
+  })
+}
