@@ -371,3 +371,16 @@ test "a line that names a day and a recipe is a meal, or has a message until it 
         + "- [ ] 1 kg beef (for Pie)|- [ ] 4 onions (for Pie)"
   })
 }
+
+test "that message lasts just as long as the recipe has a file, usable or not" with scenarios {
+  with_plan("Mon - Toast\nMon - Toast", () => {
+    put("home/recipes/toast/photo", "")
+    expect not opened().contains("Watcher")
+    put("home/recipes/toast.md", each("- bread", "ask Ann"))
+    expect "{list()}|" == not_a_meal("Mon - Toast")
+    retype(list(), "milk")
+    expect list() == "{not_a_meal("Mon - Toast")}milk"
+    remove_file("home/recipes/toast.md")
+    expect not settle().contains("Watcher")
+  })
+}
