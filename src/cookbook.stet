@@ -8,17 +8,20 @@ pub const folder_name = "recipes"
 // Reads the recipes with these keys. One that has no file is left out. A failure is reported in the
 // plan, where the family will see it, and doesn't hold up anyone's save.
 pub fn load(top: io.Folder, keys: [Text]) -> Cookbook {
-  names = top.list_names(folder_name) catch e {
-    if e.reason is :missing { return Map() }
-    return Map.of(keys, key => (key, :unreadable("{e}")))
+  entries = top.list(folder_name) catch e {
+    if e.reason is :missing { return Cookbook {} }
+    return Cookbook { readings: Map.of(keys, key => (key, :unreadable("{e}"))) }
   }
 
   wanted = Set.of(keys)
-  var cookbook: Cookbook = Map()
-  for name in names {
+  var cookbook = Cookbook {}
+  for io.Entry { name, stat } in entries {
     key = recipes.key(name.strip_suffix(".txt") else name.strip_suffix(".md") else name)
-    if wanted.has(key) and not cookbook.has(key) {
-      cookbook[key] = read_recipe(top, "{folder_name}/{name}") catch e { :unreadable("{e.reason}") }
+    if stat.kind is not :folder { cookbook.filed.add(key) }
+    if wanted.has(key) and not cookbook.readings.has(key) {
+      cookbook.readings[key] = read_recipe(top, "{folder_name}/{name}") catch e {
+        :unreadable("{e.reason}")
+      }
     }
   }
 

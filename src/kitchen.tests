@@ -5,10 +5,14 @@ import ./recipes
 import ./repair
 import ./revision { Revision }
 import ./save
-import ./shopping { Cookbook }
+import ./shopping { Cookbook, Reading }
 import ./plan { Plan }
 
-pub fn cookbook() -> Cookbook {
+fn filed(readings: Map<Text, Reading>) -> Cookbook {
+  Cookbook { readings, filed: Set.of(readings.keys()) }
+}
+
+fn first_recipes() -> Map<Text, Reading> {
   Map.of_pairs([
     ("chili", :ingredients(recipes.parse("- 500 g beef\n- 2 onions"))),
     ("pie", :ingredients(recipes.parse("- 300 g beef"))),
@@ -22,11 +26,11 @@ pub fn numbered(text: Str) -> List<Line> {
   List.filled_by(parts.size, id => Line { id, entry: Entry(parts[id]), typed_on: none })
 }
 
-pub type Kitchen { pub revisions: List<Revision>, pub book: Cookbook }
+pub type Kitchen { pub revisions: List<Revision>, pub book: Map<Text, Reading> }
 
 pub fn Kitchen.new(text: Str) -> Kitchen {
-  plan = repair.adopt(none, save.parse(text) else panic("it's text"), _ => cookbook())
-  Kitchen { revisions: [Revision(none, plan)], book: cookbook() }
+  plan = repair.adopt(none, save.parse(text) else panic("it's text"), _ => filed(first_recipes()))
+  Kitchen { revisions: [Revision(none, plan)], book: first_recipes() }
 }
 
 pub fn Kitchen.latest(self) -> Revision { @revisions[@revisions.size - 1] }
@@ -51,8 +55,8 @@ fn Kitchen.base_of(self, text: Str) -> Revision? {
 pub fn Kitchen.merge(edit self, text: Str) {
   saved = save.parse(text) else panic("it's text")
   plan = match @base_of(text) {
-    some(base) => repair.apply(@latest().plan, base, saved, _ => @book)
-    none => repair.adopt(@latest().plan, saved, _ => @book)
+    some(base) => repair.apply(@latest().plan, base, saved, _ => filed(@book))
+    none => repair.adopt(@latest().plan, saved, _ => filed(@book))
   }
 
   @commit(plan, text)
@@ -61,7 +65,7 @@ pub fn Kitchen.merge(edit self, text: Str) {
 // Follows any change to the book.
 pub fn Kitchen.refresh(edit self) {
   var plan = @latest().plan
-  plan.restock(_ => @book)
+  plan.restock(_ => filed(@book))
   @commit(plan, @latest().last_save)
 }
 

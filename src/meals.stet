@@ -19,11 +19,11 @@ pub fn are_a_week_apart(one: DayNumber?, other: DayNumber?) -> Bool {
 pub data Dish { meal: MealId, title: Text, batches: Amount }
 
 const weekdays: List<Text> = [
-  "monday", "tuesday", "wednesday", "thursday", "friday", "saturday", "sunday",
+  "monday", "tuesday", "wednesday", "weds", "thursday", "friday", "saturday", "sunday",
 ]
 
 // A day begins with a weekday, or at least its first three letters, or with a date like 2027-01-08.
-fn is_day(label: Str) -> Bool {
+pub fn is_day(label: Str) -> Bool {
   first = label.words().first() else return false
   word = first.trim_chars(ascii_set(".,")).lower_ascii()
   if word.size >= 3 and weekdays.any(day => day.starts_with(word)) { return true }
@@ -31,7 +31,7 @@ fn is_day(label: Str) -> Bool {
 }
 
 // Returns what's written like a date at this offset, even if the calendar has no such day.
-fn date_at(text: Str, at: Size) -> Str? {
+pub fn date_at(text: Str, at: Size) -> Str? {
   if text.get(at - 1)?.is_digit() == true or text.get(at + 10)?.is_digit() == true { return none }
   date = try text.slice(at, at + 10)
   for place, byte in date.bytes {
@@ -59,7 +59,7 @@ pub fn date_of(meal: Entry) -> DayNumber? {
   none
 }
 
-fn without_remarks(text: Str) -> Text {
+pub fn without_remarks(text: Str) -> Text {
   var kept = "", depth = 0
   for char in text.chars {
     match char {

@@ -15,6 +15,7 @@ test dishes {
   "Sat 18:30: Pizza X3 (Sam + Jo: late)" => "3 Pizza"
   "Sun: Pork xiao long bao"              => "1 Pork xiao long bao"
   "Sun: Chili x0"                        => "1 Chili x0"
+  "WEDS.: Pie"                           => "1 Pie"
   "Fri:"                                 => ""
   "Fri: (eating out)"                    => ""
   "Idea: Chili"                          => "not a meal"

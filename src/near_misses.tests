@@ -1,6 +1,4 @@
-import ./entry { Entry }
 import ./kitchen { Kitchen }
-import ./meals
 
 table First | text: Str    | is_day: Bool {
   short     | "Mon"        | true
@@ -59,6 +57,15 @@ test "a day and a recipe make a meal or a message, however they're punctuated" (
   expect kitchen.open().count("isn't read as a meal") == if is_missed { 1 } else { 0 }
   expect kitchen.open().starts_with("{line}\n")
   if is_missed {
-    expect kitchen.open().contains("> Watcher: \"{line.trim_prefix(" - ")}\" isn't")
+    expect kitchen.open().contains("> Watcher: \"{line.trim_prefix(" - ").trim()}\" isn't")
   }
+}
+
+fn split(text: Str) -> Text { words_in(text).join("|") }
+
+test split {
+  "## Mon/2027-01-11-PIE!"        => "mon|2027-01-11|pie"
+  "2027-01-110 7-up"              => "2027|01|110|7|up"
+  "🍽\u{fe0f} Mon\u{a0}mac+cheese" => "mon|mac|cheese"
+  "--"                            => ""
 }

@@ -3,13 +3,14 @@ import bytes { Bytes }
 import ./entry { Entry }
 import ./lines { Line }
 import ./meals { Dish }
+import ./near_misses
 import ./portions { Mark, Portion }
 import ./shopping { Cookbook, Need, is_stocked, needs_of }
 
 pub data Plan {
   lines: List<Line> = [],
   needs: List<Need> = [],
-  problems: List<Text> = [],  // with the recipes, for as long as they last
+  problems: List<Text> = [],  // with the recipes or the meals, for as long as they last
   notices: List<Text> = [],   // about saves, until someone who has seen them saves
   uses_crlf: Bool = false,
   next_id: Size = 0,  // for lines and portions
@@ -197,8 +198,10 @@ pub fn Plan.restock(edit self, read_recipes: fn([Text]) -> Cookbook) {
   claim @follows(old self)
 
   menu = @menu()
-  restocked = shopping.restock(@needs, menu, read_recipes(menu.keys()), edit @next_id)
-  (@needs, @problems) = (restocked.needs, restocked.problems)
+  cookbook = read_recipes(menu.keys())
+  restocked = shopping.restock(@needs, menu, cookbook, edit @next_id)
+  @needs = restocked.needs
+  @problems = restocked.problems + near_misses.problems(@lines, cookbook.filed)
 }
 
 fn Plan.menu(self) -> Map<Text, List<Dish>> { meals.menu(@lines) }
@@ -214,6 +217,7 @@ pub fn other_meals_are_left_alone(
   proved require plan.has_own_ids()
   claim result
 
+  proof unfold Plan.restock
   menu = plan.menu()
   plan.restock(_ => cookbook)
   spec before = needs_of(plan.needs, recipe)
@@ -241,6 +245,7 @@ pub fn comes_to_rest(take plan: Plan, cookbook: Cookbook) -> Bool {
   proved require plan.has_own_ids()
   claim result
 
+  proof unfold Plan.restock
   plan.restock(_ => cookbook)
   first = copy plan
   plan.restock(_ => cookbook)

@@ -1,7 +1,8 @@
 import ./recipes
 
 fn soup() -> Cookbook {
-  Map.of_pairs([("soup", :ingredients(recipes.parse("- 2 leeks\n- 1 l stock")))])
+  ingredients = recipes.parse("- 2 leeks\n- 1 l stock")
+  Cookbook { readings: Map.of_pairs([("soup", :ingredients(ingredients))]) }
 }
 
 fn planned(text: Str) -> Plan {

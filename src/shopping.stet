@@ -12,8 +12,15 @@ pub data Need {
   portions: List<Portion>,
 }
 
-// What each recipe's file says, by the recipe's key, or why it can't be read.
-pub type Cookbook = Map<Text, Reading>
+// What the recipes' folder holds, by the recipes' keys.
+pub data Cookbook {
+  readings: Map<Text, Reading> = Map(),  // of those on the menu
+  filed: Set<Text> = Set(),              // all that have a file
+}
+
+pub fn Cookbook.get(self, key: Str) -> read Reading? { @readings.get(key) }
+
+// What a recipe's file says, or why it can't be read.
 pub type Reading = ingredients(List<Ingredient>) | unreadable(Text)
 
 pub data Restocked { needs: List<Need> = [], problems: List<Text> = [] }

@@ -1,6 +1,6 @@
 import ./kitchen { numbered }
 
-fn cookbook() -> Cookbook {
+fn cookbook() -> Map<Text, Reading> {
   Map.of_pairs([
     ("chili", :ingredients(recipes.parse("- 500 g beef\n- 1 onion\n- salt\n- salt"))),
     ("pie", :ingredients(recipes.parse("- 2 onions\n- 0.5 kg beef\n- 100 g beef"))),
@@ -8,9 +8,9 @@ fn cookbook() -> Cookbook {
   ])
 }
 
-fn restocked(needs: [Need], meal_lines: Str, book: Cookbook = cookbook()) -> Restocked {
+fn restocked(needs: [Need], meal_lines: Str, book: Map<Text, Reading> = cookbook()) -> Restocked {
   var next_id: Size = 0
-  restock(needs, meals.menu(numbered(meal_lines)), book, edit next_id)
+  restock(needs, meals.menu(numbered(meal_lines)), Cookbook { readings: book }, edit next_id)
 }
 
 fn Restocked.listed(self) -> Text { (rows(@needs).map(row => row.words) + @problems).join("|") }
@@ -66,7 +66,7 @@ test "a recipe whose own amounts are too large to add up lists nothing" {
 }
 
 fn with_recipes(meal_lines: Str, soup: Str, stew: Str) -> Text {
-  book: Cookbook = Map.of_pairs([
+  book: Map<Text, Reading> = Map.of_pairs([
     ("soup", :ingredients(recipes.parse(soup))),
     ("stew", :ingredients(recipes.parse(stew))),
   ])
