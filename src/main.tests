@@ -384,3 +384,18 @@ test "that message lasts just as long as the recipe has a file, usable or not" w
     expect not settle().contains("Watcher")
   })
 }
+
+test "a second file for a recipe on the menu gets a message" with scenarios {
+  with_plan("Mon: Pie", () => {
+    put("home/recipes/pie.md", "- 1 kg lamb")
+    expect list()
+      == "> Watcher: Pie has more than one file, so pie.md is used and pie.txt is ignored."
+        + "|- [ ] 1 kg lamb (for Pie)"
+    remove_file("home/recipes/pie.md")
+    _ = settle()
+    expect list() == open_pie
+    put("home/recipes/pie.md", "- 1 kg lamb")
+    retype("Mon: Pie", "Mon: Leek soup")
+    expect list() == "- [ ] 3 leeks (for Leek soup)"
+  })
+}
