@@ -399,3 +399,30 @@ test "a second file for a recipe on the menu gets a message" with scenarios {
     expect list() == "- [ ] 3 leeks (for Leek soup)"
   })
 }
+
+test "each of a recipe's files is either on the list or said to be ignored" with scenarios {
+  var names = List<Text>()
+  for name in ["Leek Pie.txt", "leek-pie", "leek-pie.md", "leek_pie.txt"] {
+    if each(true, false) { names.push(name) }
+  }
+
+  with_plan("Mon: Leek pie", () => {
+    for name in names { write_file("home/recipes/{name}", "- what {name} says") }
+    put("home/recipes/leek-pie.md~", "- a backup")
+    if names.is_empty() { return }
+    row = "- [ ] what {names[0]} says (for Leek pie)"
+    expect list().ends_with(row) and (list() == row) == (names.size == 1)
+    expect list().count(" is ignored") == names.size - 1
+    for name in names[1..] {
+      expect list().contains(" {names[0]} is used") and list().contains(" {name} is ignored")
+    }
+  })
+}
+
+test "a line break in a file's name can't add a line to the plan" with scenarios {
+  with_plan("Mon: Pie", () => {
+    put("home/recipes/pie\n.txt", "")
+    expect list()
+      == "> Watcher: Pie has more than one file, so pie\u{fffd}.txt is used and pie.txt is ignored."
+  })
+}
