@@ -18,11 +18,12 @@ pub fn load(top: io.Folder, keys: [Text]) -> Cookbook {
   for io.Entry { name, stat } in entries {
     key = recipes.key(name.strip_suffix(".txt") else name.strip_suffix(".md") else name)
     if stat.kind is not :folder { cookbook.filed.add(key) }
-    if wanted.has(key) and not cookbook.readings.has(key) {
-      cookbook.readings[key] = read_recipe(top, "{folder_name}/{name}") catch e {
-        :unreadable("{e.reason}")
-      }
-    }
+    if wanted.has(key) { cookbook.names.get_or_insert(key, []).push(name) }
+  }
+
+  for key, names in cookbook.names {
+    path = "{folder_name}/{names[0]}"
+    cookbook.readings[key] = read_recipe(top, path) catch e { :unreadable("{e.reason}") }
   }
 
   cookbook

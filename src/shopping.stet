@@ -1,4 +1,5 @@
 // The computed part of the shopping list: what the meals need, and the rows that show it.
+import printf
 import ./amounts { Amount }
 import ./meals { Dish, MealId }
 import ./portions { Allotment, Portion, Status }
@@ -15,6 +16,7 @@ pub data Need {
 // What the recipes' folder holds, by the recipes' keys.
 pub data Cookbook {
   readings: Map<Text, Reading> = Map(),  // of those on the menu
+  names: Map<Text, List<Text>> = Map(),  // of their files, of which the first is read
   filed: Set<Text> = Set(),              // all that have a file
 }
 
@@ -361,9 +363,21 @@ fn allotments_for(per_batch: Amount, dishes: [Dish]) -> List<Allotment> {
 // This goes by what's listed now, and not by what was, so that a second look says the same.
 fn problems_with(needs: [Need], menu: Map<Text, List<Dish>>, cookbook: Cookbook) -> List<Text> {
   listed = Set.of(needs.map(need => need.recipe))
-  menu.filter_map(
+  rivals = menu.filter_map(
+    (recipe, dishes) => rival_files(dishes[0].title, try cookbook.names.get(recipe))
+  )
+  rivals + menu.filter_map(
     (recipe, dishes) => problem_with(dishes[0].title, cookbook.get(recipe), listed.has(recipe))
   )
+}
+
+fn rival_files(title: Str, names: [Text]) -> Text? {
+  if names.size < 2 { return none }
+  ignored = names[1..].map(name => " and {name} is ignored").join("")
+
+  // A line break in a name would come back as a handwritten line.
+  choice = printf.replace_control_chars("{names[0]} is used{ignored}")
+  "{title} has more than one file, so {choice}."
 }
 
 fn problem_with(title: Str, reading: Reading?, is_listed: Bool) -> Text? {
