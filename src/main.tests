@@ -426,3 +426,22 @@ test "a line break in a file's name can't add a line to the plan" with scenarios
       == "> Watcher: Pie has more than one file, so pie\u{fffd}.txt is used and pie.txt is ignored."
   })
 }
+
+test "an old copy doesn't clear a message that has gone and come again" with scenarios {
+  message = "> Watcher: a save had no known revision line, so only its new lines were taken."
+  with_plan("Mon: Pie", () => {
+    put(plan, "Mon: Pie\n- [ ] milk\n")
+    old_copy = opened()
+    put(plan, old_copy + "- [ ] eggs\n")
+    expect old_copy.contains(message) and not opened().contains(message)
+    put(plan, "Tue: Leek soup\n")
+    expect opened().contains(message)
+    put(plan, old_copy + "- [ ] jam\n")
+    for line in ["Mon: Pie", "Tue: Leek soup", "- [ ] milk", "- [ ] eggs", "- [ ] jam", message] {
+      expect opened().lines().has(line)
+    }
+
+    retype("[ ] jam", "[x] jam")
+    expect not opened().contains(message)
+  })
+}
