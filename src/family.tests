@@ -241,7 +241,7 @@ fn check_at_rest(kitchen: Kitchen) {
   again.refresh()
   expect again.open() == kitchen.open()
   again.merge(kitchen.open())
-  expect again.latest().plan == Plan { ..kitchen.latest().plan, notices: [] }
+  expect again.latest().plan == Plan { ..kitchen.latest().plan, notices: Map() }
 }
 
 // The same save again changes nothing, even if it's merged in full. But a line that it moved is

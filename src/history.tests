@@ -40,7 +40,7 @@ test "a revision that was never published gives way to the one that took its num
   stamps = filled(top)
   var failed = History.open(top, "plan"), retried = History.open(top, "plan")
   rivals = [false, true].map(has_notice => Revision(stamps[11], Plan {
-    notices: if has_notice { ["a"] } else { [] },
+    notices: if has_notice { Map.of_pairs([("a", 0)]) } else { Map() },
   }))
 
   first = each(0, 1)

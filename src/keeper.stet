@@ -6,9 +6,14 @@ import ./plan { Plan }
 import ./plan_file { PlanFile }
 import ./repair
 import ./revision { Revision }
-import ./save
+import ./save { Save }
 
-pub type Keeper { top: read io.Folder, plan_name: Text, history: History }
+pub type Keeper {
+  top: read io.Folder,
+  plan_name: Text,
+  history: History,
+  owes_rewrite: Bool = false,  // whether the file has yet to be rewritten since the last save
+}
 
 pub data NotText { path: Text }
 
@@ -42,6 +47,7 @@ pub fn Keeper.settle(edit self) {
     }
 
     file.publish(text, found)
+    @owes_rewrite = false
   }
 }
 
@@ -53,13 +59,28 @@ fn Keeper.take_in(edit self, contents: [u8]) {
   }
 
   digest = plan_file.digest(contents)
-  if @history.latest is some(latest) {
-    if latest.last_save == digest or latest.text().bytes == contents { return }
+  is_repeat = @history.latest?.last_save == digest
+  if is_repeat and @owes_rewrite { return }
+  if @history.latest is some(latest) and latest.text().bytes == contents { return }
+
+  (plan, reason) = if is_repeat { @repeated(contents, digest) } else { @merged(contents, digest) }
+  @commit(plan, digest, reason)
+  @owes_rewrite = true
+}
+
+// The last save has come again, so there's nothing to merge. But if it has a message for being what
+// it is, that now counts as the later one's.
+fn Keeper.repeated(self, contents: [u8], digest: Str) -> (Plan, LogLine) {
+  saved = save.parse(contents) else return @merged(contents, digest)
+  var plan = copy @latest().plan
+  if plan.notices.has(repair.unknown_origin) and @base_of(saved) is none {
+    plan.notify([repair.unknown_origin])
   }
 
-  (plan, reason) = @merged(contents, digest)
-  @commit(plan, digest, reason)
+  (plan, "took in the same save again")
 }
+
+fn Keeper.base_of(self, saved: Save) -> Revision? { @history.find(try saved.stamp) }
 
 // Returns the plan with a save applied, and what to say of that in the log.
 fn Keeper.merged(self, contents: [u8], digest: Str) -> (Plan, LogLine) {
@@ -67,15 +88,15 @@ fn Keeper.merged(self, contents: [u8], digest: Str) -> (Plan, LogLine) {
   saved = save.parse(contents) else {
     var plan = latest else fail NotText { path: @top.name_of(@plan_name) }
     path = @history.set_aside(contents, digest)
-    plan.notices.push_unique("a save wasn't UTF-8 text, so it was set aside as {path}")
+    plan.notify(["a save wasn't UTF-8 text, so it was set aside as {path}"])
     return (plan, "set aside a save that wasn't UTF-8 text")
   }
 
-  if latest is some(plan) and saved.stamp is some(stamp) and @history.find(stamp) is some(base) {
+  if latest is some(plan) and @base_of(saved) is some(base) {
     // Nobody has touched the watcher's own write, however old it is.
     if base.text().bytes == contents { return (plan, "nothing changed") }
     merged = repair.apply(plan, base, saved, keys => cookbook.load(@top, keys))
-    return (merged, "merged a save from revision {stamp.number}")
+    return (merged, "merged a save from revision {base.stamp.number}")
   }
 
   (

@@ -27,6 +27,15 @@ test "a displaced save that's still being written is reported, and merged once i
   expect top.read_text("plan").lines().filter(line => line.starts_with("mi")) == ["milk"]
 }
 
+test "a save that's read again before the file can be rewritten gets no second revision" {
+  top = home()
+  var keeper = Keeper(top, "plan")
+  keeper.settle()
+  contents = each("milk", "\0")
+  for _ in 0..3 { keeper.take_in(contents) }
+  expect keeper.latest().stamp.number == 2
+}
+
 test "the history is private" {
   top = home()
   var keeper = Keeper(top, "plan")

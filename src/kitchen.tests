@@ -30,7 +30,7 @@ pub type Kitchen { pub revisions: List<Revision>, pub book: Map<Text, Reading> }
 
 pub fn Kitchen.new(text: Str) -> Kitchen {
   plan = repair.adopt(none, save.parse(text) else panic("it's text"), _ => filed(first_recipes()))
-  Kitchen { revisions: [Revision(none, plan)], book: first_recipes() }
+  Kitchen { revisions: [Revision(none, plan, text)], book: first_recipes() }
 }
 
 pub fn Kitchen.latest(self) -> Revision { @revisions[@revisions.size - 1] }
@@ -41,10 +41,17 @@ pub fn Kitchen.open(self) -> Text { @latest().text() }
 // The file without its revision line, and with "|" for a line break.
 pub fn Kitchen.shown(self) -> Text { @latest().page.map(line => line.entry.text()).join("|") }
 
-// As the watcher does, this ignores an untouched copy, and a repeat of the last save.
+// As the watcher does, this ignores an untouched copy. A repeat of the last save only renews its
+// message.
 pub fn Kitchen.save(edit self, text: Str) {
-  is_untouched = @base_of(text)?.text() == text
-  if not is_untouched and text != @latest().last_save { @merge(text) }
+  if @base_of(text)?.text() == text { return }
+  if text != @latest().last_save {
+    @merge(text)
+  } else if @base_of(text) is none and @latest().plan.notices.has(repair.unknown_origin) {
+    var plan = @latest().plan
+    plan.notify([repair.unknown_origin])
+    @commit(plan, text)
+  }
 }
 
 fn Kitchen.base_of(self, text: Str) -> Revision? {

@@ -1,4 +1,5 @@
 // These tests run the real main on a simulated machine.
+import codec
 import sim
 import tasks
 import server/scenarios {
@@ -512,4 +513,45 @@ test "two messages in the same words count as the later, even for the same save"
   mishap = each(Mishap.all)
   between = each(Step.change_copy(0), Step.change_copy(1), Step.save_untouched(0))
   check_messages([:mishap(mishap), between, :mishap(mishap), :change_copy(u8(each(0..=3)))])
+}
+
+// A revision as the last release stored it, in base 64, and its text.
+const old_revision = """
+  hMYN2XAre5+zgnZrZLwDG3yOYUeGswi7MAs8g0xCUtjHAGAFogRsLX82zj6xe0NQaWWD3zDMObLyRGJlZWYawMYtwIQyoQWu
+  AKsrzDnYXaTNAaECzDmkjBrAxi2C/AGyxQBKMjAyNy0wMS0wNBrAxi0DwNdvQ3BpZUNQaWWD3zDMObLyRm9uaW9ucxngLsBF
+  5KEFrgCrK8w52F2kzQGhAsw5pIwZ4C6C/AGyxQBKMjAyNy0wMS0wNBngLgTA129DcGllYVhEYSBzYXZlIGhhZCBubyBrbm93
+  biByZXZpc2lvbiBsaW5lLCBzbyBvbmx5IGl0cyBuZXcgbGluZXMgd2VyZSB0YWtlbi6jBa4AUB3YXeCTy5oAgubSPfaDp2Yg
+  nXvHQMAu50BPMjAyNy0wMS0wNDogUGllAEDgAILm0j32g6dmIJ17x0DALudAQAHg4ACC5tI99oOnZiCde8dAwC7nQEsjIyBT
+  aG9wcGluZwLg4KYCUB0XMoLm0j32g6dmIJ17x0DALudATzIwMjctMDEtMDQ6IFBpZcFEEwCC5tI99oOnZiCde8dAwC7nQEDB
+  RBMBgubSPfaDp2YgnXvHQMAu50BLIyMgU2hvcHBpbmfBRBMCgubSPfaDp2YgnXvHQMAu50BYTz4gV2F0Y2hlcjogYSBzYXZl
+  IGhhZCBubyBrbm93biByZXZpc2lvbiBsaW5lLCBzbyBvbmx5IGl0cyBuZXcgbGluZXMgd2VyZSB0YWtlbi7AFiyC5tI99oOn
+  ZiCde8dAwNdvRi0gW3hdIFQ1MDAgZyBiZWVmIChmb3IgUGllKcF1WaEFrgCrK8w52F2kzQGhAsw5pIwawMYtgvwBssUASjIw
+  MjctMDEtMDQawMYtA8DXb4Lm0j32g6dmIJ17x0DA129GLSBbeF0gUjIgb25pb25zIChmb3IgUGllKcF1WaEFrgCrK8w52F2k
+  zQGhAsw5pIwZ4C6C/AGyxQBKMjAyNy0wMS0wNBngLgTA129YIGVjYTM4OWJkOGIwYmNlOGQ4OThlZjZmMTM5YjVlNmNi
+  """
+
+const old_text = """
+  2027-01-04: Pie
+
+  ## Shopping
+  > Watcher: a save had no known revision line, so only its new lines were taken.
+  - [x] 500 g beef (for Pie)
+  - [x] 2 onions (for Pie)
+
+  Revision 3-47618e7c (please leave this line as it is)
+  """
+
+test "a history from before meals had dates follows the same rules" with scenarios {
+  at_home(() => {
+    stored = codec.from_base64(old_revision.replace("\n", "")) else panic("it's base 64")
+    write_file("{history}/3", stored)
+    write_file("home/recipes/pie.txt", "- 500 g beef\n- 2 onions\n")
+    if each(true, false) {
+      put(plan, "{old_text}\n")
+      expect opened() == "{old_text}\n"
+    }
+
+    put(plan, old_text.replace("01-04", "01-11"))
+    expect list() == open_pie
+  })
 }

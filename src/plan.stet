@@ -10,10 +10,10 @@ import ./shopping { Cookbook, Need, is_stocked, needs_of }
 pub data Plan {
   lines: List<Line> = [],
   needs: List<Need> = [],
-  problems: List<Text> = [],  // with the recipes or the meals, for as long as they last
-  notices: List<Text> = [],   // about saves, until someone who has seen them saves
+  problems: List<Text> = [],         // with the recipes or the meals, for as long as they last
+  notices: Map<Text, Size> = Map(),  // about saves, each with `next_id` as it was just afterwards
   uses_crlf: Bool = false,
-  next_id: Size = 0,  // for lines and portions
+  next_id: Size = 0,  // for lines, portions and notices
 }
 
 pub Plan is Bytes {
@@ -33,14 +33,14 @@ pub Plan is Bytes {
       lines: old.lines,
       needs: old.needs,
       problems: old.problems,
-      notices: old.notices,
+      notices: Map.of(old.notices, text => (text, old.next_id)),
       uses_crlf: old.uses_crlf,
       next_id: old.next_id,
     }
   }
 }
 
-// A plan as it was stored before meals had dates.
+// A plan as it was stored before meals had dates, and before notices said when they were given.
 data PlanV1 {
   lines: List<Line> = [],
   needs: List<Need> = [],
@@ -66,7 +66,7 @@ pub spec fn had_portion(needs: [Need], need: Need, portion: Portion) -> Bool {
 }
 
 // Whether each id that an earlier plan had given out still stands for the same thing, or for
-// nothing.
+// nothing, and each notice that has been given since is known for a later one.
 pub spec fn Plan.follows(self, earlier: Plan) -> Bool {
   keeps_lines = every line in @lines {
     line.id >= earlier.next_id or lines.holds(earlier.lines, line)
@@ -78,7 +78,12 @@ pub spec fn Plan.follows(self, earlier: Plan) -> Bool {
     }
   }
 
+  has_later_notices = every text, given in @notices {
+    given > earlier.next_id or earlier.notices.get(text) == given
+  }
+
   @next_id >= earlier.next_id
+    and has_later_notices
     and keeps_lines
     and keeps_portions
     and (@has_own_ids() or not earlier.has_own_ids())
@@ -181,11 +186,27 @@ fn Plan.drop_out_of_reach(edit self, base: Plan, marks: Map<Size, Mark>) {
 
 fn Plan.portions(self) -> List<Portion> { @needs.flat_map(need => need.portions) }
 
-// Adds messages about the save that's being taken in.
+// Adds messages about the save that's being taken in. Each uses up an id, so that every copy from
+// before this save has a lower `next_id`, even if the save changed nothing else.
 pub fn Plan.notify(edit self, texts: [Text]) {
-  claim identical(self, Plan { ..old self, notices: @notices })
+  claim identical(self, Plan { ..old self, notices: @notices, next_id: @next_id })
+  claim @follows(old self)
+  claim every text, _ in old @notices { @notices.has(text) }
+  claim every text in texts { @notices.get(text) is some(given) and given > old @next_id }
 
-  for text in texts { @notices.push_unique(text) }
+  for at, text in texts {
+    invariant every done in texts[..at] {
+      @notices.get(done) is some(given) and given > old @next_id
+    }
+
+    @next_id += 1
+    @notices[text] = @next_id
+  }
+}
+
+// Clears the messages about the saves that came before a copy of `base` was made.
+pub fn Plan.clear_notices_seen_in(edit self, base: Plan) {
+  @notices.retain((text, given) => given > base.next_id or not base.notices.has(text))
 }
 
 // Brings the computed items up to date. `read_recipes` is given the keys of those on the menu.
@@ -280,7 +301,7 @@ fn message(text: Str, source: Source = :message) -> PageLine {
 
 fn Plan.computed_lines(self) -> List<PageLine> {
   rows = shopping.rows(@needs)
-  var page = (@notices + @problems).map(text => message(text))
+  var page = (@notices.keys() + @problems).map(text => message(text))
 
   // Deleted rows stay in sight, or something could be missing from the list with no way to tell.
   left_off = rows.filter(row => row.status is :left_off)

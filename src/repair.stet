@@ -39,6 +39,11 @@ pub fn apply(
     }
   }
 
+  // It never clears a message that its copy didn't show, or that has been given again since.
+  claim every text, given in latest.notices {
+    if not base.plan.notices.has(text) or given > base.plan.next_id { result.notices.has(text) }
+  }
+
   claim result.follows(latest)
 
   changes = changes_in(saved, base)
@@ -53,21 +58,24 @@ pub fn apply(
 
   if saved.uses_crlf != base.plan.uses_crlf { plan.uses_crlf = saved.uses_crlf }
 
-  plan.notices.retain(notice => not base.plan.notices.has(notice))
-  for day in contested_days(plan.lines, changes.lines, latest.next_id) {
-    plan.notices.push_unique("{day} was planned twice from different copies, so both are kept.")
+  contested = contested_days(plan.lines, changes.lines, latest.next_id)
+    .map(day => "{day} was planned twice from different copies, so both are kept.")
+  plan.clear_notices_seen_in(base.plan)
+  plan.ensure_shopping_heading()
+  prove every line in latest.lines {
+    changes.lines.seen.has(line.id)
+      or any now in plan.lines { lines.is_spared(line, now, base.stamp.number) }
   }
 
-  plan.ensure_shopping_heading()
   prove plan.follows(latest)
   spec marked = plan
   plan.restock(read_recipes)
   proof follows_across_revisions(latest, marked, plan)
-  plan.notify(moving.notices(plan, latest, base.plan))
+  plan.notify(contested + moving.notices(plan, latest, base.plan))
   plan
 }
 
-const unknown_origin = "a save had no known revision line, so only its new lines were taken."
+pub const unknown_origin = "a save had no known revision line, so only its new lines were taken."
 
 const lost_history =
   "this plan's history is gone, so look for items that are doubled or have come back."
@@ -88,6 +96,11 @@ pub fn adopt(latest: Plan?, saved: Save, read_recipes: fn([Text]) -> Cookbook) -
     }
   }
 
+  // It clears no message.
+  claim if latest is some(before) {
+    every text, _ in before.notices { result.notices.has(text) }
+  }
+
   claim if latest is some(before) { result.follows(before) } else { result.has_own_ids() }
 
   var plan = latest else Plan { uses_crlf: saved.uses_crlf }
@@ -102,18 +115,24 @@ pub fn adopt(latest: Plan?, saved: Save, read_recipes: fn([Text]) -> Cookbook) -
   }
 
   plan.lines = lines.merge(plan.lines, change, edit plan.next_id)
-  if latest is not none { plan.notices.push_unique(unknown_origin) }
-
   plan.ensure_shopping_heading()
   plan.restock(read_recipes)
-  if latest is some(before) { plan.notify(moving.notices(plan, before, before)) }
   reclaim_rows(edit plan, earlier_ids, first_new_id)
-  had_history = latest is none and saved.stamp is not none
-  if had_history and plan.page().map(line => line.entry) != saved.entries {
-    plan.notices.push(lost_history)
+  plan.notify(adoption_notices(plan, latest, saved))
+  plan
+}
+
+fn adoption_notices(plan: Plan, latest: Plan?, saved: Save) -> List<Text> {
+  if latest is some(before) {
+    return [unknown_origin] + moving.notices(plan, before, before)
   }
 
-  plan
+  had_history = saved.stamp is not none
+  if had_history and plan.page().map(line => line.entry) != saved.entries {
+    [lost_history]
+  } else {
+    []
+  }
 }
 
 // The meals that were just added may have come with their rows, as when the history has been lost.
@@ -130,7 +149,7 @@ fn reclaim_rows(edit plan: Plan, earlier_ids: Set<Size>, first_new_id: Size) {
     }
   }
 
-  claim plan.follows(old plan)
+  claim plan.follows(old plan) and identical(plan.notices, old plan.notices)
 
   rows = Map.of(shopping.rows(plan.needs), row => (row.words, row.portions))
   var marks = Map<Size, Mark>()

@@ -225,7 +225,8 @@ test "a save that's cut short at any line erases nothing" {
   var kitchen = monday()
   before = kitchen.latest().plan
   kitchen.save(kitchen.open().lines()[..each(0..=6)].join("\n"))
-  expect Plan { ..kitchen.latest().plan, notices: [] } == before
+  expect Plan { ..kitchen.latest().plan, notices: Map() }
+    == Plan { ..before, next_id: before.next_id + 1 }
 }
 
 test "a plan whose history was lost keeps its checks, and its rows are still computed" {
