@@ -3,8 +3,10 @@
 # of dinners and 20,000 handwritten items.
 import os
 import random
+import re
 import subprocess
 import time
+from datetime import date, timedelta
 from pathlib import Path
 
 plan = Path("home/plan.txt")
@@ -44,3 +46,19 @@ daily = save("one dish every day", [f"Mon (day {day}): Dish 0" for day in range(
 daily = save("its rows checked", [line.replace("[ ]", "[x]") for line in daily])
 daily = save("every meal reworded", [line.replace("(day", "(night") for line in daily])
 assert "- [x] 365 kg rice (for Dish 0)" in daily
+
+
+def dated(first_day, form="{}: Dish 0"):
+    return [form.format(date(2027, 1, 4) + timedelta(first_day + day)) for day in range(3650)]
+
+
+def replanned(what, new_meals, lines):
+    return save(what, new_meals + [line for line in lines if not re.match(r"Mon |\d{4}-", line)])
+
+
+daily = replanned("every meal dated", dated(0), daily)
+assert "- [x] 365 kg rice (for Dish 0)" in daily and sum("moved to" in line for line in daily) == 3650
+daily = replanned("the next ten years", dated(3650), daily)
+assert "- [x] 600 g rice (for Dish 0)" in daily and sum("moved to" in line for line in daily) == 6
+daily = replanned("every colon left out", dated(0, "{} - Dish 999"), daily)
+assert sum("isn't read as a meal" in line for line in daily) == 3650
