@@ -1,23 +1,10 @@
 # Notes
 
 ## Open questions
-- **Should a second save from the same old copy be able to take back the first?** The file can't
-  show whether two saves of one revision came from one editor or from two people. They are taken to
-  be two people, since the other guess erases items. So until an editor reloads, it can't undo its
-  own earlier save, and a line that it added comes back if it saves again after someone deleted it.
-- **What if two people change the same meal?** Neither has seen the other's, so both are kept.
-- **Is it a move if one save replaces last week's pie with next week's?** It's taken for one, so the
-  beef stays checked unless the section is deleted too. The alternative reopens the items of every
-  meal that changes its day. Likewise, if one of two identical meals is deleted, only the lines around
-  them show which.
-- **Should a save with no revision line be set aside?** Its new lines are taken, so a save that's cut
-  off in "Mon: Pie x2" adds a meal "Mon: Pie", and old meals and rows come back. There's a message.
-  Setting it aside would keep the list right, but leave out what that person typed.
-- **Should more lines count as meals?** A weekday may be cut to three letters or more. "Weds: Pie",
-  "## Mon: Pie", "Mon/Tue: Pie" and "Mon - Pie" aren't meals, and get no message. Taking more would
-  also take more notes for meals.
-- **What if a recipe has two files,** such as pie.md and pie.txt? The first by name is used, with no
-  message. The alternative is to call the recipe unusable until one is removed.
+- **Does a date in a remark count,** as in "Mon (2027-01-11): Pie"? It's taken for the meal's date,
+  since it's before the colon. Ignoring it would leave next week's dinner checked.
+- **Should small moves add up?** Each save is judged alone, so a checked meal that moves six days, and
+  later six more, stays checked, with a message each time.
 
 ## Rules that must always hold
 1. My save from an old copy never erases a line that I hadn't seen, and never checks off an amount
@@ -25,29 +12,44 @@
 2. What I type ends up in the plan, and what I didn't touch isn't put back to how my copy had it.
 3. The list asks for just what the meals need. Changing a meal adjusts only the quantities that it
    contributed, and leaves handwritten items alone.
-4. The watcher's own write never sets off another rewrite.
+4. The watcher's own write never sets off another rewrite, and nor does any message.
 5. The watcher never writes over a save that it hasn't read, even if it's killed or the power fails.
 6. Each line and each amount has an id of its own, which is never used again.
+7. No check or left-off amount ever passes between two meals dated seven or more days apart.
+8. My save from an old copy never clears a message about a save that came after my copy.
 
 ## Other rules
 Handwritten lines:
+- Two saves from one revision are two people's. So an editor that hasn't reloaded can't undo its own
+  save, and a line that it added comes back if it saves again after someone deleted it.
 - Rewording a line is deleting it and adding another. If two people reword it, both versions stay.
+  If they're meals of one day, a message says that it was planned twice.
+- When one of two identical meals is deleted, the lines around them decide which.
 - If two copies add the same words, the line appears once, and stays checked if it was. The second
   checks it only if both are copies of one revision, and nobody has checked or unchecked it since.
 - But two meals are one only if they have the same caption, which is the nearest heading or line of
-  plain words above them, such as "Next week". An item is never taken for a meal.
+  plain words above them, such as "Next week". An item is never taken for a meal. So typing a note above
+  your own new meal, without reloading, doubles it, with that message.
 - If an editor moves a line and saves twice without reloading, the second save moves it again, which
   may take it past lines that the editor hasn't seen.
 - A check or an uncheck is ignored if someone else has checked or unchecked that line since.
 - Unchecking an item wins over someone else's deleting it, whichever is saved first.
 - A line with a checkbox is never a meal. Any other line that starts with a day is one, wherever it
-  is, and remarks in parentheses are ignored.
+  is, and remarks in parentheses are ignored. A weekday may be cut to three letters or more, or be Weds.
+- A line with no checkbox that isn't a meal has a message for as long as its first word is a day, and
+  its later words include the whole name of a recipe that has a file. Case and remarks don't count,
+  and punctuation outside a date only separates words. Lines in the same words share one message.
 
 Computed items:
 - They go just under the first `Shopping` or `Shopping list` heading, in alphabetical order.
 - A check belongs to one meal's amount, and goes when the meal is deleted. If the same save adds a meal
   of that recipe, as moving or rewording does, the check passes to that, and first to one of the same
   day. It doesn't pass to a meal that was already there, or to another recipe.
+- If dates bar some of one save's moves, the meals are paired in order of date.
+- A check that passes to a day that's written differently gets a message about that save. Case and
+  remarks don't count as a difference.
+- An old copy's check on a meal that has moved since gets that message too. It's dropped if any of the
+  moves, or all of them together, came to seven days or more.
 - When a meal needs less, its open amount shrinks before its checked one.
 - A change to a computed item is ignored if someone else has changed that amount since, except that
   deleting it wins over a check, and putting it back on the list wins over a deletion.
@@ -56,6 +58,7 @@ Computed items:
 - Amounts add up if the name and the unit match, whatever the case or the English plural. Only g and
   kg, and ml and l, are converted. A line like "salt", "2-3 carrots" or "1 lb 4 oz beef" is listed in its
   own words, with how many times it's needed.
+- Of a recipe's files, the first by name is used, even if it's unusable.
 - A recipe's bullets may be -, *, +, • or –, with or without a space.
 - A recipe that's missing or unusable gets a message in the plan, and its earlier ingredients are
   used while it stays on the menu. An empty recipe means that there's nothing to buy.
@@ -65,8 +68,8 @@ Odd saves:
   message. Old meals and rows in it come back as handwritten lines. A checked row counts only if it
   matches the new total, and only for the amounts that this save's meals added.
 - If the whole history is gone, the list is worked out again, with a message if it comes out different.
-- A message about a save stays until someone who has seen it, or an earlier one in the same words,
-  saves a change.
+- A message about a save goes only when someone saves a change from a copy that was made after that
+  save. Two in the same words show once, and count as the later.
 - A save that isn't UTF-8 is set aside in the history's folder, and the plan is put back. On the
   first run, such a file is refused and left alone.
 - Line endings follow whoever changed them last. A byte-order mark and blank last lines are dropped.
