@@ -71,6 +71,8 @@ fn Keeper.take_in(edit self, contents: [u8]) {
 // The last save has come again, so there's nothing to merge. But if it has a message for being what
 // it is, that now counts as the later one's.
 fn Keeper.repeated(self, contents: [u8], digest: Str) -> (Plan, LogLine) {
+  claim if succeeds { @history.may_continue_with(result.0) }
+
   saved = save.parse(contents) else return @merged(contents, digest)
   var plan = copy @latest().plan
   if plan.notices.has(repair.unknown_origin) and @base_of(saved) is none {
@@ -84,6 +86,8 @@ fn Keeper.base_of(self, saved: Save) -> Revision? { @history.find(try saved.stam
 
 // Returns the plan with a save applied, and what to say of that in the log.
 fn Keeper.merged(self, contents: [u8], digest: Str) -> (Plan, LogLine) {
+  claim if succeeds { @history.may_continue_with(result.0) }
+
   latest = @history.latest?.plan
   saved = save.parse(contents) else {
     var plan = latest else fail NotText { path: @top.name_of(@plan_name) }
