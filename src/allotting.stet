@@ -190,7 +190,6 @@ fn shared_out(portions: [Portion], wanted: [Allotment], edit short: Shortfall) -
     invariant have_own_parts(drafts, portions, old short, portions.size)
     invariant are_inherited(drafts, portions, wanted)
     invariant every spare in spares { spare.is_let_go(portions, wanted) }
-    invariant every meal: MealId { lack_of(short, meal) == 0 or waiting.has(meal) }
 
     Spare { at, meal, .. } = spares[next]
     if meal is some(giver) and edit by_day.get(giver.day) is some(same_day) {
@@ -200,7 +199,6 @@ fn shared_out(portions: [Portion], wanted: [Allotment], edit short: Shortfall) -
 
   for next in 0..spares.size {
     invariant are_drafts(drafts, portions, old short, short) and are_the_rest(spares, drafts)
-    invariant have_own_parts(drafts, portions, old short, portions.size)
     invariant are_inherited(drafts, portions, wanted)
     invariant every spare in spares { spare.is_let_go(portions, wanted) }
     invariant every meal: MealId { lack_of(short, meal) == 0 or waiting.has(meal) }
@@ -228,12 +226,6 @@ proof fn only_dates_leave_spares(
 
   claim are_whole(drafts) or every meal: MealId {
     lack_of(short, meal) == 0 or is_barred(meal, portions, wanted)
-  }
-
-  if spares.find_where(spare => spare.amount > 0) is some(at) {
-    prove spares[at].is_let_go(portions, wanted) and spares[at].is_used_up(short)
-  } else {
-    prove every at in 0..drafts.size { spare_in(spares, at) == 0 }
   }
 }
 

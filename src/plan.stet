@@ -174,12 +174,7 @@ fn Plan.drop_out_of_reach(edit self, base: Plan, marks: Map<Size, Mark>) {
   claim @follows(old self)
 
   seen = Map.of(base.portions(), portion => (portion.id, portion))
-  for at, edit need in @needs {
-    invariant every done in 0..at {
-      shopping.is_same(@needs[done], (old @needs)[done])
-        and portions.are_parts_of(@needs[done].portions, (old @needs)[done].portions)
-    }
-
+  for edit need in @needs {
     need.portions = portions.within_reach(need.portions, marks, seen)
   }
 }
@@ -194,11 +189,7 @@ pub fn Plan.notify(edit self, texts: [Text]) {
   claim every text, _ in old @notices { @notices.has(text) }
   claim every text in texts { @notices.get(text) is some(given) and given > old @next_id }
 
-  for at, text in texts {
-    invariant every done in texts[..at] {
-      @notices.get(done) is some(given) and given > old @next_id
-    }
-
+  for text in texts {
     @next_id += 1
     @notices[text] = @next_id
   }

@@ -56,7 +56,6 @@ fn Portion.within_reach_of(self, seen: Portion) -> Portion? {
   as_seen = Portion { ..self, amount: seen.amount, allotments: seen.allotments }
   kept = reused([as_seen], @allotments, edit short)
   prove short.values().sum() >= 0 by {
-    prove every meal, lack in short { lack == lack_of(short, meal) }
     prove every lack in short.values() { lack >= 0 }
   }
 

@@ -231,8 +231,6 @@ proof fn one_more_recipe(listed: [Need], keys: [Text], stocked: [Need], recipe: 
   claim every key in keys { needs_of(listed + stocked, key) == needs_of(listed, key) }
   claim listed + stocked == (keys + [recipe]).flat_map(key => needs_of(listed + stocked, key))
 
-  prove every key in keys { needs_of(listed + stocked, key) == needs_of(listed, key) }
-
   flat_map_same(keys, key => needs_of(listed, key), keys, key => needs_of(listed + stocked, key))
 }
 
