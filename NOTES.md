@@ -1,10 +1,13 @@
 # Notes
 
 ## Open questions
-- **Does a date in a remark count,** as in "Mon (2027-01-11): Pie"? It's taken for the meal's date,
-  since it's before the colon. Ignoring it would leave next week's dinner checked.
-- **Should small moves add up?** Each save is judged alone, so a checked meal that moves six days, and
-  later six more, stays checked, with a message each time.
+- **Does a new week clear a check on something that's now at home?** It has no row, and an old copy may
+  act only on what its rows showed. So deleting the section clears it from the latest revision, but not
+  from an old copy. Then it's still checked if it moves back to an aisle.
+- **Is "the earliest on a tie" the earliest in the recipe's line, or in groceries.txt?** It's taken to
+  be the line, so "2-3 limes or pears" goes with the limes.
+- **Does removing groceries.txt forget it?** It doesn't: if an unusable one appears later, the one that
+  was removed applies, as the last usable one.
 
 ## Rules that must always hold
 1. My save from an old copy never erases a line that I hadn't seen, and never checks off an amount
@@ -17,6 +20,11 @@
 6. Each line and each amount has an id of its own, which is never used again.
 7. No check or left-off amount ever passes between two meals dated seven or more days apart.
 8. My save from an old copy never clears a message about a save that came after my copy.
+9. Changing groceries.txt changes only how the list is shown. No amount, check or handwritten line is
+   lost or gained, and changing it back gives the same list. The watcher never writes that file.
+10. My save from an old copy acts on just the amounts that its rows showed, however groceries.txt has
+    changed since. Its rows and aisle headings don't come back as handwritten lines.
+11. A row's total is exactly what its meals need, whatever their units.
 
 ## Other rules
 Handwritten lines:
@@ -45,6 +53,8 @@ Computed items:
 - A check belongs to one meal's amount, and goes when the meal is deleted. If the same save adds a meal
   of that recipe, as moving or rewording does, the check passes to that, and first to one of the same
   day. It doesn't pass to a meal that was already there, or to another recipe.
+- A date in a remark before the colon is the meal's date, as in "Mon (2027-01-11): Pie".
+- Each save's move is judged alone, so a meal that moves six days, and later six more, stays checked.
 - If dates bar some of one save's moves, the meals are paired in order of date.
 - A check that passes to a day that's written differently gets a message about that save. Case and
   remarks don't count as a difference.
@@ -55,18 +65,45 @@ Computed items:
   deleting it wins over a check, and putting it back on the list wins over a deletion.
 - A heading that's deleted is put back where it was, below any meals that were just typed there.
 - Rewording a computed item leaves it off the list, and makes the new words a handwritten item.
-- Amounts add up if the name and the unit match, whatever the case or the English plural. Only g and
-  kg, and ml and l, are converted. A line like "salt", "2-3 carrots" or "1 lb 4 oz beef" is listed in its
-  own words, with how many times it's needed.
+- Amounts that groceries.txt doesn't name add up if the name and the unit match, whatever the case or
+  the English plural. Only g and kg, and ml and l, are converted. A line like "salt", "2-3 carrots" or
+  "1 lb 4 oz beef" is listed in its own words, with how many times it's needed.
 - Of a recipe's files, the first by name is used, even if it's unusable.
 - A recipe's bullets may be -, *, +, • or –, with or without a space.
 - A recipe that's missing or unusable gets a message in the plan, and its earlier ingredients are
   used while it stays on the menu. An empty recipe means that there's nothing to buy.
 
+Things in groceries.txt:
+- Its bullets are a recipe's, and it's unusable when a recipe would be, except that it needs no bullets.
+  A plan that's itself called groceries.txt has no such file.
+- A name that an earlier line has is dropped from the later one, which goes by its first remaining name.
+- A row in one unit stays in it, as in "24 oz beef". One that mixes units may use any of their kind.
+  A thing's amount that no decimal gives exactly is a fraction, as in "7/12 cup".
+- A thing with no number, like "salt, to taste", has a row apart from its measured amounts. It counts
+  once for each batch, however often the recipe names it.
+- A message names a thing once, by its first name, whatever the count.
+- A thing at home is named in that message even if it's checked or left off, and in no other. Deleting
+  just that message changes nothing.
+- A line like "1-2 tsp garlic salt" has no aisle if its longest name is at home. Punctuation only
+  separates its words, and it's sorted by its own words.
+- A change to the file's things or aisles makes a new revision, even if the list reads the same.
+
+Aisles:
+- An aisle's name ignores case, extra #s and a last colon, and shows as it's first written. Things
+  above the first aisle, under a bare # or under `# Other` have no aisle.
+- Moving a handwritten line under another heading changes its aisle. Moving a row doesn't.
+- If a save deletes a heading, its lines keep their aisle unless they pass a heading that's still there.
+  A line that's typed below one of them gets that aisle too.
+- A line that's typed above the first aisle has none. Blank lines alone don't make an aisle show.
+- A heading that I type is a handwritten line, even if it names an aisle.
+- If two copies add the same words under different aisles, the line stays where it was first saved.
+
 Odd saves:
 - A save with no known revision line, such as one that was cut short, only adds lines, and gets a
   message. Old meals and rows in it come back as handwritten lines. A checked row counts only if it
   matches the new total, and only for the amounts that this save's meals added.
+- In such a save, the headings of present and former aisles count as aisles, down to `### Other`. Rows
+  that a change to groceries.txt replaced are ignored.
 - If the whole history is gone, the list is worked out again, with a message if it comes out different.
 - A message about a save goes only when someone saves a change from a copy that was made after that
   save. Two in the same words show once, and count as the later.
