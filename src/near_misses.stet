@@ -41,7 +41,7 @@ fn is_separator(char: Char) -> Bool {
 }
 
 // Returns the words in lower case. A date is one word.
-fn words_in(text: Str) -> List<Text> {
+pub fn words_in(text: Str) -> List<Text> {
   lower = unicode.name_key(text)
   var words = List<Text>(), rest: Str = lower
   loop {

@@ -27,7 +27,7 @@ pub data Ingredient { name: Text, unit: Unit, amount: Amount }
 pub data Product { name: Text, unit: Unit }
 
 // Returns the unit that a word names, and how many of that unit it stands for.
-fn unit_named(word: Str) -> (Unit, Int)? {
+pub fn unit_named(word: Str) -> (Unit, Int)? {
   spelling = word.trim_suffix(".").lower_ascii()
   match spelling {
     "kg" | "kilo" | "kilos" | "kilogram" | "kilograms" => (:gram, 1000)
@@ -121,7 +121,7 @@ pub fn Ingredient.product(self) -> Product {
 }
 
 // Gives the singular and the plural of most English nouns one spelling, which is never shown.
-fn without_plural(name: Str) -> Text {
+pub fn without_plural(name: Str) -> Text {
   for (ending, stem) in [("ies", "y"), ("ie", "y"), ("oes", "o"), ("ches", "ch"), ("shes", "sh")] {
     if name.strip_suffix(ending) is some(start) { return "{start}{stem}" }
   }
@@ -159,13 +159,18 @@ fn after_bullet(line: Str) -> Str? {
   none
 }
 
+// Returns the words of a line that has a bullet, unless it's just a rule such as "- - -".
+pub fn item_in(line: Str) -> Text? {
+  words = Entry(try after_bullet(line)).words
+  if words.trim_chars(ascii_set("-* ")).is_blank() { none } else { words }
+}
+
 // Every line with a bullet is an ingredient, down to the heading of the method.
 pub fn parse(text: Str) -> List<Ingredient> {
   var ingredients = List<Ingredient>()
   for line in text.trim_prefix("\u{feff}").lines() {
-    if after_bullet(line) is some(rest) {
-      words = Entry(rest).words
-      if not words.trim_chars(ascii_set("-* ")).is_blank() { ingredients.push(Ingredient(words)) }
+    if item_in(line) is some(words) {
+      ingredients.push(Ingredient(words))
     } else if Entry(line).title() is "method" | "steps" | "directions" | "instructions" {
       break
     }
