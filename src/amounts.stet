@@ -61,13 +61,18 @@ pub fn as_decimal(parts: i128) -> Text {
 pub fn as_fraction(parts: i128) -> Text {
   require parts > 0
 
-  (units, rest) = (parts / one, Int(parts % one))
-  for denominator in [2, 3, 4, 6, 8, 16] {
-    if rest > 0 and rest * denominator % one == 0 {
-      part = "{rest * denominator / one}/{denominator}"
-      return if units == 0 { part } else { "{units} {part}" }
-    }
-  }
+  rest = parts % one
+  is_kitchen_fraction = rest > 0 and (rest * 6 % one == 0 or rest * 16 % one == 0)
+  if is_kitchen_fraction { as_ratio(parts) } else { as_decimal(parts) }
+}
 
-  as_decimal(parts)
+pub fn has_exact_decimal(parts: i128) -> Bool { parts * 1000 % one == 0 }
+
+// Writes 1 7/12, in lowest terms.
+pub fn as_ratio(parts: i128) -> Text {
+  require parts % one > 0
+
+  (units, rest) = (parts / one, Int(parts % one))
+  part = "{rest / rest.gcd(one)}/{one / rest.gcd(one)}"
+  if units == 0 { part } else { "{units} {part}" }
 }

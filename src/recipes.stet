@@ -141,11 +141,12 @@ pub fn describe(name: Str, unit: Unit, total: i128) -> Text {
     } else {
       "{amounts.as_decimal(total)} {unit.singular} {name}"
     }
-    else => {
-      word = if total > amounts.one { unit.plural } else { unit.singular }
-      "{amounts.as_fraction(total)} {word} {name}"
-    }
+    else => "{amounts.as_fraction(total)} {unit.word(total)} {name}"
   }
+}
+
+pub fn Unit.word(self, total: i128) -> Text {
+  if total > amounts.one { @plural } else { @singular }
 }
 
 // Recipes are pasted from anywhere, so they have more kinds of bullet than the plan does.

@@ -1,0 +1,57 @@
+// Adds up one thing's amounts in units that convert, such as tsp, tbsp and cups.
+import ./amounts
+import ./recipes { Unit }
+
+pub data Measure { unit: Unit, amount: i128 }
+
+// Units convert if they have the same smallest one.
+pub table smallest(unit: Unit) -> Unit {
+  :tablespoon or :cup => :teaspoon
+  :pound              => :ounce
+  else                => unit
+}
+
+// How many of its smallest unit.
+table size_of(unit: Unit) -> Int {
+  :tablespoon => 3
+  :cup        => 48
+  :pound      => 16
+  else        => 1
+}
+
+// Returns the sum of measures that convert. A mixed one has whole larger units first.
+pub fn total(measures: [Measure]) -> List<Measure> {
+  require not measures.is_empty()
+
+  first = measures[0].unit
+  if measures.all(each => each.unit == first) {
+    return [Measure { unit: first, amount: measures.sum(each => each.amount) }]
+  }
+
+  var rest = measures.sum(each => each.amount * size_of(each.unit)), parts = List<Measure>()
+  for unit in [Unit.cup, Unit.tablespoon, Unit.pound] {
+    amount = rest / (size_of(unit) * amounts.one) * amounts.one
+    if smallest(unit) == smallest(first) and amount > 0 {
+      parts.push(Measure { unit, amount })
+      rest -= amount * size_of(unit)
+    }
+  }
+
+  if rest != 0 { parts.push(Measure { unit: smallest(first), amount: rest }) }
+  parts
+}
+
+// Writes a total with no rounding, such as "1 lb 12 oz beef".
+pub fn describe(name: Str, parts: [Measure]) -> Text {
+  var words = copy name
+  for Measure { unit, amount } in reverse parts {
+    words = if amounts.has_exact_decimal(amount) {
+      recipes.describe(words, unit, amount)
+    } else {
+      quantity = "{amounts.as_ratio(amount)} {unit.word(amount)}"
+      "{quantity.trim_end()} {words}"
+    }
+  }
+
+  words
+}
