@@ -39,15 +39,10 @@ fn Catalog.add(edit self, text: Str, thing: Size, counts: (Unit, Int)?) {
 pub data Match { thing: Size, unit: Unit, factor: Int }
 
 pub fn Catalog.find(self, ingredient: Ingredient) -> Match? {
-  if @things.is_empty() or has_own_words(ingredient) { return none }
+  if @things.is_empty() or ingredient.has_own_words() { return none }
   Name { thing, unit, factor, .. } = try @longest_name_starting(ingredient.name)
   if ingredient.unit is :count { return Match { thing, unit, factor } }
   Match { thing, unit: ingredient.unit, factor: 1 }
-}
-
-// Whether it has a number that can't be added up.
-fn has_own_words(ingredient: Ingredient) -> Bool {
-  ingredient.unit is :unmeasured and not ingredient.has_no_number()
 }
 
 fn Catalog.longest_name_starting(self, text: Str) -> Name? {
@@ -60,7 +55,7 @@ fn Catalog.longest_name_starting(self, text: Str) -> Name? {
 
 // Returns where an ingredient goes that's none of the things.
 pub fn Catalog.location_of_unmatched(self, ingredient: Ingredient) -> Location {
-  if not has_own_words(ingredient) { return :other }
+  if not ingredient.has_own_words() { return :other }
 
   words = words_in(ingredient.name)
   var held = List<(Name, Size)>()

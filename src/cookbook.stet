@@ -1,5 +1,6 @@
-// Reads recipes from the folder beside the plan.
+// Reads the recipes and groceries.txt, which are beside the plan.
 import io
+import ./groceries { GroceryFile }
 import ./recipes
 import ./shopping { Cookbook, Reading }
 
@@ -23,20 +24,39 @@ pub fn load(top: io.Folder, keys: [Text]) -> Cookbook {
 
   for key, names in cookbook.names {
     path = "{folder_name}/{names[0]}"
-    cookbook.readings[key] = read_recipe(top, path) catch e { :unreadable("{e.reason}") }
+    cookbook.readings[key] = read_recipe(top, path)
   }
 
   cookbook
 }
 
-fn read_recipe(top: io.Folder, path: Str) -> Reading {
-  contents = top.read(path)
-  if top.is_open_for_writing(path) == true or top.read(path) != contents {
-    return :unreadable("it's still being written")
+pub fn load_groceries(top: io.Folder) -> GroceryFile {
+  text = read_text(top, groceries.file_name) catch e {
+    return if e.is_missing { :missing } else { :unusable(e.reason) }
   }
 
-  text = contents.utf8() else return :unreadable("it isn't UTF-8 text")
-  if text.has(0) { return :unreadable("it isn't UTF-8 text") }
+  :usable(groceries.parse(text))
+}
+
+data Unusable { reason: Text, is_missing: Bool = false }
+
+fn read_text(top: io.Folder, path: Str) -> Text {
+  finished = read_finished(top, path) catch e {
+    fail Unusable { reason: "{e.reason}", is_missing: e.reason is :missing }
+  }
+
+  contents = finished else fail Unusable { reason: "it's still being written" }
+  if contents.utf8() is some(text) and not text.has(0) { return text }
+  fail Unusable { reason: "it isn't UTF-8 text" }
+}
+
+fn read_finished(top: io.Folder, path: Str) -> List<u8>? {
+  contents = top.read(path)
+  if top.is_open_for_writing(path) == true or top.read(path) != contents { none } else { contents }
+}
+
+fn read_recipe(top: io.Folder, path: Str) -> Reading {
+  text = read_text(top, path) catch e { return :unreadable(e.reason) }
 
   // An empty file is how to say that there's nothing to buy, as for leftovers.
   ingredients = recipes.parse(text)

@@ -42,3 +42,16 @@ test "a recipe that's half written isn't used" {
   file.close()
   expect loaded("soup") == "leeks"
 }
+
+test "groceries.txt is missing, unusable or usable, even with no bullets" {
+  top = io.Folder.open_or_create("home")
+  expect load_groceries(top) == :missing
+  file = io.open_to_write("home/groceries.txt")
+  file.add("a note")
+  expect load_groceries(top) == :unusable("it's still being written")
+  file.close()
+  expect load_groceries(top) == :usable(groceries.Groceries {})
+  top.remove("groceries.txt")
+  top.make_folders("groceries.txt")
+  expect load_groceries(top) is :unusable(_)
+}

@@ -18,6 +18,8 @@ pub data Groceries {
   repeated_names: List<Text> = [],  // those that were dropped, since an earlier line had them
 }
 
+pub type GroceryFile = missing | usable(Groceries) | unusable(Text)
+
 // Plurals that `recipes.without_plural` leaves apart. They can't be added there, since stored
 // amounts are told apart by it.
 const more_plurals: List<(Text, Text)> = [
@@ -80,4 +82,28 @@ pub fn parse(text: Str) -> Groceries {
 // Returns the singular of the first name if that's listed too, and otherwise the first name.
 pub fn Thing.singular(self) -> Text {
   @later_names.first_where(name => name.size < @name.size and key(name) == key(@name)) else @name
+}
+
+// What a plan remembers of the file.
+pub data Shop { last_usable: Groceries? = none, has_file: Bool = false }
+
+pub fn Shop.after(take self, file: GroceryFile) -> Shop {
+  match file {
+    :usable(groceries) => Shop { last_usable: groceries, has_file: true }
+    :unusable(_) => Shop { ..self, has_file: true }
+    :missing => Shop { ..self, has_file: false }
+  }
+}
+
+// Returns those that apply now.
+pub fn Shop.groceries(self) -> Groceries {
+  if @has_file and @last_usable is some(groceries) { groceries } else { Groceries {} }
+}
+
+pub fn Shop.problems(self, file: GroceryFile) -> List<Text> {
+  repeats = @groceries().repeated_names
+    .map(name => "{name} is on more than one line of {file_name}, so the first is used.")
+  :unusable(reason) = file else return repeats
+  outcome = if @last_usable is none { "it's ignored" } else { "the last usable one applies" }
+  ["{file_name} can't be used ({reason}), so {outcome}."] + repeats
 }

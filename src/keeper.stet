@@ -1,12 +1,14 @@
 // Brings the plan's file and its history into agreement.
 import io
 import ./cookbook
+import ./groceries
 import ./history { History }
 import ./plan { Plan }
 import ./plan_file { PlanFile }
 import ./repair
 import ./revision { Revision }
 import ./save { Save }
+import ./shopping { Cookbook }
 
 pub type Keeper {
   top: read io.Folder,
@@ -99,21 +101,27 @@ fn Keeper.merged(self, contents: [u8], digest: Str) -> (Plan, LogLine) {
   if latest is some(plan) and @base_of(saved) is some(base) {
     // Nobody has touched the watcher's own write, however old it is.
     if base.text().bytes == contents { return (plan, "nothing changed") }
-    merged = repair.apply(plan, base, saved, keys => cookbook.load(@top, keys))
+    merged = repair.apply(plan, base, saved, keys => @cookbook(keys))
     return (merged, "merged a save from revision {base.stamp.number}")
   }
 
-  (
-    repair.adopt(latest, saved, keys => cookbook.load(@top, keys)),
-    "took in a file with no known revision",
-  )
+  (repair.adopt(latest, saved, keys => @cookbook(keys)), "took in a file with no known revision")
 }
 
-// Follows any change to the recipes, and returns the text of the latest revision.
+fn Keeper.cookbook(self, keys: [Text]) -> Cookbook {
+  var book = cookbook.load(@top, keys)
+
+  // If the plan were read as its own groceries, each write could set off another.
+  if @plan_name != groceries.file_name { book.groceries = cookbook.load_groceries(@top) }
+  book
+}
+
+// Follows any change to the recipes or the groceries, and returns the text of the latest revision.
 fn Keeper.refresh(edit self) -> Text {
   var plan = copy @latest().plan
-  plan.restock(keys => cookbook.load(@top, keys))
-  @commit(plan, @latest().last_save, "followed a change to the recipes")
+  plan.restock(keys => @cookbook(keys))
+  changed: LogLine = if plan.shop == @latest().plan.shop { "the recipes" } else { "groceries.txt" }
+  @commit(plan, @latest().last_save, "followed a change to {changed}")
   @latest().text()
 }
 

@@ -555,3 +555,54 @@ test "a history from before meals had dates follows the same rules" with scenari
     expect list() == open_pie
   })
 }
+
+const groceries_file = "home/groceries.txt"
+
+test "the watcher follows a groceries.txt that's added, changed or removed" with scenarios {
+  at_home(() => {
+    _ = start_watching()
+    for name in ["mince", "steak"] {
+      expect rewrites_within(900ms, () => write_file(groceries_file, "- {name} = beef")) == 1
+      expect list() == "- [ ] 300 g {name} (for Pie)|- [ ] soap"
+      expect read_file(groceries_file) == "- {name} = beef"
+    }
+
+    expect rewrites_within(900ms, () => remove_file(groceries_file)) == 1
+    expect list() == "- [ ] 300 g beef (for Pie)|- [ ] soap"
+  })
+}
+
+const unusable = "> Watcher: groceries.txt can't be used (it isn't UTF-8 text), so"
+
+test "an unusable groceries.txt gives way to the last usable one, if any" with scenarios {
+  at_home(() => {
+    put(groceries_file, "\0")
+    expect list() == "{unusable} it's ignored.|- [ ] 300 g beef (for Pie)|- [ ] soap"
+    put(groceries_file, "- mince = beef")
+    if each(true, false) { remove_file(groceries_file) }
+    _ = settle()
+    put(groceries_file, "\0")
+    expect list()
+      == "{unusable} the last usable one applies.|- [ ] 300 g mince (for Pie)|- [ ] soap"
+  })
+}
+
+test "a plan that's called groceries.txt isn't read as its own groceries" with scenarios {
+  at_home(() => {
+    write_file(groceries_file, "Mon: Pie\n## Shopping\n- mince = beef\n")
+    expect run_command("{command} --plan groceries.txt").exit_code == 0
+    expect read_file(groceries_file)?.contains("## Shopping\n- [ ] 300 g beef (for Pie)\n") == true
+  })
+}
+
+test "a thing that's left off in two units is named once" with scenarios {
+  with_plan("Mon: Pie", () => {
+    put(groceries_file, "- filling = beef = onions")
+    retype("- [ ] 2 filling (for Pie)\n- [ ] 500 g filling (for Pie)\n", "")
+    expect list() == left_off("filling")
+  })
+}
+
+fn left_off(names: Str) -> Text {
+  "> Watcher: left off the list: {names}. Delete this line to undo that."
+}

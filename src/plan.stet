@@ -1,19 +1,21 @@
 // One version of the plan, and the page that shows it.
 import bytes { Bytes }
 import ./entry { Entry }
+import ./groceries { Shop }
 import ./lines { Line }
 import ./meals { Dish }
 import ./near_misses
 import ./portions { Mark, Portion }
-import ./shopping { Cookbook, Need, is_stocked, needs_of }
+import ./shopping { Cookbook, Need, Row, is_stocked, needs_of }
 
 pub data Plan {
   lines: List<Line> = [],
   needs: List<Need> = [],
-  problems: List<Text> = [],         // with the recipes or the meals, for as long as they last
+  problems: List<Text> = [],         // with the files or the meals, for as long as they last
   notices: Map<Text, Size> = Map(),  // about saves, each with `next_id` as it was just afterwards
   uses_crlf: Bool = false,
   next_id: Size = 0,  // for lines, portions and notices
+  shop: Shop = Shop {},
 }
 
 pub Plan is Bytes {
@@ -213,7 +215,10 @@ pub fn Plan.restock(edit self, read_recipes: fn([Text]) -> Cookbook) {
   cookbook = read_recipes(menu.keys())
   restocked = shopping.restock(@needs, menu, cookbook, edit @next_id)
   @needs = restocked.needs
-  @problems = restocked.problems + near_misses.problems(@lines, cookbook.filed)
+  @shop = @shop.after(cookbook.groceries)
+  @problems = restocked.problems
+    + near_misses.problems(@lines, cookbook.filed)
+    + @shop.problems(cookbook.groceries)
 }
 
 fn Plan.menu(self) -> Map<Text, List<Dish>> { meals.menu(@lines) }
@@ -290,14 +295,22 @@ fn message(text: Str, source: Source = :message) -> PageLine {
   PageLine { entry: Entry("{message_start}{text}"), source }
 }
 
+pub fn Plan.rows(self) -> List<Row> { shopping.rows(@needs, @shop.groceries().things) }
+
+// A thing is named once, however many rows it has.
+fn names_of(rows: [Row]) -> Text {
+  var named = Set<Size>()
+  rows.filter(row => row.thing.map(at => named.add(at)) else true).map(row => row.name).join(", ")
+}
+
 fn Plan.computed_lines(self) -> List<PageLine> {
-  rows = shopping.rows(@needs)
+  rows = @rows()
   var page = (@notices.keys() + @problems).map(text => message(text))
 
   // Deleted rows stay in sight, or something could be missing from the list with no way to tell.
   left_off = rows.filter(row => row.status is :left_off)
   if not left_off.is_empty() {
-    names = left_off.map(row => row.name).join(", ")
+    names = names_of(left_off)
     source = Source.left_off(left_off.flat_map(row => row.portions))
     page.push(message("left off the list: {names}. Delete this line to undo that.", source))
   }

@@ -116,6 +116,9 @@ pub fn Ingredient.has_no_number(self) -> Bool {
   @unit is :unmeasured and not unicode.words(@name).any(word => starts_with_number(word))
 }
 
+// Whether it has a number that can't be added up, as "2-3 carrots" does.
+pub fn Ingredient.has_own_words(self) -> Bool { @unit is :unmeasured and not @has_no_number() }
+
 pub fn Ingredient.product(self) -> Product {
   Product { name: without_plural(unicode.name_key(@name)), unit: @unit }
 }

@@ -106,7 +106,7 @@ pub fn adopt(latest: Plan?, saved: Save, read_recipes: fn([Text]) -> Cookbook) -
   var plan = latest else Plan { uses_crlf: saved.uses_crlf }
   earlier_ids = Set.of(plan.lines.map(line => line.id))
   first_new_id = plan.next_id
-  row_words = Set.of(shopping.rows(plan.needs).map(row => row.words))
+  row_words = Set.of(plan.rows().map(row => row.words))
   typed = saved.entries.filter(entry => not is_message(entry) and not row_words.has(entry.words))
   change = Edit {
     revision: none,
@@ -151,7 +151,7 @@ fn reclaim_rows(edit plan: Plan, earlier_ids: Set<Size>, first_new_id: Size) {
 
   claim plan.follows(old plan) and identical(plan.notices, old plan.notices)
 
-  rows = Map.of(shopping.rows(plan.needs), row => (row.words, row.portions))
+  rows = Map.of(plan.rows(), row => (row.words, row.portions))
   var marks = Map<Size, Mark>()
   for line in plan.lines.filter(line => not earlier_ids.has(line.id) and line.entry.is_checked()) {
     invariant every id, _ in marks { id >= first_new_id }

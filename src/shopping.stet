@@ -1,7 +1,11 @@
 // The computed part of the shopping list: what the meals need, and the rows that show it.
 import printf
+import unicode
 import ./amounts { Amount }
+import ./catalog { Catalog }
+import ./groceries { GroceryFile, Thing }
 import ./meals { Dish, MealId }
+import ./measures { Measure }
 import ./portions { Allotment, Portion, Status }
 import ./recipes { Ingredient, Product }
 
@@ -13,11 +17,12 @@ pub data Need {
   portions: List<Portion>,
 }
 
-// What the recipes' folder holds, by the recipes' keys.
+// What the recipes' folder holds, by the recipes' keys, and what groceries.txt does.
 pub data Cookbook {
   readings: Map<Text, Reading> = Map(),  // of those on the menu
   names: Map<Text, List<Text>> = Map(),  // of their files, of which the first is read
   filed: Set<Text> = Set(),              // all that have a file
+  groceries: GroceryFile = :missing,
 }
 
 pub fn Cookbook.get(self, key: Str) -> read Reading? { @readings.get(key) }
@@ -390,49 +395,91 @@ fn problem_with(title: Str, reading: Reading?, is_listed: Bool) -> Text? {
   "{problem}, so {outcome}."
 }
 
-// All the portions of one product that have one status.
-pub data Row { name: Text, words: Text, status: Status, portions: List<Portion> }
+// All the portions of one product that have one status. `thing` is its position in groceries.txt.
+pub data Row { name: Text, words: Text, status: Status, portions: List<Portion>, thing: Size? }
 
-data Share { need: Need, portions: List<Portion> }
+// A thing's product has its first name, and the smallest of the units that add up.
+data RowKey { product: Product, thing: Size?, status: Status }
+
+data Share { need: read Need, portions: List<Portion>, measure: Measure }
 
 // The rows are in alphabetical order, so that none moves when it's checked off or a meal changes.
-pub fn rows(needs: [Need]) -> List<Row> {
-  var groups = Map<(Product, Status), List<Share>>()
+pub fn rows(needs: [Need], things: [Thing]) -> List<Row> {
+  catalog = Catalog(things)
+  var groups = Map<RowKey, List<Share>>()
   for need in needs {
+    found = catalog.find(need.ingredient)
+    (unit, factor) = (found?.unit else need.ingredient.unit, found?.factor else 1)
+    product = match found?.thing {
+      some(at) => Product { name: unicode.name_key(things[at].name), unit: measures.smallest(unit) }
+      none => need.ingredient.product()
+    }
+
     for status, portions in need.portions.group_by(portion => portion.status) {
-      groups.get_or_insert((need.ingredient.product(), status), []).push(Share { need, portions })
+      measure = Measure { unit, amount: amount_of(portions) * factor }
+      key = RowKey { product, thing: found?.thing, status }
+      groups.get_or_insert(key, []).push(Share { need, portions, measure })
     }
   }
 
   groups.keys()
-    .sorted_by(((product, status)) => (product.name, Int(product.unit), Int(status)))
-    .map(key => row(groups[key], key.0.unit, key.1))
+    .sorted_by(key => (key.product.name, Int(key.product.unit), Int(key.status)))
+    .map(key => row(key, groups[key], things))
 }
 
 fn amount_of(portions: [Portion]) -> i128 { portions.sum(portion => i128(portion.amount)) }
 
-fn row(shares: [Share], unit: recipes.Unit, status: Status) -> Row {
-  portions = shares.flat_map(share => share.portions)
-  amount = amount_of(portions)
+fn row(key: RowKey, shares: [Share], things: [Thing]) -> Row {
+  (name, total) = match key.thing {
+    some(at) => (things[at].name, total_of_thing(shares, things[at]))
+    none => name_and_total(shares)
+  }
+
+  Row {
+    name,
+    words: "{total} (for {titles(shares).join(", ")})",
+    status: key.status,
+    portions: shares.flat_map(share => share.portions),
+    thing: key.thing,
+  }
+}
+
+fn total_of_thing(shares: [Share], thing: Thing) -> Text {
+  parts = measures.total(shares.map(share => share.measure))
+  match parts[0].unit {
+    :unmeasured => thing.name
+    :count if parts[0].amount <= amounts.one => measures.describe(thing.singular(), parts)
+    else => measures.describe(thing.name, parts)
+  }
+}
+
+// Both are in the recipes' own words.
+fn name_and_total(shares: [Share]) -> (Text, Text) {
+  amount = shares.sum(share => share.measure.amount)
 
   // Of "onion" and "onions", the longer is the plural.
   names = shares.map(share => share.need.ingredient.name).sorted_by(name => name.size)
   name = if amount > amounts.one { names[names.size - 1] } else { names[0] }
 
-  has_no_number = shares[0].need.ingredient.has_no_number()
-  titles = shares.map(share => {
-    batches = amount_of(share.portions)
-    shows_batches = has_no_number and batches != amounts.one
-    if shows_batches {
-      "{share.need.title} x{amounts.as_fraction(batches)}"
-    } else {
-      share.need.title
-    }
-  })
-
   // A row reads as a total, so a number that can't be multiplied says how often it's needed.
-  is_repeated = unit is :unmeasured and not has_no_number and amount != amounts.one
+  first = shares[0].need.ingredient
+  is_repeated = first.has_own_words() and amount != amounts.one
   times = if is_repeated { "{amounts.as_fraction(amount)} x " } else { "" }
-  words = "{times}{recipes.describe(name, unit, amount)} (for {titles.join(", ")})"
-  Row { name, words, status, portions }
+  (name, "{times}{recipes.describe(name, first.unit, amount)}")
+}
+
+// Names each recipe once. One that has "salt" and "salt, to taste" needs salt once for each batch.
+fn titles(shares: [Share]) -> List<Text> {
+  var largest = Map<Text, Size>()
+  for at, share in shares {
+    edit best = largest.get_or_insert(share.need.recipe, at)
+    if share.measure.amount > shares[best].measure.amount { best = at }
+  }
+
+  has_no_number = shares[0].need.ingredient.has_no_number()
+  largest.map((_, at) => {
+    (title, batches) = (shares[at].need.title, shares[at].measure.amount)
+    shows_batches = has_no_number and batches != amounts.one
+    if shows_batches { "{title} x{amounts.as_fraction(batches)}" } else { title }
+  })
 }

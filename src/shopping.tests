@@ -13,7 +13,9 @@ fn restocked(needs: [Need], meal_lines: Str, book: Map<Text, Reading> = cookbook
   restock(needs, meals.menu(numbered(meal_lines)), Cookbook { readings: book }, edit next_id)
 }
 
-fn Restocked.listed(self) -> Text { (rows(@needs).map(row => row.words) + @problems).join("|") }
+fn Restocked.listed(self) -> Text {
+  (rows(@needs, []).map(row => row.words) + @problems).join("|")
+}
 
 fn listed(meal_lines: Str) -> Text { restocked([], meal_lines).listed() }
 
@@ -86,3 +88,24 @@ test "an amount that can't be added up says how many times it's needed" {
   times = soups * in_soup + in_stew
   expect row.cut_text(" (for ").0 == if times == 1 { words } else { "{times} x {words}" }
 }
+
+fn with_things(meal_lines: Str, soup: Str) -> Text {
+  book: Map<Text, Reading> = Map.of_pairs([("soup", :ingredients(recipes.parse(soup)))])
+  things = groceries.parse("- peas = pea\n- salt\n- pears\n- rice = rice kg").things
+  rows(restocked([], meal_lines, book).needs, things).map(row => row.words).join("|")
+}
+
+test with_things {
+  "Mon: Soup", "- 1/2 peas, split"              => "1/2 pea (for Soup)"
+  "Mon: Soup", "- 1 pea\n- 1/2 pea, split"      => "1 1/2 peas (for Soup)"
+  "Mon: Soup", "- 1 can pea\n- 1 pear"          => "1 pears (for Soup)|1 can peas (for Soup)"
+  "Mon: Soup", "- 1 tsp salt\n- Salt, to taste" => "salt (for Soup)|1 tsp salt (for Soup)"
+  "Mon: Soup", "- salt\n- salt, to taste"       => "salt (for Soup)"
+  "Mon: Soup x1/3", "- salt\n- salt, to taste"  => "salt (for Soup x1/3)"
+  "Mon: Soup x2", "- salt, 1-2 tsp"             => "2 x salt, 1-2 tsp (for Soup)"
+  "Mon: Soup", "- 2 rice kg\n- 500 g rice"      => "2.5 kg rice (for Soup)"
+  "Mon: Soup", "- 1 cup rice\n- 1 oz rice"      => "1 cup rice (for Soup)|1 oz rice (for Soup)"
+}
+
+expect with_things("Mon: Soup", "- 999999999999999 cups rice\n- 1 tsp rice")
+  == "999999999999999 cups 1 tsp rice (for Soup)"

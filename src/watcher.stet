@@ -1,9 +1,10 @@
-// Settles the plan whenever inotify reports a change to it or to a recipe.
+// Settles the plan whenever inotify reports a change to it, to a recipe or to groceries.txt.
 import file_watch { TreeWatch }
 import system
 import tasks
 import unix { Change }
 import ./cookbook
+import ./groceries
 import ./keeper { Keeper }
 import ./plan_file { CannotSwap }
 
@@ -61,7 +62,9 @@ fn try_to_settle(edit keeper: Keeper) -> Text? {
 }
 
 fn is_unrelated(path: [u8], plan_name: Str) -> Bool {
-  path != plan_name.bytes and path.cut('/').0 != cookbook.folder_name.bytes
+  path != plan_name.bytes
+    and path != groceries.file_name.bytes
+    and path.cut('/').0 != cookbook.folder_name.bytes
 }
 
 // Returns false if nothing changed in time.
