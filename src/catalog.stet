@@ -8,7 +8,7 @@ import ./recipes { Ingredient, Unit }
 data Name { thing: Size, length: Size, unit: Unit, factor: Int }
 
 pub type Catalog {
-  things: [Thing],
+  pub readonly things: [Thing],
   names: Map<Text, Name> = Map(),    // by key
   phrases: Map<Text, Name> = Map(),  // by the key of their words alone
   phrase_sizes: Set<Size> = Set(),   // in words

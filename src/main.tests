@@ -606,3 +606,36 @@ test "a thing that's left off in two units is named once" with scenarios {
 fn left_off(names: Str) -> Text {
   "> Watcher: left off the list: {names}. Delete this line to undo that."
 }
+
+const beef_at_home = "> Watcher: should be at home: beef."
+
+test "things at home get one message, which changes nothing if it's deleted" with scenarios {
+  with_plan("Mon: Pie", () => {
+    retype("[ ] 500 g beef (for Pie)\n- [ ] 2 onions (for Pie)", "[x] 500 g beef (for Pie)")
+    before = list()
+    put(groceries_file, "# At home\n- Onions\n- leeks\n- beef")
+    retype("{list()}\n", "")
+    expect list() == "> Watcher: should be at home: beef, Onions."
+    put(groceries_file, "")
+    expect list() == before
+  })
+}
+
+test "a new week clears a check that's hidden at home, unless it's from an old copy"
+    with scenarios {
+  with_plan("Mon: Pie", () => {
+    retype("[ ]", "[x]")
+    put(groceries_file, "# At home\n- beef")
+    expect list() == "{beef_at_home}|- [x] 2 onions (for Pie)"
+    new_week = without_section(opened())
+    is_old = each(true, false)
+    if is_old { put(groceries_file, "") }
+    put(plan, new_week)
+    put(groceries_file, "")
+    expect list() == if is_old { open_pie.replace("[ ] 500", "[x] 500") } else { open_pie }
+  })
+}
+
+fn without_section(text: Str) -> Text {
+  "{text.cut_text("## Shopping").0}Revision {text.split_text("Revision ")[1]}"
+}

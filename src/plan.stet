@@ -122,7 +122,12 @@ pub proof fn ids_keep_their_meaning(base: Plan, latest: Plan) {
 // A line of the file, and what it stands for.
 pub data PageLine { entry: Entry, source: Source }
 
-pub type Source = handwritten(Size) | row(List<Portion>) | left_off(List<Portion>) | message
+pub type Source =
+  | handwritten(Size)
+  | row(List<Portion>)
+  | left_off(List<Portion>)
+  | message
+  | at_home(List<Portion>)
 
 const message_start = "> Watcher: "
 
@@ -304,8 +309,15 @@ fn names_of(rows: [Row]) -> Text {
 }
 
 fn Plan.computed_lines(self) -> List<PageLine> {
-  rows = @rows()
+  var rows = @rows()
   var page = (@notices.keys() + @problems).map(text => message(text))
+
+  at_home = rows.filter(row => row.location is :at_home)
+  rows.retain(row => row.location is not :at_home)
+  if not at_home.is_empty() {
+    source = Source.at_home(at_home.flat_map(row => row.portions))
+    page.push(message("should be at home: {names_of(at_home)}.", source))
+  }
 
   // Deleted rows stay in sight, or something could be missing from the list with no way to tell.
   left_off = rows.filter(row => row.status is :left_off)

@@ -30,10 +30,11 @@ pub fn apply(
     }
   }
 
-  // An amount that its copy didn't show is checked just as it was, or is new and open.
+  // An amount that its copy didn't show is checked just as it was, or is new and open. An old copy
+  // doesn't count as showing what's at home.
   claim every need in result.needs {
     every portion in need.portions {
-      base.page.any(line => shows(line.source, portion.id))
+      base.page.any(line => shows(line.source, portion.id, base.plan == latest))
         or shopping.is_carried_over(portion, need, latest.needs)
         or portions.is_new(portion, latest.next_id)
     }
@@ -46,7 +47,7 @@ pub fn apply(
 
   claim result.follows(latest)
 
-  changes = changes_in(saved, base)
+  changes = changes_in(saved, base, is_latest: base.plan == latest)
   var plan = copy latest
   plan.lines = lines.merge(latest.lines, changes.lines, edit plan.next_id)
   plan.mark_from(base.plan, changes.marks)
@@ -171,15 +172,17 @@ fn reclaim_rows(edit plan: Plan, earlier_ids: Set<Size>, first_new_id: Size) {
 // `marks` is by portion.
 data Changes { lines: Edit, marks: Map<Size, Mark> }
 
-spec fn shows(source: Source, id: Size) -> Bool {
-  source is :row(portions) | :left_off(portions) and portions.any(portion => portion.id == id)
+spec fn shows(source: Source, id: Size, is_latest: Bool) -> Bool {
+  if source is :at_home(_) and not is_latest { return false }
+  source is :row(portions) | :left_off(portions) | :at_home(portions)
+    and portions.any(portion => portion.id == id)
 }
 
-fn changes_in(saved: Save, base: Revision) -> Changes {
+fn changes_in(saved: Save, base: Revision, is_latest: Bool) -> Changes {
   claim every id, _ in result.lines.seen { base.plan.lines.any(line => line.id == id) }
 
   // A save can only check, uncheck or leave off the portions that its own copy showed.
-  claim every id, _ in result.marks { base.page.any(line => shows(line.source, id)) }
+  claim every id, _ in result.marks { base.page.any(line => shows(line.source, id, is_latest)) }
 
   var kept = List.filled<Entry?>(base.page.size, none), saved_lines = List<SavedLine>()
   for at, origin in compare.origins(base.page.map(line => line.entry), saved.entries) {
@@ -202,6 +205,8 @@ fn changes_in(saved: Save, base: Revision) -> Changes {
     (portions, status) = match line.source {
       :row(portions) => (portions, row_status(kept[at], starts_afresh))
       :left_off(portions) if kept[at] is none => (portions, Status.open)
+      :at_home(portions) if kept[at] is none and starts_afresh and is_latest =>
+        (portions, Status.open)
       else => continue
     }
 

@@ -3,7 +3,7 @@ import printf
 import unicode
 import ./amounts { Amount }
 import ./catalog { Catalog }
-import ./groceries { GroceryFile, Thing }
+import ./groceries { GroceryFile, Location, Thing }
 import ./meals { Dish, MealId }
 import ./measures { Measure }
 import ./portions { Allotment, Portion, Status }
@@ -396,7 +396,14 @@ fn problem_with(title: Str, reading: Reading?, is_listed: Bool) -> Text? {
 }
 
 // All the portions of one product that have one status. `thing` is its position in groceries.txt.
-pub data Row { name: Text, words: Text, status: Status, portions: List<Portion>, thing: Size? }
+pub data Row {
+  name: Text,
+  words: Text,
+  status: Status,
+  portions: List<Portion>,
+  thing: Size?,
+  location: Location,
+}
 
 // A thing's product has its first name, and the smallest of the units that add up.
 data RowKey { product: Product, thing: Size?, status: Status }
@@ -424,14 +431,15 @@ pub fn rows(needs: [Need], things: [Thing]) -> List<Row> {
 
   groups.keys()
     .sorted_by(key => (key.product.name, Int(key.product.unit), Int(key.status)))
-    .map(key => row(key, groups[key], things))
+    .map(key => row(key, groups[key], catalog))
 }
 
 fn amount_of(portions: [Portion]) -> i128 { portions.sum(portion => i128(portion.amount)) }
 
-fn row(key: RowKey, shares: [Share], things: [Thing]) -> Row {
-  (name, total) = match key.thing {
-    some(at) => (things[at].name, total_of_thing(shares, things[at]))
+fn row(key: RowKey, shares: [Share], catalog: Catalog) -> Row {
+  found = key.thing.map(at => catalog.things[at])
+  (name, total) = match found {
+    some(thing) => (thing.name, total_of_thing(shares, thing))
     none => name_and_total(shares)
   }
 
@@ -441,6 +449,7 @@ fn row(key: RowKey, shares: [Share], things: [Thing]) -> Row {
     status: key.status,
     portions: shares.flat_map(share => share.portions),
     thing: key.thing,
+    location: found?.location else catalog.location_of_unmatched(shares[0].need.ingredient),
   }
 }
 
