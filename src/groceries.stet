@@ -5,10 +5,14 @@ import ./recipes
 
 pub const file_name = "groceries.txt"
 
-pub data Aisle { key: Text, title: Text }
-
-// An aisle is given by its key.
+// An aisle is known by its title in lower case.
 pub type Location = aisle(Text) | other | at_home
+
+pub data Aisle { location: Location, title: Text }
+
+pub const other = Aisle { location: :other, title: "Other" }
+
+pub fn Aisle.heading(self) -> Text { "### {@title}" }
 
 pub data Thing { name: Text, later_names: List<Text>, location: Location }
 
@@ -60,7 +64,7 @@ pub fn parse(text: Str) -> Groceries {
     if line.trim_start().starts_with("#") {
       location = location_under(line)
       if location is :aisle(aisle) and not aisles.has(aisle) {
-        aisles[aisle] = Aisle { key: aisle, title: tidied(line.trim_chars(ascii_set("#: \t"))) }
+        aisles[aisle] = Aisle { location, title: tidied(line.trim_chars(ascii_set("#: \t"))) }
       }
     } else if recipes.item_in(line) is some(item) {
       var names = item.split('=').map(name => tidied(name)).filter(name => name != "")

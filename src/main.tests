@@ -24,8 +24,10 @@ fn at_home(scene: fn()) {
 fn opened() -> Text { read_file(plan) else panic("the plan is there") }
 
 // The plan from its shopping heading to its revision line, with "|" for a line break.
-fn list() -> Text {
-  opened().split_text("## Shopping\n")[1].split_text("\n\nRevision ")[0].replace("\n", "|")
+fn list() -> Text { list_in(opened()) }
+
+fn list_in(text: Str) -> Text {
+  text.split_text("## Shopping\n")[1].split_text("\n\nRevision ")[0].replace("\n", "|")
 }
 
 fn settle() -> Text {
@@ -638,4 +640,123 @@ test "a new week clears a check that's hidden at home, unless it's from an old c
 
 fn without_section(text: Str) -> Text {
   "{text.cut_text("## Shopping").0}Revision {text.split_text("Revision ")[1]}"
+}
+
+const shop = """
+  # Produce
+  - onions = onion = medium onion
+  - garlic = garlic clove
+  - carrots
+  # Meat
+  - beef = ground beef
+  # Dairy
+  - sour cream
+  # At home
+  - salt
+  """
+
+const dip = """
+  - 1/2 cup sour cream
+  - 2 tbsp sour cream, to serve
+  - 1 1/2 tsp sour cream
+  - 50 g sour cream
+  - 3 cloves garlic, minced
+  - 4 garlic cloves
+  - 2-3 carrots, peeled
+  - 2 boneless, skinless thighs
+  - 1 tsp cumin
+  - 1 tbsp cumin
+  - 1-2 tsp salt
+  """
+
+const chili = "- 1 lb ground beef\n- 1 onion, diced\n- 1 tsp salt\n- 1 can beans, drained"
+const tacos = "- 12 oz beef\n- 2 Medium Onions, finely chopped\n- 1 red onion\n- salt, to taste"
+
+fn at_the_shop(text: Str, scene: fn(), has_groceries: Bool = true) {
+  files: [(Str, [u8])] = [
+    (plan, text),
+    ("home/recipes/chili.txt", chili),
+    ("home/recipes/tacos.txt", tacos),
+    ("home/recipes/dip.txt", dip),
+  ]
+  scenarios.run(main, autostart: false, files: files, () => {
+    if has_groceries { write_file(groceries_file, shop) }
+    _ = settle()
+    scene()
+  })
+}
+
+const both_meals = "Mon: Chili\nTue: Tacos"
+const salt_at_home = "> Watcher: should be at home: salt."
+const all_produce = "### Produce|- [ ] 3 onions (for Chili, Tacos)"
+const all_meat = "### Meat|- [ ] 1 lb 12 oz beef (for Chili, Tacos)"
+const chili_other = "### Other|- [ ] 1 can beans, drained (for Chili)"
+const all_other = "{chili_other}|- [ ] 1 red onion (for Tacos)"
+const whole_list = "{salt_at_home}|{all_produce}|{all_meat}|{all_other}"
+
+test "each thing has one row under its aisle, and a check stays with its meal" with scenarios {
+  at_the_shop(both_meals, () => {
+    expect list() == whole_list
+    retype("[ ] 1 lb", "[x] 1 lb")
+    retype("Tue: Tacos\n", "")
+    expect list()
+      == "{salt_at_home}|### Produce|- [ ] 1 onion (for Chili)"
+        + "|### Meat|- [x] 1 lb beef (for Chili)|{chili_other}"
+  })
+}
+
+test "a thing's units add up if they convert, and other lines keep their words" with scenarios {
+  at_the_shop("Mon: Dip", () => {
+    expect list()
+      == "### Produce|- [ ] 2-3 carrots, peeled (for Dip)|- [ ] 7 cloves garlic (for Dip)"
+        + "|### Dairy|- [ ] 50 g sour cream (for Dip)|- [ ] 10 tbsp 1 1/2 tsp sour cream (for Dip)"
+        + "|### Other|- [ ] 1-2 tsp salt (for Dip)|- [ ] 2 boneless, skinless thighs (for Dip)"
+        + "|- [ ] 1 tsp cumin (for Dip)|- [ ] 1 tbsp cumin (for Dip)"
+    retype("Mon: Dip", "Mon: Dip x2")
+    expect list().contains(
+      "### Dairy|- [ ] 100 g sour cream (for Dip)|- [ ] 1 cup 5 tbsp sour cream (for Dip)|### Other"
+    )
+  })
+}
+
+test "a copy from before groceries.txt acts on just the amounts of its own rows" with scenarios {
+  at_the_shop(both_meals, () => {
+    saved =
+      opened().replace("[ ] 1 onion,", "[x] 1 onion,").replace("- [ ] 12 oz beef (for Tacos)\n", "")
+    put(groceries_file, shop)
+    put(plan, saved)
+    expect list()
+      == "{salt_at_home}|{left_off("beef")}"
+        + "|### Produce|- [x] 1 onion (for Chili)|- [ ] 2 onions (for Tacos)"
+        + "|### Meat|- [ ] 1 lb beef (for Chili)|{all_other}"
+    remove_file(groceries_file)
+    expect list_in(settle()) == "{left_off("beef")}|{list_in(saved)}"
+  }, has_groceries: false)
+}
+
+test "a thing that moves home and back keeps its check, until a new week" with scenarios {
+  at_the_shop(both_meals, () => {
+    retype("[ ] 1 lb", "[x] 1 lb")
+    checked = list()
+    beef = "\n- beef = ground beef"
+    put(groceries_file, shop.replace(beef, "") + beef)
+    expect list() == "> Watcher: should be at home: beef, salt.|{all_produce}|{all_other}"
+    put(groceries_file, shop)
+    expect list() == checked
+    put(plan, without_section(opened()))
+    expect list() == whole_list
+  })
+}
+
+test "a mistake in groceries.txt gets a message, and leaves the rows alone" with scenarios {
+  at_the_shop(both_meals, () => {
+    put(groceries_file, shop.replace("# Meat", "# Meat\n- shallots = onion"))
+    expect list()
+      == "> Watcher: onion is on more than one line of groceries.txt, so the first is used."
+        + "|{whole_list}"
+    put(groceries_file, shop)
+    expect list() == whole_list
+    write_file(groceries_file, [0xff, 0xfe])
+    expect list_in(settle()) == "{unusable} the last usable one applies.|{whole_list}"
+  })
 }

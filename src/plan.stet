@@ -1,7 +1,7 @@
 // One version of the plan, and the page that shows it.
 import bytes { Bytes }
 import ./entry { Entry }
-import ./groceries { Shop }
+import ./groceries { Aisle, Location, Shop }
 import ./lines { Line }
 import ./meals { Dish }
 import ./near_misses
@@ -128,6 +128,7 @@ pub type Source =
   | left_off(List<Portion>)
   | message
   | at_home(List<Portion>)
+  | heading(Location)
 
 const message_start = "> Watcher: "
 
@@ -290,10 +291,43 @@ fn Plan.append(edit self, text: Str) {
 
 // The handwritten lines, with the watcher's own just below the first shopping heading.
 pub fn Plan.page(self) -> List<PageLine> {
-  handwritten = @lines.map(line => PageLine { entry: line.entry, source: :handwritten(line.id) })
-  heading = @lines.find_where(line => line.entry.is_shopping_heading())
-  split = heading.map(at => at + 1) else @lines.size
-  handwritten[..split] + @computed_lines() + handwritten[split..]
+  rows = @rows()
+  listed = rows.filter(row => row.location is not :at_home and row.status is not :left_off)
+  aisles = @aisles_in_use(listed)
+
+  // The page is sorted by rank. An aisle's is its position, and what has no aisle comes last.
+  var ranks = Map<Location, Int>()
+  var ranked = @messages(rows).map(line => (message_rank, line))
+  for at, aisle in aisles {
+    ranks[aisle.location] = at
+    ranked.push((at, PageLine { entry: Entry(aisle.heading()), source: :heading(aisle.location) }))
+  }
+
+  ranked += listed.map(row => (ranks.get(row.location) else aisles.size, row_line(row)))
+
+  top = @lines.find_where(line => line.entry.is_shopping_heading()) else @lines.size
+  for at, line in @lines {
+    rank = if at <= top { top_rank } else { aisles.size }
+    ranked.push((rank, PageLine { entry: line.entry, source: :handwritten(line.id) }))
+  }
+
+  ranked.sort_by(((rank, _)) => rank)
+  ranked.map(((_, line)) => line)
+}
+
+const top_rank = -2
+const message_rank = -1
+
+fn Plan.aisles_in_use(self, listed: [Row]) -> List<Aisle> {
+  in_use = Set.of(listed.map(row => row.location))
+  var aisles = @shop.groceries().aisles.filter(aisle => in_use.has(aisle.location))
+  if not aisles.is_empty() { aisles.push(groceries.other) }
+  aisles
+}
+
+fn row_line(row: Row) -> PageLine {
+  checkbox = if row.status is :checked { "[x]" } else { "[ ]" }
+  PageLine { entry: Entry("- {checkbox} {row.words}"), source: :row(row.portions) }
 }
 
 fn message(text: Str, source: Source = :message) -> PageLine {
@@ -308,33 +342,21 @@ fn names_of(rows: [Row]) -> Text {
   rows.filter(row => row.thing.map(at => named.add(at)) else true).map(row => row.name).join(", ")
 }
 
-fn Plan.computed_lines(self) -> List<PageLine> {
-  var rows = @rows()
+fn Plan.messages(self, rows: [Row]) -> List<PageLine> {
   var page = (@notices.keys() + @problems).map(text => message(text))
 
   at_home = rows.filter(row => row.location is :at_home)
-  rows.retain(row => row.location is not :at_home)
   if not at_home.is_empty() {
     source = Source.at_home(at_home.flat_map(row => row.portions))
     page.push(message("should be at home: {names_of(at_home)}.", source))
   }
 
   // Deleted rows stay in sight, or something could be missing from the list with no way to tell.
-  left_off = rows.filter(row => row.status is :left_off)
+  left_off = rows.filter(row => row.status is :left_off and row.location is not :at_home)
   if not left_off.is_empty() {
     names = names_of(left_off)
     source = Source.left_off(left_off.flat_map(row => row.portions))
     page.push(message("left off the list: {names}. Delete this line to undo that.", source))
-  }
-
-  for row in rows {
-    checkbox = match row.status {
-      :checked => "[x]"
-      :open => "[ ]"
-      :left_off => continue
-    }
-
-    page.push(PageLine { entry: Entry("- {checkbox} {row.words}"), source: :row(row.portions) })
   }
 
   page

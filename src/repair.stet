@@ -197,7 +197,7 @@ fn changes_in(saved: Save, base: Revision, is_latest: Bool) -> Changes {
   }
 
   // Deleting the whole section, heading and all, starts the list afresh.
-  starts_afresh = not saved.entries.any(entry => entry.is_shopping_heading())
+  starts_afresh = not saved_lines.any(line => line.entry.is_shopping_heading())
   if starts_afresh { restore_heading(edit saved_lines, base.plan.lines) }
 
   var marks = Map<Size, Mark>()
