@@ -1,6 +1,7 @@
 // Works out which lines of a save are the lines that its copy started with.
 import diff
 import ./entry { Entry }
+import ./groceries { Location }
 
 // Returns, for each line of `after`, its position in `before`, or none if it's new. A line that was
 // moved or checked off is still the same line. One that was reworded is a new one.
@@ -19,14 +20,22 @@ pub fn origins(before: [Entry], after: [Entry]) -> List<Size?> {
 
 // A line that one of two copies added. Only a meal has captions: the one that it's under, and the
 // one that it was typed under.
-pub data Added { entry: Entry, under: Text?, typed_under: Text? }
+pub data Added { entry: Entry, under: Text?, typed_under: Text?, location: Location }
 
 // Returns, for each line of `typed`, the position of a line of `others` that means the same. That's
 // one with the same words, wherever it is, except that a meal has to be a meal of the same week.
 pub fn twins(others: [Added], typed: [Added]) -> List<Size?> {
   var found = List.filled<Size?>(typed.size, none)
 
-  // A line is paired with one that's checked as it is, if there is one.
+  // A line is paired with one that's checked as it is, if there is one, and first in its own aisle.
+  if others.any(line => line.location is not :other) {
+    pair_leftovers(
+      others.map(line => (line.entry.words, line.under, line.entry.is_checked(), line.location)),
+      typed.map(line => (line.entry.words, line.under, line.entry.is_checked(), line.location)),
+      edit found,
+    )
+  }
+
   pair_leftovers(
     others.map(line => (line.entry.words, line.under, line.entry.is_checked())),
     typed.map(line => (line.entry.words, line.under, line.entry.is_checked())),

@@ -1,5 +1,6 @@
 // A plan and its history in memory, for tests of what saves do to it.
 import ./entry { Entry }
+import ./groceries { GroceryFile }
 import ./lines { Line }
 import ./recipes
 import ./repair
@@ -8,8 +9,8 @@ import ./save
 import ./shopping { Cookbook, Reading }
 import ./plan { Plan }
 
-fn filed(readings: Map<Text, Reading>) -> Cookbook {
-  Cookbook { readings, filed: Set.of(readings.keys()) }
+fn filed(readings: Map<Text, Reading>, shop: GroceryFile) -> Cookbook {
+  Cookbook { readings, filed: Set.of(readings.keys()), groceries: shop }
 }
 
 fn first_recipes() -> Map<Text, Reading> {
@@ -26,11 +27,16 @@ pub fn numbered(text: Str) -> List<Line> {
   List.filled_by(parts.size, id => Line { id, entry: Entry(parts[id]), typed_on: none })
 }
 
-pub type Kitchen { pub revisions: List<Revision>, pub book: Map<Text, Reading> }
+pub type Kitchen {
+  pub revisions: List<Revision>,
+  pub book: Map<Text, Reading>,
+  pub shop: GroceryFile,
+}
 
-pub fn Kitchen.new(text: Str) -> Kitchen {
-  plan = repair.adopt(none, save.parse(text) else panic("it's text"), _ => filed(first_recipes()))
-  Kitchen { revisions: [Revision(none, plan, text)], book: first_recipes() }
+pub fn Kitchen.new(text: Str, shop: GroceryFile = :missing) -> Kitchen {
+  plan =
+    repair.adopt(none, save.parse(text) else panic("it's text"), _ => filed(first_recipes(), shop))
+  Kitchen { revisions: [Revision(none, plan, text)], book: first_recipes(), shop }
 }
 
 pub fn Kitchen.latest(self) -> Revision { @revisions[@revisions.size - 1] }
@@ -62,18 +68,23 @@ fn Kitchen.base_of(self, text: Str) -> Revision? {
 pub fn Kitchen.merge(edit self, text: Str) {
   saved = save.parse(text) else panic("it's text")
   plan = match @base_of(text) {
-    some(base) => repair.apply(@latest().plan, base, saved, _ => filed(@book))
-    none => repair.adopt(@latest().plan, saved, _ => filed(@book))
+    some(base) => repair.apply(@latest().plan, base, saved, _ => filed(@book, @shop))
+    none => repair.adopt(@latest().plan, saved, _ => filed(@book, @shop))
   }
 
   @commit(plan, text)
 }
 
-// Follows any change to the book.
+// Follows any change to the book or the shop.
 pub fn Kitchen.refresh(edit self) {
   var plan = @latest().plan
-  plan.restock(_ => filed(@book))
+  plan.restock(_ => filed(@book, @shop))
   @commit(plan, @latest().last_save)
+}
+
+pub fn Kitchen.change_groceries(edit self, text: Str) {
+  @shop = :usable(groceries.parse(text))
+  @refresh()
 }
 
 fn Kitchen.commit(edit self, plan: Plan, last_save: Str) {

@@ -5,6 +5,7 @@
 import diff
 import ./compare { Added }
 import ./entry { Entry }
+import ./groceries { Location }
 import ./outline
 
 pub data Line {
@@ -13,10 +14,11 @@ pub data Line {
   flips: Size = 0,  // how many times it has been checked or unchecked
   typed_on: u32?,  // the number of the revision that its author had open, if that's known
   typed_under: Text? = none,  // for a meal, the caption that its author had above it
+  location: Location = :other,  // the aisle that it was put under, even if that's gone
 }
 
 // A line of a save, with the id that it had in the save's own copy. It has none if it's new.
-pub data SavedLine { entry: Entry, id: Size? }
+pub data SavedLine { entry: Entry, id: Size?, location: Location = :other }
 
 // One person's save. `seen` has the lines that their copy started with, in order and by id.
 pub data Edit { revision: u32?, seen: Map<Size, Line>, saved: List<SavedLine> }
@@ -27,7 +29,7 @@ type Place = (Int, Int)
 
 // What a save says about the latest lines, by id, and the lines that it adds.
 data Findings {
-  entries: Map<Size, Entry> = Map(),
+  saved: Map<Size, SavedLine> = Map(),
   moves: Map<Size, Place> = Map(),
   additions: List<(Place, Added)> = [],
 }
@@ -85,7 +87,7 @@ pub fn merge(latest: [Line], change: Edit, edit next_id: Size) -> List<Line> {
     invariant every other in placed { holds(latest[..at], other.1) }
     invariant if had_own_ids { placed.all_distinct(other => other.1.id) }
 
-    if line.after(change, findings.entries.get(line.id)) is some(kept) {
+    if line.after(change, findings.saved.get(line.id)) is some(kept) {
       placed.push((findings.moves.get(line.id) else (at, 0), kept))
     }
   }
@@ -101,8 +103,10 @@ pub fn merge(latest: [Line], change: Edit, edit next_id: Size) -> List<Line> {
 
     invariant if had_own_ids { placed.all_distinct(other => other.1.id) }
 
-    Added { entry, typed_under, .. } = added
-    placed.push((place, Line { id: next_id, entry, typed_on: change.revision, typed_under }))
+    Added { entry, typed_under, location, .. } = added
+    placed.push(
+      (place, Line { id: next_id, entry, typed_on: change.revision, typed_under, location })
+    )
     next_id += 1
   }
 
@@ -111,22 +115,25 @@ pub fn merge(latest: [Line], change: Edit, edit next_id: Size) -> List<Line> {
 }
 
 // Returns what becomes of one of the latest lines, given how the save has it, if at all.
-fn Line.after(self, change: Edit, saved: Entry?) -> Line? {
+fn Line.after(self, change: Edit, saved: SavedLine?) -> Line? {
   seen = change.seen.get(@id) else {
     // An editor that hasn't reloaded may check off a line that it added in an earlier save. It
     // can't uncheck one, since that may be somebody else's, who has bought it.
     may_be_theirs = @typed_on is not none and @typed_on == change.revision and @flips == 0
     may_restyle = may_be_theirs and not @entry.is_checked()
-    return if may_restyle and saved is some(entry) { @styled_as(entry) } else { self }
+    return if may_restyle and saved is some(twin) { @styled_as(twin.entry) } else { self }
   }
 
   was_flipped_since = @flips != seen.flips
-  entry = saved else {
+  SavedLine { entry, location, .. } = saved else {
     is_wanted_again = was_flipped_since and not @entry.is_checked()
     return if is_wanted_again { self } else { none }
   }
 
-  if entry.style == seen.entry.style or was_flipped_since { self } else { @styled_as(entry) }
+  keeps_style = entry.style == seen.entry.style or was_flipped_since
+  var line = if keeps_style { self } else { @styled_as(entry) }
+  if location != seen.location { line.location = location }
+  line
 }
 
 fn Line.styled_as(self, saved: Entry) -> Line {
@@ -169,7 +176,8 @@ fn Cursor.new(latest: [Line], change: Edit) -> Cursor {
 
 fn Cursor.added(self, saved_at: Size) -> Added {
   under = @saved_captions[saved_at]
-  Added { entry: @change.saved[saved_at].entry, under, typed_under: under }
+  SavedLine { entry, location, .. } = @change.saved[saved_at]
+  Added { entry, under, typed_under: under, location }
 }
 
 // Pairs the lines that the save would add with those that were added since its copy was made.
@@ -189,6 +197,7 @@ fn Cursor.find_twins(edit self) {
     entry: @latest[at].entry,
     under: captions[at],
     typed_under: @latest[at].typed_under else captions[at],  // An earlier release stored none.
+    location: @latest[at].location,
   })
 
   found = compare.twins(others, wanted.map(at => @added(at)))
@@ -234,14 +243,14 @@ fn examine(latest: [Line], change: Edit) -> Findings {
       :removed(_) => continue
     }
 
-    SavedLine { entry, id } = change.saved[at]
+    line = change.saved[at]
     place = (cursor.at, at + 1)
-    if id is some(kept) and cursor.positions.has(kept) {
-      findings.entries[kept] = entry
+    if line.id is some(kept) and cursor.positions.has(kept) {
+      findings.saved[kept] = line
       if step is :added(_) { findings.moves[kept] = place }
-    } else if change.asks_for(change.saved[at]) {
+    } else if change.asks_for(line) {
       if cursor.pass_twin(at) is some(twin) {
-        findings.entries[twin] = entry
+        findings.saved[twin] = line
       } else {
         findings.additions.push((place, cursor.added(at)))
       }

@@ -760,3 +760,50 @@ test "a mistake in groceries.txt gets a message, and leaves the rows alone" with
     expect list_in(settle()) == "{unusable} the last usable one applies.|{whole_list}"
   })
 }
+
+test "an old copy's line waits under Other until its aisle is back" with scenarios {
+  at_the_shop("Mon: Chili", () => {
+    saved = opened()
+      .replace("### Produce\n- [ ] 1 onion (for Chili)\n", "")
+      .replace("[ ] 1 lb beef (for Chili)", "[x] 1 lb beef (for Chili)\n- [ ] ham")
+    put(
+      plan,
+      opened().replace("Mon: Chili", both_meals).replace("### Meat", "- [ ] apples\n### Meat"),
+    )
+    put(groceries_file, shop.replace("Meat", "Butcher"))
+    put(plan, saved)
+    start =
+      "{salt_at_home}|{left_off("onions")}|### Produce|- [ ] 2 onions (for Tacos)|- [ ] apples"
+    beef = "- [x] 1 lb beef (for Chili)|- [ ] 12 oz beef (for Tacos)"
+    expect list() == "{start}|### Butcher|{beef}|{all_other}|- [ ] ham"
+    put(groceries_file, shop)
+    expect list() == "{start}|### Meat|{beef}|- [ ] ham|{all_other}"
+  })
+}
+
+test "a typed line stays below its aisle's rows, and keeps the aisle on the list" with scenarios {
+  at_the_shop("Mon: Chili", () => {
+    put(
+      plan,
+      opened()
+        .replace("Produce\n", "Produce\n- [ ] 2 onions\n")
+        .replace("\n\nRev", "\n- [ ] carrots\n\nRev"),
+    )
+    expect list()
+      == "{salt_at_home}|### Produce|- [ ] 1 onion (for Chili)|- [ ] 2 onions"
+        + "|### Meat|- [ ] 1 lb beef (for Chili)|{chili_other}|- [ ] carrots"
+    for deleted in ["Mon: Chili\n", "### Produce\n"] {
+      retype(deleted, "")
+      expect list() == "### Produce|- [ ] 2 onions|### Other|- [ ] carrots"
+    }
+  })
+}
+
+test "a meal that moves a week takes its own amount out of a checked row" with scenarios {
+  at_the_shop("2027-01-04: Chili\n2027-01-05: Tacos", () => {
+    retype("[ ] 1 lb", "[x] 1 lb")
+    retype("2027-01-04", "2027-01-11")
+    meat = "### Meat|- [x] 12 oz beef (for Tacos)|- [ ] 1 lb beef (for Chili)"
+    expect list() == whole_list.replace(all_meat, meat)
+  })
+}

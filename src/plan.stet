@@ -303,11 +303,13 @@ pub fn Plan.page(self) -> List<PageLine> {
     ranked.push((at, PageLine { entry: Entry(aisle.heading()), source: :heading(aisle.location) }))
   }
 
-  ranked += listed.map(row => (ranks.get(row.location) else aisles.size, row_line(row)))
+  last_rank = max(aisles.size - 1, 0)
+  ranked += listed.map(row => (ranks.get(row.location) else last_rank, row_line(row)))
 
   top = @lines.find_where(line => line.entry.is_shopping_heading()) else @lines.size
   for at, line in @lines {
-    rank = if at <= top { top_rank } else { aisles.size }
+    is_above_list = at == top or (at < top and line.location is :other)
+    rank = if is_above_list { top_rank } else { ranks.get(line.location) else last_rank }
     ranked.push((rank, PageLine { entry: line.entry, source: :handwritten(line.id) }))
   }
 
@@ -319,7 +321,11 @@ const top_rank = -2
 const message_rank = -1
 
 fn Plan.aisles_in_use(self, listed: [Row]) -> List<Aisle> {
-  in_use = Set.of(listed.map(row => row.location))
+  var in_use = Set.of(listed.map(row => row.location))
+  for line in @lines {
+    if line.location is :aisle(_) and not line.entry.is_blank() { in_use.add(line.location) }
+  }
+
   var aisles = @shop.groceries().aisles.filter(aisle => in_use.has(aisle.location))
   if not aisles.is_empty() { aisles.push(groceries.other) }
   aisles

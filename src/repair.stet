@@ -1,5 +1,6 @@
 // Works out what one save changed, and applies that to the latest plan.
 import unicode
+import ./aisles
 import ./compare
 import ./entry { Entry }
 import ./lines { Edit, Line, SavedLine }
@@ -184,16 +185,11 @@ fn changes_in(saved: Save, base: Revision, is_latest: Bool) -> Changes {
   // A save can only check, uncheck or leave off the portions that its own copy showed.
   claim every id, _ in result.marks { base.page.any(line => shows(line.source, id, is_latest)) }
 
-  var kept = List.filled<Entry?>(base.page.size, none), saved_lines = List<SavedLine>()
-  for at, origin in compare.origins(base.page.map(line => line.entry), saved.entries) {
-    entry = saved.entries[at]
-    was = origin else {
-      saved_lines.push(SavedLine { entry, id: none })
-      continue
-    }
-
-    kept[was] = entry
-    if base.page[was].source is :handwritten(id) { saved_lines.push(SavedLine { entry, id }) }
+  origins = compare.origins(base.page.map(line => line.entry), saved.entries)
+  var saved_lines = aisles.handwritten(saved.entries, origins, base)
+  var kept = List.filled<Entry?>(base.page.size, none)
+  for at, origin in origins {
+    if origin is some(was) { kept[was] = saved.entries[at] }
   }
 
   // Deleting the whole section, heading and all, starts the list afresh.
@@ -253,7 +249,7 @@ fn heading_place(saved: [SavedLine], above: [Line], below: [Line]) -> Size {
     (saved.find_last_where(line => ids.has(line.id) and not line.entry.is_blank()) else -1) + 1
   var place = start
   for at in start..saved.size {
-    SavedLine { entry, id } = saved[at]
+    SavedLine { entry, id, .. } = saved[at]
     if id is not none and not entry.is_blank() { break }
     if ids.has(id) or (has_meals_above and meals.meal_in(entry) is not none) { place = at + 1 }
   }

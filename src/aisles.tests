@@ -1,0 +1,142 @@
+import ./kitchen { Kitchen }
+
+const shop = "# Produce\n- onions\n# Meat\n- beef"
+const reversed_shop = "# Meat\n- beef\n# Produce\n- onions"
+
+// The shopping section, with "|" for a line break, "#" for "### ", and one word for each row.
+fn Kitchen.section(self) -> Text {
+  @shown()
+    .replace("- [ ] 2 onions (for Chili)", "ONIONS")
+    .replace("- [ ] 500 g beef (for Chili)", "BEEF")
+    .replace("### ", "#")
+    .trim_prefix("Mon: Chili||## Shopping|")
+}
+
+// Returns the latest revision with another section.
+fn Kitchen.with_section(self, section: Str) -> Text {
+  lines = section
+    .replace("#", "### ")
+    .replace("ONIONS", "- [ ] 2 onions (for Chili)")
+    .replace("BEEF", "- [ ] 500 g beef (for Chili)")
+    .replace("|", "\n")
+  "Mon: Chili\n\n## Shopping\n{lines}\n\nRevision {@open().split_text("Revision ")[1]}"
+}
+
+const stocked_section = "#Produce|ONIONS|figs|#Meat|BEEF|ham|#Other|soap"
+
+fn stocked() -> Kitchen {
+  var kitchen = Kitchen("Mon: Chili")
+  kitchen.change_groceries(shop)
+  kitchen.save(kitchen.with_section(stocked_section))
+  kitchen
+}
+
+fn after_saving(section: Str) -> Text {
+  var kitchen = stocked()
+  kitchen.save(kitchen.with_section(section))
+  kitchen.section()
+}
+
+test "lines stay where they're typed or moved to" {
+  section = each(
+    "#Produce|ONIONS|#Meat|BEEF|figs|ham|#Other|soap",
+    "#Produce|ONIONS|soap|ham|figs|#Meat|BEEF|#Other",
+    "#Produce|ONIONS|figs|soap||#Dairy|milk|#Meat|BEEF|ham|#Other|soap|#Meat|pork",
+  )
+  expect after_saving(section) == section
+}
+
+test "deleting any of the headings changes nothing, even for lines that are typed meanwhile" {
+  typed = each(stocked_section, "#Produce|ONIONS|a|figs|b|#Meat|BEEF|c|ham|#Other|soap|d")
+  var section = copy typed
+  for heading in ["#Produce|", "#Meat|", "#Other|"] {
+    if each(true, false) { section = section.replace(heading, "") }
+  }
+
+  expect after_saving(section) == typed
+}
+
+expect after_saving("#Meat|ONIONS|ham|#Produce|figs|#Other|soap|BEEF") == stocked_section
+expect after_saving("tea|{stocked_section}") == stocked_section.replace("soap", "tea|soap")
+
+test "a save while the aisles are in another order, or gone, moves no line" {
+  var kitchen = stocked()
+  kitchen.change_groceries("")
+  kitchen.save(kitchen.with_section("BEEF|ONIONS|soap|figs|tea|ham"))
+  kitchen.change_groceries(reversed_shop)
+  expect kitchen.section() == "#Meat|BEEF|ham|#Produce|ONIONS|figs|#Other|soap|tea"
+  kitchen.change("tea", "- [x] tea")
+  kitchen.change_groceries("")
+  expect kitchen.section() == "BEEF|ONIONS|soap|figs|- [x] tea|ham"
+}
+
+test "an old copy doesn't put a line back in the aisle where it had it" {
+  var kitchen = stocked()
+  old_copy = kitchen.open()
+  kitchen.save(kitchen.with_section("#Produce|ONIONS|#Meat|BEEF|ham|figs|#Other|soap"))
+  kitchen.save(old_copy.replace("figs", "- [x] figs"))
+  expect kitchen.section() == "#Produce|ONIONS|#Meat|BEEF|ham|- [x] figs|#Other|soap"
+}
+
+test "an editor that never reloads can type the same words under two aisles" {
+  var kitchen = stocked()
+  first = kitchen.open().replace("ham", "ham\nbags")
+  for text in [first, first.replace("figs", "figs\nbags")] { kitchen.save(text) }
+  expect kitchen.section() == "#Produce|ONIONS|figs|bags|#Meat|BEEF|ham|bags|#Other|soap"
+}
+
+test "a line that's moved above the list leaves its aisle, even one that's gone" {
+  var kitchen = stocked()
+  kitchen.change_groceries(each(shop, ""))
+  kitchen.save("figs\n" + kitchen.open().replace("figs\n", ""))
+  kitchen.change_groceries(shop)
+  expect kitchen.shown().starts_with("figs|Mon")
+}
+
+test "an aisle called Shopping isn't the list's own heading" {
+  var kitchen = Kitchen("Mon: Chili")
+  kitchen.change_groceries("# Shopping\n- onions")
+  kitchen.change("\n## Shopping", "")
+  expect kitchen.section() == "#Shopping|ONIONS|#Other|BEEF"
+}
+
+test "a blank line doesn't keep an aisle on the list" {
+  var kitchen = stocked()
+  kitchen.change("ham", "")
+  kitchen.change_groceries("# Produce\n- onions\n- beef\n# Meat")
+  expect kitchen.section() == "#Produce|BEEF|ONIONS|figs|#Other||soap"
+}
+
+type Corner = produce | meat | other
+
+// The numbers pick a line, and a position in the corner.
+type Move = type_line(Corner, u8) | move_line(Corner, u8, Corner, u8) | delete(Corner, u8)
+
+test "whatever order the aisles have had, a fresh copy gets just what it saved" (
+  saves: List<(Bool, List<Move>)>,
+) {
+  var kitchen = stocked(), serial = 0
+  var corners: List<List<Text>> = [["|figs"], ["|ham"], ["|soap"]]
+  for (is_reversed, moves) in saves {
+    kitchen.change_groceries(if is_reversed { reversed_shop } else { shop })
+    for move in moves {
+      serial += 1
+      var line = "|item {serial}"
+      if move is :move_line(from, pick, _, _) | :delete(from, pick) {
+        edit lines = corners[Int(from)]
+        if not lines.is_empty() { line = lines.remove(Int(pick) % lines.size) }
+      }
+
+      if move is :move_line(_, _, to, pick) | :type_line(to, pick) {
+        edit lines = corners[Int(to)]
+        lines.insert(Int(pick) % (lines.size + 1), line)
+      }
+    }
+
+    (produce, meat) = ("#Produce|ONIONS{corners[0].join("")}", "#Meat|BEEF{corners[1].join("")}")
+    both = if is_reversed { "{meat}|{produce}" } else { "{produce}|{meat}" }
+    section = "{both}|#Other{corners[2].join("")}"
+    kitchen.save(kitchen.with_section(section))
+    expect kitchen.section() == section
+  }
+}
