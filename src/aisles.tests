@@ -1,4 +1,5 @@
 import ./kitchen { Kitchen }
+import ./repair
 
 const shop = "# Produce\n- onions\n# Meat\n- beef"
 const reversed_shop = "# Meat\n- beef\n# Produce\n- onions"
@@ -139,4 +140,35 @@ test "whatever order the aisles have had, a fresh copy gets just what it saved" 
     kitchen.save(kitchen.with_section(section))
     expect kitchen.section() == section
   }
+}
+
+test "a copy that has lost its revision line brings back no row or heading" {
+  shops: [Str] = [shop, "", "# Butcher\n- mince = beef\n# At home\n- onions"]
+  var kitchen = stocked()
+  kitchen.change_groceries(each(shops))
+  cut_short = kitchen.shown().replace("|", "\n").replace(each("## Shopping\n", "soap"), "")
+  kitchen.change_groceries(each(shops))
+  before = kitchen.section()
+  kitchen.save(cut_short)
+  expect kitchen.section() == "> Watcher: {repair.unknown_origin}|{before}"
+}
+
+test "its new lines go under their aisles, even one that's gone for now" {
+  var kitchen = stocked()
+  cut_short = kitchen.shown().replace("ham", "ham|pork").replace("|", "\n")
+  kitchen.change_groceries(each(shop, ""))
+  kitchen.save(cut_short)
+  kitchen.change_groceries(shop)
+  expect kitchen.section().ends_with("|#Meat|BEEF|ham|pork|#Other|soap")
+}
+
+test "a plan whose history was lost keeps its aisles and its own headings" {
+  var kitchen = stocked()
+  kitchen.save("### Meat\n{kitchen.open().replace("[ ] 500", "[x] 500")}### Meat\npork")
+  expect Kitchen(kitchen.open(), kitchen.shop).shown() == kitchen.shown()
+}
+
+test "a first file's own headings aren't aisles" {
+  kitchen = Kitchen("### Meat\nMon: Pie", stocked().shop)
+  expect kitchen.shown().starts_with("### Meat|Mon: Pie||## Shopping|### Meat|- [ ] 300 g beef")
 }

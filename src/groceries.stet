@@ -10,7 +10,11 @@ pub type Location = aisle(Text) | other | at_home
 
 pub data Aisle { location: Location, title: Text }
 
-pub const other = Aisle { location: :other, title: "Other" }
+// Other comes last, if there are any aisles at all.
+pub fn with_other(take aisles: List<Aisle>) -> List<Aisle> {
+  if not aisles.is_empty() { aisles.push(Aisle { location: :other, title: "Other" }) }
+  aisles
+}
 
 pub fn Aisle.heading(self) -> Text { "### {@title}" }
 
@@ -48,7 +52,7 @@ pub fn key(name: Str) -> Text {
 
 fn tidied(text: Str) -> Text { unicode.words(text).join(" ") }
 
-fn location_under(heading: Str) -> Location {
+pub fn location_under(heading: Str) -> Location {
   title = Entry(tidied(heading)).title()
   match title {
     "" | "other" => :other

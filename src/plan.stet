@@ -1,7 +1,7 @@
 // One version of the plan, and the page that shows it.
 import bytes { Bytes }
 import ./entry { Entry }
-import ./groceries { Aisle, Location, Shop }
+import ./groceries { Aisle, GroceryFile, Location, Shop }
 import ./lines { Line }
 import ./meals { Dish }
 import ./near_misses
@@ -16,6 +16,10 @@ pub data Plan {
   uses_crlf: Bool = false,
   next_id: Size = 0,  // for lines, portions and notices
   shop: Shop = Shop {},
+
+  // What changes to the shop have replaced, to know it in a save that has no revision line.
+  past_headings: Set<Text> = Set(),
+  past_rows: Set<Text> = Set(),
 }
 
 pub Plan is Bytes {
@@ -219,12 +223,35 @@ pub fn Plan.restock(edit self, read_recipes: fn([Text]) -> Cookbook) {
 
   menu = @menu()
   cookbook = read_recipes(menu.keys())
+  @follow_groceries(cookbook.groceries)
   restocked = shopping.restock(@needs, menu, cookbook, edit @next_id)
   @needs = restocked.needs
-  @shop = @shop.after(cookbook.groceries)
   @problems = restocked.problems
     + near_misses.problems(@lines, cookbook.filed)
     + @shop.problems(cookbook.groceries)
+}
+
+pub fn Plan.follow_groceries(edit self, file: GroceryFile) {
+  claim identical(self, Plan {
+    ..old self,
+    shop: @shop,
+    past_headings: @past_headings,
+    past_rows: @past_rows,
+  })
+
+  shop = @shop.after(file)
+  if shop == @shop { return }
+  earlier_rows = @row_words()
+  @past_headings.add_all(@headings())
+  @shop = shop
+  @past_rows.add_all(earlier_rows.difference(@row_words()))
+}
+
+pub fn Plan.row_words(self) -> Set<Text> { Set.of(@rows().map(row => row.words)) }
+
+// These include the headings of empty aisles.
+pub fn Plan.headings(self) -> Set<Text> {
+  Set.of(groceries.with_other(@shop.groceries().aisles).map(aisle => aisle.heading()))
 }
 
 fn Plan.menu(self) -> Map<Text, List<Dish>> { meals.menu(@lines) }
@@ -326,9 +353,7 @@ fn Plan.aisles_in_use(self, listed: [Row]) -> List<Aisle> {
     if line.location is :aisle(_) and not line.entry.is_blank() { in_use.add(line.location) }
   }
 
-  var aisles = @shop.groceries().aisles.filter(aisle => in_use.has(aisle.location))
-  if not aisles.is_empty() { aisles.push(groceries.other) }
-  aisles
+  groceries.with_other(@shop.groceries().aisles.filter(aisle => in_use.has(aisle.location)))
 }
 
 fn row_line(row: Row) -> PageLine {

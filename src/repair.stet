@@ -3,6 +3,7 @@ import unicode
 import ./aisles
 import ./compare
 import ./entry { Entry }
+import ./groceries { Location }
 import ./lines { Edit, Line, SavedLine }
 import ./meals
 import ./moving
@@ -108,20 +109,36 @@ pub fn adopt(latest: Plan?, saved: Save, read_recipes: fn([Text]) -> Cookbook) -
   var plan = latest else Plan { uses_crlf: saved.uses_crlf }
   earlier_ids = Set.of(plan.lines.map(line => line.id))
   first_new_id = plan.next_id
-  row_words = Set.of(plan.rows().map(row => row.words))
-  typed = saved.entries.filter(entry => not is_message(entry) and not row_words.has(entry.words))
-  change = Edit {
-    revision: none,
-    seen: Map(),
-    saved: typed.map(entry => SavedLine { entry, id: none }),
-  }
-
+  plan.follow_groceries(read_recipes([]).groceries)
+  change = Edit { revision: none, seen: Map(), saved: typed_lines(saved, plan) }
   plan.lines = lines.merge(plan.lines, change, edit plan.next_id)
   plan.ensure_shopping_heading()
   plan.restock(read_recipes)
   reclaim_rows(edit plan, earlier_ids, first_new_id)
   plan.notify(adoption_notices(plan, latest, saved))
   plan
+}
+
+// Returns the lines of such a save that the watcher didn't write, as far as their words can show.
+fn typed_lines(saved: Save, plan: Plan) -> List<SavedLine> {
+  (headings, row_words) = (plan.headings().union(plan.past_headings), plan.row_words())
+
+  // The aisles run from the shopping heading to Other. A copy may have lost that heading, but a
+  // family's first file has no aisles without it.
+  var is_among_aisles =
+    not plan.lines.is_empty() and not saved.entries.any(entry => entry.is_shopping_heading())
+  var typed = List<SavedLine>(), location = Location.other
+  for entry in saved.entries {
+    if is_among_aisles and headings.has(entry.words) {
+      location = groceries.location_under(entry.words)
+      is_among_aisles = location is :aisle(_)
+    } else if not is_message(entry) and not row_words.has(entry.words) {
+      typed.push(SavedLine { entry, id: none, location })
+      if entry.is_shopping_heading() { is_among_aisles = true }
+    }
+  }
+
+  typed
 }
 
 fn adoption_notices(plan: Plan, latest: Plan?, saved: Save) -> List<Text> {
@@ -163,7 +180,8 @@ fn reclaim_rows(edit plan: Plan, earlier_ids: Set<Size>, first_new_id: Size) {
     }
   }
 
-  plan.lines.retain(line => earlier_ids.has(line.id) or not rows.has(line.entry.words))
+  computed = plan.past_rows.union(Set.of(rows.keys()))
+  plan.lines.retain(line => earlier_ids.has(line.id) or not computed.has(line.entry.words))
   spec reclaimed = plan
   prove reclaimed.follows(old plan)
   plan.mark(marks)
