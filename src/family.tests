@@ -1,7 +1,10 @@
 // Three people edit the plan from copies of any age. After each save, the rules are checked on the
 // file's text alone, with none of the program's own parsing.
+import ./groceries
 import ./kitchen { Kitchen }
-import ./ledger { Dinner, Ledger, Rewrite, dinners_in, is_left_off_message }
+import ./ledger {
+  Dinner, Layout, Ledger, Rewrite, at_home_message, dinners_in, is_left_off_message,
+}
 import ./plan { Plan }
 import ./recipes
 
@@ -43,10 +46,16 @@ pub type Action =
   | reword_row(u8)
   | undo_left_off
   | delete_section
+  | add_under_aisle(u8)
+  | delete_aisle_heading(u8)
 
 pub data Turn { person: Person, actions: List<Action>, reloads: Bool }
 
-pub type Event = save(Turn) | save_without_revision_line(Turn) | change_recipe(Dinner, Rewrite)
+pub type Event =
+  | save(Turn)
+  | save_without_revision_line(Turn)
+  | change_recipe(Dinner, Rewrite)
+  | change_groceries(Layout)
 
 // `added` and `flipped` have the words of the lines that came into the plan, and of those that were
 // checked or unchecked, since the editor loaded its copy. `may_be_mine` has those that were added
@@ -69,6 +78,7 @@ fn Editor.new(text: Str, ledger: Ledger) -> Editor {
 fn is_meal(line: Str) -> Bool { line.starts_with("Mon ") }
 fn is_item(line: Str) -> Bool { line.contains("] item ") }
 fn is_row(line: Str) -> Bool { line.contains("(for ") and not is_item(line) }
+fn is_aisle(line: Str) -> Bool { line.starts_with("### ") }
 fn words(line: Str) -> Str { line.trim_prefix("- [ ] ").trim_prefix("- [x] ") }
 
 // The handwritten lines by their words, which no copy has twice.
@@ -76,14 +86,20 @@ fn handwritten(lines: [Text]) -> Map<Text, Text> {
   Map.of(lines.filter(line => is_meal(line) or is_item(line)), line => (copy words(line), line))
 }
 
-fn is_computed(line: Str) -> Bool { is_row(line) or is_left_off_message(line) }
+fn is_computed(line: Str) -> Bool {
+  is_row(line) or is_left_off_message(line) or line == at_home_message
+}
 
 // Splits off the old rows that came back as handwritten lines. The computed ones are the first
-// below the heading.
+// below each heading.
 fn split_strays(lines: [Text], ledger: Ledger) -> (List<Text>, List<Text>) {
   var others = List<Text>(), strays = List<Text>(), computed_left = 0
   for line in lines {
     if line == heading { computed_left = ledger.lines().size }
+    if is_aisle(line) {
+      computed_left = ledger.count_rows_in(line.trim_prefix("### "))
+    }
+
     if is_computed(line) { computed_left -= 1 }
     if is_computed(line) and computed_left < 0 { strays.push(line) } else { others.push(line) }
   }
@@ -145,6 +161,10 @@ fn Editor.act(edit self, action: Action, serial: Int, has_dates: Bool) {
     :delete_section => if @lines.find(heading) is some(at) {
       @lines.remove_range(at, @lines.size - 2)
     }
+    :add_under_aisle(number) => if @pick(number, is_aisle) is some(at) {
+      @lines.insert(at + 1, "- [ ] item {serial}")
+    }
+    :delete_aisle_heading(number) => if @pick(number, is_aisle) is some(at) { @lines.remove(at) }
   }
 }
 
@@ -210,6 +230,16 @@ fn check_sections(after: [Text]) {
   expect not after[at..].any(line => is_meal(line))
 }
 
+// The headings are those of the file's aisles that aren't empty, once each, and then Other.
+fn check_aisles(after: [Text], ledger: Ledger) {
+  shown = after.filter(line => is_aisle(line))
+  expect shown == ledger.aisles().map(aisle => "### {aisle}").filter(line => shown.has(line))
+  expect shown.is_empty() or (shown.size > 1 and shown.has("### Other"))
+  for at, line in after {
+    if is_aisle(line) and line != "### Other" { expect after[at + 1].starts_with("- [") }
+  }
+}
+
 fn check_amounts(after: [Text], ledger: Ledger) {
   // Every check is there, on the very amounts that it was made on, whatever meals have changed.
   expect after.filter(line => is_computed(line)) == ledger.lines()
@@ -217,7 +247,12 @@ fn check_amounts(after: [Text], ledger: Ledger) {
   // The totals of the first recipes are known without the model.
   dinners = dinners_in(after)
   if dinners.any(dinner => ledger.rewrites.has(dinner.recipe)) { return }
-  expect listed(after, "- [", "beef") + 100 * ledger.count_left_off(:beef) == dinners.sum(beef_in)
+  if ledger.layout is :beef_at_home {
+    expect after.has(at_home_message) == (dinners.sum(beef_in) > 0)
+  } else {
+    expect listed(after, "- [", "beef") + 100 * ledger.count_left_off(:beef) == dinners.sum(beef_in)
+  }
+
   expect listed(after, "- [", "onions") + ledger.count_left_off(:onions) == dinners.sum(onions_in)
 }
 
@@ -226,6 +261,14 @@ fn check_nothing_else_is_bought(editor: Editor, before: [Text], after: [Text]) {
     expect listed(after, "- [x]", ingredient)
       <= listed(before, "- [x]", ingredient) + listed(editor.lines, "- [x]", ingredient)
   }
+}
+
+// Returns the new items that are above all that's left of the aisles, and so go under Other.
+fn Editor.typed_above_aisles(self) -> List<Text> {
+  start = @loaded.find_where(line => is_aisle(line)) else return []
+  in_aisles = @loaded[start..@loaded.size - 2].map(line => copy words(line))
+  end = @lines.find_where(line => in_aisles.has(words(line))) else return []
+  @lines[..end].filter(line => is_item(line) and not handwritten(@loaded[..start]).has(words(line)))
 }
 
 fn Editor.has_moved_a_line(self) -> Bool {
@@ -292,11 +335,13 @@ pub fn Family.follow(edit self, event: Event) {
     :save(turn) => @take_turn(turn, has_revision_line: true)
     :save_without_revision_line(turn) => @take_turn(turn, has_revision_line: false)
     :change_recipe(dinner, rewrite) => @change_recipe(dinner.recipe, rewrite)
+    :change_groceries(layout) => @change_groceries(layout)
   }
 
   expect @lines().count(line => line == heading) == 1
   if @has_sections { check_sections(@lines()) }
   check_amounts(split_strays(@lines(), @ledger).0, @ledger)
+  check_aisles(@lines(), @ledger)
   check_at_rest(@kitchen)
 }
 
@@ -330,7 +375,7 @@ fn Family.save(edit self, editor: Editor) {
   has_latest = editor.loaded == @lines()
   (before, strays_before) = split_strays(@lines(), @ledger)
   @write_plan(editor.lines)
-  @ledger.follow_save(editor.ledger, editor.lines)
+  @ledger.follow_save(editor.ledger, editor.lines, has_latest)
   @ledger.follow_meals(@lines())
 
   (after, strays) = split_strays(@lines(), @ledger)
@@ -342,7 +387,10 @@ fn Family.save(edit self, editor: Editor) {
 
   // Whoever has the latest revision gets just what they saved.
   if has_latest {
-    expect handwritten(after).values() == handwritten(editor.lines).values()
+    adrift = editor.typed_above_aisles()
+    expect handwritten(after).values().filter(line => not adrift.has(line))
+      == handwritten(editor.lines).values().filter(line => not adrift.has(line))
+    expect adrift.all(line => after[after.find("### Other") else 0..].has(line))
   }
 }
 
@@ -375,6 +423,31 @@ fn Family.change_recipe(edit self, recipe: Str, rewrite: Rewrite) {
   expect handwritten(@lines()).values() == handwritten(before).values()
 }
 
+fn Kitchen.lay_out(edit self, layout: Layout) {
+  @shop = match layout.text {
+    none => :missing
+    some(_) if layout is :broken => :unusable("it isn't UTF-8 text")
+    some(text) => :usable(groceries.parse(text))
+  }
+
+  @refresh()
+}
+
+fn Family.change_groceries(edit self, layout: Layout) {
+  (before, earlier) = (@lines(), copy @kitchen)
+  @kitchen.lay_out(layout)
+  @last_write = Write { path: "groceries.txt", text: layout.text }
+  @ledger.lay_out(layout)
+  expect handwritten(@lines()) == handwritten(before)
+
+  // Changing it back gives the same list, unless that's to a broken file, which changes nothing.
+  if earlier.shop is :unusable(_) { return }
+  var undone = copy @kitchen
+  undone.shop = earlier.shop
+  undone.refresh()
+  expect undone.shown() == earlier.shown()
+}
+
 test "the rules hold whoever saves, from however old a copy" (turns: List<Turn>) {
   var family = Family()
   for turn in turns { family.follow(:save(turn)) }
@@ -388,6 +461,14 @@ test "they hold when revision lines are lost, and recipes change" (events: List<
 test "they hold when the meals have dates a week apart" (events: List<Event>) {
   var family = Family(has_dates: true)
   for event in events { family.follow(event) }
+}
+
+test "they hold when groceries.txt changes under open copies" (steps: List<(Layout?, Turn)>) {
+  var family = Family()
+  for (change, turn) in steps {
+    if change is some(layout) { family.follow(:change_groceries(layout)) }
+    family.follow(:save(turn))
+  }
 }
 
 test "losing the history leaves a plan as it was, or says that it's gone" (turns: List<Turn>) {

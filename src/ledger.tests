@@ -17,9 +17,32 @@ fn week_of(meal: Str) -> Str? { meal.cut(':').0.cut(',').1 }
 
 pub type Food = beef | leeks | onions
 
-fn Food.words(self, count: Int) -> Text {
-  if self is not :beef { return "{count} {@name}" }
-  if count < 10 { "{count * 100} g beef" } else { "{F64(count) / 10.0} kg beef" }
+fn Food.words(self, count: Int, layout: Layout) -> Text {
+  name = name_in(layout, self)
+  if self is not :beef { return "{count} {name}" }
+  if count < 10 { "{count * 100} g {name}" } else { "{F64(count) / 10.0} kg {name}" }
+}
+
+// What groceries.txt may be changed to.
+pub table Layout | text: Str?                             | aisles: Str {
+  missing        | none                                   | ""
+  produce_first  | "# Produce\n- onions\n- leeks\n# Meat\n- beef" | "Produce Meat"
+  meat_first     | "# Meat\n- minced beef = beef\n# Produce\n- onions" | "Meat Produce"
+  beef_at_home   | "# At home\n- beef\n# Roots\n- onions" | "Roots"
+  broken         | "\0"                                   | ""
+}
+
+table aisle_in(layout: Layout, food: Food) -> Str {
+  :produce_first or :meat_first | :beef   => "Meat"
+  :produce_first                | _       => "Produce"
+  :meat_first                   | :onions => "Produce"
+  :beef_at_home                 | :beef   => "At home"
+  :beef_at_home                 | :onions => "Roots"
+  _                             | _       => "Other"
+}
+
+fn name_in(layout: Layout, food: Food) -> Text {
+  if (layout, food) is (:meat_first, :beef) { "minced beef" } else { food.name }
 }
 
 // The pieces in one batch of each of the kitchen's recipes.
@@ -59,7 +82,7 @@ data Piece {
   changes: Int = 0,
 }
 
-data Row { words: Text, state: State, pieces: List<Piece> }
+data Row { words: Text, state: State, pieces: List<Piece>, aisle: Text }
 
 fn Row.line(self) -> Text { "{@state.box}{@words}" }
 
@@ -68,6 +91,17 @@ pub type Ledger {
   serial: Int = 0,
   pub readonly rewrites: Map<Text, Rewrite> = Map(),
   batches: Map<(Text, Food), Int> = Map(),  // those of the recipes on the menu
+  pub readonly layout: Layout = :missing,   // the one that applies
+  last_usable: Layout = :missing,
+}
+
+pub fn Ledger.lay_out(edit self, layout: Layout) {
+  if layout is not :missing | :broken { @last_usable = layout }
+  @layout = if layout is :missing { layout } else { @last_usable }
+}
+
+pub fn Ledger.aisles(self) -> List<Text> {
+  "{@layout.aisles} Other".words().map(aisle => copy aisle)
 }
 
 pub fn Ledger.rewrite(edit self, recipe: Str, rewrite: Rewrite) { @rewrites[recipe] = rewrite }
@@ -128,7 +162,8 @@ fn Ledger.rows(self) -> List<Row> {
       pieces = @pieces.filter(piece => piece.food == food and piece.state == state)
       titles = Set.of(pieces.map(piece => piece.recipe)).keys().join(", ")
       if not pieces.is_empty() {
-        rows.push(Row { words: "{food.words(pieces.size)} (for {titles})", state, pieces })
+        words = "{food.words(pieces.size, @layout)} (for {titles})"
+        rows.push(Row { words, state, pieces, aisle: aisle_in(@layout, food) })
       }
     }
   }
@@ -140,9 +175,22 @@ pub fn Ledger.count_left_off(self, food: Food) -> Int {
   @pieces.count(piece => piece.food == food and piece.state is :left_off)
 }
 
-fn Ledger.rows_left_off(self) -> List<Row> { @rows().filter(row => row.state is :left_off) }
+fn Ledger.rows_left_off(self) -> List<Row> {
+  @rows().filter(row => row.state is :left_off and row.aisle != "At home")
+}
 
-fn Ledger.rows_listed(self) -> List<Row> { @rows().filter(row => row.state is not :left_off) }
+fn Ledger.rows_at_home(self) -> List<Row> { @rows().filter(row => row.aisle == "At home") }
+
+fn Ledger.rows_listed(self) -> List<Row> {
+  rows = @rows().filter(row => row.state is not :left_off)
+  @aisles().flat_map(aisle => rows.filter(row => row.aisle == aisle))
+}
+
+pub fn Ledger.count_rows_in(self, aisle: Str) -> Int {
+  @rows_listed().count(row => row.aisle == aisle)
+}
+
+pub const at_home_message = "> Watcher: should be at home: beef."
 
 const left_off_start = "> Watcher: left off the list: "
 
@@ -151,16 +199,17 @@ pub fn is_left_off_message(line: Str) -> Bool { line.starts_with(left_off_start)
 // The lines that the file has to show.
 pub fn Ledger.lines(self) -> List<Text> {
   var lines = @rows_listed().map(row => row.line())
-  names = @rows_left_off().map(row => row.pieces[0].food.name).join(", ")
+  names = @rows_left_off().map(row => name_in(@layout, row.pieces[0].food)).sorted().join(", ")
   if names != "" {
     lines.insert(0, "{left_off_start}{names}. Delete this line to undo that.")
   }
 
+  if not @rows_at_home().is_empty() { lines.insert(0, at_home_message) }
   lines
 }
 
 // Takes in a save of these lines, from a copy that showed `loaded`.
-pub fn Ledger.follow_save(edit self, loaded: Ledger, lines: [Text]) {
+pub fn Ledger.follow_save(edit self, loaded: Ledger, lines: [Text], is_latest: Bool) {
   shown = loaded.lines()
   if_deleted: State = if lines.has("## Shopping") { :left_off } else { :to_buy }
   for row in loaded.rows_listed().filter(row => not lines.has(row.line())) {
@@ -172,6 +221,10 @@ pub fn Ledger.follow_save(edit self, loaded: Ledger, lines: [Text]) {
 
   if not lines.any(line => is_left_off_message(line)) {
     for row in loaded.rows_left_off() { @set_state(row, :to_buy) }
+  }
+
+  if is_latest and not lines.has("## Shopping") {
+    for row in loaded.rows_at_home() { @set_state(row, :to_buy) }
   }
 }
 
