@@ -1,6 +1,6 @@
 #!/usr/bin/env python3
 # Runs the built program, $PROGRAM, on far more than a family would have: 1,000 recipes, ten years
-# of dinners and 20,000 handwritten items.
+# of dinners, 20,000 handwritten items and 3,000 things in groceries.txt.
 import os
 import random
 import re
@@ -62,3 +62,36 @@ daily = replanned("the next ten years", dated(3650), daily)
 assert "- [x] 600 g rice (for Dish 0)" in daily and sum("moved to" in line for line in daily) == 6
 daily = replanned("every colon left out", dated(0, "{} - Dish 999"), daily)
 assert sum("isn't read as a meal" in line for line in daily) == 3650
+
+
+def lay_out(aisles):
+    Path("home/groceries.txt").write_text("# At home\n- rice\n" + "".join(
+        f"# Aisle {aisle}\n" + "".join(f"- herb {n} = spice {n}\n" for n in range(aisle, 3000, 100))
+        for aisle in aisles))
+
+
+def aisles_of_items(lines):
+    aisle, found = None, {}
+    for line in lines:
+        if line.startswith("### "):
+            aisle = line
+        elif "] item " in line:
+            found[int(line.split()[-1])] = aisle
+    return found
+
+
+# Every item is moved into an aisle, from a copy whose aisles have been reordered since.
+plain = save("the first plan again", meals + ["## Shopping"] + items + daily[-1:])
+lay_out(range(100))
+grouped = save("100 aisles", plain)
+moved = []
+for line in grouped:
+    if "] item " not in line:
+        moved.append(line)
+    if line.startswith("### Aisle "):
+        moved += items[int(line.split()[-1])::100]
+lay_out(reversed(range(100)))
+grouped = save("every item moved to an aisle", moved)
+grouped = save("everything checked in the aisles", [line.replace("[ ]", "[x]") for line in grouped])
+assert aisles_of_items(grouped) == {number: f"### Aisle {number % 100}" for number in range(20000)}
+assert sum(line.startswith("- [x]") and " herb " in line for line in grouped) == 3000

@@ -69,6 +69,17 @@ END
 head -n -2 $plan | diff expected -
 test "$(stat -c %a $plan)" = 660
 
+# groceries.txt is followed too, and one that's a named pipe doesn't hang the watcher.
+printf '# Meat\n- mince = beef\n' > home/groceries.txt
+wait_for has '- [x] 300 g mince (for Pie)'
+mkfifo pipe
+mv pipe home/groceries.txt
+wait_for grep -q "groceries.txt can't be used" $plan
+has '### Meat'
+rm home/groceries.txt
+wait_for has '- [x] 300 g beef (for Pie)'
+head -n -2 $plan | diff expected -
+
 # Neither the watcher's own write nor a save that changes nothing sets off a rewrite.
 cp $plan latest
 cat latest > $plan
