@@ -19,9 +19,31 @@ table size_of(unit: Unit) -> Int {
   else        => 1
 }
 
+// In teaspoons, in ounces, or else in the measure's own unit.
+spec fn worth(measure: Measure) -> Int {
+  match measure.unit {
+    :tablespoon => 3 * measure.amount
+    :cup => 16 * 3 * measure.amount
+    :pound => 16 * measure.amount
+    else => measure.amount
+  }
+}
+
+spec fn converts(one: Unit, other: Unit) -> Bool {
+  one == other
+    or (one is :teaspoon | :tablespoon | :cup and other is :teaspoon | :tablespoon | :cup)
+    or (one is :ounce | :pound and other is :ounce | :pound)
+}
+
+claim every one: Unit {
+  every other: Unit { (smallest(one) == smallest(other)) == converts(one, other) }
+}
+
 // Returns the sum of measures that convert. A mixed one has whole larger units first.
 pub fn total(measures: [Measure]) -> List<Measure> {
   require not measures.is_empty()
+  claim result.sum(part => worth(part)) == measures.sum(each => worth(each))
+  claim every part in result { converts(part.unit, measures[0].unit) }
 
   first = measures[0].unit
   if measures.all(each => each.unit == first) {

@@ -302,6 +302,32 @@ pub fn comes_to_rest(take plan: Plan, cookbook: Cookbook) -> Bool {
   plan == first
 }
 
+// Whatever groceries.txt is changed to, every line, amount and check stays as it was. Changing it
+// back restores all that the page is made from. This is only here to be proved.
+pub fn groceries_only_change_the_view(
+  take plan: Plan,
+  cookbook: Cookbook,
+  changed: GroceryFile,
+) -> Bool {
+  proved require plan.has_own_ids()
+  claim result
+
+  proof unfold Plan.restock
+  proof unfold shopping.is_menu_stocked
+  plan.restock(_ => cookbook)
+  first = copy plan
+  plan.restock(_ => Cookbook { ..cookbook, groceries: changed })
+  if plan.lines != first.lines or plan.needs != first.needs { return false }
+
+  plan.restock(_ => cookbook)
+  has_same_shop =
+    plan.shop.groceries() == first.shop.groceries() and plan.problems == first.problems
+  plan.lines == first.lines
+    and plan.needs == first.needs
+    and plan.notices == first.notices
+    and (has_same_shop or cookbook.groceries is :unusable(_))
+}
+
 pub fn Plan.ensure_shopping_heading(edit self) {
   claim every line in old @lines { @lines.has(line) }
   claim @follows(old self)
@@ -318,6 +344,13 @@ fn Plan.append(edit self, text: Str) {
 
 // The handwritten lines, with the watcher's own just below the first shopping heading.
 pub fn Plan.page(self) -> List<PageLine> {
+  // No handwritten line is hidden or doubled, whatever has become of its aisle.
+  claim every line in @lines {
+    result.has(PageLine { entry: line.entry, source: :handwritten(line.id) })
+  }
+
+  claim result.count(line => line.source is :handwritten(_)) == @lines.size
+
   rows = @rows()
   listed = rows.filter(row => row.location is not :at_home and row.status is not :left_off)
   aisles = @aisles_in_use(listed)
@@ -326,6 +359,8 @@ pub fn Plan.page(self) -> List<PageLine> {
   var ranks = Map<Location, Int>()
   var ranked = @messages(rows).map(line => (message_rank, line))
   for at, aisle in aisles {
+    invariant every each in ranked { each.1.source is not :handwritten(_) }
+
     ranks[aisle.location] = at
     ranked.push((at, PageLine { entry: Entry(aisle.heading()), source: :heading(aisle.location) }))
   }
@@ -334,7 +369,10 @@ pub fn Plan.page(self) -> List<PageLine> {
   ranked += listed.map(row => (ranks.get(row.location) else last_rank, row_line(row)))
 
   top = @lines.find_where(line => line.entry.is_shopping_heading()) else @lines.size
+  prove every each in ranked { each.1.source is not :handwritten(_) }
   for at, line in @lines {
+    invariant ranked.count(each => each.1.source is :handwritten(_)) == at
+
     is_above_list = at == top or (at < top and line.location is :other)
     rank = if is_above_list { top_rank } else { ranks.get(line.location) else last_rank }
     ranked.push((rank, PageLine { entry: line.entry, source: :handwritten(line.id) }))
@@ -374,6 +412,8 @@ fn names_of(rows: [Row]) -> Text {
 }
 
 fn Plan.messages(self, rows: [Row]) -> List<PageLine> {
+  claim every line in result { line.source is not :handwritten(_) }
+
   var page = (@notices.keys() + @problems).map(text => message(text))
 
   at_home = rows.filter(row => row.location is :at_home)

@@ -408,35 +408,66 @@ pub data Row {
 // A thing's product has its first name, and the smallest of the units that add up.
 data RowKey { product: Product, thing: Size?, status: Status }
 
-data Share { need: read Need, portions: List<Portion>, measure: Measure }
+data Share { key: RowKey, need: read Need, portions: List<Portion>, measure: Measure }
 
 // The rows are in alphabetical order, so that none moves when it's checked off or a meal changes.
 pub fn rows(needs: [Need], things: [Thing]) -> List<Row> {
-  catalog = Catalog(things)
-  var groups = Map<RowKey, List<Share>>()
-  for need in needs {
-    found = catalog.find(need.ingredient)
-    (unit, factor) = (found?.unit else need.ingredient.unit, found?.factor else 1)
-    product = match found?.thing {
-      some(at) => Product { name: unicode.name_key(things[at].name), unit: measures.smallest(unit) }
-      none => need.ingredient.product()
-    }
-
-    for status, portions in need.portions.group_by(portion => portion.status) {
-      measure = Measure { unit, amount: amount_of(portions) * factor }
-      key = RowKey { product, thing: found?.thing, status }
-      groups.get_or_insert(key, []).push(Share { need, portions, measure })
+  // However things are named, each amount is behind a row that's checked as it is.
+  claim every need in needs {
+    every portion in need.portions {
+      any row in result { row.status == portion.status and row.portions.has(portion) }
     }
   }
 
-  groups.keys()
-    .sorted_by(key => (key.product.name, Int(key.product.unit), Int(key.status)))
-    .map(key => row(key, groups[key], catalog))
+  catalog = Catalog(things)
+  rows_of(needs.flat_map(need => shares_of(need, catalog)), catalog)
+}
+
+fn rows_of(shares: [Share], catalog: Catalog) -> List<Row> {
+  claim every share in shares {
+    any row in result {
+      row.status == share.key.status
+        and every portion in share.portions { row.portions.has(portion) }
+    }
+  }
+
+  groups = shares.group_by(share => share.key)
+  keys = groups.keys().sorted_by(key => (key.product.name, Int(key.product.unit), Int(key.status)))
+  prove every share in shares { keys.has(share.key) and groups[share.key].has(share) }
+  keys.map(key => row(key, groups[key], catalog))
+}
+
+// Returns what a need adds to each of its rows.
+fn shares_of(need: Need, catalog: Catalog) -> List<Share> {
+  claim every portion in need.portions {
+    any share in result {
+      share.key.status == portion.status and share.portions.has(portion)
+    }
+  }
+
+  found = catalog.find(need.ingredient)
+  (unit, factor) = (found?.unit else need.ingredient.unit, found?.factor else 1)
+  product = match found?.thing {
+    some(at) => Product {
+      name: unicode.name_key(catalog.things[at].name),
+      unit: measures.smallest(unit),
+    }
+    none => need.ingredient.product()
+  }
+
+  need.portions.group_by(portion => portion.status).map((status, portions) => Share {
+    key: RowKey { product, thing: found?.thing, status },
+    need,
+    portions,
+    measure: Measure { unit, amount: amount_of(portions) * factor },
+  })
 }
 
 fn amount_of(portions: [Portion]) -> i128 { portions.sum(portion => i128(portion.amount)) }
 
 fn row(key: RowKey, shares: [Share], catalog: Catalog) -> Row {
+  claim result.status == key.status and result.portions == shares.flat_map(share => share.portions)
+
   found = key.thing.map(at => catalog.things[at])
   (name, total) = match found {
     some(thing) => (thing.name, total_of_thing(shares, thing))
