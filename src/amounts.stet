@@ -63,16 +63,14 @@ pub fn as_fraction(parts: i128) -> Text {
 
   rest = parts % one
   is_kitchen_fraction = rest > 0 and (rest * 6 % one == 0 or rest * 16 % one == 0)
-  if is_kitchen_fraction { as_ratio(parts) } else { as_decimal(parts) }
+  if is_kitchen_fraction { as_ratio(parts, one) } else { as_decimal(parts) }
 }
 
-pub fn has_exact_decimal(parts: i128) -> Bool { parts * 1000 % one == 0 }
+// Writes `parts` over `per_unit` in lowest terms, such as 1 7/12.
+pub fn as_ratio(parts: i128, per_unit: Int) -> Text {
+  require per_unit > 0, parts % per_unit > 0
 
-// Writes 1 7/12, in lowest terms.
-pub fn as_ratio(parts: i128) -> Text {
-  require parts % one > 0
-
-  (units, rest) = (parts / one, Int(parts % one))
-  part = "{rest / rest.gcd(one)}/{one / rest.gcd(one)}"
+  (units, rest) = (parts / per_unit, Int(parts % per_unit))
+  part = "{rest / rest.gcd(per_unit)}/{per_unit / rest.gcd(per_unit)}"
   if units == 0 { part } else { "{units} {part}" }
 }

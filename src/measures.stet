@@ -2,6 +2,9 @@
 import ./amounts
 import ./recipes { Unit }
 
+// A measure counts parts this small, so that any fraction of a batch is held exactly.
+pub const one = amounts.one * amounts.one
+
 pub data Measure { unit: Unit, amount: i128 }
 
 // Units convert if they have the same smallest one.
@@ -29,14 +32,14 @@ spec fn worth(measure: Measure) -> Int {
   }
 }
 
-spec fn converts(one: Unit, other: Unit) -> Bool {
-  one == other
-    or (one is :teaspoon | :tablespoon | :cup and other is :teaspoon | :tablespoon | :cup)
-    or (one is :ounce | :pound and other is :ounce | :pound)
+spec fn converts(unit: Unit, other: Unit) -> Bool {
+  unit == other
+    or (unit is :teaspoon | :tablespoon | :cup and other is :teaspoon | :tablespoon | :cup)
+    or (unit is :ounce | :pound and other is :ounce | :pound)
 }
 
-claim every one: Unit {
-  every other: Unit { (smallest(one) == smallest(other)) == converts(one, other) }
+claim every unit: Unit {
+  every other: Unit { (smallest(unit) == smallest(other)) == converts(unit, other) }
 }
 
 // Returns the sum of measures that convert. A mixed one has whole larger units first.
@@ -52,7 +55,7 @@ pub fn total(measures: [Measure]) -> List<Measure> {
 
   var rest = measures.sum(each => each.amount * size_of(each.unit)), parts = List<Measure>()
   for unit in [Unit.cup, Unit.tablespoon, Unit.pound] {
-    amount = rest / (size_of(unit) * amounts.one) * amounts.one
+    amount = rest / (size_of(unit) * one) * one
     if smallest(unit) == smallest(first) and amount > 0 {
       parts.push(Measure { unit, amount })
       rest -= amount * size_of(unit)
@@ -67,10 +70,11 @@ pub fn total(measures: [Measure]) -> List<Measure> {
 pub fn describe(name: Str, parts: [Measure]) -> Text {
   var words = copy name
   for Measure { unit, amount } in reverse parts {
-    words = if amounts.has_exact_decimal(amount) {
-      recipes.describe(words, unit, amount)
+    has_exact_decimal = amount % (one / 1000) == 0
+    words = if has_exact_decimal {
+      recipes.describe(words, unit, amount / amounts.one)
     } else {
-      quantity = "{amounts.as_ratio(amount)} {unit.word(amount)}"
+      quantity = "{amounts.as_ratio(amount, one)} {unit.word(amount > one)}"
       "{quantity.trim_end()} {words}"
     }
   }

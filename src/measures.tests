@@ -2,7 +2,10 @@ import ./recipes { Ingredient }
 
 fn added(sum: Str) -> Text {
   ingredients = sum.split('+').map(term => Ingredient("{term} x"))
-  describe("x", total(ingredients.map(each => Measure { unit: each.unit, amount: each.amount })))
+  describe("x", total(ingredients.map(each => Measure {
+    unit: each.unit,
+    amount: each.amount * amounts.one,
+  })))
 }
 
 test added {

@@ -403,7 +403,12 @@ fn message(text: Str, source: Source = :message) -> PageLine {
   PageLine { entry: Entry("{message_start}{text}"), source }
 }
 
-pub fn Plan.rows(self) -> List<Row> { shopping.rows(@needs, @shop.groceries().things) }
+pub fn Plan.rows(self) -> List<Row> {
+  things = @shop.groceries().things
+
+  // Only a thing's row needs the menu, for its exact total.
+  shopping.rows(@needs, things, if things.is_empty() { Map() } else { @menu() })
+}
 
 // A thing is named once, however many rows it has.
 fn names_of(rows: [Row]) -> Text {

@@ -144,12 +144,12 @@ pub fn describe(name: Str, unit: Unit, total: i128) -> Text {
     } else {
       "{amounts.as_decimal(total)} {unit.singular} {name}"
     }
-    else => "{amounts.as_fraction(total)} {unit.word(total)} {name}"
+    else => "{amounts.as_fraction(total)} {unit.word(total > amounts.one)} {name}"
   }
 }
 
-pub fn Unit.word(self, total: i128) -> Text {
-  if total > amounts.one { @plural } else { @singular }
+pub fn Unit.word(self, is_plural: Bool) -> Text {
+  if is_plural { @plural } else { @singular }
 }
 
 // Recipes are pasted from anywhere, so they have more kinds of bullet than the plan does.

@@ -411,7 +411,7 @@ data RowKey { product: Product, thing: Size?, status: Status }
 data Share { key: RowKey, need: read Need, portions: List<Portion>, measure: Measure }
 
 // The rows are in alphabetical order, so that none moves when it's checked off or a meal changes.
-pub fn rows(needs: [Need], things: [Thing]) -> List<Row> {
+pub fn rows(needs: [Need], things: [Thing], menu: Map<Text, List<Dish>>) -> List<Row> {
   // However things are named, each amount is behind a row that's checked as it is.
   claim every need in needs {
     every portion in need.portions {
@@ -420,7 +420,7 @@ pub fn rows(needs: [Need], things: [Thing]) -> List<Row> {
   }
 
   catalog = Catalog(things)
-  rows_of(needs.flat_map(need => shares_of(need, catalog)), catalog)
+  rows_of(needs.flat_map(need => shares_of(need, catalog, menu)), catalog)
 }
 
 fn rows_of(shares: [Share], catalog: Catalog) -> List<Row> {
@@ -438,7 +438,7 @@ fn rows_of(shares: [Share], catalog: Catalog) -> List<Row> {
 }
 
 // Returns what a need adds to each of its rows.
-fn shares_of(need: Need, catalog: Catalog) -> List<Share> {
+fn shares_of(need: Need, catalog: Catalog, menu: Map<Text, List<Dish>>) -> List<Share> {
   claim every portion in need.portions {
     any share in result {
       share.key.status == portion.status and share.portions.has(portion)
@@ -455,12 +455,39 @@ fn shares_of(need: Need, catalog: Catalog) -> List<Share> {
     none => need.ingredient.product()
   }
 
+  excess = rounding_in(need, menu.get(need.recipe) else [])
   need.portions.group_by(portion => portion.status).map((status, portions) => Share {
     key: RowKey { product, thing: found?.thing, status },
     need,
     portions,
-    measure: Measure { unit, amount: amount_of(portions) * factor },
+    measure: Measure {
+      unit,
+      amount: (amount_of(portions) * amounts.one - excess[Int(status)]) * factor,
+    },
   })
+}
+
+// Each dish's share is stored rounded up, as for a third of 1/3 cup. Returns how much that has
+// added to the amount of each status, in a measure's parts.
+fn rounding_in(need: Need, dishes: [Dish]) -> [i128; 3] {
+  var by_meal = Map<MealId, i128>(), by_status = [i128(0); 3]
+  for dish in dishes {
+    rest = i128(need.ingredient.amount) * dish.batches % amounts.one
+    if rest > 0 { by_meal.get_or_insert(dish.meal, 0) += amounts.one - rest }
+  }
+
+  for portion in need.portions {
+    for each in portion.allotments {
+      edit left = by_meal.get(each.meal) else continue
+
+      // No stored part is all rounding.
+      added = min(left, i128(each.amount) * (amounts.one - 1))
+      by_status[Int(portion.status)] += added
+      left -= added
+    }
+  }
+
+  by_status
 }
 
 fn amount_of(portions: [Portion]) -> i128 { portions.sum(portion => i128(portion.amount)) }
@@ -488,14 +515,14 @@ fn total_of_thing(shares: [Share], thing: Thing) -> Text {
   parts = measures.total(shares.map(share => share.measure))
   match parts[0].unit {
     :unmeasured => thing.name
-    :count if parts[0].amount <= amounts.one => measures.describe(thing.singular(), parts)
+    :count if parts[0].amount <= measures.one => measures.describe(thing.singular(), parts)
     else => measures.describe(thing.name, parts)
   }
 }
 
 // Both are in the recipes' own words.
 fn name_and_total(shares: [Share]) -> (Text, Text) {
-  amount = shares.sum(share => share.measure.amount)
+  amount = shares.sum(share => amount_of(share.portions))
 
   // Of "onion" and "onions", the longer is the plural.
   names = shares.map(share => share.need.ingredient.name).sorted_by(name => name.size)
@@ -518,7 +545,7 @@ fn titles(shares: [Share]) -> List<Text> {
 
   has_no_number = shares[0].need.ingredient.has_no_number()
   largest.map((_, at) => {
-    (title, batches) = (shares[at].need.title, shares[at].measure.amount)
+    (title, batches) = (shares[at].need.title, amount_of(shares[at].portions))
     shows_batches = has_no_number and batches != amounts.one
     if shows_batches { "{title} x{amounts.as_fraction(batches)}" } else { title }
   })

@@ -14,7 +14,7 @@ fn restocked(needs: [Need], meal_lines: Str, book: Map<Text, Reading> = cookbook
 }
 
 fn Restocked.listed(self) -> Text {
-  (rows(@needs, []).map(row => row.words) + @problems).join("|")
+  (rows(@needs, [], Map()).map(row => row.words) + @problems).join("|")
 }
 
 fn listed(meal_lines: Str) -> Text { restocked([], meal_lines).listed() }
@@ -92,7 +92,9 @@ test "an amount that can't be added up says how many times it's needed" {
 fn with_things(meal_lines: Str, soup: Str) -> Text {
   book: Map<Text, Reading> = Map.of_pairs([("soup", :ingredients(recipes.parse(soup)))])
   things = groceries.parse("- peas = pea\n- salt\n- pears\n- rice = rice kg").things
-  rows(restocked([], meal_lines, book).needs, things).map(row => row.words).join("|")
+  rows(restocked([], meal_lines, book).needs, things, meals.menu(numbered(meal_lines)))
+    .map(row => row.words)
+    .join("|")
 }
 
 test with_things {
@@ -109,3 +111,23 @@ test with_things {
 
 expect with_things("Mon: Soup", "- 999999999999999 cups rice\n- 1 tsp rice")
   == "999999999999999 cups 1 tsp rice (for Soup)"
+
+test "a thing's total is exact for any fraction of a batch" {
+  expect with_things("Mon: Soup x0.75", "- 1/8 tsp salt") == "3/32 tsp salt (for Soup)"
+  expect with_things("Mon: Soup x1/3", "- 1/3 cup rice\n- 1 tsp rice")
+    == "1 tbsp 2 2/3 tsp rice (for Soup)"
+}
+
+type Cuts = List<(u8, Bool)> where it.size <= 20
+
+test "however a batch is split among meals, its things add up the same" (cuts: Cuts) {
+  var meal_lines = "", left = 6000
+  for (size, is_new_meal) in cuts {
+    meal_lines.add("{if is_new_meal { "|Tue:" } else { " +" }} Soup x{Int(size) + 1}/6000")
+    left -= Int(size) + 1
+  }
+
+  soup = "- 1/3 cup rice\n- 1/8 tsp rice\n- 1 1/3 lb peas\n- 1 oz peas"
+  expect with_things("Mon: Soup x{left}/6000{meal_lines}", soup)
+    == "1 lb 6 1/3 oz peas (for Soup)|5 tbsp 1 1/8 tsp rice (for Soup)"
+}
