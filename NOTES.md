@@ -67,7 +67,8 @@ Computed items:
 - Rewording a computed item leaves it off the list, and makes the new words a handwritten item.
 - Amounts that groceries.txt doesn't name add up if the name and the unit match, whatever the case or
   the English plural. Only g and kg, and ml and l, are converted. A line like "salt", "2-3 carrots" or
-  "1 lb 4 oz beef" is listed in its own words, with how many times it's needed.
+  "1 lb 4 oz beef" is listed in its own words, with how many times it's needed. A total of theirs
+  that's no kitchen fraction is written rounded up to three places.
 - Of a recipe's files, the first by name is used, even if it's unusable.
 - A recipe's bullets may be -, *, +, • or –, with or without a space.
 - A recipe that's missing or unusable gets a message in the plan, and its earlier ingredients are
