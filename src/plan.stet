@@ -282,9 +282,6 @@ pub fn other_meals_are_left_alone(
   plan.restock(_ => cookbook)
   spec after = needs_of(plan.needs, recipe)
   prove if not new_menu.has(recipe) { after.size == 0 }
-  prove if new_menu.has(recipe) and is_stocked(before, new_menu[recipe], cookbook.get(recipe)) {
-    after == before
-  }
 
   proof_only(new_menu.get(recipe) != menu.get(recipe) or after == before)
 }

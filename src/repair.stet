@@ -73,6 +73,14 @@ pub fn apply(
   prove plan.follows(latest)
   spec marked = plan
   plan.restock(read_recipes)
+  prove every need in plan.needs {
+    every portion in need.portions {
+      changes.marks.has(portion.id)
+        or shopping.is_carried_over(portion, need, latest.needs)
+        or portions.is_new(portion, latest.next_id)
+    }
+  }
+
   proof follows_across_revisions(latest, marked, plan)
   plan.notify(contested + moving.notices(plan, latest, base.plan))
   plan
