@@ -94,6 +94,16 @@ test "a line that's moved above the list leaves its aisle, even one that's gone"
   expect kitchen.shown().starts_with("figs|Mon")
 }
 
+test "a line stays in the list, though the one that it was typed below has moved out of it" {
+  var kitchen = stocked()
+  old_copy = kitchen.open()
+  kitchen.save("figs\n" + kitchen.open().replace("figs\n", ""))
+  kitchen.save(old_copy.replace("figs", "figs\nplums"))
+  expect kitchen.section().contains("#Produce|ONIONS|plums|#Meat")
+  kitchen.change_groceries("")
+  expect kitchen.section().ends_with("ONIONS|plums|ham|soap")
+}
+
 test "an aisle called Shopping isn't the list's own heading" {
   var kitchen = Kitchen("Mon: Chili")
   kitchen.change_groceries("# Shopping\n- onions")

@@ -471,6 +471,21 @@ test "they hold when groceries.txt changes under open copies" (steps: List<(Layo
   }
 }
 
+test "they hold when an aisle's new item follows one that's above the list" {
+  var family = Family()
+  family.follow(:change_groceries(:produce_first))
+  turns = [
+    Turn { person: :bo, actions: [], reloads: true },
+    Turn { person: :ann, actions: [:delete_section, :add_staple(:eggs)], reloads: false },
+    Turn {
+      person: :bo,
+      actions: [:add_staple(:checked_eggs), :delete_aisle_heading(2), :add_item],
+      reloads: false,
+    },
+  ]
+  for turn in turns { family.follow(:save_without_revision_line(turn)) }
+}
+
 test "losing the history leaves a plan as it was, or says that it's gone" (turns: List<Turn>) {
   var family = Family()
   for turn in turns { family.follow(:save(turn)) }

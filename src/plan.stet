@@ -329,9 +329,23 @@ pub fn Plan.ensure_shopping_heading(edit self) {
   claim every line in old @lines { @lines.has(line) }
   claim @follows(old self)
 
-  if @lines.any(line => line.entry.is_shopping_heading()) { return }
+  if @lines.find_where(line => line.entry.is_shopping_heading()) is some(top) {
+    @keep_aisles_below(top)
+    return
+  }
+
   if @lines.last()?.entry.is_blank() == false { @append("") }
   @append("## Shopping")
+}
+
+// A merge may put an aisle's line above the shopping heading, by following a line that has moved.
+fn Plan.keep_aisles_below(edit self, top: Size) {
+  require top < @lines.size
+
+  if @lines[..top].all(line => line.location is :other) { return }
+  var above = Set.of(@lines[..top].filter(line => line.location is :other).map(line => line.id))
+  above.add(@lines[top].id)
+  @lines.sort_by(line => not above.has(line.id))
 }
 
 fn Plan.append(edit self, text: Str) {
@@ -370,8 +384,7 @@ pub fn Plan.page(self) -> List<PageLine> {
   for at, line in @lines {
     invariant ranked.count(each => each.1.source is :handwritten(_)) == at
 
-    is_above_list = at == top or (at < top and line.location is :other)
-    rank = if is_above_list { top_rank } else { ranks.get(line.location) else last_rank }
+    rank = if at <= top { top_rank } else { ranks.get(line.location) else last_rank }
     ranked.push((rank, PageLine { entry: line.entry, source: :handwritten(line.id) }))
   }
 
