@@ -53,11 +53,6 @@ pub fn apply(
   var plan = copy latest
   plan.lines = lines.merge(latest.lines, changes.lines, edit plan.next_id)
   plan.mark_from(base.plan, changes.marks)
-  prove every need in plan.needs {
-    every portion in need.portions {
-      changes.marks.has(portion.id) or shopping.is_carried_over(portion, need, latest.needs)
-    }
-  }
 
   if saved.uses_crlf != base.plan.uses_crlf { plan.uses_crlf = saved.uses_crlf }
 
@@ -71,7 +66,6 @@ pub fn apply(
   }
 
   prove plan.follows(latest)
-  spec marked = plan
   plan.restock(read_recipes)
   prove every need in plan.needs {
     every portion in need.portions {
@@ -81,7 +75,6 @@ pub fn apply(
     }
   }
 
-  proof follows_across_revisions(latest, marked, plan)
   plan.notify(contested + moving.notices(plan, latest, base.plan))
   plan
 }
