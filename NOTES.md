@@ -1,18 +1,19 @@
 # Notes
 
 ## Open questions
-- **Does a new week clear a check on something that's now at home?** It has no row, and an old copy may
-  act only on what its rows showed. So deleting the section clears it from the latest revision, but not
-  from an old copy. Then it's still checked if it moves back to an aisle.
-- **Is "the earliest on a tie" the earliest in the recipe's line, or in groceries.txt?** It's taken to
-  be the line, so "2-3 limes or pears" goes with the limes.
-- **Does removing groceries.txt forget it?** It doesn't: if an unusable one appears later, the one that
-  was removed applies, as the last usable one.
+- **Does `clear checked` from an old copy remove what others have checked since?** It doesn't. An item
+  goes only if it's checked and in the shopping section both in that save and in the merged plan. One
+  that was added since stays by rule 1, even if the save types the same words.
+- **What does it clear in a save with no known revision line?** Only the checked items that the save
+  adds, by rule 1. On the first run, or once the history is gone, that's all of them.
+- **What if it's typed below the revision line?** It joins the list as an ordinary line, like anything
+  else that's typed there. Later saves that leave it where it is clear nothing.
 
 ## Rules that must always hold
 1. My save from an old copy never erases a line that I hadn't seen, and never checks off an amount
    that I hadn't seen.
-2. What I type ends up in the plan, and what I didn't touch isn't put back to how my copy had it.
+2. What I type ends up in the plan, apart from `clear checked` and what that clears. What I didn't touch
+   isn't put back to how my copy had it.
 3. The list asks for just what the meals need. Changing a meal adjusts only the quantities that it
    contributed, and leaves handwritten items alone.
 4. The watcher's own write never sets off another rewrite, and nor does any message.
@@ -25,6 +26,8 @@
 10. My save from an old copy acts on just the amounts that its rows showed, however groceries.txt has
     changed since. Its rows and aisle headings don't come back as handwritten lines.
 11. A row's total is exactly what its meals need, whatever their units.
+12. Clearing never removes an unchecked item, a meal or a note, nor any item outside the shopping section.
+13. Clearing never changes a computed amount, or whether it's checked or left off.
 
 ## Other rules
 Handwritten lines:
@@ -85,6 +88,8 @@ Things in groceries.txt:
 - A message names a thing once, by its first name, whatever the count.
 - A thing at home is named in that message even if it's checked or left off, and in no other. Deleting
   just that message changes nothing.
+- Deleting the section clears a check that's hidden at home only if it's done from the latest revision.
+- A file that was removed still counts as the last usable one, if an unusable one appears later.
 - A line like "1-2 tsp garlic salt" has no aisle if its longest name is at home. Punctuation only
   separates its words, and it's sorted by its own words.
 - A change to the file's things or aisles makes a new revision, even if the list reads the same.
@@ -98,6 +103,13 @@ Aisles:
 - A line that's typed above the first aisle has none. Blank lines alone don't make an aisle show.
 - A heading that I type is a handwritten line, even if it names an aisle.
 - If two copies add the same words under different aisles, the line stays where it was first saved.
+
+Clearing:
+- The #s that end the section may be indented, but can't follow a bullet or a checkbox.
+- A save with no shopping heading has no section, so it clears nothing.
+- The message names each item, even two in the same words. One with no words is named by its checkbox.
+- A request also removes any ordinary `clear checked` line that its copy had.
+- The very same save, twice in a row, clears once and gets no second message.
 
 Odd saves:
 - A save with no known revision line, such as one that was cut short, only adds lines, and gets a
