@@ -5,7 +5,8 @@ import ./entry { Entry }
 // that belongs to another plan.
 pub data Stamp { number: u32, tag: u32 }
 
-pub data Save { entries: List<Entry>, stamp: Stamp?, uses_crlf: Bool }
+// `appended` is how many of the entries were below the revision line.
+pub data Save { entries: List<Entry>, appended: Size, stamp: Stamp?, uses_crlf: Bool }
 
 const stamp_start = "Revision "
 const stamp_end = " (please leave this line as it is)"
@@ -31,21 +32,27 @@ pub fn parse(contents: [u8]) -> Save? {
   text = try contents.utf8()
   if text.has(0) { return none }
 
-  var entries = List<Entry>(), stamps = List<Stamp>()
+  var entries = List<Entry>(), stamps = List<Stamp>(), stamp_at: Size? = none
   for line in text.trim_prefix("\u{feff}").split('\n') {
     if stamp_in(line) is some(stamp) {
       stamps.push_unique(stamp)
       if entries.last()?.is_blank() == true { _ = entries.pop() }  // `file_text` wrote this too.
+      stamp_at = entries.size
     } else {
       entries.push(Entry(line.trim_end_chars("\r")))
     }
   }
 
-  while entries.last()?.is_blank() == true { _ = entries.pop() }
+  drop_blank_end(edit entries)
+  appended = if stamp_at is some(at) and at < entries.size { entries.size - at } else { 0 }
 
   // Text that was pasted together from several revisions didn't start from any one of them.
   stamp = if stamps is [only] { only } else { none }
-  Save { entries, stamp, uses_crlf: text.contains("\r\n") }
+  Save { entries, appended, stamp, uses_crlf: text.contains("\r\n") }
+}
+
+pub fn drop_blank_end(edit entries: List<Entry>) {
+  while entries.last()?.is_blank() == true { _ = entries.pop() }
 }
 
 // The revision line comes last, so a save that was cut short has none, and can't be mistaken for
