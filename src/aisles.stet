@@ -2,6 +2,7 @@
 import ./entry { Entry }
 import ./groceries { Location }
 import ./lines { SavedLine }
+import ./outline { Section }
 import ./plan { PageLine }
 import ./revision { Revision }
 
@@ -33,7 +34,7 @@ pub fn handwritten(entries: [Entry], origins: [Size?], base: Revision) -> List<S
   var slots = Map<Size, Size>()
   for at, line in base.plan.lines { slots[line.id] = at }
 
-  var found = List<Found>(), here = Spot {}
+  var found = List<Found>(), here = Spot {}, section = Section.above
   for at, entry in entries {
     var line = SavedLine { entry, id: none, location: here.location }, slot: Size? = none
     if origins[at] is some(was) {
@@ -49,6 +50,8 @@ pub fn handwritten(entries: [Entry], origins: [Size?], base: Revision) -> List<S
       if has_stayed { line.location = base.plan.lines[slots[id]].location }
     }
 
+    section = section.next(entry)
+    line.is_listed = section is :shopping
     found.push(Found { line, under: here.location, slot })
   }
 

@@ -18,7 +18,12 @@ pub data Line {
 }
 
 // A line of a save, with the id that it had in the save's own copy. It has none if it's new.
-pub data SavedLine { entry: Entry, id: Size?, location: Location = :other }
+pub data SavedLine {
+  entry: Entry,
+  id: Size?,
+  location: Location = :other,
+  is_listed: Bool = false,  // whether the save has it in the shopping section
+}
 
 // One person's save. `seen` has the lines that their copy started with, in order and by id.
 pub data Edit { revision: u32?, seen: Map<Size, Line>, saved: List<SavedLine> }

@@ -807,3 +807,143 @@ test "a meal that moves a week takes its own amount out of a checked row" with s
     expect list() == whole_list.replace(all_meat, meat)
   })
 }
+
+const shopped = """
+  Mon: Chili
+  - [x] thaw the beef
+
+  ## Shopping
+  ### Produce
+  - [ ] 2 onions (for Chili)
+  - [x] pears
+  - [ ] apples
+  ### Meat
+  - [x] 1 lb beef (for Chili)
+  - [x] ham
+  ### Other
+  - [x] coffee
+  - [ ] foil
+  ask about boxes
+
+  ## Chores
+  - [x] bins
+  """
+
+const tidied = """
+  Mon: Chili
+  - [x] thaw the beef
+
+  ## Shopping
+  > Watcher: cleared: pears, ham, coffee.
+  ### Produce
+  - [ ] 2 onions (for Chili)
+  - [ ] apples
+  ### Meat
+  - [x] 1 lb beef (for Chili)
+  ### Other
+  - [ ] foil
+  ask about boxes
+
+  ## Chores
+  - [x] bins
+  """
+
+const onions_row = "- [ ] 2 onions (for Chili)\n"
+
+fn above_revision_line() -> Text { opened().cut_text("\n\nRevision ").0 }
+
+fn after_shopping(scene: fn()) {
+  files: [(Str, [u8])] = [
+    (plan, "Mon: Chili"),
+    ("home/recipes/chili.txt", "- 1 lb beef\n- 2 onions"),
+    (groceries_file, "# Produce\n- onions\n# Meat\n- beef"),
+  ]
+  scenarios.run(main, autostart: false, files: files, () => {
+    _ = settle()
+    retype(above_revision_line(), shopped)
+    expect above_revision_line() == shopped
+    scene()
+  })
+}
+
+test "one write clears the checked items of the shopping section, and names them" with scenarios {
+  after_shopping(() => {
+    _ = start_watching()
+    saved = opened().replace("## Shopping", "## Shopping\nclear checked")
+    expect rewrites_within(900ms, () => write_file(plan, saved)) == 1
+    wait(1m)
+    expect opened().starts_with("{tidied}\n\nRevision 3-")
+  })
+}
+
+test "two requests count as one, and go by what their own save checks and types" with scenarios {
+  after_shopping(() => {
+    saved = opened()
+      .replace("[ ] apples", "[x] apples")
+      .replace("[ ] 2 onions", "[x] 2 onions")
+      .replace("[x] ham", "[ ] ham")
+      .replace("foil", "foil\n- [x] gum")
+      .replace("bins", "bins\nclear checked")
+    put(plan, "  Clear Checked \n{saved}")
+    expect above_revision_line()
+      == tidied
+        .replace("ham, coffee.", "apples, coffee, gum.")
+        .replace("[ ] 2 onions (for Chili)\n- [ ] apples", "[x] 2 onions (for Chili)")
+        .replace("### Other", "- [ ] ham\n### Other")
+  })
+}
+
+test "a request acts once, and a cleared item can be typed again" with scenarios {
+  after_shopping(() => {
+    for _ in 0..2 { retype("## Shopping", "## Shopping\nclear checked") }
+    message = "cleared: pears, ham, coffee."
+    expect above_revision_line() == tidied.replace(message, "nothing was cleared.")
+
+    retyped = tidied.replace("> Watcher: {message}\n", "").replace("foil", "foil\n- [ ] coffee")
+    retype("foil", "foil\n- [ ] coffee")
+    expect above_revision_line() == retyped
+    retype("[ ] coffee", "[x] coffee")
+    expect above_revision_line() == retyped.replace("[ ] coffee", "[x] coffee")
+  })
+}
+
+test "with a bullet, a checkbox or other words, it's an ordinary line" with scenarios {
+  after_shopping(() => {
+    typed = "foil\n- [ ] clear checked\n- clear checked\nclear checked items"
+    retype("foil", typed)
+    expect above_revision_line() == shopped.replace("foil", typed)
+  })
+}
+
+test "clearing reaches below a typed ### heading, in a save that deletes a row" with scenarios {
+  after_shopping(() => {
+    typed = "boxes\n### Pharmacy\n- [x] aspirin\nclear checked"
+    put(plan, opened().replace("boxes", typed).replace(onions_row, ""))
+    expect above_revision_line()
+      == tidied
+        .replace("coffee.", "coffee, aspirin.\n{left_off("onions")}")
+        .replace(onions_row, "")
+        .replace("boxes", "boxes\n### Pharmacy")
+  })
+}
+
+test "a request can take a meal's place, and an aisle that's left empty goes" with scenarios {
+  after_shopping(() => {
+    retype("Mon: Chili", "clear checked")
+    expect above_revision_line()
+      == tidied
+        .replace("Mon: Chili\n", "")
+        .replace(onions_row, "")
+        .replace("### Meat\n- [x] 1 lb beef (for Chili)\n", "")
+  })
+}
+
+test "whatever fails while items are cleared, the next run has one message for them"
+    with scenarios {
+  after_shopping(() => {
+    write_file(plan, "clear checked\n{opened()}")
+    _ = simulate(() => run_command(command))
+    _ = settle()
+    expect above_revision_line() == tidied
+  })
+}

@@ -23,3 +23,22 @@ pub fn meal_captions(entries: [Entry]) -> List<Text?> {
 
   captions
 }
+
+// Whether a line is above the shopping section, in it or below it.
+pub type Section = above | shopping | below
+
+// Returns the section of a line, given that of the line above it.
+pub fn Section.next(self, entry: Entry) -> Section {
+  match self {
+    :above if entry.is_shopping_heading() => :shopping
+    :shopping if ends_section(entry) => :below
+    else => self
+  }
+}
+
+// A heading with three or more #s, such as an aisle's, is a part of the section.
+fn ends_section(entry: Entry) -> Bool {
+  entry.style.before.is_blank()
+    and entry.words.starts_with("#")
+    and not entry.words.starts_with("###")
+}

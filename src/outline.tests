@@ -6,3 +6,22 @@ test captions {
   "Mon: Pie|## Week 2|Mon: Pie||Tue: Pie"  => "|week 2|week 2"
   "Next week:|-----|- [ ] milk|- Mon: Pie" => "next week"
 }
+
+fn shopping_section(text: Str) -> Text {
+  var section = Section.above, lines = List<Text>()
+  for line in text.split('|') {
+    section = section.next(Entry(line))
+    if section is :shopping { lines.push(line) }
+  }
+
+  lines.join("|")
+}
+
+test shopping_section {
+  "# Plan|a|## Shopping|b|### Meat|#### Cold||c" => "## Shopping|b|### Meat|#### Cold||c"
+  "Shopping|- [x] #2 nails|Chores|## Chores|b"   => "Shopping|- [x] #2 nails|Chores"
+  "Shopping|a|#|b|### Meat|c|Shopping|d"         => "Shopping|a"
+  "Shopping|a|  ##Chores|b"                      => "Shopping|a"
+  "## Shopping|a|## Shopping|b"                  => "## Shopping|a"
+  "a|### Meat|b"                                 => ""
+}

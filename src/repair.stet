@@ -1,6 +1,7 @@
 // Works out what one save changed, and applies that to the latest plan.
 import unicode
 import ./aisles
+import ./clearing
 import ./compare
 import ./entry { Entry }
 import ./groceries { Location }
@@ -17,7 +18,7 @@ import ./shopping { Cookbook }
 pub fn apply(
   latest: Plan,
   base: Revision,
-  saved: Save,
+  take saved: Save,
   read_recipes: fn([Text]) -> Cookbook,
 ) -> Plan {
   // A save never erases or rewords a handwritten line that wasn't in the revision it started from.
@@ -49,6 +50,7 @@ pub fn apply(
 
   claim result.follows(latest)
 
+  asks_to_clear = clearing.take_requests(edit saved, () => base.page.map(line => line.entry))
   changes = changes_in(saved, base, is_latest: base.plan == latest)
   var plan = copy latest
   plan.lines = lines.merge(latest.lines, changes.lines, edit plan.next_id)
@@ -76,6 +78,7 @@ pub fn apply(
   }
 
   plan.notify(contested + moving.notices(plan, latest, base.plan))
+  if asks_to_clear { clearing.clear(edit plan, changes.lines, latest.lines) }
   plan
 }
 
