@@ -26,12 +26,12 @@ pub fn take_requests(edit saved: Save, shown: fn() -> List<Entry>) -> Bool {
   true
 }
 
-// Removes the bought items from a plan that was made by merging `change` into the `earlier` lines.
+// Removes the bought items from a plan whose lines had `earlier_ids` until `change` was merged.
 // Either the save or the plan may be the one that's out of date, so both have to have an item
 // checked and in the shopping section.
-pub fn clear(edit plan: Plan, change: Edit, earlier: [Line]) {
+pub fn clear(edit plan: Plan, change: Edit, earlier_ids: Set<Size>) {
   places = places_in_section(plan.page())
-  basket = Basket(change, earlier)
+  basket = Basket(change, earlier_ids)
   cleared = plan.lines.filter(line => places.has(line.id) and basket.holds(line))
   plan.lines.retain(line => not (places.has(line.id) and basket.holds(line)))
   plan.notify([notice(cleared.sorted_by(line => places[line.id]))])
@@ -51,12 +51,12 @@ fn places_in_section(page: [PageLine]) -> Map<Size, Size> {
 // The checked items in one save's shopping section. Those that it typed had no ids yet.
 data Basket { ids: Set<Size>, typed_words: Set<Text>, earlier_ids: Set<Size> }
 
-fn Basket.new(change: Edit, earlier: [Line]) -> Basket {
+fn Basket.new(change: Edit, earlier_ids: Set<Size>) -> Basket {
   bought = change.saved.filter(line => line.is_listed and line.entry.is_checked())
   Basket {
     ids: Set.of(bought.filter_map(line => line.id).filter(id => change.seen.has(id))),
     typed_words: Set.of(bought.filter(line => line.id is none).map(line => line.entry.words)),
-    earlier_ids: Set.of(earlier.map(line => line.id)),
+    earlier_ids,
   }
 }
 

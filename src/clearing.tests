@@ -1,4 +1,5 @@
 import ./kitchen { Kitchen }
+import ./repair { unknown_origin }
 
 test "a request is those two words alone, in any case" {
   expect is_request(Entry(each("clear checked", "  Clear Checked ", "\tCLEAR CHECKED\u{a0}")))
@@ -117,4 +118,21 @@ test "a handwritten item that reads like a row goes, and the row stays checked" 
   kitchen.change("- [ ] 300 g beef (for Pie)", "{row}\n{row}")
   kitchen.change("Mon", "clear checked\nMon")
   expect kitchen.list() == "Mon: Pie||## Shopping|cleared: 300 g beef (for Pie).|{row}"
+}
+
+test "a save with no revision line clears only what it adds to the section" {
+  var kitchen = shopped()
+  cut_short = "clear checked\n{errands.replace("|", "\n")}"
+  kitchen.save(cut_short)
+  messages = "{unknown_origin}|nothing was cleared."
+  expect kitchen.list() == "{messages}|{shopped().list()}"
+  kitchen.save(cut_short.replace("foil", "foil\n[x] gum") + "\n[x] lawn")
+  expect kitchen.list() == "{messages}|cleared: gum.|{shopped().list()}|[x] lawn"
+}
+
+test "a plan whose history was lost is cleared, and its rows keep their checks" {
+  var kitchen = Kitchen("Mon: Pie\n## Shopping\n- [ ] ham")
+  kitchen.change("[ ]", "[x]")
+  expect Kitchen("clear checked\n{kitchen.open()}").list()
+    == "Mon: Pie|## Shopping|cleared: ham.|- [x] 300 g beef (for Pie)"
 }

@@ -191,6 +191,8 @@ fn Plan.drop_out_of_reach(edit self, base: Plan, marks: Map<Size, Mark>) {
   }
 }
 
+pub fn Plan.line_ids(self) -> Set<Size> { Set.of(@lines.map(line => line.id)) }
+
 fn Plan.portions(self) -> List<Portion> { @needs.flat_map(need => need.portions) }
 
 // Adds messages about the save that's being taken in. Each uses up an id, so that every copy from

@@ -8,6 +8,7 @@ import ./groceries { Location }
 import ./lines { Edit, Line, SavedLine }
 import ./meals
 import ./moving
+import ./outline { Section }
 import ./plan { Plan, Source, follows_across_revisions, is_message }
 import ./portions { Mark, Status }
 import ./revision { Revision }
@@ -78,7 +79,7 @@ pub fn apply(
   }
 
   plan.notify(contested + moving.notices(plan, latest, base.plan))
-  if asks_to_clear { clearing.clear(edit plan, changes.lines, latest.lines) }
+  if asks_to_clear { clearing.clear(edit plan, changes.lines, latest.line_ids()) }
   plan
 }
 
@@ -89,7 +90,7 @@ const lost_history =
 
 // Takes in a save that doesn't say where it started, such as the very first, or one that was cut
 // short. What it lacks may be what it never saw, so it can only add.
-pub fn adopt(latest: Plan?, saved: Save, read_recipes: fn([Text]) -> Cookbook) -> Plan {
+pub fn adopt(latest: Plan?, take saved: Save, read_recipes: fn([Text]) -> Cookbook) -> Plan {
   claim if latest is some(before) {
     every line in before.lines { result.lines.has(line) }
   }
@@ -111,7 +112,8 @@ pub fn adopt(latest: Plan?, saved: Save, read_recipes: fn([Text]) -> Cookbook) -
   claim if latest is some(before) { result.follows(before) } else { result.has_own_ids() }
 
   var plan = latest else Plan { uses_crlf: saved.uses_crlf }
-  earlier_ids = Set.of(plan.lines.map(line => line.id))
+  asks_to_clear = clearing.take_requests(edit saved, () => plan.page().map(line => line.entry))
+  earlier_ids = plan.line_ids()
   first_new_id = plan.next_id
   plan.follow_groceries(read_recipes([]).groceries)
   change = Edit { revision: none, seen: Map(), saved: typed_lines(saved, plan) }
@@ -120,6 +122,7 @@ pub fn adopt(latest: Plan?, saved: Save, read_recipes: fn([Text]) -> Cookbook) -
   plan.restock(read_recipes)
   reclaim_rows(edit plan, earlier_ids, first_new_id)
   plan.notify(adoption_notices(plan, latest, saved))
+  if asks_to_clear { clearing.clear(edit plan, change, earlier_ids) }
   plan
 }
 
@@ -131,13 +134,14 @@ fn typed_lines(saved: Save, plan: Plan) -> List<SavedLine> {
   // family's first file has no aisles without it.
   var is_among_aisles =
     not plan.lines.is_empty() and not saved.entries.any(entry => entry.is_shopping_heading())
-  var typed = List<SavedLine>(), location = Location.other
+  var typed = List<SavedLine>(), location = Location.other, section = Section.above
   for entry in saved.entries {
     if is_among_aisles and headings.has(entry.words) {
       location = groceries.location_under(entry.words)
       is_among_aisles = location is :aisle(_)
     } else if not is_message(entry) and not row_words.has(entry.words) {
-      typed.push(SavedLine { entry, id: none, location })
+      section = section.next(entry)
+      typed.push(SavedLine { entry, id: none, location, is_listed: section is :shopping })
       if entry.is_shopping_heading() { is_among_aisles = true }
     }
   }
