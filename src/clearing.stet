@@ -66,8 +66,10 @@ fn Basket.holds(self, line: Line) -> Bool {
   if @earlier_ids.has(line.id) { @ids.has(line.id) } else { @typed_words.has(line.entry.words) }
 }
 
+pub const nothing_cleared = "nothing was cleared."
+
 fn notice(cleared: [Line]) -> Text {
-  if cleared.is_empty() { return "nothing was cleared." }
+  if cleared.is_empty() { return nothing_cleared }
   "cleared: {cleared.map(line => name_of(line.entry)).join(", ")}."
 }
 

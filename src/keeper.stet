@@ -1,5 +1,6 @@
 // Brings the plan's file and its history into agreement.
 import io
+import ./clearing
 import ./cookbook
 import ./groceries
 import ./history { History }
@@ -75,10 +76,17 @@ fn Keeper.take_in(edit self, contents: [u8]) {
 fn Keeper.repeated(self, contents: [u8], digest: Str) -> (Plan, LogLine) {
   claim if succeeds { @history.may_continue_with(result.0) }
 
-  saved = save.parse(contents) else return @merged(contents, digest)
+  var saved = save.parse(contents) else return @merged(contents, digest)
   var plan = copy @latest().plan
   if plan.notices.has(repair.unknown_origin) and @base_of(saved) is none {
     plan.notify([repair.unknown_origin])
+  }
+
+  if plan.notices.has(clearing.nothing_cleared) {
+    base = @base_of(saved) else @latest()
+    if clearing.take_requests(edit saved, () => base.entries()) {
+      plan.notify([clearing.nothing_cleared])
+    }
   }
 
   (plan, "took in the same save again")

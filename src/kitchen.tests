@@ -53,11 +53,14 @@ pub fn Kitchen.save(edit self, text: Str) {
   if @base_of(text)?.text() == text { return }
   if text != @latest().last_save {
     @merge(text)
-  } else if @base_of(text) is none and @latest().plan.notices.has(repair.unknown_origin) {
-    var plan = @latest().plan
-    plan.notify([repair.unknown_origin])
-    @commit(plan, text)
+    return
   }
+
+  var plan = @latest().plan, messages = List<Text>()
+  if @base_of(text) is none { messages.push(repair.unknown_origin) }
+  if text.lines().has("clear checked") { messages.push("nothing was cleared.") }
+  plan.notify(messages.filter(message => plan.notices.has(message)))
+  @commit(plan, text)
 }
 
 fn Kitchen.base_of(self, text: Str) -> Revision? {

@@ -947,3 +947,22 @@ test "whatever fails while items are cleared, the next run has one message for t
     expect above_revision_line() == tidied
   })
 }
+
+test "the same request saved twice clears once, and gets no second message" with scenarios {
+  after_shopping(() => {
+    saved = "clear checked\n{opened()}"
+    for _ in 0..2 { put(plan, saved) }
+    expect above_revision_line() == tidied
+  })
+}
+
+test "if it finds nothing to clear, its message counts as the later save's" with scenarios {
+  with_plan("Mon: Pie", () => {
+    saved = "clear checked\n{opened()}"
+    put(plan, saved)
+    between = opened()
+    put(plan, saved)
+    put(plan, between + "milk")
+    expect list() == "> Watcher: nothing was cleared.|{open_pie}|milk"
+  })
+}

@@ -51,7 +51,7 @@ pub fn apply(
 
   claim result.follows(latest)
 
-  asks_to_clear = clearing.take_requests(edit saved, () => base.page.map(line => line.entry))
+  asks_to_clear = clearing.take_requests(edit saved, () => base.entries())
   changes = changes_in(saved, base, is_latest: base.plan == latest)
   var plan = copy latest
   plan.lines = lines.merge(latest.lines, changes.lines, edit plan.next_id)
@@ -211,7 +211,7 @@ fn changes_in(saved: Save, base: Revision, is_latest: Bool) -> Changes {
   // A save can only check, uncheck or leave off the portions that its own copy showed.
   claim every id, _ in result.marks { base.page.any(line => shows(line.source, id, is_latest)) }
 
-  origins = compare.origins(base.page.map(line => line.entry), saved.entries)
+  origins = compare.origins(base.entries(), saved.entries)
   var saved_lines = aisles.handwritten(saved.entries, origins, base)
   var kept = List.filled<Entry?>(base.page.size, none)
   for at, origin in origins {

@@ -1,6 +1,7 @@
 // A version of the plan as it was published, which a save may have started from.
 import bytes { Bytes }
 import sha256
+import ./entry { Entry }
 import ./plan { PageLine, Plan }
 import ./save { Stamp }
 
@@ -22,6 +23,8 @@ pub fn Revision.new(previous: Stamp?, take plan: Plan, last_save: Str = "") -> R
   tag = hash.be32(0) else panic("a hash has 32 bytes")
   Revision { stamp: Stamp { number: (previous?.number else 0) + 1, tag }, plan, page, last_save }
 }
+
+pub fn Revision.entries(self) -> List<Entry> { @page.map(line => line.entry) }
 
 pub fn Revision.text(self) -> Text {
   save.file_text(@page.map(line => line.entry.text()), @stamp, @plan.uses_crlf)
