@@ -48,6 +48,7 @@ pub type Action =
   | delete_section
   | add_under_aisle(u8)
   | delete_aisle_heading(u8)
+  | ask_to_clear(u8)
 
 pub data Turn { person: Person, actions: List<Action>, reloads: Bool }
 
@@ -67,6 +68,7 @@ data Editor {
   added: Set<Text> = Set(),
   flipped: Set<Text> = Set(),
   may_be_mine: Set<Text> = Set(),
+  request_at: u8? = none,  // where it has "clear checked", which isn't among `lines`
 }
 
 fn lines_of(text: Str) -> List<Text> { text.lines().map(line => copy line) }
@@ -77,7 +79,11 @@ fn Editor.new(text: Str, ledger: Ledger) -> Editor {
 
 fn is_meal(line: Str) -> Bool { line.starts_with("Mon ") }
 fn is_item(line: Str) -> Bool { line.contains("] item ") }
-fn is_row(line: Str) -> Bool { line.contains("(for ") and not is_item(line) }
+
+fn is_row(line: Str) -> Bool {
+  line.contains("(for ") and not is_item(line) and not line.starts_with("> Watcher: cleared: ")
+}
+
 fn is_aisle(line: Str) -> Bool { line.starts_with("### ") }
 fn words(line: Str) -> Str { line.trim_prefix("- [ ] ").trim_prefix("- [x] ") }
 
@@ -89,6 +95,8 @@ fn handwritten(lines: [Text]) -> Map<Text, Text> {
 fn is_computed(line: Str) -> Bool {
   is_row(line) or is_left_off_message(line) or line == at_home_message
 }
+
+fn is_planned(line: Str) -> Bool { is_meal(line) or is_item(line) or is_computed(line) }
 
 // Splits off the old rows that came back as handwritten lines. The computed ones are the first
 // below each heading.
@@ -165,6 +173,7 @@ fn Editor.act(edit self, action: Action, serial: Int, has_dates: Bool) {
       @lines.insert(at + 1, "- [ ] item {serial}")
     }
     :delete_aisle_heading(number) => if @pick(number, is_aisle) is some(at) { @lines.remove(at) }
+    :ask_to_clear(number) => @request_at = number
   }
 }
 
@@ -360,8 +369,14 @@ fn Family.take_turn(edit self, turn: Turn, has_revision_line: Bool) {
   }
 
   editor = copy @editors[Int(turn.person)]
-  before = @lines()
+  (before, earlier) = (@lines(), copy @kitchen)
   if has_revision_line { @save(editor) } else { @save_without_revision_line(editor) }
+
+  // Now that the rest of the save has been checked, it's made again with its request.
+  if editor.request_at is some(number) {
+    @kitchen = earlier
+    @save_with_request(editor, number, has_revision_line)
+  }
 
   after = @lines()
   started_from: [Text] = if has_revision_line { editor.loaded } else { [] }
@@ -405,6 +420,48 @@ fn Family.save_without_revision_line(edit self, editor: Editor) {
   check_only_added(editor, before, after)
   expect strays_before.all(line => strays.has(line))
   expect strays.all(line => strays_before.has(line) or lines.has(line))
+}
+
+// This family types no headings, so its section runs to the end.
+fn checked_in_section(lines: [Text]) -> List<Text> {
+  top = lines.find(heading) else return []
+  lines[top..].filter(line => line.starts_with("- [x] "))
+}
+
+// The request has to remove the bought items and name them, and to change nothing else.
+fn Family.save_with_request(edit self, editor: Editor, number: u8, has_revision_line: Bool) {
+  var lines = copy editor.lines, unasked = copy @kitchen
+  if not has_revision_line { _ = lines.pop() }
+  unasked.merge(lines.join("\n"))
+  lines.insert(Int(number) % (editor.lines.size - 1), "clear checked")
+  (before, was) = (@kitchen.shown(), handwritten(@lines()))
+  is_repeat = lines.join("\n") == @kitchen.latest().last_save
+  @write_plan(lines)
+  if is_repeat {
+    expect @kitchen.shown() == before
+    return
+  }
+
+  merged = lines_of(unasked.open())
+  bought = checked_in_section(merged).filter(line => checked_in_section(lines).has(line))
+  cleared = bought.filter(line => {
+    has_seen = handwritten(editor.loaded).has(words(line)) and not editor.added.has(words(line))
+    is_item(line) and ((has_revision_line and has_seen) or not was.has(words(line)))
+  })
+
+  // The text can't show which of the old rows that came back this editor has seen.
+  (others, strays) = split_strays(merged, @ledger)
+  (others_left, strays_left) = split_strays(@lines(), @ledger)
+  cleared_strays = without_strays(strays, strays_left)
+  expect cleared_strays.all(line => bought.has(line))
+  expect others_left.filter(line => is_planned(line))
+    == others.filter(line => is_planned(line) and not cleared.has(line))
+
+  if cleared_strays.is_empty() {
+    names = cleared.map(line => copy words(line)).join(", ")
+    message = if names == "" { "nothing was cleared" } else { "cleared: {names}" }
+    expect @lines().has("> Watcher: {message}.")
+  }
 }
 
 fn Family.change_recipe(edit self, recipe: Str, rewrite: Rewrite) {
@@ -468,6 +525,19 @@ test "they hold when groceries.txt changes under open copies" (steps: List<(Layo
   for (change, turn) in steps {
     if change is some(layout) { family.follow(:change_groceries(layout)) }
     family.follow(:save(turn))
+  }
+}
+
+test "they hold when people keep checking items and clearing them" (
+  layout: Layout,
+  steps: List<(Turn, Staple, u8, u8?)>,
+) {
+  var family = Family()
+  family.follow(:change_groceries(layout))
+  for (turn, staple, toggled, request_at) in steps {
+    var actions = turn.actions + [:add_staple(staple), :toggle(toggled)]
+    if request_at is some(number) { actions.push(:ask_to_clear(number)) }
+    family.follow(:save(Turn { ..turn, actions }))
   }
 }
 
