@@ -95,3 +95,10 @@ grouped = save("every item moved to an aisle", moved)
 grouped = save("everything checked in the aisles", [line.replace("[ ]", "[x]") for line in grouped])
 assert aisles_of_items(grouped) == {number: f"### Aisle {number % 100}" for number in range(20000)}
 assert sum(line.startswith("- [x]") and " herb " in line for line in grouped) == 3000
+
+# The list's order is that of its aisles, and not the one that the items were typed in.
+bought = [line for line in grouped if line.startswith("- [x] ") and "(for " not in line]
+cleared = save("everything cleared", ["clear checked"] + grouped)
+cleared.remove("> Watcher: cleared: " + ", ".join(line[6:] for line in bought) + ".")
+gone = set(bought)
+assert len(gone) >= 20000 and cleared[:-1] == [line for line in grouped[:-1] if line not in gone]
