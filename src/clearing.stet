@@ -3,6 +3,7 @@ import diff
 import unicode
 import ./entry { Entry }
 import ./lines { Edit, Line }
+import ./meals
 import ./outline { Section }
 import ./plan { PageLine, Plan }
 import ./save { Save }
@@ -26,12 +27,79 @@ pub fn take_requests(edit saved: Save, shown: fn() -> List<Entry>) -> Bool {
   true
 }
 
+// Whether the page has this position between its first shopping heading and the section's end.
+spec fn is_in_section(page: [PageLine], at: Int) -> Bool {
+  page.find_where(line => line.entry.is_shopping_heading()) is some(top)
+    and top <= at < page.size
+    and every between in top + 1..=at { not outline.ends_section(page[between].entry) }
+}
+
+spec fn lists(page: [PageLine], id: Size) -> Bool {
+  any at, line in page { line.source == :handwritten(id) and is_in_section(page, at) }
+}
+
+spec fn has_bought_seen(change: Edit, id: Size) -> Bool {
+  change.seen.has(id)
+    and any line in change.saved { line.id == id and line.is_listed and line.entry.is_checked() }
+}
+
+spec fn has_bought_typed(change: Edit, words: Text) -> Bool {
+  any line in change.saved {
+    line.id is none and line.entry.words == words and line.is_listed and line.entry.is_checked()
+  }
+}
+
+// Whether the save has this line checked in its own shopping section.
+spec fn has_bought(change: Edit, earlier_ids: Set<Size>, line: Line) -> Bool {
+  if earlier_ids.has(line.id) {
+    has_bought_seen(change, line.id)
+  } else {
+    has_bought_typed(change, line.entry.words)
+  }
+}
+
 // Removes the bought items from a plan whose lines had `earlier_ids` until `change` was merged.
 // Either the save or the plan may be the one that's out of date, so both have to have an item
 // checked and in the shopping section.
 pub fn clear(edit plan: Plan, change: Edit, earlier_ids: Set<Size>) {
+  // It removes just those items, and leaves every other line exactly as it is.
+  claim every line in old plan.lines {
+    plan.lines.has(line)
+      != (line.entry.is_checked()
+        and lists((old plan).page(), line.id)
+        and has_bought(change, earlier_ids, line))
+  }
+
+  // So nobody loses a meal, a note, something that's still to buy, or a line that this save hadn't
+  // seen.
+  claim every line in old plan.lines {
+    if meals.meal_in(line.entry) is not none or line.entry.style.checkbox is :absent | :open {
+      plan.lines.has(line)
+    }
+  }
+
+  claim every line in old plan.lines {
+    if earlier_ids.has(line.id) and not change.seen.has(line.id) { plan.lines.has(line) }
+  }
+
+  // Every computed amount stays as it is, whether it's checked, open or left off.
+  claim identical(plan, Plan {
+    ..old plan,
+    lines: plan.lines,
+    notices: plan.notices,
+    next_id: plan.next_id,
+  })
+
+  claim every text, _ in old plan.notices { plan.notices.has(text) }
+  claim plan.follows(old plan)
+
   places = places_in_section(plan.page())
   basket = Basket(change, earlier_ids)
+  prove every line in plan.lines {
+    basket.holds(line) == (line.entry.is_checked() and has_bought(change, earlier_ids, line))
+  }
+
+  prove every line in plan.lines { places.has(line.id) == lists(plan.page(), line.id) }
   cleared = plan.lines.filter(line => places.has(line.id) and basket.holds(line))
   plan.lines.retain(line => not (places.has(line.id) and basket.holds(line)))
   plan.notify([notice(cleared.sorted_by(line => places[line.id]))])
@@ -39,8 +107,21 @@ pub fn clear(edit plan: Plan, change: Edit, earlier_ids: Set<Size>) {
 
 // Returns the position of each handwritten line of the shopping section, by id.
 fn places_in_section(page: [PageLine]) -> Map<Size, Size> {
+  claim every id: Size { result.has(id) == lists(page, id) }
+
+  spec top = page.find_where(line => line.entry.is_shopping_heading()) else page.size
   var places = Map<Size, Size>(), section = Section.above
   for at, line in page {
+    invariant (section is :above) == (at <= top)
+    invariant (section is :shopping) == is_in_section(page, at - 1)
+    invariant every id, place in places {
+      place < at and page[place].source == :handwritten(id) and is_in_section(page, place)
+    }
+
+    invariant every done in 0..at {
+      if page[done].source is :handwritten(id) and is_in_section(page, done) { places.has(id) }
+    }
+
     section = section.next(line.entry)
     if section is :shopping and line.source is :handwritten(id) { places[id] = at }
   }
@@ -52,12 +133,22 @@ fn places_in_section(page: [PageLine]) -> Map<Size, Size> {
 data Basket { ids: Set<Size>, typed_words: Set<Text>, earlier_ids: Set<Size> }
 
 fn Basket.new(change: Edit, earlier_ids: Set<Size>) -> Basket {
-  bought = change.saved.filter(line => line.is_listed and line.entry.is_checked())
-  Basket {
-    ids: Set.of(bought.filter_map(line => line.id).filter(id => change.seen.has(id))),
-    typed_words: Set.of(bought.filter(line => line.id is none).map(line => line.entry.words)),
-    earlier_ids,
+  claim result.earlier_ids == earlier_ids
+  claim every id: Size { result.ids.has(id) == has_bought_seen(change, id) }
+  claim every words: Text {
+    result.typed_words.has(words) == has_bought_typed(change, words)
   }
+
+  var basket = Basket { ids: Set(), typed_words: Set(), earlier_ids }
+  for line in change.saved {
+    if not (line.is_listed and line.entry.is_checked()) { continue }
+    match line.id {
+      some(id) => if change.seen.has(id) { basket.ids.add(id) }
+      none => basket.typed_words.add(line.entry.words)
+    }
+  }
+
+  basket
 }
 
 // A line that's typed again may be somebody else's, so only a new one is known by its words.

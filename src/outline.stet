@@ -37,7 +37,7 @@ pub fn Section.next(self, entry: Entry) -> Section {
 }
 
 // A heading with three or more #s, such as an aisle's, is a part of the section.
-fn ends_section(entry: Entry) -> Bool {
+pub fn ends_section(entry: Entry) -> Bool {
   entry.style.before.is_blank()
     and entry.words.starts_with("#")
     and not entry.words.starts_with("###")
