@@ -79,7 +79,9 @@ pub fn apply(
   }
 
   plan.notify(contested + moving.notices(plan, latest, base.plan))
+  spec merged = plan
   if asks_to_clear { clearing.clear(edit plan, changes.lines, latest.line_ids()) }
+  proof follows_across_revisions(latest, merged, plan)
   plan
 }
 
