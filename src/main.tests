@@ -966,3 +966,37 @@ test "if it finds nothing to clear, its message counts as the later save's" with
     expect list() == "> Watcher: nothing was cleared.|{open_pie}|milk"
   })
 }
+
+// Runs a scene once this plan has had its first list. In all these texts, "|" is a line break.
+fn at_the_table(text: Str, scene: fn(), cake: Str = "", aisles: Str? = none) {
+  files: [(Str, [u8])] = [
+    ("home/recipes/chili.txt", "- 1 lb beef\n- 2 onions"),
+    ("home/recipes/pie.txt", "- 3 apples"),
+    ("home/recipes/soup.txt", "- 2 leeks"),
+  ]
+  scenarios.run(main, autostart: false, files: files, () => {
+    write_file("home/recipes/cake.txt", cake.replace("|", "\n"))
+    if aisles is some(listed) { write_file(groceries_file, listed.replace("|", "\n")) }
+    put(plan, text.replace("|", "\n"))
+    scene()
+  })
+}
+
+test "a step of the method isn't something to buy" with scenarios {
+  heading = each("## Preparation", "**Method**", "**Directions:**")
+  at_the_table(
+    "Mon: Cake",
+    () => { expect list() == "- [ ] 2 eggs (for Cake)" },
+    cake: "- 2 eggs|{heading}|- Heat the oven",
+  )
+}
+
+test "another heading in bold doesn't end the ingredients" with scenarios {
+  at_the_table(
+    "Mon: Cake",
+    () => {
+      expect list() == "- [ ] 2 eggs (for Cake)|- [ ] 100 g sugar (for Cake)"
+    },
+    cake: "- 2 eggs|**Icing**|- 100 g sugar",
+  )
+}
