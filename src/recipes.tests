@@ -81,6 +81,16 @@ test "the ingredients are the bullets above the method" {
   expect parse(text).map(ingredient => ingredient.name) == ["leeks", "salt"]
 }
 
+test "a heading ends the ingredients just if it names the method, however it's dressed" {
+  endings: [Str] = ["Method", "steps", "DIRECTIONS", "Instructions", "Preparation"]
+  others: [Str] = ["Icing", "Preparation time", "Preparation: 10 minutes"]
+  title = each(endings + others)
+  bold = each("", "**", "__", "***")
+  (inside, outside) = each(("", ""), (":", ""), ("", ": "))
+  heading = "{each("", "  ", "# ", "### ")}{bold}{title}{inside}{bold}{outside}"
+  expect parse("- 2 eggs\n{heading}\n- sugar").size == if endings.has(title) { 1 } else { 2 }
+}
+
 test "a pasted ingredient counts, though it has another bullet" {
   expect parse("- 2 leeks\n• 1 onion").map(ingredient => ingredient.name) == ["leeks", "onion"]
 }
