@@ -74,6 +74,7 @@ Computed items:
   that's no kitchen fraction is written rounded up to three places.
 - Of a recipe's files, the first by name is used, even if it's unusable.
 - A recipe's bullets may be -, *, +, • or –, with or without a space.
+- The heading of its method may have any *s or _s around it, so italics count as bold does.
 - A recipe that's missing or unusable gets a message in the plan, and its earlier ingredients are
   used while it stays on the menu. An empty recipe means that there's nothing to buy.
 

@@ -169,13 +169,18 @@ pub fn item_in(line: Str) -> Text? {
   if words.trim_chars(ascii_set("-* ")).is_blank() { none } else { words }
 }
 
+fn is_method_heading(line: Str) -> Bool {
+  title = Entry(line.trim_chars(ascii_set("#*_: \t"))).title()
+  title is "method" | "steps" | "directions" | "instructions" | "preparation"
+}
+
 // Every line with a bullet is an ingredient, down to the heading of the method.
 pub fn parse(text: Str) -> List<Ingredient> {
   var ingredients = List<Ingredient>()
   for line in text.trim_prefix("\u{feff}").lines() {
     if item_in(line) is some(words) {
       ingredients.push(Ingredient(words))
-    } else if Entry(line).title() is "method" | "steps" | "directions" | "instructions" {
+    } else if is_method_heading(line) {
       break
     }
   }
