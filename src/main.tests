@@ -1000,3 +1000,19 @@ test "another heading in bold doesn't end the ingredients" with scenarios {
     cake: "- 2 eggs|**Icing**|- 100 g sugar",
   )
 }
+
+test "two cakes need twice all of an amount, however it's written" with scenarios {
+  (line, row) = each(
+    ("200 g/7 oz flour", "2 x 200 g/7 oz flour"),
+    ("1 cup/240 ml milk", "2 x 1 cup/240 ml milk"),
+    ("1 pound, 4 ounces pork", "2 x 1 pound, 4 ounces pork"),
+    ("1 and a half cups oats", "2 x 1 and a half cups oats"),
+    ("2 sticks (226 g) butter", "2 x 2 sticks (226 g) butter"),
+    ("1 can (400 g) tomatoes", "2 cans (400 g) tomatoes"),
+    ("1 cup half and half", "2 cups half and half"),
+    ("200 g 70% chocolate", "400 g 70% chocolate"),
+  )
+  at_the_table("Mon: Cake|Tue: Cake", () => {
+    expect list() == "- [ ] {row} (for Cake)"
+  }, cake: "- {line}")
+}
