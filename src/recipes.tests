@@ -60,6 +60,50 @@ test "so does one that's measured twice" {
   expect doubled(line) == line
 }
 
+test "whatever stands between its two measures" {
+  first = each("200 g", "200g", "1 1/2 cups", "1 Lb.", "1 pound", "1 heaped tbsp")
+  joint =
+    "{each("", " ")}{each("/", ",", ";", "+", "-", "–", "|", "=", "(", " and ")}{each("", " ")}"
+  line = "{first}{joint}{each("7 oz", "240ml", "½ cup", "1.5 tbsp", "four ounces")} flour"
+  expect Ingredient(line).has_own_words()
+}
+
+test "or if its second part is spelled out" {
+  first = each("1", "2 cups", "1 large", "1 onion")
+  part = each("a half", "half", "one-half", "A Quarter", "two thirds", "a 1/2", "a tablespoon")
+  line = "{first} {each("and", "&", "plus")} {part} {each("cups oats", "of rice")}"
+  expect doubled(line) == line
+}
+
+test "a weight or a volume in parentheses after a count is known to be each one's only for a can" {
+  containers: [Str] = ["can", "cans", "Tin", "tins", "jar", "large jars"]
+  thing = each(containers + ["sticks", "bunches", "cloves", "pecans", "tiny"])
+  size =
+    each("226 g", "400g/14oz", "14-ounce", "about 1.5 lbs.", "~½ cup", "8 fl oz", "half a pint")
+  line = each("2 {thing} ({size}) x", "2 ({size}) {thing} x", "2 {thing} x({size})")
+  expect Ingredient(line).has_own_words() == not containers.has(thing)
+}
+
+test "a number that's no part of the amount doesn't stop a line from adding up" {
+  name = each(
+    "omega-3 eggs",
+    "tortillas (8 inch)",
+    "eggs (2 for the glaze)",
+    "eggs (size L)",
+    "lemons, half juiced and half sliced",
+    "cups milk or half and half",
+    "steaks, 8 oz each",
+    "x 400 g/14 oz tins beans",
+    "cans 14 oz beans",
+    "cups half-and-half",
+    "pints half & half",
+    "tsp five spice",
+    "cups 2% milk",
+    "tsp salt and a little pepper",
+  )
+  expect doubled("2 {name}") == "4 {name}"
+}
+
 test "so does one with a fraction that can't be read" {
   line = "1 {each("⅜", "1\u{2044}2", "1/7", "½-2")} cups rice"
   expect doubled(line) == line
