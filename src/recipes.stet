@@ -1,4 +1,6 @@
 // What a recipe's file says to buy.
+part second_amounts
+
 import unicode
 import ./amounts { Amount }
 import ./entry { Entry }
@@ -62,37 +64,9 @@ fn continues_amount(rest: Str) -> Bool {
   }
 }
 
-fn starts_with_number(word: Str) -> Bool {
-  word.char_list().first() is some('0'..='9' | '¼'..='¾' | '⅐'..='⅞')
-}
+fn is_figure(char: Char) -> Bool { char is '0'..='9' | '¼'..='¾' | '⅐'..='⅞' }
 
-const joining_signs = ascii_set("-+/&")
-
-// Whether the name has more of the amount, as in "1 cup plus 2 tbsp flour" or "1 lb 4 oz beef",
-// which a total would leave as it is. The size in "1 can (400 g) tomatoes" is meant to stay.
-fn Ingredient.has_second_amount(self) -> Bool {
-  is_measure = @unit is :gram | :milliliter | :teaspoon | :tablespoon | :ounce | :pound | :cup
-  words = unicode.words(@name).map(
-    word => word.trim_chars(ascii_set("(),")).lower_ascii().replace("–", "-").replace("—", "-")
-  )
-  for at, word in words {
-    number = word.trim_start_chars(joining_signs)
-    if not starts_with_number(number) { continue }
-
-    is_joined = words.get(at - 1) is some("and" | "or" | "plus" | "to" | "-" | "+" | "/" | "&")
-    if is_joined or number != word { return true }
-
-    unit: Str = if number.bytes.find_where(byte => byte.is_letter()) is some(start) {
-      number[start..]
-    } else {
-      words.get(at + 1) else ""
-    }
-
-    if is_measure and (unit_named(unit) is not none or @name.starts_with("(")) { return true }
-  }
-
-  false
-}
+fn starts_with_number(word: Str) -> Bool { word.char_list().first().map(is_figure) == true }
 
 // A line with no amount that can be added up is listed in its own words.
 pub fn Ingredient.new(line: Str) -> Ingredient {

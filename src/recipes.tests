@@ -78,8 +78,16 @@ test "or if its second part is spelled out" {
 test "a weight or a volume in parentheses after a count is known to be each one's only for a can" {
   containers: [Str] = ["can", "cans", "Tin", "tins", "jar", "large jars"]
   thing = each(containers + ["sticks", "bunches", "cloves", "pecans", "tiny"])
-  size =
-    each("226 g", "400g/14oz", "14-ounce", "about 1.5 lbs.", "~½ cup", "8 fl oz", "half a pint")
+  size = each(
+    "226 g",
+    "400g/14oz",
+    "14-ounce",
+    "about 1.5 lbs.",
+    "~½ cup",
+    "8 fl oz",
+    "half a pint",
+    "1 heaped cup",
+  )
   line = each("2 {thing} ({size}) x", "2 ({size}) {thing} x", "2 {thing} x({size})")
   expect Ingredient(line).has_own_words() == not containers.has(thing)
 }
