@@ -1016,3 +1016,17 @@ test "two cakes need twice all of an amount, however it's written" with scenario
     expect list() == "- [ ] {row} (for Cake)"
   }, cake: "- {line}")
 }
+
+test "a check that's dropped doesn't take a newer copy's check with it" with scenarios {
+  at_the_table("2027-01-01: Chili", () => {
+    ann = opened()
+    retype("01-01", "01-05")
+    bo = opened()
+    retype("01-05", "01-09")
+    rows = "- [ ] 1 lb beef (for Chili)|- [ ] 2 onions (for Chili)"
+    put(plan, ann.replace("[ ] 1 lb", "[x] 1 lb"))
+    expect list() == rows
+    put(plan, bo.replace("[ ]", "[x]"))
+    expect list() == "{moved_to("2027-01-09").replace("Pie", "Chili")}|{rows.replace("[ ]", "[x]")}"
+  })
+}
