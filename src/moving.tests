@@ -43,10 +43,10 @@ fn Kitchen.pies(self, box: Str) -> Int {
 
 type Errand = buy | leave_off | wait
 
-fn after_errand(text: Str, errand: Errand) -> Text {
+fn after_errand(text: Str, errand: Errand, pies: Int = 1) -> Text {
   match errand {
-    :buy => text.replace(row(" ", 1), row("x", 1))
-    :leave_off => text.replace(row(" ", 1), "")
+    :buy => text.replace(row(" ", pies), row("x", pies))
+    :leave_off => text.replace(row(" ", pies), "")
     :wait => text
   }
 }
@@ -164,4 +164,53 @@ fn check_outcome(kitchen: Kitchen, outcome: Errand, new_day: Text?) {
   }
 
   expect kitchen.messages_of_moves().join("|") == expected
+}
+
+// How many days one save moves each of three pies. They share a row, and are months apart.
+type Delay = Int where 0 <= it <= 6
+type Delays = List<[Delay; 3]> where 2 <= it.size <= 4
+
+fn pies_on(days: [Int; 3]) -> Text {
+  List.filled_by(3, pie => "2027-0{1 + 2 * pie}-{days[pie].zero_pad(2)}: Pie\n").join("")
+}
+
+// Each errand is saved from one of the copies that were made as the pies moved.
+fn check_errands(moves: [[Delay; 3]], errands: [(u8, Errand)]) {
+  var days = [1, 1, 1], kitchen = Kitchen(pies_on(days))
+  var copies: List<(Text, [Int; 3])> = [(kitchen.open(), days)]
+  for delays in moves {
+    before = pies_on(days)
+    for pie, delay in delays { days[pie] += delay }
+    kitchen.change(before, pies_on(days))
+    copies.push((kitchen.open(), days))
+  }
+
+  var outcomes = [Errand.wait; 3]
+  for (pick, errand) in errands {
+    (text, shown) = copies[Int(pick) % copies.size]
+    kitchen.save(after_errand(text, errand, pies: 3))
+    for pie, edit outcome in outcomes {
+      counts = outcome is :wait or errand is :leave_off
+      if not counts or days[pie] - shown[pie] >= 7 { continue }
+      outcome = errand
+      if errand is :buy and days[pie] != shown[pie] {
+        expect kitchen.open().contains("Pie moved to {pies_on(days).lines()[pie][..10]}")
+      }
+    }
+
+    expect kitchen.pies("x") == outcomes.count(outcome => outcome is :buy)
+    expect kitchen.pies(" ") == outcomes.count(outcome => outcome is :wait)
+  }
+}
+
+test "an old copy acts on each meal that's still near, whatever other copies have tried" (
+  moves: Delays,
+  errands: List<(u8, Errand)>,
+) {
+  check_errands(moves, errands)
+}
+
+test "that holds when each newer copy reaches one more of a row's meals" {
+  errands = List.filled_by(3, _ => (u8(each(0..3)), each(Errand.buy, Errand.leave_off)))
+  check_errands([[1, 4, 4], [1, 4, 4], [1, 1, 4]], errands)
 }
