@@ -62,7 +62,8 @@ Computed items:
 - A check that passes to a day that's written differently gets a message about that save. Case and
   remarks don't count as a difference.
 - An old copy's check on a meal that has moved since gets that message too. It's dropped if any of the
-  moves, or all of them together, came to seven days or more.
+  moves, or all of them together, came to seven days or more. That meal's amount then stays as it is, and
+  a newer copy can still check it.
 - When a meal needs less, its open amount shrinks before its checked one.
 - A change to a computed item is ignored if someone else has changed that amount since, except that
   deleting it wins over a check, and putting it back on the list wins over a deletion.

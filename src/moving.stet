@@ -7,14 +7,15 @@ import ./portions { Allotment }
 // Returns the messages for a save from `base`, which has turned `latest` into `merged`.
 pub fn notices(merged: Plan, latest: Plan, base: Plan) -> List<Text> {
   // A check was for the latest plan's meals, or else it's this save's, and for those of its copy.
+  seen = base.portions_by_id()
   var checked_for = Map<Size, [Allotment]>()
-  for need in base.needs {
-    for portion in need.portions { checked_for[portion.id] = portion.allotments }
-  }
-
   for need in latest.needs {
     for portion in need.portions {
-      if portion.status is :checked { checked_for[portion.id] = portion.allotments }
+      if portion.status is :checked {
+        checked_for[portion.id] = portion.allotments
+      } else if seen.get(portion.id_among(seen)) is some(was) {
+        checked_for[portion.id] = was.allotments
+      }
     }
   }
 

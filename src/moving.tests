@@ -193,8 +193,9 @@ fn check_errands(moves: [[Delay; 3]], errands: [(u8, Errand)]) {
       counts = outcome is :wait or errand is :leave_off
       if not counts or days[pie] - shown[pie] >= 7 { continue }
       outcome = errand
-      if errand is :buy and days[pie] != shown[pie] {
-        expect kitchen.open().contains("Pie moved to {pies_on(days).lines()[pie][..10]}")
+      message = "> Watcher: Pie moved to {pies_on(days).lines()[pie][..10]}"
+      if errand is :buy {
+        expect kitchen.messages_of_moves().has(message) == (days[pie] != shown[pie])
       }
     }
 

@@ -160,40 +160,58 @@ pub fn Plan.mark_from(edit self, base: Plan, marks: Map<Size, Mark>) {
   claim every at, was in old @needs {
     @needs[at] == Need { ..was, portions: @needs[at].portions }
       and every portion in @needs[at].portions {
-        marks.has(portion.id) or portions.is_left_of(portion, was.portions)
+        portions.comes_from(portion, was.portions, marks, old @next_id)
       }
   }
 
   claim @follows(old self)
 
-  @drop_out_of_reach(base, marks)
-  spec reached = self
-  @mark(marks)
-  proof follows_across_revisions(old self, reached, self)
+  seen = base.portions_by_id()
+  for at in 0..@needs.size {
+    invariant @next_id >= old @next_id and @needs.size == old @needs.size
+    invariant every later in at..@needs.size { @needs[later] == (old @needs)[later] }
+    invariant every done, was in (old @needs)[..at] {
+      @needs[done] == Need { ..was, portions: @needs[done].portions }
+        and every portion in @needs[done].portions {
+          portions.comes_from(portion, was.portions, marks, old @next_id)
+        }
+    }
+
+    invariant if (old self).has_own_ids() { shopping.have_own_ids(@needs, @next_id) }
+
+    @needs[at].portions = portions.marked_from(@needs[at].portions, marks, seen, edit @next_id)
+  }
 }
 
-// By several moves, a meal may now be a week from where an old copy has it. If that copy's marks
-// would check its amount or leave it off, this drops the amount, for `restock` to list as a new
-// one.
-fn Plan.drop_out_of_reach(edit self, base: Plan, marks: Map<Size, Mark>) {
-  claim @lines == old @lines and @next_id == old @next_id
-  claim @needs.size == old @needs.size
-  claim every at, was in old @needs {
-    @needs[at] == Need { ..was, portions: @needs[at].portions }
-      and portions.are_parts_of(@needs[at].portions, was.portions)
+// Whether the portion with this id was once a part of the one with the other.
+pub spec fn Plan.has_split(self, id: Size, earlier_id: Size) -> Bool {
+  any need in @needs {
+    any portion in need.portions { portion.id == id and portion.split_from.has(earlier_id) }
+  }
+}
+
+// Extends the marks of a copy of `base` to what has since been split off their portions.
+pub fn Plan.extend_marks(self, base: Plan, marks: Map<Size, Mark>) -> Map<Size, Mark> {
+  claim every id, _ in result {
+    marks.has(id) or any earlier_id, _ in marks { @has_split(id, earlier_id) }
   }
 
-  claim @follows(old self)
-
-  seen = Map.of(base.portions(), portion => (portion.id, portion))
-  for edit need in @needs {
-    need.portions = portions.within_reach(need.portions, marks, seen)
+  seen = base.portions_by_id()
+  var extended = copy marks
+  for need in @needs {
+    for portion in need.portions {
+      if marks.get(portion.id_among(seen)) is some(mark) { extended[portion.id] = mark }
+    }
   }
+
+  extended
 }
 
 pub fn Plan.line_ids(self) -> Set<Size> { Set.of(@lines.map(line => line.id)) }
 
-fn Plan.portions(self) -> List<Portion> { @needs.flat_map(need => need.portions) }
+pub fn Plan.portions_by_id(self) -> Map<Size, Portion> {
+  Map.of(@needs.flat_map(need => need.portions), portion => (portion.id, portion))
+}
 
 // Adds messages about the save that's being taken in. Each uses up an id, so that every copy from
 // before this save has a lower `next_id`, even if the save changed nothing else.

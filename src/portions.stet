@@ -19,8 +19,14 @@ pub data Portion {
   id: Size,
   amount: Amount,
   status: Status = :open,
-  flips: Size = 0,                   // how many times its status has changed
+  flips: Size = 0,  // how many times its status has changed
   allotments: List<Allotment> = [],  // An earlier release stored none.
+  split_from: List<Size> = [],  // the ids of the portions that it has been part of, latest first
+}
+
+// Returns the id that an earlier plan had this amount under, if it had it at all.
+pub fn Portion.id_among(self, earlier: Map<Size, Portion>) -> Size {
+  if earlier.has(@id) { @id } else { @split_from.first_where(id => earlier.has(id)) else @id }
 }
 
 // What a save did to a portion, and how the save's copy had it.
@@ -45,49 +51,96 @@ pub fn Portion.marked(self, mark: Mark?) -> Portion {
   if applies { Portion { ..self, status, flips: @flips + 1 } } else { self }
 }
 
-// Returns as much of a portion as could have passed straight from the meals that `seen` was for.
-fn Portion.within_reach_of(self, seen: Portion) -> Portion? {
-  claim if result is some(part) {
-    part.id == @id and part.status == @status and part.amount <= @amount
-  }
-
-  if @allotments == seen.allotments or @allotted() != @amount { return self }
-  var short = tally(@allotments)
-  as_seen = Portion { ..self, amount: seen.amount, allotments: seen.allotments }
-  kept = reused([as_seen], @allotments, edit short)
-  prove short.values().sum() >= 0 by {
-    prove every lack in short.values() { lack >= 0 }
-  }
-
-  kept.first()
-}
-
-// Cuts down in that way each portion that the marks would check or leave off. Both maps are by id.
-pub fn within_reach(
+// Applies the marks of a copy that had the portions `seen`. By several moves, a meal may now be a
+// week from where that copy has it. Its amount stays as it is, for a newer copy to mark.
+pub fn marked_from(
   portions: [Portion],
   marks: Map<Size, Mark>,
   seen: Map<Size, Portion>,
+  edit next_id: Size,
 ) -> List<Portion> {
-  claim are_parts_of(result, portions)
+  claim next_id >= old next_id
+  claim every part in result { comes_from(part, portions, marks, old next_id) }
+  claim if have_own_ids(portions, old next_id) { have_own_ids(result, next_id) }
 
-  var kept = List<Portion>()
+  reaches = reaches_in(portions, marks, seen)
+  var parts = List<Portion>()
   for at, portion in portions {
-    invariant are_parts_of(kept, portions[..at])
+    invariant next_id >= old next_id
+    invariant every part in parts { comes_from(part, portions[..at], marks, old next_id) }
+    invariant if have_own_ids(portions, old next_id) { have_own_ids(parts, next_id) }
 
-    status = portion.marked(marks.get(portion.id)).status
-    if status != portion.status and status is not :open and seen.get(portion.id) is some(was) {
-      if portion.within_reach_of(was) is some(part) { kept.push(part) }
+    marked = portion.marked(marks.get(portion.id))
+    is_settled = marked.status != portion.status and marked.status is not :open
+    if is_settled and reaches.get(portion.id) is some(Reach { near, far }) {
+      if Amount.of(near.sum(each => each.amount)) is some(amount) {
+        split_from = [portion.id] + portion.split_from
+        rest = Amount(portion.amount - amount)
+        parts.push(Portion { ..marked, amount, allotments: near })
+        parts.push(Portion { ..portion, id: next_id, amount: rest, allotments: far, split_from })
+        next_id += 1
+      } else {
+        parts.push(portion)
+      }
     } else {
-      kept.push(portion)
+      parts.push(marked)
     }
   }
 
-  kept
+  parts
 }
 
-pub spec fn are_parts_of(parts: [Portion], earlier: [Portion]) -> Bool {
-  (parts.all_distinct(each => each.id) or not earlier.all_distinct(each => each.id))
-    and every part in parts { is_left_of(part, earlier) }
+// Whether a part has changed only if there's a mark for it.
+pub spec fn comes_from(
+  part: Portion,
+  earlier: [Portion],
+  marks: Map<Size, Mark>,
+  first_new_id: Int,
+) -> Bool {
+  is_split_off(part, earlier, first_new_id) or any was in earlier {
+    part.id == was.id
+      and part.amount <= was.amount
+      and (part.status == was.status or marks.has(was.id))
+  }
+}
+
+// Whether a portion is part of an earlier one under a new id, and is checked as that was.
+pub spec fn is_split_off(portion: Portion, earlier: [Portion], first_new_id: Int) -> Bool {
+  portion.id >= first_new_id and any was in earlier {
+    portion.amount <= was.amount and portion.status == was.status
+  }
+}
+
+// How much of a portion could have passed straight from the meals that a copy had it for, and how
+// much couldn't.
+data Reach { near: List<Allotment>, far: List<Allotment> }
+
+// Returns those of the marked portions that aren't wholly near, by id.
+fn reaches_in(
+  portions: [Portion],
+  marks: Map<Size, Mark>,
+  seen: Map<Size, Portion>,
+) -> Map<Size, Reach> {
+  var reaches = Map<Size, Reach>()
+  if not portions.any(portion => marks.has(portion.id)) { return reaches }
+
+  // A portion's parts are judged together, or one of the copy's meals could count for each.
+  whole = portions.filter(portion => portion.allotted() == portion.amount)
+  for id, parts in whole.sorted_by(part => part.id).group_by(part => part.id_among(seen)) {
+    was = seen.get(id) else continue
+    wanted = allotments_in(parts)
+    if wanted == was.allotments { continue }
+
+    var short = tally(wanted)
+    var reachable = tally(allotments_in(reused([was], wanted, edit short)))
+    for part in parts {
+      (near, rest) = divided(part.allotments, 0, edit reachable)
+      far = rest.filter_map(each => Allotment { meal: try each.meal, amount: Amount(each.amount) })
+      if not far.is_empty() { reaches[part.id] = Reach { near, far } }
+    }
+  }
+
+  reaches
 }
 
 pub spec fn total(portions: [Portion]) -> Int { portions.sum(portion => portion.amount) }

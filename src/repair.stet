@@ -38,8 +38,9 @@ pub fn apply(
   // doesn't count as showing what's at home.
   claim every need in result.needs {
     every portion in need.portions {
-      base.page.any(line => shows(line.source, portion.id, base.plan == latest))
+      was_shown(portion.id, base, latest)
         or shopping.is_carried_over(portion, need, latest.needs)
+        or shopping.is_split_off(portion, need, latest.needs, latest.next_id)
         or portions.is_new(portion, latest.next_id)
     }
   }
@@ -55,7 +56,9 @@ pub fn apply(
   changes = changes_in(saved, base, is_latest: base.plan == latest)
   var plan = copy latest
   plan.lines = lines.merge(latest.lines, changes.lines, edit plan.next_id)
-  plan.mark_from(base.plan, changes.marks)
+  marks = latest.extend_marks(base.plan, changes.marks)
+  prove every id, _ in marks { was_shown(id, base, latest) }
+  plan.mark_from(base.plan, marks)
 
   if saved.uses_crlf != base.plan.uses_crlf { plan.uses_crlf = saved.uses_crlf }
 
@@ -72,8 +75,9 @@ pub fn apply(
   plan.restock(read_recipes)
   prove every need in plan.needs {
     every portion in need.portions {
-      changes.marks.has(portion.id)
+      marks.has(portion.id)
         or shopping.is_carried_over(portion, need, latest.needs)
+        or shopping.is_split_off(portion, need, latest.needs, latest.next_id)
         or portions.is_new(portion, latest.next_id)
     }
   }
@@ -205,6 +209,14 @@ spec fn shows(source: Source, id: Size, is_latest: Bool) -> Bool {
   if source is :at_home(_) and not is_latest { return false }
   source is :row(portions) | :left_off(portions) | :at_home(portions)
     and portions.any(portion => portion.id == id)
+}
+
+// Whether a copy of `base` showed this portion, or one that it has since been split from.
+spec fn was_shown(id: Size, base: Revision, latest: Plan) -> Bool {
+  base.page.any(line => shows(line.source, id, base.plan == latest)) or any earlier_id: Size {
+    latest.has_split(id, earlier_id)
+      and base.page.any(line => shows(line.source, earlier_id, base.plan == latest))
+  }
 }
 
 fn changes_in(saved: Save, base: Revision, is_latest: Bool) -> Changes {

@@ -58,6 +58,12 @@ pub spec fn is_carried_over(portion: Portion, need: Need, earlier: [Need]) -> Bo
   }
 }
 
+pub spec fn is_split_off(portion: Portion, need: Need, earlier: [Need], first_new_id: Int) -> Bool {
+  any was in earlier {
+    is_same(need, was) and portions.is_split_off(portion, was.portions, first_new_id)
+  }
+}
+
 pub spec fn are_carried_over_or_new(needs: [Need], earlier: [Need], first_new_id: Int) -> Bool {
   every need in needs {
     every portion in need.portions {
