@@ -1030,3 +1030,43 @@ test "a check that's dropped doesn't take a newer copy's check with it" with sce
     expect list() == "{moved_to("2027-01-09").replace("Pie", "Chili")}|{rows.replace("[ ]", "[x]")}"
   })
 }
+
+fn is_row(line: Str) -> Bool { line.contains(" (for ") }
+
+// The plan without its rows and its revision line.
+fn outline() -> Text {
+  above_revision_line().lines().filter(line => not is_row(line)).join("|")
+}
+
+// Ann and Bo each replace some of one revision's text, and save in either order. Saving both texts
+// again has to change no line.
+fn both_save(ann: [(Str, Str)], bo: [(Str, Str)]) {
+  saves = each([ann, bo], [bo, ann]).map(changes => {
+    var text = opened().replace("\n", "|")
+    for (before, after) in changes {
+      expect text.contains(before)
+      text = text.replace(before, after)
+    }
+
+    text.replace("|", "\n")
+  })
+
+  for text in saves { put(plan, text) }
+  merged = above_revision_line()
+  for text in saves {
+    put(plan, text)
+    expect above_revision_line() == merged
+  }
+}
+
+test "a dinner stays in this week, though someone starts the next where it was typed"
+    with scenarios {
+  at_the_table("## Shopping|- [ ] foil||## This week|Mon: Chili", () => {
+    both_save(
+      [("Mon: Chili", "Mon: Chili|Fri: Pie")],
+      [("Mon: Chili", "Mon: Chili||## Next week|Mon: Soup")],
+    )
+    expect outline()
+      == "## Shopping|- [ ] foil||## This week|Mon: Chili|Fri: Pie||## Next week|Mon: Soup"
+  })
+}
