@@ -1,0 +1,203 @@
+// Two people edit copies of one revision that has several sections.
+import ./kitchen { Kitchen }
+
+// Returns the latest revision with other lines. "|" is a line break.
+fn Kitchen.with_lines(self, text: Str) -> Text {
+  "{text.replace("|", "\n")}\n\nRevision {@open().split_text("Revision ")[1]}"
+}
+
+fn Kitchen.handwritten(self) -> Text {
+  @latest().page
+    .filter(line => line.source is :handwritten(_))
+    .map(line => line.entry.text())
+    .join("|")
+}
+
+// Returns the merged lines. Saving both texts again has to add none and remove none.
+fn in_turn(base: Str, first: Str, second: Str) -> Text {
+  var kitchen = Kitchen(base.replace("|", "\n"))
+  saves = [first, second].map(text => kitchen.with_lines(text))
+  for text in saves { kitchen.save(text) }
+  merged = kitchen.handwritten()
+  for text in saves { kitchen.save(text) }
+  expect kitchen.handwritten().split('|').list().sorted() == merged.split('|').list().sorted()
+  merged
+}
+
+// Returns the lines above the shopping section, which mustn't depend on who saves first.
+fn both(base: Str, ann: Str, bo: Str) -> Text {
+  [start, one, other] =
+    [base, ann, bo].map(text => "{text}|## Shopping") else panic("there are three")
+  merged = in_turn(start, one, other)
+  expect in_turn(start, other, one) == merged
+  merged.trim_suffix("|## Shopping")
+}
+
+test "a new line doesn't follow its neighbor into another section" {
+  expect both("# A|a||# B|b", "# A||# B|a|b", "# A|a|new||# B|b") == "# A|new||# B|a|b"
+  expect both("# A|a|# B|b", "# A2|# B|a|b", "# A|a|new|# B|b") == "# A2|new|# B|a|b"
+  expect both("# A|a|# B|b", "# A2|# B2|a|b", "# A|a|new|# B|b") == "# A2|new|# B2|a|b"
+}
+
+test "nor does a new heading take it" {
+  expect both("# A|a|b", "# A|a||# B|b", "# A|a|b|new") == "# A|a|new||# B|b"
+  expect both("# A|a|b|c", "# A2|a|# B|b|c", "# A|a|b|new|c") == "# A2|a|new|# B|b|c"
+  expect both("# A|a", "# B|b|# A2|a", "# A|new|a") == "# B|b|# A2|new|a"
+  expect both("a", "a|# B|b", "a|new") == "a|new|# B|b"
+}
+
+test "it keeps its place in a section that moves" {
+  heading = each("# B", "# B2")
+  expect both("# A|a|b|c|# B|x|y", "{heading}|x|y|# A|a|b|c", "# A|a|1|b|c|# B|x|2|y|3")
+    == "{heading}|x|2|y|3|# A|a|1|b|c"
+}
+
+test "it stays with the first lines if they're all given a heading" {
+  expect both("a", "# A|a|# B|b", "a|new") == "# A|a|new|# B|b"
+}
+
+test "it's kept if its heading is deleted" {
+  expect both("# A|a|# B|b|# C", "# A|a|# C", "# A|a|# B|b|new|# C") == "# A|a|new|# C"
+}
+
+test "a section is still known after several saves have changed all of it" {
+  var kitchen = Kitchen("# A\na\n# B\nb\n## Shopping")
+  old_copy = kitchen.with_lines("# A|new|a|# B|b|## Shopping")
+  for text in ["# A2|a|# B|b", "# A2|x|# B|b", "# C|c|# B|b|# A2|x", "# C|c|# B|b|# A3|x"] {
+    kitchen.save(kitchen.with_lines("{text}|## Shopping"))
+  }
+
+  kitchen.save(old_copy)
+  expect kitchen.handwritten() == "# C|c|# B|b|# A3|new|x|## Shopping"
+}
+
+test "lines that read the same in two sections aren't mixed up" {
+  expect both("# A|[ ] x|# B|[ ] x", "# B|[ ] x|# A|[ ] x", "# A|[x] x|# B|[ ] x")
+    == "# B|[ ] x|# A|[x] x"
+  expect both("# A|[ ] x|# B", "# A|[x] x|# B|[ ] x", "# A|# B") == "# A|# B|[ ] x"
+}
+
+table Area | heading: Str   | reworded: Str      | is_old: Bool {
+  this     | "## This week" | "## Week 1"        | true
+  list     | "Shopping"     | "## Shopping list" | true
+  next     | "## Next week" | "## Week 2"        | true
+  freezer  | "## Freezer"   | "##Cellar"         | true
+  party    | "## Party"     | "## Party"         | false
+  guests   | "## Guests"    | "## Guests"        | false
+}
+
+table Kind | start: Str {
+  meal     | "Fri: "
+  item     | "- [ ] "
+  note     | "- ask about "
+}
+
+// A number picks a position.
+type Action =
+  | type_line(Area, Kind, u8)
+  | move_line(Area, Kind, Area, u8)
+  | add_section(Area, u8)
+  | move_section(Area, u8)
+  | reword(Area)
+
+data Block { lines: List<Text> = [], is_reworded: Bool = false }
+
+// One person's copy.
+data Draft { blocks: Map<Area, Block>, order: List<Area>, has_moved_section: Bool = false }
+
+fn old_line(area: Area, kind: Kind) -> Text { "{kind.start}{area.name} {kind.name}" }
+
+// Most of a section's lines are never touched, so that the text can show which one a reworded
+// heading's is.
+fn Draft.new() -> Draft {
+  order = Area.all.filter(area => area.is_old)
+  blocks = Map.of(order, area => {
+    untouched = List.filled_by(4, at => "- {area.name} {at}")
+    (area, Block { lines: Kind.all.map(kind => old_line(area, kind)) + untouched })
+  })
+
+  Draft { blocks, order }
+}
+
+fn Draft.put(edit self, area: Area, line: Str, pick: u8) {
+  edit lines = @blocks[area].lines
+  if not lines.has(line) { lines.insert(Int(pick) % (lines.size + 1), line) }
+}
+
+fn Draft.shows(self, area: Area, line: Str) -> Bool { @blocks.get(area)?.lines.has(line) == true }
+
+// A section that one save moves, rewords and edits looks like a new one, so nobody does all three.
+fn Draft.act(edit self, action: Action, author: Str) {
+  match action {
+    :type_line(area, kind, pick) => if @blocks.has(area) {
+      @put(area, "{kind.start}{author} {kind.name}", pick)
+    }
+    :move_line(from, kind, to, pick) => if @shows(from, old_line(from, kind))
+        and to.is_old
+        and @blocks.has(to) {
+      @blocks[from].lines.retain(line => line != old_line(from, kind))
+      @put(to, old_line(from, kind), pick)
+    }
+    :add_section(area, pick) => if not area.is_old and not @blocks.has(area) {
+      @blocks[area] = Block {}
+      @order.insert(Int(pick) % (@order.size + 1), area)
+    }
+    :move_section(area, pick) => if @blocks.has(area)
+        and not @blocks.any((_, block) => block.is_reworded) {
+      @order.retain(other => other != area)
+      @order.insert(Int(pick) % (@order.size + 1), area)
+      @has_moved_section = true
+    }
+    :reword(area) => if @blocks.has(area) and not @has_moved_section {
+      @blocks[area].is_reworded = true
+    }
+  }
+}
+
+fn Draft.text(self) -> Text {
+  @order
+    .flat_map(area => {
+      heading: Text = if @blocks[area].is_reworded { area.reworded } else { area.heading }
+      [heading] + @blocks[area].lines
+    })
+    .join("|")
+}
+
+// Returns each line with the section that it's in.
+fn placed_in(text: Str) -> List<(Area?, Text)> {
+  var placed = List<(Area?, Text)>(), here: Area? = none
+  for line in text.split('|') {
+    match Area.all.first_where(area => line == area.heading or line == area.reworded) {
+      some(area) => here = area
+      none => placed.push((here, line))
+    }
+  }
+
+  placed
+}
+
+fn check_merging(ann: [Action], bo: [Action]) {
+  var drafts = [Draft(), Draft()]
+  for action in ann { drafts[0].act(action, "Ann's") }
+  for action in bo { drafts[1].act(action, "Bo's") }
+  placed = placed_in(in_turn(Draft().text(), drafts[0].text(), drafts[1].text()))
+
+  // Each line is where somebody put it, and each new one is there.
+  for (area, line) in placed {
+    expect area is some(here) and drafts.any(draft => draft.shows(here, line))
+  }
+
+  for draft in drafts {
+    for typed in placed_in(draft.text()).filter(((_, line)) => line.contains("'s")) {
+      expect placed.has(typed)
+    }
+  }
+}
+
+test "each section ends with just the lines that the two people meant it to have" (
+  ann: List<Action>,
+  bo: List<Action>,
+) {
+  check_merging(ann, bo)
+  check_merging(bo, ann)
+}
