@@ -1,13 +1,7 @@
 # Notes
 
 ## Open questions
-- **Does `clear checked` from an old copy remove what others have checked since?** It doesn't. An item
-  goes only if it's checked and in the shopping section both in that save and in the merged plan. One
-  that was added since stays by rule 1, even if the save types the same words.
-- **What does it clear in a save with no known revision line?** Only the checked items that the save
-  adds, by rule 1. On the first run, or once the history is gone, that's all of them.
-- **What if it's typed below the revision line?** It joins the list as an ordinary line, like anything
-  else that's typed there. Later saves that leave it where it is clear nothing.
+None.
 
 ## Rules that must always hold
 1. My save from an old copy never erases a line that I hadn't seen, and never checks off an amount
@@ -28,8 +22,16 @@
 11. A row's total is exactly what its meals need, whatever their units.
 12. Clearing never removes an unchecked item, a meal or a note, nor any item outside the shopping section.
 13. Clearing never changes a computed amount, or whether it's checked or left off.
+14. Whoever saves first, a line that I type stays in the section where I typed it, until someone who has
+    seen it moves, deletes or clears it, or its heading is deleted.
 
 ## Other rules
+Sections:
+- A save rewords a heading if it deletes one and types another in the same place, or over all the same
+  lines. If it moves a section, rewords it and takes a line out of it, that's a new section.
+- The lines above the first heading are a section. If someone puts a heading over all of them, a line that
+  I typed among them goes under it too.
+- If my new line's neighbor leaves the section, mine goes below the nearest line above it that stays.
 Handwritten lines:
 - Two saves from one revision are two people's. So an editor that hasn't reloaded can't undo its own
   save, and a line that it added comes back if it saves again after someone deleted it.
@@ -107,6 +109,11 @@ Aisles:
 - If two copies add the same words under different aisles, the line stays where it was first saved.
 
 Clearing:
+- An item goes only if it's checked and in the shopping section both in that save and in the merged plan.
+  One that was added since its copy was opened stays, even if the save types the same words.
+- A save with no known revision line clears only the checked items that it adds. On the first run, or once
+  the history is gone, that's all of them.
+- Below the revision line, `clear checked` is an ordinary line. Later saves that leave it there clear nothing.
 - The #s that end the section may be indented, but can't follow a bullet or a checkbox.
 - A save with no shopping heading has no section, so it clears nothing.
 - The message names each item, even two in the same words. One with no words is named by its checkbox.

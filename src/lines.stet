@@ -7,6 +7,7 @@ import ./compare { Added }
 import ./entry { Entry }
 import ./groceries { Location }
 import ./outline
+import ./sections { Homes, Lineage, Slot }
 
 pub data Line {
   id: Size,
@@ -15,6 +16,7 @@ pub data Line {
   typed_on: u32?,  // the number of the revision that its author had open, if that's known
   typed_under: Text? = none,  // for a meal, the caption that its author had above it
   location: Location = :other,  // the aisle that it was put under, even if that's gone
+  lineage: Lineage = Lineage {},  // for a heading
 }
 
 // A line of a save, with the id that it had in the save's own copy. It has none if it's new.
@@ -22,7 +24,9 @@ pub data SavedLine {
   entry: Entry,
   id: Size?,
   location: Location = :other,
-  is_listed: Bool = false,  // whether the save has it in the shopping section
+  is_listed: Bool = false,    // whether the save has it in the shopping section
+  is_put_back: Bool = false,  // whether it's the shopping heading, which the save had deleted
+  lineage: Lineage = Lineage {},
 }
 
 // One person's save. `seen` has the lines that their copy started with, in order and by id.
@@ -35,8 +39,8 @@ type Place = (Int, Int)
 // What a save says about the latest lines, by id, and the lines that it adds.
 data Findings {
   saved: Map<Size, SavedLine> = Map(),
-  moves: Map<Size, Place> = Map(),
-  additions: List<(Place, Added)> = [],
+  additions: List<(Slot, Added)> = [],
+  order: Map<Slot, Size> = Map(),  // each line's position once they're merged
 }
 
 pub spec fn holds(lines: [Line], line: Line) -> Bool {
@@ -59,7 +63,7 @@ pub spec fn is_spared(line: Line, now: Line, revision: u32?) -> Bool {
   }
 }
 
-spec fn is_placed(placed: [(Place, Line)], line: Line, revision: u32?) -> Bool {
+spec fn is_placed(placed: [(Size, Line)], line: Line, revision: u32?) -> Bool {
   any other in placed { is_spared(line, other.1, revision) }
 }
 
@@ -83,7 +87,7 @@ pub fn merge(latest: [Line], change: Edit, edit next_id: Size) -> List<Line> {
 
   spec had_own_ids = have_own_ids(latest, next_id)
   findings = examine(latest, change)
-  var placed = List<(Place, Line)>()
+  var placed = List<(Size, Line)>()
   for at, line in latest {
     invariant every done in latest[..at] {
       if not change.seen.has(done.id) { is_placed(placed, done, change.revision) }
@@ -93,11 +97,11 @@ pub fn merge(latest: [Line], change: Edit, edit next_id: Size) -> List<Line> {
     invariant if had_own_ids { placed.all_distinct(other => other.1.id) }
 
     if line.after(change, findings.saved.get(line.id)) is some(kept) {
-      placed.push((findings.moves.get(line.id) else (at, 0), kept))
+      placed.push((findings.order[at], kept))
     }
   }
 
-  for (place, added) in findings.additions {
+  for (slot, added) in findings.additions {
     invariant every line in latest {
       if not change.seen.has(line.id) { is_placed(placed, line, change.revision) }
     }
@@ -109,9 +113,9 @@ pub fn merge(latest: [Line], change: Edit, edit next_id: Size) -> List<Line> {
     invariant if had_own_ids { placed.all_distinct(other => other.1.id) }
 
     Added { entry, typed_under, location, .. } = added
-    placed.push(
-      (place, Line { id: next_id, entry, typed_on: change.revision, typed_under, location })
-    )
+    lineage = change.saved[slot - latest.size].lineage
+    line = Line { id: next_id, entry, typed_on: change.revision, typed_under, location, lineage }
+    placed.push((findings.order[slot], line))
     next_id += 1
   }
 
@@ -151,7 +155,7 @@ type Cursor {
   latest: [Line],
   change: read Edit,
   positions: Map<Size, Size>,   // by id
-  sections: List<Size>,         // for each line, how many captions down to it the save had seen
+  stretches: List<Size>,        // for each line, how many captions down to it the save had seen
   twins: Map<Size, Size>,       // positions in `latest`, by position in the save
   saved_captions: List<Text?>,  // by position in the save
   at: Int = -1,
@@ -163,7 +167,7 @@ fn Cursor.new(latest: [Line], change: Edit) -> Cursor {
     latest,
     change,
     positions: Map(),
-    sections: [],
+    stretches: [],
     twins: Map(),
     saved_captions,
   }
@@ -171,7 +175,7 @@ fn Cursor.new(latest: [Line], change: Edit) -> Cursor {
   var captions = 0
   for at, line in latest {
     if change.seen.has(line.id) and outline.is_caption(line.entry) { captions += 1 }
-    cursor.sections.push(captions)
+    cursor.stretches.push(captions)
     cursor.positions[line.id] = at
   }
 
@@ -232,14 +236,14 @@ fn Cursor.pass(edit self, id: Size) {
 fn Cursor.pass_twin(edit self, saved_at: Size) -> Size? {
   twin = try @twins.get(saved_at)
   entry = @change.saved[saved_at].entry
-  section = if @at < 0 { 0 } else { @sections[@at] }
-  is_nearby = if entry.is_blank() { twin == @at + 1 } else { @sections[twin] == section }
+  stretch = if @at < 0 { 0 } else { @stretches[@at] }
+  is_nearby = if entry.is_blank() { twin == @at + 1 } else { @stretches[twin] == stretch }
   if is_nearby { @at = twin }
   @latest[twin].id
 }
 
 fn examine(latest: [Line], change: Edit) -> Findings {
-  var cursor = Cursor(latest, change), findings = Findings {}
+  var cursor = Cursor(latest, change), findings = Findings {}, places = Map<Slot, Place>()
   seen_ids: List<Size?> = change.seen.map((id, _) => some(id))
   for step in diff.items(seen_ids, change.saved.map(line => line.id)) {
     if step is :same(was, _) | :removed(was) and seen_ids[was] is some(id) { cursor.pass(id) }
@@ -252,16 +256,25 @@ fn examine(latest: [Line], change: Edit) -> Findings {
     place = (cursor.at, at + 1)
     if line.id is some(kept) and cursor.positions.has(kept) {
       findings.saved[kept] = line
-      if step is :added(_) { findings.moves[kept] = place }
+      if step is :added(_) { places[cursor.positions[kept]] = place }
     } else if change.asks_for(line) {
       if cursor.pass_twin(at) is some(twin) {
         findings.saved[twin] = line
       } else {
-        findings.additions.push((place, cursor.added(at)))
+        findings.additions.push((latest.size + at, cursor.added(at)))
+        places[latest.size + at] = place
       }
     }
   }
 
+  for at, line in latest {
+    is_kept = line.after(change, findings.saved.get(line.id)) is not none
+    if is_kept and not places.has(at) { places[at] = (at, 0) }
+  }
+
+  var merged = places.keys().sorted_by(slot => places[slot])
+  Homes(latest, change, cursor.twins).regroup(edit merged, cursor.twins)
+  for at, slot in merged { findings.order[slot] = at }
   findings
 }
 

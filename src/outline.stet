@@ -42,3 +42,24 @@ pub fn ends_section(entry: Entry) -> Bool {
     and entry.words.starts_with("#")
     and not entry.words.starts_with("###")
 }
+
+// The sections of some lines. They're numbered from 0, which is all that's above the first heading.
+pub data Outline {
+  sections: List<Size> = [],       // by line
+  headings: List<Size?> = [none],  // their positions, by section
+  shopping: Size? = none,
+}
+
+pub fn Outline.new(entries: [Entry]) -> Outline {
+  var outline = Outline {}
+  for at, entry in entries {
+    starts_shopping = outline.shopping is none and entry.is_shopping_heading()
+    if starts_shopping { outline.shopping = outline.headings.size }
+    if starts_shopping or ends_section(entry) { outline.headings.push(at) }
+    outline.sections.push(outline.headings.size - 1)
+  }
+
+  outline
+}
+
+pub fn Outline.is_heading(self, at: Size) -> Bool { @headings[@sections[at]] == at }

@@ -13,6 +13,7 @@ import ./plan { Plan, Source, follows_across_revisions, is_message }
 import ./portions { Mark, Status }
 import ./revision { Revision }
 import ./save { Save }
+import ./sections
 import ./shopping { Cookbook }
 
 // Applies a save that started from `base`.
@@ -252,7 +253,9 @@ fn changes_in(saved: Save, base: Revision, is_latest: Bool) -> Changes {
   }
 
   seen = Map.of(base.plan.lines, line => (line.id, line))
-  Changes { lines: Edit { revision: base.stamp.number, seen, saved: saved_lines }, marks }
+  var change = Edit { revision: base.stamp.number, seen, saved: saved_lines }
+  sections.follow_headings(edit change)
+  Changes { lines: change, marks }
 }
 
 fn row_status(kept: Entry?, starts_afresh: Bool) -> Status {
@@ -274,7 +277,7 @@ fn restore_heading(edit saved: List<SavedLine>, lines: [Line]) {
   }
 
   for line in reverse lines[start..=at] {
-    saved.insert(place, SavedLine { entry: line.entry, id: line.id })
+    saved.insert(place, SavedLine { entry: line.entry, id: line.id, is_put_back: true })
   }
 }
 

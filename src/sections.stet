@@ -1,0 +1,242 @@
+// Keeps each line in its own section when a save is merged with the latest lines.
+import diff
+import ./entry { Entry }
+import ./lines { Edit, Line, SavedLine }
+import ./outline { Outline }
+import ./rewording
+
+// A reworded heading is a new line, so this is how an old copy knows its section.
+pub data Lineage {
+  earlier_ids: List<Size> = [],  // of the headings that it has replaced, latest first
+}
+
+// Gives each reworded heading of a save its lineage.
+pub fn follow_headings(edit change: Edit) {
+  base = Base(change)
+  origins =
+    change.saved.map(line => if line.is_put_back { none } else { base.positions.get(try line.id) })
+  entries = change.saved.map(line => if line.is_put_back { Entry("") } else { line.entry })
+  headings = Outline(entries).headings
+  for section, source in rewording.sources(base.lines.map(line => line.entry), entries, origins) {
+    edit heading = change.saved[headings[section] else continue]
+    was = base.heading(source else continue) else continue
+    if heading.id is none {
+      heading.lineage.earlier_ids = [was.id] + was.lineage.earlier_ids
+    }
+  }
+}
+
+// The lines that a save's copy started with.
+type Base { lines: List<Line>, outline: Outline, positions: Map<Size, Size> }
+
+fn Base.new(change: Edit) -> Base {
+  lines = change.seen.values()
+  var positions = Map<Size, Size>()
+  for at, line in lines { positions[line.id] = at }
+  Base { outline: Outline(lines.map(line => line.entry)), lines, positions }
+}
+
+fn Base.heading(self, section: Size) -> read Line? { @lines[try @outline.headings[section]] }
+
+// Returns the section that had this heading, in these or earlier words.
+fn Base.section_under(self, heading: SavedLine) -> Size? {
+  id = try (heading.id.map(id => [id] + heading.lineage.earlier_ids)
+    else heading.lineage.earlier_ids).first_where(id => @positions.has(id))
+  if @outline.is_heading(@positions[id]) { @outline.sections[@positions[id]] } else { none }
+}
+
+// How one of the copy's lines has come to be in its section. It's `carried` to another if a heading
+// above it is added or deleted. If the save and the latest lines disagree, the later case wins.
+type Shift = stayed | carried | moved
+
+// What the save, or all the others since, have made of the copy.
+type Version {
+  lines: List<SavedLine>,
+  outline: Outline,
+  positions: Map<Size, Size> = Map(),  // by id
+  sources: List<Size?>,                // for each section, the copy's that it carries on
+  heirs: Map<Size, Size> = Map(),      // for a section of the copy, the one that carries it on
+  shifts: Map<Size, Shift> = Map(),    // by id
+}
+
+fn Version.new(take lines: List<SavedLine>, base: Base) -> Version {
+  outline = Outline(lines.map(line => line.entry))
+  sources = outline.headings.map(heading => if heading is some(at) {
+    base.section_under(lines[at])
+  } else {
+    some(0)
+  })
+
+  var version = Version { lines, outline, sources }
+  for at, line in version.lines {
+    if line.id is some(id) { version.positions[id] = at }
+  }
+
+  version.find_heirs(base)
+  version.find_shifts(base)
+  version
+}
+
+// If two people have reworded a heading, its lines are under the last. But one that's put back is
+// still its section's.
+fn Version.find_heirs(edit self, base: Base) {
+  for section, source in @sources {
+    was = source else continue
+    kept_at = base.heading(was).map(heading => @positions.get(heading.id)) else none
+    @heirs[was] = if kept_at is some(at) { @outline.sections[at] } else { section }
+  }
+}
+
+fn Version.find_shifts(edit self, base: Base) {
+  var old_anchors = List<Size>(), new_anchors = List<Size>()
+  for was in 0..base.outline.headings.size {
+    old_anchors.push(if @heirs.has(was) { was } else { old_anchors[was - 1] })
+  }
+
+  for now, source in @sources { new_anchors.push(source else new_anchors[now - 1]) }
+
+  for step in diff.items(base.lines.map(line => some(line.id)), @lines.map(line => line.id)) {
+    :same(_, at) | :added(at) = step else continue
+    id = @lines[at].id else continue
+    (was, now) =
+      (base.outline.sections[base.positions.get(id) else continue], @outline.sections[at])
+    is_in_place = step is :same(_, _) and old_anchors[was] == new_anchors[now]
+    @shifts[id] = if @sources[now] == was {
+      :stayed
+    } else if is_in_place {
+      :carried
+    } else {
+      :moved
+    }
+  }
+}
+
+// If the lines above the first heading have all been given one, that's where theirs belong.
+fn Version.first_section(self) -> Size {
+  first = @lines.find_where(line => not line.entry.is_blank()) else return 0
+  if not @outline.is_heading(first) or @sources[1] is not none { return 0 }
+  end = (@outline.headings.get(2) else none) else @lines.size
+  if @lines[first..end].any(line => @is_carried(line)) { 1 } else { 0 }
+}
+
+fn Version.is_carried(self, line: SavedLine) -> Bool {
+  not line.entry.is_blank() and line.id is some(id) and @shifts.get(id) == :carried
+}
+
+// Stands for a line while it's being merged. The latest lines come first, and then the save's.
+pub type Slot = Size
+
+// A merged section is known by its heading.
+pub type Home = top | under(Slot)
+
+// Says which section each line belongs in. One whose heading is gone belongs in none.
+pub type Homes {
+  latest: Version,
+  saved: Version,
+  of_latest: List<Home?> = [],  // by section
+  of_saved: List<Home?> = [],
+}
+
+// `twins` has the latest line that each of the save's new ones is taken for, if any.
+pub fn Homes.new(latest: [Line], change: Edit, twins: Map<Size, Size>) -> Homes {
+  base = Base(change)
+  as_saved = latest.map(line => SavedLine { entry: line.entry, id: line.id, lineage: line.lineage })
+  var homes = Homes { latest: Version(as_saved, base), saved: Version(change.saved, base) }
+  own_latest = homes.latest.outline.headings.map(heading => {
+    id = latest[try heading].id
+    if change.seen.has(id) and not homes.saved.positions.has(id) { none } else { heading }
+  })
+
+  own_saved = homes.saved.outline.headings.map(heading => homes.slot(try heading, twins))
+  homes.of_latest = homes.latest.homes(own_latest, homes.saved, own_saved)
+  homes.of_saved = homes.saved.homes(own_saved, homes.latest, own_latest)
+  homes
+}
+
+// `kept` has the headings that the merge keeps, by section. One that it doesn't may have been
+// reworded in the other version.
+fn Version.homes(self, kept: [Slot?], other: Version, other_kept: [Slot?]) -> List<Home?> {
+  List.filled_by(kept.size, section => {
+    if section == 0 {
+      return other_kept[other.first_section()].map(slot => Home.under(slot)) else Home.top
+    }
+
+    some(Home.under(kept[section] else try other_kept[try other.heirs.get(try @sources[section])]))
+  })
+}
+
+// Returns none for a line of the save that someone else has deleted.
+fn Homes.slot(self, saved_at: Size, twins: Map<Size, Size>) -> Slot? {
+  if @saved.lines[saved_at].id is some(id) { return @latest.positions.get(id) }
+  twins.get(saved_at) else (@latest.lines.size + saved_at)
+}
+
+fn Homes.line(self, slot: Slot) -> read SavedLine {
+  @latest.lines.get(slot) else @saved.lines[slot - @latest.lines.size]
+}
+
+// Returns the sections that a line may be in.
+fn Homes.allowed(self, slot: Slot) -> [Home?; 2] {
+  if slot >= @latest.lines.size {
+    return [@of_saved[@saved.outline.sections[slot - @latest.lines.size]], none]
+  }
+
+  theirs = @of_latest[@latest.outline.sections[slot]]
+  SavedLine { id: some(id), entry, .. } =
+    @latest.lines[slot] else panic("the latest lines have ids")
+  (some(their_shift), some(my_shift)) =
+    (@latest.shifts.get(id), @saved.shifts.get(id)) else return [theirs, none]
+
+  // An old blank line belongs as much to the heading below it.
+  if entry.is_blank() { return [none, none] }
+  mine = @of_saved[@saved.outline.sections[@saved.positions[id]]]
+  if my_shift == their_shift and my_shift is not :moved { return [theirs, mine] }
+  [if Int(my_shift) >= Int(their_shift) { mine else theirs } else { theirs else mine }, none]
+}
+
+// A position among the merged lines, and then one among the latest and one among the save's.
+type Rank = (Int, Int, Int)
+
+// Takes each merged line that has landed in another section back to its own. It goes below the
+// nearest line there that was above it.
+pub fn Homes.regroup(self, edit merged: List<Slot>, twins: Map<Size, Size>) {
+  outline = Outline(merged.map(slot => @line(slot).entry))
+  var sections = Map<Slot, Size>(), ranks = Map<Slot, Rank>(), strays = Set<Slot>()
+  for at, slot in merged {
+    sections[slot] = outline.sections[at]
+    ranks[slot] = (at, 0, 0)
+  }
+
+  for at, slot in merged {
+    allowed = @allowed(slot)
+      .filter_map(home => if try home is :under(heading) { sections[heading] } else { 0 })
+    if outline.is_heading(at) or allowed.is_empty() or allowed.has(sections[slot]) { continue }
+    sections[slot] = allowed[0]
+    strays.add(slot)
+  }
+
+  tops: List<Rank> = outline.headings.map(heading => (heading else -1, 0, 0))
+  var last = copy tops
+  for slot in 0..@latest.lines.size {
+    section = sections.get(slot) else continue
+    if strays.has(slot) { ranks[slot] = (last[section].0, slot + 1, 0) }
+    last[section] = ranks[slot]
+  }
+
+  last = tops
+  for at in 0..@saved.lines.size {
+    slot = @slot(at, twins) else (@latest.lines.size + at)
+    section = sections.get(slot) else continue
+    if strays.has(slot) and @is_placed_by_save(slot) {
+      ranks[slot] = (last[section].0, last[section].1, at + 1)
+    }
+
+    last[section] = ranks[slot]
+  }
+
+  merged.sort_by(slot => ranks[slot])
+}
+
+fn Homes.is_placed_by_save(self, slot: Slot) -> Bool {
+  slot >= @latest.lines.size or @allowed(slot)[0] != @of_latest[@latest.outline.sections[slot]]
+}
