@@ -268,7 +268,8 @@ fn row_status(kept: Entry?, starts_afresh: Bool) -> Status {
 fn restore_heading(edit saved: List<SavedLine>, lines: [Line]) {
   at = lines.find_where(line => line.entry.is_shopping_heading()) else return
   start = if lines.get(at - 1)?.entry.is_blank() == true { at - 1 } else { at }
-  place = heading_place(saved, lines[..start], lines[at + 1..])
+  below = lines[at + 1..]
+  place = past_own_lines(saved, heading_place(saved, lines[..start], below), below)
   if start < at and saved.get(place)?.entry.is_blank() == true { saved.remove(place) }
 
   // A blank line that was typed elsewhere may have been taken for that one.
@@ -295,6 +296,24 @@ fn heading_place(saved: [SavedLine], above: [Line], below: [Line]) -> Size {
     SavedLine { entry, id, .. } = saved[at]
     if id is not none and not entry.is_blank() { break }
     if ids.has(id) or (has_meals_above and meals.meal_in(entry) is not none) { place = at + 1 }
+  }
+
+  place
+}
+
+// Under another heading, it mustn't cut off that section's lines. Those are the ones that weren't
+// in the list, and any that were typed right below them.
+fn past_own_lines(saved: [SavedLine], start: Size, below: [Line]) -> Size {
+  if not saved[..start].any(line => outline.ends_section(line.entry)) { return start }
+
+  end = below.find_where(line => outline.ends_section(line.entry)) else below.size
+  listed = Set.of(below[..end].map(line => some(line.id)))
+  var place = start
+  for at in start..saved.size {
+    SavedLine { entry, id, .. } = saved[at]
+    if entry.is_blank() { continue }
+    if listed.has(id) or outline.ends_section(entry) { break }
+    if id is not none or (place == at and not saved[at - 1].entry.is_blank()) { place = at + 1 }
   }
 
   place

@@ -106,6 +106,14 @@ test rewritten {
   "## Shopping|soap||Mon: Pie|Tue: Pie", "|Mon: Soup|Tue: Pie" => "## Shopping||Mon: Soup|Tue: Pie"
 }
 
+test "a heading that's put back takes no line from under another" {
+  first = "## A|Mon: Pie{top}|soap|## B|bins"
+  expect rewritten(first, "## A|Mon: Pie|## C|Mon: Soup|thaw")
+    == "## A|Mon: Pie|## C|Mon: Soup|thaw{top}"
+  expect rewritten(first, "## A|Mon: Pie|thaw||milk") == "## A|Mon: Pie|thaw{top}|milk"
+  expect rewritten(first, "## A|## B|Mon: Pie||bins") == "## A|## B|Mon: Pie||bins{top}"
+}
+
 test "two plans for one day are both kept, with a notice until someone has seen it" {
   var kitchen = monday()
   morning = kitchen.open()
