@@ -1070,3 +1070,15 @@ test "a dinner stays in this week, though someone starts the next where it was t
       == "## Shopping|- [ ] foil||## This week|Mon: Chili|Fri: Pie||## Next week|Mon: Soup"
   })
 }
+
+const fortnight = "## This week|### Dinners|Mon: Chili||## Next week|### Dinners|Mon: Soup"
+
+test "the same dinner typed in two weeks is two, and typed in one week is one" with scenarios {
+  (above_bos, apples) = each(("Mon: Soup", 6), ("Mon: Chili", 3))
+  at_the_table(fortnight, () => {
+    both_save([("Mon: Chili", "Mon: Chili|Fri: Pie")], [(above_bos, "{above_bos}|Fri: Pie")])
+    next_pie = if apples == 6 { "|Fri: Pie" } else { "" }
+    expect outline() == "{fortnight.replace("Chili", "Chili|Fri: Pie")}{next_pie}||## Shopping"
+    expect list().starts_with("- [ ] {apples} apples (for Pie)|")
+  })
+}
