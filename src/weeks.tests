@@ -77,6 +77,62 @@ test "lines that read the same in two sections aren't mixed up" {
   expect both("# A|[ ] x|# B", "# A|[x] x|# B|[ ] x", "# A|# B") == "# A|# B|[ ] x"
 }
 
+test "the same words typed in two sections are two lines" {
+  line = each("Fri: Pie", "- [ ] peas", "- [x] peas", "ask Sam", "### Dinners", "")
+  expect both("a|# A|b|# A|c", "a|{line}|# A|b|# A|c", "a|# A|b|{line}|# A|c")
+    == "a|{line}|# A|b|{line}|# A|c"
+  expect both("# A|b|# A|c", "# A|b|{line}|# A|c", "# A|b|# A|c|{line}")
+    == "# A|b|{line}|# A|c|{line}"
+}
+
+test "two new weeks that share a line stay apart" {
+  line = each("Dinners", "### Dinners", "## Dinners", "Fri: Pie")
+  (start, ann, bo) = ("Shopping|# 1|a", "# 2|{line}|Mon: Pie", "# 3|{line}|Tue: Soup")
+  expect in_turn(start, "{start}|{ann}", "{start}|{bo}") == "{start}|{bo}|{ann}"
+}
+
+test "the same words typed in one section are one line, whatever becomes of its heading" {
+  line = each("Fri: Pie", "- [ ] peas")
+  heading = each("# B|", "# B2|", "")
+  expect both("# A|# B|- b", "# A|{heading}- b|{line}", "# A|# B|- b|{line}")
+    == "# A|{heading}- b|{line}"
+  expect both("# A", "# A|# B|{line}", "# A|# B|{line}") == "# A|# B|{line}"
+}
+
+test "saving again doesn't double a new section that someone has reworded" {
+  var kitchen = Kitchen("## Shopping")
+  first = kitchen.with_lines("## Shopping|# Party|Sat: Pie")
+  kitchen.save(first)
+  kitchen.change("# Party", "# Fair")
+  kitchen.save(each(first, first.cut_text("Revision").0))
+  expect kitchen.handwritten() == "## Shopping|# Fair|Sat: Pie"
+}
+
+test "my line isn't dropped for someone else's that has since left the section" {
+  var kitchen = Kitchen("## Shopping\n# A\n# B")
+  typed = kitchen.with_lines("## Shopping|# A|Fri: Pie|# B")
+  kitchen.save(typed)
+  kitchen.save(kitchen.with_lines("## Shopping|# A|# B|Fri: Pie"))
+  kitchen.save(typed)
+  expect kitchen.handwritten() == "## Shopping|# A|Fri: Pie|# B|Fri: Pie"
+}
+
+test "a save with no revision line adds a line that only another section has" {
+  var kitchen = Kitchen("## Shopping\n- [ ] peas\n## Freezer\n- fish")
+  kitchen.save(each("## Shopping\n", "") + "## Freezer\n- fish\n- peas")
+  expect kitchen.handwritten() == "## Shopping|- [ ] peas|## Freezer|- fish|- peas"
+}
+
+test "a day is planned twice only in one section, unless it has a date" {
+  (day, is_contested) = each(("Fri", false), ("2027-01-15", true))
+  var kitchen = Kitchen("# A\n# B\n## Shopping")
+  saves = ["# A|{day}: Pie|# B", "# A|# B|{day}: Soup"].map(
+    text => kitchen.with_lines("{text}|## Shopping")
+  )
+  for text in saves { kitchen.save(text) }
+  expect kitchen.shown().contains("was planned twice") == is_contested
+}
+
 table Area | heading: Str   | reworded: Str      | is_old: Bool {
   this     | "## This week" | "## Week 1"        | true
   list     | "Shopping"     | "## Shopping list" | true
@@ -95,6 +151,7 @@ table Kind | start: Str {
 // A number picks a position.
 type Action =
   | type_line(Area, Kind, u8)
+  | type_common_line(Area, Kind, u8)
   | move_line(Area, Kind, Area, u8)
   | add_section(Area, u8)
   | move_section(Area, u8)
@@ -131,6 +188,9 @@ fn Draft.act(edit self, action: Action, author: Str) {
   match action {
     :type_line(area, kind, pick) => if @blocks.has(area) {
       @put(area, "{kind.start}{author} {kind.name}", pick)
+    }
+    :type_common_line(area, kind, pick) => if @blocks.has(area) {
+      @put(area, "{kind.start}everyone's {kind.name}", pick)
     }
     :move_line(from, kind, to, pick) => if @shows(from, old_line(from, kind))
         and to.is_old
@@ -182,7 +242,8 @@ fn check_merging(ann: [Action], bo: [Action]) {
   for action in bo { drafts[1].act(action, "Bo's") }
   placed = placed_in(in_turn(Draft().text(), drafts[0].text(), drafts[1].text()))
 
-  // Each line is where somebody put it, and each new one is there.
+  // Each line is where somebody put it, once, and each new one is there.
+  expect Set.of(placed).size == placed.size
   for (area, line) in placed {
     expect area is some(here) and drafts.any(draft => draft.shows(here, line))
   }
