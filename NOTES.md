@@ -32,17 +32,21 @@ Sections:
 - The lines above the first heading are a section. If someone puts a heading over all of them, a line that
   I typed among them goes under it too.
 - If my new line's neighbor leaves the section, mine goes below the nearest line above it that stays.
+- If two copies add the same heading, they've added one section, even if it has been reworded in between.
+  But `##` headings under different `#` headings are two.
 Handwritten lines:
 - Two saves from one revision are two people's. So an editor that hasn't reloaded can't undo its own
-  save, and a line that it added comes back if it saves again after someone deleted it.
+  save, and a line that it added comes back if it saves again after someone deleted it, or moved it
+  to another section.
 - Rewording a line is deleting it and adding another. If two people reword it, both versions stay.
-  If they're meals of one day, a message says that it was planned twice.
+  If they're meals of one day, a message says that it was planned twice. Meals in different sections
+  are of one day only if they have a date.
 - When one of two identical meals is deleted, the lines around them decide which.
-- If two copies add the same words, the line appears once, and stays checked if it was. The second
-  checks it only if both are copies of one revision, and nobody has checked or unchecked it since.
+- If two copies add the same words to one section, the line appears once, and stays checked if it was. The
+  second checks it only if both are copies of one revision, and nobody has checked or unchecked it since.
 - But two meals are one only if they have the same caption, which is the nearest heading or line of
-  plain words above them, such as "Next week". An item is never taken for a meal. So typing a note above
-  your own new meal, without reloading, doubles it, with that message.
+  plain words above them there, such as "Next week". An item is never taken for a meal. So typing a note
+  above your own new meal, without reloading, doubles it, with that message.
 - If an editor moves a line and saves twice without reloading, the second save moves it again, which
   may take it past lines that the editor hasn't seen.
 - A check or an uncheck is ignored if someone else has checked or unchecked that line since.
@@ -126,6 +130,8 @@ Odd saves:
   matches the new total, and only for the amounts that this save's meals added.
 - In such a save, the headings of present and former aisles count as aisles, down to `### Other`. Rows
   that a change to groceries.txt replaced are ignored.
+- If it has no shopping heading either, a line that may have been in the list isn't added if the list has
+  it. That's one above the first heading, or below a row or a message in its section.
 - If the whole history is gone, the list is worked out again, with a message if it comes out different.
 - A message about a save goes only when someone saves a change from a copy that was made after that
   save. Two in the same words show once, and count as the later.

@@ -4,6 +4,7 @@ import ./entry { Entry }
 import ./groceries { Location }
 import ./outline { Outline }
 import ./rewording
+import ./sections { Home }
 
 // Returns, for each line of `after`, its position in `before`, or none if it's new. A line that was
 // moved or checked off is still the same line. One that was reworded is a new one.
@@ -84,33 +85,64 @@ fn Sections.route(self, was: Size?, now: Size) -> Route? {
   if @sources[to] == from { none } else { (from, to) }
 }
 
-// A line that one of two copies added. Only a meal has captions: the one that it's under, and the
-// one that it was typed under.
-pub data Added { entry: Entry, under: Text?, typed_under: Text?, location: Location }
+// A line that one of two copies added. A meal or a heading has captions: the one that it's under,
+// and the one that it was typed under.
+pub data Added {
+  entry: Entry,
+  home: Home,
+  under: Text?,
+  typed_under: Text?,
+  location: Location,
+  typed_in: Size? = none,  // the id of its heading, which tells where it's from if that's gone
+  earlier_words: List<Text> = [],  // for a heading that has been reworded since it was added
+}
+
+fn Added.key(self, caption: Text?) -> (Text, Home, Text?) { (@entry.words, @home, caption) }
 
 // Returns, for each line of `typed`, the position of a line of `others` that means the same. That's
-// one with the same words, wherever it is, except that a meal has to be a meal of the same week.
+// one with the same words in the same section, and for a meal, a meal under the same caption.
 pub fn twins(others: [Added], typed: [Added]) -> List<Size?> {
   var found = List.filled<Size?>(typed.size, none)
 
   // A line is paired with one that's checked as it is, if there is one, and first in its own aisle.
   if others.any(line => line.location is not :other) {
     pair_leftovers(
-      others.map(line => (line.entry.words, line.under, line.entry.is_checked(), line.location)),
-      typed.map(line => (line.entry.words, line.under, line.entry.is_checked(), line.location)),
+      others.map(line => (line.key(line.under), line.entry.is_checked(), line.location)),
+      typed.map(line => (line.key(line.under), line.entry.is_checked(), line.location)),
       edit found,
     )
   }
 
   pair_leftovers(
-    others.map(line => (line.entry.words, line.under, line.entry.is_checked())),
-    typed.map(line => (line.entry.words, line.under, line.entry.is_checked())),
+    others.map(line => (line.key(line.under), line.entry.is_checked())),
+    typed.map(line => (line.key(line.under), line.entry.is_checked())),
     edit found,
   )
 
-  keys = typed.map(line => (line.entry.words, line.under))
-  pair_leftovers(others.map(line => (line.entry.words, line.under)), keys, edit found)
-  pair_leftovers(others.map(line => (line.entry.words, line.typed_under)), keys, edit found)
+  keys = typed.map(line => line.key(line.under))
+  pair_leftovers(others.map(line => line.key(line.under)), keys, edit found)
+  pair_leftovers(others.map(line => line.key(line.typed_under)), keys, edit found)
+
+  reworded =
+    Map.of_pairs(others.flat_map(line => line.earlier_words.map(was => (was, line.entry.words))))
+  if not reworded.is_empty() {
+    pair_leftovers(
+      others.map(line => (some(line.entry.words), line.home, line.under)),
+      typed.map(
+        line => (reworded.get(line.entry.words).map(words => copy words), line.home, line.under)
+      ),
+      edit found,
+    )
+  }
+
+  if typed.any(line => line.typed_in is not none) {
+    pair_leftovers(
+      others.map(line => some((line.entry.words, line.typed_under, line.typed_in))),
+      typed.map(line => line.typed_in.map(id => (line.entry.words, line.under, some(id)))),
+      edit found,
+    )
+  }
+
   found
 }
 

@@ -369,6 +369,7 @@ fn Family.take_turn(edit self, turn: Turn, has_revision_line: Bool) {
   }
 
   editor = copy @editors[Int(turn.person)]
+  if not @has_sections { @avoid_namesakes(editor, has_revision_line) }
   (before, earlier) = (@lines(), copy @kitchen)
   if has_revision_line { @save(editor) } else { @save_without_revision_line(editor) }
 
@@ -384,6 +385,26 @@ fn Family.take_turn(edit self, turn: Turn, has_revision_line: Bool) {
   if turn.reloads {
     @editors[Int(turn.person)] = Editor(@kitchen.open(), @ledger)
   }
+}
+
+// An item above the heading and one in the list are two lines, even in the same words. The other
+// checks go by words alone, so once that's checked, someone deletes the earlier one before this
+// save.
+fn Family.avoid_namesakes(edit self, editor: Editor, has_revision_line: Bool) {
+  var trial = copy @kitchen, tidier = Editor(@kitchen.open(), @ledger)
+  trial.merge(editor.lines[..editor.lines.size - if has_revision_line { 0 } else { 1 }].join("\n"))
+  merged = lines_of(trial.open())
+  top = merged.find(heading) else panic("there's a shopping section")
+  (above, listed) = (handwritten(merged[..top]), handwritten(merged[top..]))
+  expect above.size + listed.size == merged.count(line => is_meal(line) or is_item(line))
+
+  tidier.lines.retain(
+    line => not (is_item(line) and above.has(words(line)) and listed.has(words(line)))
+  )
+  if tidier.lines == tidier.loaded { return }
+  @save(tidier)
+  after = @lines()
+  for edit other in @editors { other.note_changes(tidier.loaded, tidier.loaded, after) }
 }
 
 fn Family.save(edit self, editor: Editor) {

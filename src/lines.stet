@@ -7,15 +7,17 @@ import ./compare { Added }
 import ./entry { Entry }
 import ./groceries { Location }
 import ./outline
-import ./sections { Homes, Lineage, Slot }
+import ./sections { Home, Homes, Lineage, Slot }
 
 pub data Line {
   id: Size,
   entry: Entry,
   flips: Size = 0,  // how many times it has been checked or unchecked
   typed_on: u32?,  // the number of the revision that its author had open, if that's known
-  typed_under: Text? = none,  // for a meal, the caption that its author had above it
+  typed_under: Text? = none,  // for a meal or a heading, the caption that its author had above it
   location: Location = :other,  // the aisle that it was put under, even if that's gone
+  // the id of its section's heading, if its author's copy started with that
+  typed_in: Size? = none,
   lineage: Lineage = Lineage {},  // for a heading
 }
 
@@ -24,8 +26,9 @@ pub data SavedLine {
   entry: Entry,
   id: Size?,
   location: Location = :other,
-  is_listed: Bool = false,    // whether the save has it in the shopping section
-  is_put_back: Bool = false,  // whether it's the shopping heading, which the save had deleted
+  is_listed: Bool = false,      // whether the save has it in the shopping section
+  may_be_listed: Bool = false,  // whether it may be below a shopping heading that the save has lost
+  is_put_back: Bool = false,    // whether it's the shopping heading, which the save had deleted
   lineage: Lineage = Lineage {},
 }
 
@@ -39,8 +42,8 @@ type Place = (Int, Int)
 // What a save says about the latest lines, by id, and the lines that it adds.
 data Findings {
   saved: Map<Size, SavedLine> = Map(),
-  additions: List<(Slot, Added)> = [],
-  order: Map<Slot, Size> = Map(),  // each line's position once they're merged
+  additions: List<(Slot, Line)> = [],  // These have yet to be given ids.
+  order: Map<Slot, Size> = Map(),      // each line's position once they're merged
 }
 
 pub spec fn holds(lines: [Line], line: Line) -> Bool {
@@ -112,10 +115,7 @@ pub fn merge(latest: [Line], change: Edit, edit next_id: Size) -> List<Line> {
 
     invariant if had_own_ids { placed.all_distinct(other => other.1.id) }
 
-    Added { entry, typed_under, location, .. } = added
-    lineage = change.saved[slot - latest.size].lineage
-    line = Line { id: next_id, entry, typed_on: change.revision, typed_under, location, lineage }
-    placed.push((findings.order[slot], line))
+    placed.push((findings.order[slot], Line { ..added, id: next_id }))
     next_id += 1
   }
 
@@ -158,11 +158,12 @@ type Cursor {
   stretches: List<Size>,        // for each line, how many captions down to it the save had seen
   twins: Map<Size, Size>,       // positions in `latest`, by position in the save
   saved_captions: List<Text?>,  // by position in the save
+  homes: Homes,
   at: Int = -1,
 }
 
 fn Cursor.new(latest: [Line], change: Edit) -> Cursor {
-  saved_captions = outline.meal_captions(change.saved.map(line => line.entry))
+  saved_captions = outline.captions(change.saved.map(line => line.entry))
   var cursor = Cursor {
     latest,
     change,
@@ -170,6 +171,7 @@ fn Cursor.new(latest: [Line], change: Edit) -> Cursor {
     stretches: [],
     twins: Map(),
     saved_captions,
+    homes: Homes(latest, change),
   }
 
   var captions = 0
@@ -183,10 +185,17 @@ fn Cursor.new(latest: [Line], change: Edit) -> Cursor {
   cursor
 }
 
-fn Cursor.added(self, saved_at: Size) -> Added {
-  under = @saved_captions[saved_at]
-  SavedLine { entry, location, .. } = @change.saved[saved_at]
-  Added { entry, under, typed_under: under, location }
+fn Cursor.new_line(self, saved_at: Size) -> Line {
+  SavedLine { entry, location, lineage, .. } = @change.saved[saved_at]
+  Line {
+    id: 0,
+    entry,
+    typed_on: @change.revision,
+    typed_under: @saved_captions[saved_at],
+    location,
+    typed_in: @homes.heading_id(saved_at),
+    lineage,
+  }
 }
 
 // Pairs the lines that the save would add with those that were added since its copy was made.
@@ -201,17 +210,51 @@ fn Cursor.find_twins(edit self) {
     if not is_present and @change.asks_for(line) { wanted.push(at) }
   }
 
-  captions = outline.meal_captions(@latest.map(line => line.entry))
-  others = unseen.map(at => Added {
+  if unseen.is_empty() or wanted.is_empty() { return }
+
+  // The headings come first, since they say which sections are the same.
+  captions = outline.captions(@latest.map(line => line.entry))
+  @pair(
+    unseen.filter(at => @homes.is_heading(at)),
+    wanted.filter(at => @homes.is_heading(@latest.size + at)),
+    captions,
+    home: :top,
+  )
+  @homes.join(@twins)
+  @pair(unseen, wanted, captions)
+
+  doubtful = wanted.filter(at => @change.saved[at].may_be_listed)
+  if not doubtful.is_empty() {
+    @pair(unseen.filter(at => @homes.is_listed(at)), doubtful, captions, home: :top)
+  }
+}
+
+// Pairs those of these lines that are left. With a `home`, they all count as being in that one.
+fn Cursor.pair(edit self, unseen: [Size], wanted: [Size], captions: [Text?], home: Home? = none) {
+  paired = Set.of(@twins.values())
+  theirs = unseen.filter(at => not paired.has(at))
+  others = theirs.map(at => Added {
     entry: @latest[at].entry,
+    home: home else @homes.nearest(at),
     under: captions[at],
     typed_under: @latest[at].typed_under else captions[at],  // An earlier release stored none.
     location: @latest[at].location,
+    typed_in: @latest[at].typed_in,
+    earlier_words: @latest[at].lineage.words_since(@change.seen),
   })
 
-  found = compare.twins(others, wanted.map(at => @added(at)))
-  for index, twin in found {
-    if twin is some(other) { @twins[wanted[index]] = unseen[other] }
+  mine = wanted.filter(at => not @twins.has(at))
+  typed = mine.map(at => Added {
+    entry: @change.saved[at].entry,
+    home: home else @homes.nearest(@latest.size + at),
+    under: @saved_captions[at],
+    typed_under: @saved_captions[at],
+    location: @change.saved[at].location,
+    typed_in: if @homes.has_lost_heading(at) { @homes.heading_id(at) } else { none },
+  })
+
+  for index, twin in compare.twins(others, typed) {
+    if twin is some(other) { @twins[mine[index]] = theirs[other] }
   }
 }
 
@@ -261,7 +304,7 @@ fn examine(latest: [Line], change: Edit) -> Findings {
       if cursor.pass_twin(at) is some(twin) {
         findings.saved[twin] = line
       } else {
-        findings.additions.push((latest.size + at, cursor.added(at)))
+        findings.additions.push((latest.size + at, cursor.new_line(at)))
         places[latest.size + at] = place
       }
     }
@@ -273,7 +316,7 @@ fn examine(latest: [Line], change: Edit) -> Findings {
   }
 
   var merged = places.keys().sorted_by(slot => places[slot])
-  Homes(latest, change, cursor.twins).regroup(edit merged, cursor.twins)
+  cursor.homes.regroup(edit merged, cursor.twins)
   for at, slot in merged { findings.order[slot] = at }
   findings
 }

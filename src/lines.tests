@@ -52,7 +52,7 @@ test both {
   "a|[x] b", "a|[ ] b", "a"                   => "a|[ ] b"
   "a|[x] b", "a", "a|[ ] b"                   => "a|[ ] b"
   "# A|a|# B", "# A|# B", "# A|a|b|# B"       => "# A|b|# B"
-  "# A|# B", "# A|x|# B", "# A|# B|x|y"       => "# A|x|# B|y"
+  "# A|# B", "# A|x|# B", "# A|# B|x|y"       => "# A|x|# B|x|y"
 }
 
 test "an old copy can't delete or check off a later item that reads the same" {

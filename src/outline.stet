@@ -13,15 +13,25 @@ pub fn rank(entry: Entry) -> Int {
   if not is_caption(entry) { 0 } else if entry.is_heading() { 2 } else { 1 }
 }
 
-// Returns, for each meal, the title of the nearest caption above it, and none for other lines.
-pub fn meal_captions(entries: [Entry]) -> List<Text?> {
-  var caption = "", captions = List<Text?>()
-  for entry in entries {
-    if is_caption(entry) { caption = entry.title() }
-    captions.push(if meals.meal_in(entry) is none { none } else { caption })
+// Returns, for each meal, the title of the nearest caption above it in its section. A heading with
+// two
+// #s gets that of the nearest with one, and other lines get none.
+pub fn captions(entries: [Entry]) -> List<Text?> {
+  outline = Outline(entries)
+  var caption = "", part = "", found = List.filled<Text?>(entries.size, none)
+  for at, entry in entries {
+    if outline.is_heading(at) {
+      caption = ""
+      if outline.sections[at] == outline.shopping { continue }
+      if entry.words.starts_with("##") { found[at] = part } else { part = entry.title() }
+    } else if is_caption(entry) {
+      caption = entry.title()
+    } else if meals.meal_in(entry) is not none {
+      found[at] = caption
+    }
   }
 
-  captions
+  found
 }
 
 // Whether a line is above the shopping section, in it or below it.

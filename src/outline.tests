@@ -1,10 +1,11 @@
-fn captions(text: Str) -> Text {
-  meal_captions(text.split('|').map(line => Entry(line))).filter_map(caption => caption).join("|")
+fn captions_in(text: Str) -> Text {
+  captions(text.split('|').map(line => Entry(line))).filter_map(caption => caption).join("|")
 }
 
-test captions {
-  "Mon: Pie|## Week 2|Mon: Pie||Tue: Pie"  => "|week 2|week 2"
-  "Next week:|-----|- [ ] milk|- Mon: Pie" => "next week"
+test captions_in {
+  "Dinners|# May|Mon: Pie|## Week 2|Mon: Pie" => "|may|"
+  "Mon: Pie|### Week 2|Mon: Pie||Tue: Pie"    => "|week 2|week 2"
+  "Next week:|-----|- [ ] milk|- Mon: Pie"    => "next week"
 }
 
 fn shopping_section(text: Str) -> Text {

@@ -8,7 +8,7 @@ import ./groceries { Location }
 import ./lines { Edit, Line, SavedLine }
 import ./meals
 import ./moving
-import ./outline { Section }
+import ./outline { Outline, Section }
 import ./plan { Plan, Source, follows_across_revisions, is_message }
 import ./portions { Mark, Status }
 import ./revision { Revision }
@@ -139,16 +139,28 @@ fn typed_lines(saved: Save, plan: Plan) -> List<SavedLine> {
 
   // The aisles run from the shopping heading to Other. A copy may have lost that heading, but a
   // family's first file has no aisles without it.
-  var is_among_aisles =
+  has_lost_heading =
     not plan.lines.is_empty() and not saved.entries.any(entry => entry.is_shopping_heading())
+  var is_among_aisles = has_lost_heading, may_be_listed = has_lost_heading
   var typed = List<SavedLine>(), location = Location.other, section = Section.above
   for entry in saved.entries {
     if is_among_aisles and headings.has(entry.words) {
       location = groceries.location_under(entry.words)
       is_among_aisles = location is :aisle(_)
-    } else if not is_message(entry) and not row_words.has(entry.words) {
+      may_be_listed = has_lost_heading
+    } else if is_message(entry) or row_words.has(entry.words) {
+      may_be_listed = has_lost_heading
+    } else {
       section = section.next(entry)
-      typed.push(SavedLine { entry, id: none, location, is_listed: section is :shopping })
+      if outline.ends_section(entry) { may_be_listed = false }
+      typed.push(SavedLine {
+        entry,
+        id: none,
+        location,
+        is_listed: section is :shopping,
+        may_be_listed,
+      })
+
       if entry.is_shopping_heading() { is_among_aisles = true }
     }
   }
@@ -319,12 +331,25 @@ fn past_own_lines(saved: [SavedLine], start: Size, below: [Line]) -> Size {
   place
 }
 
-// Returns the days for which this save added a meal, and so did another that it hadn't seen.
+// Returns the days for which this save added a meal, and so did another that it hadn't seen. Unless
+// it has a date, one section's Friday isn't another's.
 fn contested_days(merged: [Line], change: Edit, first_new_id: Size) -> List<Text> {
-  unseen = merged.filter(line => not change.seen.has(line.id))
-  theirs = Set.of(days_in(unseen.filter(line => line.id < first_new_id)).map(unicode.name_key))
-  days_in(unseen.filter(line => line.id >= first_new_id))
-    .filter(day => theirs.has(unicode.name_key(day)))
+  outline = Outline(merged.map(line => line.entry))
+  var theirs = Set<(Size?, Text)>(), mine = List<(Size?, Text)>()
+  for at, line in merged {
+    if change.seen.has(line.id) { continue }
+    day = meals.meal_in(line.entry)?.day else continue
+    section = if meals.date_of(line.entry) is none { some(outline.sections[at]) } else { none }
+    if line.id < first_new_id {
+      theirs.add((section, unicode.name_key(day)))
+    } else {
+      mine.push((section, day))
+    }
+  }
+
+  mine
+    .filter(((section, day)) => theirs.has((section, unicode.name_key(day))))
+    .map(((_, day)) => day)
 }
 
 fn days_in(lines: [Line]) -> List<Text> { lines.filter_map(line => meals.meal_in(line.entry)?.day) }

@@ -7,7 +7,15 @@ import ./rewording
 
 // A reworded heading is a new line, so this is how an old copy knows its section.
 pub data Lineage {
-  earlier_ids: List<Size> = [],  // of the headings that it has replaced, latest first
+  replaced: List<Wording> = [],  // latest first
+}
+
+pub data Wording { id: Size, words: Text }
+
+// Returns the earlier words that the heading has had since a copy with these lines was made.
+pub fn Lineage.words_since(self, seen: Map<Size, Line>) -> List<Text> {
+  end = @replaced.find_where(each => seen.has(each.id)) else @replaced.size
+  @replaced[..end].map(each => each.words)
 }
 
 // Gives each reworded heading of a save its lineage.
@@ -21,7 +29,8 @@ pub fn follow_headings(edit change: Edit) {
     edit heading = change.saved[headings[section] else continue]
     was = base.heading(source else continue) else continue
     if heading.id is none {
-      heading.lineage.earlier_ids = [was.id] + was.lineage.earlier_ids
+      heading.lineage.replaced =
+        [Wording { id: was.id, words: was.entry.words }] + was.lineage.replaced
     }
   }
 }
@@ -40,9 +49,9 @@ fn Base.heading(self, section: Size) -> read Line? { @lines[try @outline.heading
 
 // Returns the section that had this heading, in these or earlier words.
 fn Base.section_under(self, heading: SavedLine) -> Size? {
-  id = try (heading.id.map(id => [id] + heading.lineage.earlier_ids)
-    else heading.lineage.earlier_ids).first_where(id => @positions.has(id))
-  if @outline.is_heading(@positions[id]) { @outline.sections[@positions[id]] } else { none }
+  ids = [heading.id] + heading.lineage.replaced.map(each => some(each.id))
+  at = try ids.filter_map(id => @positions.get(try id)).first()
+  if @outline.is_heading(at) { @outline.sections[at] } else { none }
 }
 
 // How one of the copy's lines has come to be in its section. It's `carried` to another if a heading
@@ -137,20 +146,25 @@ pub type Homes {
   of_saved: List<Home?> = [],
 }
 
-// `twins` has the latest line that each of the save's new ones is taken for, if any.
-pub fn Homes.new(latest: [Line], change: Edit, twins: Map<Size, Size>) -> Homes {
+pub fn Homes.new(latest: [Line], change: Edit) -> Homes {
   base = Base(change)
   as_saved = latest.map(line => SavedLine { entry: line.entry, id: line.id, lineage: line.lineage })
   var homes = Homes { latest: Version(as_saved, base), saved: Version(change.saved, base) }
-  own_latest = homes.latest.outline.headings.map(heading => {
-    id = latest[try heading].id
-    if change.seen.has(id) and not homes.saved.positions.has(id) { none } else { heading }
+  homes.join(Map())
+  homes
+}
+
+// Works out the merged sections. `twins` has the latest line that each new one of the save is taken
+// for, if any.
+pub fn Homes.join(edit self, twins: Map<Size, Size>) {
+  own_latest = @latest.outline.headings.map(heading => {
+    id = try @latest.lines[try heading].id
+    if @latest.shifts.has(id) and not @saved.positions.has(id) { none } else { heading }
   })
 
-  own_saved = homes.saved.outline.headings.map(heading => homes.slot(try heading, twins))
-  homes.of_latest = homes.latest.homes(own_latest, homes.saved, own_saved)
-  homes.of_saved = homes.saved.homes(own_saved, homes.latest, own_latest)
-  homes
+  own_saved = @saved.outline.headings.map(heading => @slot(try heading, twins))
+  @of_latest = @latest.homes(own_latest, @saved, own_saved)
+  @of_saved = @saved.homes(own_saved, @latest, own_latest)
 }
 
 // `kept` has the headings that the merge keeps, by section. One that it doesn't may have been
@@ -175,10 +189,41 @@ fn Homes.line(self, slot: Slot) -> read SavedLine {
   @latest.lines.get(slot) else @saved.lines[slot - @latest.lines.size]
 }
 
+pub fn Homes.is_heading(self, slot: Slot) -> Bool {
+  saved_at = Size.of(slot - @latest.lines.size) else return @latest.outline.is_heading(slot)
+  @saved.outline.is_heading(saved_at)
+}
+
+pub fn Homes.is_listed(self, latest_at: Size) -> Bool {
+  @latest.outline.sections[latest_at] == @latest.outline.shopping
+}
+
+pub fn Homes.heading_id(self, saved_at: Size) -> Size? {
+  @saved.lines[try @saved.outline.headings[@saved.outline.sections[saved_at]]].id
+}
+
+pub fn Homes.has_lost_heading(self, saved_at: Size) -> Bool {
+  @of_saved[@saved.outline.sections[saved_at]] is none
+}
+
+// Returns a new line's section, or the one above that if it's gone.
+pub fn Homes.nearest(self, slot: Slot) -> Home {
+  above = match Size.of(slot - @latest.lines.size) {
+    some(saved_at) => @of_saved[..=@saved.outline.sections[saved_at]]
+    none => @of_latest[..=@latest.outline.sections[slot]]
+  }
+
+  some(some(home)) = above.last_where(each => each is not none) else panic("the top is never gone")
+  home
+}
+
 // Returns the sections that a line may be in.
 fn Homes.allowed(self, slot: Slot) -> [Home?; 2] {
-  if slot >= @latest.lines.size {
-    return [@of_saved[@saved.outline.sections[slot - @latest.lines.size]], none]
+  if Size.of(slot - @latest.lines.size) is some(saved_at) {
+    line = @saved.lines[saved_at]
+    if not line.may_be_listed { return [@of_saved[@saved.outline.sections[saved_at]], none] }
+    (:aisle(_), some(shopping)) = (line.location, @latest.outline.shopping) else return [none, none]
+    return [@of_latest[shopping], none]
   }
 
   theirs = @of_latest[@latest.outline.sections[slot]]
