@@ -1082,3 +1082,29 @@ test "the same dinner typed in two weeks is two, and typed in one week is one" w
     expect list().starts_with("- [ ] {apples} apples (for Pie)|")
   })
 }
+
+const last_week = "## Week of 4 Jan|Mon: Chili|Tue: Pie|"
+
+test "deleting last week leaves all of the week that has replaced it" with scenarios {
+  at_the_table(last_week, () => {
+    this_week = "## Week of 11 Jan|Mon: Chili|Tue: Soup|"
+    both_save([(last_week, this_week)], [(last_week, "")])
+    expect outline() == "{this_week}|## Shopping"
+    expect list()
+      == "- [ ] 1 lb beef (for Chili)|- [ ] 2 leeks (for Soup)|- [ ] 2 onions (for Chili)"
+  })
+}
+
+test "rewording a heading doesn't keep a line that's deleted below it" with scenarios {
+  at_the_table(last_week, () => {
+    both_save([("4 Jan", "11 Jan")], [("Tue: Pie|", "")])
+    expect outline() == "## Week of 11 Jan|Mon: Chili||## Shopping"
+  })
+}
+
+test "peas stay on the list, though someone deletes those in the freezer" with scenarios {
+  at_the_table("## Shopping|- [ ] foil||## Freezer|- peas|- fish", () => {
+    both_save([("- peas|", ""), ("foil", "foil|- [ ] peas")], [("- peas|", "")])
+    expect outline() == "## Shopping|- [ ] foil|- [ ] peas||## Freezer|- fish"
+  })
+}
