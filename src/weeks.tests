@@ -133,6 +133,39 @@ test "a day is planned twice only in one section, unless it has a date" {
   expect kitchen.shown().contains("was planned twice") == is_contested
 }
 
+test "a reworded section keeps all that it shows, however much of it someone deletes with its heading" {
+  reworded = "# A|a|# B2|x||y|new|# C|c"
+  expect both("# A|a|# B|x||y|z|# C|c", reworded, "# A|a|{each("", "y|", "x||y|z|")}# C|c")
+    == reworded
+}
+
+test "it does even if they put another in its place, or move one of its lines" {
+  (start, reworded) = ("Shopping|# A|x|y|# B", "Shopping|# A2|x|# B")
+  expect in_turn(start, reworded, "Shopping|# A3|z|# B") == "Shopping|# A2|x|# A3|z|# B"
+  expect in_turn(start, "Shopping|# A3|z|# B", reworded) == "Shopping|# A3|z|# A2|x|# B"
+  expect both("# A|x|y|# B", "# A2|x|# B", "# B|x") == "# A2|x|# B|x"
+}
+
+test "deleting all of a section's lines isn't deleting the section" {
+  expect both("# A|x", "# A2|x", "# A") == "# A2"
+  (reworded, emptied) = ("## Shopping (Aldi)|foil", "## Shopping")
+  (first, second) = each((reworded, emptied), (emptied, reworded))
+  expect in_turn("## Shopping|foil", first, second) == "## Shopping|## Shopping (Aldi)"
+}
+
+test "a line that's put in another section outlasts a deletion, and one that's moved within its own doesn't" {
+  put = each("# A|a|# B|b|x", "# A|a|# New|x|# B|b", "a|x|# B|b")
+  expect both("# A|a|x|# B|b", put, "# A|a|# B|b") == put
+  expect both("# A|a|x", "# A|x|a", "# A|a") == "# A|a"
+}
+
+test "a line that two people move is in each section that they put it in" {
+  start = "# A|[ ] x|# B|# C"
+  expect both(start, "# A|# B|[ ] x|# C", "# A|# B|# C|[ ] x") == "# A|# B|[ ] x|# C|[ ] x"
+  expect both(start, "# A|# B|[ ] x|# C", each("# A|# B|[x] x|# C", "# A|[x] x|# B|# C"))
+    == "# A|# B|[x] x|# C"
+}
+
 table Area | heading: Str   | reworded: Str      | is_old: Bool {
   this     | "## This week" | "## Week 1"        | true
   list     | "Shopping"     | "## Shopping list" | true
@@ -156,6 +189,8 @@ type Action =
   | add_section(Area, u8)
   | move_section(Area, u8)
   | reword(Area)
+  | delete_line(Area, Kind)
+  | delete_section(Area)
 
 data Block { lines: List<Text> = [], is_reworded: Bool = false }
 
@@ -197,6 +232,13 @@ fn Draft.act(edit self, action: Action, author: Str) {
         and @blocks.has(to) {
       @blocks[from].lines.retain(line => line != old_line(from, kind))
       @put(to, old_line(from, kind), pick)
+    }
+    :delete_line(area, kind) => if @blocks.has(area) {
+      @blocks[area].lines.retain(line => line != old_line(area, kind))
+    }
+    :delete_section(area) => {
+      _ = @blocks.swap_remove(area)
+      @order.retain(other => other != area)
     }
     :add_section(area, pick) => if not area.is_old and not @blocks.has(area) {
       @blocks[area] = Block {}
@@ -242,17 +284,41 @@ fn check_merging(ann: [Action], bo: [Action]) {
   for action in bo { drafts[1].act(action, "Bo's") }
   placed = placed_in(in_turn(Draft().text(), drafts[0].text(), drafts[1].text()))
 
-  // Each line is where somebody put it, once, and each new one is there.
-  expect Set.of(placed).size == placed.size
-  for (area, line) in placed {
-    expect area is some(here) and drafts.any(draft => draft.shows(here, line))
-  }
-
-  for draft in drafts {
-    for typed in placed_in(draft.text()).filter(((_, line)) => line.contains("'s")) {
-      expect placed.has(typed)
+  // A line may be anywhere if its heading is gone. The list's is always put back.
+  var left = copy placed, homeless = List<Text>()
+  for (area, line) in meant(drafts[0], drafts[1]).union(meant(drafts[1], drafts[0])) {
+    is_deleted = area.is_old and drafts.any(draft => not draft.blocks.has(area))
+    if is_deleted and area is not :list and not drafts.any(draft => draft.rewords(area)) {
+      homeless.push(line)
+    } else {
+      expect left.has((area, line))
+      left.remove(left.find((area, line)) else panic("it's there"))
     }
   }
+
+  expect left.all(
+    ((_, line)) => left.count(each => each.1 == line) <= homeless.count(each => each == line)
+  )
+  expect homeless.all(line => placed.any(each => each.1 == line))
+}
+
+fn Draft.rewords(self, area: Area) -> Bool { @blocks.get(area)?.is_reworded == true }
+
+// Returns the lines that have to stay where my copy has them. Those are the ones that I put there,
+// that both of us left there, or whose heading I reworded while they deleted it.
+fn meant(mine: Draft, theirs: Draft) -> Set<(Area, Text)> {
+  var lines = Set<(Area, Text)>()
+  start = Draft()
+  for area, block in mine.blocks {
+    is_held = block.is_reworded and not theirs.blocks.has(area)
+    for line in block.lines {
+      if is_held or theirs.shows(area, line) or not start.shows(area, line) {
+        lines.add((area, line))
+      }
+    }
+  }
+
+  lines
 }
 
 test "each section ends with just the lines that the two people meant it to have" (
