@@ -104,6 +104,14 @@ fn Added.key(self, caption: Text?) -> (Text, Home, Text?) { (@entry.words, @home
 pub fn twins(others: [Added], typed: [Added]) -> List<Size?> {
   var found = List.filled<Size?>(typed.size, none)
 
+  if typed.any(line => line.typed_in is not none) {
+    pair_leftovers(
+      others.map(line => some((line.entry.words, line.typed_under, line.typed_in))),
+      typed.map(line => line.typed_in.map(id => (line.entry.words, line.under, some(id)))),
+      edit found,
+    )
+  }
+
   // A line is paired with one that's checked as it is, if there is one, and first in its own aisle.
   if others.any(line => line.location is not :other) {
     pair_leftovers(
@@ -131,14 +139,6 @@ pub fn twins(others: [Added], typed: [Added]) -> List<Size?> {
       typed.map(
         line => (reworded.get(line.entry.words).map(words => copy words), line.home, line.under)
       ),
-      edit found,
-    )
-  }
-
-  if typed.any(line => line.typed_in is not none) {
-    pair_leftovers(
-      others.map(line => some((line.entry.words, line.typed_under, line.typed_in))),
-      typed.map(line => line.typed_in.map(id => (line.entry.words, line.under, some(id)))),
       edit found,
     )
   }

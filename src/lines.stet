@@ -134,7 +134,7 @@ fn Line.after(self, change: Edit, saved: SavedLine?) -> Line? {
   }
 
   was_flipped_since = @flips != seen.flips
-  SavedLine { entry, location, .. } = saved else {
+  SavedLine { entry, location, lineage, .. } = saved else {
     is_wanted_again = was_flipped_since and not @entry.is_checked()
     return if is_wanted_again { self } else { none }
   }
@@ -142,6 +142,7 @@ fn Line.after(self, change: Edit, saved: SavedLine?) -> Line? {
   keeps_style = entry.style == seen.entry.style or was_flipped_since
   var line = if keeps_style { self } else { @styled_as(entry) }
   if location != seen.location { line.location = location }
+  line.lineage.restarts = max(@lineage.restarts, lineage.restarts)
   line
 }
 
@@ -227,6 +228,8 @@ fn Cursor.find_twins(edit self) {
   if not doubtful.is_empty() {
     @pair(unseen.filter(at => @homes.is_listed(at)), doubtful, captions, home: :top)
   }
+
+  @homes.join(@twins)
 }
 
 // Pairs those of these lines that are left. With a `home`, they all count as being in that one.
@@ -316,7 +319,7 @@ fn examine(latest: [Line], change: Edit) -> Findings {
   }
 
   var merged = places.keys().sorted_by(slot => places[slot])
-  cursor.homes.regroup(edit merged, cursor.twins)
+  cursor.homes.regroup(edit merged)
   for at, slot in merged { findings.order[slot] = at }
   findings
 }

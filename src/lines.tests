@@ -18,9 +18,14 @@ fn Pad.save(edit self, revision: u32, text: Str) -> Text {
     saved.push(SavedLine { entry: entries[at], id: origin.map(was => base[was].id) })
   }
 
-  var change = Edit { revision, seen: Map.of(base, line => (line.id, line)), saved }
-  sections.follow_headings(edit change)
-  merged = merge(@revisions[@revisions.size - 1], change, edit @next_id)
+  latest = @revisions[@revisions.size - 1]
+  change = sections.reconciled(latest, Edit {
+    revision,
+    seen: Map.of(base, line => (line.id, line)),
+    saved,
+  })
+
+  merged = merge(latest, change, edit @next_id)
   @revisions.push(merged)
   merged.map(line => line.entry.text()).join("|")
 }

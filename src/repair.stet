@@ -56,19 +56,20 @@ pub fn apply(
   asks_to_clear = clearing.take_requests(edit saved, () => base.entries())
   changes = changes_in(saved, base, is_latest: base.plan == latest)
   var plan = copy latest
-  plan.lines = lines.merge(latest.lines, changes.lines, edit plan.next_id)
+  change = sections.reconciled(latest.lines, changes.lines)
+  plan.lines = lines.merge(latest.lines, change, edit plan.next_id)
   marks = latest.extend_marks(base.plan, changes.marks)
   prove every id, _ in marks { was_shown(id, base, latest) }
   plan.mark_from(base.plan, marks)
 
   if saved.uses_crlf != base.plan.uses_crlf { plan.uses_crlf = saved.uses_crlf }
 
-  contested = contested_days(plan.lines, changes.lines, latest.next_id)
+  contested = contested_days(plan.lines, change, latest.next_id)
     .map(day => "{day} was planned twice from different copies, so both are kept.")
   plan.clear_notices_seen_in(base.plan)
   plan.ensure_shopping_heading()
   prove every line in latest.lines {
-    changes.lines.seen.has(line.id)
+    change.seen.has(line.id)
       or any now in plan.lines { lines.is_spared(line, now, base.stamp.number) }
   }
 
@@ -85,7 +86,7 @@ pub fn apply(
 
   plan.notify(contested + moving.notices(plan, latest, base.plan))
   spec merged = plan
-  if asks_to_clear { clearing.clear(edit plan, changes.lines, latest.line_ids()) }
+  if asks_to_clear { clearing.clear(edit plan, change, latest.line_ids()) }
   proof follows_across_revisions(latest, merged, plan)
   plan
 }
@@ -265,9 +266,7 @@ fn changes_in(saved: Save, base: Revision, is_latest: Bool) -> Changes {
   }
 
   seen = Map.of(base.plan.lines, line => (line.id, line))
-  var change = Edit { revision: base.stamp.number, seen, saved: saved_lines }
-  sections.follow_headings(edit change)
-  Changes { lines: change, marks }
+  Changes { lines: Edit { revision: base.stamp.number, seen, saved: saved_lines }, marks }
 }
 
 fn row_status(kept: Entry?, starts_afresh: Bool) -> Status {
@@ -323,8 +322,8 @@ fn past_own_lines(saved: [SavedLine], start: Size, below: [Line]) -> Size {
   var place = start
   for at in start..saved.size {
     SavedLine { entry, id, .. } = saved[at]
-    if entry.is_blank() { continue }
-    if listed.has(id) or outline.ends_section(entry) { break }
+    if entry.is_blank() or listed.has(id) { continue }
+    if outline.ends_section(entry) { break }
     if id is not none or (place == at and not saved[at - 1].entry.is_blank()) { place = at + 1 }
   }
 

@@ -112,6 +112,7 @@ test "a heading that's put back takes no line from under another" {
     == "## A|Mon: Pie|## C|Mon: Soup|thaw{top}"
   expect rewritten(first, "## A|Mon: Pie|thaw||milk") == "## A|Mon: Pie|thaw{top}|milk"
   expect rewritten(first, "## A|## B|Mon: Pie||bins") == "## A|## B|Mon: Pie||bins{top}"
+  expect rewritten(first, "## A|## B|Mon: Pie|soap|bins") == "## A|## B|Mon: Pie|soap|bins{top}"
 }
 
 test "two plans for one day are both kept, with a notice until someone has seen it" {

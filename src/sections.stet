@@ -8,6 +8,8 @@ import ./rewording
 // A reworded heading is a new line, so this is how an old copy knows its section.
 pub data Lineage {
   replaced: List<Wording> = [],  // latest first
+  // how many times a save has deleted the section, and left a heading in its place
+  restarts: Size = 0,
 }
 
 pub data Wording { id: Size, words: Text }
@@ -18,19 +20,59 @@ pub fn Lineage.words_since(self, seen: Map<Size, Line>) -> List<Text> {
   @replaced[..end].map(each => each.words)
 }
 
-// Gives each reworded heading of a save its lineage.
-pub fn follow_headings(edit change: Edit) {
+// Returns the save as it's to be merged. The text can't show whether a line that's in another
+// section was moved or typed there. So where that matters, the line counts as a new one.
+pub fn reconciled(latest: [Line], take change: Edit) -> Edit {
+  claim result.revision == (old change).revision
+  claim every id, _ in result.seen { (old change).seen.has(id) }
+
   base = Base(change)
-  origins =
-    change.saved.map(line => if line.is_put_back { none } else { base.positions.get(try line.id) })
-  entries = change.saved.map(line => if line.is_put_back { Entry("") } else { line.entry })
+  follow_headings(edit change.saved, base)
+  (theirs, mine) = versions(latest, change.saved, base)
+  for edit line in change.saved {
+    if line.id is some(id) and mine.has_typed(id, theirs) { line.id = none }
+  }
+
+  change.seen.retain((id, _) => not theirs.has_typed(id, mine))
+  change
+}
+
+// Gives a lineage to each heading that the save has reworded, or has had put back.
+fn follow_headings(edit saved: List<SavedLine>, base: Base) {
+  origins = saved.map(line => if line.is_put_back { none } else { base.positions.get(try line.id) })
+  entries = saved.map(line => if line.is_put_back { Entry("") } else { line.entry })
   headings = Outline(entries).headings
   for section, source in rewording.sources(base.lines.map(line => line.entry), entries, origins) {
-    edit heading = change.saved[headings[section] else continue]
+    edit heading = saved[headings[section] else continue]
     was = base.heading(source else continue) else continue
     if heading.id is none {
       heading.lineage.replaced =
         [Wording { id: was.id, words: was.entry.words }] + was.lineage.replaced
+    }
+  }
+
+  if saved.any(line => line.is_put_back or not line.lineage.replaced.is_empty()) {
+    count_restarts(edit saved, base)
+  }
+}
+
+// Such a heading restarts its section if the save deletes some of its lines, and leaves none there.
+fn count_restarts(edit saved: List<SavedLine>, base: Base) {
+  version = Version(saved, base)
+  var cut = Set<Size>(), continued = Set<Size>()
+  for at, line in base.lines {
+    if line.entry.is_blank() or base.outline.is_heading(at) { continue }
+    shift = version.shifts.get(line.id)
+    if shift is none { cut.add(base.outline.sections[at]) }
+    if shift == :stayed { continued.add(base.outline.sections[at]) }
+  }
+
+  for section, source in version.sources {
+    was = source else continue
+    edit heading = saved[version.outline.headings[section] else continue]
+    heading.lineage.restarts = (base.heading(was) else continue).lineage.restarts
+    if (heading.id is none or heading.is_put_back) and cut.has(was) and not continued.has(was) {
+      heading.lineage.restarts += 1
     }
   }
 }
@@ -54,9 +96,13 @@ fn Base.section_under(self, heading: SavedLine) -> Size? {
   if @outline.is_heading(at) { @outline.sections[at] } else { none }
 }
 
-// How one of the copy's lines has come to be in its section. It's `carried` to another if a heading
-// above it is added or deleted. If the save and the latest lines disagree, the later case wins.
-type Shift = stayed | carried | moved
+// How one of the copy's lines has come to be in its section. If the save and the latest lines
+// disagree, the later case wins.
+type Shift =
+  | stayed
+  | carried  // to another section, by adding or deleting a heading above it
+  | held     // under a reworded heading, whose section the other version deleted
+  | moved
 
 // What the save, or all the others since, have made of the copy.
 type Version {
@@ -66,6 +112,16 @@ type Version {
   sources: List<Size?>,                // for each section, the copy's that it carries on
   heirs: Map<Size, Size> = Map(),      // for a section of the copy, the one that carries it on
   shifts: Map<Size, Shift> = Map(),    // by id
+  continued: Set<Size> = Set(),        // the copy's sections that it hasn't deleted
+}
+
+// Returns what the latest lines have made of the copy, and what the save has.
+fn versions(latest: [Line], saved: [SavedLine], base: Base) -> (Version, Version) {
+  as_saved = latest.map(line => SavedLine { entry: line.entry, id: line.id, lineage: line.lineage })
+  var theirs = Version(as_saved, base), mine = Version(saved, base)
+  theirs.hold_reworded(mine)
+  mine.hold_reworded(theirs)
+  (theirs, mine)
 }
 
 fn Version.new(take lines: List<SavedLine>, base: Base) -> Version {
@@ -93,6 +149,8 @@ fn Version.find_heirs(edit self, base: Base) {
     was = source else continue
     kept_at = base.heading(was).map(heading => @positions.get(heading.id)) else none
     @heirs[was] = if kept_at is some(at) { @outline.sections[at] } else { section }
+    restarts = @heading(section)?.lineage.restarts else 0
+    if restarts <= (base.heading(was)?.lineage.restarts else 0) { @continued.add(was) }
   }
 }
 
@@ -104,6 +162,14 @@ fn Version.find_shifts(edit self, base: Base) {
 
   for now, source in @sources { new_anchors.push(source else new_anchors[now - 1]) }
 
+  // A section has lost more than its heading if half its lines are gone. What's left was picked
+  // out.
+  var surpluses = List.filled(old_anchors.size, 0)
+  for at, line in base.lines {
+    if line.entry.is_blank() or base.outline.is_heading(at) { continue }
+    surpluses[base.outline.sections[at]] += if @positions.has(line.id) { 1 } else { -1 }
+  }
+
   for step in diff.items(base.lines.map(line => some(line.id)), @lines.map(line => line.id)) {
     :same(_, at) | :added(at) = step else continue
     id = @lines[at].id else continue
@@ -112,12 +178,64 @@ fn Version.find_shifts(edit self, base: Base) {
     is_in_place = step is :same(_, _) and old_anchors[was] == new_anchors[now]
     @shifts[id] = if @sources[now] == was {
       :stayed
-    } else if is_in_place {
+    } else if is_in_place and (@heirs.has(was) or surpluses[was] > 0) {
       :carried
     } else {
       :moved
     }
   }
+}
+
+fn Version.heading(self, section: Size) -> read SavedLine? {
+  @lines[try @outline.headings[section]]
+}
+
+// Whether a section has the very heading that the copy had.
+fn Version.has_old_heading(self, section: Size) -> Bool {
+  heading = @heading(section) else return true
+  heading.id is some(id) and @shifts.has(id)
+}
+
+fn Version.hold_reworded(edit self, other: Version) {
+  for id in @shifts.keys() {
+    section = @outline.sections[@positions[id]]
+    is_deleted = @sources[section] is some(was) and not other.continued.has(was)
+    if is_deleted and @shifts[id] is :stayed and not @has_old_heading(section) {
+      @shifts[id] = :held
+    }
+  }
+}
+
+// Whether the merge leaves a section of this version with no heading.
+fn Version.loses_heading(self, section: Size, other: Version) -> Bool {
+  @has_old_heading(section) and @sources[section] is some(was) and not other.heirs.has(was)
+}
+
+// Whether one of the copy's lines has to stay where this version has it, though the other has
+// deleted it or wants it somewhere else.
+fn Version.has_typed(self, id: Size, other: Version) -> Bool {
+  shift = @shifts.get(id) else return false
+  at = @positions[id]
+  if shift is :stayed or @outline.is_heading(at) { return false }
+  if @lines[at].entry.is_blank() { return shift is :held and not other.shifts.has(id) }
+
+  other_shift = other.shifts.get(id) else return true
+  if shift is :carried or other_shift is :stayed | :carried { return false }
+  (here, there) = (@outline.sections[at], other.outline.sections[other.positions[id]])
+  not (@is_same(here, other, there)
+    or @loses_heading(here, other)
+    or other.loses_heading(there, self))
+}
+
+fn Version.is_same(self, section: Size, other: Version, other_section: Size) -> Bool {
+  source = @sources[section]
+  source == other.sources[other_section]
+    and (source is not none or @wordings(section).has_any(other.wordings(other_section)))
+}
+
+fn Version.wordings(self, section: Size) -> Set<Text> {
+  heading = @heading(section) else return Set()
+  Set.of([heading.entry.words] + heading.lineage.replaced.map(each => each.words))
 }
 
 // If the lines above the first heading have all been given one, that's where theirs belong.
@@ -144,12 +262,13 @@ pub type Homes {
   saved: Version,
   of_latest: List<Home?> = [],  // by section
   of_saved: List<Home?> = [],
+  twins: Map<Size, Size> = Map(),    // positions among the latest lines, by position in the save
+  retyped: Map<Size, Size> = Map(),  // and the other way round
 }
 
 pub fn Homes.new(latest: [Line], change: Edit) -> Homes {
-  base = Base(change)
-  as_saved = latest.map(line => SavedLine { entry: line.entry, id: line.id, lineage: line.lineage })
-  var homes = Homes { latest: Version(as_saved, base), saved: Version(change.saved, base) }
+  (theirs, mine) = versions(latest, change.saved, Base(change))
+  var homes = Homes { latest: theirs, saved: mine }
   homes.join(Map())
   homes
 }
@@ -157,12 +276,14 @@ pub fn Homes.new(latest: [Line], change: Edit) -> Homes {
 // Works out the merged sections. `twins` has the latest line that each new one of the save is taken
 // for, if any.
 pub fn Homes.join(edit self, twins: Map<Size, Size>) {
+  @twins = twins
+  @retyped = Map.of_pairs(twins.map((saved_at, slot) => (slot, saved_at)))
   own_latest = @latest.outline.headings.map(heading => {
     id = try @latest.lines[try heading].id
     if @latest.shifts.has(id) and not @saved.positions.has(id) { none } else { heading }
   })
 
-  own_saved = @saved.outline.headings.map(heading => @slot(try heading, twins))
+  own_saved = @saved.outline.headings.map(heading => @slot(try heading))
   @of_latest = @latest.homes(own_latest, @saved, own_saved)
   @of_saved = @saved.homes(own_saved, @latest, own_latest)
 }
@@ -180,9 +301,9 @@ fn Version.homes(self, kept: [Slot?], other: Version, other_kept: [Slot?]) -> Li
 }
 
 // Returns none for a line of the save that someone else has deleted.
-fn Homes.slot(self, saved_at: Size, twins: Map<Size, Size>) -> Slot? {
+fn Homes.slot(self, saved_at: Size) -> Slot? {
   if @saved.lines[saved_at].id is some(id) { return @latest.positions.get(id) }
-  twins.get(saved_at) else (@latest.lines.size + saved_at)
+  @twins.get(saved_at) else (@latest.lines.size + saved_at)
 }
 
 fn Homes.line(self, slot: Slot) -> read SavedLine {
@@ -217,16 +338,18 @@ pub fn Homes.nearest(self, slot: Slot) -> Home {
   home
 }
 
+fn Homes.of_typed(self, saved_at: Size) -> Home? {
+  line = @saved.lines[saved_at]
+  if not line.may_be_listed { return @of_saved[@saved.outline.sections[saved_at]] }
+  if line.location is :aisle(_) { @of_latest[try @latest.outline.shopping] } else { none }
+}
+
 // Returns the sections that a line may be in.
 fn Homes.allowed(self, slot: Slot) -> [Home?; 2] {
-  if Size.of(slot - @latest.lines.size) is some(saved_at) {
-    line = @saved.lines[saved_at]
-    if not line.may_be_listed { return [@of_saved[@saved.outline.sections[saved_at]], none] }
-    (:aisle(_), some(shopping)) = (line.location, @latest.outline.shopping) else return [none, none]
-    return [@of_latest[shopping], none]
-  }
+  if Size.of(slot - @latest.lines.size) is some(saved_at) { return [@of_typed(saved_at), none] }
 
   theirs = @of_latest[@latest.outline.sections[slot]]
+  if @retyped.get(slot) is some(saved_at) { return [theirs else @of_typed(saved_at), none] }
   SavedLine { id: some(id), entry, .. } =
     @latest.lines[slot] else panic("the latest lines have ids")
   (some(their_shift), some(my_shift)) =
@@ -244,7 +367,7 @@ type Rank = (Int, Int, Int)
 
 // Takes each merged line that has landed in another section back to its own. It goes below the
 // nearest line there that was above it.
-pub fn Homes.regroup(self, edit merged: List<Slot>, twins: Map<Size, Size>) {
+pub fn Homes.regroup(self, edit merged: List<Slot>) {
   outline = Outline(merged.map(slot => @line(slot).entry))
   var sections = Map<Slot, Size>(), ranks = Map<Slot, Rank>(), strays = Set<Slot>()
   for at, slot in merged {
@@ -270,7 +393,7 @@ pub fn Homes.regroup(self, edit merged: List<Slot>, twins: Map<Size, Size>) {
 
   last = tops
   for at in 0..@saved.lines.size {
-    slot = @slot(at, twins) else (@latest.lines.size + at)
+    slot = @slot(at) else (@latest.lines.size + at)
     section = sections.get(slot) else continue
     if strays.has(slot) and @is_placed_by_save(slot) {
       ranks[slot] = (last[section].0, last[section].1, at + 1)

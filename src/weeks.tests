@@ -13,14 +13,17 @@ fn Kitchen.handwritten(self) -> Text {
     .join("|")
 }
 
-// Returns the merged lines. Saving both texts again has to add none and remove none.
-fn in_turn(base: Str, first: Str, second: Str) -> Text {
+// Returns the merged lines. Saving both texts again has to add none and remove none but those that
+// `may_go`.
+fn in_turn(base: Str, first: Str, second: Str, may_go: [Text] = []) -> Text {
   var kitchen = Kitchen(base.replace("|", "\n"))
   saves = [first, second].map(text => kitchen.with_lines(text))
   for text in saves { kitchen.save(text) }
   merged = kitchen.handwritten()
   for text in saves { kitchen.save(text) }
-  expect kitchen.handwritten().split('|').list().sorted() == merged.split('|').list().sorted()
+  again = kitchen.handwritten()
+  kept = merged.split('|').filter(line => not may_go.has(line) or again.split('|').has(line))
+  expect again.split('|').list().sorted() == kept.sorted()
   merged
 }
 
@@ -135,7 +138,7 @@ test "a day is planned twice only in one section, unless it has a date" {
 
 test "a reworded section keeps all that it shows, however much of it someone deletes with its heading" {
   reworded = "# A|a|# B2|x||y|new|# C|c"
-  expect both("# A|a|# B|x||y|z|# C|c", reworded, "# A|a|{each("", "y|", "x||y|z|")}# C|c")
+  expect both("# A|a|# B|x||y|z|# C|c", reworded, "# A|a|{each("", "x|y|", "x||y|")}# C|c")
     == reworded
 }
 
@@ -144,6 +147,7 @@ test "it does even if they put another in its place, or move one of its lines" {
   expect in_turn(start, reworded, "Shopping|# A3|z|# B") == "Shopping|# A2|x|# A3|z|# B"
   expect in_turn(start, "Shopping|# A3|z|# B", reworded) == "Shopping|# A3|z|# A2|x|# B"
   expect both("# A|x|y|# B", "# A2|x|# B", "# B|x") == "# A2|x|# B|x"
+  expect both("# B|# A|x|y", "# B|# A2|x", "# B|x") == "# B|x|# A2|x"
 }
 
 test "deleting all of a section's lines isn't deleting the section" {
@@ -239,6 +243,11 @@ fn Draft.act(edit self, action: Action, author: Str) {
     :delete_section(area) => {
       _ = @blocks.swap_remove(area)
       @order.retain(other => other != area)
+
+      // Any of the list's lines that were left could look as if only its heading had been deleted.
+      for _, edit block in @blocks {
+        block.lines.retain(line => not (area is :list and line.contains("list")))
+      }
     }
     :add_section(area, pick) => if not area.is_old and not @blocks.has(area) {
       @blocks[area] = Block {}
@@ -282,23 +291,31 @@ fn check_merging(ann: [Action], bo: [Action]) {
   var drafts = [Draft(), Draft()]
   for action in ann { drafts[0].act(action, "Ann's") }
   for action in bo { drafts[1].act(action, "Bo's") }
-  placed = placed_in(in_turn(Draft().text(), drafts[0].text(), drafts[1].text()))
 
   // A line may be anywhere if its heading is gone. The list's is always put back.
-  var left = copy placed, homeless = List<Text>()
+  var housed = List<(Area, Text)>(), homeless = List<Text>()
   for (area, line) in meant(drafts[0], drafts[1]).union(meant(drafts[1], drafts[0])) {
     is_deleted = area.is_old and drafts.any(draft => not draft.blocks.has(area))
     if is_deleted and area is not :list and not drafts.any(draft => draft.rewords(area)) {
       homeless.push(line)
     } else {
-      expect left.has((area, line))
-      left.remove(left.find((area, line)) else panic("it's there"))
+      housed.push((area, line))
     }
   }
 
-  expect left.all(
-    ((_, line)) => left.count(each => each.1 == line) <= homeless.count(each => each == line)
-  )
+  // So one that was moved may land back where the other person's next save deletes it.
+  moved = homeless.filter(line => not line.contains("'s"))
+  placed = placed_in(in_turn(Draft().text(), drafts[0].text(), drafts[1].text(), may_go: moved))
+  var left = copy placed
+  for (area, line) in housed {
+    expect left.has((area, line))
+    left.remove(left.find((area, line)) else panic("it's there"))
+  }
+
+  for (_, line) in left {
+    expect left.count(each => each.1 == line) <= homeless.count(each => each == line)
+  }
+
   expect homeless.all(line => placed.any(each => each.1 == line))
 }
 
@@ -319,6 +336,19 @@ fn meant(mine: Draft, theirs: Draft) -> Set<(Area, Text)> {
   }
 
   lines
+}
+
+test "a line whose heading is gone isn't mixed up with another in the same words" {
+  typed = Area.all.map(area => Action.type_common_line(area, :note, 0))
+  (this, next, freezer) = (typed[0], typed[2], typed[3])
+  check_merging(
+    [:move_section(:freezer, 0), this],
+    [:delete_section(:this), freezer, :add_section(:guests, 3)],
+  )
+  check_merging(
+    [:add_section(:party, 2), next, this],
+    [:delete_section(:next), :delete_section(:this), :add_section(:party, 0)],
+  )
 }
 
 test "each section ends with just the lines that the two people meant it to have" (
