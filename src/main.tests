@@ -1108,3 +1108,17 @@ test "peas stay on the list, though someone deletes those in the freezer" with s
     expect outline() == "## Shopping|- [ ] foil|- [ ] peas||## Freezer|- fish"
   })
 }
+
+test "the list doesn't take the freezer's steaks" with scenarios {
+  freezer = "||## Freezer|### Meat|- [x] 2 steaks"
+  at_the_table(
+    "Mon: Chili||## Shopping|- [ ] foil{freezer}",
+    () => {
+      aisles = "### Produce|- [ ] 2 onions (for Chili)|### Meat|- [ ] 1 lb beef (for Chili)|### Other|- [ ] foil"
+      expect list() == "{aisles}{freezer}"
+      put(plan, "clear checked\n{opened()}")
+      expect list() == "> Watcher: nothing was cleared.|{aisles}{freezer}"
+    },
+    aisles: "# Produce|- onions|# Meat|- beef",
+  )
+}
