@@ -178,6 +178,84 @@ test "a plan whose history was lost keeps its aisles and its own headings" {
   expect Kitchen(kitchen.open(), kitchen.shop).shown() == kitchen.shown()
 }
 
+test "a first file's aisles all come before its next section" {
+  kitchen = Kitchen(
+    "Mon: Chili\n\n## Shopping\ncoffee\n### Produce\npears\n\n## Chores\nbins",
+    stocked().shop,
+  )
+  expect kitchen.section() == "#Produce|ONIONS|pears|#Meat|BEEF|#Other|coffee||## Chores|bins"
+}
+
+test "a heading that's typed in another section isn't an aisle's, even in a save that has no list" {
+  var kitchen = stocked()
+  freezer = "## Freezer\n### Meat\nsteaks\n"
+  kitchen.save(
+    "Mon: Chili\n{freezer}{each("", "Revision {kitchen.open().split_text("Revision ")[1]}")}"
+  )
+  expect kitchen.open().contains(freezer)
+}
+
+table Typed | start: Str {
+  item      | "- [ ] own"
+  section   | "## own"
+}
+
+// A number picks a line, or a position.
+type Step = type_line(Typed, u8) | move_line(u8, u8) | delete(u8) | change_shop(u8)
+
+// Returns the family's own lines that are above the shopping section, in it and below it. The
+// aisles may reorder only the second lot.
+fn own_lines(text: Str) -> List<List<Text>> {
+  var parts: List<List<Text>> = [[]]
+  for line in text.lines() {
+    if line == "## Shopping" or (parts.size == 2 and line.starts_with("## ")) { parts.push([]) }
+    if line.contains("own ") { parts[parts.size - 1].push(line) }
+  }
+
+  parts[1].sort()
+  parts
+}
+
+fn Kitchen.check_aisles(self, saved: Str) {
+  expect own_lines(@open()) == own_lines(saved)
+  below = @open().split_text("## Shopping")[1].cut_text("\n## ").1.map(rest => copy rest) else ""
+  expect not below.contains("(for ")
+}
+
+test "no aisle takes a line into the shopping section or out of it" (
+  first: List<(Typed, Corner?)>,
+  steps: List<Step>,
+) {
+  var text = "Mon: Chili\n## Shopping\n"
+  for at, (typed, corner) in first {
+    if corner is some(aisle) { text.add("### {["Produce", "Meat", "Other"][Int(aisle)]}\n") }
+    text.add("{typed.start} first {at}\n")
+  }
+
+  var kitchen = Kitchen(text, stocked().shop)
+  kitchen.check_aisles(text)
+  shops: [Str] = [shop, reversed_shop, "", "# Produce\n- onions\n# Butcher\n- beef"]
+  for serial, step in steps {
+    var lines = kitchen.open().lines().map(line => copy line), line: Text? = none
+    own = lines.filter(each => each.contains("own "))
+    match step {
+      :type_line(typed, _) => line = "{typed.start} {serial}"
+      :move_line(pick, _) | :delete(pick) => if not own.is_empty() {
+        line = own[Int(pick) % own.size]
+      }
+      :change_shop(pick) => kitchen.change_groceries(shops[Int(pick) % shops.size])
+    }
+
+    lines.retain(each => each != line)
+    if line is some(placed) and step is :type_line(_, pick) | :move_line(_, pick) {
+      lines.insert(Int(pick) % (lines.size - 1), placed)
+    }
+
+    kitchen.save(lines.join("\n"))
+    kitchen.check_aisles(lines.join("\n"))
+  }
+}
+
 test "a first file's own headings aren't aisles" {
   kitchen = Kitchen("### Meat\nMon: Pie", stocked().shop)
   expect kitchen.shown().starts_with("### Meat|Mon: Pie||## Shopping|### Meat|- [ ] 300 g beef")
