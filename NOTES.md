@@ -30,6 +30,7 @@ each of these keeps a line, even if that makes two.
 13. Clearing never changes a computed amount, or whether it's checked or left off.
 14. Whoever saves first, a line that I type stays in the section where I typed it, until someone who has
     seen it moves, deletes or clears it, or its heading is deleted.
+15. The watcher never takes a handwritten line into the shopping section or out of it on account of an aisle.
 
 ## Other rules
 Sections:
@@ -82,7 +83,8 @@ Computed items:
 - When a meal needs less, its open amount shrinks before its checked one.
 - A change to a computed item is ignored if someone else has changed that amount since, except that
   deleting it wins over a check, and putting it back on the list wins over a deletion.
-- A heading that's deleted is put back where it was, below any meals that were just typed there.
+- A heading that's deleted is put back where it was, below any meals that were just typed there. Below
+  another heading, it also goes below that section's own lines, and any that were typed right under them.
 - Rewording a computed item leaves it off the list, and makes the new words a handwritten item.
 - Amounts that groceries.txt doesn't name add up if the name and the unit match, whatever the case or
   the English plural. Only g and kg, and ml and l, are converted. A line like "salt", "2-3 carrots" or
@@ -119,6 +121,8 @@ Aisles:
   A line that's typed below one of them gets that aisle too.
 - A line that's typed above the first aisle has none. Blank lines alone don't make an aisle show.
 - A heading that I type is a handwritten line, even if it names an aisle.
+- A line that leaves the shopping section loses its aisle. If I start a section among the aisles, the
+  handwritten lines below it are in that section, and the aisles' headings and rows go back to the list.
 - If two copies add the same words under different aisles, the line stays where it was first saved.
 
 Clearing:
@@ -137,8 +141,9 @@ Odd saves:
 - A save with no known revision line, such as one that was cut short, only adds lines, and gets a
   message. Old meals and rows in it come back as handwritten lines. A checked row counts only if it
   matches the new total, and only for the amounts that this save's meals added.
-- In such a save, the headings of present and former aisles count as aisles, down to `### Other`. Rows
-  that a change to groceries.txt replaced are ignored.
+- In such a save, the headings of present and former aisles count as aisles, from the shopping heading
+  down to `### Other` or the next section. With no shopping heading, they start at the first that's over
+  a row or one of an aisle's lines. Rows that a change to groceries.txt replaced are ignored.
 - If it has no shopping heading either, a line that may have been in the list isn't added if the list has
   it. That's one above the first heading, or below a row or a message in its section.
 - If the whole history is gone, the list is worked out again, with a message if it comes out different.

@@ -2,7 +2,7 @@
 import ./entry { Entry }
 import ./groceries { Location }
 import ./lines { SavedLine }
-import ./outline { Section }
+import ./outline { Outline, Section }
 import ./plan { PageLine }
 import ./revision { Revision }
 
@@ -23,20 +23,24 @@ fn spots_on(page: [PageLine], origins: [Size?]) -> List<Spot> {
   spots
 }
 
-// A line of a save, and what it's shown under there, which is Other if its own aisle is gone. If
-// its copy had it under that too, `slot` is its position among the plan's lines.
-data Found { line: SavedLine, under: Location, slot: Size? }
+// Where a line is shown that its copy had there too. That's under Other if its own aisle is gone.
+// `slot` is its position among the plan's lines.
+data Stay { under: Location, slot: Size }
 
-// Returns a save's handwritten lines. `origins` has each entry's position on the page of `base`.
-pub fn handwritten(entries: [Entry], origins: [Size?], base: Revision) -> List<SavedLine> {
+// A save's handwritten lines, in its own order.
+pub type Handwritten { pub lines: List<SavedLine>, stays: Map<Size, Stay> }
+
+// `traced` has each entry's position on the page of `base`.
+pub fn Handwritten.new(entries: [Entry], traced: [Size?], base: Revision) -> Handwritten {
+  origins = without_typed_headings(entries, traced, base)
   spots = spots_on(base.page, origins)
   base_top = base.page.find_where(line => line.entry.is_shopping_heading()) else base.page.size
   var slots = Map<Size, Size>()
   for at, line in base.plan.lines { slots[line.id] = at }
 
-  var found = List<Found>(), here = Spot {}, section = Section.above
+  var found = Handwritten { lines: [], stays: Map() }, here = Spot {}, section = Section.above
   for at, entry in entries {
-    var line = SavedLine { entry, id: none, location: here.location }, slot: Size? = none
+    var line = SavedLine { entry, id: none, location: here.location }
     if origins[at] is some(was) {
       if base.page[was].source is :heading(_) { here.kept_heading = was }
 
@@ -46,40 +50,92 @@ pub fn handwritten(entries: [Entry], origins: [Size?], base: Revision) -> List<S
 
       :handwritten(id) = base.page[was].source else continue
       line.id = id
-      if has_stayed and was > base_top { slot = slots[id] }
+      if has_stayed and was > base_top {
+        found.stays[id] = Stay { under: here.location, slot: slots[id] }
+      }
+
       if has_stayed { line.location = base.plan.lines[slots[id]].location }
     }
 
     section = section.next(entry)
     line.is_listed = section is :shopping
-    found.push(Found { line, under: here.location, slot })
+    found.lines.push(line)
   }
 
-  top = found.find_where(each => each.line.entry.is_shopping_heading()) else -1
-  found[..top + 1].map(each => SavedLine { ..each.line, location: :other })
-    + in_stored_order(found[top + 1..])
+  found
+}
+
+// A heading that reads like an aisle's is the family's own if it's over their lines, in a section
+// that has nothing else of the list.
+fn without_typed_headings(
+  entries: [Entry],
+  take origins: List<Size?>,
+  base: Revision,
+) -> List<Size?> {
+  if not base.page.any(line => line.source is :heading(_)) { return origins }
+
+  (outline, (start, end)) = (Outline(entries), outline.list_bounds(base.entries()))
+  var with_list = Set.of([outline.shopping]), headings = List<Size>()
+  for at, origin in origins {
+    was = origin else continue
+    match base.page[was].source {
+      :heading(_) => headings.push(at)
+      :handwritten(_) if entries[at].is_blank() or not (start <= was < end) => {}
+      else => with_list.add(outline.sections[at])
+    }
+  }
+
+  for at in headings.filter(at => not with_list.has(outline.sections[at])) {
+    next = entries[at + 1..].first_where(entry => not entry.is_blank())
+    if next?.is_heading() == false { origins[at] = none }
+  }
+
+  origins
+}
+
+// Returns the lines as they're stored. Only those of the shopping section have aisles.
+pub fn Handwritten.stored(take self) -> List<SavedLine> {
+  (start, end) = outline.list_bounds(@lines.map(line => line.entry))
+  for at, edit line in @lines {
+    if not (start <= at < end) { line.location = :other }
+  }
+
+  close_list(edit @lines)
+  @lines[..start] + in_stored_order(@lines[start..end], @stays) + @lines[end..]
+}
+
+// Blank lines that are typed at the end of the shopping section stay there, below all its aisles.
+pub fn close_list(edit lines: [SavedLine]) {
+  (start, end) = outline.list_bounds(lines.map(line => line.entry))
+  for edit line in reverse lines[start..end] {
+    if line.id is not none or not line.entry.is_blank() { break }
+    line.location = :other
+  }
 }
 
 // The plan's lines aren't stored in the order of their aisles, which may change. This undoes that
 // grouping, so that it isn't taken for a move. Each aisle's lines keep the order that they're given
 // in.
-fn in_stored_order(found: [Found]) -> List<SavedLine> {
+fn in_stored_order(lines: [SavedLine], stays: Map<Size, Stay>) -> List<SavedLine> {
   var free_slots = Map<Location, List<Size>>()
-  for each in found {
-    if each.slot is some(slot) { free_slots.get_or_insert(each.under, []).push(slot) }
+  for line in lines {
+    Stay { under, slot } = stays.get(line.id else continue) else continue
+    free_slots.get_or_insert(under, []).push(slot)
   }
 
   for _, edit slots in free_slots { slots.sort_by_int(slot => -slot) }
 
   // A newcomer follows the line above it, as far as its own aisle's order allows.
   var place = -1, last_places = Map<Location, Int>(), placed = List<(Int, SavedLine)>()
-  for Found { line, under, slot } in found {
+  for line in lines {
+    stay = if line.id is some(id) { stays.get(id) } else { none }
+    under = stay?.under else line.location
     edit slots = free_slots.get_or_insert(under, [])
     if slots.last() is some(next) {
-      place = if slot is none { min(place, next) } else { next }
+      place = if stay is none { min(place, next) } else { next }
     }
 
-    if slot is not none { _ = slots.pop() }
+    if stay is not none { _ = slots.pop() }
     if last_places.get(under) is some(last) { place = max(place, last) }
     last_places[under] = place
     placed.push((place, line))

@@ -1122,3 +1122,30 @@ test "the list doesn't take the freezer's steaks" with scenarios {
     aisles: "# Produce|- onions|# Meat|- beef",
   )
 }
+
+// An earlier release stored this plan's ham below the chores, and showed it by its aisle.
+const revision_with_ham = """
+  hMYN2XAre5+zgnZrZLwDG1gIgCOKAACzCLswCzzuSINMQlInWjHB2McCAGAFgpMHRqIBg5lw/HtO0WCiAmwtU6JBQsFJBUFi
+  QUHBSQVBYWBgYGNFIyMjIEFFIyMjIEJJIyMjIE90aGVyYKUGrgBQHdhd4JPLmlOiAILm0j32g6dmIJ17x0DALudASyMjIFNo
+  b3BwaW5nAODgwIhFAILm0j32g6dmIJ17x0DALudARXBlYXJzAeDgwUkFQWEAgubSPfaDp2YgnXvHQMAu50BJIyMgQ2hvcmVz
+  A+ACwIhFAILm0j32g6dmIJ17x0DALudARGJpbnME4ALAiEUAgubSPfaDp2YgnXvHQMAu50BDaGFtAuDgwUkFQWKoAlAdFzKC
+  5tI99oOnZiCde8dAwC7nQEsjIyBTaG9wcGluZ8FEEwCC5tI99oOnZiCde8dAwC7nQEUjIyMgQsFdiMFJBUFigubSPfaDp2Yg
+  nXvHQMAu50BDaGFtwUQTAoLm0j32g6dmIJ17x0DALudARSMjIyBBwV2IwUkFQWGC5tI99oOnZiCde8dAwC7nQEVwZWFyc8FE
+  EwGC5tI99oOnZiCde8dAwC7nQEkjIyMgT3RoZXLBXYjAiEWC5tI99oOnZiCde8dAwC7nQEkjIyBDaG9yZXPBRBMDgubSPfaD
+  p2YgnXvHQMAu50BEYmluc8FEEwRYIGFhYWE1MDkwNjZjODU2ZTljYTc5MDBhYTUxNGJmNzBl
+  """
+
+test "a history from before that keeps each line in the section that showed it" with scenarios {
+  at_home(() => {
+    stored = codec.from_base64(revision_with_ham.replace("\n", "")) else panic("it's base 64")
+    write_file("{history}/3", stored)
+    write_file(groceries_file, "# B\n# A")
+    shown = "## Shopping|### B|ham|### A|pears|### Other|## Chores|bins"
+    text = "{shown.replace("|", "\n")}\n\nRevision 3-23800858 (please leave this line as it is)\n"
+    put(plan, text)
+    expect opened() == text
+    put(groceries_file, "# A")
+    put(plan, text.replace("ham", "ham\npork"))
+    expect list() == "### A|pears|### Other|ham|pork|## Chores|bins"
+  })
+}

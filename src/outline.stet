@@ -73,3 +73,13 @@ pub fn Outline.new(entries: [Entry]) -> Outline {
 }
 
 pub fn Outline.is_heading(self, at: Size) -> Bool { @headings[@sections[at]] == at }
+
+// Returns where the lines below the shopping heading start, and where its section ends.
+pub fn list_bounds(entries: [Entry]) -> (Size, Size) {
+  claim result.0 <= result.1 <= entries.size
+
+  top = entries.find_where(entry => entry.is_shopping_heading())
+    else return (entries.size, entries.size)
+  below = entries[top + 1..]
+  (top + 1, top + 1 + (below.find_where(ends_section) else below.size))
+}

@@ -5,6 +5,7 @@ import ./groceries { Aisle, GroceryFile, Location, Shop }
 import ./lines { Line }
 import ./meals { Dish }
 import ./near_misses
+import ./outline
 import ./portions { Mark, Portion }
 import ./shopping { Cookbook, Need, Row, is_stocked, needs_of }
 
@@ -349,23 +350,9 @@ pub fn Plan.ensure_shopping_heading(edit self) {
   claim every line in old @lines { @lines.has(line) }
   claim @follows(old self)
 
-  if @lines.find_where(line => line.entry.is_shopping_heading()) is some(top) {
-    @keep_aisles_below(top)
-    return
-  }
-
+  if @lines.any(line => line.entry.is_shopping_heading()) { return }
   if @lines.last()?.entry.is_blank() == false { @append("") }
   @append("## Shopping")
-}
-
-// A merge may put an aisle's line above the shopping heading, by following a line that has moved.
-fn Plan.keep_aisles_below(edit self, top: Size) {
-  require top < @lines.size
-
-  if @lines[..top].all(line => line.location is :other) { return }
-  var above = Set.of(@lines[..top].filter(line => line.location is :other).map(line => line.id))
-  above.add(@lines[top].id)
-  @lines.sort_by(line => not above.has(line.id))
 }
 
 fn Plan.append(edit self, text: Str) {
@@ -382,9 +369,27 @@ pub fn Plan.page(self) -> List<PageLine> {
 
   claim result.count(line => line.source is :handwritten(_)) == @lines.size
 
+  // The aisles only arrange the shopping section. All that's above it or below it stays there.
+  claim outline.list_bounds(@lines.map(line => line.entry)) is (start, end)
+    and result.first_items(start) == @lines[..start].map(handwritten)
+    and result.last_items(@lines.size - end) == @lines[end..].map(handwritten)
+
+  (start, end) = outline.list_bounds(@lines.map(line => line.entry))
+  @lines[..start].map(handwritten) + @list(@lines[start..end]) + @lines[end..].map(handwritten)
+}
+
+fn handwritten(line: Line) -> PageLine {
+  PageLine { entry: line.entry, source: :handwritten(line.id) }
+}
+
+// What's below the shopping heading, given the handwritten lines of its section.
+fn Plan.list(self, own: [Line]) -> List<PageLine> {
+  claim every line in own { result.has(handwritten(line)) }
+  claim result.count(line => line.source is :handwritten(_)) == own.size
+
   rows = @rows()
   listed = rows.filter(row => row.location is not :at_home and row.status is not :left_off)
-  aisles = @aisles_in_use(listed)
+  aisles = @aisles_in_use(listed, own)
 
   // The page is sorted by rank. An aisle's is its position, and what has no aisle comes last.
   var ranks = Map<Location, Int>()
@@ -399,25 +404,22 @@ pub fn Plan.page(self) -> List<PageLine> {
   last_rank = max(aisles.size - 1, 0)
   ranked += listed.map(row => (ranks.get(row.location) else last_rank, row_line(row)))
 
-  top = @lines.find_where(line => line.entry.is_shopping_heading()) else @lines.size
   prove every each in ranked { each.1.source is not :handwritten(_) }
-  for at, line in @lines {
+  for at, line in own {
     invariant ranked.count(each => each.1.source is :handwritten(_)) == at
 
-    rank = if at <= top { top_rank } else { ranks.get(line.location) else last_rank }
-    ranked.push((rank, PageLine { entry: line.entry, source: :handwritten(line.id) }))
+    ranked.push((ranks.get(line.location) else last_rank, handwritten(line)))
   }
 
   ranked.sort_by(((rank, _)) => rank)
   ranked.map(((_, line)) => line)
 }
 
-const top_rank = -2
 const message_rank = -1
 
-fn Plan.aisles_in_use(self, listed: [Row]) -> List<Aisle> {
+fn Plan.aisles_in_use(self, listed: [Row], own: [Line]) -> List<Aisle> {
   var in_use = Set.of(listed.map(row => row.location))
-  for line in @lines {
+  for line in own {
     if line.location is :aisle(_) and not line.entry.is_blank() { in_use.add(line.location) }
   }
 

@@ -1,6 +1,6 @@
 // Works out what one save changed, and applies that to the latest plan.
 import unicode
-import ./aisles
+import ./aisles { Handwritten }
 import ./clearing
 import ./compare
 import ./entry { Entry }
@@ -138,22 +138,32 @@ pub fn adopt(latest: Plan?, take saved: Save, read_recipes: fn([Text]) -> Cookbo
 fn typed_lines(saved: Save, plan: Plan) -> List<SavedLine> {
   (headings, row_words) = (plan.headings().union(plan.past_headings), plan.row_words())
 
-  // The aisles run from the shopping heading to Other. A copy may have lost that heading, but a
-  // family's first file has no aisles without it.
+  // The aisles run from the shopping heading to Other, or to the end of its section. A copy may
+  // have lost that heading, but a family's first file has no aisles without it.
   has_lost_heading =
     not plan.lines.is_empty() and not saved.entries.any(entry => entry.is_shopping_heading())
-  var is_among_aisles = has_lost_heading, may_be_listed = has_lost_heading
+  in_aisles =
+    Set.of(plan.lines.filter(line => line.location is :aisle(_)).map(line => line.entry.text()))
+  var is_among_aisles = false, has_had_aisles = false, may_be_listed = has_lost_heading
   var typed = List<SavedLine>(), location = Location.other, section = Section.above
-  for entry in saved.entries {
-    if is_among_aisles and headings.has(entry.words) {
+  for at, entry in saved.entries {
+    may_be_first = has_lost_heading and not has_had_aisles
+    if headings.has(entry.words)
+        and (is_among_aisles
+          or (may_be_first and is_aisle_over(saved.entries[at + 1..], in_aisles))) {
+      has_had_aisles = true
       location = groceries.location_under(entry.words)
       is_among_aisles = location is :aisle(_)
       may_be_listed = has_lost_heading
     } else if is_message(entry) or row_words.has(entry.words) {
       may_be_listed = has_lost_heading
     } else {
+      if outline.ends_section(entry) {
+        (location, is_among_aisles, may_be_listed) = (Location.other, false, false)
+      }
+
+      if section is :above and entry.is_shopping_heading() { is_among_aisles = true }
       section = section.next(entry)
-      if outline.ends_section(entry) { may_be_listed = false }
       typed.push(SavedLine {
         entry,
         id: none,
@@ -161,12 +171,18 @@ fn typed_lines(saved: Save, plan: Plan) -> List<SavedLine> {
         is_listed: section is :shopping,
         may_be_listed,
       })
-
-      if entry.is_shopping_heading() { is_among_aisles = true }
     }
   }
 
+  aisles.close_list(edit typed)
   typed
+}
+
+// With no shopping heading above it, only the lines below can show that a heading is an aisle's.
+fn is_aisle_over(below: [Entry], in_aisles: Set<Text>) -> Bool {
+  lines = below[..below.find_where(entry => entry.is_heading()) else below.size]
+  lines.is_empty()
+    or lines.any(entry => entry.words.contains(" (for ") or in_aisles.has(entry.text()))
 }
 
 fn adoption_notices(plan: Plan, latest: Plan?, saved: Save) -> List<Text> {
@@ -240,15 +256,15 @@ fn changes_in(saved: Save, base: Revision, is_latest: Bool) -> Changes {
   claim every id, _ in result.marks { base.page.any(line => shows(line.source, id, is_latest)) }
 
   origins = compare.origins(base.entries(), saved.entries)
-  var saved_lines = aisles.handwritten(saved.entries, origins, base)
+  var own = Handwritten(saved.entries, origins, base)
   var kept = List.filled<Entry?>(base.page.size, none)
   for at, origin in origins {
     if origin is some(was) { kept[was] = saved.entries[at] }
   }
 
   // Deleting the whole section, heading and all, starts the list afresh.
-  starts_afresh = not saved_lines.any(line => line.entry.is_shopping_heading())
-  if starts_afresh { restore_heading(edit saved_lines, base.plan.lines) }
+  starts_afresh = not own.lines.any(line => line.entry.is_shopping_heading())
+  if starts_afresh { restore_heading(edit own.lines, base.plan.lines) }
 
   var marks = Map<Size, Mark>()
   for at, line in base.page {
@@ -266,7 +282,7 @@ fn changes_in(saved: Save, base: Revision, is_latest: Bool) -> Changes {
   }
 
   seen = Map.of(base.plan.lines, line => (line.id, line))
-  Changes { lines: Edit { revision: base.stamp.number, seen, saved: saved_lines }, marks }
+  Changes { lines: Edit { revision: base.stamp.number, seen, saved: own.stored() }, marks }
 }
 
 fn row_status(kept: Entry?, starts_afresh: Bool) -> Status {

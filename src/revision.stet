@@ -2,6 +2,7 @@
 import bytes { Bytes }
 import sha256
 import ./entry { Entry }
+import ./outline
 import ./plan { PageLine, Plan }
 import ./save { Stamp }
 
@@ -14,7 +15,29 @@ pub data Revision {
   last_save: Text,  // the digest of the last save that changed anything
 }
 
-pub Revision is Bytes { is_saved = true }
+pub Revision is Bytes {
+  is_saved = true
+  version = 2
+
+  fn upgrade(take old: RevisionV1) -> Revision {
+    (start, end) = outline.list_bounds(old.page.map(line => line.entry))
+    var ranks = Map<Size, Size>()
+    for at, line in old.page {
+      if line.source is :handwritten(id) {
+        ranks[id] = if start <= at < end { start } else { at }
+      }
+    }
+
+    old.plan.lines.sort_by(line => ranks.get(line.id) else start)
+    Revision { stamp: old.stamp, plan: old.plan, page: old.page, last_save: old.last_save }
+  }
+}
+
+// A revision from when an aisle's line was shown in the list wherever it was stored. So only its
+// page says which section a line is in.
+data RevisionV1 { stamp: Stamp, plan: Plan, page: List<PageLine>, last_save: Text }
+
+pub RevisionV1 is Bytes
 
 pub fn Revision.new(previous: Stamp?, take plan: Plan, last_save: Str = "") -> Revision {
   page = plan.page()
