@@ -38,8 +38,15 @@ random.seed(1)
 shuffled = save("everything shuffled", random.sample(morning, len(morning)))
 assert sum("item" in line for line in shuffled) == 20000 and "- [ ] milk" in shuffled
 
+# The lines that the shuffle put in another section outlast an old copy's deleting them.
+top = shuffled.index("## Shopping")
+crossed = [line for line in shuffled[:top] if "] item " in line]
+crossed += [line for line in shuffled[top:] if line.startswith("Mon ")]
 latest = save("everything deleted", morning[-1:])
-assert [line for line in latest[:-1] if line] in (["## Shopping", "- [ ] milk"], ["- [ ] milk", "## Shopping"])
+own = [line for line in latest[:-1] if line and "(for " not in line]
+assert sorted(own) == sorted(crossed + ["## Shopping", "- [ ] milk"])
+latest = save("the rest deleted", latest[-1:])
+assert [line for line in latest[:-1] if line] == ["## Shopping"]
 
 # One recipe every day, whose checks all have to pass to reworded meals.
 daily = save("one dish every day", [f"Mon (day {day}): Dish 0" for day in range(3650)] + latest)
@@ -102,3 +109,17 @@ cleared = save("everything cleared", ["clear checked"] + grouped)
 cleared.remove("> Watcher: cleared: " + ", ".join(line[6:] for line in bought) + ".")
 gone = set(bought)
 assert len(gone) >= 20000 and cleared[:-1] == [line for line in grouped[:-1] if line not in gone]
+
+
+def weekly(form, weeks, extra=()):
+    return [line for week in weeks for line in
+            [form.format(week), "### Dinners"] + meals[7 * week:7 * week + 7] + list(extra) + [""]]
+
+
+# Ten years of weeks, which one person rewords and reverses while another adds to each.
+weeks = range(521)
+both = save("521 weeks", weekly("## Week {}", weeks) + ["## Shopping"] + items + cleared[-1:])
+rest = both[both.index("## Shopping"):]
+save("every week reworded and moved", weekly("## Menu {}", reversed(weeks)) + rest)
+merged = save("a note in every week", weekly("## Week {}", weeks, ["- thaw"]) + rest)
+assert merged[:merged.index("## Shopping")] == weekly("## Menu {}", reversed(weeks), ["- thaw"])
