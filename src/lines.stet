@@ -6,7 +6,7 @@ import diff
 import ./compare { Added }
 import ./entry { Entry }
 import ./groceries { Location }
-import ./outline
+import ./outline { Outline }
 import ./sections { Home, Homes, Lineage, Slot }
 
 pub data Line {
@@ -313,13 +313,16 @@ fn examine(latest: [Line], change: Edit) -> Findings {
     }
   }
 
+  var landed = findings.additions.map(((slot, line)) => (places[slot], slot, line.entry))
   for at, line in latest {
-    is_kept = line.after(change, findings.saved.get(line.id)) is not none
-    if is_kept and not places.has(at) { places[at] = (at, 0) }
+    kept = line.after(change, findings.saved.get(line.id)) else continue
+    landed.push((places.get(at) else (at, 0), at, kept.entry))
   }
 
-  var merged = places.keys().sorted_by(slot => places[slot])
-  cursor.homes.regroup(edit merged)
+  landed.sort_by(each => each.0)
+  var merged = landed.map(each => each.1), outline = Outline {}
+  for (_, _, entry) in landed { outline.add(entry) }
+  cursor.homes.regroup(edit merged, outline)
   for at, slot in merged { findings.order[slot] = at }
   findings
 }

@@ -62,14 +62,15 @@ pub data Outline {
 
 pub fn Outline.new(entries: [Entry]) -> Outline {
   var outline = Outline {}
-  for at, entry in entries {
-    starts_shopping = outline.shopping is none and entry.is_shopping_heading()
-    if starts_shopping { outline.shopping = outline.headings.size }
-    if starts_shopping or ends_section(entry) { outline.headings.push(at) }
-    outline.sections.push(outline.headings.size - 1)
-  }
-
+  for entry in entries { outline.add(entry) }
   outline
+}
+
+pub fn Outline.add(edit self, entry: Entry) {
+  starts_shopping = @shopping is none and entry.is_shopping_heading()
+  if starts_shopping { @shopping = @headings.size }
+  if starts_shopping or ends_section(entry) { @headings.push(@sections.size) }
+  @sections.push(@headings.size - 1)
 }
 
 pub fn Outline.is_heading(self, at: Size) -> Bool { @headings[@sections[at]] == at }

@@ -139,6 +139,7 @@ fn Version.new(take lines: List<SavedLine>, base: Base) -> Version {
 
   version.find_heirs(base)
   version.find_shifts(base)
+  version.find_retyped_headings(base)
   version
 }
 
@@ -183,6 +184,21 @@ fn Version.find_shifts(edit self, base: Base) {
     } else {
       :moved
     }
+  }
+}
+
+// A section that's cut in one save and pasted in the next is still the place for its new lines.
+fn Version.find_retyped_headings(edit self, base: Base) {
+  var by_words = Map<Text, Size>()
+  for section, source in @sources {
+    if source is none and @heading(section) is some(heading) {
+      by_words[heading.entry.words] = section
+    }
+  }
+
+  for was in 0..base.outline.headings.size {
+    heading = base.heading(was) else continue
+    if by_words.get(heading.entry.words) is some(section) { _ = @heirs.get_or_insert(was, section) }
   }
 }
 
@@ -306,10 +322,6 @@ fn Homes.slot(self, saved_at: Size) -> Slot? {
   @twins.get(saved_at) else (@latest.lines.size + saved_at)
 }
 
-fn Homes.line(self, slot: Slot) -> read SavedLine {
-  @latest.lines.get(slot) else @saved.lines[slot - @latest.lines.size]
-}
-
 pub fn Homes.is_heading(self, slot: Slot) -> Bool {
   saved_at = Size.of(slot - @latest.lines.size) else return @latest.outline.is_heading(slot)
   @saved.outline.is_heading(saved_at)
@@ -366,9 +378,8 @@ fn Homes.allowed(self, slot: Slot) -> [Home?; 2] {
 type Rank = (Int, Int, Int)
 
 // Takes each merged line that has landed in another section back to its own. It goes below the
-// nearest line there that was above it.
-pub fn Homes.regroup(self, edit merged: List<Slot>) {
-  outline = Outline(merged.map(slot => @line(slot).entry))
+// nearest line there that was above it. `outline` has their sections as they've landed.
+pub fn Homes.regroup(self, edit merged: List<Slot>, outline: Outline) {
   var sections = Map<Slot, Size>(), ranks = Map<Slot, Rank>(), strays = Set<Slot>()
   for at, slot in merged {
     sections[slot] = outline.sections[at]

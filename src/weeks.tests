@@ -74,6 +74,18 @@ test "a section is still known after several saves have changed all of it" {
   expect kitchen.handwritten() == "# C|c|# B|b|# A3|new|x|## Shopping"
 }
 
+test "so is one that's cut in one save and pasted in the next" {
+  var kitchen = Kitchen("# A\na\n# B\nb\n## Shopping")
+  old_copy = kitchen.with_lines("# A|new|a|# B|b|## Shopping")
+  for text in ["# B|b", "# B|b|# A|a"] { kitchen.save(kitchen.with_lines("{text}|## Shopping")) }
+  kitchen.save(old_copy)
+  expect kitchen.handwritten() == "# B|b|# A|new|a|## Shopping"
+}
+
+test "a heading that's made into an item starts no section" {
+  expect both("# A|a", "new|[ ] # A|a", "# A|a") == "new|[ ] # A|a"
+}
+
 test "lines that read the same in two sections aren't mixed up" {
   expect both("# A|[ ] x|# B|[ ] x", "# B|[ ] x|# A|[ ] x", "# A|[x] x|# B|[ ] x")
     == "# B|[ ] x|# A|[x] x"
