@@ -45,7 +45,7 @@ pub fn Entry.text(self) -> Text { "{@style.before}{@words}{@style.after}" }
 
 pub fn Entry.is_checked(self) -> Bool { @style.checkbox is :checked }
 
-pub fn Entry.is_blank(self) -> Bool { @text().is_blank() }
+pub fn Entry.is_blank(self) -> Bool { @words.is_blank() and @text().is_blank() }
 
 pub fn Entry.is_heading(self) -> Bool { @words.starts_with("#") or @is_shopping_heading() }
 

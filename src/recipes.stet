@@ -28,13 +28,16 @@ pub data Ingredient { name: Text, unit: Unit, amount: Amount }
 // Ingredients with the same key are the same thing to buy.
 pub data Product { name: Text, unit: Unit }
 
+const units_by_spelling: Map<Text, Unit> =
+  Map.of_pairs(Unit.all.flat_map(unit => unit.spellings.words().map(word => (copy word, unit))))
+
 // Returns the unit that a word names, and how many of that unit it stands for.
 pub fn unit_named(word: Str) -> (Unit, Int)? {
   spelling = word.trim_suffix(".").lower_ascii()
   match spelling {
     "kg" | "kilo" | "kilos" | "kilogram" | "kilograms" => (:gram, 1000)
     "l" | "liter" | "liters" | "litre" | "litres" => (:milliliter, 1000)
-    else => (try Unit.all.first_where(unit => unit.spellings.words().has(spelling)), 1)
+    else => (try units_by_spelling.get(spelling), 1)
   }
 }
 

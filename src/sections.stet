@@ -8,8 +8,7 @@ import ./rewording
 // A reworded heading is a new line, so this is how an old copy knows its section.
 pub data Lineage {
   replaced: List<Wording> = [],  // latest first
-  // how many times a save has deleted the section, and left a heading in its place
-  restarts: Size = 0,
+  restarts: Size = 0,            // how often its section has been deleted, leaving a heading
 }
 
 pub data Wording { id: Size, words: Text }
@@ -26,8 +25,8 @@ pub fn reconciled(latest: [Line], take change: Edit) -> Edit {
   claim result.revision == (old change).revision
   claim every id, _ in result.seen { (old change).seen.has(id) }
 
-  base = Base(change)
-  follow_headings(edit change.saved, base)
+  base = base_of(change)
+  follow_headings(edit change.saved, change.seen, base)
   (theirs, mine) = versions(latest, change.saved, base)
   for edit line in change.saved {
     if line.id is some(id) and mine.has_typed(id, theirs) { line.id = none }
@@ -38,31 +37,33 @@ pub fn reconciled(latest: [Line], take change: Edit) -> Edit {
 }
 
 // Gives a lineage to each heading that the save has reworded, or has had put back.
-fn follow_headings(edit saved: List<SavedLine>, base: Base) {
+fn follow_headings(edit saved: List<SavedLine>, seen: Map<Size, Line>, base: Version) {
+  if not saved.any(line => line.is_put_back or (line.id is none and line.entry.is_heading())) {
+    return
+  }
+
   origins = saved.map(line => if line.is_put_back { none } else { base.positions.get(try line.id) })
   entries = saved.map(line => if line.is_put_back { Entry("") } else { line.entry })
   headings = Outline(entries).headings
-  for section, source in rewording.sources(base.lines.map(line => line.entry), entries, origins) {
+  for section, source in rewording.sources(seen.map((_, line) => line.entry), entries, origins) {
     edit heading = saved[headings[section] else continue]
-    was = base.heading(source else continue) else continue
+    some(Heading { id: some(id), words, lineage }) =
+      base.headings[source else continue] else continue
     if heading.id is none {
-      heading.lineage.replaced =
-        [Wording { id: was.id, words: was.entry.words }] + was.lineage.replaced
+      heading.lineage.replaced = [Wording { id, words }] + lineage.replaced
     }
   }
 
-  if saved.any(line => line.is_put_back or not line.lineage.replaced.is_empty()) {
-    count_restarts(edit saved, base)
-  }
+  count_restarts(edit saved, base)
 }
 
 // Such a heading restarts its section if the save deletes some of its lines, and leaves none there.
-fn count_restarts(edit saved: List<SavedLine>, base: Base) {
+fn count_restarts(edit saved: List<SavedLine>, base: Version) {
   version = Version(saved, base)
   var cut = Set<Size>(), continued = Set<Size>()
   for at, line in base.lines {
-    if line.entry.is_blank() or base.outline.is_heading(at) { continue }
-    shift = version.shifts.get(line.id)
+    if line.is_blank or base.outline.is_heading(at) { continue }
+    shift = version.shifts.get(line.id else continue)
     if shift is none { cut.add(base.outline.sections[at]) }
     if shift == :stayed { continued.add(base.outline.sections[at]) }
   }
@@ -70,30 +71,11 @@ fn count_restarts(edit saved: List<SavedLine>, base: Base) {
   for section, source in version.sources {
     was = source else continue
     edit heading = saved[version.outline.headings[section] else continue]
-    heading.lineage.restarts = (base.heading(was) else continue).lineage.restarts
+    heading.lineage.restarts = (base.headings[was] else continue).lineage.restarts
     if (heading.id is none or heading.is_put_back) and cut.has(was) and not continued.has(was) {
       heading.lineage.restarts += 1
     }
   }
-}
-
-// The lines that a save's copy started with.
-type Base { lines: List<Line>, outline: Outline, positions: Map<Size, Size> }
-
-fn Base.new(change: Edit) -> Base {
-  lines = change.seen.values()
-  var positions = Map<Size, Size>()
-  for at, line in lines { positions[line.id] = at }
-  Base { outline: Outline(lines.map(line => line.entry)), lines, positions }
-}
-
-fn Base.heading(self, section: Size) -> read Line? { @lines[try @outline.headings[section]] }
-
-// Returns the section that had this heading, in these or earlier words.
-fn Base.section_under(self, heading: SavedLine) -> Size? {
-  ids = [heading.id] + heading.lineage.replaced.map(each => some(each.id))
-  at = try ids.filter_map(id => @positions.get(try id)).first()
-  if @outline.is_heading(at) { @outline.sections[at] } else { none }
 }
 
 // How one of the copy's lines has come to be in its section. If the save and the latest lines
@@ -104,58 +86,80 @@ type Shift =
   | held     // under a reworded heading, whose section the other version deleted
   | moved
 
-// What the save, or all the others since, have made of the copy.
+data Member { id: Size?, is_blank: Bool }
+data Heading { id: Size?, words: Text, lineage: Lineage }
+
+// The lines of a save's copy, or what that save or all the others since have made of them.
 type Version {
-  lines: List<SavedLine>,
-  outline: Outline,
+  lines: List<Member> = [],
+  outline: Outline = Outline {},
+  headings: List<Heading?> = [none],   // by section
   positions: Map<Size, Size> = Map(),  // by id
-  sources: List<Size?>,                // for each section, the copy's that it carries on
+  sources: List<Size?> = [],           // for each section, the copy's that it carries on
   heirs: Map<Size, Size> = Map(),      // for a section of the copy, the one that carries it on
   shifts: Map<Size, Shift> = Map(),    // by id
   continued: Set<Size> = Set(),        // the copy's sections that it hasn't deleted
 }
 
 // Returns what the latest lines have made of the copy, and what the save has.
-fn versions(latest: [Line], saved: [SavedLine], base: Base) -> (Version, Version) {
-  as_saved = latest.map(line => SavedLine { entry: line.entry, id: line.id, lineage: line.lineage })
-  var theirs = Version(as_saved, base), mine = Version(saved, base)
+fn versions(latest: [Line], saved: [SavedLine], base: Version) -> (Version, Version) {
+  var theirs = Version {}, mine = Version(saved, base)
+  for line in latest { theirs.add(line.id, line.entry, line.lineage) }
+  theirs.compare_with(base)
   theirs.hold_reworded(mine)
   mine.hold_reworded(theirs)
   (theirs, mine)
 }
 
-fn Version.new(take lines: List<SavedLine>, base: Base) -> Version {
-  outline = Outline(lines.map(line => line.entry))
-  sources = outline.headings.map(heading => if heading is some(at) {
-    base.section_under(lines[at])
-  } else {
-    some(0)
-  })
+fn base_of(change: Edit) -> Version {
+  var base = Version {}
+  for id, line in change.seen { base.add(id, line.entry, line.lineage) }
+  base
+}
 
-  var version = Version { lines, outline, sources }
-  for at, line in version.lines {
-    if line.id is some(id) { version.positions[id] = at }
-  }
-
-  version.find_heirs(base)
-  version.find_shifts(base)
-  version.find_retyped_headings(base)
+fn Version.new(saved: [SavedLine], base: Version) -> Version {
+  var version = Version {}
+  for line in saved { version.add(line.id, line.entry, line.lineage) }
+  version.compare_with(base)
   version
+}
+
+fn Version.add(edit self, id: Size?, entry: Entry, lineage: Lineage) {
+  at = @lines.size
+  @lines.push(Member { id, is_blank: entry.is_blank() })
+  @outline.add(entry)
+  if id is some(known) { @positions[known] = at }
+  if @outline.is_heading(at) { @headings.push(Heading { id, words: entry.words, lineage }) }
+}
+
+fn Version.compare_with(edit self, base: Version) {
+  @sources = @headings.map(heading => base.section_under(heading))
+  @find_heirs(base)
+  @find_shifts(base)
+  @find_retyped_headings(base)
+}
+
+// Returns the section that has this heading, in these or earlier words.
+fn Version.section_under(self, heading: Heading?) -> Size? {
+  Heading { id, lineage, .. } = heading else return 0
+  ids = [id] + lineage.replaced.map(each => some(each.id))
+  at = try ids.filter_map(each => @positions.get(try each)).first()
+  if @outline.is_heading(at) { @outline.sections[at] } else { none }
 }
 
 // If two people have reworded a heading, its lines are under the last. But one that's put back is
 // still its section's.
-fn Version.find_heirs(edit self, base: Base) {
+fn Version.find_heirs(edit self, base: Version) {
   for section, source in @sources {
     was = source else continue
-    kept_at = base.heading(was).map(heading => @positions.get(heading.id)) else none
+    kept_at = if base.headings[was]?.id is some(id) { @positions.get(id) } else { none }
     @heirs[was] = if kept_at is some(at) { @outline.sections[at] } else { section }
-    restarts = @heading(section)?.lineage.restarts else 0
-    if restarts <= (base.heading(was)?.lineage.restarts else 0) { @continued.add(was) }
+    restarts = @headings[section]?.lineage.restarts else 0
+    if restarts <= (base.headings[was]?.lineage.restarts else 0) { @continued.add(was) }
   }
 }
 
-fn Version.find_shifts(edit self, base: Base) {
+fn Version.find_shifts(edit self, base: Version) {
   var old_anchors = List<Size>(), new_anchors = List<Size>()
   for was in 0..base.outline.headings.size {
     old_anchors.push(if @heirs.has(was) { was } else { old_anchors[was - 1] })
@@ -163,15 +167,19 @@ fn Version.find_shifts(edit self, base: Base) {
 
   for now, source in @sources { new_anchors.push(source else new_anchors[now - 1]) }
 
-  // A section has lost more than its heading if half its lines are gone. What's left was picked
-  // out.
+  // A section has lost more than its heading if half its lines are gone. Then any that are left
+  // in its place were moved there.
   var surpluses = List.filled(old_anchors.size, 0)
   for at, line in base.lines {
-    if line.entry.is_blank() or base.outline.is_heading(at) { continue }
-    surpluses[base.outline.sections[at]] += if @positions.has(line.id) { 1 } else { -1 }
+    if line.is_blank or base.outline.is_heading(at) { continue }
+    surpluses[base.outline.sections[at]] += if line.id is some(id) and @positions.has(id) {
+      1
+    } else {
+      -1
+    }
   }
 
-  for step in diff.items(base.lines.map(line => some(line.id)), @lines.map(line => line.id)) {
+  for step in diff.items(base.lines.map(line => line.id), @lines.map(line => line.id)) {
     :same(_, at) | :added(at) = step else continue
     id = @lines[at].id else continue
     (was, now) =
@@ -188,27 +196,21 @@ fn Version.find_shifts(edit self, base: Base) {
 }
 
 // A section that's cut in one save and pasted in the next is still the place for its new lines.
-fn Version.find_retyped_headings(edit self, base: Base) {
+fn Version.find_retyped_headings(edit self, base: Version) {
   var by_words = Map<Text, Size>()
   for section, source in @sources {
-    if source is none and @heading(section) is some(heading) {
-      by_words[heading.entry.words] = section
-    }
+    if source is none and @headings[section] is some(heading) { by_words[heading.words] = section }
   }
 
   for was in 0..base.outline.headings.size {
-    heading = base.heading(was) else continue
-    if by_words.get(heading.entry.words) is some(section) { _ = @heirs.get_or_insert(was, section) }
+    heading = base.headings[was] else continue
+    if by_words.get(heading.words) is some(section) { _ = @heirs.get_or_insert(was, section) }
   }
-}
-
-fn Version.heading(self, section: Size) -> read SavedLine? {
-  @lines[try @outline.headings[section]]
 }
 
 // Whether a section has the very heading that the copy had.
 fn Version.has_old_heading(self, section: Size) -> Bool {
-  heading = @heading(section) else return true
+  heading = @headings[section] else return true
   heading.id is some(id) and @shifts.has(id)
 }
 
@@ -233,7 +235,7 @@ fn Version.has_typed(self, id: Size, other: Version) -> Bool {
   shift = @shifts.get(id) else return false
   at = @positions[id]
   if shift is :stayed or @outline.is_heading(at) { return false }
-  if @lines[at].entry.is_blank() { return shift is :held and not other.shifts.has(id) }
+  if @lines[at].is_blank { return shift is :held and not other.shifts.has(id) }
 
   other_shift = other.shifts.get(id) else return true
   if shift is :carried or other_shift is :stayed | :carried { return false }
@@ -250,20 +252,20 @@ fn Version.is_same(self, section: Size, other: Version, other_section: Size) -> 
 }
 
 fn Version.wordings(self, section: Size) -> Set<Text> {
-  heading = @heading(section) else return Set()
-  Set.of([heading.entry.words] + heading.lineage.replaced.map(each => each.words))
+  heading = @headings[section] else return Set()
+  Set.of([heading.words] + heading.lineage.replaced.map(each => each.words))
 }
 
 // If the lines above the first heading have all been given one, that's where theirs belong.
 fn Version.first_section(self) -> Size {
-  first = @lines.find_where(line => not line.entry.is_blank()) else return 0
+  first = @lines.find_where(line => not line.is_blank) else return 0
   if not @outline.is_heading(first) or @sources[1] is not none { return 0 }
   end = (@outline.headings.get(2) else none) else @lines.size
   if @lines[first..end].any(line => @is_carried(line)) { 1 } else { 0 }
 }
 
-fn Version.is_carried(self, line: SavedLine) -> Bool {
-  not line.entry.is_blank() and line.id is some(id) and @shifts.get(id) == :carried
+fn Version.is_carried(self, line: Member) -> Bool {
+  not line.is_blank and line.id is some(id) and @shifts.get(id) == :carried
 }
 
 // Stands for a line while it's being merged. The latest lines come first, and then the save's.
@@ -276,6 +278,7 @@ pub type Home = top | under(Slot)
 pub type Homes {
   latest: Version,
   saved: Version,
+  saved_lines: [SavedLine],
   of_latest: List<Home?> = [],  // by section
   of_saved: List<Home?> = [],
   twins: Map<Size, Size> = Map(),    // positions among the latest lines, by position in the save
@@ -283,8 +286,8 @@ pub type Homes {
 }
 
 pub fn Homes.new(latest: [Line], change: Edit) -> Homes {
-  (theirs, mine) = versions(latest, change.saved, Base(change))
-  var homes = Homes { latest: theirs, saved: mine }
+  (theirs, mine) = versions(latest, change.saved, base_of(change))
+  var homes = Homes { latest: theirs, saved: mine, saved_lines: change.saved }
   homes.join(Map())
   homes
 }
@@ -351,7 +354,7 @@ pub fn Homes.nearest(self, slot: Slot) -> Home {
 }
 
 fn Homes.of_typed(self, saved_at: Size) -> Home? {
-  line = @saved.lines[saved_at]
+  line = @saved_lines[saved_at]
   if not line.may_be_listed { return @of_saved[@saved.outline.sections[saved_at]] }
   if line.location is :aisle(_) { @of_latest[try @latest.outline.shopping] } else { none }
 }
@@ -362,13 +365,12 @@ fn Homes.allowed(self, slot: Slot) -> [Home?; 2] {
 
   theirs = @of_latest[@latest.outline.sections[slot]]
   if @retyped.get(slot) is some(saved_at) { return [theirs else @of_typed(saved_at), none] }
-  SavedLine { id: some(id), entry, .. } =
-    @latest.lines[slot] else panic("the latest lines have ids")
+  Member { id: some(id), is_blank } = @latest.lines[slot] else panic("the latest lines have ids")
   (some(their_shift), some(my_shift)) =
     (@latest.shifts.get(id), @saved.shifts.get(id)) else return [theirs, none]
 
   // An old blank line belongs as much to the heading below it.
-  if entry.is_blank() { return [none, none] }
+  if is_blank { return [none, none] }
   mine = @of_saved[@saved.outline.sections[@saved.positions[id]]]
   if my_shift == their_shift and my_shift is not :moved { return [theirs, mine] }
   [if Int(my_shift) >= Int(their_shift) { mine else theirs } else { theirs else mine }, none]
