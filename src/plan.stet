@@ -375,7 +375,10 @@ pub fn Plan.page(self) -> List<PageLine> {
     and result.last_items(@lines.size - end) == @lines[end..].map(handwritten)
 
   (start, end) = outline.list_bounds(@lines.map(line => line.entry))
-  @lines[..start].map(handwritten) + @list(@lines[start..end]) + @lines[end..].map(handwritten)
+  (above, below) = (@lines[..start].map(handwritten), @lines[end..].map(handwritten))
+  prove above.count(line => line.source is :handwritten(_)) == start
+  prove below.count(line => line.source is :handwritten(_)) == @lines.size - end
+  above + @list(@lines[start..end]) + below
 }
 
 fn handwritten(line: Line) -> PageLine {

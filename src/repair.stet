@@ -57,6 +57,10 @@ pub fn apply(
   changes = changes_in(saved, base, is_latest: base.plan == latest)
   var plan = copy latest
   change = sections.reconciled(latest.lines, changes.lines)
+  prove every line in latest.lines {
+    if base.plan.lines.all(seen => seen.id != line.id) { not change.seen.has(line.id) }
+  }
+
   plan.lines = lines.merge(latest.lines, change, edit plan.next_id)
   marks = latest.extend_marks(base.plan, changes.marks)
   prove every id, _ in marks { was_shown(id, base, latest) }
@@ -87,6 +91,17 @@ pub fn apply(
   plan.notify(contested + moving.notices(plan, latest, base.plan))
   spec merged = plan
   if asks_to_clear { clearing.clear(edit plan, change, latest.line_ids()) }
+  prove every line in latest.lines {
+    every now in merged.lines {
+      if now.id == line.id and not change.seen.has(line.id) { plan.lines.has(now) }
+    }
+  }
+
+  prove every line in latest.lines {
+    change.seen.has(line.id)
+      or any now in plan.lines { lines.is_spared(line, now, base.stamp.number) }
+  }
+
   proof follows_across_revisions(latest, merged, plan)
   plan
 }
