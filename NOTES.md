@@ -38,7 +38,8 @@ Sections:
   lines. If it moves a section, rewords it and takes a line out of it, that's a new section.
 - A save deletes a section if it deletes the heading. So does one that rewords the heading, deletes some
   of its lines and leaves none of the others there.
-- If two people reword a heading differently, both stay, and its old lines are under the second.
+- If two people reword a heading differently, both stay, and its old lines are under the second. But if
+  one of them also deletes at least half of those and types another, each heading keeps all that it showed.
 - The lines above the first heading are a section. If someone puts a heading over all of them, a line that
   I typed among them goes under it too.
 - If my new line's neighbor leaves the section, mine goes below the nearest line above it that stays.

@@ -98,7 +98,8 @@ fn Homes.allowed(self, slot: Slot) -> [Home?; 2] {
 
   theirs = @of_latest[@latest.outline.sections[slot]]
   if @retyped.get(slot) is some(saved_at) { return [theirs else @of_typed(saved_at), none] }
-  Member { id: some(id), is_blank } = @latest.lines[slot] else panic("the latest lines have ids")
+  Member { id: some(id), is_blank, .. } =
+    @latest.lines[slot] else panic("the latest lines have ids")
   (some(their_shift), some(my_shift)) =
     (@latest.shifts.get(id), @saved.shifts.get(id)) else return [theirs, none]
 

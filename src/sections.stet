@@ -15,8 +15,8 @@ pub data Lineage {
 
 pub data Wording { id: Size, words: Text }
 
-// Returns the earlier words that the heading has had since a copy with these lines was made.
-pub fn Lineage.words_since(self, seen: Map<Size, Line>) -> List<Text> {
+// Returns the earlier words that the heading has had since a copy with these ids was made.
+pub fn Lineage.words_since<T>(self, seen: Map<Size, T>) -> List<Text> {
   end = @replaced.find_where(each => seen.has(each.id)) else @replaced.size
   @replaced[..end].map(each => each.words)
 }

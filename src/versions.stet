@@ -9,19 +9,23 @@ type Shift =
   | held     // under a reworded heading, whose section the other version deleted
   | moved
 
-data Member { id: Size?, is_blank: Bool }
+// `is_heading` is true of a subheading too.
+data Member { id: Size?, is_blank: Bool, is_heading: Bool }
 data Heading { id: Size?, words: Text, lineage: Lineage }
 
 // The lines of a save's copy, or what that save or all the others since have made of them.
 type Version {
   lines: List<Member> = [],
   outline: Outline = Outline {},
-  headings: List<Heading?> = [none],   // by section
+  headings: List<Heading?> = [none],  // by section
   positions: Map<Size, Size> = Map(),  // by id
-  sources: List<Size?> = [],           // for each section, the copy's that it carries on
-  heirs: Map<Size, Size> = Map(),      // for a section of the copy, the one that carries it on
-  shifts: Map<Size, Shift> = Map(),    // by id
-  continued: Set<Size> = Set(),        // the copy's sections that it hasn't deleted
+  sources: List<Size?> = [],  // for each section, the copy's that it carries on
+  heirs: Map<Size, Size> = Map(),  // for a section of the copy, the one that carries it on
+  shifts: Map<Size, Shift> = Map(),  // by id
+  continued: Set<Size> = Set(),  // the copy's sections that it hasn't deleted
+  gutted: Set<Size> = Set(),  // those that have lost at least half their lines
+  extended: Set<Size> = Set(),  // and those that have new ones
+  rewordings: Map<Size, Set<Text>> = Map(),  // the words that each one's heading has been given
 }
 
 // Returns what the latest lines have made of the copy, and what the save has.
@@ -49,8 +53,13 @@ fn Version.new(saved: [SavedLine], base: Version) -> Version {
 
 fn Version.add(edit self, id: Size?, entry: Entry, lineage: Lineage) {
   at = @lines.size
-  @lines.push(Member { id, is_blank: entry.is_blank() })
   @outline.add(entry)
+  @lines.push(Member {
+    id,
+    is_blank: entry.is_blank(),
+    is_heading: @outline.is_heading(at) or entry.words.starts_with("###"),
+  })
+
   if id is some(known) { @positions[known] = at }
   if @outline.is_heading(at) { @headings.push(Heading { id, words: entry.words, lineage }) }
 }
@@ -58,6 +67,7 @@ fn Version.add(edit self, id: Size?, entry: Entry, lineage: Lineage) {
 fn Version.compare_with(edit self, base: Version) {
   @sources = @headings.map(heading => base.section_under(heading))
   @find_heirs(base)
+  @weigh_changes(base)
   @find_shifts(base)
   @find_retyped_headings(base)
 }
@@ -77,10 +87,34 @@ fn Version.find_heirs(edit self, base: Version) {
     was = source else continue
     kept_at = if base.headings[was]?.id is some(id) { @positions.get(id) } else { none }
     @heirs[was] = if kept_at is some(at) { @outline.sections[at] } else { section }
+    if @headings[section] is some(heading) and heading.id != base.headings[was]?.id {
+      earlier = heading.lineage.words_since(base.positions)
+      @rewordings.get_or_insert(was, Set()).extend([heading.words] + earlier)
+    }
+
     restarts = @headings[section]?.lineage.restarts else 0
     if restarts <= (base.headings[was]?.lineage.restarts else 0) { @continued.add(was) }
   }
 }
+
+fn Version.weigh_changes(edit self, base: Version) {
+  var surpluses = Map<Size, Int>()
+  for at, line in base.lines {
+    if line.is_blank or line.is_heading { continue }
+    surpluses.get_or_insert(base.outline.sections[at], 0) += if @has(line) { 1 } else { -1 }
+  }
+
+  for was, surplus in surpluses {
+    if surplus <= 0 { @gutted.add(was) }
+  }
+
+  for at, line in @lines {
+    if line.is_blank or line.is_heading or base.has(line) { continue }
+    if @sources[@outline.sections[at]] is some(was) { @extended.add(was) }
+  }
+}
+
+fn Version.has(self, line: Member) -> Bool { line.id is some(id) and @positions.has(id) }
 
 fn Version.find_shifts(edit self, base: Version) {
   var old_anchors = List<Size>(), new_anchors = List<Size>()
@@ -90,27 +124,17 @@ fn Version.find_shifts(edit self, base: Version) {
 
   for now, source in @sources { new_anchors.push(source else new_anchors[now - 1]) }
 
-  // A section has lost more than its heading if half its lines are gone. Then any that are left
-  // in its place were moved there.
-  var surpluses = List.filled(old_anchors.size, 0)
-  for at, line in base.lines {
-    if line.is_blank or base.outline.is_heading(at) { continue }
-    surpluses[base.outline.sections[at]] += if line.id is some(id) and @positions.has(id) {
-      1
-    } else {
-      -1
-    }
-  }
-
   for step in diff.items(base.lines.map(line => line.id), @lines.map(line => line.id)) {
     :same(_, at) | :added(at) = step else continue
     id = @lines[at].id else continue
     (was, now) =
       (base.outline.sections[base.positions.get(id) else continue], @outline.sections[at])
     is_in_place = step is :same(_, _) and old_anchors[was] == new_anchors[now]
+
+    // What's left of a gutted section, with no heading, was picked out and moved.
     @shifts[id] = if @sources[now] == was {
       :stayed
-    } else if is_in_place and (@heirs.has(was) or surpluses[was] > 0) {
+    } else if is_in_place and (@heirs.has(was) or not @gutted.has(was)) {
       :carried
     } else {
       :moved
@@ -138,14 +162,28 @@ fn Version.has_old_heading(self, section: Size) -> Bool {
 }
 
 fn Version.hold_reworded(edit self, other: Version) {
+  are_held = List.filled_by(@headings.size, section => {
+    was = @sources[section] else return false
+    not @has_old_heading(section) and (not other.continued.has(was) or @rivals(was, other))
+  })
+
   for id in @shifts.keys() {
-    section = @outline.sections[@positions[id]]
-    is_deleted = @sources[section] is some(was) and not other.continued.has(was)
-    if is_deleted and @shifts[id] is :stayed and not @has_old_heading(section) {
+    if are_held[@outline.sections[@positions[id]]] and @shifts[id] is :stayed {
       @shifts[id] = :held
     }
   }
 }
+
+// Whether the two versions have made different sections of one of the copy's. That's when they've
+// reworded its heading differently, and one of them has also replaced its lines.
+fn Version.rivals(self, was: Size, other: Version) -> Bool {
+  if not (@has_replaced(was) or other.has_replaced(was)) { return false }
+  mine = @rewordings.get(was) else return false
+  theirs = other.rewordings.get(was) else return false
+  not mine.has_any(theirs)
+}
+
+fn Version.has_replaced(self, was: Size) -> Bool { @gutted.has(was) and @extended.has(was) }
 
 // Whether the merge leaves a section of this version with no heading.
 fn Version.loses_heading(self, section: Size, other: Version) -> Bool {
@@ -169,9 +207,9 @@ fn Version.has_typed(self, id: Size, other: Version) -> Bool {
 }
 
 fn Version.is_same(self, section: Size, other: Version, other_section: Size) -> Bool {
-  source = @sources[section]
-  source == other.sources[other_section]
-    and (source is not none or @wordings(section).has_any(other.wordings(other_section)))
+  if @sources[section] != other.sources[other_section] { return false }
+  if @sources[section] is some(was) { return not @rivals(was, other) }
+  @wordings(section).has_any(other.wordings(other_section))
 }
 
 fn Version.wordings(self, section: Size) -> Set<Text> {

@@ -162,6 +162,22 @@ test "it does even if they put another in its place, or move one of its lines" {
   expect both("# B|# A|x|y", "# B|# A2|x", "# B|x") == "# B|x|# A2|x"
 }
 
+test "two different weeks that replace one each keep all their own lines" {
+  ann = "# 11|### Dinners|Mon: Chili|Tue: Soup"
+  bo = "# 18|### Dinners|{each("Mon: Chili|Wed: Pie", "Mon: Soup|Tue: Pie", "Mon: Chili|Tue: Pie")}"
+  (first, second) = each((ann, bo), (bo, ann))
+  expect in_turn(
+    "Shopping|# 4|### Dinners|Mon: Chili|Tue: Pie",
+    "Shopping|{first}",
+    "Shopping|{second}",
+  ) == "Shopping|{first}|{second}"
+}
+
+test "two rewordings of one heading double no line" {
+  expect in_turn("Shopping|# A|x|y", "Shopping|# B|x|y|z", "Shopping|# C|x")
+    == "Shopping|# B|z|# C|x"
+}
+
 test "deleting all of a section's lines isn't deleting the section" {
   expect both("# A|x", "# A2|x", "# A") == "# A2"
   (reworded, emptied) = ("## Shopping (Aldi)|foil", "## Shopping")
