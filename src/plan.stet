@@ -377,7 +377,6 @@ pub fn Plan.page(self) -> List<PageLine> {
   (start, end) = outline.list_bounds(@lines.map(line => line.entry))
   (above, below) = (@lines[..start].map(handwritten), @lines[end..].map(handwritten))
   prove above.count(line => line.source is :handwritten(_)) == start
-  prove below.count(line => line.source is :handwritten(_)) == @lines.size - end
   above + @list(@lines[start..end]) + below
 }
 

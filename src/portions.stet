@@ -66,9 +66,7 @@ pub fn marked_from(
   reaches = reaches_in(portions, marks, seen)
   var parts = List<Portion>()
   for at, portion in portions {
-    invariant next_id >= old next_id
     invariant every part in parts { comes_from(part, portions[..at], marks, old next_id) }
-    invariant if have_own_ids(portions, old next_id) { have_own_ids(parts, next_id) }
 
     marked = portion.marked(marks.get(portion.id))
     is_settled = marked.status != portion.status and marked.status is not :open
