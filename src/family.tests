@@ -200,10 +200,37 @@ fn Editor.note_changes(edit self, started_from: [Text], before: [Text], after: [
   }
 }
 
+// Returns the words of the lines above the heading. One that's deleted is put back below those that
+// it had.
+fn above_heading(lines: [Text], loaded: [Text]) -> Set<Text> {
+  top = lines.find(heading) else {
+    had = above_heading(loaded, loaded)
+    (lines.find_last_where(line => had.has(words(line))) else -1) + 1
+  }
+
+  Set.of(handwritten(lines[..top]).keys())
+}
+
 fn check_handwritten(editor: Editor, before: [Text], after: [Text]) {
-  (loaded, saved) = (handwritten(editor.loaded), handwritten(editor.lines))
+  saved = handwritten(editor.lines)
   (was, now) = (handwritten(before), handwritten(after))
   expect now.size == after.count(line => is_meal(line) or is_item(line))  // Nothing is doubled.
+
+  // A line that one has put in the other section, and another has deleted, counts as typed there.
+  (had, mine, theirs) = (
+    above_heading(editor.loaded, []),
+    above_heading(editor.lines, editor.loaded),
+    above_heading(before, []),
+  )
+  var loaded = handwritten(editor.loaded)
+  loaded.retain((key, _) => {
+    is_deleted = editor.added.has(key) or not was.has(key)
+    if saved.has(key) {
+      not is_deleted or mine.has(key) == had.has(key)
+    } else {
+      is_deleted or theirs.has(key) == had.has(key)
+    }
+  })
 
   for key in loaded.keys() + saved.keys() + was.keys() + now.keys() {
     if loaded.get(key) == saved.get(key) {
@@ -316,6 +343,7 @@ pub data Write { path: Text, text: Text? }
 pub type Family {
   pub readonly kitchen: Kitchen,
   pub readonly last_write: Write,
+  pub readonly tidying: Text? = none,  // a save that came just before it
   ledger: Ledger,
   editors: List<Editor>,
   serial: Int = 4,
@@ -340,6 +368,7 @@ pub fn Family.new(has_dates: Bool = false) -> Family {
 }
 
 pub fn Family.follow(edit self, event: Event) {
+  @tidying = none
   match event {
     :save(turn) => @take_turn(turn, has_revision_line: true)
     :save_without_revision_line(turn) => @take_turn(turn, has_revision_line: false)
@@ -403,6 +432,7 @@ fn Family.avoid_namesakes(edit self, editor: Editor, has_revision_line: Bool) {
   )
   if tidier.lines == tidier.loaded { return }
   @save(tidier)
+  @tidying = @last_write.text
   after = @lines()
   for edit other in @editors { other.note_changes(tidier.loaded, tidier.loaded, after) }
 }

@@ -258,6 +258,10 @@ fn check_watcher_follows(events: [Event]) {
     watcher = start_watching()
     for event in events {
       household.follow(event)
+      if household.tidying is some(text) {
+        expect rewrites_within(900ms, () => write_file(plan, text)) == 1
+      }
+
       (write, expected) = (household.last_write, household.kitchen.open())
       path = "home/{write.path}"
       is_up_to_date = if path == plan { write.text == expected } else { opened() == expected }

@@ -192,8 +192,13 @@ test "each week has the dinners that either person typed there, whatever else re
     expect week.count(line => line.trim_prefix("- ") == "Fri: Pie") == typed.max()
   }
 
-  items = [ann, bo].map(fridays => fridays.count(each => not each.dress.is_meal))
-  expect kitchen.open().count("] Fri: Pie") == items.max()
+  // Those captions start no section, so the two weeks are one, and the list is another.
+  for at, section in kitchen.open().split_text("## Shopping") {
+    items = [ann, bo].map(
+      fridays => fridays.count(each => (each.spot is :list) == (at == 1) and not each.dress.is_meal)
+    )
+    expect section.count("] Fri: Pie") == items.max()
+  }
 }
 
 test "a meal that's typed under a heading stays there, though someone has reworded the heading" {
