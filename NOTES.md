@@ -146,7 +146,8 @@ Odd saves:
   down to `### Other` or the next section. With no shopping heading, they start at the first that's over
   a row or one of an aisle's lines. Rows that a change to groceries.txt replaced are ignored.
 - If it has no shopping heading either, a line that may have been in the list isn't added if the list has
-  it. That's one above the first heading, or below a row or a message in its section.
+  it. That's one above the first heading, or below a row or a message in its section. A meal counts
+  only if it's under an aisle.
 - If the whole history is gone, the list is worked out again, with a message if it comes out different.
 - A message about a save goes only when someone saves a change from a copy that was made after that
   save. Two in the same words show once, and count as the later.

@@ -184,7 +184,7 @@ fn typed_lines(saved: Save, plan: Plan) -> List<SavedLine> {
         id: none,
         location,
         is_listed: section is :shopping,
-        may_be_listed,
+        may_be_listed: may_be_listed and (is_among_aisles or meals.meal_in(entry) is none),
       })
     }
   }

@@ -138,6 +138,12 @@ test "a save with no revision line adds a line that only another section has" {
   expect kitchen.handwritten() == "## Shopping|- [ ] peas|## Freezer|- fish|- peas"
 }
 
+test "if it has lost its heading too, a meal doesn't follow an item into the list" {
+  var kitchen = Kitchen("## Shopping\n- [ ] peas")
+  kitchen.save("- [ ] peas\nMon: Pie")
+  expect kitchen.handwritten() == "Mon: Pie|## Shopping|- [ ] peas"
+}
+
 test "a day is planned twice only in one section, unless it has a date" {
   (day, is_contested) = each(("Fri", false), ("2027-01-15", true))
   var kitchen = Kitchen("# A\n# B\n## Shopping")
