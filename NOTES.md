@@ -45,6 +45,7 @@ Sections:
 - If my new line's neighbor leaves the section, mine goes below the nearest line above it that stays.
 - If two copies add the same heading, they've added one section, even if it has been reworded in between.
   But `##` headings under different `#` headings are two.
+
 Handwritten lines:
 - Two saves from one revision are two people's. So an editor that hasn't reloaded can't undo its own
   save, and a line that it added comes back if it saves again after someone deleted it, or moved it
