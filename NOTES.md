@@ -1,14 +1,5 @@
 # Notes
 
-## Open questions
-The file can't show whether a line was moved, or was deleted and then typed somewhere else. So by rule 14,
-each of these keeps a line, even if that makes two.
-- **What if two people move one line to different sections?** It's in both, with no message.
-- **Does adding or deleting a heading put the lines below it in another section?** It does, so they stay
-  even if someone else deletes them. But if someone moves one, it goes where they put it.
-- **What if I save again without reloading, after someone has moved my new line to another section?** It's
-  in both, since that save could be somebody else's who typed the same words.
-
 ## Rules that must always hold
 1. My save from an old copy never erases a line that I hadn't seen, and never checks off an amount
    that I hadn't seen.
@@ -34,6 +25,10 @@ each of these keeps a line, even if that makes two.
 
 ## Other rules
 Sections:
+- A line that two people move to different sections is in both, with no message.
+- Adding or deleting a heading puts the lines below it in another section, so they stay even if someone
+  else deletes them. But if someone moves one, it goes where they put it.
+- If I save again without reloading, after someone has moved my new line to another section, it's in both.
 - A save rewords a heading if it deletes one and types another in the same place, or over all the same
   lines. If it moves a section, rewords it and takes a line out of it, that's a new section.
 - A save deletes a section if it deletes the heading. So does one that rewords the heading, deletes some
