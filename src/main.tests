@@ -1042,9 +1042,9 @@ fn outline() -> Text {
   above_revision_line().lines().filter(line => not is_row(line)).join("|")
 }
 
-// Ann and Bo each replace some of one revision's text, and save in either order. Saving both texts
-// again has to change no line.
-fn both_save(ann: [(Str, Str)], bo: [(Str, Str)]) {
+// Ann and Bo each replace some of one revision's text, and save in either order. Returns their
+// texts.
+fn both_save_once(ann: [(Str, Str)], bo: [(Str, Str)]) -> List<Text> {
   saves = each([ann, bo], [bo, ann]).map(changes => {
     var text = opened().replace("\n", "|")
     for (before, after) in changes {
@@ -1056,6 +1056,12 @@ fn both_save(ann: [(Str, Str)], bo: [(Str, Str)]) {
   })
 
   for text in saves { put(plan, text) }
+  saves
+}
+
+// Here they then save the same texts again, which has to change no line.
+fn both_save(ann: [(Str, Str)], bo: [(Str, Str)]) {
+  saves = both_save_once(ann, bo)
   merged = above_revision_line()
   for text in saves {
     put(plan, text)
@@ -1151,5 +1157,95 @@ test "a history from before that keeps each line in the section that showed it" 
     put(groceries_file, "# A")
     put(plan, text.replace("ham", "ham\npork"))
     expect list() == "### A|pears|### Other|ham|pork|## Chores|bins"
+  })
+}
+
+const rolled_list = "- [ ] 3 apples (for Pie)|- [ ] 2 lb beef (for Chili)"
+  + "|- [ ] 2 leeks (for Soup)|- [ ] 4 onions (for Chili)"
+
+test "an old copy's dinner follows its week up the plan, if the headings have dates"
+    with scenarios {
+  weeks = "## 4 Jan|Mon: Chili|Tue: Pie||## 11 Jan|Mon: Soup|Wed: Pie"
+  at_the_table(weeks, () => {
+    both_save(
+      [(weeks, "## 11 Jan|Mon: Soup|Wed: Pie||## 18 Jan|Mon: Chili")],
+      [("Wed: Pie", "Wed: Pie|Fri: Chili")],
+    )
+    expect outline() == "## 11 Jan|Mon: Soup|Wed: Pie|Fri: Chili||## 18 Jan|Mon: Chili||## Shopping"
+    expect list() == rolled_list
+  })
+}
+
+test "an old copy's dinner stays under Next week, though that week's meals have moved up"
+    with scenarios {
+  weeks = "## This week|Mon: Chili|Tue: Pie||## Next week|Mon: Soup|Wed: Pie"
+  at_the_table(weeks, () => {
+    // Ann's save moves the blank line, and a second save would move it again.
+    _ = both_save_once(
+      [(weeks, "## This week|Mon: Soup|Wed: Pie||## Next week|Thu: Chili")],
+      [("Wed: Pie", "Fri: Chili")],
+    )
+    expect outline()
+      == "## This week|Mon: Soup|Wed: Pie||## Next week|Fri: Chili|Thu: Chili||## Shopping"
+    expect list() == rolled_list
+  })
+}
+
+test "a new chore isn't cleared, though someone has moved the list below the chores"
+    with scenarios {
+  first = "## Shopping|- [x] foil||## Chores|- [ ] bins"
+  at_the_table(first, () => {
+    both_save(
+      [("bins", "bins|- [x] plumber")],
+      [(first, "## Chores|- [ ] bins||## Shopping|- [x] foil")],
+    )
+    put(plan, "clear checked\n{opened()}")
+    expect outline() == "## Chores|- [ ] bins|- [x] plumber||## Shopping|> Watcher: cleared: foil."
+  })
+}
+
+test "an old copy's check reaches neither a dinner that has crept a week away nor a new one"
+    with scenarios {
+  at_the_table("2027-01-01: Pie|2027-03-01: Pie", () => {
+    ann = opened()
+    retype("01-01", "01-05")
+    retype("01-05", "01-09")
+    retype("03-01: Pie", "03-01: Pie\n2027-05-01: Pie")
+    put(plan, ann.replace("[ ] 6 apples", "[x] 6 apples"))
+    expect list() == "- [x] 3 apples (for Pie)|- [ ] 6 apples (for Pie)"
+  })
+}
+
+test "a request may follow a byte-order mark, and its line endings are kept" with scenarios {
+  at_the_table("## Shopping|- [x] ham|- [ ] foil", () => {
+    put(plan, "\u{feff}clear checked\n{opened()}".replace("\n", "\r\n"))
+    expect opened().cut_text("Revision ").0
+      == "## Shopping\r\n> Watcher: cleared: ham.\r\n- [ ] foil\r\n\r\n"
+    expect opened().ends_with("as it is)\r\n")
+  })
+}
+
+test "two plans in one folder each have their own history" with scenarios {
+  at_the_table("Mon: Chili", () => {
+    write_file("home/party.txt", "Sat: Pie")
+    expect run_command("{command} --plan party.txt").exit_code == 0
+    party = read_file("home/party.txt") else panic("it's there")
+    for name in ["plan", "party"] {
+      expect read_file_bytes("home/.{name}.txt.history/1") is not none
+    }
+
+    put(plan, party.replace("(for Pie)", "(for Pie)\n- [ ] hats"))
+    expect above_revision_line() == """
+      Sat: Pie
+      Mon: Chili
+
+      ## Shopping
+      > Watcher: a save had no known revision line, so only its new lines were taken.
+      - [ ] 3 apples (for Pie)
+      - [ ] 1 lb beef (for Chili)
+      - [ ] 2 onions (for Chili)
+      - [ ] hats
+      """
+    expect read_file("home/party.txt") == party
   })
 }
