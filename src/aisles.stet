@@ -2,7 +2,7 @@
 import ./entry { Entry }
 import ./groceries { Location }
 import ./lines { SavedLine }
-import ./outline { Outline, Section }
+import ./outline { Outline }
 import ./plan { PageLine }
 import ./revision { Revision }
 
@@ -32,13 +32,13 @@ pub type Handwritten { pub lines: List<SavedLine>, stays: Map<Size, Stay> }
 
 // `traced` has each entry's position on the page of `base`.
 pub fn Handwritten.new(entries: [Entry], traced: [Size?], base: Revision) -> Handwritten {
-  origins = without_typed_headings(entries, traced, base)
+  (list_start, list_end) = Outline.of(base.page, line => line.entry).list_bounds()
+  origins = without_typed_headings(entries, traced, base, was => list_start <= was < list_end)
   spots = spots_on(base.page, origins)
-  base_top = base.page.find_where(line => line.entry.is_shopping_heading()) else base.page.size
   var slots = Map<Size, Size>()
   for at, line in base.plan.lines { slots[line.id] = at }
 
-  var found = Handwritten { lines: [], stays: Map() }, here = Spot {}, section = Section.above
+  var found = Handwritten { lines: [], stays: Map() }, here = Spot {}
   for at, entry in entries {
     var line = SavedLine { entry, id: none, location: here.location }
     if origins[at] is some(was) {
@@ -50,19 +50,23 @@ pub fn Handwritten.new(entries: [Entry], traced: [Size?], base: Revision) -> Han
 
       :handwritten(id) = base.page[was].source else continue
       line.id = id
-      if has_stayed and was > base_top {
+      if has_stayed and was >= list_start {
         found.stays[id] = Stay { under: here.location, slot: slots[id] }
       }
 
       if has_stayed { line.location = base.plan.lines[slots[id]].location }
     }
 
-    section = section.next(entry)
-    line.is_listed = section is :shopping
     found.lines.push(line)
   }
 
+  mark_listed(edit found.lines)
   found
+}
+
+pub fn mark_listed(edit lines: [SavedLine]) {
+  outline = Outline.of(lines, line => line.entry)
+  for at, edit line in lines { line.is_listed = outline.is_in_shopping(at) }
 }
 
 // A heading that reads like an aisle's is the family's own if it's over their lines, in a section
@@ -71,16 +75,17 @@ fn without_typed_headings(
   entries: [Entry],
   take origins: List<Size?>,
   base: Revision,
+  was_listed: fn(Size) -> Bool,
 ) -> List<Size?> {
   if not base.page.any(line => line.source is :heading(_)) { return origins }
 
-  (outline, (start, end)) = (Outline(entries), outline.list_bounds(base.entries()))
+  outline = Outline(entries)
   var with_list = Set.of([outline.shopping]), headings = List<Size>()
   for at, origin in origins {
     was = origin else continue
     match base.page[was].source {
       :heading(_) => headings.push(at)
-      :handwritten(_) if entries[at].is_blank() or not (start <= was < end) => {}
+      :handwritten(_) if entries[at].is_blank() or not was_listed(was) => {}
       else => with_list.add(outline.sections[at])
     }
   }
@@ -95,7 +100,7 @@ fn without_typed_headings(
 
 // Returns the lines as they're stored. Only those of the shopping section have aisles.
 pub fn Handwritten.stored(take self) -> List<SavedLine> {
-  (start, end) = outline.list_bounds(@lines.map(line => line.entry))
+  (start, end) = Outline.of(@lines, line => line.entry).list_bounds()
   for at, edit line in @lines {
     if not (start <= at < end) { line.location = :other }
   }
@@ -106,7 +111,7 @@ pub fn Handwritten.stored(take self) -> List<SavedLine> {
 
 // Blank lines that are typed at the end of the shopping section stay there, below all its aisles.
 pub fn close_list(edit lines: [SavedLine]) {
-  (start, end) = outline.list_bounds(lines.map(line => line.entry))
+  (start, end) = Outline.of(lines, line => line.entry).list_bounds()
   for edit line in reverse lines[start..end] {
     if line.id is not none or not line.entry.is_blank() { break }
     line.location = :other

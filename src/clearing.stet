@@ -4,7 +4,7 @@ import unicode
 import ./entry { Entry }
 import ./lines { Edit, Line }
 import ./meals
-import ./outline { Section }
+import ./outline { Outline }
 import ./plan { PageLine, Plan }
 import ./save { Save }
 
@@ -31,7 +31,7 @@ pub fn take_requests(edit saved: Save, shown: fn() -> List<Entry>) -> Bool {
 spec fn is_in_section(page: [PageLine], at: Int) -> Bool {
   page.find_where(line => line.entry.is_shopping_heading()) is some(top)
     and top <= at < page.size
-    and every between in top + 1..=at { not outline.ends_section(page[between].entry) }
+    and every between in top + 1..=at { not page[between].entry.is_main_heading() }
 }
 
 spec fn lists(page: [PageLine], id: Size) -> Bool {
@@ -110,10 +110,11 @@ fn places_in_section(page: [PageLine]) -> Map<Size, Size> {
   claim every id: Size { result.has(id) == lists(page, id) }
 
   spec top = page.find_where(line => line.entry.is_shopping_heading()) else page.size
-  var places = Map<Size, Size>(), section = Section.above
+  var places = Map<Size, Size>(), outline = Outline([])
   for at, line in page {
-    invariant (section is :above) == (at <= top)
-    invariant (section is :shopping) == is_in_section(page, at - 1)
+    invariant outline.sections.size == at and (outline.shopping is none) == (at <= top)
+    invariant (outline.shopping is some(section) and section + 1 == outline.section_count())
+      == is_in_section(page, at - 1)
     invariant every id, place in places {
       place < at and page[place].source == :handwritten(id) and is_in_section(page, place)
     }
@@ -122,8 +123,8 @@ fn places_in_section(page: [PageLine]) -> Map<Size, Size> {
       if page[done].source is :handwritten(id) and is_in_section(page, done) { places.has(id) }
     }
 
-    section = section.next(line.entry)
-    if section is :shopping and line.source is :handwritten(id) { places[id] = at }
+    outline.add(line.entry)
+    if outline.is_in_shopping(at) and line.source is :handwritten(id) { places[id] = at }
   }
 
   places

@@ -28,7 +28,7 @@ pub fn origins(before: [Entry], after: [Entry]) -> List<Size?> {
   var routes = Set<Route>()
   for _ in 0..2 {
     for at, edit origin in found {
-      if later.is_heading(at) { continue }
+      if later.starts_section(at) { continue }
       is_doubtful = sections.route(aligned[at], at) is some(route) and not routes.has(route)
       origin = if is_doubtful { none } else { aligned[at] }
     }

@@ -47,7 +47,15 @@ pub fn Entry.is_checked(self) -> Bool { @style.checkbox is :checked }
 
 pub fn Entry.is_blank(self) -> Bool { @words.is_blank() and @text().is_blank() }
 
+// Whether it reads like a heading of any level. Only an Outline can say if it starts a section.
 pub fn Entry.is_heading(self) -> Bool { @words.starts_with("#") or @is_shopping_heading() }
+
+// A main heading has just one or two #s, and no bullet or checkbox.
+pub fn Entry.is_main_heading(self) -> Bool {
+  @style.before.is_blank() and @words.starts_with("#") and not @is_subheading()
+}
+
+pub fn Entry.is_subheading(self) -> Bool { @words.starts_with("###") }
 
 pub fn Entry.is_shopping_heading(self) -> Bool {
   @style.before.is_blank() and @title() is "shopping" | "shopping list"

@@ -30,12 +30,12 @@ pub fn Homes.new(latest: [Line], change: Edit) -> Homes {
 pub fn Homes.join(edit self, twins: Map<Size, Size>) {
   @twins = twins
   @retyped = Map.of_pairs(twins.map((saved_at, slot) => (slot, saved_at)))
-  own_latest = @latest.outline.headings.map(heading => {
+  own_latest = @latest.outline.headings().map(heading => {
     id = try @latest.lines[try heading].id
     if @latest.shifts.has(id) and not @saved.positions.has(id) { none } else { heading }
   })
 
-  own_saved = @saved.outline.headings.map(heading => @slot(try heading))
+  own_saved = @saved.outline.headings().map(heading => @slot(try heading))
   @of_latest = @latest.homes(own_latest, @saved, own_saved)
   @of_saved = @saved.homes(own_saved, @latest, own_latest)
 }
@@ -58,17 +58,15 @@ fn Homes.slot(self, saved_at: Size) -> Slot? {
   @twins.get(saved_at) else (@latest.lines.size + saved_at)
 }
 
-pub fn Homes.is_heading(self, slot: Slot) -> Bool {
-  saved_at = Size.of(slot - @latest.lines.size) else return @latest.outline.is_heading(slot)
-  @saved.outline.is_heading(saved_at)
+pub fn Homes.starts_section(self, slot: Slot) -> Bool {
+  saved_at = Size.of(slot - @latest.lines.size) else return @latest.outline.starts_section(slot)
+  @saved.outline.starts_section(saved_at)
 }
 
-pub fn Homes.is_listed(self, latest_at: Size) -> Bool {
-  @latest.outline.sections[latest_at] == @latest.outline.shopping
-}
+pub fn Homes.is_listed(self, latest_at: Size) -> Bool { @latest.outline.is_in_shopping(latest_at) }
 
 pub fn Homes.heading_id(self, saved_at: Size) -> Size? {
-  @saved.lines[try @saved.outline.headings[@saved.outline.sections[saved_at]]].id
+  @saved.lines[try @saved.outline.heading_of(@saved.outline.sections[saved_at])].id
 }
 
 pub fn Homes.has_lost_heading(self, saved_at: Size) -> Bool {
@@ -125,12 +123,12 @@ pub fn Homes.regroup(self, edit merged: List<Slot>, outline: Outline) {
   for at, slot in merged {
     allowed = @allowed(slot)
       .filter_map(home => if try home is :under(heading) { sections[heading] } else { 0 })
-    if outline.is_heading(at) or allowed.is_empty() or allowed.has(sections[slot]) { continue }
+    if outline.starts_section(at) or allowed.is_empty() or allowed.has(sections[slot]) { continue }
     sections[slot] = allowed[0]
     strays.add(slot)
   }
 
-  tops: List<Rank> = outline.headings.map(heading => (heading else -1, 0, 0))
+  tops: List<Rank> = outline.headings().map(heading => (heading else -1, 0, 0))
   var last = copy tops
   for slot in 0..@latest.lines.size {
     section = sections.get(slot) else continue

@@ -216,8 +216,8 @@ fn Cursor.find_twins(edit self) {
   // The headings come first, since they say which sections are the same.
   captions = outline.captions(@latest.map(line => line.entry))
   @pair(
-    unseen.filter(at => @homes.is_heading(at)),
-    wanted.filter(at => @homes.is_heading(@latest.size + at)),
+    unseen.filter(at => @homes.starts_section(at)),
+    wanted.filter(at => @homes.starts_section(@latest.size + at)),
     captions,
     home: :top,
   )
@@ -320,9 +320,8 @@ fn examine(latest: [Line], change: Edit) -> Findings {
   }
 
   landed.sort_by(each => each.0)
-  var merged = landed.map(each => each.1), outline = Outline {}
-  for (_, _, entry) in landed { outline.add(entry) }
-  cursor.homes.regroup(edit merged, outline)
+  var merged = landed.map(each => each.1)
+  cursor.homes.regroup(edit merged, Outline.of(landed, each => each.2))
   for at, slot in merged { findings.order[slot] = at }
   findings
 }

@@ -9,13 +9,12 @@ test captions_in {
 }
 
 fn shopping_section(text: Str) -> Text {
-  var section = Section.above, lines = List<Text>()
-  for line in text.split('|') {
-    section = section.next(Entry(line))
-    if section is :shopping { lines.push(line) }
-  }
-
-  lines.join("|")
+  lines = text.split('|').list()
+  outline = Outline(lines.map(line => Entry(line)))
+  (start, end) = outline.list_bounds()
+  top = if outline.shopping is none { start } else { start - 1 }
+  for at in 0..lines.size { expect outline.is_in_shopping(at) == (top <= at < end) }
+  lines[top..end].join("|")
 }
 
 test shopping_section {

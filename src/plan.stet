@@ -5,7 +5,7 @@ import ./groceries { Aisle, GroceryFile, Location, Shop }
 import ./lines { Line }
 import ./meals { Dish }
 import ./near_misses
-import ./outline
+import ./outline { Outline }
 import ./portions { Mark, Portion }
 import ./shopping { Cookbook, Need, Row, is_stocked, needs_of }
 
@@ -370,15 +370,17 @@ pub fn Plan.page(self) -> List<PageLine> {
   claim result.count(line => line.source is :handwritten(_)) == @lines.size
 
   // The aisles only arrange the shopping section. All that's above it or below it stays there.
-  claim outline.list_bounds(@lines.map(line => line.entry)) is (start, end)
+  claim @outline().list_bounds() is (start, end)
     and result.first_items(start) == @lines[..start].map(handwritten)
     and result.last_items(@lines.size - end) == @lines[end..].map(handwritten)
 
-  (start, end) = outline.list_bounds(@lines.map(line => line.entry))
+  (start, end) = @outline().list_bounds()
   (above, below) = (@lines[..start].map(handwritten), @lines[end..].map(handwritten))
   prove above.count(line => line.source is :handwritten(_)) == start
   above + @list(@lines[start..end]) + below
 }
+
+fn Plan.outline(self) -> Outline { Outline.of(@lines, line => line.entry) }
 
 fn handwritten(line: Line) -> PageLine {
   PageLine { entry: line.entry, source: :handwritten(line.id) }

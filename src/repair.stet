@@ -8,7 +8,7 @@ import ./groceries { Location }
 import ./lines { Edit, Line, SavedLine }
 import ./meals
 import ./moving
-import ./outline { Outline, Section }
+import ./outline { Outline }
 import ./plan { Plan, Source, follows_across_revisions, is_message }
 import ./portions { Mark, Status }
 import ./revision { Revision }
@@ -160,8 +160,10 @@ fn typed_lines(saved: Save, plan: Plan) -> List<SavedLine> {
   in_aisles =
     Set.of(plan.lines.filter(line => line.location is :aisle(_)).map(line => line.entry.text()))
   var is_among_aisles = false, has_had_aisles = false, may_be_listed = has_lost_heading
-  var typed = List<SavedLine>(), location = Location.other, section = Section.above
+  var typed = List<SavedLine>(), location = Location.other
+  (list_start, _) = Outline(saved.entries).list_bounds()
   for at, entry in saved.entries {
+    if at == list_start { is_among_aisles = true }
     may_be_first = has_lost_heading and not has_had_aisles
     if headings.has(entry.words)
         and (is_among_aisles
@@ -173,22 +175,20 @@ fn typed_lines(saved: Save, plan: Plan) -> List<SavedLine> {
     } else if is_message(entry) or row_words.has(entry.words) {
       may_be_listed = has_lost_heading
     } else {
-      if outline.ends_section(entry) {
+      if entry.is_main_heading() {
         (location, is_among_aisles, may_be_listed) = (Location.other, false, false)
       }
 
-      if section is :above and entry.is_shopping_heading() { is_among_aisles = true }
-      section = section.next(entry)
       typed.push(SavedLine {
         entry,
         id: none,
         location,
-        is_listed: section is :shopping,
         may_be_listed: may_be_listed and (is_among_aisles or meals.meal_in(entry) is none),
       })
     }
   }
 
+  aisles.mark_listed(edit typed)
   aisles.close_list(edit typed)
   typed
 }
@@ -308,10 +308,12 @@ fn row_status(kept: Entry?, starts_afresh: Bool) -> Status {
 // Puts the shopping heading back into a save that deleted it, with the blank line before it. So it
 // stays where it is, above any items that the save hadn't seen.
 fn restore_heading(edit saved: List<SavedLine>, lines: [Line]) {
-  at = lines.find_where(line => line.entry.is_shopping_heading()) else return
+  outline = Outline.of(lines, line => line.entry)
+  (list_start, list_end) = outline.bounds_of(outline.shopping else return)
+  at = list_start - 1
   start = if lines.get(at - 1)?.entry.is_blank() == true { at - 1 } else { at }
-  below = lines[at + 1..]
-  place = past_own_lines(saved, heading_place(saved, lines[..start], below), below)
+  old_place = heading_place(saved, lines[..start], lines[list_start..])
+  place = past_own_lines(saved, old_place, lines[list_start..list_end])
   if start < at and saved.get(place)?.entry.is_blank() == true { saved.remove(place) }
 
   // A blank line that was typed elsewhere may have been taken for that one.
@@ -345,16 +347,15 @@ fn heading_place(saved: [SavedLine], above: [Line], below: [Line]) -> Size {
 
 // Under another heading, it mustn't cut off that section's lines. Those are the ones that weren't
 // in the list, and any that were typed right below them.
-fn past_own_lines(saved: [SavedLine], start: Size, below: [Line]) -> Size {
-  if not saved[..start].any(line => outline.ends_section(line.entry)) { return start }
+fn past_own_lines(saved: [SavedLine], start: Size, list: [Line]) -> Size {
+  if not saved[..start].any(line => line.entry.is_main_heading()) { return start }
 
-  end = below.find_where(line => outline.ends_section(line.entry)) else below.size
-  listed = Set.of(below[..end].map(line => some(line.id)))
+  listed = Set.of(list.map(line => some(line.id)))
   var place = start
   for at in start..saved.size {
     SavedLine { entry, id, .. } = saved[at]
     if entry.is_blank() or listed.has(id) { continue }
-    if outline.ends_section(entry) { break }
+    if entry.is_main_heading() { break }
     if id is not none or (place == at and not saved[at - 1].entry.is_blank()) { place = at + 1 }
   }
 
@@ -364,7 +365,7 @@ fn past_own_lines(saved: [SavedLine], start: Size, below: [Line]) -> Size {
 // Returns the days for which this save added a meal, and so did another that it hadn't seen. Unless
 // it has a date, one section's Friday isn't another's.
 fn contested_days(merged: [Line], change: Edit, first_new_id: Size) -> List<Text> {
-  outline = Outline(merged.map(line => line.entry))
+  outline = Outline.of(merged, line => line.entry)
   var theirs = Set<(Size?, Text)>(), mine = List<(Size?, Text)>()
   for at, line in merged {
     if change.seen.has(line.id) { continue }

@@ -2,7 +2,7 @@
 import bytes { Bytes }
 import sha256
 import ./entry { Entry }
-import ./outline
+import ./outline { Outline }
 import ./plan { PageLine, Plan }
 import ./save { Stamp }
 
@@ -20,7 +20,7 @@ pub Revision is Bytes {
   version = 2
 
   fn upgrade(take old: RevisionV1) -> Revision {
-    (start, end) = outline.list_bounds(old.page.map(line => line.entry))
+    (start, end) = Outline.of(old.page, line => line.entry).list_bounds()
     var ranks = Map<Size, Size>()
     for at, line in old.page {
       if line.source is :handwritten(id) {

@@ -23,14 +23,14 @@ data Overlap { was: Size, now: Size, shared: Size, is_whole: Bool }
 pub fn sources(before: [Entry], after: [Entry], origins: [Size?]) -> List<Size?> {
   (earlier, later) = (Outline(before), Outline(after))
   var pairing = Pairing {
-    sources: List.filled<Size?>(later.headings.size, none),
-    taken: List.filled<Size?>(earlier.headings.size, none),
+    sources: List.filled<Size?>(later.section_count(), none),
+    taken: List.filled<Size?>(earlier.section_count(), none),
     shopping: earlier.shopping,
   }
 
   pairing.pair(0, 0)
-  for now, heading in later.headings {
-    if heading is some(at) and origins[at] is some(was) and earlier.is_heading(was) {
+  for now, heading in later.headings() {
+    if heading is some(at) and origins[at] is some(was) and earlier.starts_section(was) {
       pairing.pair(earlier.sections[was], now)
     }
   }
@@ -57,9 +57,9 @@ pub fn sources(before: [Entry], after: [Entry], origins: [Size?]) -> List<Size?>
 
 // Returns the words of each section's lines.
 fn contents(entries: [Entry], outline: Outline) -> List<Set<Text>> {
-  var words = List.filled(outline.headings.size, Set<Text>())
+  var words = List.filled(outline.section_count(), Set<Text>())
   for at, entry in entries {
-    if not (outline.is_heading(at) or entry.is_blank()) {
+    if not (outline.starts_section(at) or entry.is_blank()) {
       words[outline.sections[at]].add(entry.words)
     }
   }

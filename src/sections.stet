@@ -46,7 +46,7 @@ fn follow_headings(edit saved: List<SavedLine>, seen: Map<Size, Line>, base: Ver
 
   origins = saved.map(line => if line.is_put_back { none } else { base.positions.get(try line.id) })
   entries = saved.map(line => if line.is_put_back { Entry("") } else { line.entry })
-  headings = Outline(entries).headings
+  headings = Outline(entries).headings()
   for section, source in rewording.sources(seen.map((_, line) => line.entry), entries, origins) {
     edit heading = saved[headings[section] else continue]
     some(Heading { id: some(id), words, lineage }) =
@@ -64,7 +64,7 @@ fn count_restarts(edit saved: List<SavedLine>, base: Version) {
   version = Version(saved, base)
   var cut = Set<Size>(), continued = Set<Size>()
   for at, line in base.lines {
-    if line.is_blank or base.outline.is_heading(at) { continue }
+    if line.is_blank or base.outline.starts_section(at) { continue }
     shift = version.shifts.get(line.id else continue)
     if shift is none { cut.add(base.outline.sections[at]) }
     if shift == :stayed { continued.add(base.outline.sections[at]) }
@@ -72,7 +72,7 @@ fn count_restarts(edit saved: List<SavedLine>, base: Version) {
 
   for section, source in version.sources {
     was = source else continue
-    edit heading = saved[version.outline.headings[section] else continue]
+    edit heading = saved[version.outline.heading_of(section) else continue]
     heading.lineage.restarts = (base.headings[was] else continue).lineage.restarts
     if (heading.id is none or heading.is_put_back) and cut.has(was) and not continued.has(was) {
       heading.lineage.restarts += 1

@@ -9,14 +9,14 @@ type Shift =
   | held     // under a reworded heading, whose section the other version deleted
   | moved
 
-// `is_heading` is true of a subheading too.
-data Member { id: Size?, is_blank: Bool, is_heading: Bool }
+// A section's content is all but its heading, its subheadings and its blank lines.
+data Member { id: Size?, is_blank: Bool, is_content: Bool }
 data Heading { id: Size?, words: Text, lineage: Lineage }
 
 // The lines of a save's copy, or what that save or all the others since have made of them.
 type Version {
   lines: List<Member> = [],
-  outline: Outline = Outline {},
+  outline: Outline = Outline([]),
   headings: List<Heading?> = [none],  // by section
   positions: Map<Size, Size> = Map(),  // by id
   sources: List<Size?> = [],  // for each section, the copy's that it carries on
@@ -54,14 +54,11 @@ fn Version.new(saved: [SavedLine], base: Version) -> Version {
 fn Version.add(edit self, id: Size?, entry: Entry, lineage: Lineage) {
   at = @lines.size
   @outline.add(entry)
-  @lines.push(Member {
-    id,
-    is_blank: entry.is_blank(),
-    is_heading: @outline.is_heading(at) or entry.words.starts_with("###"),
-  })
-
+  is_blank = entry.is_blank()
+  is_content = not (is_blank or @outline.starts_section(at) or entry.is_subheading())
+  @lines.push(Member { id, is_blank, is_content })
   if id is some(known) { @positions[known] = at }
-  if @outline.is_heading(at) { @headings.push(Heading { id, words: entry.words, lineage }) }
+  if @outline.starts_section(at) { @headings.push(Heading { id, words: entry.words, lineage }) }
 }
 
 fn Version.compare_with(edit self, base: Version) {
@@ -77,7 +74,7 @@ fn Version.section_under(self, heading: Heading?) -> Size? {
   Heading { id, lineage, .. } = heading else return 0
   ids = [id] + lineage.replaced.map(each => some(each.id))
   at = try ids.filter_map(each => @positions.get(try each)).first()
-  if @outline.is_heading(at) { @outline.sections[at] } else { none }
+  if @outline.starts_section(at) { @outline.sections[at] } else { none }
 }
 
 // If two people have reworded a heading, its lines are under the last. But one that's put back is
@@ -100,7 +97,7 @@ fn Version.find_heirs(edit self, base: Version) {
 fn Version.weigh_changes(edit self, base: Version) {
   var surpluses = Map<Size, Int>()
   for at, line in base.lines {
-    if line.is_blank or line.is_heading { continue }
+    if not line.is_content { continue }
     surpluses.get_or_insert(base.outline.sections[at], 0) += if @has(line) { 1 } else { -1 }
   }
 
@@ -109,7 +106,7 @@ fn Version.weigh_changes(edit self, base: Version) {
   }
 
   for at, line in @lines {
-    if line.is_blank or line.is_heading or base.has(line) { continue }
+    if not line.is_content or base.has(line) { continue }
     if @sources[@outline.sections[at]] is some(was) { @extended.add(was) }
   }
 }
@@ -118,7 +115,7 @@ fn Version.has(self, line: Member) -> Bool { line.id is some(id) and @positions.
 
 fn Version.find_shifts(edit self, base: Version) {
   var old_anchors = List<Size>(), new_anchors = List<Size>()
-  for was in 0..base.outline.headings.size {
+  for was in 0..base.outline.section_count() {
     old_anchors.push(if @heirs.has(was) { was } else { old_anchors[was - 1] })
   }
 
@@ -149,7 +146,7 @@ fn Version.find_retyped_headings(edit self, base: Version) {
     if source is none and @headings[section] is some(heading) { by_words[heading.words] = section }
   }
 
-  for was in 0..base.outline.headings.size {
+  for was in 0..base.outline.section_count() {
     heading = base.headings[was] else continue
     if by_words.get(heading.words) is some(section) { _ = @heirs.get_or_insert(was, section) }
   }
@@ -195,7 +192,7 @@ fn Version.loses_heading(self, section: Size, other: Version) -> Bool {
 fn Version.has_typed(self, id: Size, other: Version) -> Bool {
   shift = @shifts.get(id) else return false
   at = @positions[id]
-  if shift is :stayed or @outline.is_heading(at) { return false }
+  if shift is :stayed or @outline.starts_section(at) { return false }
   if @lines[at].is_blank { return shift is :held and not other.shifts.has(id) }
 
   other_shift = other.shifts.get(id) else return true
@@ -220,8 +217,8 @@ fn Version.wordings(self, section: Size) -> Set<Text> {
 // If the lines above the first heading have all been given one, that's where theirs belong.
 fn Version.first_section(self) -> Size {
   first = @lines.find_where(line => not line.is_blank) else return 0
-  if not @outline.is_heading(first) or @sources[1] is not none { return 0 }
-  end = (@outline.headings.get(2) else none) else @lines.size
+  if not @outline.starts_section(first) or @sources[1] is not none { return 0 }
+  (_, end) = @outline.bounds_of(1)
   if @lines[first..end].any(line => @is_carried(line)) { 1 } else { 0 }
 }
 
