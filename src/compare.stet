@@ -2,9 +2,9 @@
 import diff
 import ./entry { Entry }
 import ./groceries { Location }
+import ./homes { Home }
 import ./outline { Outline }
 import ./rewording
-import ./sections { Home }
 
 // Returns, for each line of `after`, its position in `before`, or none if it's new. A line that was
 // moved or checked off is still the same line. One that was reworded is a new one.

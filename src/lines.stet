@@ -6,8 +6,9 @@ import diff
 import ./compare { Added }
 import ./entry { Entry }
 import ./groceries { Location }
+import ./homes { Home, Homes, Slot }
 import ./outline { Outline }
-import ./sections { Home, Homes, Lineage, Slot }
+import ./sections { Lineage }
 
 pub data Line {
   id: Size,

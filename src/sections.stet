@@ -1,11 +1,10 @@
-// Keeps each line in its own section when a save is merged with the latest lines.
-part versions, homes
-
-import diff
+// Prepares a save for merging, by what it and the saves since have done to its copy's sections.
+import ./branches { Branch }
 import ./entry { Entry }
 import ./lines { Edit, Line, SavedLine }
 import ./outline { Outline }
 import ./rewording
+import ./version { Heading, Version }
 
 // A reworded heading is a new line, so this is how an old copy knows its section.
 pub data Lineage {
@@ -22,14 +21,15 @@ pub fn Lineage.words_since<T>(self, seen: Map<Size, T>) -> List<Text> {
 }
 
 // Returns the save as it's to be merged. The text can't show whether a line that's in another
-// section was moved or typed there. So where that matters, the line counts as a new one.
+// section was moved or typed there. So where that matters, the line counts as a new one: the
+// save's loses its id, and the latest plan's is no longer among those that the save has seen.
 pub fn reconciled(latest: [Line], take change: Edit) -> Edit {
   claim result.revision == (old change).revision
   claim every id, _ in result.seen { (old change).seen.has(id) }
 
-  base = base_of(change)
+  base = Version.of_copy(change)
   follow_headings(edit change.saved, change.seen, base)
-  (theirs, mine) = versions(latest, change.saved, base)
+  (theirs, mine) = branches.both(base, latest, change.saved)
   for edit line in change.saved {
     if line.id is some(id) and mine.has_typed(id, theirs) { line.id = none }
   }
@@ -61,18 +61,18 @@ fn follow_headings(edit saved: List<SavedLine>, seen: Map<Size, Line>, base: Ver
 
 // Such a heading restarts its section if the save deletes some of its lines, and leaves none there.
 fn count_restarts(edit saved: List<SavedLine>, base: Version) {
-  version = Version(saved, base)
+  mine = Branch(base, Version.of_save(saved))
   var cut = Set<Size>(), continued = Set<Size>()
   for at, line in base.lines {
     if line.is_blank or base.outline.starts_section(at) { continue }
-    shift = version.shifts.get(line.id else continue)
+    shift = mine.shifts.get(line.id else continue)
     if shift is none { cut.add(base.outline.sections[at]) }
     if shift == :stayed { continued.add(base.outline.sections[at]) }
   }
 
-  for section, source in version.sources {
+  for section, source in mine.sources {
     was = source else continue
-    edit heading = saved[version.outline.heading_of(section) else continue]
+    edit heading = saved[mine.version.outline.heading_of(section) else continue]
     heading.lineage.restarts = (base.headings[was] else continue).lineage.restarts
     if (heading.id is none or heading.is_put_back) and cut.has(was) and not continued.has(was) {
       heading.lineage.restarts += 1
