@@ -24,8 +24,8 @@ fn spots_on(page: [PageLine], origins: [Size?]) -> List<Spot> {
 }
 
 // Where a line is shown that its copy had there too. That's under Other if its own aisle is gone.
-// `slot` is its position among the plan's lines.
-data Stay { under: Location, slot: Size }
+// `position` is where it's stored among the plan's lines.
+data Stay { under: Location, position: Size }
 
 // A save's handwritten lines, in its own order.
 pub type Handwritten { pub lines: List<SavedLine>, stays: Map<Size, Stay> }
@@ -35,8 +35,8 @@ pub fn Handwritten.new(entries: [Entry], traced: [Size?], base: Revision) -> Han
   (list_start, list_end) = Outline.of(base.page, line => line.entry).list_bounds()
   origins = without_typed_headings(entries, traced, base, was => list_start <= was < list_end)
   spots = spots_on(base.page, origins)
-  var slots = Map<Size, Size>()
-  for at, line in base.plan.lines { slots[line.id] = at }
+  var positions = Map<Size, Size>()
+  for at, line in base.plan.lines { positions[line.id] = at }
 
   var found = Handwritten { lines: [], stays: Map() }, here = Spot {}
   for at, entry in entries {
@@ -51,10 +51,10 @@ pub fn Handwritten.new(entries: [Entry], traced: [Size?], base: Revision) -> Han
       :handwritten(id) = base.page[was].source else continue
       line.id = id
       if has_stayed and was >= list_start {
-        found.stays[id] = Stay { under: here.location, slot: slots[id] }
+        found.stays[id] = Stay { under: here.location, position: positions[id] }
       }
 
-      if has_stayed { line.location = base.plan.lines[slots[id]].location }
+      if has_stayed { line.location = base.plan.lines[positions[id]].location }
     }
 
     found.lines.push(line)
@@ -122,25 +122,25 @@ pub fn close_list(edit lines: [SavedLine]) {
 // grouping, so that it isn't taken for a move. Each aisle's lines keep the order that they're given
 // in.
 fn in_stored_order(lines: [SavedLine], stays: Map<Size, Stay>) -> List<SavedLine> {
-  var free_slots = Map<Location, List<Size>>()
+  var free_positions = Map<Location, List<Size>>()
   for line in lines {
-    Stay { under, slot } = stays.get(line.id else continue) else continue
-    free_slots.get_or_insert(under, []).push(slot)
+    Stay { under, position } = stays.get(line.id else continue) else continue
+    free_positions.get_or_insert(under, []).push(position)
   }
 
-  for _, edit slots in free_slots { slots.sort_by_int(slot => -slot) }
+  for _, edit positions in free_positions { positions.sort_by_int(position => -position) }
 
   // A newcomer follows the line above it, as far as its own aisle's order allows.
   var place = -1, last_places = Map<Location, Int>(), placed = List<(Int, SavedLine)>()
   for line in lines {
     stay = if line.id is some(id) { stays.get(id) } else { none }
     under = stay?.under else line.location
-    edit slots = free_slots.get_or_insert(under, [])
-    if slots.last() is some(next) {
+    edit positions = free_positions.get_or_insert(under, [])
+    if positions.last() is some(next) {
       place = if stay is none { min(place, next) } else { next }
     }
 
-    if stay is not none { _ = slots.pop() }
+    if stay is not none { _ = positions.pop() }
     if last_places.get(under) is some(last) { place = max(place, last) }
     last_places[under] = place
     placed.push((place, line))

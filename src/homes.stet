@@ -1,22 +1,24 @@
-// Says which of the merged sections each line belongs in, and puts it there.
+// Says which of the merged sections each line belongs in.
 import ./branches { Branch }
-import ./lines { Edit, Line, SavedLine }
-import ./outline { Outline }
+import ./lines { Edit, Line, SavedLine, Slot }
 import ./version { Member, Version }
-
-// Stands for a line while it's being merged. The latest lines come first, and then the save's.
-pub type Slot = Size
 
 // A merged section is known by its heading.
 pub type Home = top | under(Slot)
 
-// A line whose heading is gone belongs in no section, and stays wherever it lands.
+// `homes` is by section. One whose heading is gone has none, and its lines stay wherever they land.
+data Side { branch: Branch, homes: List<Home?> = [] }
+
+fn Side.version(self) -> read Version { @branch.version }
+
+fn Side.section_at(self, at: Size) -> Size { @version().outline.sections[at] }
+
+fn Side.home_at(self, at: Size) -> Home? { @homes[@section_at(at)] }
+
 pub type Homes {
-  theirs: Branch,
-  mine: Branch,
-  saved_lines: [SavedLine],
-  of_latest: List<Home?> = [],  // by section
-  of_saved: List<Home?> = [],
+  theirs: Side,
+  mine: Side,
+  saved: [SavedLine],
   twins: Map<Size, Size> = Map(),    // positions among the latest lines, by position in the save
   retyped: Map<Size, Size> = Map(),  // and the other way round
 }
@@ -25,7 +27,12 @@ pub type Homes {
 // old ones, which changes what the others have moved past, and which sections are gutted.
 pub fn Homes.new(latest: [Line], change: Edit) -> Homes {
   (theirs, mine) = branches.both(Version.of_copy(change), latest, change.saved)
-  var homes = Homes { theirs, mine, saved_lines: change.saved }
+  var homes = Homes {
+    theirs: Side { branch: theirs },
+    mine: Side { branch: mine },
+    saved: change.saved,
+  }
+
   homes.join(Map())
   homes
 }
@@ -34,15 +41,11 @@ pub fn Homes.new(latest: [Line], change: Edit) -> Homes {
 // for, if any.
 pub fn Homes.join(edit self, twins: Map<Size, Size>) {
   @twins = twins
-  @retyped = Map.of_pairs(twins.map((saved_at, slot) => (slot, saved_at)))
-  own_latest = @theirs.version.outline.headings().map(heading => {
-    id = try @theirs.version.lines[try heading].id
-    if @theirs.shifts.has(id) and not @mine.version.positions.has(id) { none } else { heading }
-  })
-
-  own_saved = @mine.version.outline.headings().map(heading => @slot(try heading))
-  @of_latest = homes_of(@theirs, own_latest, @mine, own_saved)
-  @of_saved = homes_of(@mine, own_saved, @theirs, own_latest)
+  @retyped = Map.of_pairs(twins.map((saved_at, latest_at) => (latest_at, saved_at)))
+  their_headings = @theirs.version().outline.headings().map(at => @slot_of_latest(try at))
+  my_headings = @mine.version().outline.headings().map(at => @slot_of_saved(try at))
+  @theirs.homes = homes_of(@theirs.branch, their_headings, @mine.branch, my_headings)
+  @mine.homes = homes_of(@mine.branch, my_headings, @theirs.branch, their_headings)
 }
 
 // `kept` has the headings that the merge keeps, by section. One that it doesn't may have been
@@ -53,118 +56,86 @@ fn homes_of(branch: Branch, kept: [Slot?], other: Branch, other_kept: [Slot?]) -
       return other_kept[other.first_section()].map(slot => Home.under(slot)) else Home.top
     }
 
-    some(
-      Home.under(kept[section] else try other_kept[try other.heir_of(try branch.sources[section])])
-    )
+    heading = kept[section] else other_kept[try other.heir_of(try branch.sources[section])]
+    some(Home.under(try heading))
   })
 }
 
-// Returns none for a line of the save that someone else has deleted.
-fn Homes.slot(self, saved_at: Size) -> Slot? {
-  if @mine.version.lines[saved_at].id is some(id) { return @theirs.version.positions.get(id) }
-  @twins.get(saved_at) else (@theirs.version.lines.size + saved_at)
+// Returns none for a line that the save has deleted.
+fn Homes.slot_of_latest(self, at: Size) -> Slot? {
+  id = try @theirs.version().lines[at].id
+  is_deleted = @theirs.branch.shifts.has(id) and not @mine.version().positions.has(id)
+  if is_deleted { none } else { :latest(at) }
 }
+
+// Returns none for a line that someone else has deleted.
+pub fn Homes.slot_of_saved(self, at: Size) -> Slot? {
+  if @saved[at].id is some(id) { return :latest(try @latest_position(id)) }
+  if @twins.get(at) is some(twin) { :latest(twin) } else { :saved(at) }
+}
+
+pub fn Homes.latest_position(self, id: Size) -> Size? { @theirs.version().positions.get(id) }
 
 pub fn Homes.starts_section(self, slot: Slot) -> Bool {
-  saved_at = Size.of(slot - @theirs.version.lines.size)
-    else return @theirs.version.outline.starts_section(slot)
-  @mine.version.outline.starts_section(saved_at)
+  match slot {
+    :latest(at) => @theirs.version().outline.starts_section(at)
+    :saved(at) => @mine.version().outline.starts_section(at)
+  }
 }
 
-pub fn Homes.is_listed(self, latest_at: Size) -> Bool {
-  @theirs.version.outline.is_in_shopping(latest_at)
+pub fn Homes.is_in_shopping(self, latest_at: Size) -> Bool {
+  @theirs.version().outline.is_in_shopping(latest_at)
 }
 
 pub fn Homes.heading_id(self, saved_at: Size) -> Size? {
-  @mine.version.lines[
-    try @mine.version.outline.heading_of(@mine.version.outline.sections[saved_at])
-  ].id
+  @mine.version().headings[@mine.section_at(saved_at)]?.id
 }
 
-pub fn Homes.has_lost_heading(self, saved_at: Size) -> Bool {
-  @of_saved[@mine.version.outline.sections[saved_at]] is none
-}
+pub fn Homes.has_lost_heading(self, saved_at: Size) -> Bool { @mine.home_at(saved_at) is none }
 
 // Returns a new line's section, or the one above that if it's gone.
 pub fn Homes.nearest(self, slot: Slot) -> Home {
-  above = match Size.of(slot - @theirs.version.lines.size) {
-    some(saved_at) => @of_saved[..=@mine.version.outline.sections[saved_at]]
-    none => @of_latest[..=@theirs.version.outline.sections[slot]]
+  above = match slot {
+    :latest(at) => @theirs.homes[..=@theirs.section_at(at)]
+    :saved(at) => @mine.homes[..=@mine.section_at(at)]
   }
 
   some(some(home)) = above.last_where(each => each is not none) else panic("the top is never gone")
   home
 }
 
-fn Homes.of_typed(self, saved_at: Size) -> Home? {
-  line = @saved_lines[saved_at]
-  if not line.may_be_listed { return @of_saved[@mine.version.outline.sections[saved_at]] }
-  if line.location is :aisle(_) { @of_latest[try @theirs.version.outline.shopping] } else { none }
+// Returns the sections that a line may be in, best first. With none at all, it may be anywhere.
+pub fn Homes.allowed(self, slot: Slot) -> [Home?; 2] {
+  match slot {
+    :latest(at) => @allowed_for_latest(at)
+    :saved(at) => [@of_typed(at), none]
+  }
 }
 
-// Returns the sections that a line may be in.
-fn Homes.allowed(self, slot: Slot) -> [Home?; 2] {
-  if Size.of(slot - @theirs.version.lines.size) is some(saved_at) {
-    return [@of_typed(saved_at), none]
-  }
+fn Homes.of_typed(self, saved_at: Size) -> Home? {
+  line = @saved[saved_at]
+  if not line.may_be_listed { return @mine.home_at(saved_at) }
+  if line.location is not :aisle(_) { return none }
+  @theirs.homes[try @theirs.version().outline.shopping]
+}
 
-  theirs = @of_latest[@theirs.version.outline.sections[slot]]
-  if @retyped.get(slot) is some(saved_at) { return [theirs else @of_typed(saved_at), none] }
+fn Homes.allowed_for_latest(self, at: Size) -> [Home?; 2] {
+  theirs = @theirs.home_at(at)
+  if @retyped.get(at) is some(saved_at) { return [theirs else @of_typed(saved_at), none] }
   Member { id: some(id), is_blank, .. } =
-    @theirs.version.lines[slot] else panic("the latest lines have ids")
+    @theirs.version().lines[at] else panic("the latest lines have ids")
   (some(their_shift), some(my_shift)) =
-    (@theirs.shifts.get(id), @mine.shifts.get(id)) else return [theirs, none]
+    (@theirs.branch.shifts.get(id), @mine.branch.shifts.get(id)) else return [theirs, none]
 
   // An old blank line belongs as much to the heading below it.
   if is_blank { return [none, none] }
-  mine = @of_saved[@mine.version.outline.sections[@mine.version.positions[id]]]
+  mine = @mine.home_at(@mine.version().positions[id])
   if my_shift == their_shift and my_shift is not :moved { return [theirs, mine] }
   [if Int(my_shift) >= Int(their_shift) { mine else theirs } else { theirs else mine }, none]
 }
 
-// A position among the merged lines, and then one among the latest and one among the save's.
-type Rank = (Int, Int, Int)
-
-// Takes each merged line that has landed in another section back to its own. It goes below the
-// nearest line there that was above it. `outline` has their sections as they've landed.
-pub fn Homes.regroup(self, edit merged: List<Slot>, outline: Outline) {
-  var sections = Map<Slot, Size>(), ranks = Map<Slot, Rank>(), strays = Set<Slot>()
-  for at, slot in merged {
-    sections[slot] = outline.sections[at]
-    ranks[slot] = (at, 0, 0)
-  }
-
-  for at, slot in merged {
-    allowed = @allowed(slot)
-      .filter_map(home => if try home is :under(heading) { sections[heading] } else { 0 })
-    if outline.starts_section(at) or allowed.is_empty() or allowed.has(sections[slot]) { continue }
-    sections[slot] = allowed[0]
-    strays.add(slot)
-  }
-
-  tops: List<Rank> = outline.headings().map(heading => (heading else -1, 0, 0))
-  var last = copy tops
-  for slot in 0..@theirs.version.lines.size {
-    section = sections.get(slot) else continue
-    if strays.has(slot) { ranks[slot] = (last[section].0, slot + 1, 0) }
-    last[section] = ranks[slot]
-  }
-
-  last = tops
-  for at in 0..@mine.version.lines.size {
-    slot = @slot(at) else (@theirs.version.lines.size + at)
-    section = sections.get(slot) else continue
-    if strays.has(slot) and @is_placed_by_save(slot) {
-      ranks[slot] = (last[section].0, last[section].1, at + 1)
-    }
-
-    last[section] = ranks[slot]
-  }
-
-  merged.sort_by(slot => ranks[slot])
-}
-
-fn Homes.is_placed_by_save(self, slot: Slot) -> Bool {
-  slot >= @theirs.version.lines.size
-    or @allowed(slot)[0] != @of_latest[@theirs.version.outline.sections[slot]]
+// Whether it's the save, and not the latest plan, that says which section a line belongs in.
+pub fn Homes.is_placed_by_save(self, slot: Slot) -> Bool {
+  :latest(at) = slot else return true
+  @allowed(slot)[0] != @theirs.home_at(at)
 }

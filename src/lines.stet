@@ -6,8 +6,9 @@ import diff
 import ./compare { Added }
 import ./entry { Entry }
 import ./groceries { Location }
-import ./homes { Home, Homes, Slot }
-import ./outline { Outline }
+import ./homes { Home, Homes }
+import ./outline
+import ./regrouping { Rank, Regrouping }
 import ./sections { Lineage }
 
 pub data Line {
@@ -36,6 +37,10 @@ pub data SavedLine {
 // One person's save. `seen` has the lines that their copy started with, in order and by id.
 pub data Edit { revision: u32?, seen: Map<Size, Line>, saved: List<SavedLine> }
 
+// Stands for a line while it's being merged, by its position among the latest lines. Only one that
+// the save adds goes by its position in the save.
+pub type Slot = latest(Size) | saved(Size)
+
 // Orders the merged lines. It's the position of one of the latest lines, and then 0 for that line
 // itself, or more for those that the save puts after it.
 type Place = (Int, Int)
@@ -44,7 +49,7 @@ type Place = (Int, Int)
 data Findings {
   saved: Map<Size, SavedLine> = Map(),
   additions: List<(Slot, Line)> = [],  // These have yet to be given ids.
-  order: Map<Slot, Size> = Map(),      // each line's position once they're merged
+  order: Map<Slot, Rank> = Map(),
 }
 
 pub spec fn holds(lines: [Line], line: Line) -> Bool {
@@ -67,7 +72,7 @@ pub spec fn is_spared(line: Line, now: Line, revision: u32?) -> Bool {
   }
 }
 
-spec fn is_placed(placed: [(Size, Line)], line: Line, revision: u32?) -> Bool {
+spec fn is_placed(placed: [(Rank, Line)], line: Line, revision: u32?) -> Bool {
   any other in placed { is_spared(line, other.1, revision) }
 }
 
@@ -91,7 +96,7 @@ pub fn merge(latest: [Line], change: Edit, edit next_id: Size) -> List<Line> {
 
   spec had_own_ids = have_own_ids(latest, next_id)
   findings = examine(latest, change)
-  var placed = List<(Size, Line)>()
+  var placed = List<(Rank, Line)>()
   for at, line in latest {
     invariant every done in latest[..at] {
       if not change.seen.has(done.id) { is_placed(placed, done, change.revision) }
@@ -101,7 +106,7 @@ pub fn merge(latest: [Line], change: Edit, edit next_id: Size) -> List<Line> {
     invariant if had_own_ids { placed.all_distinct(other => other.1.id) }
 
     if line.after(change, findings.saved.get(line.id)) is some(kept) {
-      placed.push((findings.order[at], kept))
+      placed.push((findings.order[:latest(at)], kept))
     }
   }
 
@@ -217,8 +222,8 @@ fn Cursor.find_twins(edit self) {
   // The headings come first, since they say which sections are the same.
   captions = outline.captions(@latest.map(line => line.entry))
   @pair(
-    unseen.filter(at => @homes.starts_section(at)),
-    wanted.filter(at => @homes.starts_section(@latest.size + at)),
+    unseen.filter(at => @homes.starts_section(:latest(at))),
+    wanted.filter(at => @homes.starts_section(:saved(at))),
     captions,
     home: :top,
   )
@@ -227,7 +232,7 @@ fn Cursor.find_twins(edit self) {
 
   doubtful = wanted.filter(at => @change.saved[at].may_be_listed)
   if not doubtful.is_empty() {
-    @pair(unseen.filter(at => @homes.is_listed(at)), doubtful, captions, home: :top)
+    @pair(unseen.filter(at => @homes.is_in_shopping(at)), doubtful, captions, home: :top)
   }
 
   @homes.join(@twins)
@@ -239,7 +244,7 @@ fn Cursor.pair(edit self, unseen: [Size], wanted: [Size], captions: [Text?], hom
   theirs = unseen.filter(at => not paired.has(at))
   others = theirs.map(at => Added {
     entry: @latest[at].entry,
-    home: home else @homes.nearest(at),
+    home: home else @homes.nearest(:latest(at)),
     under: captions[at],
     typed_under: @latest[at].typed_under else captions[at],  // An earlier release stored none.
     location: @latest[at].location,
@@ -250,7 +255,7 @@ fn Cursor.pair(edit self, unseen: [Size], wanted: [Size], captions: [Text?], hom
   mine = wanted.filter(at => not @twins.has(at))
   typed = mine.map(at => Added {
     entry: @change.saved[at].entry,
-    home: home else @homes.nearest(@latest.size + at),
+    home: home else @homes.nearest(:saved(at)),
     under: @saved_captions[at],
     typed_under: @saved_captions[at],
     location: @change.saved[at].location,
@@ -303,27 +308,27 @@ fn examine(latest: [Line], change: Edit) -> Findings {
     place = (cursor.at, at + 1)
     if line.id is some(kept) and cursor.positions.has(kept) {
       findings.saved[kept] = line
-      if step is :added(_) { places[cursor.positions[kept]] = place }
+      if step is :added(_) { places[:latest(cursor.positions[kept])] = place }
     } else if change.asks_for(line) {
       if cursor.pass_twin(at) is some(twin) {
         findings.saved[twin] = line
       } else {
-        findings.additions.push((latest.size + at, cursor.new_line(at)))
-        places[latest.size + at] = place
+        findings.additions.push((:saved(at), cursor.new_line(at)))
+        places[:saved(at)] = place
       }
     }
   }
 
-  var landed = findings.additions.map(((slot, line)) => (places[slot], slot, line.entry))
+  var landed = copy findings.additions
   for at, line in latest {
     kept = line.after(change, findings.saved.get(line.id)) else continue
-    landed.push((places.get(at) else (at, 0), at, kept.entry))
+    _ = places.get_or_insert(:latest(at), (at, 0))
+    landed.push((:latest(at), kept))
   }
 
-  landed.sort_by(each => each.0)
-  var merged = landed.map(each => each.1)
-  cursor.homes.regroup(edit merged, Outline.of(landed, each => each.2))
-  for at, slot in merged { findings.order[slot] = at }
+  landed.sort_by(each => places[each.0])
+  regrouping = Regrouping(latest, change, cursor.homes, landed)
+  for (slot, _) in landed { findings.order[slot] = regrouping.rank_of(slot) }
   findings
 }
 

@@ -66,22 +66,26 @@ pub fn PlanFile.publish(self, text: Str, found: [u8]) {
   draft = "{@work}/draft"
   @top.remove(draft, durable: false)
   @top.stage(@name, text, at: draft)
-  slot =
-    @path_of(Slot { ms: Clock.now().ms(), nonce: Random.below(1 << 32), digest: digest(found) })
-  @top.rename_new(draft, slot)
-  if not @top.swap(slot, @name) { fail CannotSwap {} }
+  path = @path_of(Displaced {
+    ms: Clock.now().ms(),
+    nonce: Random.below(1 << 32),
+    digest: digest(found),
+  })
+
+  @top.rename_new(draft, path)
+  if not @top.swap(path, @name) { fail CannotSwap {} }
 }
 
 // What a displaced file's name says.
-data Slot { ms: Int, nonce: Int, digest: Text }
+data Displaced { ms: Int, nonce: Int, digest: Text }
 
-fn PlanFile.path_of(self, slot: Slot) -> Text {
-  "{@displaced_folder()}/{slot.ms}_{slot.nonce}_{slot.digest}"
+fn PlanFile.path_of(self, displaced: Displaced) -> Text {
+  "{@displaced_folder()}/{displaced.ms}_{displaced.nonce}_{displaced.digest}"
 }
 
-fn Slot.from_name(name: Str) -> Slot? {
+fn Displaced.from_name(name: Str) -> Displaced? {
   [ms, nonce, digest] = name.split('_').list() else return none
-  Slot { ms: try ms.to_int(), nonce: try nonce.to_int(), digest }
+  Displaced { ms: try ms.to_int(), nonce: try nonce.to_int(), digest }
 }
 
 // Passes each save that was displaced to `take_in`, oldest first, and removes the files that can no
@@ -89,19 +93,19 @@ fn Slot.from_name(name: Str) -> Slot? {
 pub fn PlanFile.collect_displaced<E>(self, take_in: fn([u8]) fails E) -> Bool {
   names = @top.list_names(@displaced_folder()) catch io.Error { reason: :missing, .. } { [] }
   var has_all = true
-  for slot in names.filter_map(name => Slot.from_name(name)) {
-    path = @path_of(slot)
+  for displaced in names.filter_map(name => Displaced.from_name(name)) {
+    path = @path_of(displaced)
 
     // This comes first, so that nothing is written after the read.
-    may_remove = @has_lingered(slot)
-    contents = @read_finished(path, known: slot.digest) catch io.Error { reason: :busy, .. } {
+    may_remove = @has_lingered(displaced)
+    contents = @read_finished(path, known: displaced.digest) catch io.Error { reason: :busy, .. } {
       has_all = false
       continue
     }
 
-    if digest(contents) != slot.digest {
+    if digest(contents) != displaced.digest {
       take_in(contents)
-      @top.rename(path, @path_of(Slot { ..slot, digest: digest(contents) }))
+      @top.rename(path, @path_of(Displaced { ..displaced, digest: digest(contents) }))
     } else if may_remove {
       @top.remove(path, durable: false)
     }
@@ -112,7 +116,7 @@ pub fn PlanFile.collect_displaced<E>(self, take_in: fn([u8]) fails E) -> Bool {
 
 // An editor may have begun to open the file just before it was displaced, so it's kept for a while,
 // and for much longer if there's no way to tell whether it's open.
-fn PlanFile.has_lingered(self, slot: Slot) -> Bool {
-  linger = if @top.is_open_for_writing(@path_of(slot)) == false { 1s } else { 1h }
-  (i128(Clock.now().ms()) - slot.ms).abs() > linger.ms()
+fn PlanFile.has_lingered(self, displaced: Displaced) -> Bool {
+  linger = if @top.is_open_for_writing(@path_of(displaced)) == false { 1s } else { 1h }
+  (i128(Clock.now().ms()) - displaced.ms).abs() > linger.ms()
 }
