@@ -1,9 +1,8 @@
 // Works out which lines of a save are the lines that its copy started with.
 import diff
 import ./entry { Entry }
-import ./groceries { Location }
-import ./homes { Home }
 import ./outline { Outline }
+import ./pairing { pair_leftovers }
 import ./rewording
 
 // Returns, for each line of `after`, its position in `before`, or none if it's new. A line that was
@@ -83,79 +82,4 @@ type Sections { earlier: Outline, later: Outline, sources: List<Size?> }
 fn Sections.route(self, was: Size?, now: Size) -> Route? {
   (from, to) = (@earlier.sections[try was], @later.sections[now])
   if @sources[to] == from { none } else { (from, to) }
-}
-
-// A line that one of two copies added. A meal or a heading has captions: the one that it's under,
-// and the one that it was typed under.
-pub data Added {
-  entry: Entry,
-  home: Home,
-  under: Text?,
-  typed_under: Text?,
-  location: Location,
-  typed_in: Size? = none,  // the id of its heading, which tells where it's from if that's gone
-  earlier_words: List<Text> = [],  // for a heading that has been reworded since it was added
-}
-
-fn Added.key(self, caption: Text?) -> (Text, Home, Text?) { (@entry.words, @home, caption) }
-
-// Returns, for each line of `typed`, the position of a line of `others` that means the same. That's
-// one with the same words in the same section, and for a meal, a meal under the same caption.
-pub fn twins(others: [Added], typed: [Added]) -> List<Size?> {
-  var found = List.filled<Size?>(typed.size, none)
-
-  if typed.any(line => line.typed_in is not none) {
-    pair_leftovers(
-      others.map(line => some((line.entry.words, line.typed_under, line.typed_in))),
-      typed.map(line => line.typed_in.map(id => (line.entry.words, line.under, some(id)))),
-      edit found,
-    )
-  }
-
-  // A line is paired with one that's checked as it is, if there is one, and first in its own aisle.
-  if others.any(line => line.location is not :other) {
-    pair_leftovers(
-      others.map(line => (line.key(line.under), line.entry.is_checked(), line.location)),
-      typed.map(line => (line.key(line.under), line.entry.is_checked(), line.location)),
-      edit found,
-    )
-  }
-
-  pair_leftovers(
-    others.map(line => (line.key(line.under), line.entry.is_checked())),
-    typed.map(line => (line.key(line.under), line.entry.is_checked())),
-    edit found,
-  )
-
-  keys = typed.map(line => line.key(line.under))
-  pair_leftovers(others.map(line => line.key(line.under)), keys, edit found)
-  pair_leftovers(others.map(line => line.key(line.typed_under)), keys, edit found)
-
-  reworded =
-    Map.of_pairs(others.flat_map(line => line.earlier_words.map(was => (was, line.entry.words))))
-  if not reworded.is_empty() {
-    pair_leftovers(
-      others.map(line => (some(line.entry.words), line.home, line.under)),
-      typed.map(
-        line => (reworded.get(line.entry.words).map(words => copy words), line.home, line.under)
-      ),
-      edit found,
-    )
-  }
-
-  found
-}
-
-fn pair_leftovers<T: Key + Copy>(before: [T], after: [T], edit found: [Size?]) {
-  paired = Set.of(found.filter_map(origin => origin))
-  var unpaired = Map<T, List<Size>>()
-  for at, key in reverse before {
-    if not paired.has(at) { unpaired.get_or_insert(key, []).push(at) }
-  }
-
-  for at, key in after {
-    if found[at] is none and edit unpaired.get(key) is some(positions) {
-      found[at] = positions.pop()
-    }
-  }
 }

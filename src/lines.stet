@@ -3,13 +3,13 @@
 // Each line has an id for as long as it's in the plan, and its words never change. So a save can
 // only remove the very lines that its copy had, and not later ones that happen to read the same.
 import diff
-import ./compare { Added }
 import ./entry { Entry }
 import ./groceries { Location }
 import ./homes { Home, Homes }
 import ./outline
 import ./regrouping { Rank, Regrouping }
 import ./sections { Lineage }
+import ./twins { Added }
 
 pub data Line {
   id: Size,
@@ -262,7 +262,7 @@ fn Cursor.pair(edit self, unseen: [Size], wanted: [Size], captions: [Text?], hom
     typed_in: if @homes.has_lost_heading(at) { @homes.heading_id(at) } else { none },
   })
 
-  for index, twin in compare.twins(others, typed) {
+  for index, twin in twins.find(others, typed) {
     if twin is some(other) { @twins[mine[index]] = theirs[other] }
   }
 }
