@@ -1,7 +1,8 @@
 // Takes each merged line that has landed in another section back to its own.
 import ./homes { Homes }
-import ./lines { Edit, Line, Slot }
+import ./lines { Line, Slot }
 import ./outline { Outline }
+import ./tracing { Trace }
 
 // Orders the regrouped lines. It's the landed position of a line that's in its own section. A stray
 // that goes below that line adds its position among the latest lines, or among the save's.
@@ -13,20 +14,15 @@ data Landing { section: Size, is_stray: Bool, rank: Rank }
 pub type Regrouping { landings: Map<Slot, Landing>, heading_ranks: List<Rank> }
 
 // A stray goes below the nearest line of its own section that was above it.
-pub fn Regrouping.new(
-  latest: [Line],
-  change: Edit,
-  homes: Homes,
-  landed: [(Slot, Line)],
-) -> Regrouping {
+pub fn Regrouping.new(trace: Trace, landed: [(Slot, Line)]) -> Regrouping {
   outline = Outline.of(landed, each => each.1.entry)
   var regrouping = Regrouping {
-    landings: landings_of(landed.map(each => each.0), outline, homes),
+    landings: landings_of(landed.map(each => each.0), outline, trace.homes),
     heading_ranks: outline.headings().map(heading => (heading else -1, 0, 0)),
   }
 
-  regrouping.follow_latest(latest.size)
-  regrouping.follow_save(change.saved.size, homes)
+  regrouping.follow_latest(trace)
+  regrouping.follow_save(trace)
   regrouping
 }
 
@@ -51,9 +47,9 @@ fn landings_of(landed: [Slot], outline: Outline, homes: Homes) -> Map<Slot, Land
 }
 
 // Ranks the strays by where the latest plan has them.
-fn Regrouping.follow_latest(edit self, line_count: Size) {
+fn Regrouping.follow_latest(edit self, trace: Trace) {
   var last_ranks = copy @heading_ranks
-  for at in 0..line_count {
+  for at in 0..trace.latest.size {
     edit landing = @landings.get(:latest(at)) else continue
     edit last = last_ranks[landing.section]
     if landing.is_stray { landing.rank = (last.0, at + 1, 0) }
@@ -62,13 +58,14 @@ fn Regrouping.follow_latest(edit self, line_count: Size) {
 }
 
 // Ranks those that the save has placed by where it has them instead.
-fn Regrouping.follow_save(edit self, line_count: Size, homes: Homes) {
+fn Regrouping.follow_save(edit self, trace: Trace) {
   var last_ranks = copy @heading_ranks
-  for at in 0..line_count {
-    slot = homes.slot_of_saved(at) else Slot.saved(at)  // Unchecking may have brought it back.
+  for at in 0..trace.change.saved.size {
+    // A line that someone else has deleted may be back, since the save has unchecked it.
+    slot = trace.homes.slot_of_saved(at) else Slot.saved(at)
     edit landing = @landings.get(slot) else continue
     edit last = last_ranks[landing.section]
-    if landing.is_stray and homes.is_placed_by_save(slot) {
+    if landing.is_stray and trace.homes.is_placed_by_save(slot) {
       landing.rank = (last.0, last.1, at + 1)
     }
 
