@@ -1,5 +1,5 @@
+import ./adoption
 import ./kitchen { Kitchen }
-import ./repair
 
 const shop = "# Produce\n- onions\n# Meat\n- beef"
 const reversed_shop = "# Meat\n- beef\n# Produce\n- onions"
@@ -160,7 +160,7 @@ test "a copy that has lost its revision line brings back no row or heading" {
   kitchen.change_groceries(each(shops))
   before = kitchen.section()
   kitchen.save(cut_short)
-  expect kitchen.section() == "> Watcher: {repair.unknown_origin}|{before}"
+  expect kitchen.section() == "> Watcher: {adoption.unknown_origin}|{before}"
 }
 
 test "its new lines go under their aisles, even one that's gone for now" {

@@ -1,5 +1,5 @@
+import ./adoption { unknown_origin }
 import ./kitchen { Kitchen }
-import ./repair { unknown_origin }
 
 test "a request is those two words alone, in any case" {
   expect is_request(Entry(each("clear checked", "  Clear Checked ", "\tCLEAR CHECKED\u{a0}")))

@@ -1,5 +1,6 @@
 // Brings the plan's file and its history into agreement.
 import io
+import ./adoption
 import ./clearing
 import ./cookbook
 import ./groceries
@@ -78,8 +79,8 @@ fn Keeper.repeated(self, contents: [u8], digest: Str) -> (Plan, LogLine) {
 
   var saved = save.parse(contents) else return @merged(contents, digest)
   var plan = copy @latest().plan
-  if plan.notices.has(repair.unknown_origin) and @base_of(saved) is none {
-    plan.notify([repair.unknown_origin])
+  if plan.notices.has(adoption.unknown_origin) and @base_of(saved) is none {
+    plan.notify([adoption.unknown_origin])
   }
 
   if plan.notices.has(clearing.nothing_cleared) {
@@ -113,7 +114,7 @@ fn Keeper.merged(self, contents: [u8], digest: Str) -> (Plan, LogLine) {
     return (merged, "merged a save from revision {base.stamp.number}")
   }
 
-  (repair.adopt(latest, saved, keys => @cookbook(keys)), "took in a file with no known revision")
+  (adoption.adopt(latest, saved, keys => @cookbook(keys)), "took in a file with no known revision")
 }
 
 fn Keeper.cookbook(self, keys: [Text]) -> Cookbook {

@@ -1,4 +1,5 @@
 // A plan and its history in memory, for tests of what saves do to it.
+import ./adoption
 import ./entry { Entry }
 import ./groceries { GroceryFile }
 import ./lines { Line }
@@ -34,8 +35,11 @@ pub type Kitchen {
 }
 
 pub fn Kitchen.new(text: Str, shop: GroceryFile = :missing) -> Kitchen {
-  plan =
-    repair.adopt(none, save.parse(text) else panic("it's text"), _ => filed(first_recipes(), shop))
+  plan = adoption.adopt(
+    none,
+    save.parse(text) else panic("it's text"),
+    _ => filed(first_recipes(), shop),
+  )
   Kitchen { revisions: [Revision(none, plan, text)], book: first_recipes(), shop }
 }
 
@@ -57,7 +61,7 @@ pub fn Kitchen.save(edit self, text: Str) {
   }
 
   var plan = @latest().plan, messages = List<Text>()
-  if @base_of(text) is none { messages.push(repair.unknown_origin) }
+  if @base_of(text) is none { messages.push(adoption.unknown_origin) }
   if text.lines().has("clear checked") { messages.push("nothing was cleared.") }
   plan.notify(messages.filter(message => plan.notices.has(message)))
   @commit(plan, text)
@@ -72,7 +76,7 @@ pub fn Kitchen.merge(edit self, text: Str) {
   saved = save.parse(text) else panic("it's text")
   plan = match @base_of(text) {
     some(base) => repair.apply(@latest().plan, base, saved, _ => filed(@book, @shop))
-    none => repair.adopt(@latest().plan, saved, _ => filed(@book, @shop))
+    none => adoption.adopt(@latest().plan, saved, _ => filed(@book, @shop))
   }
 
   @commit(plan, text)

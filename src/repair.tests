@@ -1,8 +1,8 @@
 import ./kitchen { Kitchen }
 
-fn monday() -> Kitchen { Kitchen("Mon: Pie\n\n## Shopping\n- [ ] soap") }
+pub fn monday() -> Kitchen { Kitchen("Mon: Pie\n\n## Shopping\n- [ ] soap") }
 
-const top = "||## Shopping"
+pub const top = "||## Shopping"
 
 test "the morning's copy keeps what was added, checked and planned since" {
   var kitchen = monday()
@@ -88,31 +88,6 @@ test "deleting the whole section starts afresh, apart from what the copy hadn't 
   kitchen.change("soap", "soap\nmilk")
   kitchen.save(copy_text.replace("## Shopping\n- [x] 300 g beef (for Pie)\n- [ ] soap\n\n", ""))
   expect kitchen.shown() == "Mon: Pie{top}|- [ ] 300 g beef (for Pie)|milk"
-}
-
-// Replaces all of a plan but its revision line, and returns the handwritten lines.
-fn rewritten(first: Str, typed: Str) -> Text {
-  var kitchen = Kitchen(first.replace("|", "\n"))
-  kitchen.change(kitchen.shown().replace("|", "\n"), typed.replace("|", "\n"))
-  kitchen.latest().plan.lines.map(line => line.entry.text()).join("|")
-}
-
-test rewritten {
-  "Mon: Pie||Notes|## Shopping|soap", "Mon: Pie||milk"         => "Mon: Pie{top}|milk"
-  "Mon: Pie{top}|soap", "Mon: Soup"                            => "Mon: Soup{top}"
-  "Mon: Pie{top}|soap", "Mon: Pie||milk"                       => "Mon: Pie{top}|milk"
-  "Mon: Pie{top}|soap", "Mon: Soup||Tue: Pie|milk"             => "Mon: Soup||Tue: Pie{top}|milk"
-  "Mon: Pie{top}|soap||Notes", "Mon: Soup|||Notes|Sun: Pie"    => "Mon: Soup{top}||Notes|Sun: Pie"
-  "## Shopping|soap||Mon: Pie|Tue: Pie", "|Mon: Soup|Tue: Pie" => "## Shopping||Mon: Soup|Tue: Pie"
-}
-
-test "a heading that's put back takes no line from under another" {
-  first = "## A|Mon: Pie{top}|soap|## B|bins"
-  expect rewritten(first, "## A|Mon: Pie|## C|Mon: Soup|thaw")
-    == "## A|Mon: Pie|## C|Mon: Soup|thaw{top}"
-  expect rewritten(first, "## A|Mon: Pie|thaw||milk") == "## A|Mon: Pie|thaw{top}|milk"
-  expect rewritten(first, "## A|## B|Mon: Pie||bins") == "## A|## B|Mon: Pie||bins{top}"
-  expect rewritten(first, "## A|## B|Mon: Pie|soap|bins") == "## A|## B|Mon: Pie|soap|bins{top}"
 }
 
 test "two plans for one day are both kept, with a notice until someone has seen it" {
@@ -215,46 +190,4 @@ test "the line endings follow whoever changed them last" {
   kitchen.change("\n", "\r\n")
   kitchen.save(morning.replace("[ ] soap", "[x] soap"))
   expect kitchen.open().contains("(for Pie)\r\n- [x] soap\r\n")
-}
-
-test "a save with no revision line adds, and neither removes nor checks" {
-  var kitchen = monday()
-  kitchen.save("## Shopping\n- [x] 300 g beef (for Pie)\n- [x] soap\n- [ ] milk\n")
-  expect kitchen.shown()
-    == "Mon: Pie{top}|> Watcher: {unknown_origin}"
-      + "|- [ ] 300 g beef (for Pie)|- [ ] soap|- [ ] milk"
-}
-
-test "last week's copy doesn't check off this week's pie by losing its revision line" {
-  var kitchen = Kitchen("Mon: Pie\nTue: Pie")
-  kitchen.change("[ ] 600", "[x] 600")
-  last_week = kitchen.shown().replace("|", "\n")
-  kitchen.change("Mon: Pie\nTue: Pie", "Mon:")
-  kitchen.change("Mon:", "Mon: Pie")
-  kitchen.save(last_week)
-  expect kitchen.shown().ends_with("|- [x] 300 g beef (for Pie)|- [ ] 300 g beef (for Pie)")
-}
-
-test "a save that's cut short at any line erases nothing" {
-  var kitchen = monday()
-  before = kitchen.latest().plan
-  kitchen.save(kitchen.open().lines()[..each(0..=6)].join("\n"))
-  expect Plan { ..kitchen.latest().plan, notices: Map() }
-    == Plan { ..before, next_id: before.next_id + 1 }
-}
-
-test "a plan whose history was lost keeps its checks, and its rows are still computed" {
-  var kitchen = Kitchen("Mon: Chili\nTue: Toast\n\n## Shopping\n- [x] soap")
-  kitchen.change("[ ] 500", "[x] 500")
-  var restarted = Kitchen(kitchen.open())
-  expect restarted.shown() == kitchen.shown()
-  restarted.change("Mon: Chili\nTue: Toast", "Mon:")
-  expect restarted.shown() == "Mon:{top}|- [x] soap"
-}
-
-test "a plan whose history was lost says so, since its rows may now be doubled" {
-  var kitchen = monday()
-  kitchen.change("[ ] 300", "[x] 300")
-  kitchen.change("Pie\n", "Pie x3\n")
-  expect Kitchen(kitchen.open()).shown().contains("|> Watcher: this plan's history is gone")
 }
