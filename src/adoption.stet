@@ -55,42 +55,55 @@ pub fn adopt(latest: Plan?, take saved: Save, read_recipes: fn([Text]) -> Cookbo
   plan
 }
 
-// Returns the lines of such a save that the watcher didn't write, as far as their words can show.
+// Tells the watcher's lines from the family's by their words, since such a save has no copy to be
+// compared with.
+type Clues {
+  aisle_headings: Set<Text>,  // present and former
+  row_words: Set<Text>,
+  aisle_lines: Set<Text>,  // the handwritten lines that the plan has under an aisle
+  outline: Outline,        // of the save
+
+  // Whether the save lacks the shopping heading that the plan has. A first file hasn't lost one.
+  has_lost_heading: Bool,
+}
+
+fn Clues.new(saved: Save, plan: Plan) -> Clues {
+  in_aisles = plan.lines.filter(line => line.location is :aisle(_))
+  outline = Outline(saved.entries)
+  has_lost_heading = not plan.lines.is_empty() and outline.shopping is none
+  Clues {
+    aisle_headings: plan.headings().union(plan.past_headings),
+    row_words: plan.row_words(),
+    aisle_lines: Set.of(in_aisles.map(line => line.entry.text())),
+    outline,
+    has_lost_heading,
+  }
+}
+
+fn Clues.is_row_or_message(self, entry: Entry) -> Bool {
+  is_message(entry) or @row_words.has(entry.words)
+}
+
+// Returns the lines of the save that the watcher didn't write.
 fn typed_lines(saved: Save, plan: Plan) -> List<SavedLine> {
-  (headings, row_words) = (plan.headings().union(plan.past_headings), plan.row_words())
+  clues = Clues(saved, plan)
+  (aisles_start, aisles_end) = clues.aisle_bounds(saved.entries)
 
-  // The aisles run from the shopping heading to Other, or to the end of its section. A copy may
-  // have lost that heading, but a family's first file has no aisles without it.
-  has_lost_heading =
-    not plan.lines.is_empty() and not saved.entries.any(entry => entry.is_shopping_heading())
-  in_aisles =
-    Set.of(plan.lines.filter(line => line.location is :aisle(_)).map(line => line.entry.text()))
-  var is_among_aisles = false, has_had_aisles = false, may_be_listed = has_lost_heading
-  var typed = List<SavedLine>(), location = Location.other
-  (list_start, _) = Outline(saved.entries).list_bounds()
+  // A list with no heading may start at the top, or at any of the watcher's lines. It can run as
+  // far as the next main heading.
+  var typed = List<SavedLine>(), location = Location.other, may_be_in_list = true
   for at, entry in saved.entries {
-    if at == list_start { is_among_aisles = true }
-    may_be_first = has_lost_heading and not has_had_aisles
-    if headings.has(entry.words)
-        and (is_among_aisles
-          or (may_be_first and is_aisle_over(saved.entries[at + 1..], in_aisles))) {
-      has_had_aisles = true
-      location = groceries.location_under(entry.words)
-      is_among_aisles = location is :aisle(_)
-      may_be_listed = has_lost_heading
-    } else if is_message(entry) or row_words.has(entry.words) {
-      may_be_listed = has_lost_heading
+    is_among_aisles = aisles_start <= at < aisles_end
+    if is_among_aisles and clues.aisle_headings.has(entry.words) {
+      (location, may_be_in_list) = (groceries.location_under(entry.words), true)
+    } else if clues.is_row_or_message(entry) {
+      may_be_in_list = true
     } else {
-      if entry.is_main_heading() {
-        (location, is_among_aisles, may_be_listed) = (Location.other, false, false)
-      }
-
-      typed.push(SavedLine {
-        entry,
-        id: none,
-        location,
-        may_be_listed: may_be_listed and (is_among_aisles or meals.meal_in(entry) is none),
-      })
+      if entry.is_main_heading() { (location, may_be_in_list) = (Location.other, false) }
+      may_be_listed = clues.has_lost_heading
+        and may_be_in_list
+        and (is_among_aisles or meals.meal_in(entry) is none)
+      typed.push(SavedLine { entry, id: none, location, may_be_listed })
     }
   }
 
@@ -99,11 +112,33 @@ fn typed_lines(saved: Save, plan: Plan) -> List<SavedLine> {
   typed
 }
 
+// The aisles run from the top of the list through Other's heading, or to the end of their section.
+fn Clues.aisle_bounds(self, entries: [Entry]) -> (Size, Size) {
+  start = if @has_lost_heading { @first_aisle(entries) } else { @outline.list_bounds().0 }
+  for at in start..entries.size {
+    entry = entries[at]
+    if entry.is_main_heading() and not @is_row_or_message(entry) { return (start, at) }
+    if @aisle_headings.has(entry.words) and groceries.location_under(entry.words) is not :aisle(_) {
+      return (start, at + 1)
+    }
+  }
+
+  (start, entries.size)
+}
+
+fn Clues.first_aisle(self, entries: [Entry]) -> Size {
+  for at, entry in entries {
+    if @aisle_headings.has(entry.words) and @is_aisle_over(entries[at + 1..]) { return at }
+  }
+
+  entries.size
+}
+
 // With no shopping heading above it, only the lines below can show that a heading is an aisle's.
-fn is_aisle_over(below: [Entry], in_aisles: Set<Text>) -> Bool {
+fn Clues.is_aisle_over(self, below: [Entry]) -> Bool {
   lines = below[..below.find_where(entry => entry.is_heading()) else below.size]
   lines.is_empty()
-    or lines.any(entry => entry.words.contains(" (for ") or in_aisles.has(entry.text()))
+    or lines.any(entry => entry.words.contains(" (for ") or @aisle_lines.has(entry.text()))
 }
 
 fn adoption_notices(plan: Plan, latest: Plan?, saved: Save) -> List<Text> {
