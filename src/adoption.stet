@@ -1,6 +1,7 @@
 // Takes in a save that has no known revision line.
 import ./aisles
 import ./clearing
+import ./cookbook { Cookbook }
 import ./entry { Entry }
 import ./groceries { Location }
 import ./lines { Edit, SavedLine }
@@ -10,7 +11,7 @@ import ./outline { Outline }
 import ./plan { Plan, follows_across_revisions, is_message }
 import ./portions { Mark }
 import ./save { Save }
-import ./shopping { Cookbook }
+import ./shopping
 
 pub const unknown_origin = "a save had no known revision line, so only its new lines were taken."
 

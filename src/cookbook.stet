@@ -1,10 +1,25 @@
-// Reads the recipes and groceries.txt, which are beside the plan.
+// Reads the recipes and groceries.txt, which are beside the plan, and says what's wrong with a
+// recipe's files.
 import io
+import printf
 import ./groceries { GroceryFile }
-import ./recipes
-import ./shopping { Cookbook, Reading }
+import ./meals { Dish }
+import ./recipes { Ingredient }
 
 pub const folder_name = "recipes"
+
+// What the recipes' folder holds, by the recipes' keys, and what groceries.txt does.
+pub data Cookbook {
+  readings: Map<Text, Reading> = Map(),  // of those on the menu
+  names: Map<Text, List<Text>> = Map(),  // of their files, of which the first is read
+  filed: Set<Text> = Set(),              // all that have a file
+  groceries: GroceryFile = :missing,
+}
+
+pub fn Cookbook.get(self, key: Str) -> read Reading? { @readings.get(key) }
+
+// What a recipe's file says, or why it can't be read.
+pub type Reading = ingredients(List<Ingredient>) | unreadable(Text)
 
 // Reads the recipes with these keys. One that has no file is left out. A failure is reported in the
 // plan, where the family will see it, and doesn't hold up anyone's save.
@@ -65,4 +80,33 @@ fn read_recipe(top: io.Folder, path: Str) -> Reading {
   }
 
   :ingredients(ingredients)
+}
+
+// Returns the messages about the menu's recipes. `listed` has those that the list has amounts for.
+pub fn Cookbook.problems(self, menu: Map<Text, List<Dish>>, listed: Set<Text>) -> List<Text> {
+  rivals = menu.filter_map((recipe, dishes) => rival_files(dishes[0].title, try @names.get(recipe)))
+  rivals + menu.filter_map(
+    (recipe, dishes) => problem_with(dishes[0].title, @get(recipe), listed.has(recipe))
+  )
+}
+
+fn rival_files(title: Str, names: [Text]) -> Text? {
+  if names.size < 2 { return none }
+  ignored = names[1..].map(name => " and {name} is ignored").join("")
+
+  // A line break in a name would come back as a handwritten line.
+  choice = printf.replace_control_chars("{names[0]} is used{ignored}")
+  "{title} has more than one file, so {choice}."
+}
+
+fn problem_with(title: Str, reading: Reading?, is_listed: Bool) -> Text? {
+  problem = match reading {
+    some(:ingredients(mentions)) if is_listed or mentions.is_empty() => return none
+    some(:ingredients(_)) => "{title} needs too much to add up"
+    some(:unreadable(reason)) => "can't use the recipe for {title} ({reason})"
+    none => "there's no recipe for {title}"
+  }
+
+  outcome = if is_listed { "its earlier one is used" } else { "nothing is listed for it" }
+  "{problem}, so {outcome}."
 }

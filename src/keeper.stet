@@ -2,7 +2,7 @@
 import io
 import ./adoption
 import ./clearing
-import ./cookbook
+import ./cookbook { Cookbook }
 import ./groceries
 import ./history { History }
 import ./plan { Plan }
@@ -10,7 +10,6 @@ import ./plan_file { PlanFile }
 import ./repair
 import ./revision { Revision }
 import ./save { Save }
-import ./shopping { Cookbook }
 
 pub type Keeper {
   top: read io.Folder,

@@ -1,14 +1,14 @@
 // A plan and its history in memory, for tests of what saves do to it.
 import ./adoption
+import ./cookbook { Cookbook, Reading }
 import ./entry { Entry }
 import ./groceries { GroceryFile }
 import ./lines { Line }
+import ./plan { Plan }
 import ./recipes
 import ./repair
 import ./revision { Revision }
 import ./save
-import ./shopping { Cookbook, Reading }
-import ./plan { Plan }
 
 fn filed(readings: Map<Text, Reading>, shop: GroceryFile) -> Cookbook {
   Cookbook { readings, filed: Set.of(readings.keys()), groceries: shop }

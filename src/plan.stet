@@ -1,5 +1,6 @@
 // One version of the plan, and the page that shows it.
 import bytes { Bytes }
+import ./cookbook { Cookbook }
 import ./entry { Entry }
 import ./groceries { Aisle, GroceryFile, Location, Shop }
 import ./lines { Line }
@@ -7,7 +8,8 @@ import ./meals { Dish }
 import ./near_misses
 import ./outline { Outline }
 import ./portions { Mark, Portion }
-import ./shopping { Cookbook, Need, Row, is_stocked, needs_of }
+import ./rows { Row, rows_for }
+import ./shopping { Need, is_stocked, needs_of }
 
 pub data Plan {
   lines: List<Line> = [],
@@ -443,7 +445,7 @@ pub fn Plan.rows(self) -> List<Row> {
   things = @shop.groceries().things
 
   // Only a thing's row needs the menu, for its exact total.
-  shopping.rows(@needs, things, if things.is_empty() { Map() } else { @menu() })
+  rows_for(@needs, things, if things.is_empty() { Map() } else { @menu() })
 }
 
 // A thing is named once, however many rows it has.

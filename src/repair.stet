@@ -3,6 +3,7 @@ import ./aisles { Handwritten }
 import ./clearing
 import ./compare
 import ./contested
+import ./cookbook { Cookbook }
 import ./deleted_heading
 import ./entry { Entry }
 import ./lines { Edit }
@@ -12,7 +13,7 @@ import ./portions { Mark, Status }
 import ./revision { Revision }
 import ./save { Save }
 import ./sections
-import ./shopping { Cookbook }
+import ./shopping
 
 // Applies a save that started from `base`.
 pub fn apply(
