@@ -15,6 +15,10 @@ table glyph_value(glyph: Str) -> Amount? {
   else => none
 }
 
+pub fn is_figure(char: Char) -> Bool { char is '0'..='9' | '¼'..='¾' | '⅐'..='⅞' }
+
+pub fn starts_with_number(word: Str) -> Bool { word.char_list().first().map(is_figure) == true }
+
 const digits = ascii_set("0123456789")
 
 // Returns none unless the ratio can be held exactly.

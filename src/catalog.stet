@@ -2,7 +2,8 @@
 import unicode
 import ./groceries { Location, Thing }
 import ./near_misses { words_in }
-import ./recipes { Ingredient, Unit }
+import ./recipes { Ingredient }
+import ./units { Unit }
 
 // A name of the thing at this position. A bare count of it stands for `factor` of `unit`.
 data Name { thing: Size, length: Size, unit: Unit, factor: Int }
@@ -24,7 +25,7 @@ pub fn Catalog.new(things: [Thing]) -> Catalog {
   catalog
 }
 
-fn unit_ending(name: Str) -> (Unit, Int)? { recipes.unit_named(try unicode.words(name).last()) }
+fn unit_ending(name: Str) -> (Unit, Int)? { units.unit_named(try unicode.words(name).last()) }
 
 fn Catalog.add(edit self, text: Str, thing: Size, counts: (Unit, Int)?) {
   (unit, factor) = counts else (Unit.count, 1)

@@ -1,6 +1,7 @@
 // Adds up one thing's amounts in units that convert, such as tsp, tbsp and cups.
 import ./amounts
-import ./recipes { Unit }
+import ./recipes
+import ./units { Unit }
 
 // A measure counts parts this small, so that any fraction of a batch is held exactly.
 pub const one = amounts.one * amounts.one

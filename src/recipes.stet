@@ -1,45 +1,14 @@
 // What a recipe's file says to buy.
-part second_amounts
-
 import unicode
-import ./amounts { Amount }
+import ./amounts { Amount, starts_with_number }
 import ./entry { Entry }
-
-// `unmeasured` is for "salt", or "2-3 carrots". Its amount is how many times that's needed.
-pub table Unit | singular: Str | plural: Str | spellings: Str {
-  unmeasured   | ""            | ""          | ""
-  count        | ""            | ""          | ""
-  gram         | "g"           | "g"         | "g gram grams"
-  milliliter   | "ml"          | "ml"        | "ml"
-  teaspoon     | "tsp"         | "tsp"       | "tsp teaspoon teaspoons"
-  tablespoon   | "tbsp"        | "tbsp"      | "tbsp tablespoon tablespoons"
-  ounce        | "oz"          | "oz"        | "oz ounce ounces"
-  pound        | "lb"          | "lb"        | "lb lbs pound pounds"
-  cup          | "cup"         | "cups"      | "cup cups"
-  can          | "can"         | "cans"      | "can cans"
-  tin          | "tin"         | "tins"      | "tin tins"
-  jar          | "jar"         | "jars"      | "jar jars"
-  clove        | "clove"       | "cloves"    | "clove cloves"
-  bunch        | "bunch"       | "bunches"   | "bunch bunches"
-}
+import ./second_amounts { has_second_amount }
+import ./units { Unit, unit_named }
 
 pub data Ingredient { name: Text, unit: Unit, amount: Amount }
 
 // Ingredients with the same key are the same thing to buy.
 pub data Product { name: Text, unit: Unit }
-
-const units_by_spelling: Map<Text, Unit> =
-  Map.of_pairs(Unit.all.flat_map(unit => unit.spellings.words().map(word => (copy word, unit))))
-
-// Returns the unit that a word names, and how many of that unit it stands for.
-pub fn unit_named(word: Str) -> (Unit, Int)? {
-  spelling = word.trim_suffix(".").lower_ascii()
-  match spelling {
-    "kg" | "kilo" | "kilos" | "kilogram" | "kilograms" => (:gram, 1000)
-    "l" | "liter" | "liters" | "litre" | "litres" => (:milliliter, 1000)
-    else => (try units_by_spelling.get(spelling), 1)
-  }
-}
 
 // Reads "500 g beef" or "500g beef", where the amount is the first `end` bytes.
 fn measured(text: Str, end: Size) -> Ingredient? {
@@ -67,10 +36,6 @@ fn continues_amount(rest: Str) -> Bool {
   }
 }
 
-fn is_figure(char: Char) -> Bool { char is '0'..='9' | '¼'..='¾' | '⅐'..='⅞' }
-
-fn starts_with_number(word: Str) -> Bool { word.char_list().first().map(is_figure) == true }
-
 // A line with no amount that can be added up is listed in its own words.
 pub fn Ingredient.new(line: Str) -> Ingredient {
   words = line.words().list()
@@ -80,9 +45,8 @@ pub fn Ingredient.new(line: Str) -> Ingredient {
   first_letter = text.bytes.find_where(byte => byte.is_letter()) else text.size
   ends = [first_letter, words.first_items(2).join(" ").size, text.find_or_end(' ')]
   for end in ends {
-    if measured(text, end) is some(ingredient) and not ingredient.has_second_amount() {
-      return ingredient
-    }
+    ingredient = measured(text, end) else continue
+    if not has_second_amount(ingredient.unit, ingredient.name) { return ingredient }
   }
 
   Ingredient { name: text, unit: :unmeasured, amount: amounts.one }
@@ -123,10 +87,6 @@ pub fn describe(name: Str, unit: Unit, total: i128) -> Text {
     }
     else => "{amounts.as_fraction(total)} {unit.word(total > amounts.one)} {name}"
   }
-}
-
-pub fn Unit.word(self, is_plural: Bool) -> Text {
-  if is_plural { @plural } else { @singular }
 }
 
 // Recipes are pasted from anywhere, so they have more kinds of bullet than the plan does.
