@@ -14,12 +14,14 @@ fn filed(readings: Map<Text, Reading>, shop: GroceryFile) -> Cookbook {
   Cookbook { readings, filed: Set.of(readings.keys()), groceries: shop }
 }
 
+pub const recipe_texts: List<(Text, Text)> = [
+  ("chili", "- 500 g beef\n- 2 onions"),
+  ("pie", "- 300 g beef"),
+  ("soup", "- 3 leeks\n- 4 onions"),
+]
+
 fn first_recipes() -> Map<Text, Reading> {
-  Map.of_pairs([
-    ("chili", :ingredients(recipes.parse("- 500 g beef\n- 2 onions"))),
-    ("pie", :ingredients(recipes.parse("- 300 g beef"))),
-    ("soup", :ingredients(recipes.parse("- 3 leeks\n- 4 onions"))),
-  ])
+  Map.of(recipe_texts, ((key, text)) => (key, Reading.ingredients(recipes.parse(text))))
 }
 
 // Splits a text at each "|", and gives the lines their positions as ids.

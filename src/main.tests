@@ -7,19 +7,57 @@ import server/scenarios {
   set_disk_fault, start_command, wait, write_file,
 }
 import ./family { Event, Family }
+import ./kitchen
 
 const plan = "home/plan.txt"
 const history = "home/.plan.txt.history"
 const command = "home --once"
 
-fn at_home(scene: fn()) {
-  files: [(Str, [u8])] = [
-    (plan, "Mon: Pie\n\n## Shopping\n- [ ] soap\n"),
-    ("home/recipes/pie.txt", "- 300 g beef\n"),
-    ("home/recipes/soup.txt", "- 3 leeks\n"),
+const nachos = "- 1 lb ground beef\n- 1 onion, diced\n- 1 tsp salt\n- 1 can beans, drained"
+const tacos = "- 12 oz beef\n- 2 Medium Onions, finely chopped\n- 1 red onion\n- salt, to taste"
+
+const dip = """
+  - 1/2 cup sour cream
+  - 2 tbsp sour cream, to serve
+  - 1 1/2 tsp sour cream
+  - 50 g sour cream
+  - 3 cloves garlic, minced
+  - 4 garlic cloves
+  - 2-3 carrots, peeled
+  - 2 boneless, skinless thighs
+  - 1 tsp cumin
+  - 1 tbsp cumin
+  - 1-2 tsp salt
+  """
+
+// Runs a scene in a folder that has these recipes and this plan, in which "|" is a line break.
+fn before_first_run(text: Str, groceries: Str? = none, scene: fn()) {
+  lines = text.replace("|", "\n")
+  var files: List<(Str, [u8])> = [
+    (plan, lines),
+    ("home/recipes/burgers.txt", "- 300 g beef\n"),
+    ("home/recipes/chili.txt", "- 1 lb beef\n- 2 onions"),
+    ("home/recipes/dip.txt", dip),
+    ("home/recipes/leek-soup.txt", "- 3 leeks\n"),
+    ("home/recipes/nachos.txt", nachos),
+    ("home/recipes/pie.txt", "- 3 apples"),
+    ("home/recipes/soup.txt", "- 2 leeks"),
+    ("home/recipes/stew.txt", "- 500 g beef\n- 2 onions\n"),
+    ("home/recipes/tacos.txt", tacos),
   ]
+  if groceries is some(listed) { files.push((groceries_file, listed.bytes)) }
   scenarios.run(main, autostart: false, files: files, scene)
 }
+
+// Does the same, once the plan has had its first list.
+fn after_first_run(text: Str, groceries: Str? = none, scene: fn()) {
+  before_first_run(text, groceries, () => {
+    settle_for_good()
+    scene()
+  })
+}
+
+const burgers_and_soap = "Mon: Burgers||## Shopping|- [ ] soap|"
 
 fn opened() -> Text { read_file(plan) else panic("the plan is there") }
 
@@ -36,21 +74,21 @@ fn settle() -> Text {
 }
 
 test "the first run adds the list and a revision line, and the second does nothing" with scenarios {
-  at_home(() => {
+  before_first_run(burgers_and_soap, () => {
     first = settle()
-    expect list() == "- [ ] 300 g beef (for Pie)|- [ ] soap" and first.contains("\nRevision 1-")
+    expect list() == "- [ ] 300 g beef (for Burgers)|- [ ] soap" and first.contains("\nRevision 1-")
     expect run_command(command) == CommandResult {} and opened() == first
   })
 }
 
 test "a save from an old copy is merged by a later run" with scenarios {
-  at_home(() => {
+  before_first_run(burgers_and_soap, () => {
     morning = settle()
-    write_file(plan, morning.replace("Mon: Pie", "Mon: Soup") + "- [ ] milk\n")
+    write_file(plan, morning.replace("Mon: Burgers", "Mon: Soup") + "- [ ] milk\n")
     _ = settle()
     write_file(plan, morning.replace("[ ] soap", "[x] soap"))
     expect run_command(command).stderr == "revision 3: merged a save from revision 1\n"
-    expect list() == "- [ ] 3 leeks (for Soup)|- [x] soap|- [ ] milk"
+    expect list() == "- [ ] 2 leeks (for Soup)|- [x] soap|- [ ] milk"
 
     latest = opened()
     write_file(plan, morning)
@@ -59,27 +97,27 @@ test "a save from an old copy is merged by a later run" with scenarios {
 }
 
 test "a changed recipe changes the list" with scenarios {
-  at_home(() => {
+  before_first_run(burgers_and_soap, () => {
     write_file(plan, settle().replace("[ ] 300", "[x] 300"))
-    write_file("home/recipes/pie.txt", "- 400 g beef\n")
+    write_file("home/recipes/burgers.txt", "- 400 g beef\n")
     _ = settle()
-    expect list() == "- [x] 300 g beef (for Pie)|- [ ] 100 g beef (for Pie)|- [ ] soap"
+    expect list() == "- [x] 300 g beef (for Burgers)|- [ ] 100 g beef (for Burgers)|- [ ] soap"
   })
 }
 
 test "a save that isn't text is set aside, and the plan comes back" with scenarios {
-  at_home(() => {
+  before_first_run(burgers_and_soap, () => {
     _ = settle()
     write_file(plan, [0xff, 0xfe, 'a', 0])
     _ = settle()
-    [notice, "- [ ] 300 g beef (for Pie)", "- [ ] soap"] =
+    [notice, "- [ ] 300 g beef (for Burgers)", "- [ ] soap"] =
       list().split('|').map(line => line) else panic("{list()}")
     expect read_file_bytes("home/{notice.split_text(" as ")[1]}") == [0xff, 0xfe, 'a', 0]
   })
 }
 
 test "what can't be done is refused, and the file is left alone" with scenarios {
-  at_home(() => {
+  before_first_run(burgers_and_soap, () => {
     expect run_command("{command} --plan typo").stderr
       == "mealwatch: \"home/typo\": no such file or folder\n"
     expect run_command("{command} --plan ../plan.txt").exit_code == 2
@@ -92,7 +130,7 @@ test "what can't be done is refused, and the file is left alone" with scenarios 
 }
 
 test "a message stays when an untouched copy that shows it is saved" with scenarios {
-  at_home(() => {
+  before_first_run(burgers_and_soap, () => {
     morning = settle()
     write_file(plan, "milk\n")
     with_message = settle()
@@ -104,12 +142,13 @@ test "a message stays when an untouched copy that shows it is saved" with scenar
 }
 
 test "a save from a revision whose file was deleted can only add" with scenarios {
-  at_home(() => {
+  before_first_run(burgers_and_soap, () => {
     morning = save_over_milk()
     remove_file("{history}/1")
     write_file(plan, morning.replace("soap", "eggs"))
     _ = settle()
-    expect list().ends_with("taken.|- [ ] 300 g beef (for Pie)|- [ ] eggs|- [ ] soap|- [ ] milk")
+    expect list()
+      .ends_with("taken.|- [ ] 300 g beef (for Burgers)|- [ ] eggs|- [ ] soap|- [ ] milk")
   })
 }
 
@@ -123,16 +162,16 @@ fn save_over_milk() -> Text {
 }
 
 test "whatever fails while a save is merged, the next run finishes it" with scenarios {
-  at_home(() => {
+  before_first_run(burgers_and_soap, () => {
     _ = save_over_milk()
     _ = simulate(() => run_command(command))
     _ = settle()
-    expect list() == "- [ ] 300 g beef (for Pie)|- [ ] soap|- [ ] eggs|- [ ] milk"
+    expect list() == "- [ ] 300 g beef (for Burgers)|- [ ] soap|- [ ] eggs|- [ ] milk"
   })
 }
 
 test "a save at any moment of a run is never written over" with scenarios {
-  at_home(() => {
+  before_first_run(burgers_and_soap, () => {
     morning = save_over_milk()
     operation = each(1..=200)
     (_, saved) = sim.pause_at_file_operation(
@@ -145,7 +184,7 @@ test "a save at any moment of a run is never written over" with scenarios {
     if operation == 200 { expect saved is none }  // So no operation was left out.
     _ = settle()
     jam = if saved is none { "" } else { "- [ ] jam|" }
-    expect list() == "- [ ] 300 g beef (for Pie)|- [ ] soap|- [ ] eggs|{jam}- [ ] milk"
+    expect list() == "- [ ] 300 g beef (for Burgers)|- [ ] soap|- [ ] eggs|{jam}- [ ] milk"
   })
 }
 
@@ -161,12 +200,12 @@ fn save(text: Str) {
 }
 
 test "the watcher makes one revision for each save, and none for its own writes" with scenarios {
-  at_home(() => {
+  before_first_run(burgers_and_soap, () => {
     watcher = start_watching()
     morning = opened()
     save(morning + "- [ ] milk\n")
-    save(morning.replace("Mon: Pie", "Mon: Pie x2"))
-    expect list() == "- [ ] 600 g beef (for Pie)|- [ ] soap|- [ ] milk"
+    save(morning.replace("Mon: Burgers", "Mon: Burgers x2"))
+    expect list() == "- [ ] 600 g beef (for Burgers)|- [ ] soap|- [ ] milk"
 
     wait(5s)  // The displaced files are cleared away at the next look.
     wait(1m)
@@ -180,9 +219,9 @@ test "the watcher makes one revision for each save, and none for its own writes"
 fn disk_changes() -> Int { main_host().edit_disk(disk => disk.changes_tried) }
 
 test "the watcher follows a recipe that's added or changed" with scenarios {
-  at_home(() => {
+  before_first_run(burgers_and_soap, () => {
     _ = start_watching()
-    save(opened().replace("Pie\n", "Toast\n"))
+    save(opened().replace("Burgers\n", "Toast\n"))
     expect list().starts_with("> Watcher: there's no recipe for Toast")
     for slices in [4, 6] {
       write_file("home/recipes/toast.md", "- {slices} slices of bread")
@@ -193,7 +232,7 @@ test "the watcher follows a recipe that's added or changed" with scenarios {
 }
 
 test "the watcher waits out a full disk, and says so once" with scenarios {
-  at_home(() => {
+  before_first_run(burgers_and_soap, () => {
     watcher = start_watching()
     write_file(plan, opened() + "- [ ] milk\n")
     set_disk_fault(:full)
@@ -201,12 +240,12 @@ test "the watcher waits out a full disk, and says so once" with scenarios {
     expect watcher.stderr().count("waiting to try again") == 1
     set_disk_fault(:ok)
     wait(10s)
-    expect list() == "- [ ] 300 g beef (for Pie)|- [ ] soap|- [ ] milk"
+    expect list() == "- [ ] 300 g beef (for Burgers)|- [ ] soap|- [ ] milk"
   })
 }
 
 test "a second watcher refuses to start" with scenarios {
-  at_home(() => {
+  before_first_run(burgers_and_soap, () => {
     _ = start_watching()
     expect run_command(each("home", command))
       == CommandResult { exit_code: 1, stderr: "mealwatch: another mealwatch is using home\n" }
@@ -214,7 +253,7 @@ test "a second watcher refuses to start" with scenarios {
 }
 
 test "three people who save from one copy, in any order, all get their items in" with scenarios {
-  at_home(() => {
+  before_first_run(burgers_and_soap, () => {
     _ = start_watching()
     morning = opened()
     items = ["milk", "eggs", "jam"]
@@ -229,7 +268,7 @@ test "three people who save from one copy, in any order, all get their items in"
 
     wait(1m)
     expect list().split('|').list().sorted()
-      == ["- [ ] 300 g beef (for Pie)", "- [ ] soap", "eggs", "jam", "milk"]
+      == ["- [ ] 300 g beef (for Burgers)", "- [ ] soap", "eggs", "jam", "milk"]
   })
 }
 
@@ -247,13 +286,9 @@ fn rewrites_within(time: Duration, change: fn()) -> Int {
 }
 
 fn check_watcher_follows(events: [Event]) {
-  files: [(Str, [u8])] = [
-    (plan, family.first_plan),
-    ("home/recipes/chili.txt", "- 500 g beef\n- 2 onions"),
-    ("home/recipes/pie.txt", "- 300 g beef"),
-    ("home/recipes/soup.txt", "- 3 leeks\n- 4 onions"),
-  ]
-  scenarios.run(main, autostart: false, files: files, () => {
+  before_first_run(family.first_plan, () => {
+    // The family's model has the Kitchen's recipes, so these replace the usual ones.
+    for (key, text) in kitchen.recipe_texts { write_file("home/recipes/{key}.txt", text) }
     var household = Family()
     watcher = start_watching()
     for event in events {
@@ -287,24 +322,15 @@ test "whatever the family does, the watcher writes once and comes to rest" (even
   check_watcher_follows(events)
 }
 
-// Runs a scene once this plan has had its first list.
-fn with_plan(text: Str, scene: fn()) {
-  files: [(Str, [u8])] = [
-    (plan, text),
-    ("home/recipes/pie.txt", "- 500 g beef\n- 2 onions\n"),
-    ("home/recipes/leek-soup.txt", "- 3 leeks\n"),
-  ]
-  scenarios.run(main, autostart: false, files: files, () => {
-    _ = settle()
-    scene()
-  })
-}
-
-// Writes a file, and settles the plan. A second run has to find nothing to do.
-fn put(path: Str, text: Str) {
-  write_file(path, text)
+// Settles the plan. A second run has to find nothing to do.
+fn settle_for_good() {
   _ = settle()
   expect rewrites_within(1ms, () => { expect run_command(command) == CommandResult {} }) == 0
+}
+
+fn put(path: Str, text: Str) {
+  write_file(path, text)
+  settle_for_good()
 }
 
 // Reloads the plan, replaces some of its text and saves it.
@@ -313,51 +339,51 @@ fn retype(before: Str, after: Str) {
   put(plan, opened().replace(before, after))
 }
 
-const open_pie = "- [ ] 500 g beef (for Pie)|- [ ] 2 onions (for Pie)"
-const checked_pie = "- [x] 500 g beef (for Pie)|- [x] 2 onions (for Pie)"
+const open_stew = "- [ ] 500 g beef (for Stew)|- [ ] 2 onions (for Stew)"
+const checked_stew = "- [x] 500 g beef (for Stew)|- [x] 2 onions (for Stew)"
 
-fn moved_to(day: Str) -> Text {
-  "> Watcher: Pie moved to {day}, so its items stay checked. Uncheck them if it's a new meal."
+fn moved_to(dish: Str, day: Str) -> Text {
+  "> Watcher: {dish} moved to {day}, so its items stay checked. Uncheck them if it's a new meal."
 }
 
 test "next week's dinner isn't bought or left off with this week's" with scenarios {
   (first, second) = each(("2027-01-04", "2027-01-11"), ("Mon 2026-12-28", "Mon 2027-01-04"))
-  with_plan("{first}: Pie", () => {
-    retype("[ ] 500 g beef (for Pie)\n- [ ] 2 onions (for Pie)", "[x] 500 g beef (for Pie)")
+  after_first_run("{first}: Stew", () => {
+    retype("[ ] 500 g beef (for Stew)\n- [ ] 2 onions (for Stew)", "[x] 500 g beef (for Stew)")
     retype(first, second)
-    expect list() == open_pie
+    expect list() == open_stew
   })
 }
 
 test "a dinner that moves six days stays checked, and says so until the next save" with scenarios {
-  with_plan("2027-01-04: Pie", () => {
+  after_first_run("2027-01-04: Stew", () => {
     retype("[ ]", "[x]")
     retype("2027-01-04", "2027-01-10")
-    expect list() == "{moved_to("2027-01-10")}|{checked_pie}"
+    expect list() == "{moved_to("Stew", "2027-01-10")}|{checked_stew}"
     put(plan, opened() + "- [ ] milk\n")
-    expect list() == "{checked_pie}|- [ ] milk"
+    expect list() == "{checked_stew}|- [ ] milk"
   })
 }
 
 test "only a check that passes to another day gets a message" with scenarios {
   is_checked = each(true, false)
-  with_plan("Mon: Pie", () => {
+  after_first_run("Mon: Stew", () => {
     if is_checked { retype("[ ] 500", "[x] 500") }
     rows = list()
-    retype("Mon: Pie", "Mon: Pie (with peas)")
+    retype("Mon: Stew", "Mon: Stew (with peas)")
     expect list() == rows
     retype("Mon", "Thu")
-    expect list() == if is_checked { "{moved_to("Thu")}|{rows}" } else { rows }
+    expect list() == if is_checked { "{moved_to("Stew", "Thu")}|{rows}" } else { rows }
   })
 }
 
 test "rolling two weeks on by one leaves the new week's dinner to buy" with scenarios {
-  with_plan("2027-01-04: Pie\n2027-01-11: Pie", () => {
+  after_first_run("2027-01-04: Stew\n2027-01-11: Stew", () => {
     retype("[ ]", "[x]")
-    retype("2027-01-04: Pie\n2027-01-11: Pie", "2027-01-11: Pie\n2027-01-18: Pie")
+    retype("2027-01-04: Stew\n2027-01-11: Stew", "2027-01-11: Stew\n2027-01-18: Stew")
     expect list()
-      == "- [x] 500 g beef (for Pie)|- [ ] 500 g beef (for Pie)"
-        + "|- [x] 2 onions (for Pie)|- [ ] 2 onions (for Pie)"
+      == "- [x] 500 g beef (for Stew)|- [ ] 500 g beef (for Stew)"
+        + "|- [x] 2 onions (for Stew)|- [ ] 2 onions (for Stew)"
   })
 }
 
@@ -369,18 +395,16 @@ test "a line that names a day and a recipe is a meal, or has a message until it 
   misses: List<Text> = ["Mon - Pie", "**Tue:** Leek soup", "## Thu: Pie", "Fri/Sat: Pie"]
   others = "Monday is bin day\nSunday piece of cake\n- [ ] Sat buy a pie dish"
   text = "Weds: Pie\n{misses.join("\n")}\n{others}\n"
-  with_plan(text, () => {
-    expect list() == misses.map(line => not_a_meal(line)).join("") + open_pie
+  after_first_run(text, () => {
+    expect list() == misses.map(line => not_a_meal(line)).join("") + "- [ ] 3 apples (for Pie)"
     expect opened().starts_with(text)
     retype("\nMon - Pie", "\nMon: Pie")
-    expect list()
-      == misses[1..].map(line => not_a_meal(line)).join("")
-        + "- [ ] 1 kg beef (for Pie)|- [ ] 4 onions (for Pie)"
+    expect list() == misses[1..].map(line => not_a_meal(line)).join("") + "- [ ] 6 apples (for Pie)"
   })
 }
 
 test "that message lasts just as long as the recipe has a file, usable or not" with scenarios {
-  with_plan("Mon - Toast\nMon - Toast", () => {
+  after_first_run("Mon - Toast\nMon - Toast", () => {
     put("home/recipes/toast/photo", "")
     expect not opened().contains("Watcher")
     put("home/recipes/toast.md", each("- bread", "ask Ann"))
@@ -393,16 +417,16 @@ test "that message lasts just as long as the recipe has a file, usable or not" w
 }
 
 test "a second file for a recipe on the menu gets a message" with scenarios {
-  with_plan("Mon: Pie", () => {
-    put("home/recipes/pie.md", "- 1 kg lamb")
+  after_first_run("Mon: Stew", () => {
+    put("home/recipes/stew.md", "- 1 kg lamb")
     expect list()
-      == "> Watcher: Pie has more than one file, so pie.md is used and pie.txt is ignored."
-        + "|- [ ] 1 kg lamb (for Pie)"
-    remove_file("home/recipes/pie.md")
+      == "> Watcher: Stew has more than one file, so stew.md is used and stew.txt is ignored."
+        + "|- [ ] 1 kg lamb (for Stew)"
+    remove_file("home/recipes/stew.md")
     _ = settle()
-    expect list() == open_pie
-    put("home/recipes/pie.md", "- 1 kg lamb")
-    retype("Mon: Pie", "Mon: Leek soup")
+    expect list() == open_stew
+    put("home/recipes/stew.md", "- 1 kg lamb")
+    retype("Mon: Stew", "Mon: Leek soup")
     expect list() == "- [ ] 3 leeks (for Leek soup)"
   })
 }
@@ -413,7 +437,7 @@ test "each of a recipe's files is either on the list or said to be ignored" with
     if each(true, false) { names.push(name) }
   }
 
-  with_plan("Mon: Leek pie", () => {
+  after_first_run("Mon: Leek pie", () => {
     for name in names { write_file("home/recipes/{name}", "- what {name} says") }
     put("home/recipes/leek-pie.md~", "- a backup")
     if names.is_empty() { return }
@@ -427,7 +451,7 @@ test "each of a recipe's files is either on the list or said to be ignored" with
 }
 
 test "a line break in a file's name can't add a line to the plan" with scenarios {
-  with_plan("Mon: Pie", () => {
+  after_first_run("Mon: Pie", () => {
     put("home/recipes/pie\n.txt", "")
     expect list()
       == "> Watcher: Pie has more than one file, so pie\u{fffd}.txt is used and pie.txt is ignored."
@@ -436,15 +460,15 @@ test "a line break in a file's name can't add a line to the plan" with scenarios
 
 test "an old copy doesn't clear a message that has gone and come again" with scenarios {
   message = "> Watcher: a save had no known revision line, so only its new lines were taken."
-  with_plan("Mon: Pie", () => {
-    put(plan, "Mon: Pie\n- [ ] milk\n")
+  after_first_run("Mon: Stew", () => {
+    put(plan, "Mon: Stew\n- [ ] milk\n")
     old_copy = opened()
     put(plan, old_copy + "- [ ] eggs\n")
     expect old_copy.contains(message) and not opened().contains(message)
     put(plan, "Tue: Leek soup\n")
     expect opened().contains(message)
     put(plan, old_copy + "- [ ] jam\n")
-    for line in ["Mon: Pie", "Tue: Leek soup", "- [ ] milk", "- [ ] eggs", "- [ ] jam", message] {
+    for line in ["Mon: Stew", "Tue: Leek soup", "- [ ] milk", "- [ ] eggs", "- [ ] jam", message] {
       expect opened().lines().has(line)
     }
 
@@ -458,7 +482,7 @@ table Mishap    | words: Str {
   no_revision   | "no known revision line"
   nothing_new   | "no known revision line"
   not_text      | "wasn't UTF-8"
-  moved         | "Pie moved to Thu"
+  moved         | "Stew moved to Thu"
   planned_twice | "Sun was planned twice"
 }
 
@@ -468,8 +492,8 @@ fn Mishap.happen(self, serial: Int) {
     :nothing_new => put(plan, "## Shopping\n")
     :not_text => put(plan, "\0")
     :moved => {
-      retype("Thu: Pie", "Fri: Pie")
-      retype("Fri: Pie", "Thu: Pie")
+      retype("Thu: Stew", "Fri: Stew")
+      retype("Fri: Stew", "Thu: Stew")
     }
     :planned_twice => {
       both = opened()
@@ -483,7 +507,7 @@ type Step = mishap(Mishap) | change_copy(u8) | save_untouched(u8)
 type Steps = List<Step> where it.size <= 6
 
 fn check_messages(steps: [Step]) {
-  with_plan("Thu: Pie", () => {
+  after_first_run("Thu: Stew", () => {
     retype("[ ]", "[x]")
     var copies: List<Text> = [opened()]
     var first_copies = Map<Text, Int>()  // for each message, the first copy made after its save
@@ -548,9 +572,11 @@ const old_text = """
   """
 
 test "a history from before meals had dates follows the same rules" with scenarios {
-  at_home(() => {
+  before_first_run(burgers_and_soap, () => {
     stored = codec.from_base64(old_revision.replace("\n", "")) else panic("it's base 64")
     write_file("{history}/3", stored)
+
+    // This is the recipe that the revision was made with.
     write_file("home/recipes/pie.txt", "- 500 g beef\n- 2 onions\n")
     if each(true, false) {
       put(plan, "{old_text}\n")
@@ -558,53 +584,54 @@ test "a history from before meals had dates follows the same rules" with scenari
     }
 
     put(plan, old_text.replace("01-04", "01-11"))
-    expect list() == open_pie
+    expect list() == "- [ ] 500 g beef (for Pie)|- [ ] 2 onions (for Pie)"
   })
 }
 
 const groceries_file = "home/groceries.txt"
 
 test "the watcher follows a groceries.txt that's added, changed or removed" with scenarios {
-  at_home(() => {
+  before_first_run(burgers_and_soap, () => {
     _ = start_watching()
     for name in ["mince", "steak"] {
       expect rewrites_within(900ms, () => write_file(groceries_file, "- {name} = beef")) == 1
-      expect list() == "- [ ] 300 g {name} (for Pie)|- [ ] soap"
+      expect list() == "- [ ] 300 g {name} (for Burgers)|- [ ] soap"
       expect read_file(groceries_file) == "- {name} = beef"
     }
 
     expect rewrites_within(900ms, () => remove_file(groceries_file)) == 1
-    expect list() == "- [ ] 300 g beef (for Pie)|- [ ] soap"
+    expect list() == "- [ ] 300 g beef (for Burgers)|- [ ] soap"
   })
 }
 
 const unusable = "> Watcher: groceries.txt can't be used (it isn't UTF-8 text), so"
 
 test "an unusable groceries.txt gives way to the last usable one, if any" with scenarios {
-  at_home(() => {
+  before_first_run(burgers_and_soap, () => {
     put(groceries_file, "\0")
-    expect list() == "{unusable} it's ignored.|- [ ] 300 g beef (for Pie)|- [ ] soap"
+    expect list() == "{unusable} it's ignored.|- [ ] 300 g beef (for Burgers)|- [ ] soap"
     put(groceries_file, "- mince = beef")
     if each(true, false) { remove_file(groceries_file) }
     _ = settle()
     put(groceries_file, "\0")
     expect list()
-      == "{unusable} the last usable one applies.|- [ ] 300 g mince (for Pie)|- [ ] soap"
+      == "{unusable} the last usable one applies.|- [ ] 300 g mince (for Burgers)|- [ ] soap"
   })
 }
 
 test "a plan that's called groceries.txt isn't read as its own groceries" with scenarios {
-  at_home(() => {
-    write_file(groceries_file, "Mon: Pie\n## Shopping\n- mince = beef\n")
+  before_first_run(burgers_and_soap, () => {
+    write_file(groceries_file, "Mon: Burgers\n## Shopping\n- mince = beef\n")
     expect run_command("{command} --plan groceries.txt").exit_code == 0
-    expect read_file(groceries_file)?.contains("## Shopping\n- [ ] 300 g beef (for Pie)\n") == true
+    expect read_file(groceries_file)?.contains("## Shopping\n- [ ] 300 g beef (for Burgers)\n")
+      == true
   })
 }
 
 test "a thing that's left off in two units is named once" with scenarios {
-  with_plan("Mon: Pie", () => {
+  after_first_run("Mon: Stew", () => {
     put(groceries_file, "- filling = beef = onions")
-    retype("- [ ] 2 filling (for Pie)\n- [ ] 500 g filling (for Pie)\n", "")
+    retype("- [ ] 2 filling (for Stew)\n- [ ] 500 g filling (for Stew)\n", "")
     expect list() == left_off("filling")
   })
 }
@@ -616,8 +643,8 @@ fn left_off(names: Str) -> Text {
 const beef_at_home = "> Watcher: should be at home: beef."
 
 test "things at home get one message, which changes nothing if it's deleted" with scenarios {
-  with_plan("Mon: Pie", () => {
-    retype("[ ] 500 g beef (for Pie)\n- [ ] 2 onions (for Pie)", "[x] 500 g beef (for Pie)")
+  after_first_run("Mon: Stew", () => {
+    retype("[ ] 500 g beef (for Stew)\n- [ ] 2 onions (for Stew)", "[x] 500 g beef (for Stew)")
     before = list()
     put(groceries_file, "# At home\n- Onions\n- leeks\n- beef")
     retype("{list()}\n", "")
@@ -629,16 +656,16 @@ test "things at home get one message, which changes nothing if it's deleted" wit
 
 test "a new week clears a check that's hidden at home, unless it's from an old copy"
     with scenarios {
-  with_plan("Mon: Pie", () => {
+  after_first_run("Mon: Stew", () => {
     retype("[ ]", "[x]")
     put(groceries_file, "# At home\n- beef")
-    expect list() == "{beef_at_home}|- [x] 2 onions (for Pie)"
+    expect list() == "{beef_at_home}|- [x] 2 onions (for Stew)"
     new_week = without_section(opened())
     is_old = each(true, false)
     if is_old { put(groceries_file, "") }
     put(plan, new_week)
     put(groceries_file, "")
-    expect list() == if is_old { open_pie.replace("[ ] 500", "[x] 500") } else { open_pie }
+    expect list() == if is_old { open_stew.replace("[ ] 500", "[x] 500") } else { open_stew }
   })
 }
 
@@ -659,58 +686,27 @@ const shop = """
   - salt
   """
 
-const dip = """
-  - 1/2 cup sour cream
-  - 2 tbsp sour cream, to serve
-  - 1 1/2 tsp sour cream
-  - 50 g sour cream
-  - 3 cloves garlic, minced
-  - 4 garlic cloves
-  - 2-3 carrots, peeled
-  - 2 boneless, skinless thighs
-  - 1 tsp cumin
-  - 1 tbsp cumin
-  - 1-2 tsp salt
-  """
-
-const chili = "- 1 lb ground beef\n- 1 onion, diced\n- 1 tsp salt\n- 1 can beans, drained"
-const tacos = "- 12 oz beef\n- 2 Medium Onions, finely chopped\n- 1 red onion\n- salt, to taste"
-
-fn at_the_shop(text: Str, scene: fn(), has_groceries: Bool = true) {
-  files: [(Str, [u8])] = [
-    (plan, text),
-    ("home/recipes/chili.txt", chili),
-    ("home/recipes/tacos.txt", tacos),
-    ("home/recipes/dip.txt", dip),
-  ]
-  scenarios.run(main, autostart: false, files: files, () => {
-    if has_groceries { write_file(groceries_file, shop) }
-    _ = settle()
-    scene()
-  })
-}
-
-const both_meals = "Mon: Chili\nTue: Tacos"
+const both_meals = "Mon: Nachos\nTue: Tacos"
 const salt_at_home = "> Watcher: should be at home: salt."
-const all_produce = "### Produce|- [ ] 3 onions (for Chili, Tacos)"
-const all_meat = "### Meat|- [ ] 1 lb 12 oz beef (for Chili, Tacos)"
-const chili_other = "### Other|- [ ] 1 can beans, drained (for Chili)"
-const all_other = "{chili_other}|- [ ] 1 red onion (for Tacos)"
+const all_produce = "### Produce|- [ ] 3 onions (for Nachos, Tacos)"
+const all_meat = "### Meat|- [ ] 1 lb 12 oz beef (for Nachos, Tacos)"
+const nachos_other = "### Other|- [ ] 1 can beans, drained (for Nachos)"
+const all_other = "{nachos_other}|- [ ] 1 red onion (for Tacos)"
 const whole_list = "{salt_at_home}|{all_produce}|{all_meat}|{all_other}"
 
 test "each thing has one row under its aisle, and a check stays with its meal" with scenarios {
-  at_the_shop(both_meals, () => {
+  after_first_run(both_meals, groceries: shop, () => {
     expect list() == whole_list
     retype("[ ] 1 lb", "[x] 1 lb")
     retype("Tue: Tacos\n", "")
     expect list()
-      == "{salt_at_home}|### Produce|- [ ] 1 onion (for Chili)"
-        + "|### Meat|- [x] 1 lb beef (for Chili)|{chili_other}"
+      == "{salt_at_home}|### Produce|- [ ] 1 onion (for Nachos)"
+        + "|### Meat|- [x] 1 lb beef (for Nachos)|{nachos_other}"
   })
 }
 
 test "a thing's units add up if they convert, and other lines keep their words" with scenarios {
-  at_the_shop("Mon: Dip", () => {
+  after_first_run("Mon: Dip", groceries: shop, () => {
     expect list()
       == "### Produce|- [ ] 2-3 carrots, peeled (for Dip)|- [ ] 7 cloves garlic (for Dip)"
         + "|### Dairy|- [ ] 50 g sour cream (for Dip)|- [ ] 10 tbsp 1 1/2 tsp sour cream (for Dip)"
@@ -724,22 +720,22 @@ test "a thing's units add up if they convert, and other lines keep their words" 
 }
 
 test "a copy from before groceries.txt acts on just the amounts of its own rows" with scenarios {
-  at_the_shop(both_meals, () => {
+  after_first_run(both_meals, () => {
     saved =
       opened().replace("[ ] 1 onion,", "[x] 1 onion,").replace("- [ ] 12 oz beef (for Tacos)\n", "")
     put(groceries_file, shop)
     put(plan, saved)
     expect list()
       == "{salt_at_home}|{left_off("beef")}"
-        + "|### Produce|- [x] 1 onion (for Chili)|- [ ] 2 onions (for Tacos)"
-        + "|### Meat|- [ ] 1 lb beef (for Chili)|{all_other}"
+        + "|### Produce|- [x] 1 onion (for Nachos)|- [ ] 2 onions (for Tacos)"
+        + "|### Meat|- [ ] 1 lb beef (for Nachos)|{all_other}"
     remove_file(groceries_file)
     expect list_in(settle()) == "{left_off("beef")}|{list_in(saved)}"
-  }, has_groceries: false)
+  })
 }
 
 test "a thing that moves home and back keeps its check, until a new week" with scenarios {
-  at_the_shop(both_meals, () => {
+  after_first_run(both_meals, groceries: shop, () => {
     retype("[ ] 1 lb", "[x] 1 lb")
     checked = list()
     beef = "\n- beef = ground beef"
@@ -753,7 +749,7 @@ test "a thing that moves home and back keeps its check, until a new week" with s
 }
 
 test "a mistake in groceries.txt gets a message, and leaves the rows alone" with scenarios {
-  at_the_shop(both_meals, () => {
+  after_first_run(both_meals, groceries: shop, () => {
     put(groceries_file, shop.replace("# Meat", "# Meat\n- shallots = onion"))
     expect list()
       == "> Watcher: onion is on more than one line of groceries.txt, so the first is used."
@@ -766,19 +762,19 @@ test "a mistake in groceries.txt gets a message, and leaves the rows alone" with
 }
 
 test "an old copy's line waits under Other until its aisle is back" with scenarios {
-  at_the_shop("Mon: Chili", () => {
+  after_first_run("Mon: Nachos", groceries: shop, () => {
     saved = opened()
-      .replace("### Produce\n- [ ] 1 onion (for Chili)\n", "")
-      .replace("[ ] 1 lb beef (for Chili)", "[x] 1 lb beef (for Chili)\n- [ ] ham")
+      .replace("### Produce\n- [ ] 1 onion (for Nachos)\n", "")
+      .replace("[ ] 1 lb beef (for Nachos)", "[x] 1 lb beef (for Nachos)\n- [ ] ham")
     put(
       plan,
-      opened().replace("Mon: Chili", both_meals).replace("### Meat", "- [ ] apples\n### Meat"),
+      opened().replace("Mon: Nachos", both_meals).replace("### Meat", "- [ ] apples\n### Meat"),
     )
     put(groceries_file, shop.replace("Meat", "Butcher"))
     put(plan, saved)
     start =
       "{salt_at_home}|{left_off("onions")}|### Produce|- [ ] 2 onions (for Tacos)|- [ ] apples"
-    beef = "- [x] 1 lb beef (for Chili)|- [ ] 12 oz beef (for Tacos)"
+    beef = "- [x] 1 lb beef (for Nachos)|- [ ] 12 oz beef (for Tacos)"
     expect list() == "{start}|### Butcher|{beef}|{all_other}|- [ ] ham"
     put(groceries_file, shop)
     expect list() == "{start}|### Meat|{beef}|- [ ] ham|{all_other}"
@@ -786,7 +782,7 @@ test "an old copy's line waits under Other until its aisle is back" with scenari
 }
 
 test "a typed line stays below its aisle's rows, and keeps the aisle on the list" with scenarios {
-  at_the_shop("Mon: Chili", () => {
+  after_first_run("Mon: Nachos", groceries: shop, () => {
     put(
       plan,
       opened()
@@ -794,9 +790,9 @@ test "a typed line stays below its aisle's rows, and keeps the aisle on the list
         .replace("\n\nRev", "\n- [ ] carrots\n\nRev"),
     )
     expect list()
-      == "{salt_at_home}|### Produce|- [ ] 1 onion (for Chili)|- [ ] 2 onions"
-        + "|### Meat|- [ ] 1 lb beef (for Chili)|{chili_other}|- [ ] carrots"
-    for deleted in ["Mon: Chili\n", "### Produce\n"] {
+      == "{salt_at_home}|### Produce|- [ ] 1 onion (for Nachos)|- [ ] 2 onions"
+        + "|### Meat|- [ ] 1 lb beef (for Nachos)|{nachos_other}|- [ ] carrots"
+    for deleted in ["Mon: Nachos\n", "### Produce\n"] {
       retype(deleted, "")
       expect list() == "### Produce|- [ ] 2 onions|### Other|- [ ] carrots"
     }
@@ -804,10 +800,10 @@ test "a typed line stays below its aisle's rows, and keeps the aisle on the list
 }
 
 test "a meal that moves a week takes its own amount out of a checked row" with scenarios {
-  at_the_shop("2027-01-04: Chili\n2027-01-05: Tacos", () => {
+  after_first_run("2027-01-04: Nachos\n2027-01-05: Tacos", groceries: shop, () => {
     retype("[ ] 1 lb", "[x] 1 lb")
     retype("2027-01-04", "2027-01-11")
-    meat = "### Meat|- [x] 12 oz beef (for Tacos)|- [ ] 1 lb beef (for Chili)"
+    meat = "### Meat|- [x] 12 oz beef (for Tacos)|- [ ] 1 lb beef (for Nachos)"
     expect list() == whole_list.replace(all_meat, meat)
   })
 }
@@ -856,22 +852,16 @@ const onions_row = "- [ ] 2 onions (for Chili)\n"
 
 fn above_revision_line() -> Text { opened().cut_text("\n\nRevision ").0 }
 
-fn after_shopping(scene: fn()) {
-  files: [(Str, [u8])] = [
-    (plan, "Mon: Chili"),
-    ("home/recipes/chili.txt", "- 1 lb beef\n- 2 onions"),
-    (groceries_file, "# Produce\n- onions\n# Meat\n- beef"),
-  ]
-  scenarios.run(main, autostart: false, files: files, () => {
-    _ = settle()
-    retype(above_revision_line(), shopped)
-    expect above_revision_line() == shopped
-    scene()
-  })
+const two_aisles = "# Produce\n- onions\n# Meat\n- beef"
+
+fn type_shopped_plan() {
+  retype(above_revision_line(), shopped)
+  expect above_revision_line() == shopped
 }
 
 test "one write clears the checked items of the shopping section, and names them" with scenarios {
-  after_shopping(() => {
+  after_first_run("Mon: Chili", groceries: two_aisles, () => {
+    type_shopped_plan()
     _ = start_watching()
     saved = opened().replace("## Shopping", "## Shopping\nclear checked")
     expect rewrites_within(900ms, () => write_file(plan, saved)) == 1
@@ -881,7 +871,8 @@ test "one write clears the checked items of the shopping section, and names them
 }
 
 test "two requests count as one, and go by what their own save checks and types" with scenarios {
-  after_shopping(() => {
+  after_first_run("Mon: Chili", groceries: two_aisles, () => {
+    type_shopped_plan()
     saved = opened()
       .replace("[ ] apples", "[x] apples")
       .replace("[ ] 2 onions", "[x] 2 onions")
@@ -898,7 +889,8 @@ test "two requests count as one, and go by what their own save checks and types"
 }
 
 test "a request acts once, and a cleared item can be typed again" with scenarios {
-  after_shopping(() => {
+  after_first_run("Mon: Chili", groceries: two_aisles, () => {
+    type_shopped_plan()
     for _ in 0..2 { retype("## Shopping", "## Shopping\nclear checked") }
     message = "cleared: pears, ham, coffee."
     expect above_revision_line() == tidied.replace(message, "nothing was cleared.")
@@ -912,7 +904,8 @@ test "a request acts once, and a cleared item can be typed again" with scenarios
 }
 
 test "with a bullet, a checkbox or other words, it's an ordinary line" with scenarios {
-  after_shopping(() => {
+  after_first_run("Mon: Chili", groceries: two_aisles, () => {
+    type_shopped_plan()
     typed = "foil\n- [ ] clear checked\n- clear checked\nclear checked items"
     retype("foil", typed)
     expect above_revision_line() == shopped.replace("foil", typed)
@@ -920,7 +913,8 @@ test "with a bullet, a checkbox or other words, it's an ordinary line" with scen
 }
 
 test "clearing reaches below a typed ### heading, in a save that deletes a row" with scenarios {
-  after_shopping(() => {
+  after_first_run("Mon: Chili", groceries: two_aisles, () => {
+    type_shopped_plan()
     typed = "boxes\n### Pharmacy\n- [x] aspirin\nclear checked"
     put(plan, opened().replace("boxes", typed).replace(onions_row, ""))
     expect above_revision_line()
@@ -932,7 +926,8 @@ test "clearing reaches below a typed ### heading, in a save that deletes a row" 
 }
 
 test "a request can take a meal's place, and an aisle that's left empty goes" with scenarios {
-  after_shopping(() => {
+  after_first_run("Mon: Chili", groceries: two_aisles, () => {
+    type_shopped_plan()
     retype("Mon: Chili", "clear checked")
     expect above_revision_line()
       == tidied
@@ -944,7 +939,8 @@ test "a request can take a meal's place, and an aisle that's left empty goes" wi
 
 test "whatever fails while items are cleared, the next run has one message for them"
     with scenarios {
-  after_shopping(() => {
+  after_first_run("Mon: Chili", groceries: two_aisles, () => {
+    type_shopped_plan()
     write_file(plan, "clear checked\n{opened()}")
     _ = simulate(() => run_command(command))
     _ = settle()
@@ -953,7 +949,8 @@ test "whatever fails while items are cleared, the next run has one message for t
 }
 
 test "the same request saved twice clears once, and gets no second message" with scenarios {
-  after_shopping(() => {
+  after_first_run("Mon: Chili", groceries: two_aisles, () => {
+    type_shopped_plan()
     saved = "clear checked\n{opened()}"
     for _ in 0..2 { put(plan, saved) }
     expect above_revision_line() == tidied
@@ -961,48 +958,31 @@ test "the same request saved twice clears once, and gets no second message" with
 }
 
 test "if it finds nothing to clear, its message counts as the later save's" with scenarios {
-  with_plan("Mon: Pie", () => {
+  after_first_run("Mon: Stew", () => {
     saved = "clear checked\n{opened()}"
     put(plan, saved)
     between = opened()
     put(plan, saved)
     put(plan, between + "milk")
-    expect list() == "> Watcher: nothing was cleared.|{open_pie}|milk"
+    expect list() == "> Watcher: nothing was cleared.|{open_stew}|milk"
   })
 }
 
-// Runs a scene once this plan has had its first list. In all these texts, "|" is a line break.
-fn at_the_table(text: Str, scene: fn(), cake: Str = "", aisles: Str? = none) {
-  files: [(Str, [u8])] = [
-    ("home/recipes/chili.txt", "- 1 lb beef\n- 2 onions"),
-    ("home/recipes/pie.txt", "- 3 apples"),
-    ("home/recipes/soup.txt", "- 2 leeks"),
-  ]
-  scenarios.run(main, autostart: false, files: files, () => {
-    write_file("home/recipes/cake.txt", cake.replace("|", "\n"))
-    if aisles is some(listed) { write_file(groceries_file, listed.replace("|", "\n")) }
-    put(plan, text.replace("|", "\n"))
-    scene()
-  })
-}
+const cake_file = "home/recipes/cake.txt"
 
 test "a step of the method isn't something to buy" with scenarios {
   heading = each("## Preparation", "**Method**", "**Directions:**")
-  at_the_table(
-    "Mon: Cake",
-    () => { expect list() == "- [ ] 2 eggs (for Cake)" },
-    cake: "- 2 eggs|{heading}|- Heat the oven",
-  )
+  after_first_run("Mon: Cake", () => {
+    put(cake_file, "- 2 eggs\n{heading}\n- Heat the oven")
+    expect list() == "- [ ] 2 eggs (for Cake)"
+  })
 }
 
 test "another heading in bold doesn't end the ingredients" with scenarios {
-  at_the_table(
-    "Mon: Cake",
-    () => {
-      expect list() == "- [ ] 2 eggs (for Cake)|- [ ] 100 g sugar (for Cake)"
-    },
-    cake: "- 2 eggs|**Icing**|- 100 g sugar",
-  )
+  after_first_run("Mon: Cake", () => {
+    put(cake_file, "- 2 eggs\n**Icing**\n- 100 g sugar")
+    expect list() == "- [ ] 2 eggs (for Cake)|- [ ] 100 g sugar (for Cake)"
+  })
 }
 
 test "two cakes need twice all of an amount, however it's written" with scenarios {
@@ -1016,13 +996,14 @@ test "two cakes need twice all of an amount, however it's written" with scenario
     ("1 cup half and half", "2 cups half and half"),
     ("200 g 70% chocolate", "400 g 70% chocolate"),
   )
-  at_the_table("Mon: Cake|Tue: Cake", () => {
+  after_first_run("Mon: Cake|Tue: Cake", () => {
+    put(cake_file, "- {line}")
     expect list() == "- [ ] {row} (for Cake)"
-  }, cake: "- {line}")
+  })
 }
 
 test "a check that's dropped doesn't take a newer copy's check with it" with scenarios {
-  at_the_table("2027-01-01: Chili", () => {
+  after_first_run("2027-01-01: Chili", () => {
     ann = opened()
     retype("01-01", "01-05")
     bo = opened()
@@ -1031,7 +1012,7 @@ test "a check that's dropped doesn't take a newer copy's check with it" with sce
     put(plan, ann.replace("[ ] 1 lb", "[x] 1 lb"))
     expect list() == rows
     put(plan, bo.replace("[ ]", "[x]"))
-    expect list() == "{moved_to("2027-01-09").replace("Pie", "Chili")}|{rows.replace("[ ]", "[x]")}"
+    expect list() == "{moved_to("Chili", "2027-01-09")}|{rows.replace("[ ]", "[x]")}"
   })
 }
 
@@ -1071,7 +1052,7 @@ fn both_save(ann: [(Str, Str)], bo: [(Str, Str)]) {
 
 test "a dinner stays in this week, though someone starts the next where it was typed"
     with scenarios {
-  at_the_table("## Shopping|- [ ] foil||## This week|Mon: Chili", () => {
+  after_first_run("## Shopping|- [ ] foil||## This week|Mon: Chili", () => {
     both_save(
       [("Mon: Chili", "Mon: Chili|Fri: Pie")],
       [("Mon: Chili", "Mon: Chili||## Next week|Mon: Soup")],
@@ -1085,7 +1066,7 @@ const fortnight = "## This week|### Dinners|Mon: Chili||## Next week|### Dinners
 
 test "the same dinner typed in two weeks is two, and typed in one week is one" with scenarios {
   (above_bos, apples) = each(("Mon: Soup", 6), ("Mon: Chili", 3))
-  at_the_table(fortnight, () => {
+  after_first_run(fortnight, () => {
     both_save([("Mon: Chili", "Mon: Chili|Fri: Pie")], [(above_bos, "{above_bos}|Fri: Pie")])
     next_pie = if apples == 6 { "|Fri: Pie" } else { "" }
     expect outline() == "{fortnight.replace("Chili", "Chili|Fri: Pie")}{next_pie}||## Shopping"
@@ -1096,7 +1077,7 @@ test "the same dinner typed in two weeks is two, and typed in one week is one" w
 const last_week = "## Week of 4 Jan|Mon: Chili|Tue: Pie|"
 
 test "deleting last week leaves all of the week that has replaced it" with scenarios {
-  at_the_table(last_week, () => {
+  after_first_run(last_week, () => {
     this_week = "## Week of 11 Jan|Mon: Chili|Tue: Soup|"
     both_save([(last_week, this_week)], [(last_week, "")])
     expect outline() == "{this_week}|## Shopping"
@@ -1106,14 +1087,14 @@ test "deleting last week leaves all of the week that has replaced it" with scena
 }
 
 test "rewording a heading doesn't keep a line that's deleted below it" with scenarios {
-  at_the_table(last_week, () => {
+  after_first_run(last_week, () => {
     both_save([("4 Jan", "11 Jan")], [("Tue: Pie|", "")])
     expect outline() == "## Week of 11 Jan|Mon: Chili||## Shopping"
   })
 }
 
 test "peas stay on the list, though someone deletes those in the freezer" with scenarios {
-  at_the_table("## Shopping|- [ ] foil||## Freezer|- peas|- fish", () => {
+  after_first_run("## Shopping|- [ ] foil||## Freezer|- peas|- fish", () => {
     both_save([("- peas|", ""), ("foil", "foil|- [ ] peas")], [("- peas|", "")])
     expect outline() == "## Shopping|- [ ] foil|- [ ] peas||## Freezer|- fish"
   })
@@ -1121,16 +1102,13 @@ test "peas stay on the list, though someone deletes those in the freezer" with s
 
 test "the list doesn't take the freezer's steaks" with scenarios {
   freezer = "||## Freezer|### Meat|- [x] 2 steaks"
-  at_the_table(
-    "Mon: Chili||## Shopping|- [ ] foil{freezer}",
-    () => {
-      aisles = "### Produce|- [ ] 2 onions (for Chili)|### Meat|- [ ] 1 lb beef (for Chili)|### Other|- [ ] foil"
-      expect list() == "{aisles}{freezer}"
-      put(plan, "clear checked\n{opened()}")
-      expect list() == "> Watcher: nothing was cleared.|{aisles}{freezer}"
-    },
-    aisles: "# Produce|- onions|# Meat|- beef",
-  )
+  after_first_run("Mon: Chili||## Shopping|- [ ] foil{freezer}", groceries: two_aisles, () => {
+    aisles = "### Produce|- [ ] 2 onions (for Chili)|### Meat|- [ ] 1 lb beef (for Chili)"
+      + "|### Other|- [ ] foil"
+    expect list() == "{aisles}{freezer}"
+    put(plan, "clear checked\n{opened()}")
+    expect list() == "> Watcher: nothing was cleared.|{aisles}{freezer}"
+  })
 }
 
 // An earlier release stored this plan's ham below the chores, and showed it by its aisle.
@@ -1146,7 +1124,7 @@ const revision_with_ham = """
   """
 
 test "a history from before that keeps each line in the section that showed it" with scenarios {
-  at_home(() => {
+  before_first_run(burgers_and_soap, () => {
     stored = codec.from_base64(revision_with_ham.replace("\n", "")) else panic("it's base 64")
     write_file("{history}/3", stored)
     write_file(groceries_file, "# B\n# A")
@@ -1166,7 +1144,7 @@ const rolled_list = "- [ ] 3 apples (for Pie)|- [ ] 2 lb beef (for Chili)"
 test "an old copy's dinner follows its week up the plan, if the headings have dates"
     with scenarios {
   weeks = "## 4 Jan|Mon: Chili|Tue: Pie||## 11 Jan|Mon: Soup|Wed: Pie"
-  at_the_table(weeks, () => {
+  after_first_run(weeks, () => {
     both_save(
       [(weeks, "## 11 Jan|Mon: Soup|Wed: Pie||## 18 Jan|Mon: Chili")],
       [("Wed: Pie", "Wed: Pie|Fri: Chili")],
@@ -1179,7 +1157,7 @@ test "an old copy's dinner follows its week up the plan, if the headings have da
 test "an old copy's dinner stays under Next week, though that week's meals have moved up"
     with scenarios {
   weeks = "## This week|Mon: Chili|Tue: Pie||## Next week|Mon: Soup|Wed: Pie"
-  at_the_table(weeks, () => {
+  after_first_run(weeks, () => {
     // Ann's save moves the blank line, and a second save would move it again.
     _ = both_save_once(
       [(weeks, "## This week|Mon: Soup|Wed: Pie||## Next week|Thu: Chili")],
@@ -1194,7 +1172,7 @@ test "an old copy's dinner stays under Next week, though that week's meals have 
 test "a new chore isn't cleared, though someone has moved the list below the chores"
     with scenarios {
   first = "## Shopping|- [x] foil||## Chores|- [ ] bins"
-  at_the_table(first, () => {
+  after_first_run(first, () => {
     both_save(
       [("bins", "bins|- [x] plumber")],
       [(first, "## Chores|- [ ] bins||## Shopping|- [x] foil")],
@@ -1206,7 +1184,7 @@ test "a new chore isn't cleared, though someone has moved the list below the cho
 
 test "an old copy's check reaches neither a dinner that has crept a week away nor a new one"
     with scenarios {
-  at_the_table("2027-01-01: Pie|2027-03-01: Pie", () => {
+  after_first_run("2027-01-01: Pie|2027-03-01: Pie", () => {
     ann = opened()
     retype("01-01", "01-05")
     retype("01-05", "01-09")
@@ -1217,7 +1195,7 @@ test "an old copy's check reaches neither a dinner that has crept a week away no
 }
 
 test "a request may follow a byte-order mark, and its line endings are kept" with scenarios {
-  at_the_table("## Shopping|- [x] ham|- [ ] foil", () => {
+  after_first_run("## Shopping|- [x] ham|- [ ] foil", () => {
     put(plan, "\u{feff}clear checked\n{opened()}".replace("\n", "\r\n"))
     expect opened().cut_text("Revision ").0
       == "## Shopping\r\n> Watcher: cleared: ham.\r\n- [ ] foil\r\n\r\n"
@@ -1226,7 +1204,7 @@ test "a request may follow a byte-order mark, and its line endings are kept" wit
 }
 
 test "two plans in one folder each have their own history" with scenarios {
-  at_the_table("Mon: Chili", () => {
+  after_first_run("Mon: Chili", () => {
     write_file("home/party.txt", "Sat: Pie")
     expect run_command("{command} --plan party.txt").exit_code == 0
     party = read_file("home/party.txt") else panic("it's there")
