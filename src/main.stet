@@ -39,7 +39,7 @@ fn run(options: Options) {
 }
 
 // Signals are left to end the program at once, since it's safe to kill at any moment.
-fn main() -> u8 {
+pub fn main() -> u8 {
   options = cli.read<Options>("mealwatch") catch e { return cli.report(e) }
   run(options) catch e { return io.report(1, "mealwatch: {e}") }
   0
