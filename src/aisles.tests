@@ -13,14 +13,13 @@ fn Kitchen.section(self) -> Text {
     .trim_prefix("Mon: Chili||## Shopping|")
 }
 
-// Returns the latest revision with another section.
-fn Kitchen.with_section(self, section: Str) -> Text {
+// Returns the lines of a plan whose section is written in that short form.
+fn in_full(section: Str) -> Text {
   lines = section
     .replace("#", "### ")
     .replace("ONIONS", "- [ ] 2 onions (for Chili)")
     .replace("BEEF", "- [ ] 500 g beef (for Chili)")
-    .replace("|", "\n")
-  "Mon: Chili\n\n## Shopping\n{lines}\n\nRevision {@open().split_text("Revision ")[1]}"
+  "Mon: Chili||## Shopping|{lines}"
 }
 
 const stocked_section = "#Produce|ONIONS|figs|#Meat|BEEF|ham|#Other|soap"
@@ -28,13 +27,13 @@ const stocked_section = "#Produce|ONIONS|figs|#Meat|BEEF|ham|#Other|soap"
 fn stocked() -> Kitchen {
   var kitchen = Kitchen("Mon: Chili")
   kitchen.change_groceries(shop)
-  kitchen.save(kitchen.with_section(stocked_section))
+  kitchen.save(kitchen.with_lines(in_full(stocked_section)))
   kitchen
 }
 
 fn after_saving(section: Str) -> Text {
   var kitchen = stocked()
-  kitchen.save(kitchen.with_section(section))
+  kitchen.save(kitchen.with_lines(in_full(section)))
   kitchen.section()
 }
 
@@ -63,7 +62,7 @@ expect after_saving("tea|{stocked_section}") == stocked_section.replace("soap", 
 test "a save while the aisles are in another order, or gone, moves no line" {
   var kitchen = stocked()
   kitchen.change_groceries("")
-  kitchen.save(kitchen.with_section("BEEF|ONIONS|soap|figs|tea|ham"))
+  kitchen.save(kitchen.with_lines(in_full("BEEF|ONIONS|soap|figs|tea|ham")))
   kitchen.change_groceries(reversed_shop)
   expect kitchen.section() == "#Meat|BEEF|ham|#Produce|ONIONS|figs|#Other|soap|tea"
   kitchen.change("tea", "- [x] tea")
@@ -74,7 +73,7 @@ test "a save while the aisles are in another order, or gone, moves no line" {
 test "an old copy doesn't put a line back in the aisle where it had it" {
   var kitchen = stocked()
   old_copy = kitchen.open()
-  kitchen.save(kitchen.with_section("#Produce|ONIONS|#Meat|BEEF|ham|figs|#Other|soap"))
+  kitchen.save(kitchen.with_lines(in_full("#Produce|ONIONS|#Meat|BEEF|ham|figs|#Other|soap")))
   kitchen.save(old_copy.replace("figs", "- [x] figs"))
   expect kitchen.section() == "#Produce|ONIONS|#Meat|BEEF|ham|- [x] figs|#Other|soap"
 }
@@ -147,7 +146,7 @@ test "whatever order the aisles have had, a fresh copy gets just what it saved" 
     (produce, meat) = ("#Produce|ONIONS{corners[0].join("")}", "#Meat|BEEF{corners[1].join("")}")
     both = if is_reversed { "{meat}|{produce}" } else { "{produce}|{meat}" }
     section = "{both}|#Other{corners[2].join("")}"
-    kitchen.save(kitchen.with_section(section))
+    kitchen.save(kitchen.with_lines(in_full(section)))
     expect kitchen.section() == section
   }
 }
@@ -189,9 +188,8 @@ test "a first file's aisles all come before its next section" {
 test "a heading that's typed in another section isn't an aisle's, even in a save that has no list" {
   var kitchen = stocked()
   freezer = "## Freezer\n### Meat\nsteaks\n"
-  kitchen.save(
-    "Mon: Chili\n{freezer}{each("", "Revision {kitchen.open().split_text("Revision ")[1]}")}"
-  )
+  text = "Mon: Chili\n{freezer}"
+  kitchen.save(each(text, kitchen.with_lines(text)))
   expect kitchen.open().contains(freezer)
 }
 

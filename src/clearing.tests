@@ -35,11 +35,6 @@ const errands = "## Shopping|[x] ham|[ ] foil|## Chores|[x] bins"
 
 fn shopped() -> Kitchen { Kitchen(errands.replace("|", "\n")) }
 
-// Returns the latest revision with other lines below its heading.
-fn Kitchen.with_list(self, list: Str) -> Text {
-  "## Shopping|{list}||Revision {@open().split_text("Revision ")[1]}".replace("|", "\n")
-}
-
 fn Kitchen.list(self) -> Text {
   @shown().replace("> Watcher: ", "").trim_prefix("## Shopping|")
 }
@@ -47,7 +42,10 @@ fn Kitchen.list(self) -> Text {
 // Two people save from one revision, and the second asks to clear.
 fn cleared_after(theirs: Str, mine: Str = "[x] ham|[ ] foil|## Chores|[x] bins") -> Text {
   var kitchen = shopped()
-  for text in [kitchen.with_list(theirs), kitchen.with_list("clear checked|{mine}")] {
+  for text in [
+    kitchen.with_lines("## Shopping|{theirs}"),
+    kitchen.with_lines("## Shopping|clear checked|{mine}"),
+  ] {
     kitchen.save(text)
   }
 
@@ -76,17 +74,20 @@ test "an item that has gone isn't named again" {
 
 test "last week's copy doesn't clear this week's ham" {
   var kitchen = shopped()
-  last_week = kitchen.with_list("clear checked|[x] ham")
+  last_week = kitchen.with_lines("## Shopping|clear checked|[x] ham")
   kitchen.save(last_week)
-  kitchen.save(kitchen.with_list("[x] ham"))
+  kitchen.save(kitchen.with_lines("## Shopping|[x] ham"))
   kitchen.save(last_week)
   expect kitchen.list() == "nothing was cleared.|[x] ham"
 }
 
 test "an old copy brings a cleared item back only by unchecking it" {
   var kitchen = shopped()
-  saves = [kitchen.with_list("[x] ham|tea"), kitchen.with_list("[ ] ham|tea")]
-  kitchen.save(kitchen.with_list("clear checked|[x] ham"))
+  saves = [
+    kitchen.with_lines("## Shopping|[x] ham|tea"),
+    kitchen.with_lines("## Shopping|[ ] ham|tea"),
+  ]
+  kitchen.save(kitchen.with_lines("## Shopping|clear checked|[x] ham"))
   kitchen.save(saves[0])
   expect kitchen.list() == "cleared: ham.|tea"
   kitchen.save(saves[1])
@@ -108,7 +109,9 @@ test "a save with no shopping heading clears nothing" {
 
 test "each item is named, however it's checked and whatever it says" {
   var kitchen = shopped()
-  kitchen.save(kitchen.with_list("clear checked|[x] ham|  * [✓] ham |- [X]|- [x] Mon: Pie"))
+  kitchen.save(
+    kitchen.with_lines("## Shopping|clear checked|[x] ham|  * [✓] ham |- [X]|- [x] Mon: Pie")
+  )
   expect kitchen.list() == "cleared: ham, ham, - [X], Mon: Pie."
 }
 

@@ -1,7 +1,7 @@
 // Three people edit the plan from copies of any age. After each save, the rules are checked on the
 // file's text alone, with none of the program's own parsing.
 import ./groceries
-import ./kitchen { Kitchen }
+import ./kitchen { Errand, Kitchen }
 import ./ledger {
   Dinner, Layout, Ledger, Rewrite, at_home_message, dinners_in, is_left_off_message,
 }
@@ -337,13 +337,13 @@ fn check_repeat(kitchen: Kitchen, editor: Editor) {
 
 pub const first_plan = "Mon 1: Chili\nMon 2: Pie\n\n## Shopping\n- [ ] item 3\n- [x] item 4"
 
-// A file in the plan's folder, which is removed if it has no text.
-pub data Write { path: Text, text: Text? }
+// A file in the plan's folder, which is removed if it has no text. `plan_after` is what the watcher
+// has to make of the plan.
+pub data Write { path: Text, text: Text?, plan_after: Text }
 
 pub type Family {
   pub readonly kitchen: Kitchen,
-  pub readonly last_write: Write,
-  pub readonly tidying: Text? = none,  // a save that came just before it
+  pub readonly writes: List<Write> = [],  // all that the family has written, in order
   ledger: Ledger,
   editors: List<Editor>,
   serial: Int = 4,
@@ -357,18 +357,10 @@ pub fn Family.new(has_dates: Bool = false) -> Family {
   text = first_plan.replace(":", if has_dates { ", 2027-01-04:" } else { ":" })
   kitchen = Kitchen(text)
   ledger = Ledger(lines_of(text))
-  last_write = Write { path: "plan.txt", text }
-  Family {
-    kitchen,
-    last_write,
-    ledger,
-    has_dates,
-    editors: List.filled(3, Editor(kitchen.open(), ledger)),
-  }
+  Family { kitchen, ledger, has_dates, editors: List.filled(3, Editor(kitchen.open(), ledger)) }
 }
 
 pub fn Family.follow(edit self, event: Event) {
-  @tidying = none
   match event {
     :save(turn) => @take_turn(turn, has_revision_line: true)
     :save_without_revision_line(turn) => @take_turn(turn, has_revision_line: false)
@@ -388,7 +380,11 @@ fn Family.lines(self) -> List<Text> { lines_of(@kitchen.open()) }
 fn Family.write_plan(edit self, lines: [Text]) {
   text = lines.join("\n")
   @kitchen.save(text)
-  @last_write = Write { path: "plan.txt", text }
+  @record_write("plan.txt", text)
+}
+
+fn Family.record_write(edit self, path: Str, text: Str?) {
+  @writes.push(Write { path, text, plan_after: @kitchen.open() })
 }
 
 fn Family.take_turn(edit self, turn: Turn, has_revision_line: Bool) {
@@ -398,7 +394,11 @@ fn Family.take_turn(edit self, turn: Turn, has_revision_line: Bool) {
   }
 
   editor = copy @editors[Int(turn.person)]
-  if not @has_sections { @avoid_namesakes(editor, has_revision_line) }
+
+  // The checks go by words alone. So if this save would give an item a namesake, someone else
+  // deletes that item first, in a save of their own.
+  if not @has_sections { @save_deleting(@namesakes_after(editor, has_revision_line)) }
+
   (before, earlier) = (@lines(), copy @kitchen)
   if has_revision_line { @save(editor) } else { @save_without_revision_line(editor) }
 
@@ -416,23 +416,24 @@ fn Family.take_turn(edit self, turn: Turn, has_revision_line: Bool) {
   }
 }
 
-// An item above the heading and one in the list are two lines, even in the same words. The other
-// checks go by words alone, so once that's checked, someone deletes the earlier one before this
-// save.
-fn Family.avoid_namesakes(edit self, editor: Editor, has_revision_line: Bool) {
-  var trial = copy @kitchen, tidier = Editor(@kitchen.open(), @ledger)
+// Returns the words that this save would leave both above the heading and in the list. Those are in
+// different sections, so they stay two lines.
+fn Family.namesakes_after(self, editor: Editor, has_revision_line: Bool) -> List<Text> {
+  var trial = copy @kitchen
   trial.merge(editor.lines[..editor.lines.size - if has_revision_line { 0 } else { 1 }].join("\n"))
   merged = lines_of(trial.open())
   top = merged.find(heading) else panic("there's a shopping section")
   (above, listed) = (handwritten(merged[..top]), handwritten(merged[top..]))
   expect above.size + listed.size == merged.count(line => is_meal(line) or is_item(line))
+  above.keys().filter(key => listed.has(key))
+}
 
-  tidier.lines.retain(
-    line => not (is_item(line) and above.has(words(line)) and listed.has(words(line)))
-  )
+// Someone reloads the plan, deletes any items that have these words, and saves it.
+fn Family.save_deleting(edit self, unwanted: [Text]) {
+  var tidier = Editor(@kitchen.open(), @ledger)
+  tidier.lines.retain(line => not (is_item(line) and unwanted.has(words(line))))
   if tidier.lines == tidier.loaded { return }
   @save(tidier)
-  @tidying = @last_write.text
   after = @lines()
   for edit other in @editors { other.note_changes(tidier.loaded, tidier.loaded, after) }
 }
@@ -525,7 +526,7 @@ fn Family.change_recipe(edit self, recipe: Str, rewrite: Rewrite) {
   }
 
   @kitchen.refresh()
-  @last_write = Write { path: "recipes/{key}.txt", text: rewrite.text }
+  @record_write("recipes/{key}.txt", rewrite.text)
   @ledger.rewrite(recipe, rewrite)
   @ledger.follow_meals(before)
   expect handwritten(@lines()).values() == handwritten(before).values()
@@ -544,7 +545,7 @@ fn Kitchen.lay_out(edit self, layout: Layout) {
 fn Family.change_groceries(edit self, layout: Layout) {
   (before, earlier) = (@lines(), copy @kitchen)
   @kitchen.lay_out(layout)
-  @last_write = Write { path: "groceries.txt", text: layout.text }
+  @record_write("groceries.txt", layout.text)
   @ledger.lay_out(layout)
   expect handwritten(@lines()) == handwritten(before)
 
@@ -613,9 +614,6 @@ test "losing the history leaves a plan as it was, or says that it's gone" (turns
   restarted = Kitchen(family.kitchen.open()).shown()
   expect restarted == family.kitchen.shown() or restarted.contains("history is gone")
 }
-
-// What's done with all the beef that's still to buy.
-type Errand = wait | buy | leave_off
 
 type Weeks = List<(Dinner, Errand)> where 1 <= it.size <= 10
 

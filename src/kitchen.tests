@@ -30,6 +30,9 @@ pub fn numbered(text: Str) -> List<Line> {
   List.filled_by(parts.size, id => Line { id, entry: Entry(parts[id]), typed_on: none })
 }
 
+// What someone does about a row that's still to buy.
+pub type Errand = wait | buy | leave_off
+
 pub type Kitchen {
   pub revisions: List<Revision>,
   pub book: Map<Text, Reading>,
@@ -52,6 +55,11 @@ pub fn Kitchen.open(self) -> Text { @latest().text() }
 
 // The file without its revision line, and with "|" for a line break.
 pub fn Kitchen.shown(self) -> Text { @latest().page.map(line => line.entry.text()).join("|") }
+
+// Returns a save of the latest revision that has other lines. "|" is a line break.
+pub fn Kitchen.with_lines(self, text: Str) -> Text {
+  "{text.replace("|", "\n")}\n\nRevision {@open().split_text("Revision ")[1]}"
+}
 
 // As the watcher does, this ignores an untouched copy. A repeat of the last save only renews its
 // message.

@@ -1,6 +1,6 @@
 // What becomes of checks when meals change their days. The answers are worked out from the days
 // alone, with none of the program's code.
-import ./kitchen { Kitchen }
+import ./kitchen { Errand, Kitchen }
 
 // Days from 2026-12-24, so that they run over the end of a year. A meal with no date has none.
 type Day = Int where 0 <= it <= 16
@@ -40,8 +40,6 @@ fn Kitchen.pies(self, box: Str) -> Int {
 
   0
 }
-
-type Errand = buy | leave_off | wait
 
 fn after_errand(text: Str, errand: Errand, pies: Int = 1) -> Text {
   match errand {

@@ -1,11 +1,6 @@
 // Two people edit copies of one revision that has several sections.
 import ./kitchen { Kitchen }
 
-// Returns the latest revision with other lines. "|" is a line break.
-fn Kitchen.with_lines(self, text: Str) -> Text {
-  "{text.replace("|", "\n")}\n\nRevision {@open().split_text("Revision ")[1]}"
-}
-
 fn Kitchen.handwritten(self) -> Text {
   @latest().page
     .filter(line => line.source is :handwritten(_))

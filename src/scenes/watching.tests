@@ -107,14 +107,11 @@ fn check_watcher_follows(events: [Event]) {
     // The family's model has the Kitchen's recipes, so these replace the usual ones.
     for (key, text) in kitchen.recipe_texts { write_file("home/recipes/{key}.txt", text) }
     var household = Family()
-    watcher = start_watching()
-    for event in events {
-      household.follow(event)
-      if household.tidying is some(text) {
-        expect rewrites_within(900ms, () => write_file(plan, text)) == 1
-      }
+    for event in events { household.follow(event) }
 
-      (write, expected) = (household.last_write, household.kitchen.open())
+    watcher = start_watching()
+    for write in household.writes {
+      expected = write.plan_after
       path = "home/{write.path}"
       is_up_to_date = if path == plan { write.text == expected } else { opened() == expected }
       rewrites = rewrites_within(900ms, () => {
