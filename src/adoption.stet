@@ -185,6 +185,6 @@ fn reclaim_rows(edit plan: Plan, earlier_ids: Set<Size>, first_new_id: Size) {
   plan.lines.retain(line => earlier_ids.has(line.id) or not computed.has(line.entry.words))
   spec reclaimed = plan
   prove reclaimed.follows(old plan)
-  plan.mark(marks)
+  plan.mark_whole(marks)
   proof follows_across_revisions(old plan, reclaimed, plan)
 }

@@ -111,7 +111,8 @@ spec fn have_own_parts(
   }
 }
 
-// What a meal has let go of the portion at `at`. The first release didn't store which meal.
+// What a meal has let go of the portion at `at`. The meal is unknown if the portion was stored
+// before Portion had `allotments`.
 data Spare { at: Size, meal: MealId?, amount: Int } where amount >= 0
 
 spec fn spare_in(spares: [Spare], at: Int) -> Int {
@@ -254,9 +255,9 @@ fn own_parts(
     }
 
     if portion.allotted() == portion.amount {
-      (allotments, let_go) = divided(portion.allotments, at, edit short)
+      (allotments, let_go) = divided(portion.allotments, edit short)
       drafts.push(Portion { ..portion, allotments })
-      spares.append(let_go)
+      spares.append(as_spares(let_go, at))
     } else {
       drafts.push(Portion { ..portion, allotments: [] })
       spares.push(Spare { at, meal: none, amount: portion.amount })
@@ -266,14 +267,24 @@ fn own_parts(
   drafts
 }
 
-// Returns what the meals still want of the portion at `at`, and what they let go.
-fn divided(had: [Allotment], at: Size, edit short: Shortfall) -> (List<Allotment>, List<Spare>) {
-  proved require every meal: MealId { lack_of(short, meal) >= 0 }
-  claim is_divided(had, at, result.0, result.1, old short, short)
+// `at` is the position of the portion that the meals have let go of.
+fn as_spares(let_go: [Allotment], at: Size) -> List<Spare> {
+  claim spare_in(result, at) == sum_of(let_go)
+  claim every spare in result {
+    spare.at == at and let_go.any(each => spare.meal == each.meal)
+  }
 
-  var kept = List<Allotment>(), let_go = List<Spare>()
+  let_go.map(each => Spare { at, meal: each.meal, amount: each.amount })
+}
+
+// Returns what the meals still want of what they had, and what they let go.
+fn divided(had: [Allotment], edit short: Shortfall) -> (List<Allotment>, List<Allotment>) {
+  proved require every meal: MealId { lack_of(short, meal) >= 0 }
+  claim is_divided(had, result.0, result.1, old short, short)
+
+  var kept = List<Allotment>(), let_go = List<Allotment>()
   for done, each in had {
-    invariant is_divided(had[..done], at, kept, let_go, old short, short)
+    invariant is_divided(had[..done], kept, let_go, old short, short)
 
     amount = min(each.amount, short.get(each.meal) else 0)
     if amount > 0 {
@@ -282,7 +293,7 @@ fn divided(had: [Allotment], at: Size, edit short: Shortfall) -> (List<Allotment
     }
 
     if amount < each.amount {
-      let_go.push(Spare { at, meal: each.meal, amount: each.amount - amount })
+      let_go.push(Allotment { meal: each.meal, amount: each.amount - amount })
     }
   }
 
@@ -291,17 +302,14 @@ fn divided(had: [Allotment], at: Size, edit short: Shortfall) -> (List<Allotment
 
 spec fn is_divided(
   had: [Allotment],
-  at: Int,
   kept: [Allotment],
-  let_go: [Spare],
+  let_go: [Allotment],
   was_short: Shortfall,
   short: Shortfall,
 ) -> Bool {
-  sum_of(kept) + spare_in(let_go, at) == sum_of(had)
+  sum_of(kept) + sum_of(let_go) == sum_of(had)
     and sum_of(kept) == was_short.values().sum() - short.values().sum()
-    and (every spare in let_go {
-      spare.at == at and spare.meal is some(meal) and sum_for(had, meal) > lack_of(was_short, meal)
-    })
+    and (every each in let_go { sum_for(had, each.meal) > lack_of(was_short, each.meal) })
     and every meal: MealId {
       sum_for(kept, meal) == min(sum_for(had, meal), lack_of(was_short, meal))
         and sum_for(kept, meal) == lack_of(was_short, meal) - lack_of(short, meal)

@@ -1,7 +1,7 @@
 // Finds the things of groceries.txt in the recipes' own words.
 import unicode
 import ./groceries { Location, Thing }
-import ./near_misses { words_in }
+import ./words { words_in }
 import ./recipes { Ingredient }
 import ./units { Unit }
 

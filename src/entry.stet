@@ -45,7 +45,8 @@ pub fn Entry.text(self) -> Text { "{@style.before}{@words}{@style.after}" }
 
 pub fn Entry.is_checked(self) -> Bool { @style.checkbox is :checked }
 
-pub fn Entry.is_blank(self) -> Bool { @words.is_blank() and @text().is_blank() }
+// A bullet or a checkbox with no words isn't a blank line.
+pub fn Entry.is_blank(self) -> Bool { @words.is_blank() and @style.before.is_blank() }
 
 // Whether it reads like a heading of any level. Only an Outline can say if it starts a section.
 pub fn Entry.is_heading(self) -> Bool { @words.starts_with("#") or @is_shopping_heading() }

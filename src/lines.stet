@@ -70,12 +70,7 @@ spec fn is_spared_in(merged: [(Slot, Line)], line: Line, revision: u32?) -> Bool
 }
 
 pub fn merge(latest: [Line], change: Edit, edit next_id: Size) -> List<Line> {
-  // A line that the save's copy didn't have is still there, in the same words.
-  claim every line in latest {
-    if not change.seen.has(line.id) { holds(result, line) }
-  }
-
-  // It keeps its check too.
+  // A line that the save's copy didn't have is still there, in the same words and with its check.
   claim every line in latest {
     if not change.seen.has(line.id) {
       any now in result { is_spared(line, now, change.revision) }

@@ -46,7 +46,7 @@ pub fn notices(merged: Plan, latest: Plan, base: Plan) -> List<Text> {
 
 // Returns the ids of the meals whose days have more of a portion than they had.
 fn lines_of_new_days(now: [Allotment], earlier: [Allotment]) -> List<Size> {
-  // The first release didn't store which meals a portion was for.
+  // A portion that was stored before Portion had `allotments` doesn't say which meals it was for.
   if now == earlier or earlier.is_empty() { return [] }
 
   var gains = Map<Text, Int>()

@@ -1,8 +1,8 @@
 // Finds the lines that were probably meant as meals, such as "Mon - Pie".
-import unicode
 import ./entry { Entry }
 import ./lines { Line }
 import ./meals
+import ./words { words_in }
 
 // Returns a message for each line that begins with a day and names a recipe, but isn't a meal.
 pub fn problems(lines: [Line], recipe_keys: Set<Text>) -> List<Text> {
@@ -34,22 +34,4 @@ fn has_name(words: [Text], names: Set<List<Text>>, length: Size) -> Bool {
   }
 
   false
-}
-
-fn is_separator(char: Char) -> Bool {
-  char.is_space() or unicode.is_punctuation_or_symbol(char) or unicode.is_default_ignorable(char)
-}
-
-// Returns the words in lower case. A date is one word.
-pub fn words_in(text: Str) -> List<Text> {
-  lower = unicode.name_key(text)
-  var words = List<Text>(), rest: Str = lower
-  loop {
-    rest = unicode.split_prefix_where(rest, is_separator).1
-    if rest.is_empty() { return words }
-    word =
-      meals.date_at(rest, 0) else unicode.split_prefix_where(rest, char => not is_separator(char)).0
-    words.push(word)
-    rest = rest[word.size..]
-  }
 }

@@ -60,12 +60,3 @@ test "a day and a recipe make a meal or a message, however they're punctuated" (
     expect kitchen.open().contains("> Watcher: \"{line.trim_prefix(" - ").trim()}\" isn't")
   }
 }
-
-fn split(text: Str) -> Text { words_in(text).join("|") }
-
-test split {
-  "## Mon/2027-01-11-PIE!"        => "mon|2027-01-11|pie"
-  "2027-01-110 7-up"              => "2027|01|110|7|up"
-  "🍽\u{fe0f} Mon\u{a0}mac+cheese" => "mon|mac|cheese"
-  "--"                            => ""
-}

@@ -141,8 +141,9 @@ const message_start = "> Watcher: "
 
 pub fn is_message(entry: Entry) -> Bool { entry.words.starts_with(message_start) }
 
-// `marks` is by portion.
-pub fn Plan.mark(edit self, marks: Map<Size, Mark>) {
+// Applies marks, by portion, that were made on this very plan's rows. No meal can have moved since,
+// so each covers its whole portion. Marks from a copy of some revision need `mark_from`.
+pub fn Plan.mark_whole(edit self, marks: Map<Size, Mark>) {
   claim @lines == old @lines
   claim @needs.size == old @needs.size
   claim every at, need in old @needs {
@@ -156,7 +157,8 @@ pub fn Plan.mark(edit self, marks: Map<Size, Mark>) {
   }
 }
 
-// Applies the marks that were made on a copy of `base`.
+// Applies the marks that were made on a copy of `base`. Meals may have moved since, so a mark may
+// reach just a part of its portion, which is then split.
 pub fn Plan.mark_from(edit self, base: Plan, marks: Map<Size, Mark>) {
   claim @lines == old @lines
   claim @needs.size == old @needs.size

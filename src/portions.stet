@@ -20,7 +20,7 @@ pub data Portion {
   amount: Amount,
   status: Status = :open,
   flips: Size = 0,  // how many times its status has changed
-  allotments: List<Allotment> = [],  // An earlier release stored none.
+  allotments: List<Allotment> = [],  // empty if it was stored before this field was added
   split_from: List<Size> = [],  // the ids of the portions that it has been part of, latest first
 }
 
@@ -132,8 +132,7 @@ fn reaches_in(
     var short = tally(wanted)
     var reachable = tally(allotments_in(reused([was], wanted, edit short)))
     for part in parts {
-      (near, rest) = divided(part.allotments, 0, edit reachable)
-      far = rest.filter_map(each => Allotment { meal: try each.meal, amount: Amount(each.amount) })
+      (near, far) = divided(part.allotments, edit reachable)
       if not far.is_empty() { reaches[part.id] = Reach { near, far } }
     }
   }

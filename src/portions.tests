@@ -21,7 +21,7 @@ test resized_to {
   2  => "#1 2 checked"
 }
 
-test "portions from an earlier release keep their checks, which go to the first meals" {
+test "portions stored without allotments keep their checks, which go to the first meals" {
   var next_id: Size = 2
   stored = [Portion { id: 0, amount: 3 }, Portion { id: 1, amount: 6, status: :checked }]
   wanted = [for_line(0, 3), for_line(1, 3), for_line(2, 3)]

@@ -22,12 +22,8 @@ pub fn apply(
   take saved: Save,
   read_recipes: fn([Text]) -> Cookbook,
 ) -> Plan {
-  // A save never erases or rewords a handwritten line that wasn't in the revision it started from.
-  claim every line in latest.lines {
-    if base.plan.lines.all(seen => seen.id != line.id) { lines.holds(result.lines, line) }
-  }
-
-  // Nor does it uncheck one, or touch one that was typed on another revision.
+  // A save never erases, rewords or unchecks a handwritten line that its copy didn't have. It
+  // doesn't touch one at all that was typed on another revision.
   claim every line in latest.lines {
     if base.plan.lines.all(seen => seen.id != line.id) {
       any now in result.lines { lines.is_spared(line, now, base.stamp.number) }

@@ -5,7 +5,7 @@ import ./home {
   before_first_run, burgers_and_soap, groceries_file, history, list, opened, plan, put,
 }
 
-// A revision as the last release stored it, in base 64, and its text.
+// A RevisionV1 that holds a PlanV1, in base 64, and its text.
 const old_revision = """
   hMYN2XAre5+zgnZrZLwDG3yOYUeGswi7MAs8g0xCUtjHAGAFogRsLX82zj6xe0NQaWWD3zDMObLyRGJlZWYawMYtwIQyoQWu
   AKsrzDnYXaTNAaECzDmkjBrAxi2C/AGyxQBKMjAyNy0wMS0wNBrAxi0DwNdvQ3BpZUNQaWWD3zDMObLyRm9uaW9ucxngLsBF
@@ -31,7 +31,7 @@ const old_text = """
   Revision 3-47618e7c (please leave this line as it is)
   """
 
-test "a history from before meals had dates follows the same rules" with scenarios {
+test "a history stored as PlanV1, whose meals had no dates, follows the same rules" with scenarios {
   before_first_run(burgers_and_soap, () => {
     stored = codec.from_base64(old_revision.replace("\n", "")) else panic("it's base 64")
     write_file("{history}/3", stored)
@@ -48,7 +48,7 @@ test "a history from before meals had dates follows the same rules" with scenari
   })
 }
 
-// An earlier release stored this plan's ham below the chores, and showed it by its aisle.
+// A RevisionV1 whose plan has the ham below the chores, though its page shows it under its aisle.
 const revision_with_ham = """
   hMYN2XAre5+zgnZrZLwDG1gIgCOKAACzCLswCzzuSINMQlInWjHB2McCAGAFgpMHRqIBg5lw/HtO0WCiAmwtU6JBQsFJBUFi
   QUHBSQVBYWBgYGNFIyMjIEFFIyMjIEJJIyMjIE90aGVyYKUGrgBQHdhd4JPLmlOiAILm0j32g6dmIJ17x0DALudASyMjIFNo
@@ -60,7 +60,7 @@ const revision_with_ham = """
   p2YgnXvHQMAu50BEYmluc8FEEwRYIGFhYWE1MDkwNjZjODU2ZTljYTc5MDBhYTUxNGJmNzBl
   """
 
-test "a history from before that keeps each line in the section that showed it" with scenarios {
+test "a history stored as RevisionV1 keeps each line in the section that showed it" with scenarios {
   before_first_run(burgers_and_soap, () => {
     stored = codec.from_base64(revision_with_ham.replace("\n", "")) else panic("it's base 64")
     write_file("{history}/3", stored)
