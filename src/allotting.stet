@@ -65,6 +65,8 @@ fn reused(portions: [Portion], wanted: [Allotment], edit short: Shortfall) -> Li
   prove if portions.all_distinct(each => each.id) { ordered.all_distinct(each => each.id) }
   drafts = shared_out(ordered, wanted, edit short)
   prove total(drafts) == total(portions) by { prove total(drafts) == total(ordered) }
+  prove every draft in drafts { is_left_of(draft, portions) }
+  prove are_all_kept(drafts, portions)
   prove settled(drafts) == settled(ordered)
   prove every at, draft in drafts {
     not are_whole(portions) or is_inherited(draft.allotments, ordered[at], portions, wanted)
@@ -84,6 +86,7 @@ spec fn are_drafts(
     and (every at, draft in drafts {
       draft.id == portions[at].id
         and draft.status == portions[at].status
+        and draft.split_from == portions[at].split_from
         and sum_of(draft.allotments) <= draft.amount
         and draft.amount == portions[at].amount
     })
@@ -377,6 +380,7 @@ spec fn Portion.has_drawn(
   given = sum_of(@allotments) - sum_of(was.allotments)
   @id == was.id
     and @status == was.status
+    and @split_from == was.split_from
     and @amount == was.amount
     and spare.at == had.at
     and spare.meal == had.meal
@@ -394,6 +398,7 @@ spec fn Portion.has_drawn(
 fn trimmed(drafts: [Portion]) -> List<Portion> {
   proved require every draft in drafts { sum_of(draft.allotments) <= draft.amount }
   claim are_trimmed(result, drafts)
+  claim result == drafts or total(result) < total(drafts)
 
   var kept = List<Portion>()
   for at, draft in drafts {

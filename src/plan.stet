@@ -169,6 +169,12 @@ pub fn Plan.mark_from(edit self, base: Plan, marks: Map<Size, Mark>) {
       }
   }
 
+  // An amount that has no mark stays just as it is, and a split never doubles one that has.
+  claim every at, was in old @needs {
+    portions.keeps_unmarked(@needs[at].portions, was.portions, marks)
+  }
+
+  claim if (old self).has_own_ids() { shopping.are_real_splits(@needs, old @needs, old @next_id) }
   claim @follows(old self)
 
   seen = base.portions_by_id()
@@ -180,6 +186,16 @@ pub fn Plan.mark_from(edit self, base: Plan, marks: Map<Size, Mark>) {
         and every portion in @needs[done].portions {
           portions.comes_from(portion, was.portions, marks, old @next_id)
         }
+    }
+
+    invariant every done, was in (old @needs)[..at] {
+      portions.keeps_unmarked(@needs[done].portions, was.portions, marks)
+    }
+
+    invariant every done, was in (old @needs)[..at] {
+      if (old self).has_own_ids() {
+        portions.are_real_splits(@needs[done].portions, was.portions, old @next_id)
+      }
     }
 
     invariant if (old self).has_own_ids() { shopping.have_own_ids(@needs, @next_id) }

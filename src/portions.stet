@@ -62,11 +62,16 @@ pub fn marked_from(
   claim next_id >= old next_id
   claim every part in result { comes_from(part, portions, marks, old next_id) }
   claim if have_own_ids(portions, old next_id) { have_own_ids(result, next_id) }
+  claim if have_own_ids(portions, old next_id) { are_real_splits(result, portions, old next_id) }
+  claim keeps_unmarked(result, portions, marks)
 
+  spec had_own_ids = have_own_ids(portions, next_id)
   reaches = reaches_in(portions, marks, seen)
   var parts = List<Portion>()
   for at, portion in portions {
     invariant every part in parts { comes_from(part, portions[..at], marks, old next_id) }
+    invariant if had_own_ids { are_real_splits(parts, portions[..at], old next_id) }
+    invariant keeps_unmarked(parts, portions[..at], marks)
 
     marked = portion.marked(marks.get(portion.id))
     is_settled = marked.status != portion.status and marked.status is not :open
@@ -88,24 +93,63 @@ pub fn marked_from(
   parts
 }
 
-// Whether a part has changed only if there's a mark for it.
+// Whether a part has been changed or split off only if there's a mark for it.
 pub spec fn comes_from(
   part: Portion,
   earlier: [Portion],
   marks: Map<Size, Mark>,
   first_new_id: Int,
 ) -> Bool {
-  is_split_off(part, earlier, first_new_id) or any was in earlier {
-    part.id == was.id
-      and part.amount <= was.amount
-      and (part.status == was.status or marks.has(was.id))
+  any was in earlier {
+    if marks.has(was.id) {
+      (part.id == was.id and part.amount <= was.amount) or is_split_off(part, was, first_new_id)
+    } else {
+      part == was
+    }
   }
 }
 
+pub spec fn keeps_unmarked(parts: [Portion], earlier: [Portion], marks: Map<Size, Mark>) -> Bool {
+  every was in earlier { marks.has(was.id) or parts.has(was) }
+}
+
+// Whether a portion is new, and names this one as the last that it was part of.
+spec fn names_as_whole(part: Portion, whole: Portion, first_new_id: Int) -> Bool {
+  part.id >= first_new_id and part.split_from.first() == whole.id
+}
+
 // Whether a portion is part of an earlier one under a new id, and is checked as that was.
-pub spec fn is_split_off(portion: Portion, earlier: [Portion], first_new_id: Int) -> Bool {
-  portion.id >= first_new_id and any was in earlier {
-    portion.amount <= was.amount and portion.status == was.status
+pub spec fn is_split_off(part: Portion, whole: Portion, first_new_id: Int) -> Bool {
+  names_as_whole(part, whole, first_new_id)
+    and part.amount < whole.amount
+    and part.status == whole.status
+}
+
+// Whether each split is a real one, and not a copy. At most one part is split off an earlier
+// portion, and what stays under the old id is smaller by at least that much.
+pub spec fn are_real_splits(parts: [Portion], earlier: [Portion], first_new_id: Int) -> Bool {
+  every whole in earlier {
+    every part in parts {
+      not names_as_whole(part, whole, first_new_id) or every other in parts {
+        if other.id == whole.id {
+          other.amount + part.amount <= whole.amount
+        } else {
+          other.id == part.id or not names_as_whole(other, whole, first_new_id)
+        }
+      }
+    }
+  }
+}
+
+// So a checked amount can't appear a second time, in the place of an open one. While all that was
+// checked or left off is still there, only an open part can have been split off.
+pub proof fn checks_are_never_copied(parts: [Portion], earlier: [Portion], first_new_id: Int) {
+  require are_real_splits(parts, earlier, first_new_id)
+  require every was in earlier { was.status is :open or is_left_of(was, parts) }
+  claim every part in parts {
+    every whole in earlier {
+      not is_split_off(part, whole, first_new_id) or part.status is :open
+    }
   }
 }
 
@@ -155,12 +199,15 @@ pub spec fn have_own_ids(portions: [Portion], next_id: Int) -> Bool {
 // Whether a portion is all or part of an earlier one, and is checked as that was.
 pub spec fn is_left_of(portion: Portion, earlier: [Portion]) -> Bool {
   any was in earlier {
-    portion.id == was.id and portion.amount <= was.amount and portion.status == was.status
+    portion.id == was.id
+      and portion.amount <= was.amount
+      and portion.status == was.status
+      and portion.split_from == was.split_from
   }
 }
 
 pub spec fn is_new(portion: Portion, first_new_id: Int) -> Bool {
-  portion.id >= first_new_id and portion.status is :open
+  portion.id >= first_new_id and portion.status is :open and portion.split_from.is_empty()
 }
 
 pub spec fn sum_of(allotments: [Allotment]) -> Int { allotments.sum(each => each.amount) }

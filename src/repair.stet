@@ -30,15 +30,22 @@ pub fn apply(
     }
   }
 
-  // An amount that its copy didn't show is checked just as it was, or is new and open. An old copy
-  // doesn't count as showing what's at home.
+  // An amount that its copy didn't show is checked just as it was, is new and open, or is split off
+  // one that it did show. An old copy doesn't count as showing what's at home.
   claim every need in result.needs {
     every portion in need.portions {
       was_shown(portion.id, base, latest)
         or shopping.is_carried_over(portion, need, latest.needs)
-        or shopping.is_split_off(portion, need, latest.needs, latest.next_id)
         or portions.is_new(portion, latest.next_id)
+        or (shopping.is_split_off(portion, need, latest.needs, latest.next_id)
+          and was_shown(portion.split_from[0], base, latest))
     }
+  }
+
+  // A part that's split off comes out of its whole. So it's never a second copy of a checked
+  // amount, which could take the place of an open one.
+  claim if latest.has_own_ids() {
+    shopping.are_real_splits(result.needs, latest.needs, latest.next_id)
   }
 
   // It never clears a message that its copy didn't show, or that has been given again since.
@@ -59,7 +66,17 @@ pub fn apply(
   plan.lines = lines.merge(latest.lines, change, edit plan.next_id)
   marks = latest.extend_marks(base.plan, changes.marks)
   prove every id, _ in marks { was_shown(id, base, latest) }
+  spec first_split_id = plan.next_id
   plan.mark_from(base.plan, marks)
+  prove every need in plan.needs {
+    every portion in need.portions {
+      if latest.has_own_ids() { portion.id < latest.next_id or portion.id >= first_split_id }
+    }
+  }
+
+  prove if latest.has_own_ids() {
+    shopping.are_real_splits(plan.needs, latest.needs, latest.next_id)
+  }
 
   if saved.uses_crlf != base.plan.uses_crlf { plan.uses_crlf = saved.uses_crlf }
 
@@ -72,13 +89,23 @@ pub fn apply(
   }
 
   prove plan.follows(latest)
+  spec marked = plan
   plan.restock(read_recipes)
+  prove if latest.has_own_ids() {
+    shopping.are_real_splits(plan.needs, latest.needs, latest.next_id)
+  } by {
+    shopping.splits_stay_real(
+      latest.needs, marked.needs, plan.needs, latest.next_id, marked.next_id,
+    )
+  }
+
   prove every need in plan.needs {
     every portion in need.portions {
       marks.has(portion.id)
         or shopping.is_carried_over(portion, need, latest.needs)
-        or shopping.is_split_off(portion, need, latest.needs, latest.next_id)
         or portions.is_new(portion, latest.next_id)
+        or (shopping.is_split_off(portion, need, latest.needs, latest.next_id)
+          and marks.has(portion.split_from[0]))
     }
   }
 

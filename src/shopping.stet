@@ -43,8 +43,34 @@ pub spec fn is_carried_over(portion: Portion, need: Need, earlier: [Need]) -> Bo
 
 pub spec fn is_split_off(portion: Portion, need: Need, earlier: [Need], first_new_id: Int) -> Bool {
   any was in earlier {
-    is_same(need, was) and portions.is_split_off(portion, was.portions, first_new_id)
+    is_same(need, was)
+      and any whole in was.portions { portions.is_split_off(portion, whole, first_new_id) }
   }
+}
+
+pub spec fn are_real_splits(needs: [Need], earlier: [Need], first_new_id: Int) -> Bool {
+  opaque
+  every need in needs {
+    every was in earlier {
+      if is_same(need, was) {
+        portions.are_real_splits(need.portions, was.portions, first_new_id)
+      }
+    }
+  }
+}
+
+// Restocking splits nothing, and makes no portion larger.
+pub proof fn splits_stay_real(
+  earlier: [Need],
+  marked: [Need],
+  restocked: [Need],
+  first_new_id: Int,
+  next_id: Int,
+) {
+  require have_own_ids(earlier, first_new_id), have_own_ids(marked, next_id)
+  require are_real_splits(marked, earlier, first_new_id)
+  require are_carried_over_or_new(restocked, marked, first_new_id)
+  claim are_real_splits(restocked, earlier, first_new_id)
 }
 
 pub spec fn are_carried_over_or_new(needs: [Need], earlier: [Need], first_new_id: Int) -> Bool {
