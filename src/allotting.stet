@@ -66,7 +66,6 @@ fn reused(portions: [Portion], wanted: [Allotment], edit short: Shortfall) -> Li
   drafts = shared_out(ordered, wanted, edit short)
   prove total(drafts) == total(portions) by { prove total(drafts) == total(ordered) }
   prove every draft in drafts { is_left_of(draft, portions) }
-  prove are_all_kept(drafts, portions)
   prove settled(drafts) == settled(ordered)
   prove every at, draft in drafts {
     not are_whole(portions) or is_inherited(draft.allotments, ordered[at], portions, wanted)

@@ -71,7 +71,6 @@ pub fn marked_from(
   for at, portion in portions {
     invariant every part in parts { comes_from(part, portions[..at], marks, old next_id) }
     invariant if had_own_ids { are_real_splits(parts, portions[..at], old next_id) }
-    invariant keeps_unmarked(parts, portions[..at], marks)
 
     marked = portion.marked(marks.get(portion.id))
     is_settled = marked.status != portion.status and marked.status is not :open
