@@ -84,10 +84,10 @@ pub fn captions(entries: [Entry]) -> List<Text?> {
       caption = ""
       if outline.is_in_shopping(at) { continue }
       if entry.words.starts_with("##") { found[at] = part } else { part = entry.title() }
-    } else if is_caption(entry) {
-      caption = entry.title()
     } else if meals.meal_in(entry) is not none {
       found[at] = caption
+    } else if is_caption(entry) {
+      caption = entry.title()
     }
   }
 
