@@ -8,7 +8,7 @@ pub fn has_second_amount(unit: Unit, rest: Str) -> Bool {
   lower = rest.lower_ascii()
   Phrase { words, terms } = Phrase(lower)
 
-  // The checks overlap, but each example is found by its own alone.
+  // The checks overlap. Beside each is a line that none of the others would find.
   has_joined_number(words)  // 1 large or 2 small onions
     or has_joined_first_figure(terms)              // 1 stick/113 g butter
     or has_spelled_out_part(terms)                 // 1 and a half cups oats
@@ -35,8 +35,7 @@ fn has_joined_first_figure(terms: [Term]) -> Bool {
   terms[..at].last_items(2) is [_, :slash | :conjunction] | [:measure, :opening]
 }
 
-// Whether a conjunction leads on to more of the amount in words. The one in "half and half"
-// doesn't.
+// Whether a conjunction leads on to more of the amount in words, unlike in "1 cup half and half".
 fn has_spelled_out_part(terms: [Term]) -> Bool {
   for at, term in terms {
     if term is not :conjunction { continue }

@@ -116,8 +116,7 @@ pub fn rewrites_within(time: Duration, change: fn()) -> Int {
   displaced_files().difference(earlier).size
 }
 
-// Ann and Bo each replace some of one revision's text, and save in either order. Returns their
-// texts.
+// Ann and Bo each replace parts of one revision, and save in either order. Returns their texts.
 pub fn both_save_once(ann: [(Str, Str)], bo: [(Str, Str)]) -> List<Text> {
   saves = each([ann, bo], [bo, ann]).map(changes => {
     var text = opened().replace("\n", "|")
