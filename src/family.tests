@@ -402,9 +402,11 @@ fn Family.take_turn(edit self, turn: Turn, has_revision_line: Bool) {
   (before, earlier) = (@lines(), copy @kitchen)
   if has_revision_line { @save(editor) } else { @save_without_revision_line(editor) }
 
-  // Now that the rest of the save has been checked, it's made again with its request.
+  // Now that the rest of the save has been checked, it's taken back and made again with its
+  // request.
   if editor.request_at is some(number) {
     @kitchen = earlier
+    _ = @writes.pop()
     @save_with_request(editor, number, has_revision_line)
   }
 
